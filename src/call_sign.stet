@@ -1,0 +1,24 @@
+// Call signs, such as W1ABC and 2E0XYZ.
+
+// Returns the spelling that call signs are compared by: capitals, with 0 for a slashed zero.
+pub fn normalize(word: Str) -> Text { word.replace("Ø", "0").replace("ø", "0").upper_ascii() }
+
+// Returns each way to write a normalized call sign, apart from the case of its ASCII letters.
+pub fn spellings(key: Str) -> List<Text> { [key, key.replace("0", "Ø"), key.replace("0", "ø")] }
+
+const separators = ascii_set("/- ")
+
+// Returns the normalized call sign in a name such as "W1ABC/R", "W1ABC-B" or "VE3/W1ABC".
+pub fn key_of(name: Str) -> Text? {
+  normalized = normalize(name)
+  key = try normalized.split_in(separators).max_by(part => part.size)
+  is_call_sign = key.bytes.all(byte => byte.is_letter() or byte.is_digit())
+    and key.bytes.any(byte => byte.is_letter())
+    and key.bytes.any(byte => byte.is_digit())
+  if is_call_sign { key } else { none }
+}
+
+test "a call sign is found among prefixes and suffixes" {
+  expect key_of(each("W0ABC", "wØabc/r", "W0ABC-B", "W0ABC B", "VE3/W0ABC")) == "W0ABC"
+  expect key_of(each("", "tone", "146", "W0ABC?")) is none
+}

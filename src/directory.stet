@@ -1,0 +1,142 @@
+// The club's directory of repeaters, and how it's read from a CSV file.
+import csv
+import unicode
+import ./call_sign
+import ./frequency { Megahertz }
+import ./offset { Offset }
+import ./tone { Tone }
+
+// An empty cell is `unstated`. `open` is a cell which says that there's no tone.
+pub type Access = unstated | open | needs(Tone)
+
+pub Access is Shown {
+  fn text(self) -> Text {
+    match self {
+      :unstated => ""
+      :open => "no tone"
+      :needs(needed) => "{needed}"
+    }
+  }
+}
+
+pub data Repeater {
+  call_sign: Text = "",
+  output: Megahertz? = none,
+  offset: Offset = Offset {},
+  access: Access = :unstated,
+}
+
+pub fn Repeater.name(self) -> Text {
+  "{@call_sign} {@output.map(output => frequency.show(output)) else ""}".trim()
+}
+
+// One call sign may be on several repeaters, and so may one frequency.
+pub type Directory {
+  pub readonly by_call_sign: Map<Text, List<Repeater>> = Map(),
+  by_output: Map<Megahertz, List<Repeater>> = Map(),
+  by_input: Map<Megahertz, List<Repeater>> = Map(),
+}
+
+fn Directory.add(edit self, repeater: Repeater) {
+  if call_sign.key_of(repeater.call_sign) is some(key) {
+    @by_call_sign.get_or_insert(key, []).push(repeater)
+  }
+
+  output = repeater.output else return
+  @by_output.get_or_insert(output, []).push(repeater)
+  if repeater.offset.input_for(output) is some(input) {
+    @by_input.get_or_insert(input, []).push(repeater)
+  }
+}
+
+// Returns the repeaters that transmit on a frequency or, if none does, those that listen on it.
+pub fn Directory.on_frequency(self, wanted: Megahertz) -> List<Repeater> {
+  @by_output.get(wanted) else @by_input.get(wanted) else []
+}
+
+pub fn Directory.frequencies(self) -> List<Megahertz> { @by_output.keys() + @by_input.keys() }
+
+// Why a directory was refused, in words for the volunteer.
+pub data Invalid { message: Text }
+
+table Column | title: Str  | example: Str {
+  call_sign  | "call sign" | "W1ABC"
+  frequency  | "frequency" | "146.940"
+  offset     | "offset"    | "-0.6, +5 MHz, minus or simplex"
+  tone       | "tone"      | "100.0, D023 or none"
+}
+
+// Maps the ways that people write a heading to its column's title.
+fn standard_heading(heading: Str) -> Text {
+  letters = heading.lower_ascii().cut('(').0.bytes.filter(byte => byte.is_letter())
+  match letters.utf8_lossy() {
+    "call" | "callsign" => Column.call_sign.title
+    "frequency" | "freq" | "output" => Column.frequency.title
+    "offset" | "shift" => Column.offset.title
+    "tone" | "accesstone" | "pl" => Column.tone.title
+    else => ""
+  }
+}
+
+fn read_access(cell: Str) -> Access? {
+  lower = cell.lower_ascii()
+  if lower.is_empty() { return :unstated }
+  if lower is "none" | "csq" { return :open }
+
+  for label, kind in tone.labels {
+    if lower.strip_prefix(label) is some(value) { return :needs(try tone.read(value.trim(), kind)) }
+  }
+
+  :needs(try tone.read(lower, :either))
+}
+
+fn cell(row: csv.Reader, column: Column) -> Str {
+  unicode.trim(row.get(column.title) else panic("the headings have been checked"))
+}
+
+fn invalid_cell(row: csv.Reader, column: Column) -> Invalid {
+  found = "the {column.title} \"{cell(row, column)}\""
+  Invalid { message: "line {row.line}: can't read {found}. Write it like {column.example}" }
+}
+
+fn read_repeater(row: csv.Reader) -> Repeater {
+  name = cell(row, :call_sign)
+  if not name.is_empty() and call_sign.key_of(name) is none { fail invalid_cell(row, :call_sign) }
+
+  digits = cell(row, :frequency).lower_ascii()
+  output = frequency.read(digits.trim_suffix("mhz").trim())
+  if not digits.is_empty() and output is none { fail invalid_cell(row, :frequency) }
+
+  if name.is_empty() and output is none {
+    fail Invalid { message: "line {row.line}: a repeater needs a call sign or a frequency" }
+  }
+
+  Repeater {
+    call_sign: name,
+    output,
+    offset: offset.read(cell(row, :offset)) else fail invalid_cell(row, :offset),
+    access: read_access(cell(row, :tone)) else fail invalid_cell(row, :tone),
+  }
+}
+
+fn read_rows(text: Str) -> Directory {
+  var rows = csv.named_reader(text, csv.guess_separator(text)), directory = Directory {}
+  rows.rename_columns(standard_heading)
+  for column in Column.all {
+    if not rows.names.has(column.title) {
+      fail Invalid { message: "the first row has no \"{column.title}\" heading" }
+    }
+  }
+
+  while rows.next() {
+    if Column.all.all(column => cell(rows, column).is_empty()) { continue }
+    directory.add(read_repeater(rows))
+  }
+
+  directory
+}
+
+// One bad cell refuses the whole file, since taking it for empty would hide contradictions.
+pub fn read(text: Str) -> Directory {
+  read_rows(text) catch csv.ParseError(e) { fail Invalid { message: "{e}" } }
+}

@@ -1,0 +1,60 @@
+fn of_rows(rows: Str) -> Directory { read("call sign,frequency,offset,tone\n{rows}") }
+
+fn refusal(text: Str) -> Text {
+  _ = read(text) catch e { return e.message }
+  "accepted"
+}
+
+fn names(repeaters: [Repeater]) -> List<Text> { repeaters.map(repeater => repeater.name()) }
+
+test "a row is read into a repeater" {
+  expect of_rows("W1ABC/R, 146.94 MHz ,-600,PL 100").by_call_sign["W1ABC"] == [
+    Repeater {
+      call_sign: "W1ABC/R",
+      output: 146.94,
+      offset: Offset { direction: :minus, size: 0.6 },
+      access: :needs(:pl("100.0")),
+    },
+  ]
+}
+
+test "an empty cell states nothing, and an empty row is skipped" {
+  expect of_rows("W1ABC,,,\n,,,\n").by_call_sign.values() == [[Repeater { call_sign: "W1ABC" }]]
+}
+
+test "a tone cell may have a label, or say that there's no tone" {
+  expect read_access(each("023", "D023N", "DPL 023", "DCS023")) == :needs(:dpl("023"))
+  expect read_access(each("None", "CSQ")) == :open
+}
+
+test "columns are found by heading, whatever else a spreadsheet adds" {
+  directory =
+    read("\u{feff}PL;Site;Output (MHz);Notes;Shift;Callsign\r\n88.5;Hill;147;;+;K2XYZ\r\n")
+  expect names(directory.on_frequency(147.0)) == ["K2XYZ 147.000"]
+}
+
+test "repeaters may share a call sign or a frequency" {
+  directory = of_rows("W1ABC,146.94,,\nW1ABC,444.5,,\nK2XYZ,146.940,,")
+  expect names(directory.by_call_sign["W1ABC"]) == ["W1ABC 146.940", "W1ABC 444.500"]
+  expect names(directory.on_frequency(146.94)) == ["W1ABC 146.940", "K2XYZ 146.940"]
+}
+
+test "an input frequency names its repeater, unless it's another's output" {
+  directory = of_rows("W1ABC,146.94,-600,\nK2XYZ,147.0,+600,\nN3DEF,147.6,,")
+  expect names(directory.on_frequency(146.34)) == ["W1ABC 146.940"]
+  expect names(directory.on_frequency(147.6)) == ["N3DEF 147.600"]
+  expect directory.on_frequency(146.52).is_empty()
+}
+
+test "a bad directory is refused, with the place" {
+  headings = "call,frequency,offset,tone\n"
+  expect refusal("") == `the first row has no "call sign" heading`
+  expect refusal("call,frequency,tone\n") == `the first row has no "offset" heading`
+  expect refusal("{headings}W1ABC,,,\nK2XYZ,,,23")
+    == `line 3: can't read the tone "23". Write it like 100.0, D023 or none`
+  expect refusal("{headings}hill,,,").starts_with("line 2: can't read the call sign")
+  expect refusal("{headings}W1ABC,2m,,").starts_with("line 2: can't read the frequency")
+  expect refusal("{headings}W1ABC,,up,").starts_with("line 2: can't read the offset")
+  expect refusal("{headings},,-,100") == "line 2: a repeater needs a call sign or a frequency"
+  expect refusal("{headings}W1ABC,146.94").contains("line 2")
+}
