@@ -1,0 +1,87 @@
+// Splits plain text into paragraphs, and finds the sentence around a place in one.
+import unicode
+
+// Removes the > marks of a quoted reply from a line, and returns how many there were.
+fn unquote(line: Str) -> (Int, Str) {
+  var depth = 0, rest = unicode.trim(line)
+  while rest.strip_prefix(">") is some(inner) {
+    depth += 1
+    rest = unicode.trim(inner)
+  }
+
+  (depth, rest)
+}
+
+// Whether a line separates paragraphs: it's empty, or it's a rule such as ----- or * * *.
+fn is_separator(line: Str) -> Bool {
+  line.is_empty() or (line.size >= 3 and line.bytes.all(byte => "-=_*~ ".has(byte)))
+}
+
+fn is_bullet(line: Str) -> Bool { ["- ", "* ", "• "].any(mark => line.starts_with(mark)) }
+
+fn is_numbered(line: Str, number: Int) -> Bool {
+  line.starts_with("{number}. ") or line.starts_with("{number}) ")
+}
+
+// Returns each paragraph with its lines joined, so that a phrase is found however it was wrapped.
+// Words are one space apart, except that an item of a list begins after a line feed.
+pub fn split(text: Str) -> List<Text> {
+  var paragraphs = List<Text>(), current = "", current_depth = 0, next_number = 1
+  for raw_line in text.replace("\r\n", "\n").replace("\r", "\n").split('\n') {
+    (depth, line) = unquote(raw_line)
+    if (is_separator(line) or depth != current_depth) and not current.is_empty() {
+      paragraphs.push(replace(edit current, ""))
+    }
+
+    current_depth = depth
+    if is_separator(line) { continue }
+
+    // Only the next number in turn starts an item, since "100. " may be the end of a sentence.
+    if is_numbered(line, 1) { next_number = 1 }
+    is_item = is_bullet(line) or is_numbered(line, next_number)
+    if is_numbered(line, next_number) { next_number += 1 }
+
+    if not current.is_empty() {
+      current.add(if is_item { "\n" } else { " " })
+    }
+
+    current.add(unicode.words(line).join(" "))
+  }
+
+  if not current.is_empty() { paragraphs.push(current) }
+
+  paragraphs
+}
+
+// How much of a sentence is quoted on each side of a claim. Without this, a long table with no
+// periods would be printed whole for each claim in it.
+const max_context_bytes = 300
+
+const abbreviations: List<Text> = ["mt", "st", "ft", "dr", "mr", "mrs", "ms", "approx", "freq"]
+
+// Whether the space or line feed at `at` is between two sentences.
+fn is_sentence_break(paragraph: Str, at: Int) -> Bool {
+  if paragraph[at] != ' ' { return paragraph[at] == '\n' }
+
+  var before = paragraph[..at].last_bytes(16)
+  for closer in [")", "\"", "'", "”", "’"] { before = before.trim_suffix(closer) }
+  if before.ends_with("!") or before.ends_with("?") { return true }
+
+  word = (before.strip_suffix(".") else return false).words().last() else ""
+  is_continued = paragraph.get(at + 1) is some('a'..='z')
+  not is_continued and not abbreviations.has(word.lower_ascii())
+}
+
+// Returns the sentence that holds `start..end`, with … wherever it's been cut short.
+pub fn sentence_around(paragraph: Str, start: Int, end: Int) -> Text {
+  earliest = start - paragraph[..start].last_bytes(max_context_bytes).size
+  latest = end + paragraph[end..].first_bytes(max_context_bytes).size
+
+  var from = start, to = end
+  while from > earliest and not is_sentence_break(paragraph, from - 1) { from -= 1 }
+  while to < latest and not is_sentence_break(paragraph, to) { to += 1 }
+
+  opening = if from == 0 or is_sentence_break(paragraph, from - 1) { "" } else { "…" }
+  closing = if to == paragraph.size or is_sentence_break(paragraph, to) { "" } else { "…" }
+  "{opening}{paragraph[from..to]}{closing}"
+}
