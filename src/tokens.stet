@@ -1,0 +1,108 @@
+// Cuts a paragraph into words, numbers and marks, so that phrases can be matched a token at a time.
+import unicode
+import ./frequency { Megahertz }
+import ./tone
+
+pub data Span { start: Int, end: Int }
+
+// `spans` are byte offsets, and are the same in the paragraph as in its lower-case copy.
+pub type Tokens { lower: Text, pub readonly spans: List<Span> }
+
+const digits = ascii_set("0123456789")
+const letters = ascii_set_where(byte => byte.is_letter())
+
+fn is_word_char(c: Char) -> Bool { unicode.is_letter(c) or c.is_digit() }
+
+fn word_at(text: Str, at: Int) -> Str { unicode.split_prefix_where(text[at..], is_word_char).0 }
+
+fn is_digit_at(text: Str, at: Int) -> Bool { text.get(at) is some('0'..='9') }
+
+fn is_unit(word: Str) -> Bool { word is "hz" | "khz" | "k" | "mhz" }
+
+// A number takes in one comma, so that 88,5 and 100,000 aren't mistaken for 88 and 100.
+fn number_end(text: Str, start: Int) -> Int {
+  var end = text.bytes.skip(start, digits)
+  if text.get(end) is some(',') and is_digit_at(text, end + 1) {
+    end = text.bytes.skip(end + 1, digits)
+  }
+
+  while text.get(end) is some('.') and is_digit_at(text, end + 1) {
+    end = text.bytes.skip(end + 1, digits)
+  }
+
+  end
+}
+
+// 100hz and pl100 are two tokens each, while 2e0xyz and d023n are one.
+fn token_end(text: Str, start: Int) -> Int {
+  follows_word = text.get(start - 1) is some(byte) and (byte.is_letter() or byte == '.')
+  if is_digit_at(text, start)
+      or (text[start] == '.' and is_digit_at(text, start + 1) and not follows_word) {
+    end = number_end(text, start)
+    suffix = word_at(text, end)
+    return if is_unit(suffix) or tone.labels.has(suffix) { end } else { end + suffix.size }
+  }
+
+  letters_end = text.bytes.skip(start, letters)
+  if is_digit_at(text, letters_end)
+      and is_digit_at(text, letters_end + 1)
+      and tone.labels.has(text[start..letters_end]) {
+    return letters_end
+  }
+
+  start + max(word_at(text, start).size, text[start..].first_chars(1).size)
+}
+
+pub fn Tokens.new(paragraph: Str) -> Tokens {
+  lower = paragraph.lower_ascii()
+  var spans = List<Span>(), start = 0
+  while start < lower.size {
+    // The hyphen in 100-Hz counts as a space.
+    if lower[start] == ' '
+        or (lower[start] == '-'
+          and is_digit_at(lower, start - 1)
+          and is_unit(word_at(lower, start + 1))) {
+      start += 1
+      continue
+    }
+
+    end = token_end(lower, start)
+    spans.push(Span { start, end })
+    start = end
+  }
+
+  Tokens { lower, spans }
+}
+
+// Returns a token in lower case, or "" for a place that's outside the paragraph.
+pub fn Tokens.word(self, at: Int) -> Str {
+  span = @spans.get(at) else return ""
+  @lower[span.start..span.end]
+}
+
+// Whether there's no space between a token and the one before it.
+pub fn Tokens.is_attached(self, at: Int) -> Bool {
+  @spans.get(at - 1) is some(before) and @spans.get(at) is some(span) and before.end == span.start
+}
+
+// Whether a token is punctuation, a line feed or outside the paragraph, and not a word or a number.
+pub fn Tokens.is_mark(self, at: Int) -> Bool { not @word(at).char_list().any(is_word_char) }
+
+pub fn Tokens.has_digit(self, at: Int) -> Bool { @word(at).bytes.any(byte => byte.is_digit()) }
+
+// Returns the value of a number that's written as a frequency is: with a point, and not as a price
+// or in hertz.
+pub fn Tokens.frequency(self, at: Int) -> Megahertz? {
+  if not @word(at).has('.') or @word(at - 1) == "$" or @word(at + 1) == "hz" { return none }
+  frequency.read(@word(at))
+}
+
+pub fn Tokens.is_band_frequency(self, at: Int) -> Bool {
+  @frequency(at) is some(value) and frequency.is_in_a_band(value)
+}
+
+// Returns the token that begins at a byte offset, if one does.
+pub fn Tokens.starting_at(self, offset: Int) -> Int? {
+  at = @spans.partition_point(span => span.start < offset)
+  if @spans.get(at)?.start == offset { at } else { none }
+}

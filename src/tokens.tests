@@ -1,0 +1,30 @@
+fn cut(paragraph: Str) -> Text {
+  tokens = Tokens(paragraph)
+  List.filled_by(tokens.spans.size, at => "{tokens.word(at)}").join("|")
+}
+
+test "words, numbers and marks are tokens" {
+  expect cut("WØABC/R (146.94\u{2212}), PL 88.5.") == "wØabc|/|r|(|146.94|\u{2212}|)|,|pl|88.5|."
+  expect cut("a\n- b") == "a|\n|-|b"
+}
+
+test "a label or a unit is split from its number, but other letters aren't" {
+  expect cut("PL100 100Hz 600-kHz 88.5PL") == "pl|100|100|hz|600|khz|88.5|pl"
+  expect cut("2E0XYZ D023N PL1ABC 1A") == "2e0xyz|d023n|pl1abc|1a"
+}
+
+test "a number keeps its points and its comma" {
+  expect cut("-.600 88,5 1.2.3 146.94,147.0 end.5") == "-|.600|88,5|1.2.3|146.94|,|147.0|end|.|5"
+}
+
+test "a frequency has a point, and isn't a price or a tone" {
+  tokens = Tokens("146.94 147 $146.94 146.2 Hz")
+  expect tokens.frequency(0) == 146.94
+  expect tokens.frequency(each(1, 3, 4, 9)) is none
+}
+
+test "no text is lost but spaces and hyphens" (paragraph: Text) {
+  tokens = Tokens(paragraph)
+  kept = tokens.spans.map(span => "{paragraph[span.start..span.end]}").join("")
+  expect kept.replace("-", "") == paragraph.replace("-", "").replace(" ", "")
+}
