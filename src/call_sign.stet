@@ -18,6 +18,19 @@ pub fn key_of(name: Str) -> Text? {
   if is_call_sign { key } else { none }
 }
 
+// Whether a word looks like an amateur's call sign: a short prefix, a digit and a few letters.
+pub fn has_usual_shape(word: Str) -> Bool {
+  key = normalize(word).into_bytes()
+  digit = key.find_last_where(byte => byte.is_digit()) else return false
+  (prefix, suffix) = (key[..digit], key[digit + 1..])
+  1 <= prefix.size <= 2 and prefix.any(byte => byte.is_letter()) and 1 <= suffix.size <= 4
+}
+
+test "the usual shape leaves out tones and sizes" {
+  expect has_usual_shape(each("w1aw", "KBØABC", "2E0XYZ"))
+  expect not has_usual_shape(each("D023N", "O23", "1A", "70cm", "tone"))
+}
+
 test "a call sign is found among prefixes and suffixes" {
   expect key_of(each("W0ABC", "wØabc/r", "W0ABC-B", "W0ABC B", "VE3/W0ABC")) == "W0ABC"
   expect key_of(each("", "tone", "146", "W0ABC?")) is none

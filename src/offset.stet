@@ -21,6 +21,8 @@ fn show_size(size: Megahertz) -> Text {
   "{(size * 1000).text().without_trailing_zeros()} kHz"
 }
 
+pub const labels: List<Text> = ["offset", "shift"]
+
 // The signs and words for a direction, in lower case. Word processors turn - into a dash.
 pub const signs: Map<Text, Direction> = Map.of_pairs([
   ("+", Direction.plus),

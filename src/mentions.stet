@@ -1,0 +1,87 @@
+// Finds the places where a paragraph names a repeater.
+import ./call_sign
+import ./cues { Cue }
+import ./directory { Directory, Repeater }
+import ./tokens { Tokens }
+
+// `repeaters` are those that the token `at` could mean. It's empty for a repeater that isn't in the
+// directory, whose claims mustn't be held against the one that was named before it.
+pub data Mention { at: Int, repeaters: List<Repeater> }
+
+// Whether a token begins a mail or web address, as in w1abc@example.org or w1abc.org.
+fn is_in_address(tokens: Tokens, at: Int) -> Bool {
+  if not tokens.is_attached(at + 1) or not tokens.is_attached(at + 2) { return false }
+  tokens.word(at + 1) == "@"
+    or (tokens.word(at + 1) == "." and tokens.word(at + 2) is "org" | "com" | "net")
+}
+
+fn listed_call_sign(tokens: Tokens, at: Int, listed: Directory) -> Mention? {
+  if is_in_address(tokens, at) { return none }
+  Mention { at, repeaters: try listed.by_call_sign.get(call_sign.normalize(tokens.word(at))) }
+}
+
+// Most other call signs are members', so this is only for where the words call for a repeater.
+fn unlisted_call_sign(tokens: Tokens, at: Int, listed: Directory) -> Mention? {
+  word = tokens.word(at)
+  if not call_sign.has_usual_shape(word) or listed.by_call_sign.has(call_sign.normalize(word)) {
+    return none
+  }
+
+  Mention { at, repeaters: [] }
+}
+
+fn by_frequency(tokens: Tokens, at: Int, listed: Directory) -> Mention? {
+  repeaters = listed.on_frequency(try tokens.frequency(at))
+
+  // As in "146.94/146.34" or "input is 146.34", where the directory may not give the offset.
+  is_input = (tokens.word(at - 1) == "/" and tokens.is_band_frequency(at - 2))
+    or tokens.word(at - 1) == "input"
+    or (tokens.word(at - 2) == "input" and tokens.word(at - 1) is ":" | "is" | "on" | "of")
+  if repeaters.is_empty() and (is_input or not tokens.is_band_frequency(at)) { return none }
+
+  Mention { at, repeaters }
+}
+
+fn at_cue(tokens: Tokens, cue: Cue, listed: Directory) -> Mention? {
+  match cue.kind {
+    :call_sign => listed_call_sign(tokens, cue.at, listed)
+    :frequency => by_frequency(tokens, cue.at, listed)
+    :repeater_word => unlisted_call_sign(tokens, cue.at - 1, listed)
+    :tone_label | :offset_label | :sign => none
+  }
+}
+
+const name_joiners: List<Text> = cues.repeater_words
+  + ["(", ")", ",", ":", "/", "-", "\u{2013}", "'", "’", "s", "r", "mhz", "on", "at", "@"]
+
+// Whether two tokens are parts of one name, as in "W1ABC (146.94)" or "W1ABC/R on 146.94".
+fn are_one_name(tokens: Tokens, first: Int, second: Int) -> Bool {
+  every at in first + 1..second { name_joiners.has(tokens.word(at)) }
+}
+
+// Uses the first part of a name to tell which repeaters its second part means.
+fn narrow(first: [Repeater], second: [Repeater]) -> List<Repeater> {
+  // A frequency that isn't in the directory may be one that the directory leaves empty.
+  if second.is_empty() { return first.filter(repeater => repeater.output is none) }
+
+  shared = second.filter(repeater => first.has(repeater))
+  if shared.is_empty() { second } else { shared }
+}
+
+// Returns the mentions in order.
+pub fn find(tokens: Tokens, found: [Cue], listed: Directory) -> List<Mention> {
+  var mentions = List<Mention>()
+  for cue in found {
+    var mention = at_cue(tokens, cue, listed) else continue
+    is_listed_or_frequency = cue.kind is :call_sign | :frequency
+    if is_listed_or_frequency
+        and mentions.last() is some(last)
+        and are_one_name(tokens, last.at, mention.at) {
+      mention.repeaters = narrow(last.repeaters, mention.repeaters)
+    }
+
+    mentions.push(mention)
+  }
+
+  mentions
+}

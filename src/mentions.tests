@@ -1,0 +1,56 @@
+const rows = """
+  call,frequency,offset,tone
+  W1ABC,146.94,-600,
+  W1ABC,444.5,,
+  K0XYZ,146.94,,
+  N3DEF,,,
+  GB3AA,70.45,,
+  """
+
+// Returns each mention as the names of its repeaters, joined by "or".
+fn named_in(paragraph: Str) -> List<Text> {
+  listed = directory.read(rows)
+  tokens = Tokens(paragraph)
+  find(tokens, cues.Finder(listed).find(paragraph, tokens), listed)
+    .map(mention => mention.repeaters.map(repeater => repeater.name()).join(" or "))
+}
+
+test "a call sign is found however it's written" {
+  expect named_in(
+    each("K0XYZ", "(k0xyz)", "KØXYZ/R", "the K0XYZ repeater", "K0XYZ's", "K0XYZ. Net")
+  ) == ["K0XYZ 146.940"]
+}
+
+test "a call sign isn't found inside a word or an address" {
+  expect named_in(each("AK0XYZ", "K0XYZA", "k0xyz@example.org", "www.k0xyz.org")).is_empty()
+}
+
+test "a frequency is found however it's written, even outside the usual bands" {
+  expect named_in(each("444.5", "on 444.500.", "444.50MHz")) == ["W1ABC 444.500"]
+  expect named_in("70.450") == ["GB3AA 70.450"]
+  expect named_in(each("1444.5", "$444.50", "444", "70.46", "3.444.5")).is_empty()
+}
+
+test "a name that's shared could mean any of its repeaters" {
+  expect named_in("W1ABC") == ["W1ABC 146.940 or W1ABC 444.500"]
+  expect named_in("W1ABC is near 146.94").last() == "W1ABC 146.940 or K0XYZ 146.940"
+}
+
+test "a call sign and a frequency together pick one repeater" {
+  paragraph = each("W1ABC 146.94", "146.94 MHz (W1ABC)", "W1ABC/R on 146.94", "146.94/146.34")
+  expect named_in(paragraph).last() == "W1ABC 146.940"
+  expect named_in("N3DEF 147.33").last() == "N3DEF"
+}
+
+test "if they share no repeater, the nearer one counts" {
+  expect named_in("K0XYZ, 444.5").last() == "W1ABC 444.500"
+}
+
+test "a repeater that isn't listed is a mention of nothing" {
+  expect named_in(each("147.33", "the K9ZZZ machine", "K9ZZZ/R")) == [""]
+  expect named_in("W1ABC 147.33").last() == ""
+}
+
+test "a member's call sign or an unknown input isn't a mention" {
+  expect named_in(each("444.5, says K9ZZZ", "444.5/449.5", "444.5 (input: 449.5)")).size == 1
+}
