@@ -1,0 +1,55 @@
+// A claim as it was written, and the grammar that tone and offset claims share.
+import ./call_sign
+import ./cues
+import ./offset
+import ./tokens { Tokens }
+import ./verdict { Statement }
+
+// The phrase is the tokens `start..end`. Its value begins at `value_at`, which decides the mention
+// that it follows: in "the tone for W1ABC is 88.5", that's W1ABC.
+pub data Phrase { start: Int, value_at: Int, end: Int, statement: Statement }
+
+// The words that may stand between a label and its value.
+const links: List<Text> = [
+  ":", "=", "(", "is", "was", "of", "to", "now", "still", "remains", "will", "should", "be", "has",
+  "been", "set", "changed", "frequency", "code",
+]
+
+fn skip_links(tokens: Tokens, from: Int) -> Int {
+  var at = from
+  while links.has(tokens.word(at)) { at += 1 }
+
+  // In "changed from 100 Hz to 88.5", the claim is the new value.
+  if tokens.word(at) == "from" {
+    for to in at + 2..=at + 4 {
+      if tokens.word(to) == "to" { return to + 1 }
+    }
+  }
+
+  at
+}
+
+pub fn is_preposition(word: Str) -> Bool { word is "for" | "on" | "of" | "at" }
+
+fn is_part_of_subject(tokens: Tokens, at: Int) -> Bool {
+  word = tokens.word(at)
+  word is "the" | "our" | "this" | "that" | "mhz" | "/" | "r"
+    or cues.repeater_words.has(word)
+    or call_sign.has_usual_shape(word)
+    or tokens.is_band_frequency(at)
+}
+
+// Returns where a label's value would be, given the token after the label. That's past any words
+// such as "is now" or "for the W1ABC repeater is".
+pub fn value_position(tokens: Tokens, after_label: Int) -> Int {
+  if is_preposition(tokens.word(after_label)) {
+    var after_subject = after_label + 1
+    while is_part_of_subject(tokens, after_subject) { after_subject += 1 }
+
+    at = skip_links(tokens, after_subject)
+    is_value = tokens.has_digit(at) or offset.signs.has(tokens.word(at))
+    if after_label + 1 < after_subject < at and is_value { return at }
+  }
+
+  skip_links(tokens, after_label)
+}

@@ -1,0 +1,92 @@
+import ./directory
+
+// Returns what each claim in a paragraph states.
+fn stated_in(paragraph: Str) -> List<Text> {
+  tokens = Tokens(paragraph)
+  finder = cues.Finder(directory.read("call,frequency,offset,tone"))
+  find(tokens, finder.find(paragraph, tokens)).map(found => match found.statement {
+    :tone(stated) => "{stated}"
+    :offset(stated) => "{stated}"
+    :unreadable_tone => "unreadable"
+  })
+}
+
+test "the spec's tone phrases" {
+  expect stated_in("PL 100, DPL 023, tone 88.5.") == ["PL 100.0", "DPL 023", "PL 88.5"]
+}
+
+test "a tone may follow its label" {
+  paragraph = each(
+    "pl100",
+    "PL-100",
+    "PL: 100.0",
+    "PL - 100",
+    "(PL=100Hz)",
+    "PL (100.0)",
+    "a PL tone of 100 Hz",
+    "CTCSS frequency is now 100",
+    "tone PL 100",
+    "PL 100 Hz tone",
+    "146.94 PL 100",
+    "123 PL 100",
+    "the tone has been changed from 88.5 Hz to 100",
+    "the PL for the W1ABC repeater is 100",
+    "a tone of 100 is required",
+  )
+  expect stated_in(paragraph) == ["PL 100.0"]
+  expect stated_in(each("DCS code 023", "tone 023", "digital PL 023", "DPL D023N")) == ["DPL 023"]
+  expect stated_in("a tone of 146.2 is required") == ["PL 146.2"]
+}
+
+test "a tone may come before its label" {
+  paragraph =
+    each("a 100 Hz tone", "100.0 PL", "100-Hz access tone", "100 Hz PL tone 24 hours a day")
+  expect stated_in(paragraph) == ["PL 100.0"]
+  expect stated_in("023 DCS") == ["DPL 023"]
+}
+
+test "a number belongs to one claim" {
+  expect stated_in("PL 100 DPL 023") == ["PL 100.0", "DPL 023"]
+  expect stated_in("PL 100 Hz tone 88.5") == ["PL 100.0", "PL 88.5"]
+  expect stated_in("100 PL tone 88.5") == ["PL 88.5"]
+}
+
+test "a value that's neither in the table nor a code is unreadable" {
+  paragraph = each(
+    "PL 101",
+    "tone 88.6",
+    "tone 88,5",
+    "PL 100,000",
+    "PL 100.5",
+    "PL 1A",
+    "DPL 089",
+    "DPL 23",
+    "DPL 0234",
+    "DPL O23",
+    "DPL 88.5",
+    "PL tone 023",
+    "a 1750 Hz tone",
+    "PL 259",
+  )
+  expect stated_in(paragraph) == ["unreadable"]
+}
+
+test "other uses of the words aren't claims" {
+  paragraph = each(
+    "the tone of the meeting",
+    "toner 100",
+    "a stone 100 feet up",
+    "apl 100",
+    "a PL-259 plug",
+    "no tone 146.94",
+    "no PL tone 146.94",
+    "touch-tone 123",
+    "courtesy tone 440",
+    "tone. 100 came",
+    "tone W1ABC",
+    "in 2027 tone access ends",
+    "the 146.2 tone board",
+    "tone\n1. Next",
+  )
+  expect stated_in(paragraph).is_empty()
+}

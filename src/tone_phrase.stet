@@ -1,0 +1,91 @@
+// Recognizes tone claims, such as "PL 100", "the tone is now 88.5" and "a 100 Hz tone".
+import ./call_sign
+import ./phrase { Phrase }
+import ./tokens { Tokens }
+import ./tone
+import ./verdict { Statement }
+
+// Whether a label is about something else, as in "no tone", "courtesy tone" or a PL-259 plug.
+fn is_not_an_access_tone(tokens: Tokens, label: Int) -> Bool {
+  before = if tokens.word(label - 1) == "-" and tokens.is_attached(label - 1) {
+    label - 2
+  } else {
+    label - 1
+  }
+
+  after = if tokens.word(label + 1) == "-" { label + 2 } else { label + 1 }
+  tokens.word(before) is "no" | "courtesy" | "touch" | "dtmf"
+    or (tokens.word(label) == "pl"
+      and tokens.is_attached(after)
+      and tokens.word(after) is "258" | "259" | "259s")
+}
+
+fn value_end(tokens: Tokens, value_at: Int) -> Int {
+  if tokens.word(value_at + 1) == "hz" { value_at + 2 } else { value_at + 1 }
+}
+
+fn read_value(tokens: Tokens, value_at: Int, kind: tone.Kind) -> Statement {
+  claim result is :unreadable_tone or (result is :tone(stated) and stated.is_standard())
+
+  unit = if tokens.word(value_at + 1) == "hz" { "hz" } else { "" }
+  :tone(tone.read("{tokens.word(value_at)}{unit}", kind) else return :unreadable_tone)
+}
+
+// Matches "PL 100", where the label is the tokens `start..end`.
+fn label_first(tokens: Tokens, start: Int, end: Int, kind: tone.Kind) -> Phrase? {
+  var value_at = phrase.value_position(tokens, end)
+  if tokens.word(value_at) is "-" | "\u{2013}" { value_at += 1 }
+  if not tokens.has_digit(value_at) or call_sign.has_usual_shape(tokens.word(value_at)) {
+    return none
+  }
+
+  Phrase {
+    start,
+    value_at,
+    end: value_end(tokens, value_at),
+    statement: read_value(tokens, value_at, kind),
+  }
+}
+
+// Matches "100 Hz tone" or "88.5 PL", where the label is the tokens `start..end`.
+fn value_first(tokens: Tokens, start: Int, end: Int, kind: tone.Kind) -> Phrase? {
+  last = if tokens.word(start - 1) == "access" { start - 2 } else { start - 1 }
+  has_unit = tokens.word(last) == "hz"
+  value_at = if has_unit { last - 1 } else { last }
+  if not tokens.has_digit(value_at) { return none }
+
+  // Without Hz, the number may just be the end of what came before: "in 2027 tone access ends".
+  statement = read_value(tokens, value_at, kind)
+  is_clear = match statement {
+    :tone(:pl(_)) => not tokens.is_band_frequency(value_at)
+    :tone(:dpl(_)) => kind == :dpl
+    else => false
+  }
+
+  if has_unit or is_clear { Phrase { start: value_at, value_at, end, statement } } else { none }
+}
+
+// Returns the claim that the label at `at` is part of. Tokens before `free` belong to earlier ones.
+pub fn at_label(tokens: Tokens, at: Int, free: Int) -> Phrase? {
+  claim if result is some(found) {
+    found.statement is :unreadable_tone
+      or (found.statement is :tone(stated) and stated.is_standard())
+  }
+
+  label_kind = try tone.labels.get(tokens.word(at))
+  if is_not_an_access_tone(tokens, at) { return none }
+
+  // "PL tone" is one label, which was tried at its first word.
+  if tokens.word(at) == "tone" and tone.labels.has(tokens.word(at - 1)) and at > free {
+    return none
+  }
+
+  kind = if tokens.word(at - 1) == "digital" { tone.Kind.dpl } else { label_kind }
+  end = if tokens.word(at + 1) == "tone" { at + 2 } else { at + 1 }
+  after = label_first(tokens, at, end, kind)
+  before = value_first(tokens, at, end, kind) else return after
+  if before.start < free { return after }
+
+  // With a number on each side, only Hz shows that the first one is the tone.
+  if tokens.word(before.value_at + 1) == "hz" { before } else { after else before }
+}
