@@ -1,5 +1,6 @@
 // Finds all the claims in a paragraph.
 import ./cues { Cue }
+import ./offset_phrase
 import ./phrase { Phrase }
 import ./tokens { Tokens }
 import ./tone_phrase
@@ -13,7 +14,9 @@ pub fn find(tokens: Tokens, found: [Cue]) -> List<Phrase> {
 
     next = match cue.kind {
       :tone_label => tone_phrase.at_label(tokens, cue.at, free)
-      :call_sign | :frequency | :repeater_word | :offset_label | :sign => none
+      :offset_label => offset_phrase.at_label(tokens, cue.at, free)
+      :sign => offset_phrase.at_sign(tokens, cue.at, free)
+      :call_sign | :frequency | :repeater_word => none
     }
 
     phrases.push(next else continue)

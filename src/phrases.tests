@@ -90,3 +90,83 @@ test "other uses of the words aren't claims" {
   )
   expect stated_in(paragraph).is_empty()
 }
+
+test "the spec's offset phrases" {
+  expect stated_in("minus shift or plus 600") == ["minus", "plus 600 kHz"]
+}
+
+test "an offset may give its direction and its size" {
+  paragraph = each(
+    "minus 600 these days",
+    "-600",
+    "\u{2212}600 kHz",
+    "(\u{2013}0.6)",
+    "-.600 MHz",
+    "146.94-600",
+    "a negative 600-kHz shift",
+    "a 600 kHz minus offset",
+    "minus offset of 600k",
+    "offset -0.6",
+    "Offset: - 600",
+    "the shift on W1ABC is now minus 600 kHz",
+    "the 600 kHz offset is negative",
+    "the offset is minus 600 these days",
+    "the offset changed from +600 to -600",
+  )
+  expect stated_in(paragraph) == ["minus 600 kHz"]
+  expect stated_in(each("plus 5.", "+5 MHz", "plus 5 and", "+5000", "+5 offset")) == ["plus 5 MHz"]
+  expect stated_in("offset +60") == ["plus 60 MHz"]
+}
+
+test "an offset may give just its direction" {
+  paragraph = each(
+    "a negative offset",
+    "the shift is minus there",
+    "offset (-)",
+    "146.94-",
+    "146.94- every night",
+    "146.94 MHz (-)",
+    "146.94, minus, as ever",
+    "146.94- 100.0",
+    "minus shift 146.94",
+    "146.94 minus 100",
+    "minus shift 5 days a week",
+  )
+  expect stated_in(paragraph) == ["minus"]
+  expect stated_in("147.00 + PL 100") == ["plus", "PL 100.0"]
+}
+
+test "an offset may give just its size" {
+  expect stated_in(each("a 600 kHz offset", "offset of 0.6", "Offset - 600 kHz")) == ["600 kHz"]
+  expect stated_in("offset-5") == ["5 MHz"]  // The hyphen may not be a sign.
+}
+
+test "everyday uses of plus, shift and dashes aren't claims" {
+  paragraph = each(
+    "20 members plus 5 guests",
+    "plus 600 feet of coax",
+    "the night shift",
+    "shift 2 starts",
+    "146.94 plus 147.00",
+    "146.94 plus the 440 machine",
+    "146.94 - our main machine",
+    "146.94--ours",
+    "146.94-146.34",
+    "146.94-MHz",
+    "-146.94 MHz",
+    "500-600",
+    "a - 600",
+    "+/-600",
+    "a surplus 600",
+    "146.94 plus or minus 5 kHz",
+    "10:00 -0500",
+    "-120 dBm",
+    "+1",
+    "plus 5:30",
+    "minus 5°",
+    "the offset plus a tone",
+    "Items:\n- offset errors",
+    "a drift of -2 kHz",
+  )
+  expect stated_in(paragraph).is_empty()
+}

@@ -1,0 +1,188 @@
+// Recognizes offset claims, such as "minus shift", "plus 600", "the offset is -0.6" and "146.94-".
+//
+// "Plus", "shift" and dashes are everyday English, so the less that a phrase says by itself, the
+// more is asked of its number and of the word after it.
+import ./frequency { Megahertz }
+import ./offset { Direction, Offset }
+import ./phrase { Phrase }
+import ./tokens { Tokens }
+import ./tone
+
+// A size that ends just before the token `end`.
+data Amount { size: Megahertz, has_unit: Bool, end: Int }
+
+// The sizes that are recognized with no unit. 100 isn't one, since "146.94+ 100" gives a tone.
+const usual_sizes: List<Megahertz> = [0.2, 0.3, 0.4, 0.5, 0.6, 0.7, 0.8, 0.9, 1.6, 5, 7.6]
+
+// Words that carry on after an offset. Most others say what a number counts: "plus 5 guests".
+const followers: List<Text> = [
+  "and", "with", "but", "as", "on", "for", "since", "now", "today", "too", "again", "instead",
+]
+
+// "Plus 600" is an offset unless one of these follows.
+const measures: List<Text> = [
+  "feet", "foot", "ft", "meters", "metres", "miles", "watts", "ohms", "volts", "hz", "dollars",
+  "members", "people", "contacts", "points", "more", "%",
+]
+
+fn is_label(tokens: Tokens, at: Int) -> Bool { offset.labels.has(tokens.word(at)) }
+
+fn is_dash(tokens: Tokens, at: Int) -> Bool { tokens.word(at) is "-" | "\u{2013}" }
+
+// Whether an offset could end just before `at`.
+fn is_ending(tokens: Tokens, at: Int) -> Bool {
+  word = tokens.word(at)
+  if tokens.is_mark(at) {
+    is_inside_number = tokens.is_attached(at)
+      and tokens.is_attached(at + 1)
+      and tokens.has_digit(at + 1)  // As in 5-10 or 5:30.
+    return not is_inside_number and word is not "$" | "%" | "°"
+  }
+
+  followers.has(word)
+    or tone.labels.has(word)
+    or is_label(tokens, at)
+    or tone.read(word, :pl) is not none
+}
+
+fn amount_at(tokens: Tokens, at: Int) -> Amount? {
+  word = tokens.word(at)
+  unit: offset.Unit? = match tokens.word(at + 1) {
+    "khz" | "k" => :khz
+    "mhz" => :mhz
+    else => none
+  }
+
+  // A bare number may be the repeater's frequency or its tone.
+  if tokens.is_band_frequency(at) and unit != :khz { return none }
+  if unit is none and tone.read(word, :pl) is not none { return none }
+
+  // -0500 is a time zone.
+  if word.starts_with("0") and not word.has('.') { return none }
+
+  size = try offset.read_size(word, unit)
+  Amount { size, has_unit: unit is not none, end: if unit is none { at + 1 } else { at + 2 } }
+}
+
+// Returns the amount at `at` if it's likely to be an offset, where a sign or a label is beside it,
+// but not both.
+fn likely_amount_at(tokens: Tokens, at: Int) -> Amount? {
+  amount = try amount_at(tokens, at)
+  is_likely = if amount.has_unit {
+    0.1 <= amount.size < 28
+  } else if tokens.word(at) == "600" {
+    not measures.has(tokens.word(amount.end))
+  } else {
+    usual_sizes.has(amount.size) and is_ending(tokens, amount.end)
+  }
+
+  if is_likely { amount } else { none }
+}
+
+fn follows_frequency(tokens: Tokens, at: Int) -> Bool {
+  var before = at - 1
+  if tokens.word(before) is "," | "(" { before -= 1 }
+  if tokens.word(before) == "mhz" { before -= 1 }
+  tokens.is_band_frequency(before)
+}
+
+// Returns the direction at `at`, unless the token is a hyphen, a bullet or part of "+/-".
+fn sign_at(tokens: Tokens, at: Int) -> Direction? {
+  direction = try offset.signs.get(tokens.word(at))
+  is_either_way = (tokens.word(at - 1) is "/" | "or" and offset.signs.has(tokens.word(at - 2)))
+    or (tokens.word(at + 1) is "/" | "or" and offset.signs.has(tokens.word(at + 2)))
+  if is_either_way { return none }
+  if not is_dash(tokens, at) { return direction }
+
+  if is_dash(tokens, at - 1) or is_dash(tokens, at + 1) { return none }
+  if tokens.is_attached(at) and not tokens.is_mark(at - 1) {
+    return if follows_frequency(tokens, at) { direction } else { none }
+  }
+
+  if tokens.is_attached(at + 1) or tokens.word(at - 1) is ":" | "=" | "is" {
+    direction
+  } else {
+    none
+  }
+}
+
+fn phrase_of(
+  start: Int,
+  value_at: Int,
+  end: Int,
+  direction: Direction?,
+  size: Megahertz?,
+) -> Phrase {
+  Phrase { start, value_at, end, statement: :offset(Offset { direction, size }) }
+}
+
+// Returns where a size begins that ends just before `at`, as in "600 kHz offset", and the size.
+fn size_before(tokens: Tokens, at: Int, free: Int) -> (Int, Megahertz)? {
+  for start in max(at - 2, free)..at {
+    if likely_amount_at(tokens, start) is some(amount) and amount.end == at {
+      return (start, amount.size)
+    }
+  }
+
+  none
+}
+
+// Matches "minus shift", which may have its size on either side.
+fn sign_and_label(tokens: Tokens, at: Int, free: Int, direction: Direction) -> Phrase {
+  if size_before(tokens, at, free) is some((start, size)) {
+    return phrase_of(start, start, at + 2, direction, size)
+  }
+
+  size_at = phrase.value_position(tokens, at + 2)
+  amount = likely_amount_at(tokens, size_at) else return phrase_of(at, at, at + 2, direction, none)
+  phrase_of(at, size_at, amount.end, direction, amount.size)
+}
+
+// Returns the claim that the sign at `at` is part of. Tokens before `free` belong to earlier ones.
+pub fn at_sign(tokens: Tokens, at: Int, free: Int) -> Phrase? {
+  direction = try sign_at(tokens, at)
+  if is_label(tokens, at + 1) { return sign_and_label(tokens, at, free, direction) }
+
+  if amount_at(tokens, at + 1) is some(amount) and is_label(tokens, amount.end) {
+    return phrase_of(at, at, amount.end + 1, direction, amount.size)
+  }
+
+  if likely_amount_at(tokens, at + 1) is some(amount) {
+    return phrase_of(at, at, amount.end, direction, amount.size)
+  }
+
+  // As in "146.94-", "147.00 (+)" or "146.94, minus, PL 100".
+  is_suffix = tokens.is_mark(at) and tokens.is_attached(at) and not tokens.is_attached(at + 1)
+  if follows_frequency(tokens, at) and (is_suffix or is_ending(tokens, at + 1)) {
+    return phrase_of(at, at, at + 1, direction, none)
+  }
+
+  none
+}
+
+// Returns the claim that the label at `at` is part of, where no sign came before it.
+pub fn at_label(tokens: Tokens, at: Int, free: Int) -> Phrase? {
+  if not is_label(tokens, at) { return none }
+
+  value_at = phrase.value_position(tokens, at + 1)
+  direction = sign_at(tokens, value_at)
+  if direction is not none
+      and amount_at(tokens, value_at + 1) is some(amount)
+      and (amount.has_unit or is_ending(tokens, amount.end)) {
+    return phrase_of(at, value_at, amount.end, direction, amount.size)
+  }
+
+  // In "the offset plus a tone", the sign is just a word. After "is", it's the value.
+  before = size_before(tokens, at, free)
+  is_linked = value_at > at + 1 and not tokens.has_digit(value_at + 1)
+  if direction is not none and (is_linked or is_ending(tokens, value_at + 1)) {
+    return phrase_of(before?.0 else at, value_at, value_at + 1, direction, before?.1)
+  }
+
+  if before is some((start, size)) { return phrase_of(start, start, at + 1, none, size) }
+
+  // A dash with a space after it only separates the label from its value.
+  size_at = if direction is none and is_dash(tokens, value_at) { value_at + 1 } else { value_at }
+  amount = try likely_amount_at(tokens, size_at)
+  phrase_of(at, size_at, amount.end, none, amount.size)
+}
