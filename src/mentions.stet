@@ -2,6 +2,7 @@
 import ./call_sign
 import ./cues { Cue }
 import ./directory { Directory, Repeater }
+import ./phrase
 import ./tokens { Tokens }
 
 // `repeaters` are those that the token `at` could mean. It's empty for a repeater that isn't in the
@@ -47,6 +48,8 @@ fn at_cue(tokens: Tokens, cue: Cue, listed: Directory) -> Mention? {
     :call_sign => listed_call_sign(tokens, cue.at, listed)
     :frequency => by_frequency(tokens, cue.at, listed)
     :repeater_word => unlisted_call_sign(tokens, cue.at - 1, listed)
+    :tone_label | :offset_label if phrase.is_preposition(tokens.word(cue.at + 1)) =>
+      unlisted_call_sign(tokens, cue.at + 2, listed)
     :tone_label | :offset_label | :sign => none
   }
 }
@@ -70,6 +73,8 @@ fn narrow(first: [Repeater], second: [Repeater]) -> List<Repeater> {
 
 // Returns the mentions in order.
 pub fn find(tokens: Tokens, found: [Cue], listed: Directory) -> List<Mention> {
+  claim are_in_order(result)
+
   var mentions = List<Mention>()
   for cue in found {
     var mention = at_cue(tokens, cue, listed) else continue
@@ -83,5 +88,25 @@ pub fn find(tokens: Tokens, found: [Cue], listed: Directory) -> List<Mention> {
     mentions.push(mention)
   }
 
+  mentions.sort_by(mention => mention.at)  // A cue may point at a token on either side of it.
   mentions
+}
+
+// Returns the nearest mention before the token `at`.
+pub fn nearest_before(mentions: [Mention], at: Int) -> read Mention? {
+  proved require are_in_order(mentions)
+  claim (result is none) == every mention in mentions { mention.at >= at }
+  claim if result is some(nearest) {
+    mentions.has(nearest)
+      and nearest.at < at
+      and every mention in mentions { mention.at <= nearest.at or mention.at >= at }
+  }
+
+  mentions.get(mentions.partition_point(mention => mention.at < at) - 1)
+}
+
+pub spec fn are_in_order(mentions: [Mention]) -> Bool {
+  every i in 0..mentions.size {
+    every j in i..mentions.size { mentions[i].at <= mentions[j].at }
+  }
 }

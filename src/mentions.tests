@@ -47,7 +47,7 @@ test "if they share no repeater, the nearer one counts" {
 }
 
 test "a repeater that isn't listed is a mention of nothing" {
-  expect named_in(each("147.33", "the K9ZZZ machine", "K9ZZZ/R")) == [""]
+  expect named_in(each("147.33", "the K9ZZZ machine", "K9ZZZ/R", "the tone on K9ZZZ")) == [""]
   expect named_in("W1ABC 147.33").last() == ""
 }
 

@@ -1,0 +1,70 @@
+// Checks a text's claims against the directory, a paragraph at a time.
+import ./cues { Cue }
+import ./directory { Directory, Repeater }
+import ./mentions { Mention }
+import ./paragraphs
+import ./phrase { Phrase }
+import ./phrases
+import ./tokens { Tokens }
+import ./verdict { Statement, Verdict }
+
+// One claim and its verdict. `repeaters` are those that it could be about.
+pub data Finding {
+  statement: Statement,
+  repeaters: List<Repeater>,
+  verdict: Verdict,
+  written: Text,
+  sentence: Text,
+}
+
+pub type Checker { listed: Directory, finder: cues.Finder }
+
+pub fn Checker.new(take listed: Directory) -> Checker {
+  finder = cues.Finder(listed)
+  Checker { listed, finder }
+}
+
+// Some tones, such as 146.2, look like frequencies. A tone claim's value only counts as one if it's
+// no tone at all, and is in the directory.
+fn Checker.without_tone_values(self, tokens: Tokens, found: [Cue], claims: [Phrase]) -> List<Cue> {
+  var values = Set<Int>()
+  for each in claims {
+    is_listed =
+      tokens.frequency(each.value_at) is some(value) and not @listed.on_frequency(value).is_empty()
+    if each.statement is :tone(_) or (each.statement is :unreadable_tone and not is_listed) {
+      values.add(each.value_at)
+    }
+  }
+
+  found.filter(cue => not values.has(cue.at))
+}
+
+fn check_phrase(paragraph: Str, tokens: Tokens, named: [Mention], found: Phrase) -> Finding {
+  proved require mentions.are_in_order(named)
+  claim result.statement == found.statement
+  claim result.verdict == verdict.judge(found.statement, result.repeaters)
+  claim result.repeaters == (mentions.nearest_before(named, found.value_at)?.repeaters else [])
+
+  repeaters = mentions.nearest_before(named, found.value_at)?.repeaters else []
+  (start, end) = (tokens.spans[found.start].start, tokens.spans[found.end - 1].end)
+  Finding {
+    statement: found.statement,
+    repeaters,
+    verdict: verdict.judge(found.statement, repeaters),
+    written: paragraph[start..end],
+    sentence: paragraphs.sentence_around(paragraph, start, end),
+  }
+}
+
+fn Checker.check_paragraph(self, paragraph: Str) -> List<Finding> {
+  tokens = Tokens(paragraph)
+  found = @finder.find(paragraph, tokens)
+  claims = phrases.find(tokens, found)
+  named = mentions.find(tokens, @without_tone_values(tokens, found, claims), @listed)
+  claims.map(each => check_phrase(paragraph, tokens, named, each))
+}
+
+// Returns a finding for each claim in a plain text, in order.
+pub fn Checker.check(self, text: Str) -> List<Finding> {
+  paragraphs.split(text).flat_map(paragraph => @check_paragraph(paragraph))
+}
