@@ -1,0 +1,73 @@
+// Reads a folder of notes.
+import io
+import time
+import extra/mime
+import ./document { Document }
+
+fn is_hidden(name: Str) -> Bool { name.split('/').any(part => part.starts_with(".")) }
+
+// Returns the last date in a path such as 2026/minutes-2026-03-04.txt.
+fn date_in(name: Str) -> time.Date? {
+  for at in reverse 0..name.size {
+    if time.Date.parse(name.bytes[at..].first_items(10)) is some(date) { return date }
+  }
+
+  none
+}
+
+fn date_of(entry: io.WalkEntry) -> Text {
+  if date_in(entry.name) is some(date) { return "{date}" }
+  "modified {time.date(entry.stat.modified.moment())}"
+}
+
+// Returns the text of a note, or none for another kind of file, such as a PDF or a Word document.
+fn decode(contents: [u8]) -> Text? {
+  text = mime.decode_web_page_lossy(contents, "text/plain")
+  is_other_format = text.has(0) or text.starts_with("%PDF-") or text.starts_with(`{\rtf`)
+  if is_other_format { none } else { text }
+}
+
+fn read_note(title: Str, entry: io.WalkEntry) -> Document {
+  // Reading a named pipe would wait forever.
+  is_file = io.stat(entry.path)?.kind == :file
+  if not is_file {
+    return Document { title, problems: ["it isn't a regular file"] }
+  }
+
+  text = decode(io.read(entry.path))
+    else return Document { title, problems: ["it isn't plain text"] }
+  Document { title, date: date_of(entry), texts: [text] }
+}
+
+fn unread(title: Str, failure: io.Error) -> Document {
+  Document { title, problems: ["{failure.reason}"] }
+}
+
+// Visits each note in a folder and the folders below it, in order of name. `shown` is the folder's
+// name for titles.
+pub fn each_note(folder: Path, shown: Str, visit: fn(Document)) {
+  top = shown.trim_suffix("/")
+  entries = io.walk(
+    folder,
+    enter: below => not is_hidden(below),
+    on_failure: (below, failure) => visit(unread("{top}/{below}", failure)),
+  )
+
+  for entry in entries {
+    if entry.stat.kind == :folder or is_hidden(entry.name) { continue }
+    title = "{top}/{entry.name}"
+    visit(read_note(title, entry) catch failure { unread(title, failure) })
+  }
+}
+
+test "a note's date is the last one in its path" {
+  expect date_in("2025-01-01/minutes-2026-03-04.txt") == time.Date.of(2026, 3, 4)
+  expect date_in(each("minutes.txt", "2026-02-30.txt", "2026-03")) is none
+}
+
+test "a note may be in UTF-8, UTF-16 or Windows-1252" {
+  expect decode("WØ".bytes) == "WØ"
+  expect decode([0xff, 0xfe, 'W', 0, 0xd8, 0]) == "WØ"
+  expect decode(['W', 0xd8]) == "WØ"
+  expect decode(each("%PDF-1.7", "PK\u{3}\u{4}\u{0}", `{\rtf1`).bytes) is none
+}
