@@ -78,7 +78,7 @@ test "a note that can't be read is listed, and the others are still checked" wit
   expected = """
     == Not read ==
 
-    notes/a.pdf: it isn't plain text
+    notes/a.pdf: it isn't plain text or HTML
     notes/b.txt: access is denied
 
     Claims in 3 documents: 0 contradictions, 0 unreadable, 1 correct, 0 not checked.

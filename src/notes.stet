@@ -3,6 +3,7 @@ import io
 import time
 import extra/mime
 import ./document { Document }
+import ./html_text
 
 fn is_hidden(name: Str) -> Bool { name.split('/').any(part => part.starts_with(".")) }
 
@@ -21,7 +22,11 @@ fn date_of(entry: io.WalkEntry) -> Text {
 }
 
 // Returns the text of a note, or none for another kind of file, such as a PDF or a Word document.
-fn decode(contents: [u8]) -> Text? {
+fn decode(name: Str, contents: [u8]) -> Text? {
+  if name.lower_ascii().cut_last('.').1 is some("html" | "htm") {
+    return html_text.plain(mime.decode_web_page_lossy(contents, "text/html"))
+  }
+
   text = mime.decode_web_page_lossy(contents, "text/plain")
   is_other_format = text.has(0) or text.starts_with("%PDF-") or text.starts_with(`{\rtf`)
   if is_other_format { none } else { text }
@@ -34,8 +39,8 @@ fn read_note(title: Str, entry: io.WalkEntry) -> Document {
     return Document { title, problems: ["it isn't a regular file"] }
   }
 
-  text = decode(io.read(entry.path))
-    else return Document { title, problems: ["it isn't plain text"] }
+  text = decode(entry.name, io.read(entry.path))
+    else return Document { title, problems: ["it isn't plain text or HTML"] }
   Document { title, date: date_of(entry), texts: [text] }
 }
 
@@ -66,8 +71,12 @@ test "a note's date is the last one in its path" {
 }
 
 test "a note may be in UTF-8, UTF-16 or Windows-1252" {
-  expect decode("WØ".bytes) == "WØ"
-  expect decode([0xff, 0xfe, 'W', 0, 0xd8, 0]) == "WØ"
-  expect decode(['W', 0xd8]) == "WØ"
-  expect decode(each("%PDF-1.7", "PK\u{3}\u{4}\u{0}", `{\rtf1`).bytes) is none
+  expect decode("a.txt", "WØ".bytes) == "WØ"
+  expect decode("a.txt", [0xff, 0xfe, 'W', 0, 0xd8, 0]) == "WØ"
+  expect decode("a.txt", ['W', 0xd8]) == "WØ"
+  expect decode("a.txt", each("%PDF-1.7", "PK\u{3}\u{4}\u{0}", `{\rtf1`).bytes) is none
+}
+
+test "a note may be a web page" {
+  expect decode("a.HTML", "<b>PL</b>&#32;100".bytes) == "PL 100"
 }

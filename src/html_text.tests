@@ -1,0 +1,24 @@
+import ./paragraphs
+
+fn paragraphs_of(source: Str) -> List<Text> { paragraphs.split(plain(source)) }
+
+test "blocks are paragraphs, and blank lines in the source aren't" {
+  expect paragraphs_of("<h1>a</h1><p>b\n\nc<div>d<br>e<br><br>f</div>") == ["a", "b c", "d e", "f"]
+  expect paragraphs_of("<pre>a\n\nb</pre>c\n\nd") == ["a", "b", "c d"]
+}
+
+test "inline tags and references don't break a phrase" {
+  expect paragraphs_of("P<b>L</b>&nbsp;<i>88</i>.5 &minus;600") == ["PL 88.5 \u{2212}600"]
+}
+
+test "each row of a table is a paragraph" {
+  expect paragraphs_of("<table><tr><td>a<td>b<tr><td>c</table>") == ["a b", "c"]
+}
+
+test "a list goes with the line before it" {
+  expect paragraphs_of("W1ABC:<ul><li>a</li><li>b</li></ul>c") == ["W1ABC:\n• a\n• b", "c"]
+}
+
+test "scripts, styles and comments aren't text" {
+  expect paragraphs_of("<title>a</title><style>b</style><script>c</script><!-- d -->e") == ["e"]
+}
