@@ -1,13 +1,15 @@
-// tonecheck DIRECTORY --notes FOLDER
+// tonecheck DIRECTORY [--archive MBOX]... [--notes FOLDER]... [--all]
 //
 // Lists the tone and offset claims that contradict a directory of repeaters.
 import cli
 import io
 import system
+import extra/mbox
 import extra/mime
 import ./checker { Checker }
 import ./directory { Directory }
 import ./document { Document }
+import ./mail
 import ./notes
 import ./report { Report }
 
@@ -15,11 +17,14 @@ import ./report { Report }
 // file with the columns call sign, frequency, offset and tone.
 data Options {
   directory: cli.File,
-  notes: List<cli.File>,  // a folder of notes
-  all: Bool,              // also list the claims that couldn't be checked
-} where not notes.is_empty(), "give --notes"
+  archive: List<cli.File>,  // an mbox file of newsletters
+  notes: List<cli.File>,    // a folder of notes
+  all: Bool,                // also list the claims that couldn't be checked
+} where not (archive.is_empty() and notes.is_empty()), "give --archive, --notes or both"
 
-Options is cli.Cli { directory as "DIRECTORY", notes as "--notes FOLDER" }
+Options is cli.Cli {
+  directory as "DIRECTORY", archive as "--archive MBOX", notes as "--notes FOLDER"
+}
 
 // Why a run had to stop, in words for the volunteer.
 data Failure { message: Text }
@@ -34,6 +39,20 @@ fn read_directory(file: cli.File) -> Directory {
 fn check_all(options: Options) -> Report {
   against = Checker(read_directory(options.directory))
   var results = Report()
+  for file in options.archive {
+    mail.each_message(
+      file.path(),
+      file.text(),
+      message => check(against, message, edit results),
+    ) catch e {
+      match e {
+        io.Error(failure) => fail failure
+        mbox.FormatError(_) => fail Failure { message: "{file.text()}: it isn't an mbox file" }
+        mbox.TooLargeError(_) => panic("a message's size isn't limited")
+      }
+    }
+  }
+
   for folder in options.notes {
     notes.each_note(folder.path(), folder.text(), note => check(against, note, edit results))
   }

@@ -120,3 +120,43 @@ test "a reader that goes away ends the tool with 141" with scenarios {
     expect process.wait_for_exit(1m) == 141
   })
 }
+
+const archive = """
+  From ann@example.org Sun Feb  1 10:00:00 2026
+  Subject: February
+
+  All is well on 146.94 (minus shift).
+
+  From ann@example.org Mon Mar  2 10:00:00 2026
+  Subject: March
+  Date: Sun, 1 Mar 2026 20:00:00 -0500
+  Content-Type: text/html
+  Content-Transfer-Encoding: quoted-printable
+
+  <p>Try <b>146.9=
+  4</b>, plus 600.</p>
+  """
+
+test "an archive is checked message by message, along with the notes" with scenarios {
+  expected = """
+    == Contradictions ==
+
+    news.mbox, message 2, "March" (2026-03-01)
+      Says "plus 600", but the directory has minus 600 kHz for W1ABC 146.940.
+      > Try 146.94, plus 600.
+
+    Claims in 3 documents: 1 contradiction, 0 unreadable, 2 correct, 0 not checked.
+
+    """
+  with_files([("news.mbox", archive), ("notes/a", "444.5 DPL 023")], () => {
+    expect run_command("list.csv --archive news.mbox --notes notes")
+      == CommandResult { exit_code: 1, stdout: expected }
+  })
+}
+
+test "a file that isn't an archive stops the run" with scenarios {
+  with_files([], () => {
+    expect run_command("list.csv --archive list.csv")
+      == CommandResult { exit_code: 2, stderr: "tonecheck: list.csv: it isn't an mbox file\n" }
+  })
+}

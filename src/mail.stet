@@ -1,0 +1,86 @@
+// Reads an mbox archive, and decodes each message into plain text.
+import io
+import system
+import time
+import zone
+import extra/mbox
+import extra/mime
+import ./document { Document }
+import ./html_text
+
+fn text_of(part: mime.Part) -> Text {
+  text = part.text_lossy()
+  if part.headers.content_type() == "text/html" { html_text.plain(text) } else { text }
+}
+
+fn word_count(parts: [mime.Part]) -> Int { parts.sum(part => text_of(part).words().count()) }
+
+// Only one version is read, so that no claim is listed twice. That's the plain one, unless it's a
+// stub such as "view this newsletter in your browser".
+fn body_of(message: mime.Part) -> List<mime.Part> {
+  plain = message.body_parts("text/plain")
+  rich = message.body_parts("text/html")
+  if word_count(rich) > 2 * word_count(plain) { rich } else { plain }
+}
+
+fn add_text(edit into: Document, part: mime.Part) {
+  _ = part.decoded_body_strict() catch e { into.problems.push("some text may be missing: {e}") }
+  into.texts.push(text_of(part))
+}
+
+// Whether an attachment has no words that a volunteer would expect to have checked.
+fn is_wordless(content_type: Str) -> Bool {
+  content_type.cut('/').0 is "image" | "audio" | "video" or content_type.ends_with("-signature")
+}
+
+// `mime.parse` limits how deeply messages can nest, and so how deep this goes.
+fn add_message(edit into: Document, message: mime.Part) {
+  body = body_of(message)
+  for part in body { add_text(edit into, part) }
+
+  for part in message.attachments() {
+    if body.any(shown => shown.start == part.start and shown.end == part.end) { continue }
+
+    content_type = part.headers.content_type()
+    name = part.headers.file_name()
+    if part.parts.first() is some(forwarded) {
+      add_message(edit into, forwarded)
+    } else if content_type is "text/plain" | "text/html" {
+      add_text(edit into, part)
+    } else if not is_wordless(content_type) {
+      into.problems.push("the attachment {name else content_type} isn't plain text or HTML")
+    }
+  }
+}
+
+// The date that the sender saw, or else the day that the message arrived.
+fn date_of(headers: mime.Headers, received_at: Moment?) -> time.Date? {
+  sent = zone.parse_email_date(headers.get_text("date") else "")
+  sent?.local_time().date else received_at.map(moment => time.date(moment))
+}
+
+// `place` says where the message is in its archive.
+fn decode(place: Str, message: mbox.Message) -> Document {
+  (root, flaws) = mime.parse(message.bytes, mime.Limits {})
+  subject = root.headers.get_text("subject") else ""
+
+  var decoded = Document {
+    title: if subject.is_blank() { place } else { "{place}, \"{subject}\"" },
+  }
+
+  if date_of(root.headers, message.received_at) is some(date) { decoded.date = "{date}" }
+  for flaw in flaws { decoded.problems.push("some text may be missing: {flaw}") }
+  add_message(edit decoded, root)
+  decoded
+}
+
+// Visits each message in turn. `shown` is the archive's name for titles.
+pub fn each_message(archive: Path, shown: Str, visit: fn(Document)) {
+  var file = io.reader(archive), reader = mbox.Reader.new(), number = 0
+  reader.max_message_bytes = system.no_limit
+  while reader.next(() => file.next()) is some(message) {
+    if message.is_folder_data() { continue }
+    number += 1
+    visit(decode("{shown}, message {number}", message))
+  }
+}
