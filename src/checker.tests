@@ -49,3 +49,116 @@ test "a tone that looks like a frequency isn't a mention" {
 test "nothing contradicts an empty field" {
   expect verdicts("N3DEF PL 100, minus 600") == ["empty_field N3DEF", "empty_field N3DEF"]
 }
+
+// ## A model of the spec
+// Each table gives a piece of text beside what it means, so the model has nothing to parse.
+
+// The directory in `rows`. "" is an empty field.
+table Named    | text: Str           | tone: Str | sign: Str | khz: Str {
+  w1abc        | "W1ABC"             | "100.0"   | "-"       | "600"
+  w1abc_output | "146.940 MHz"       | "100.0"   | "-"       | "600"
+  k2xyz        | "k2xyz/r"           | "023"     | "+"       | "600"
+  k2xyz_output | "147.0"             | "023"     | "+"       | "600"
+  n3def        | "N3DEF"             | ""        | ""        | ""
+  unlisted     | "the K9ZZZ machine" | ""        | ""        | ""
+}
+
+// "?" is an unreadable tone.
+table Said    | text: Str         | tone: Str | sign: Str | khz: Str {
+  pl_100      | "PL 100"          | "100.0"   | ""        | ""
+  tone_88     | "tone 88.5"       | "88.5"    | ""        | ""
+  pl_146      | "a 146.2 Hz tone" | "146.2"   | ""        | ""
+  dpl_023     | "DPL 023"         | "023"     | ""        | ""
+  dpl_100     | "DPL 100"         | "100"     | ""        | ""
+  pl_101      | "PL 101"          | "?"       | ""        | ""
+  dpl_089     | "DPL 089"         | "?"       | ""        | ""
+  minus_shift | "minus shift"     | ""        | "-"       | ""
+  plus_600    | "plus 600"        | ""        | "+"       | "600"
+  minus_5     | "-5 MHz"          | ""        | "-"       | "5000"
+  size_600    | "600 kHz offset"  | ""        | ""        | "600"
+}
+
+type Piece = name(Named) | say(Said) | chatter | new_paragraph
+
+fn is_wrong(said: Said, about: Named) -> Bool {
+  [(said.tone, about.tone), (said.sign, about.sign), (said.khz, about.khz)].any(
+    ((stated, stored)) => stated != "" and stored != "" and stated != stored
+  )
+}
+
+test "contradictions and unreadable tones match the model" (pieces: List<Piece>, wraps: Bool) {
+  var text = "", last: Named? = none, expected = List<Text>()
+  for piece in pieces {
+    words = match piece {
+      :name(named) => named.text
+      :say(said) => said.text
+      :chatter => "K1BOB brought 12 pies plus 5 cakes"
+      :new_paragraph => "\n\n"
+    }
+
+    text.add("{if wraps { words.replace(" ", "\n") } else { words }}; ")
+
+    match piece {
+      :name(named) => last = named
+      :new_paragraph => last = none
+      :say(said) if said.tone == "?" => expected.push("unreadable")
+      :say(said) => expected.push(
+        if last is some(about) and is_wrong(said, about) { "contradicts" } else { "passes" }
+      )
+      :chatter => {}
+    }
+  }
+
+  reported: List<Text> = check_text(text).map(finding => {
+    "{if finding.verdict is :contradicts | :unreadable { finding.verdict.name } else { "passes" }}"
+  })
+
+  expect reported == expected
+}
+
+const fragments: List<Text> = [
+  "W1ABC",
+  "146.94",
+  "146.2",
+  "K9ZZZ",
+  "repeater",
+  "PL",
+  "DPL",
+  "tone",
+  "shift",
+  "plus",
+  "-",
+  "+",
+  "\u{2013}",
+  "100",
+  "023",
+  "600",
+  ".6",
+  "Hz",
+  "kHz",
+  "MHz",
+  "is",
+  "for",
+  "from",
+  "to",
+  "access",
+  "(",
+  ")",
+  ",",
+  ".",
+  "/",
+  "r",
+  "Ø",
+  "\n",
+  "\n- ",
+  "99999999999999999999.9",
+]
+
+test "any jumble of phrases is quoted faithfully" (picks: List<(u8, Bool)>) {
+  text = picks
+    .map(((pick, is_spaced)) => fragments[pick % fragments.size] + if is_spaced { " " } else { "" })
+    .join("")
+  for finding in check_text(text) {
+    expect not finding.written.is_empty() and finding.sentence.contains(finding.written)
+  }
+}

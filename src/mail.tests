@@ -50,3 +50,13 @@ test "what can't be read is noted, and the rest is kept" {
   expect truncated.texts == ["PL 100"] and truncated.problems.size == 1
   expect decode_text("Content-Transfer-Encoding: base64\n\nUEwg!!M").problems.size == 1
 }
+
+test "a damaged message is decoded without a panic" (position: u16, new_byte: u8?) {
+  var bytes = multipart("mixed", [
+    "Content-Type: text/html; charset=utf-8\nContent-Transfer-Encoding: base64\n\nPHA+UEwgMTAw",
+    "Content-Type: message/rfc822\n\nContent-Transfer-Encoding: quoted-printable\n\nPL=20100",
+  ]).into_bytes()
+  at = Int(position) % bytes.size
+  if new_byte is some(byte) { bytes[at] = byte } else { bytes.truncate(at) }
+  expect decode("here", mbox.Message { bytes }).title.starts_with("here")
+}
