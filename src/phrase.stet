@@ -17,7 +17,9 @@ const links: List<Text> = [
 
 fn skip_links(tokens: Tokens, from: Int) -> Int {
   var at = from
-  while links.has(tokens.word(at)) { at += 1 }
+  while links.has(tokens.word(at)) or (tokens.word(at - 1), tokens.word(at)) == ("set", "at") {
+    at += 1
+  }
 
   // In "changed from 100 Hz to 88.5", the claim is the new value.
   if tokens.word(at) == "from" {

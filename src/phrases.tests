@@ -19,6 +19,9 @@ test "a tone may follow its label" {
   paragraph = each(
     "pl100",
     "PL-100",
+    "**PL:** 100",
+    "PL (CTCSS) 100",
+    "the tone is set at 100 Hz",
     "PL: 100.0",
     "PL - 100",
     "(PL=100Hz)",
@@ -121,6 +124,7 @@ test "an offset may give its direction and its size" {
 test "an offset may give just its direction" {
   paragraph = each(
     "a negative offset",
+    "minus-shift",
     "the shift is minus there",
     "offset (-)",
     "146.94-",

@@ -1,6 +1,7 @@
 // Cuts a paragraph into words, numbers and marks, so that phrases can be matched a token at a time.
 import unicode
 import ./frequency { Megahertz }
+import ./offset
 import ./tone
 
 pub data Span { start: Int, end: Int }
@@ -19,11 +20,14 @@ fn is_digit_at(text: Str, at: Int) -> Bool { text.get(at) is some('0'..='9') }
 
 fn is_unit(word: Str) -> Bool { word is "hz" | "khz" | "k" | "mhz" }
 
-// A number takes in one comma, so that 88,5 and 100,000 aren't mistaken for 88 and 100.
+// A number takes in one comma, so that 88,5 and 100,000 aren't mistaken for 88 and 100. But
+// 100,147.0 is a tone and then a frequency.
 fn number_end(text: Str, start: Int) -> Int {
   var end = text.bytes.skip(start, digits)
   if text.get(end) is some(',') and is_digit_at(text, end + 1) {
-    end = text.bytes.skip(end + 1, digits)
+    after = text.bytes.skip(end + 1, digits)
+    if text.get(after) is some('.') and is_digit_at(text, after + 1) { return end }
+    end = after
   }
 
   while text.get(end) is some('.') and is_digit_at(text, end + 1) {
@@ -53,21 +57,23 @@ fn token_end(text: Str, start: Int) -> Int {
   start + max(word_at(text, start).size, text[start..].first_chars(1).size)
 }
 
+// Emphasis and quotation marks count as spaces, and so do the hyphens in 100-Hz and minus-shift.
+fn is_ignored(text: Str, start: Int, end: Int) -> Bool {
+  token = text[start..end]
+  if token != "-" { return token is " " | "*" | "_" | "\"" | "“" | "”" }
+
+  next = word_at(text, end)
+  text.get(start - 1) is some(byte)
+    and (byte.is_digit() or byte.is_letter())
+    and (is_unit(next) or offset.labels.has(next))
+}
+
 pub fn Tokens.new(paragraph: Str) -> Tokens {
   lower = paragraph.lower_ascii()
   var spans = List<Span>(), start = 0
   while start < lower.size {
-    // The hyphen in 100-Hz counts as a space.
-    if lower[start] == ' '
-        or (lower[start] == '-'
-          and is_digit_at(lower, start - 1)
-          and is_unit(word_at(lower, start + 1))) {
-      start += 1
-      continue
-    }
-
     end = token_end(lower, start)
-    spans.push(Span { start, end })
+    if not is_ignored(lower, start, end) { spans.push(Span { start, end }) }
     start = end
   }
 

@@ -23,8 +23,18 @@ test "a frequency has a point, and isn't a price or a tone" {
   expect tokens.frequency(each(1, 3, 4, 9)) is none
 }
 
-test "no text is lost but spaces and hyphens" (paragraph: Text) {
+test "a comma before a frequency ends a number" { expect cut("100,147.0") == "100|,|147.0" }
+
+test "emphasis and quotation marks are passed over" {
+  expect cut("**PL:** _100_ “88.5” minus-shift") == "pl|:|100|88.5|minus|shift"
+}
+
+fn without_ignored(text: Str) -> List<Char> {
+  text.char_list().filter(c => c is not ' ' | '-' | '*' | '_' | '"' | '“' | '”')
+}
+
+test "no text is lost but spaces, hyphens, emphasis and quotation marks" (paragraph: Text) {
   tokens = Tokens(paragraph)
   kept = tokens.spans.map(span => "{paragraph[span.start..span.end]}").join("")
-  expect kept.replace("-", "") == paragraph.replace("-", "").replace(" ", "")
+  expect without_ignored(kept) == without_ignored(paragraph)
 }

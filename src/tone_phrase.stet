@@ -81,7 +81,8 @@ pub fn at_label(tokens: Tokens, at: Int, free: Int) -> Phrase? {
   }
 
   kind = if tokens.word(at - 1) == "digital" { tone.Kind.dpl } else { label_kind }
-  end = if tokens.word(at + 1) == "tone" { at + 2 } else { at + 1 }
+  is_in_parentheses = tokens.word(at - 1) == "(" and tokens.word(at + 1) == ")"
+  end = if is_in_parentheses or tokens.word(at + 1) == "tone" { at + 2 } else { at + 1 }
   after = label_first(tokens, at, end, kind)
   before = value_first(tokens, at, end, kind) else return after
   if before.start < free { return after }
