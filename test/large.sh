@@ -1,0 +1,29 @@
+#!/bin/sh
+# Runs the built program on far more than a club has: 10,000 repeaters, 20,000 newsletters, and
+# notes that are one huge paragraph.
+set -eu
+
+awk 'BEGIN {
+  print "call sign,frequency,offset,tone"
+  for (n = 0; n < 10000; n++) printf "W%dX,%.3f,-0.6,100.0\n", n, 440 + n % 400 * 0.025
+}' > list.csv
+
+awk 'BEGIN {
+  for (n = 0; n < 20000; n++) {
+    printf "From ann@example.org Sun Feb  1 10:00:00 2026\nSubject: Issue %d\n\n", n
+    for (line = 0; line < 20; line++) print "The club met on Tuesday, and 20 members plus 5 guests came."
+    printf "\nW%dX has PL 88.5, minus shift.\n\n", n % 10000
+  }
+}' > news.mbox
+
+mkdir notes
+awk 'BEGIN { for (n = 0; n < 50000; n++) print "W1X PL 100 plus 600" }' > notes/table
+for word in tone is - 1. 'tone for W1X' 'tone of 146.94' '146.94 on'; do
+  awk -v word="$word" 'BEGIN { for (n = 0; n < 50000; n++) print word }' > "notes/just $word"
+done
+
+code=0
+"$PROGRAM" list.csv --archive news.mbox --notes notes > out || code=$?
+[ "$code" = 1 ]
+summary='Claims in 20,008 documents: 70,000 contradictions, 50,000 unreadable, 70,000 correct, 0 not checked.'
+[ "$(tail -n 1 out)" = "$summary" ] || { tail -n 1 out; exit 1; }
