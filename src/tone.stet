@@ -39,6 +39,12 @@ fn spells(digits: Str, hertz: Str) -> Bool {
   digits == hertz or hertz.strip_suffix(".0") == digits or digits.strip_suffix("0") == hertz
 }
 
+spec fn is_same_number(digits: Str, hertz: Str) -> Bool {
+  digits == hertz
+    or digits.bytes + ".0".bytes == hertz.bytes
+    or digits.bytes == hertz.bytes + "0".bytes
+}
+
 spec fn is_octal_code(digits: Str) -> Bool {
   digits.size == 3 and every digit in digits.bytes { '0' <= digit <= '7' }
 }
@@ -46,7 +52,7 @@ spec fn is_octal_code(digits: Str) -> Bool {
 // Reads a bare number. 100 and 123 are both a table value and a code, and the table wins.
 fn read_digits(digits: Str, kind: Kind) -> Tone? {
   claim if result is some(:pl(hertz)) {
-    kind != :dpl and standard_tones.has(hertz) and spells(digits, hertz)
+    kind != :dpl and standard_tones.has(hertz) and is_same_number(digits, hertz)
   }
 
   claim if result is some(:dpl(code)) { kind != :pl and is_octal_code(code) and code == digits }

@@ -1,4 +1,4 @@
-test "a table value is read however many zeros it's written with" {
+test "a table value is read with or without its zeros and its unit" {
   expect read(each("100", "100.0", "100.00", "100Hz", "100.0 hz"), each(Kind.pl, Kind.either))
     == :pl("100.0")
   expect read("88.50", :pl) == :pl("88.5")
