@@ -3,6 +3,13 @@
 ## Open questions
 - **Which tone table is "the standard" one?** We use the 50 CTCSS tones from 67.0 to 254.1 Hz.
 - **What form does the directory have?** The spec doesn't say. We read a CSV file.
+- **Is a repeater that isn't in the directory a "repeater mention"?** We say yes, so that its claims
+  aren't held against the repeater before it. That covers a frequency in a repeater band, and a call
+  sign in "K9ZZZ/R", "K9ZZZ repeater", "K9ZZZ machine" or "tone for K9ZZZ". Any other unknown call
+  sign is taken for a member's, and passed over.
+- **Should a wrong frequency be reported?** The spec's claims are tones and offsets, so we don't. In
+  "W1ABC 146.49 PL 88.5", the tone is about an unlisted repeater, and only `--all` shows it.
+- **Is "tone 131" the code 131, or short for 131.8?** It's three octal digits, so we read the code.
 
 ## Rules that must always hold
 1. Every claim that contradicts the directory is listed, with its message, its date and its sentence.
@@ -13,3 +20,43 @@
 5. Nothing contradicts a field that the directory leaves empty.
 6. A message or a note that couldn't be read is never passed over in silence.
 7. The directory, the archive and the notes are never changed.
+
+## Other rules
+Tones
+- PL, CTCSS or Hz calls for a table value, and DPL, DCS, DTCS or D calls for a code. So "PL 023" and
+  "DPL 88.5" are unreadable. With just "tone", 100 and 123 are table values.
+- Nothing is rounded, so "PL 88" is unreadable. So is an inverted code, such as 023I.
+- An unreadable tone is listed even if it follows no repeater. It doesn't change the exit code.
+- A label with no number isn't a claim. Nor are "no tone", courtesy, touch and DTMF tones, or PL-259.
+- In "changed from 100 to 88.5", only the new value is a claim.
+- Any tone contradicts a directory's `none`.
+
+Offsets
+- Direction and size are compared separately, each only if both sides give it. A directory's `0.6`
+  has no direction, and its `0`, `none` or `simplex` is contradicted by either direction.
+- With no unit, a size of 100 or more is in kHz, and a smaller one is in MHz.
+- With only a sign or only "offset" or "shift" beside it, a number has to look like an offset: 100 kHz
+  to under 28 MHz with a unit, or else 200 to 900 kHz in hundreds, 1.6, 5 or 7.6 MHz. The next word
+  counts too, so "plus 5 guests" and "plus 600 feet" aren't claims.
+- A dash with a space on each side isn't a minus sign, except after ":", "=" or "is". "Up" and "down"
+  aren't directions.
+
+Mentions
+- A call sign or a frequency that several repeaters share could mean any of them, and a claim has to be
+  wrong for all of them. A call sign and a frequency side by side pick the repeater that has both.
+- A frequency needs a decimal point. A repeater's input frequency names it too, unless that's another's
+  output. An unknown frequency that's marked as an input isn't a mention.
+- A call sign in a mail or web address isn't a mention.
+
+Text
+- A paragraph ends at a blank line, a rule such as `-----`, a change in `>` quoting, or an HTML block
+  or table row. Claims in quoted replies are checked like any others.
+- A quoted sentence is cut at 300 bytes on each side of the claim.
+- Of a message's plain and HTML versions, the plain one is read, unless the other has over twice the
+  words. Text attachments and forwarded messages are read as part of the message that holds them.
+  Pictures, sound, video and signatures are passed over without a notice.
+- A message's date is its Date header's, or else the day that it arrived. A note's is the last
+  YYYY-MM-DD in its path below the folder, or else the day that it was modified, in UTC.
+- Subfolders of notes are read. Names that begin with a dot are skipped, and a link that leads out of
+  the folder isn't followed.
+- One cell of the directory that can't be read stops the run, with its line number.
