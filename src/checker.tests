@@ -46,6 +46,15 @@ test "a tone that looks like a frequency isn't a mention" {
   expect verdicts("W1ABC tone\n147.00 plus shift") == ["unreadable W1ABC", "agrees K2XYZ"]
 }
 
+test "a frequency with two decimals is a mention even after a tone label, unless it's a tone" {
+  expect verdicts("W1ABC PL {each("147.33", "147.330", "146.30", "446.00625")} plus shift")
+    == ["unreadable W1ABC", "no_repeater"]
+  expect verdicts("W1ABC PL 146.200 plus shift") == ["unreadable W1ABC", "empty_field N3DEF"]
+  expect verdicts("W1ABC PL 146.20 plus shift") == ["contradicts W1ABC", "contradicts W1ABC"]
+  expect verdicts("W1ABC PL {each("88.55", "147.33 Hz")} plus shift")
+    == ["unreadable W1ABC", "contradicts W1ABC"]
+}
+
 test "nothing contradicts an empty field" {
   expect verdicts("N3DEF PL 100, minus 600") == ["empty_field N3DEF", "empty_field N3DEF"]
 }

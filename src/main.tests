@@ -160,3 +160,46 @@ test "a file that isn't an archive stops the run" with scenarios {
       == CommandResult { exit_code: 2, stderr: "tonecheck: list.csv: it isn't an mbox file\n" }
   })
 }
+
+// ## Lists of repeaters, and offsets with no unit
+
+const club_repeaters = """
+  call sign,frequency,offset,tone
+  W1ABC,146.940,-0.6,100.0
+  K2XYZ,147.000,+0.6,88.5
+  KB0QRS,146.610,-0.6,131.8
+  """
+
+fn expect_report(note: Str, expected: CommandResult) {
+  with_files([("club.csv", club_repeaters), ("notes/2026-05-01.txt", "{note}\n")], () => {
+    expect run_command("club.csv --notes notes --all") == expected
+  })
+}
+
+test "an unlisted frequency after a tone label begins the next repeater" with scenarios {
+  note = """
+    146.940 (-) 103 PL
+    147.330 (+) 67.0 PL
+    """
+  expected = """
+    == Unreadable tones ==
+
+    notes/2026-05-01.txt (2026-05-01)
+      Says "PL 147.330", which can't be read as a tone. The directory has PL 100.0 for W1ABC 146.940.
+      > 146.940 (-) 103 PL 147.330 (+) 67.0 PL
+
+    == Not checked ==
+
+    notes/2026-05-01.txt (2026-05-01)
+      Says "+", but not after a repeater that's in the directory.
+      > 146.940 (-) 103 PL 147.330 (+) 67.0 PL
+
+    notes/2026-05-01.txt (2026-05-01)
+      Says "67.0 PL", but not after a repeater that's in the directory.
+      > 146.940 (-) 103 PL 147.330 (+) 67.0 PL
+
+    Claims in 1 document: 0 contradictions, 1 unreadable, 1 correct, 2 not checked.
+
+    """
+  expect_report(note, CommandResult { stdout: expected })
+}
