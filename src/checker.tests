@@ -3,6 +3,7 @@ const rows = """
   W1ABC,146.94,-600,100.0
   K2XYZ,147.00,+600,D023
   N3DEF,146.20,,
+  W4GHI,,+600,67.0
   """
 
 fn check_text(text: Str) -> List<Finding> { Checker(directory.read(rows)).check(text) }
@@ -53,6 +54,11 @@ test "a frequency with two decimals is a mention even after a tone label, unless
   expect verdicts("W1ABC PL 146.20 plus shift") == ["contradicts W1ABC", "contradicts W1ABC"]
   expect verdicts("W1ABC PL {each("88.55", "147.33 Hz")} plus shift")
     == ["unreadable W1ABC", "contradicts W1ABC"]
+}
+
+test "the end of one line of a list doesn't hide the repeater on the next" {
+  ending = each("146.340 input", "146.340 /", "$", "W4GHI")
+  expect verdicts("146.940 {ending}\n147.330 (+) PL 88.5") == ["no_repeater", "no_repeater"]
 }
 
 test "nothing contradicts an empty field" {
@@ -124,6 +130,44 @@ test "contradictions and unreadable tones match the model" (pieces: List<Piece>,
 
   expect reported == expected
 }
+
+// ## Lists with one repeater to a line
+
+// How a line begins, and whose frequency that is in `rows`.
+table Output  | text: Str   | call_sign: Str {
+  w1abc       | "146.940"   | "W1ABC"
+  k2xyz       | "147.000"   | "K2XYZ"
+  like_a_tone | "146.200"   | "N3DEF"
+  unlisted    | "147.330"   | ""
+  narrow_band | "446.00625" | ""
+}
+
+// The claims that are followed up. No other cell of a line has 71.9 or 1.6 in it.
+const traced_claims: List<Text> = ["PL 71.9", "71.9 PL", "71.9 Hz tone", "(+1.6)", "-1.6 MHz"]
+
+const other_cells: List<Text> = [
+  "PL", "103 PL", "100.0 PL", "146.2 PL", "tone:", "DCS -", "tone of", "PL for", "offset",
+  "minus shift", "+", "(-)", "W1ABC", "W4GHI", "W4GHI/R,", "K9ZZZ repeater", "146.340 input",
+  "input:", "146.340 /", "$", "Mt. Tom",
+]
+
+data Line { output: Output, traced: u8, cells: List<u8> }
+
+test "a claim in a list is about its own line, however the line above ends" (lines: List<Line>) {
+  var text = "", expected = List<Text>()
+  for line in lines {
+    cells = line.cells.map(pick => other_cells[pick % other_cells.size]).join(" ")
+    text.add("{line.output.text} {traced_claims[line.traced % traced_claims.size]} at {cells}\n")
+    expected.push(line.output.call_sign)
+  }
+
+  held_against = check_text(text)
+    .filter(finding => finding.written.contains("71.9") or finding.written.contains("1.6"))
+    .map(finding => finding.repeaters.map(each => each.call_sign).join(" "))
+  expect held_against == expected
+}
+
+// ## Any text at all
 
 const fragments: List<Text> = [
   "W1ABC",
