@@ -1,15 +1,7 @@
 # Notes
 
 ## Open questions
-- **Which tone table is "the standard" one?** We use the 50 CTCSS tones from 67.0 to 254.1 Hz.
-- **What form does the directory have?** The spec doesn't say. We read a CSV file.
-- **Is a repeater that isn't in the directory a "repeater mention"?** We say yes, so that its claims
-  aren't held against the repeater before it. That covers a frequency in a repeater band, and a call
-  sign in "K9ZZZ/R", "K9ZZZ repeater", "K9ZZZ machine" or "tone for K9ZZZ". Any other unknown call
-  sign is taken for a member's, and passed over.
-- **Should a wrong frequency be reported?** The spec's claims are tones and offsets, so we don't. In
-  "W1ABC 146.49 PL 88.5", the tone is about an unlisted repeater, and only `--all` shows it.
-- **Is "tone 131" the code 131, or short for 131.8?** It's three octal digits, so we read the code.
+None.
 
 ## Rules that must always hold
 1. Every claim that contradicts the directory is listed, with its message, its date and its sentence.
@@ -23,8 +15,9 @@
 
 ## Other rules
 Tones
+- The standard table is the 50 CTCSS tones from 67.0 to 254.1 Hz.
 - PL, CTCSS or Hz calls for a table value, and DPL, DCS, DTCS or D calls for a code. So "PL 023" and
-  "DPL 88.5" are unreadable. With just "tone", 100 and 123 are table values.
+  "DPL 88.5" are unreadable. With just "tone", 100 and 123 are table values, and 131 is a code.
 - Nothing is rounded, so "PL 88" is unreadable. So is an inverted code, such as 023I.
 - An unreadable tone is listed even if it follows no repeater. It doesn't change the exit code.
 - A label with no number isn't a claim. Nor are "no tone", courtesy, touch and DTMF tones, or PL-259.
@@ -42,6 +35,11 @@ Offsets
   aren't directions.
 
 Mentions
+- A repeater that isn't in the directory is a mention too, so that its claims aren't held against the
+  repeater before it. That covers a frequency in a repeater band, and a call sign in "K9ZZZ/R", "K9ZZZ
+  repeater", "K9ZZZ machine" or "tone for K9ZZZ". Any other unknown call sign is taken for a member's.
+- A wrong frequency isn't reported. In "W1ABC 146.49 PL 88.5", the tone is about an unlisted repeater,
+  and only `--all` shows it.
 - A call sign or a frequency that several repeaters share could mean any of them, and a claim has to be
   wrong for all of them. A call sign and a frequency side by side pick the repeater that has both.
 - A frequency needs a decimal point. A repeater's input frequency names it too, unless that's another's
