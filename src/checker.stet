@@ -25,13 +25,14 @@ pub fn Checker.new(take listed: Directory) -> Checker {
 }
 
 // Some tones, such as 146.2, look like frequencies. A tone claim's value only counts as one if it's
-// no tone at all, and is in the directory.
+// no tone at all, and is either in the directory or clearly written as a frequency.
 fn Checker.without_tone_values(self, tokens: Tokens, found: [Cue], claims: [Phrase]) -> List<Cue> {
   var values = Set<Int>()
   for each in claims {
     is_listed =
       tokens.frequency(each.value_at) is some(value) and not @listed.on_frequency(value).is_empty()
-    if each.statement is :tone(_) or (each.statement is :unreadable_tone and not is_listed) {
+    is_mention = is_listed or tokens.is_clear_frequency(each.value_at)
+    if each.statement is :tone(_) or (each.statement is :unreadable_tone and not is_mention) {
       values.add(each.value_at)
     }
   }

@@ -107,6 +107,13 @@ pub fn Tokens.is_band_frequency(self, at: Int) -> Bool {
   @frequency(at) is some(value) and frequency.is_in_a_band(value)
 }
 
+fn Tokens.decimals(self, at: Int) -> Int { @word(at).cut('.').1?.size else 0 }
+
+// Whether a number is a frequency wherever it stands, as 147.33 is. 146.3 may be a mistyped tone.
+pub fn Tokens.is_clear_frequency(self, at: Int) -> Bool {
+  @is_band_frequency(at) and @decimals(at) >= 2 and tone.read(@word(at), :pl) is none
+}
+
 // Returns the token that begins at a byte offset, if one does.
 pub fn Tokens.starting_at(self, offset: Int) -> Int? {
   at = @spans.partition_point(span => span.start < offset)
