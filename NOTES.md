@@ -12,6 +12,8 @@ None.
 5. Nothing contradicts a field that the directory leaves empty.
 6. A message or a note that couldn't be read is never passed over in silence.
 7. The directory, the archive and the notes are never changed.
+8. In a list with one repeater to a line, each line beginning with a repeater-band frequency to three
+   decimals, no tone or offset is held against a repeater that only an earlier line names.
 
 ## Other rules
 Tones
@@ -47,6 +49,8 @@ Mentions
 - A number straight after a tone label is a mention if it isn't a table tone, and is either in the
   directory or in a repeater band with two or more decimals. So "PL 147.33" is both an unreadable tone
   and a mention, while "PL 146.3" is just unreadable, and "PL 146.2" is just a tone.
+- Where two lines in a row begin with a repeater-band frequency to three or more decimals, the second
+  begins a new mention, even if the first ends in "input" or a call sign.
 - A call sign in a mail or web address isn't a mention.
 
 Text

@@ -2,7 +2,7 @@
 import ./cues { Cue }
 import ./directory { Directory, Repeater }
 import ./mentions { Mention }
-import ./paragraphs
+import ./paragraphs { Paragraph }
 import ./phrase { Phrase }
 import ./phrases
 import ./tokens { Tokens }
@@ -57,12 +57,12 @@ fn check_phrase(paragraph: Str, tokens: Tokens, named: [Mention], found: Phrase)
   }
 }
 
-fn Checker.check_paragraph(self, paragraph: Str) -> List<Finding> {
-  tokens = Tokens(paragraph)
-  found = @finder.find(paragraph, tokens)
+fn Checker.check_paragraph(self, paragraph: Paragraph) -> List<Finding> {
+  tokens = Tokens(paragraph.text, paragraph.line_starts)
+  found = @finder.find(paragraph.text, tokens)
   claims = phrases.find(tokens, found)
   named = mentions.find(tokens, @without_tone_values(tokens, found, claims), @listed)
-  claims.map(each => check_phrase(paragraph, tokens, named, each))
+  claims.map(each => check_phrase(paragraph.text, tokens, named, each))
 }
 
 // Returns a finding for each claim in a plain text, in order.

@@ -61,6 +61,11 @@ test "the end of one line of a list doesn't hide the repeater on the next" {
   expect verdicts("146.940 {ending}\n147.330 (+) PL 88.5") == ["no_repeater", "no_repeater"]
 }
 
+test "a line that's only wrapped carries on from the one above" {
+  expect verdicts("Use 146.940, input\n147.330, PL 100") == ["agrees W1ABC"]
+  expect verdicts("Use W4GHI\n147.330, PL 67") == ["agrees W4GHI"]
+}
+
 test "nothing contradicts an empty field" {
   expect verdicts("N3DEF PL 100, minus 600") == ["empty_field N3DEF", "empty_field N3DEF"]
 }

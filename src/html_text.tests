@@ -1,6 +1,8 @@
 import ./paragraphs
 
-fn paragraphs_of(source: Str) -> List<Text> { paragraphs.split(plain(source)) }
+fn paragraphs_of(source: Str) -> List<Text> {
+  paragraphs.split(plain(source)).map(paragraph => paragraph.text)
+}
 
 test "blocks are paragraphs, and blank lines in the source aren't" {
   expect paragraphs_of("<h1>a</h1><p>b\n\nc<div>d<br>e<br><br>f</div>") == ["a", "b c", "d e", "f"]

@@ -33,6 +33,7 @@ fn unlisted_call_sign(tokens: Tokens, at: Int, listed: Directory) -> Mention? {
 
 fn by_frequency(tokens: Tokens, at: Int, listed: Directory) -> Mention? {
   repeaters = listed.on_frequency(try tokens.frequency(at))
+  if tokens.begins_next_row(at) { return Mention { at, repeaters } }
 
   // As in "146.94/146.34" or "input is 146.34", where the directory may not give the offset.
   is_input = (tokens.word(at - 1) == "/" and tokens.is_band_frequency(at - 2))
@@ -59,7 +60,8 @@ const name_joiners: List<Text> = cues.repeater_words
 
 // Whether two tokens are parts of one name, as in "W1ABC (146.94)" or "W1ABC/R on 146.94".
 fn are_one_name(tokens: Tokens, first: Int, second: Int) -> Bool {
-  every at in first + 1..second { name_joiners.has(tokens.word(at)) }
+  not tokens.begins_next_row(second)
+    and every at in first + 1..second { name_joiners.has(tokens.word(at)) }
 }
 
 // Uses the first part of a name to tell which repeaters its second part means.

@@ -1,6 +1,9 @@
 // Splits plain text into paragraphs, and finds the sentence around a place in one.
 import unicode
 
+// `line_starts` are the byte offsets in `text` at which the writer's lines began.
+pub data Paragraph { text: Text = "", line_starts: List<Int> = [] }
+
 // Removes the > marks of a quoted reply from a line, and returns how many there were.
 fn unquote(line: Str) -> (Int, Str) {
   var depth = 0, rest = unicode.trim(line)
@@ -25,12 +28,12 @@ fn is_numbered(line: Str, number: Int) -> Bool {
 
 // Returns each paragraph with its lines joined, so that a phrase is found however it was wrapped.
 // Words are one space apart, except that an item of a list begins after a line feed.
-pub fn split(text: Str) -> List<Text> {
-  var paragraphs = List<Text>(), current = "", current_depth = 0, next_number = 1
+pub fn split(text: Str) -> List<Paragraph> {
+  var paragraphs = List<Paragraph>(), current = Paragraph {}, current_depth = 0, next_number = 1
   for raw_line in text.replace("\r\n", "\n").replace("\r", "\n").split('\n') {
     (depth, line) = unquote(raw_line)
-    if (is_separator(line) or depth != current_depth) and not current.is_empty() {
-      paragraphs.push(replace(edit current, ""))
+    if (is_separator(line) or depth != current_depth) and not current.text.is_empty() {
+      paragraphs.push(replace(edit current, Paragraph {}))
     }
 
     current_depth = depth
@@ -41,14 +44,15 @@ pub fn split(text: Str) -> List<Text> {
     is_item = is_bullet(line) or is_numbered(line, next_number)
     if is_numbered(line, next_number) { next_number += 1 }
 
-    if not current.is_empty() {
-      current.add(if is_item { "\n" } else { " " })
+    if not current.text.is_empty() {
+      current.text.add(if is_item { "\n" } else { " " })
     }
 
-    current.add(unicode.words(line).join(" "))
+    current.line_starts.push(current.text.size)
+    current.text.add(unicode.words(line).join(" "))
   }
 
-  if not current.is_empty() { paragraphs.push(current) }
+  if not current.text.is_empty() { paragraphs.push(current) }
 
   paragraphs
 }

@@ -7,7 +7,8 @@ import ./tone
 pub data Span { start: Int, end: Int }
 
 // `spans` are byte offsets, and are the same in the paragraph as in its lower-case copy.
-pub type Tokens { lower: Text, pub readonly spans: List<Span> }
+// `line_openers` has the first token of each of the writer's lines.
+pub type Tokens { lower: Text, pub readonly spans: List<Span>, line_openers: List<Int> }
 
 const digits = ascii_set("0123456789")
 const letters = ascii_set_where(byte => byte.is_letter())
@@ -68,7 +69,7 @@ fn is_ignored(text: Str, start: Int, end: Int) -> Bool {
     and (is_unit(next) or offset.labels.has(next))
 }
 
-pub fn Tokens.new(paragraph: Str) -> Tokens {
+pub fn Tokens.new(paragraph: Str, line_starts: [Int] = []) -> Tokens {
   lower = paragraph.lower_ascii()
   var spans = List<Span>(), start = 0
   while start < lower.size {
@@ -77,7 +78,8 @@ pub fn Tokens.new(paragraph: Str) -> Tokens {
     start = end
   }
 
-  Tokens { lower, spans }
+  line_openers = line_starts.map(offset => spans.partition_point(span => span.start < offset))
+  Tokens { lower, spans, line_openers }
 }
 
 // Returns a token in lower case, or "" for a place that's outside the paragraph.
@@ -96,18 +98,32 @@ pub fn Tokens.is_mark(self, at: Int) -> Bool { not @word(at).char_list().any(is_
 
 pub fn Tokens.has_digit(self, at: Int) -> Bool { @word(at).bytes.any(byte => byte.is_digit()) }
 
+fn Tokens.decimals(self, at: Int) -> Int { @word(at).cut('.').1?.size else 0 }
+
+// Whether a token begins a row of a list, below another row. A row is a line that begins with a
+// repeater-band frequency to three decimals. Any other line may just be wrapped prose.
+pub fn Tokens.begins_next_row(self, at: Int) -> Bool {
+  line = @line_openers.partition_point(opener => opener < at)
+  if line == 0 or @line_openers.get(line) != at { return false }
+
+  [@line_openers[line - 1], at].all(opener => {
+    @decimals(opener) >= 3
+      and frequency.read(@word(opener)) is some(value)
+      and frequency.is_in_a_band(value)
+  })
+}
+
 // Returns the value of a number that's written as a frequency is: with a point, and not as a price
 // or in hertz.
 pub fn Tokens.frequency(self, at: Int) -> Megahertz? {
-  if not @word(at).has('.') or @word(at - 1) == "$" or @word(at + 1) == "hz" { return none }
+  if not @word(at).has('.') { return none }
+  if (@word(at - 1) == "$" or @word(at + 1) == "hz") and not @begins_next_row(at) { return none }
   frequency.read(@word(at))
 }
 
 pub fn Tokens.is_band_frequency(self, at: Int) -> Bool {
   @frequency(at) is some(value) and frequency.is_in_a_band(value)
 }
-
-fn Tokens.decimals(self, at: Int) -> Int { @word(at).cut('.').1?.size else 0 }
 
 // Whether a number is a frequency wherever it stands, as 147.33 is. 146.3 may be a mistyped tone.
 pub fn Tokens.is_clear_frequency(self, at: Int) -> Bool {
