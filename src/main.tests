@@ -203,3 +203,77 @@ test "an unlisted frequency after a tone label begins the next repeater" with sc
     """
   expect_report(note, CommandResult { stdout: expected })
 }
+
+test "a correct list isn't corrected" with scenarios {
+  note = """
+    146.940 (-) 100.0 PL
+    147.330 (+) 67.0 PL
+    """
+  expected = """
+    == Not checked ==
+
+    notes/2026-05-01.txt (2026-05-01)
+      Says "+", but not after a repeater that's in the directory.
+      > 146.940 (-) 100.0 PL 147.330 (+) 67.0 PL
+
+    notes/2026-05-01.txt (2026-05-01)
+      Says "67.0 PL", but not after a repeater that's in the directory.
+      > 146.940 (-) 100.0 PL 147.330 (+) 67.0 PL
+
+    Claims in 1 document: 0 contradictions, 0 unreadable, 2 correct, 2 not checked.
+
+    """
+  expect_report(note, CommandResult { stdout: expected })
+}
+
+test "each wrong tone in a list is a contradiction" with scenarios {
+  note = """
+    146.940 (-) 103.5 PL
+    147.000 (+) 67.0 PL
+    146.610 (-) 131.8 PL
+    """
+  expected = """
+    == Contradictions ==
+
+    notes/2026-05-01.txt (2026-05-01)
+      Says "103.5 PL", but the directory has PL 100.0 for W1ABC 146.940.
+      > 146.940 (-) 103.5 PL 147.000 (+) 67.0 PL 146.610 (-) 131.8 PL
+
+    notes/2026-05-01.txt (2026-05-01)
+      Says "67.0 PL", but the directory has PL 88.5 for K2XYZ 147.000.
+      > 146.940 (-) 103.5 PL 147.000 (+) 67.0 PL 146.610 (-) 131.8 PL
+
+    Claims in 1 document: 2 contradictions, 0 unreadable, 4 correct, 0 not checked.
+
+    """
+  expect_report(note, CommandResult { exit_code: 1, stdout: expected })
+}
+
+test "a number after a tone's label doesn't hide the tone" with scenarios {
+  note = """
+    Tune to 146.940 with a 103.5 tone 7 days a week.
+
+    W1ABC has PL 146.3, plus shift.
+    """
+  expected = """
+    == Contradictions ==
+
+    notes/2026-05-01.txt (2026-05-01)
+      Says "103.5 tone", but the directory has PL 100.0 for W1ABC 146.940.
+      > Tune to 146.940 with a 103.5 tone 7 days a week.
+
+    notes/2026-05-01.txt (2026-05-01)
+      Says "plus shift", but the directory has minus 600 kHz for W1ABC 146.940.
+      > W1ABC has PL 146.3, plus shift.
+
+    == Unreadable tones ==
+
+    notes/2026-05-01.txt (2026-05-01)
+      Says "PL 146.3", which can't be read as a tone. The directory has PL 100.0 for W1ABC 146.940.
+      > W1ABC has PL 146.3, plus shift.
+
+    Claims in 1 document: 2 contradictions, 1 unreadable, 0 correct, 0 not checked.
+
+    """
+  expect_report(note, CommandResult { exit_code: 1, stdout: expected })
+}
