@@ -54,6 +54,40 @@ test "a number belongs to one claim" {
   expect stated_in("100 PL tone 88.5") == ["PL 88.5"]
 }
 
+// What may come before a label, and what the two state by themselves.
+table Before | text: Str         | stated: Str {
+  pl         | "103.5 PL"        | "PL 103.5"
+  whole      | "67 CTCSS"        | "PL 67.0"
+  tone       | "a 103.5 tone"    | "PL 103.5"
+  two_labels | "103.5 PL tone"   | "PL 103.5"
+  access     | "100 access tone" | "PL 100.0"
+  both_sides | "PL 103.5 tone"   | "PL 103.5"
+  hertz      | "146.2 Hz PL"     | "PL 146.2"
+  code       | "023 DCS"         | "DPL 023"
+}
+
+test "a tone before its label isn't lost to a number after it that's no tone" (
+  before: Before,
+  whole: u16,
+  thousandths: u16,
+) {
+  // No tone or code has three decimals, a leading 9 and four digits, or fewer than two digits.
+  number =
+    each("{whole}.{(thousandths % 1000).zero_pad(3)}", "9{whole.zero_pad(3)}", "{whole % 10}")
+  expect stated_in("{before.text}{each(" ", ": ", " (", " - ", " is ")}{number} days")
+    == ["{before.stated}"]
+}
+
+test "with two readable tones or none, Hz decides, and otherwise the one after the label" {
+  expect stated_in(each("103.5 PL 88.5", "88.5 Hz PL 103.5")) == ["PL 88.5"]
+  expect stated_in(each("103 PL 7", "103 Hz PL 7", "146.2 PL 7", "023 tone 7")) == ["unreadable"]
+}
+
+test "a tone that has its own label doesn't hide an unreadable one after it" {
+  expect stated_in(each("PL 100 DPL 089", "PL 100 PL 101", "PL 100, tone 88"))
+    == ["PL 100.0", "unreadable"]
+}
+
 test "a value that's neither in the table nor a code is unreadable" {
   paragraph = each(
     "PL 101",
