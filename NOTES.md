@@ -1,7 +1,9 @@
 # Notes
 
 ## Open questions
-None.
+- **Does a tone that already has a label in front also take the label after it?** We say only if
+  that's the word "tone". So "a PL 103.5 tone 7 days a week" is one claim, while "PL 100 DPL 089" and
+  "PL 100 PL 101" still list their unreadable tone.
 
 ## Rules that must always hold
 1. Every claim that contradicts the directory is listed, with its message, its date and its sentence.
@@ -23,6 +25,8 @@ Tones
 - Nothing is rounded, so "PL 88" is unreadable. So is an inverted code, such as 023I.
 - An unreadable tone is listed even if it follows no repeater. It doesn't change the exit code.
 - A label with no number isn't a claim. Nor are "no tone", courtesy, touch and DTMF tones, or PL-259.
+- With a number on each side of a label, the tone is the first if it has Hz, or if only it can be read.
+  The second is then ordinary text. Otherwise the tone is the second.
 - In "changed from 100 to 88.5", only the new value is a claim.
 - Any tone contradicts a directory's `none`.
 

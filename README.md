@@ -54,6 +54,11 @@ Whatever couldn't be read, such as a PDF, is listed under "Not read".
 It matches phrases, and doesn't understand sentences: "no longer PL 100" counts as a claim of PL 100.
 So read the quoted sentence before you print a correction. NOTES.md has the finer rules.
 
+A label with a number on each side gives just one claim. If the first is a readable tone and the second
+isn't, as in "a 103.5 tone 7 days a week", the claim is the first, and the second isn't listed as
+unreadable. If both can be read, or neither, the claim is the second, unless the first has Hz. So
+"a 103.5 tone 100 feet up" counts as a claim of 100.
+
 ## What's proved and what's tested
 
 Proved, once the claims and mentions in a paragraph have been found:

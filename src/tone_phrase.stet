@@ -85,8 +85,13 @@ pub fn at_label(tokens: Tokens, at: Int, free: Int) -> Phrase? {
   end = if is_in_parentheses or tokens.word(at + 1) == "tone" { at + 2 } else { at + 1 }
   after = label_first(tokens, at, end, kind)
   before = value_first(tokens, at, end, kind) else return after
-  if before.start < free { return after }
+  is_only_readable = before.statement is :tone(_) and after?.statement is not some(:tone(_))
+  if before.start < free {
+    // In "a PL 103.5 tone 7 days a week", the word just ends the claim that's been found.
+    return if is_only_readable and tokens.word(at) == "tone" { none } else { after }
+  }
 
-  // With a number on each side, only Hz shows that the first one is the tone.
-  if tokens.word(before.value_at + 1) == "hz" { before } else { after else before }
+  // If both numbers can be read, or neither, only Hz shows that the first one is the tone.
+  has_unit = tokens.word(before.value_at + 1) == "hz"
+  if is_only_readable or has_unit { before } else { after }
 }
