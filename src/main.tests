@@ -277,3 +277,70 @@ test "a number after a tone's label doesn't hide the tone" with scenarios {
     """
   expect_report(note, CommandResult { exit_code: 1, stdout: expected })
 }
+
+test "an offset after its label is checked, whatever comes next" with scenarios {
+  note = """
+    On K2XYZ the offset is -0.6 at the new site.
+
+    K2XYZ
+    Offset: -5
+    Location: Water tower
+
+    On W1ABC the shift is plus 0.6 when you call in.
+    """
+  expected = """
+    == Contradictions ==
+
+    notes/2026-05-01.txt (2026-05-01)
+      Says "offset is -0.6", but the directory has plus 600 kHz for K2XYZ 147.000.
+      > On K2XYZ the offset is -0.6 at the new site.
+
+    notes/2026-05-01.txt (2026-05-01)
+      Says "Offset: -5", but the directory has plus 600 kHz for K2XYZ 147.000.
+      > K2XYZ Offset: -5 Location: Water tower
+
+    notes/2026-05-01.txt (2026-05-01)
+      Says "shift is plus 0.6", but the directory has minus 600 kHz for W1ABC 146.940.
+      > On W1ABC the shift is plus 0.6 when you call in.
+
+    Claims in 1 document: 3 contradictions, 0 unreadable, 0 correct, 0 not checked.
+
+    """
+  expect_report(note, CommandResult { exit_code: 1, stdout: expected })
+}
+
+test "an offset after a frequency or a tone is checked, whatever comes next" with scenarios {
+  note = """
+    146.940 +0.6 Mt. Tom
+    147.000 +0.6 Water tower
+
+    K2XYZ 147.000 PL 88.5 -0.6
+    KB0QRS 146.610 PL 131.8 -0.6
+    """
+  expected = """
+    == Contradictions ==
+
+    notes/2026-05-01.txt (2026-05-01)
+      Says "+0.6", but the directory has minus 600 kHz for W1ABC 146.940.
+      > 146.940 +0.6 Mt. Tom 147.000 +0.6 Water tower
+
+    notes/2026-05-01.txt (2026-05-01)
+      Says "-0.6", but the directory has plus 600 kHz for K2XYZ 147.000.
+      > K2XYZ 147.000 PL 88.5 -0.6 KB0QRS 146.610 PL 131.8 -0.6
+
+    Claims in 1 document: 2 contradictions, 0 unreadable, 4 correct, 0 not checked.
+
+    """
+  expect_report(note, CommandResult { exit_code: 1, stdout: expected })
+}
+
+test "a signed number that counts something isn't an offset" with scenarios {
+  note = """
+    K2XYZ thanks the night shift plus 5 guests. It was -5 at the site. It has PL 88.5 plus 5 new batteries. We ran 147.000 +5 watts.
+    """
+  expected = """
+    Claims in 1 document: 0 contradictions, 0 unreadable, 1 correct, 0 not checked.
+
+    """
+  expect_report(note, CommandResult { stdout: expected })
+}
