@@ -172,6 +172,81 @@ test "a claim in a list is about its own line, however the line above ends" (lin
   expect held_against == expected
 }
 
+// ## Offsets with no unit
+
+// The words that lead up to an offset of K2XYZ, which is plus 600. Only some take a sign in words.
+table Lead     | text: Str                 | takes_words: Bool {
+  offset       | "offset"                  | false
+  shift        | "shift"                   | false
+  colon        | "Offset:"                 | true
+  linked       | "the shift is now"        | true
+  set_at       | "the offset is set at"    | true
+  with_subject | "the offset for K2XYZ is" | true
+  after_claim  | "the plus offset is"      | true
+  frequency    | "147.000"                 | false
+  megahertz    | "147.0 MHz"               | false
+  tone         | "PL 88.5"                 | false
+  hertz        | "88.5 Hz tone"            | false
+  tone_first   | "88.5 PL"                 | false
+  any_tone     | "88.5 tone"               | false
+  both_sides   | "PL 88.5 tone"            | false
+  code         | "023 DCS"                 | false
+  unreadable   | "PL 88"                   | false
+}
+
+table UsualSize | text: Str | stated: Str {
+  tenths        | "0.6"     | "600 kHz"
+  no_zero       | ".5"      | "500 kHz"
+  thousandths   | "0.900"   | "900 kHz"
+  six_hundred   | "600"     | "600 kHz"
+  five_hundred  | "500"     | "500 kHz"
+  one_six       | "1.6"     | "1.6 MHz"
+  five          | "5"       | "5 MHz"
+  seven_six     | "7.6"     | "7.6 MHz"
+}
+
+const continuations: List<Text> = [
+  "",
+  ".",
+  " at the new site",
+  " Mt. Tom",
+  " guests",
+  " 7 days a week",
+  " W1ABC",
+  "/100.0",
+  ",W1ABC",
+  "\nLocation: Water tower",
+  "\n146.940 PL 100",
+  "\nW1ABC 146.940",
+  "\n$5 dues",
+  "\nMembers: 40",
+  "\nMore next month.",
+]
+
+fn wrong_offsets(text: Str) -> List<Text> {
+  check_text(text).filter_map(finding => {
+    :offset(stated) = finding.statement else return none
+    if finding.verdict == :contradicts { "{stated}" } else { none }
+  })
+}
+
+test "a wrong offset in a plain form is listed, whatever comes next" (lead: Lead, size: UsualSize) {
+  signs: List<Text> = if lead.takes_words { ["-", "\u{2212}", "minus "] } else { ["-", "\u{2013}"] }
+  for gap in [" ", "\n", ", ", " (", " ["] {
+    for sign in signs {
+      text = "K2XYZ {lead.text}{gap}{sign}{size.text}"
+      for next in continuations {
+        expect (text + next, wrong_offsets(text + next)) == (text + next, ["minus {size.stated}"])
+      }
+    }
+  }
+}
+
+test "a signed number is no offset if it counts something" (lead: Lead) {
+  next = each(" feet", "\nwatts", " Members", " more", "%", "°", ":30", "-10", "/8 wave")
+  expect wrong_offsets("K2XYZ {lead.text} -5{next}").is_empty()
+}
+
 // ## Any text at all
 
 const fragments: List<Text> = [

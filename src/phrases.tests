@@ -155,6 +155,37 @@ test "an offset may give its direction and its size" {
   expect stated_in("offset +60") == ["plus 60 MHz"]
 }
 
+test "a signed size after a label, a frequency or a tone may be followed by any word" {
+  paragraph = each(
+    "the shift is plus 0.6 when you call",
+    "offset = positive 0.6 at the site",
+    "the offset changed from -5 MHz to +0.6 last week",
+    "146.94+0.6 Mt. Tom",
+  )
+  expect stated_in(paragraph) == ["plus 600 kHz"]
+  expect stated_in(each("PL 88.5-0.6 Mt. Tom", "88.5 tone -600")) == ["PL 88.5", "minus 600 kHz"]
+}
+
+test "elsewhere, or with a looser sign or an unusual size, the next word still counts" {
+  paragraph = each(
+    "it was -5 at the site",
+    "the night shift plus 5 guests",
+    "the night shift, plus 5 guests",
+    "the night shift (plus 5 guests)",
+    "the shift for W1ABC (plus 5 guests)",
+    "the offset is + 5 at most",
+    "the offset is -3 at most",
+    "shift-5 workers",
+    "146.94 plus 5 guests",
+    "146.94 is plus 5 years old",
+    "146.94 - 5 guests",
+    "146.94. -5 outside",
+    "14.230 +5 guests",
+  )
+  expect stated_in(paragraph).is_empty()
+  expect stated_in(each("PL 88.5 plus 5 cakes", "PL 88.5 at -5 outside")) == ["PL 88.5"]
+}
+
 test "an offset may give just its direction" {
   paragraph = each(
     "a negative offset",
