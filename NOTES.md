@@ -4,6 +4,10 @@
 - **Does a tone that already has a label in front also take the label after it?** We say only if
   that's the word "tone". So "a PL 103.5 tone 7 days a week" is one claim, while "PL 100 DPL 089" and
   "PL 100 PL 101" still list their unreadable tone.
+- **Does a word such as "members" rule out an offset when it begins the next line?** We say not if it
+  has a capital. So "Offset: -5" above "Members: 40" is a claim, and "147.000 +5" above "watts" isn't.
+- **Is the second number in "88.5 tone -600" a code?** Its digits could be, but we read a usual size
+  with a sign against it as an offset. Otherwise a correct line would get a correction.
 
 ## Rules that must always hold
 1. Every claim that contradicts the directory is listed, with its message, its date and its sentence.
@@ -16,6 +20,8 @@
 7. The directory, the archive and the notes are never changed.
 8. In a list with one repeater to a line, each line beginning with a repeater-band frequency to three
    decimals, no tone or offset is held against a repeater that only an earlier line names.
+9. A wrong offset of a usual size, with its sign, straight after "offset", "shift", a frequency or a
+   tone claim is listed, whatever ordinary word or line comes next. "Offsets" below has the details.
 
 ## Other rules
 Tones
@@ -37,6 +43,12 @@ Offsets
 - With only a sign or only "offset" or "shift" beside it, a number has to look like an offset: 100 kHz
   to under 28 MHz with a unit, or else 200 to 900 kHz in hundreds, 1.6, 5 or 7.6 MHz. The next word
   counts too, so "plus 5 guests" and "plus 600 feet" aren't claims.
+- One of those sizes with a + or - against it is a claim whatever word comes next, if it's straight
+  after "offset" or "shift" (with any linking words, such as "is" or ":"), a repeater-band frequency
+  (with any "MHz") or a tone claim, even an unreadable one. A comma or an opening bracket may stand
+  between. After a linking word other than a bracket, "plus", "minus", "positive" and "negative" are
+  signs too. Words such as "feet" and "watts" still rule it out, as do "-5°", "+5:30" and "+5/8".
+- The hyphen in "offset-5" isn't a sign, but those in "146.94-0.6" and "PL 88.5-0.6" are.
 - A dash with a space on each side isn't a minus sign, except after ":", "=" or "is". "Up" and "down"
   aren't directions.
 

@@ -29,14 +29,19 @@ fn is_label(tokens: Tokens, at: Int) -> Bool { offset.labels.has(tokens.word(at)
 
 fn is_dash(tokens: Tokens, at: Int) -> Bool { tokens.word(at) is "-" | "\u{2013}" }
 
+// Whether a token is a mark such as the one in 5-10 or 5:30.
+fn is_inside_number(tokens: Tokens, at: Int) -> Bool {
+  tokens.is_mark(at)
+    and tokens.is_attached(at)
+    and tokens.is_attached(at + 1)
+    and tokens.has_digit(at + 1)
+}
+
 // Whether an offset could end just before `at`.
 fn is_ending(tokens: Tokens, at: Int) -> Bool {
   word = tokens.word(at)
   if tokens.is_mark(at) {
-    is_inside_number = tokens.is_attached(at)
-      and tokens.is_attached(at + 1)
-      and tokens.has_digit(at + 1)  // As in 5-10 or 5:30.
-    return not is_inside_number and word is not "$" | "%" | "°"
+    return not is_inside_number(tokens, at) and word is not "$" | "%" | "°"
   }
 
   followers.has(word)
@@ -79,11 +84,51 @@ fn likely_amount_at(tokens: Tokens, at: Int) -> Amount? {
   if is_likely { amount } else { none }
 }
 
+fn is_frequency_end(tokens: Tokens, end: Int) -> Bool {
+  tokens.is_band_frequency(if tokens.word(end - 1) == "mhz" { end - 2 } else { end - 1 })
+}
+
 fn follows_frequency(tokens: Tokens, at: Int) -> Bool {
-  var before = at - 1
-  if tokens.word(before) is "," | "(" { before -= 1 }
-  if tokens.word(before) == "mhz" { before -= 1 }
-  tokens.is_band_frequency(before)
+  is_frequency_end(tokens, if tokens.word(at - 1) is "," | "(" { at - 1 } else { at })
+}
+
+// Returns where the words before a sign end, leaving out a comma or an opening bracket.
+fn lead_end(tokens: Tokens, sign: Int) -> Int {
+  if tokens.word(sign - 1) is "," | "(" | "[" | "\{" { sign - 1 } else { sign }
+}
+
+// Whether the token at `at` shows that the number before it is some other quantity.
+fn marks_other_quantity(tokens: Tokens, at: Int) -> Bool {
+  // "+5/8" is a fraction, but "+5/100" gives a tone.
+  if is_inside_number(tokens, at) {
+    next = tokens.word(at + 1)
+    return next.to_int() is not none and tone.read(next, :either) is none
+  }
+
+  // A line such as "Members: 40" doesn't carry on from the one above.
+  tokens.word(at) == "°"
+    or (measures.has(tokens.word(at)) and not tokens.begins_capitalized_line(at))
+}
+
+// Whether the sign at `at` belongs to a usual size, as in "-0.6" or "is minus 5".
+pub fn is_signed_size(tokens: Tokens, at: Int) -> Bool {
+  if not offset.signs.has(tokens.word(at)) { return false }
+
+  amount = amount_at(tokens, at + 1) else return false
+  is_sign = if tokens.is_mark(at) {
+    tokens.is_attached(at + 1)
+  } else {
+    phrase.is_link(tokens, lead_end(tokens, at) - 1)
+  }
+
+  is_sign and usual_sizes.has(amount.size) and not marks_other_quantity(tokens, amount.end)
+}
+
+// Whether the words before the sign at `at` call for an offset.
+fn is_expected(tokens: Tokens, at: Int, tone_end: Int?) -> Bool {
+  end = lead_end(tokens, at)
+  is_label(tokens, phrase.label_position(tokens, end))
+    or (tokens.is_mark(at) and (is_frequency_end(tokens, end) or tone_end == end))
 }
 
 // Returns the direction at `at`, unless the token is a hyphen, a bullet or part of "+/-".
@@ -139,17 +184,25 @@ fn sign_and_label(tokens: Tokens, at: Int, free: Int, direction: Direction) -> P
 }
 
 // Returns the claim that the sign at `at` is part of. Tokens before `free` belong to earlier ones.
-pub fn at_sign(tokens: Tokens, at: Int, free: Int) -> Phrase? {
-  direction = try sign_at(tokens, at)
+// `tone_end` is where the latest tone claim ends.
+pub fn at_sign(tokens: Tokens, at: Int, free: Int, tone_end: Int?) -> Phrase? {
+  is_plain = is_signed_size(tokens, at) and is_expected(tokens, at, tone_end)
+
+  // The dash in "PL 88.5-0.6" isn't a hyphen.
+  direction = try if is_plain and tone_end == at {
+    offset.signs.get(tokens.word(at))
+  } else {
+    sign_at(tokens, at)
+  }
+
   if is_label(tokens, at + 1) { return sign_and_label(tokens, at, free, direction) }
 
   if amount_at(tokens, at + 1) is some(amount) and is_label(tokens, amount.end) {
     return phrase_of(at, at, amount.end + 1, direction, amount.size)
   }
 
-  if likely_amount_at(tokens, at + 1) is some(amount) {
-    return phrase_of(at, at, amount.end, direction, amount.size)
-  }
+  likely = if is_plain { amount_at(tokens, at + 1) } else { likely_amount_at(tokens, at + 1) }
+  if likely is some(amount) { return phrase_of(at, at, amount.end, direction, amount.size) }
 
   // As in "146.94-", "147.00 (+)" or "146.94, minus, PL 100".
   is_suffix = tokens.is_mark(at) and tokens.is_attached(at) and not tokens.is_attached(at + 1)
@@ -166,9 +219,12 @@ pub fn at_label(tokens: Tokens, at: Int, free: Int) -> Phrase? {
 
   value_at = phrase.value_position(tokens, at + 1)
   direction = sign_at(tokens, value_at)
+
+  // "-600" needs no label, so it's left to be found and quoted by its sign.
+  is_plain = is_signed_size(tokens, value_at) and tokens.word(value_at + 1) != "600"
   if direction is not none
       and amount_at(tokens, value_at + 1) is some(amount)
-      and (amount.has_unit or is_ending(tokens, amount.end)) {
+      and (is_plain or amount.has_unit or is_ending(tokens, amount.end)) {
     return phrase_of(at, value_at, amount.end, direction, amount.size)
   }
 

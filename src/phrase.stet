@@ -15,11 +15,13 @@ const links: List<Text> = [
   "been", "set", "changed", "frequency", "code",
 ]
 
+pub fn is_link(tokens: Tokens, at: Int) -> Bool {
+  links.has(tokens.word(at)) or (tokens.word(at - 1), tokens.word(at)) == ("set", "at")
+}
+
 fn skip_links(tokens: Tokens, from: Int) -> Int {
   var at = from
-  while links.has(tokens.word(at)) or (tokens.word(at - 1), tokens.word(at)) == ("set", "at") {
-    at += 1
-  }
+  while is_link(tokens, at) { at += 1 }
 
   // In "changed from 100 Hz to 88.5", the claim is the new value.
   if tokens.word(at) == "from" {
@@ -54,4 +56,16 @@ pub fn value_position(tokens: Tokens, after_label: Int) -> Int {
   }
 
   skip_links(tokens, after_label)
+}
+
+// Returns where a value's label would be. That's back past the same words.
+pub fn label_position(tokens: Tokens, value_at: Int) -> Int {
+  var at = value_at - 1
+  while is_link(tokens, at) { at -= 1 }
+
+  var before_subject = at
+  while is_part_of_subject(tokens, before_subject) { before_subject -= 1 }
+
+  has_subject = before_subject < at < value_at - 1 and is_preposition(tokens.word(before_subject))
+  if has_subject { before_subject - 1 } else { at }
 }

@@ -7,7 +7,7 @@ import ./tone_phrase
 
 // Returns the phrases in order. No two share a token.
 pub fn find(tokens: Tokens, found: [Cue]) -> List<Phrase> {
-  var phrases = List<Phrase>()
+  var phrases = List<Phrase>(), tone_end: Int? = none
   for cue in found {
     free = phrases.last()?.end else 0
     if cue.at < free { continue }
@@ -15,11 +15,17 @@ pub fn find(tokens: Tokens, found: [Cue]) -> List<Phrase> {
     next = match cue.kind {
       :tone_label => tone_phrase.at_label(tokens, cue.at, free)
       :offset_label => offset_phrase.at_label(tokens, cue.at, free)
-      :sign => offset_phrase.at_sign(tokens, cue.at, free)
+      :sign => offset_phrase.at_sign(tokens, cue.at, free, tone_end)
       :call_sign | :frequency | :repeater_word => none
     }
 
-    phrases.push(next else continue)
+    claimed = next else continue
+    if cue.kind == :tone_label {
+      // "PL 88.5 tone" ends a word after its value.
+      tone_end = if tokens.word(claimed.end) == "tone" { claimed.end + 1 } else { claimed.end }
+    }
+
+    phrases.push(claimed)
   }
 
   phrases

@@ -8,7 +8,7 @@ pub data Span { start: Int, end: Int }
 
 // `spans` are byte offsets, and are the same in the paragraph as in its lower-case copy.
 // `line_openers` has the first token of each of the writer's lines.
-pub type Tokens { lower: Text, pub readonly spans: List<Span>, line_openers: List<Int> }
+pub type Tokens { text: Text, lower: Text, pub readonly spans: List<Span>, line_openers: List<Int> }
 
 const digits = ascii_set("0123456789")
 const letters = ascii_set_where(byte => byte.is_letter())
@@ -79,7 +79,7 @@ pub fn Tokens.new(paragraph: Str, line_starts: [Int] = []) -> Tokens {
   }
 
   line_openers = line_starts.map(offset => spans.partition_point(span => span.start < offset))
-  Tokens { lower, spans, line_openers }
+  Tokens { text: paragraph, lower, spans, line_openers }
 }
 
 // Returns a token in lower case, or "" for a place that's outside the paragraph.
@@ -100,13 +100,24 @@ pub fn Tokens.has_digit(self, at: Int) -> Bool { @word(at).bytes.any(byte => byt
 
 fn Tokens.decimals(self, at: Int) -> Int { @word(at).cut('.').1?.size else 0 }
 
+// Returns the index of the line that a token begins, if it begins one.
+fn Tokens.line_opened_by(self, at: Int) -> Int? {
+  line = @line_openers.partition_point(opener => opener < at)
+  if @line_openers.get(line) == at { line } else { none }
+}
+
+pub fn Tokens.begins_capitalized_line(self, at: Int) -> Bool {
+  @line_opened_by(at) is not none
+    and @spans.get(at) is some(span)
+    and @text[span.start] is 'A'..='Z'
+}
+
 // Whether a token begins a row of a list, below another row. A row is a line that begins with a
 // repeater-band frequency to three decimals. Any other line may just be wrapped prose.
 pub fn Tokens.begins_next_row(self, at: Int) -> Bool {
-  line = @line_openers.partition_point(opener => opener < at)
-  if line == 0 or @line_openers.get(line) != at { return false }
-
-  [@line_openers[line - 1], at].all(opener => {
+  line = @line_opened_by(at) else return false
+  above = @line_openers.get(line - 1) else return false
+  [above, at].all(opener => {
     @decimals(opener) >= 3
       and frequency.read(@word(opener)) is some(value)
       and frequency.is_in_a_band(value)

@@ -1,5 +1,6 @@
 // Recognizes tone claims, such as "PL 100", "the tone is now 88.5" and "a 100 Hz tone".
 import ./call_sign
+import ./offset_phrase
 import ./phrase { Phrase }
 import ./tokens { Tokens }
 import ./tone
@@ -85,7 +86,12 @@ pub fn at_label(tokens: Tokens, at: Int, free: Int) -> Phrase? {
   end = if is_in_parentheses or tokens.word(at + 1) == "tone" { at + 2 } else { at + 1 }
   after = label_first(tokens, at, end, kind)
   before = value_first(tokens, at, end, kind) else return after
-  is_only_readable = before.statement is :tone(_) and after?.statement is not some(:tone(_))
+
+  // In "88.5 tone -600", the second number is an offset, though its digits would make a code.
+  is_tone_after = after is some(other)
+    and other.statement is :tone(_)
+    and not offset_phrase.is_signed_size(tokens, other.value_at - 1)
+  is_only_readable = before.statement is :tone(_) and not is_tone_after
   if before.start < free {
     // In "a PL 103.5 tone 7 days a week", the word just ends the claim that's been found.
     return if is_only_readable and tokens.word(at) == "tone" { none } else { after }
