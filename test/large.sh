@@ -18,12 +18,13 @@ awk 'BEGIN {
 
 mkdir notes
 awk 'BEGIN { for (n = 0; n < 50000; n++) print "W1X PL 100 plus 600" }' > notes/table
-for word in tone is - 1. 'tone for W1X' 'tone of 146.94' '146.94 on'; do
+awk 'BEGIN { for (n = 0; n < 25000; n++) print "440.025 +0.6 Mt. Tom 100.0 PL\n147.330 +5 at 67.0 PL" }' > notes/rows
+for word in tone is - 1. 'tone for W1X' 'tone of 146.94' '146.94 on' 'W1X is +5 at'; do
   awk -v word="$word" 'BEGIN { for (n = 0; n < 50000; n++) print word }' > "notes/just $word"
 done
 
 code=0
 "$PROGRAM" list.csv --archive news.mbox --notes notes > out || code=$?
 [ "$code" = 1 ]
-summary='Claims in 20,008 documents: 70,000 contradictions, 50,000 unreadable, 70,000 correct, 0 not checked.'
+summary='Claims in 20,010 documents: 95,000 contradictions, 50,000 unreadable, 95,000 correct, 50,000 not checked.'
 [ "$(tail -n 1 out)" = "$summary" ] || { tail -n 1 out; exit 1; }
