@@ -31,8 +31,8 @@ Tones
 - Nothing is rounded, so "PL 88" is unreadable. So is an inverted code, such as 023I.
 - An unreadable tone is listed even if it follows no repeater. It doesn't change the exit code.
 - A label with no number isn't a claim. Nor are "no tone", courtesy, touch and DTMF tones, or PL-259.
-- With a number on each side of a label, the tone is the first if it has Hz, or if only it can be read.
-  The second is then ordinary text. Otherwise the tone is the second.
+- Before a label and without Hz, only a table value or a code with DPL, DCS or DTCS is a claim, and
+  146.2 is a frequency. README.md says which counts when a label has a number on each side.
 - In "changed from 100 to 88.5", only the new value is a claim.
 - Any tone contradicts a directory's `none`.
 

@@ -54,10 +54,11 @@ Whatever couldn't be read, such as a PDF, is listed under "Not read".
 It matches phrases, and doesn't understand sentences: "no longer PL 100" counts as a claim of PL 100.
 So read the quoted sentence before you print a correction. NOTES.md has the finer rules.
 
-A label with a number on each side gives just one claim. If the first is a readable tone and the second
-isn't, as in "a 103.5 tone 7 days a week", the claim is the first, and the second isn't listed as
-unreadable. If both can be read, or neither, the claim is the second, unless the first has Hz. So
-"a 103.5 tone 100 feet up" counts as a claim of 100.
+A label with a number on each side gives just one claim. If the first number and the label make a
+readable claim by themselves, and the second can't be read as a tone, the claim is the first. The
+second is then ordinary text, and isn't listed as unreadable, as in "a 103.5 tone 7 days a week". If
+both can be read, or neither, the claim is the second, unless the first has Hz. So "a 103.5 tone 100
+feet up" counts as a claim of 100.
 
 ## What's proved and what's tested
 
@@ -70,6 +71,8 @@ Proved, once the claims and mentions in a paragraph have been found:
 
 Only tested: reading the directory, decoding mail and notes, splitting paragraphs, finding the
 mentions and claims and reading their values, and writing the report. The tests compare verdicts with
-a simple model on generated text, and run the built program on 20,000 messages.
+a simple model on generated text, and run the built program on 20,000 messages. On generated text,
+they also check that a claim in a list of repeaters is held against its own line, and that a wrong
+offset such as `offset is -0.6` is listed whatever ordinary word or line comes next.
 
 Checked at run time: the program can read only the paths on its command line, and can write to no file.
