@@ -5,8 +5,20 @@ import ./phrase { Phrase }
 import ./tokens { Tokens }
 import ./tone_phrase
 
+// Whether the tone that a phrase states, if any, is a table value or a code, and is written in it.
+pub spec fn is_faithful(tokens: Tokens, found: Phrase) -> Bool {
+  if found.statement is :tone(stated) {
+    found.start <= found.value_at < found.end
+      and tone_phrase.writes(tokens, found.value_at, :either, stated)
+  } else {
+    true
+  }
+}
+
 // Returns the phrases in order. No two share a token.
 pub fn find(tokens: Tokens, found: [Cue]) -> List<Phrase> {
+  claim every each in result { is_faithful(tokens, each) }
+
   var phrases = List<Phrase>(), tone_end: Int? = none
   for cue in found {
     free = phrases.last()?.end else 0

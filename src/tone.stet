@@ -39,10 +39,8 @@ fn spells(digits: Str, hertz: Str) -> Bool {
   digits == hertz or hertz.strip_suffix(".0") == digits or digits.strip_suffix("0") == hertz
 }
 
-spec fn is_same_number(digits: Str, hertz: Str) -> Bool {
-  digits == hertz
-    or digits.bytes + ".0".bytes == hertz.bytes
-    or digits.bytes == hertz.bytes + "0".bytes
+spec fn is_same_number(digits: [u8], hertz: [u8]) -> Bool {
+  digits == hertz or digits + ".0".bytes == hertz or digits == hertz + "0".bytes
 }
 
 spec fn is_octal_code(digits: Str) -> Bool {
@@ -52,11 +50,15 @@ spec fn is_octal_code(digits: Str) -> Bool {
 // Reads a bare number. 100 and 123 are both a table value and a code, and the table wins.
 fn read_digits(digits: Str, kind: Kind) -> Tone? {
   claim if result is some(:pl(hertz)) {
-    kind != :dpl and standard_tones.has(hertz) and is_same_number(digits, hertz)
+    kind != :dpl and standard_tones.has(hertz) and is_same_number(digits.bytes, hertz.bytes)
   }
 
   claim if result is some(:dpl(code)) { kind != :pl and is_octal_code(code) and code == digits }
-  claim if kind != :dpl and standard_tones.has(digits) { result is some(:pl(_)) }
+  claim if kind != :dpl
+      and any hertz in standard_tones { is_same_number(digits.bytes, hertz.bytes) } {
+    result is some(:pl(_))
+  }
+
   claim if kind != :pl and is_octal_code(digits) { result is not none }
 
   if kind != :dpl and standard_tones.first_where(each => spells(digits, each)) is some(hertz) {
@@ -77,9 +79,33 @@ pub spec fn Tone.is_standard(self) -> Bool {
   }
 }
 
+// Whether `lower`, a value in lower case, is a way to write this tone under a label of that kind.
+pub spec fn Tone.is_written_as(self, lower: [u8], kind: Kind) -> Bool {
+  match self {
+    :pl(hertz) => {
+      digits = if lower.ends_with("hz") { lower[..lower.size - 2].trim() } else { lower }
+      kind != :dpl and is_same_number(digits, hertz.bytes)
+    }
+    :dpl(code) => kind != :pl
+      and (lower == code.bytes
+        or lower == "d".bytes + code.bytes
+        or lower == code.bytes + "n".bytes
+        or lower == "d".bytes + code.bytes + "n".bytes)
+  }
+}
+
 // Reads a value such as "88.5", "100 Hz", "023" or "D023N". Returns none if it's unreadable.
 pub fn read(value: Str, kind: Kind) -> Tone? {
-  claim if result is some(tone) { tone.is_standard() }
+  claim if result is some(tone) {
+    tone.is_standard() and tone.is_written_as(value.lower_ascii().bytes, kind)
+  }
+
+  // Every way to write a tone is read as that tone. If it could be either kind, the table wins.
+  claim every tone: Tone {
+    if tone.is_standard() and tone.is_written_as(value.lower_ascii().bytes, kind) {
+      result == tone or (tone is :dpl(_) and result is some(:pl(_)))
+    }
+  }
 
   lower = value.lower_ascii()
   if lower.strip_suffix("hz") is some(digits) {

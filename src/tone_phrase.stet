@@ -3,7 +3,7 @@ import ./call_sign
 import ./offset_phrase
 import ./phrase { Phrase }
 import ./tokens { Tokens }
-import ./tone
+import ./tone { Tone }
 import ./verdict { Statement }
 
 // Whether a label is about something else, as in "no tone", "courtesy tone" or a PL-259 plug.
@@ -25,8 +25,28 @@ fn value_end(tokens: Tokens, value_at: Int) -> Int {
   if tokens.word(value_at + 1) == "hz" { value_at + 2 } else { value_at + 1 }
 }
 
+// The number at `value_at`, with any Hz that follows it.
+spec fn written_value(tokens: Tokens, value_at: Int) -> [u8] {
+  number = tokens.word(value_at).bytes
+  (if tokens.word(value_at + 1) == "hz" { number + "hz".bytes } else { number }).lower_ascii()
+}
+
+// Whether the value at `value_at` is a way to write `stated`, which is a table value or a code.
+pub spec fn writes(tokens: Tokens, value_at: Int, kind: tone.Kind, stated: Tone) -> Bool {
+  stated.is_standard() and stated.is_written_as(written_value(tokens, value_at), kind)
+}
+
+// Whether `statement` is the tone that's written at `value_at`, or is unreadable since none is.
+spec fn is_reading(tokens: Tokens, value_at: Int, kind: tone.Kind, statement: Statement) -> Bool {
+  match statement {
+    :tone(stated) => writes(tokens, value_at, kind, stated)
+    :unreadable_tone => every other: Tone { not writes(tokens, value_at, kind, other) }
+    :offset(_) => false
+  }
+}
+
 fn read_value(tokens: Tokens, value_at: Int, kind: tone.Kind) -> Statement {
-  claim result is :unreadable_tone or (result is :tone(stated) and stated.is_standard())
+  claim is_reading(tokens, value_at, kind, result)
 
   unit = if tokens.word(value_at + 1) == "hz" { "hz" } else { "" }
   :tone(tone.read("{tokens.word(value_at)}{unit}", kind) else return :unreadable_tone)
@@ -69,8 +89,14 @@ fn value_first(tokens: Tokens, start: Int, end: Int, kind: tone.Kind) -> Phrase?
 // Returns the claim that the label at `at` is part of. Tokens before `free` belong to earlier ones.
 pub fn at_label(tokens: Tokens, at: Int, free: Int) -> Phrase? {
   claim if result is some(found) {
-    found.statement is :unreadable_tone
-      or (found.statement is :tone(stated) and stated.is_standard())
+    found.start <= found.value_at < found.end
+      and tone.labels.get(tokens.word(at)) is some(called_for)
+      and is_reading(
+        tokens,
+        found.value_at,
+        if tokens.word(at - 1) == "digital" { :dpl } else { called_for },
+        found.statement,
+      )
   }
 
   label_kind = try tone.labels.get(tokens.word(at))
