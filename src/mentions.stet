@@ -31,20 +31,68 @@ fn unlisted_call_sign(tokens: Tokens, at: Int, listed: Directory) -> Mention? {
   Mention { at, repeaters: [] }
 }
 
+// As in "146.94/146.34" or "input is 146.34", where the directory may not give the offset.
+fn is_marked_as_input(tokens: Tokens, at: Int) -> Bool {
+  (tokens.word(at - 1) == "/" and tokens.is_band_frequency(at - 2))
+    or tokens.word(at - 1) == "input"
+    or (tokens.word(at - 2) == "input" and tokens.word(at - 1) is ":" | "is" | "on" | "of")
+}
+
 fn by_frequency(tokens: Tokens, at: Int, listed: Directory) -> Mention? {
   repeaters = listed.on_frequency(try tokens.frequency(at))
   if tokens.begins_next_row(at) { return Mention { at, repeaters } }
 
-  // As in "146.94/146.34" or "input is 146.34", where the directory may not give the offset.
-  is_input = (tokens.word(at - 1) == "/" and tokens.is_band_frequency(at - 2))
-    or tokens.word(at - 1) == "input"
-    or (tokens.word(at - 2) == "input" and tokens.word(at - 1) is ":" | "is" | "on" | "of")
+  is_input = is_marked_as_input(tokens, at)
   if repeaters.is_empty() and (is_input or not tokens.is_band_frequency(at)) { return none }
 
   Mention { at, repeaters }
 }
 
+// The directory's repeaters that have the token `at` as their call sign, if any do.
+spec fn with_call_sign(tokens: Tokens, at: Int, listed: Directory) -> List<Repeater>? {
+  listed.by_call_sign.get(call_sign.normalize(tokens.word(at)))
+}
+
+spec fn is_unlisted_call_sign(tokens: Tokens, at: Int, listed: Directory) -> Bool {
+  call_sign.has_usual_shape(tokens.word(at)) and with_call_sign(tokens, at, listed) is none
+}
+
+// Whether a cue shows that the token `at` names a repeater.
+pub spec fn is_mention(tokens: Tokens, cue: Cue, listed: Directory, at: Int) -> Bool {
+  match cue.kind {
+    :call_sign => at == cue.at
+      and with_call_sign(tokens, at, listed) is not none
+      and not is_in_address(tokens, at)
+    :frequency => at == cue.at
+      and tokens.frequency(at) is some(value)
+      and (not listed.on_frequency(value).is_empty()
+        or tokens.begins_next_row(at)
+        or (tokens.is_band_frequency(at) and not is_marked_as_input(tokens, at)))
+    :repeater_word => at == cue.at - 1 and is_unlisted_call_sign(tokens, at, listed)
+    :tone_label | :offset_label => at == cue.at + 2
+      and phrase.is_preposition(tokens.word(cue.at + 1))
+      and is_unlisted_call_sign(tokens, at, listed)
+    :sign => false
+  }
+}
+
+// The repeaters that a cue's own call sign or frequency has in the directory.
+pub spec fn looked_up(tokens: Tokens, cue: Cue, listed: Directory) -> [Repeater] {
+  match cue.kind {
+    :call_sign => with_call_sign(tokens, cue.at, listed) else []
+    :frequency => if tokens.frequency(cue.at) is some(value) {
+      listed.on_frequency(value)
+    } else {
+      []
+    }
+    else => []
+  }
+}
+
 fn at_cue(tokens: Tokens, cue: Cue, listed: Directory) -> Mention? {
+  claim every at: Int { (result?.at == at) == is_mention(tokens, cue, listed, at) }
+  claim if result is some(mention) { mention.repeaters == looked_up(tokens, cue, listed) }
+
   match cue.kind {
     :call_sign => listed_call_sign(tokens, cue.at, listed)
     :frequency => by_frequency(tokens, cue.at, listed)
@@ -64,8 +112,23 @@ fn are_one_name(tokens: Tokens, first: Int, second: Int) -> Bool {
     and every at in first + 1..second { name_joiners.has(tokens.word(at)) }
 }
 
+// Whether `both` is what a name means, if its two parts by themselves mean `first` and `second`.
+spec fn is_narrowing(first: [Repeater], second: [Repeater], both: [Repeater]) -> Bool {
+  every repeater: Repeater {
+    both.has(repeater)
+      == if second.is_empty() {
+        first.has(repeater) and repeater.output is none
+      } else {
+        second.has(repeater)
+          and (first.has(repeater) or not any other in first { second.has(other) })
+      }
+  }
+}
+
 // Uses the first part of a name to tell which repeaters its second part means.
 fn narrow(first: [Repeater], second: [Repeater]) -> List<Repeater> {
+  claim is_narrowing(first, second, result)
+
   // A frequency that isn't in the directory may be one that the directory leaves empty.
   if second.is_empty() { return first.filter(repeater => repeater.output is none) }
 
@@ -76,6 +139,26 @@ fn narrow(first: [Repeater], second: [Repeater]) -> List<Repeater> {
 // Returns the mentions in order.
 pub fn find(tokens: Tokens, found: [Cue], listed: Directory) -> List<Mention> {
   claim are_in_order(result)
+
+  // No mention is missed, so none of its claims can go to the repeater before it.
+  claim every cue in found {
+    every at: Int {
+      if is_mention(tokens, cue, listed, at) {
+        any mention in result { mention.at == at }
+      }
+    }
+  }
+
+  // None is made up, and each means what the directory has for it, unless it ends a longer name.
+  claim every mention in result {
+    any cue in found {
+      is_mention(tokens, cue, listed, mention.at)
+        and (mention.repeaters == looked_up(tokens, cue, listed) or any first in result {
+          are_one_name(tokens, first.at, mention.at)
+            and is_narrowing(first.repeaters, looked_up(tokens, cue, listed), mention.repeaters)
+        })
+    }
+  }
 
   var mentions = List<Mention>()
   for cue in found {
