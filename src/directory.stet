@@ -36,8 +36,39 @@ pub type Directory {
   by_output: Map<Megahertz, List<Repeater>> = Map(),
   by_input: Map<Megahertz, List<Repeater>> = Map(),
 }
+  // A name never leads to somebody else's repeater.
+  claim every key, repeaters in @by_call_sign {
+    every repeater in repeaters { call_sign.key_of(repeater.call_sign) == key }
+  }
+  claim every key, repeaters in @by_output {
+    every repeater in repeaters { repeater.output == key }
+  }
+  claim every key, repeaters in @by_input {
+    every repeater in repeaters { repeater.listens_on(key) }
+  }
+
+spec fn Repeater.listens_on(self, input: Megahertz) -> Bool {
+  @output is some(output) and @offset.input_for(output) == input
+}
 
 fn Directory.add(edit self, repeater: Repeater) {
+  // It joins the others that share its name, since leaving one out could correct a true claim.
+  claim every key: Text {
+    (@by_call_sign.get(key) else [])
+      == ((old @by_call_sign).get(key) else [])
+        + if call_sign.key_of(repeater.call_sign) == key { [repeater] } else { [] }
+  }
+
+  claim every key: Megahertz {
+    (@by_output.get(key) else [])
+      == ((old @by_output).get(key) else []) + if repeater.output == key { [repeater] } else { [] }
+  }
+
+  claim every key: Megahertz {
+    (@by_input.get(key) else [])
+      == ((old @by_input).get(key) else []) + if repeater.listens_on(key) { [repeater] } else { [] }
+  }
+
   if call_sign.key_of(repeater.call_sign) is some(key) {
     @by_call_sign.get_or_insert(key, []).push(repeater)
   }
@@ -51,6 +82,9 @@ fn Directory.add(edit self, repeater: Repeater) {
 
 // Returns the repeaters that transmit on a frequency or, if none does, those that listen on it.
 pub fn Directory.on_frequency(self, wanted: Megahertz) -> List<Repeater> {
+  claim every repeater in result { repeater.output == wanted or repeater.listens_on(wanted) }
+  claim if @by_output.get(wanted) is some(transmitting) { result == transmitting }
+
   @by_output.get(wanted) else @by_input.get(wanted) else []
 }
 
@@ -79,6 +113,9 @@ fn standard_heading(heading: Str) -> Text {
 }
 
 fn read_access(cell: Str) -> Access? {
+  claim (result == :unstated) == cell.is_empty()
+  claim if result is some(:needs(needed)) { needed.is_standard() }
+
   lower = cell.lower_ascii()
   if lower.is_empty() { return :unstated }
   if lower is "none" | "csq" { return :open }
@@ -100,6 +137,10 @@ fn invalid_cell(row: csv.Reader, column: Column) -> Invalid {
 }
 
 fn read_repeater(row: csv.Reader) -> Repeater {
+  // An empty cell becomes a field that `verdict.judge` never contradicts.
+  claim if succeeds { (result.access == :unstated) == cell(row, :tone).is_empty() }
+  claim if succeeds and cell(row, :offset).is_empty() { result.offset == Offset {} }
+
   name = cell(row, :call_sign)
   if not name.is_empty() and call_sign.key_of(name) is none { fail invalid_cell(row, :call_sign) }
 

@@ -46,6 +46,8 @@ pub fn read_size(digits: Str, unit: Unit?) -> Megahertz? {
 
 // Reads a value that's nothing but an offset, such as "-0.6", "+5 MHz", "minus" or "simplex".
 pub fn read(value: Str) -> Offset? {
+  claim if value.is_empty() { result == Offset {} }
+
   lower = value.lower_ascii()
   if lower is "simplex" | "none" { return Offset { direction: :simplex, size: 0 } }
 
