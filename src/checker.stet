@@ -9,13 +9,19 @@ import ./tokens { Tokens }
 import ./verdict { Statement, Verdict }
 
 // One claim and its verdict. `repeaters` are those that it could be about.
-pub data Finding {
-  statement: Statement,
-  repeaters: List<Repeater>,
-  verdict: Verdict,
-  written: Text,
-  sentence: Text,
+pub type Finding {
+  pub readonly statement: Statement,
+  pub readonly repeaters: List<Repeater>,
+  pub readonly verdict: Verdict,
+  pub readonly written: Text,
+  pub readonly sentence: Text,
 }
+  claim (@verdict == :contradicts)
+    == (not @repeaters.is_empty()
+      and every repeater in @repeaters { verdict.conflicts(@statement, repeater) })
+  claim (@verdict == :unreadable) == (@statement is :unreadable_tone)
+  claim if @statement is :tone(stated) { stated.is_standard() }
+  claim @sentence.contains(@written)
 
 pub type Checker { listed: Directory, finder: cues.Finder }
 
@@ -27,8 +33,22 @@ pub fn Checker.new(take listed: Directory) -> Checker {
 // Some tones, such as 146.2, look like frequencies. A tone claim's value only counts as one if it's
 // no tone at all, and is either in the directory or clearly written as a frequency.
 fn Checker.without_tone_values(self, tokens: Tokens, found: [Cue], claims: [Phrase]) -> List<Cue> {
+  claim every cue in found {
+    result.has(cue)
+      or any each in claims { each.value_at == cue.at and each.statement is not :offset(_) }
+  }
+
+  claim every cue in result {
+    found.has(cue)
+      and not any each in claims { each.value_at == cue.at and each.statement is :tone(_) }
+  }
+
   var values = Set<Int>()
-  for each in claims {
+  for at, each in claims {
+    invariant every done in claims[..at] {
+      if done.statement is :tone(_) { values.has(done.value_at) }
+    }
+
     is_listed =
       tokens.frequency(each.value_at) is some(value) and not @listed.on_frequency(value).is_empty()
     is_mention = is_listed or tokens.is_clear_frequency(each.value_at)
@@ -42,6 +62,7 @@ fn Checker.without_tone_values(self, tokens: Tokens, found: [Cue], claims: [Phra
 
 fn check_phrase(paragraph: Str, tokens: Tokens, named: [Mention], found: Phrase) -> Finding {
   proved require mentions.are_in_order(named)
+  proved require phrases.is_faithful(tokens, found)
   claim result.statement == found.statement
   claim result.verdict == verdict.judge(found.statement, result.repeaters)
   claim result.repeaters == (mentions.nearest_before(named, found.value_at)?.repeaters else [])
@@ -58,6 +79,18 @@ fn check_phrase(paragraph: Str, tokens: Tokens, named: [Mention], found: Phrase)
 }
 
 fn Checker.check_paragraph(self, paragraph: Paragraph) -> List<Finding> {
+  spec words = Tokens(paragraph.text, paragraph.line_starts)
+  spec all_cues = @finder.find(paragraph.text, words)
+  spec stated = phrases.find(words, all_cues)
+  spec names = mentions.find(words, @without_tone_values(words, all_cues, stated), @listed)
+
+  // Each claim gets one finding, against the nearest mention in its own paragraph.
+  claim result.size == stated.size
+  claim every at, each in stated {
+    result[at].statement == each.statement
+      and result[at].repeaters == (mentions.nearest_before(names, each.value_at)?.repeaters else [])
+  }
+
   tokens = Tokens(paragraph.text, paragraph.line_starts)
   found = @finder.find(paragraph.text, tokens)
   claims = phrases.find(tokens, found)
@@ -67,5 +100,10 @@ fn Checker.check_paragraph(self, paragraph: Paragraph) -> List<Finding> {
 
 // Returns a finding for each claim in a plain text, in order.
 pub fn Checker.check(self, text: Str) -> List<Finding> {
+  claim every finding: Finding {
+    result.has(finding)
+      == any paragraph in paragraphs.split(text) { @check_paragraph(paragraph).has(finding) }
+  }
+
   paragraphs.split(text).flat_map(paragraph => @check_paragraph(paragraph))
 }

@@ -78,6 +78,8 @@ fn is_sentence_break(paragraph: Str, at: Int) -> Bool {
 
 // Returns the sentence that holds `start..end`, with … wherever it's been cut short.
 pub fn sentence_around(paragraph: Str, start: Int, end: Int) -> Text {
+  claim if start <= end { result.contains(paragraph[start..end]) }
+
   earliest = start - paragraph[..start].last_bytes(max_context_bytes).size
   latest = end + paragraph[end..].first_bytes(max_context_bytes).size
 
