@@ -65,6 +65,11 @@ fn check(against: Checker, read: Document, edit results: Report) {
 }
 
 fn exit_code(results: Report) -> u8 {
+  spec has_contradiction = any entry in results.entries { entry.finding.verdict == :contradicts }
+  claim (result == 1) == has_contradiction
+  claim (result == 3) == (not has_contradiction and not results.problems.is_empty())
+  claim (result == 0) == (not has_contradiction and results.problems.is_empty())
+
   if results.count(:contradicts) > 0 { return 1 }
   if results.problems.is_empty() { 0 } else { 3 }
 }
@@ -72,6 +77,15 @@ fn exit_code(results: Report) -> u8 {
 fn stop(message: Str) -> u8 { io.report(2, "tonecheck: {system.unquoted_line(message)}") }
 
 fn main() -> u8 {
+  claim if check_all failed _ { result == 2 }
+  claim every check_all(options) returned results {
+    if io.with_stdout failed _ {
+      result == 2
+    } else {
+      io.printed() == results.page(options.all) and result == exit_code(results)
+    }
+  }
+
   options = cli.read<Options>("tonecheck") catch e { return cli.report(e) }
   results = check_all(options) catch e {
     return match e {

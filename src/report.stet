@@ -5,25 +5,41 @@ import ./directory { Repeater }
 import ./document { Document }
 import ./verdict { Statement, Verdict }
 
-data Entry { source: Text, finding: Finding }
+pub data Entry { title: Text, date: Text, finding: Finding }
+
+pub data Problem { title: Text, reason: Text }
 
 pub type Report {
-  entries: List<Entry> = [],  // all but the claims that agree
+  pub readonly entries: List<Entry> = [],  // all but the claims that agree
   agreeing: Int = 0,
   document_count: Int = 0,
-  pub readonly problems: List<Text> = [],
+  pub readonly problems: List<Problem> = [],
 }
 
-pub fn Report.new() -> Report { Report {} }
+pub fn Report.new() -> Report {
+  claim result.entries.is_empty() and result.problems.is_empty()
+
+  Report {}
+}
 
 pub fn Report.add(edit self, read: Document, findings: [Finding]) {
+  // Nothing is dropped, repeated or given another document's name.
+  claim @entries
+    == old @entries + findings
+      .filter(finding => finding.verdict != :agrees)
+      .map(finding => Entry { title: read.title, date: read.date, finding })
+  claim @problems
+    == old @problems + read.problems.map(reason => Problem { title: read.title, reason })
+  claim @agreeing == old @agreeing + findings.count(finding => finding.verdict == :agrees)
+  claim @document_count == old @document_count + 1
+
   @document_count += 1
-  for problem in read.problems { @problems.push("{read.title}: {problem}") }
+  for reason in read.problems { @problems.push(Problem { title: read.title, reason }) }
   for finding in findings {
     if finding.verdict == :agrees {
       @agreeing += 1
     } else {
-      @entries.push(Entry { source: "{read.title} ({read.date})", finding })
+      @entries.push(Entry { title: read.title, date: read.date, finding })
     }
   }
 }
@@ -52,19 +68,63 @@ fn explain(finding: Finding) -> Text {
 }
 
 // Mail is other people's text, so it mustn't be able to send commands to the terminal.
-fn line(text: Str) -> Text { "{printf.replace_control_chars(text)}\n" }
+fn line(text: Str) -> Text {
+  claim text.chars.remaining().any(c => c.is_unsafe_to_print()) or result == "{text}\n"
+  claim result.ends_with("\n")
+    and every byte in result.bytes[..result.size - 1] { byte >= ' ' and byte != 127 }
+
+  "{printf.replace_control_chars(text)}\n"
+}
+
+fn Entry.text(self) -> Text {
+  claim result.starts_with(line("{@title} ({@date})"))
+  claim result.contains(line("  {explain(@finding)}"))
+  claim result.contains(line("  > {@finding.sentence}"))
+
+  source = line("{@title} ({@date})")
+  "{source}{line("  {explain(@finding)}")}{line("  > {@finding.sentence}")}\n"
+}
+
+fn Problem.text(self) -> Text { line("{@title}: {@reason}") }
+
+// A heading and its entries, or nothing if it has none.
+spec fn under(heading: [u8], entries: [Entry]) -> [u8] {
+  if entries.is_empty() { return [] }
+  "== ".bytes + heading + " ==\n\n".bytes + entries.flat_map(entry => entry.text().bytes)
+}
 
 fn Report.section(self, heading: Str, wanted: [Verdict]) -> Text {
+  claim result.bytes
+    == under(heading.bytes, @entries.filter(entry => wanted.has(entry.finding.verdict)))
+
   var body = ""
-  for entry in @entries {
-    if not wanted.has(entry.finding.verdict) { continue }
-    body.add(line(entry.source))
-    body.add(line("  {explain(entry.finding)}"))
-    body.add(line("  > {entry.finding.sentence}"))
-    body.add("\n")
+  for at, entry in @entries {
+    invariant body.bytes
+      == @entries[..at]
+        .filter(each => wanted.has(each.finding.verdict))
+        .flat_map(each => each.text().bytes)
+    invariant body.is_empty()
+      == @entries[..at].filter(each => wanted.has(each.finding.verdict)).is_empty()
+
+    if wanted.has(entry.finding.verdict) { body.add(entry.text()) }
   }
 
   if body.is_empty() { "" } else { "== {heading} ==\n\n{body}" }
+}
+
+spec fn not_read(problems: [Problem]) -> [u8] {
+  if problems.is_empty() { return [] }
+  "== Not read ==\n\n".bytes + problems.flat_map(problem => problem.text().bytes) + "\n".bytes
+}
+
+fn Report.problem_section(self) -> Text {
+  claim result.bytes == not_read(@problems)
+
+  if @problems.is_empty() { return "" }
+
+  var body = ""
+  for problem in @problems { body.add(problem.text()) }
+  "== Not read ==\n\n{body}\n"
 }
 
 fn Report.summary(self) -> Text {
@@ -77,16 +137,26 @@ fn Report.summary(self) -> Text {
   "Claims in {@document_count.with_noun("document", "documents")}: {counts.join(", ")}.\n"
 }
 
+// The whole report, with each entry once, in order, and under the heading for its verdict.
+pub spec fn Report.page(self, lists_unchecked: Bool) -> [u8] {
+  wrong = @entries.filter(entry => entry.finding.verdict == :contradicts)
+  unreadable = @entries.filter(entry => entry.finding.verdict == :unreadable)
+  unchecked = @entries.filter(entry => entry.finding.verdict is :empty_field | :no_repeater)
+  under("Contradictions".bytes, wrong)
+    + under("Unreadable tones".bytes, unreadable)
+    + (if lists_unchecked { under("Not checked".bytes, unchecked) } else { [] })
+    + not_read(@problems)
+    + @summary().bytes
+}
+
 pub fn Report.render(self, lists_unchecked: Bool) -> Text {
+  claim result.bytes == @page(lists_unchecked)
+
   var text = @section("Contradictions", [:contradicts])
   text += @section("Unreadable tones", [:unreadable])
   if lists_unchecked {
     text += @section("Not checked", [:empty_field, :no_repeater])
   }
 
-  if not @problems.is_empty() {
-    text += "== Not read ==\n\n{@problems.map(problem => line(problem)).join("")}\n"
-  }
-
-  text + @summary()
+  text + @problem_section() + @summary()
 }
