@@ -6,7 +6,7 @@ import io
 import system
 import extra/mbox
 import extra/mime
-import ./checker { Checker }
+import ./checker { Checker, Finding }
 import ./directory { Directory }
 import ./document { Document }
 import ./mail
@@ -26,6 +26,10 @@ Options is cli.Cli {
   directory as "DIRECTORY", archive as "--archive MBOX", notes as "--notes FOLDER"
 }
 
+// The directory, the archive and the notes are never changed.
+claim never uses files except [files.read]
+claim never uses programs
+
 // Why a run had to stop, in words for the volunteer.
 data Failure { message: Text }
 
@@ -37,6 +41,12 @@ fn read_directory(file: cli.File) -> Directory {
 }
 
 fn check_all(options: Options) -> Report {
+  // There's one report, and each message and note goes into it, even one that couldn't be read.
+  claim Report.new.calls.size <= 1
+  claim after mail.decode returned read { Report.add(read: read) called }
+  claim after notes.read_note returned read { Report.add(read: read) called }
+  claim after notes.unread returned read { Report.add(read: read) called }
+
   against = Checker(read_directory(options.directory))
   var results = Report()
   for file in options.archive {
@@ -61,6 +71,12 @@ fn check_all(options: Options) -> Report {
 }
 
 fn check(against: Checker, read: Document, edit results: Report) {
+  claim before Report.add(_, _, findings) {
+    every finding: Finding {
+      findings.has(finding) == any text in read.texts { against.check(text).has(finding) }
+    }
+  }
+
   results.add(read, read.texts.flat_map(text => against.check(text)))
 }
 

@@ -33,6 +33,10 @@ fn decode(name: Str, contents: [u8]) -> Text? {
 }
 
 fn read_note(title: Str, entry: io.WalkEntry) -> Document {
+  claim if succeeds {
+    result.title == title and result.texts.size + result.problems.size > 0
+  }
+
   // Reading a named pipe would wait forever.
   is_file = io.stat(entry.path)?.kind == :file
   if not is_file {
@@ -45,12 +49,24 @@ fn read_note(title: Str, entry: io.WalkEntry) -> Document {
 }
 
 fn unread(title: Str, failure: io.Error) -> Document {
+  claim result.title == title and not result.problems.is_empty()
+
   Document { title, problems: ["{failure.reason}"] }
 }
 
 // Visits each note in a folder and the folders below it, in order of name. `shown` is the folder's
 // name for titles.
 pub fn each_note(folder: Path, shown: Str, visit: fn(Document)) {
+  claim if succeeds {
+    after io.walk returned entries {
+      every entry in entries {
+        entry.stat.kind == :folder or is_hidden(entry.name) or read_note(_, entry) called
+      }
+    }
+  } except [visit]
+
+  claim after read_note failed _ { unread called } except [visit]
+
   top = shown.trim_suffix("/")
   entries = io.walk(
     folder,
