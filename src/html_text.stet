@@ -42,3 +42,9 @@ pub fn plain(source: Str) -> Text {
 
   text
 }
+
+// Whether a page leaves something open that hides all the rest, as a comment with no --> does.
+pub fn ends_unseen(source: Str) -> Bool {
+  extended = "{source}<end-of-page>"
+  not (html.tokenizer(extended).last() is some(:start(tag)) and tag.name == "end-of-page")
+}

@@ -24,3 +24,10 @@ test "a list goes with the line before it" {
 test "scripts, styles and comments aren't text" {
   expect paragraphs_of("<title>a</title><style>b</style><script>c</script><!-- d -->e") == ["e"]
 }
+
+test "a page ends unseen if it leaves a tag, a comment or a hidden element open" {
+  opening = each("<!-- a", "<style>a", "<script>", "<title/>", `<p class="a>`)
+  expect ends_unseen("<p>a{opening}<p>PL 100</p>")
+  expect ends_unseen("PL 100 <a href")
+  expect not ends_unseen(each("", "<p>a", "a <", "a &", "<style>a</style>", "<!-- a -->"))
+}

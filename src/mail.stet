@@ -6,26 +6,32 @@ import zone
 import extra/mbox
 import extra/mime
 import ./document { Document }
-import ./html_text
-
-fn text_of(part: mime.Part) -> Text {
-  text = part.text_lossy()
-  if part.headers.content_type() == "text/html" { html_text.plain(text) } else { text }
-}
-
-fn word_count(parts: [mime.Part]) -> Int { parts.sum(part => text_of(part).words().count()) }
-
-// Only one version is read, so that no claim is listed twice. That's the plain one, unless it's a
-// stub such as "view this newsletter in your browser".
-fn body_of(message: mime.Part) -> List<mime.Part> {
-  plain = message.body_parts("text/plain")
-  rich = message.body_parts("text/html")
-  if word_count(rich) > 2 * word_count(plain) { rich } else { plain }
-}
 
 fn add_text(edit into: Document, part: mime.Part) {
-  _ = part.decoded_body_strict() catch e { into.problems.push("some text may be missing: {e}") }
-  into.texts.push(text_of(part))
+  _ = part.decoded_body_strict() catch e { into.add_loss("{e}") }
+  into.add_text(part.text_lossy(), is_html: part.headers.content_type() == "text/html")
+}
+
+fn read_version(parts: [mime.Part]) -> Document {
+  var version = Document { title: "" }
+  for part in parts { add_text(edit version, part) }
+  version
+}
+
+fn word_count(version: Document) -> Int { version.texts.sum(text => text.words().count()) }
+
+// Only one version is kept, so that no claim is listed twice. That's the plain one, unless it's a
+// stub such as "view this newsletter in your browser". Returns the parts that were kept.
+fn add_body(edit into: Document, message: mime.Part) -> List<mime.Part> {
+  (plain_parts, rich_parts) = (message.body_parts("text/plain"), message.body_parts("text/html"))
+  (plain, rich) = (read_version(plain_parts), read_version(rich_parts))
+
+  // Damage to either counts, since it may be what made that version look the shorter.
+  for problem in plain.problems + rich.problems { into.problems.push_unique(problem) }
+
+  is_stub = word_count(rich) > 2 * word_count(plain)
+  into.texts.extend(if is_stub { rich.texts } else { plain.texts })
+  if is_stub { rich_parts } else { plain_parts }
 }
 
 // Whether an attachment has no words that a volunteer would expect to have checked.
@@ -35,9 +41,7 @@ fn is_wordless(content_type: Str) -> Bool {
 
 // `mime.parse` limits how deeply messages can nest, and so how deep this goes.
 fn add_message(edit into: Document, message: mime.Part) {
-  body = body_of(message)
-  for part in body { add_text(edit into, part) }
-
+  body = add_body(edit into, message)
   for part in message.attachments() {
     if body.any(shown => shown.start == part.start and shown.end == part.end) { continue }
 
@@ -69,7 +73,7 @@ fn decode(place: Str, message: mbox.Message) -> Document {
   }
 
   if date_of(root.headers, message.received_at) is some(date) { decoded.date = "{date}" }
-  for flaw in flaws { decoded.problems.push("some text may be missing: {flaw}") }
+  for flaw in flaws { decoded.add_loss("{flaw}") }
   add_message(edit decoded, root)
   decoded
 }

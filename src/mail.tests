@@ -1,3 +1,5 @@
+import codec
+
 fn decode_text(message: Str) -> Document { decode("here", mbox.Message { bytes: message.bytes }) }
 
 fn texts_of(message: Str) -> List<Text> { decode_text(message).texts.map(text => "{text.trim()}") }
@@ -49,6 +51,39 @@ test "what can't be read is noted, and the rest is kept" {
   truncated = decode_text("Content-Type: multipart/mixed; boundary=b\n\n--b\n\nPL 100")
   expect truncated.texts == ["PL 100"] and truncated.problems.size == 1
   expect decode_text("Content-Transfer-Encoding: base64\n\nUEwg!!M").problems.size == 1
+}
+
+fn encoded(content_type: Str, body: [u8]) -> Text {
+  "Content-Type: {content_type}\nContent-Transfer-Encoding: base64\n\n{codec.base64(body)}"
+}
+
+fn losses_in(message: Str) -> List<Text> {
+  decode_text(message).problems
+    .map(problem => "{problem.trim_prefix("some text may be missing: ")}")
+}
+
+test "a stub doesn't hide the damage that made the other version look shorter" {
+  rich = "Content-Type: text/html\nContent-Transfer-Encoding: bose64\n\nPHA+UEwgMTAw"
+  expect losses_in(multipart("alternative", ["\nSee HTML", rich]))
+    == ["a part's Content-Transfer-Encoding isn't known"]
+}
+
+test "a part that's only labeled as text is noted" {
+  body = each("%PDF-1.7", `{\rtf1 PL \b 100}`, "P\u{0}L\u{0}")
+  expect losses_in(encoded("text/plain", body)) == ["not all of it is plain text or HTML"]
+}
+
+test "bytes that aren't in a part's charset are noted, but a part needn't name one" {
+  body = concat(["PL", [0xa0], "100"])
+  expect losses_in(encoded("text/plain; charset=utf-8", body))
+    == ["it has characters that couldn't be decoded"]
+  expect decode_text(encoded("text/plain", body))
+    == Document { title: "here", texts: ["PL\u{a0}100"] }
+}
+
+test "HTML that hides the rest of itself is noted, and its beginning is kept" {
+  message = "Content-Type: text/html\n\n<p>PL 100<!-- <p>PL 88.5"
+  expect texts_of(message) == ["PL 100"] and losses_in(message).size == 1
 }
 
 test "a damaged message is decoded without a panic" (position: u16, new_byte: u8?) {

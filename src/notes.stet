@@ -3,7 +3,6 @@ import io
 import time
 import extra/mime
 import ./document { Document }
-import ./html_text
 
 fn is_hidden(name: Str) -> Bool { name.split('/').any(part => part.starts_with(".")) }
 
@@ -21,15 +20,16 @@ fn date_of(entry: io.WalkEntry) -> Text {
   "modified {time.date(entry.stat.modified.moment())}"
 }
 
-// Returns the text of a note, or none for another kind of file, such as a PDF or a Word document.
-fn decode(name: Str, contents: [u8]) -> Text? {
-  if name.lower_ascii().cut_last('.').1 is some("html" | "htm") {
-    return html_text.plain(mime.decode_web_page_lossy(contents, "text/html"))
+fn decode(title: Str, name: Str, contents: [u8]) -> Document {
+  is_html = name.lower_ascii().cut_last('.').1 is some("html" | "htm")
+  source = mime.decode_web_page_lossy(contents, if is_html { "text/html" } else { "text/plain" })
+  if not is_html and document.is_other_format(source) {
+    return Document { title, problems: ["it isn't plain text or HTML"] }
   }
 
-  text = mime.decode_web_page_lossy(contents, "text/plain")
-  is_other_format = text.has(0) or text.starts_with("%PDF-") or text.starts_with(`{\rtf`)
-  if is_other_format { none } else { text }
+  var note = Document { title }
+  note.add_text(source, is_html)
+  note
 }
 
 fn read_note(title: Str, entry: io.WalkEntry) -> Document {
@@ -43,9 +43,7 @@ fn read_note(title: Str, entry: io.WalkEntry) -> Document {
     return Document { title, problems: ["it isn't a regular file"] }
   }
 
-  text = decode(entry.name, io.read(entry.path))
-    else return Document { title, problems: ["it isn't plain text or HTML"] }
-  Document { title, date: date_of(entry), texts: [text] }
+  Document { ..decode(title, entry.name, io.read(entry.path)), date: date_of(entry) }
 }
 
 fn unread(title: Str, failure: io.Error) -> Document {
@@ -87,12 +85,22 @@ test "a note's date is the last one in its path" {
 }
 
 test "a note may be in UTF-8, UTF-16 or Windows-1252" {
-  expect decode("a.txt", "WØ".bytes) == "WØ"
-  expect decode("a.txt", [0xff, 0xfe, 'W', 0, 0xd8, 0]) == "WØ"
-  expect decode("a.txt", ['W', 0xd8]) == "WØ"
-  expect decode("a.txt", each("%PDF-1.7", "PK\u{3}\u{4}\u{0}", `{\rtf1`).bytes) is none
+  read = Document { title: "a", texts: ["WØ"] }
+  expect decode("a", "a.txt", "WØ".bytes) == read
+  expect decode("a", "a.txt", [0xff, 0xfe, 'W', 0, 0xd8, 0]) == read
+  expect decode("a", "a.txt", ['W', 0xd8]) == read
+  expect decode("a", "a.txt", each("%PDF-1.7", "PK\u{3}\u{4}\u{0}", `{\rtf1`).bytes)
+    == Document { title: "a", problems: ["it isn't plain text or HTML"] }
 }
 
 test "a note may be a web page" {
-  expect decode("a.HTML", "<b>PL</b>&#32;100".bytes) == "PL 100"
+  expect decode("a", "a.HTML", "<b>PL</b>&#32;100".bytes)
+    == Document { title: "a", texts: ["PL 100"] }
+}
+
+test "a note that's only partly readable says so" {
+  expect decode("a", "a.html", each("%PDF-1.7", "P\u{0}L\u{0}", "a<!-- PL 100").bytes).problems.size
+    == 1
+  expect decode("a", "a.txt", concat(["\u{feff}PL", [0xa0], "100"])).problems
+    == ["some text may be missing: it has characters that couldn't be decoded"]
 }
