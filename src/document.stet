@@ -13,6 +13,36 @@ pub fn is_other_format(source: Str) -> Bool {
   source.has(0) or source.starts_with("%PDF-") or source.starts_with(`{\rtf`)
 }
 
+// Whether a line is the header of some mail that can't be read as it stands.
+fn is_encoding_header(line: Str) -> Bool {
+  (name, some(value)) = line.cut(':') else return false
+  if name.equals_no_case_ascii("content-type") { return value.lower_ascii().contains("text/html") }
+  name.equals_no_case_ascii("content-transfer-encoding")
+    and value.trim().lower_ascii() is "base64" | "quoted-printable"
+}
+
+fn is_base64_line(line: Str) -> Bool {
+  line.size >= 60
+    and line.bytes.all(byte => byte.is_letter() or byte.is_digit() or byte is '+' | '/' | '=')
+    and line.bytes.any(byte => byte.is_letter())
+}
+
+// Damage to a boundary, a header or a From line leaves the mail after it in a text, undecoded.
+fn has_encoded_mail(source: Str) -> Bool {
+  var begins_paragraph = true, is_signature = false
+  for raw_line in source.split('\n') {
+    line = raw_line.trim()
+    if line.starts_with("-----") { is_signature = line == "-----BEGIN PGP SIGNATURE-----" }
+    if is_encoding_header(line) { return true }
+
+    // Within a paragraph, such a line may be the rest of a web address.
+    if begins_paragraph and not is_signature and is_base64_line(line) { return true }
+    begins_paragraph = line.is_empty()
+  }
+
+  false
+}
+
 // Records a reason why there may be more to a document than its texts, unless it's already known.
 pub fn Document.add_loss(edit self, reason: Str) {
   @problems.push_unique("some text may be missing: {reason}")
@@ -25,6 +55,8 @@ pub fn Document.add_text(edit self, source: Str, is_html: Bool) {
   } else if source.contains("\u{fffd}") {
     @add_loss("it has characters that couldn't be decoded")
   }
+
+  if has_encoded_mail(source) { @add_loss("it holds mail that's still encoded") }
 
   if is_html and html_text.ends_unseen(source) {
     @add_loss("its HTML ends inside a tag, a comment, a script, a style or a title")

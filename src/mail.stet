@@ -7,8 +7,12 @@ import extra/mbox
 import extra/mime
 import ./document { Document }
 
-fn add_text(edit into: Document, part: mime.Part) {
+fn check_encoding(edit into: Document, part: mime.Part) {
   _ = part.decoded_body_strict() catch e { into.add_loss("{e}") }
+}
+
+fn add_text(edit into: Document, part: mime.Part) {
+  check_encoding(edit into, part)
   into.add_text(part.text_lossy(), is_html: part.headers.content_type() == "text/html")
 }
 
@@ -39,9 +43,34 @@ fn is_wordless(content_type: Str) -> Bool {
   content_type.cut('/').0 is "image" | "audio" | "video" or content_type.ends_with("-signature")
 }
 
+// Adds the text before a multipart's first part and after its last, which mail programs hide. A
+// part ends up there if its boundary is damaged, and so does a message whose From line is.
+fn add_margins(edit into: Document, whole: mime.Part) {
+  if not whole.is_multipart { return }
+  for part in whole.parts { add_margins(edit into, part) }
+
+  first = whole.parts.first() else return
+  last = whole.parts[whole.parts.size - 1]
+  before = whole.body[..first.start - whole.body_start].trim_end().cut_last('\n')
+  after = whole.body[last.end - whole.body_start..].trim_start().cut('\n')
+
+  // `mime.parse` only reports this of the outermost message.
+  if not after.0.trim_end().ends_with("--") {
+    into.add_loss("{mime.RecoverableError.missing_final_boundary}")
+  }
+
+  for margin in [if before.1 is none { [] } else { before.0 }, after.1 else []] {
+    if not margin.trim().is_empty() {
+      into.add_text(mime.decode_web_page_lossy(margin, "text/plain"), is_html: false)
+    }
+  }
+}
+
 // `mime.parse` limits how deeply messages can nest, and so how deep this goes.
 fn add_message(edit into: Document, message: mime.Part) {
   body = add_body(edit into, message)
+  add_margins(edit into, message)
+
   for part in message.attachments() {
     if body.any(shown => shown.start == part.start and shown.end == part.end) { continue }
 
@@ -51,7 +80,9 @@ fn add_message(edit into: Document, message: mime.Part) {
       add_message(edit into, forwarded)
     } else if content_type is "text/plain" | "text/html" {
       add_text(edit into, part)
-    } else if not is_wordless(content_type) {
+    } else if is_wordless(content_type) {
+      check_encoding(edit into, part)  // It may have run on into the next part.
+    } else {
       into.problems.push("the attachment {name else content_type} isn't plain text or HTML")
     }
   }
@@ -80,10 +111,10 @@ fn decode(place: Str, message: mbox.Message) -> Document {
 
 // Visits each message in turn. `shown` is the archive's name for titles.
 pub fn each_message(archive: Path, shown: Str, visit: fn(Document)) {
-  var file = io.reader(archive), reader = mbox.Reader.new(), number = 0
+  var file = io.reader(archive), reader = mbox.Reader.new(), number = 0, is_first = true
   reader.max_message_bytes = system.no_limit
   while reader.next(() => file.next()) is some(message) {
-    if message.is_folder_data() { continue }
+    if replace(edit is_first, false) and message.is_folder_data() { continue }
     number += 1
     visit(decode("{shown}, message {number}", message))
   }

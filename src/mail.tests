@@ -95,3 +95,137 @@ test "a damaged message is decoded without a panic" (position: u16, new_byte: u8
   if new_byte is some(byte) { bytes[at] = byte } else { bytes.truncate(at) }
   expect decode("here", mbox.Message { bytes }).title.starts_with("here")
 }
+
+// ## Nothing is lost in silence
+
+// Each text holds a word of its own. The word is in `content`, which is sent as it stands here.
+data Sent { word: Text, header: Text, content: Text }
+
+fn in_base64(word: Str, content_type: Str) -> Sent {
+  Sent {
+    word,
+    header: "Content-Type: {content_type}\nContent-Transfer-Encoding: base64\n",
+    content: codec.base64("<p>The {word} machine is back on the air, and sounds fine.</p>"),
+  }
+}
+
+const sent: List<Sent> = [
+  Sent { word: "alfa", header: "", content: "alfa" },
+  in_base64("bravo", "text/html; charset=utf-8"),
+  Sent {
+    word: "delta",
+    header: "Content-Transfer-Encoding: quoted-printable\n",
+    content: "delta=21",
+  },
+  in_base64("golf", "text/plain"),
+  Sent { word: "hotel", header: "", content: "hotel" },
+  in_base64("india", "text/plain"),
+]
+
+const from_line = "From ann@example.org Sun Feb  1 10:00:00 2026\n"
+
+// Two messages. The first has a stub, a picture and a forwarded message.
+fn sample_archive() -> Text {
+  parts = sent.map(each => "{each.header}\n{each.content}")
+  first = multipart("mixed", [
+    parts[0],
+    multipart("alternative", ["\nSee HTML", parts[1]]),
+    encoded("image/png", "pixels"),
+    parts[2],
+    "Content-Type: message/rfc822\n\n{multipart("report", [parts[3], parts[4]])}",
+  ])
+  "{from_line}Subject: One\n{first}\n{from_line}Subject: Two\n{parts[5]}\n"
+}
+
+// Returns the words that weren't read, or none if the run would stop or list something as not read.
+fn lost_in_silence(archive: [u8]) -> List<Text>? {
+  messages = mbox.parse(archive) catch _ { return none }
+  documents = messages.map(message => decode("here", message))
+  if documents.any(read => not read.problems.is_empty()) { return none }
+
+  text = documents.flat_map(read => read.texts).join(" ")
+  sent.map(each => each.word).filter(word => not text.contains(word))
+}
+
+test "an undamaged archive is read in full, with no notice" {
+  expect lost_in_silence(sample_archive().replace("\n", each("\n", "\r\n"))) == []
+}
+
+// A text's own content may turn into any other, which no program could tell from what was sent.
+fn expect_no_silent_loss(at: Int, new_byte: u8?) {
+  archive = sample_archive()
+  var bytes = copy archive.bytes
+  if new_byte is some(byte) { bytes[at] = byte } else { bytes.remove(at) }
+
+  rewritten = sent.first_where(each => {
+    start = archive.find_bytes(each.content) else panic("it's in the archive")
+    start <= at < start + each.content.size
+  })
+
+  lost = (lost_in_silence(bytes) else []).filter(word => word != rewritten?.word)
+  expect (archive[..at].last_bytes(40), new_byte, lost)
+    == (archive[..at].last_bytes(40), new_byte, [])
+}
+
+test "whichever byte of an archive is damaged, each text is read or there's a notice" {
+  new_byte: u8? = each(none, 'x', ' ', '\n', '-', ':', 0, 0xff)
+  for at in 0..sample_archive().size { expect_no_silent_loss(at, new_byte) }
+}
+
+test "the same holds for any byte in its place" (position: u16, new_byte: u8) {
+  expect_no_silent_loss(Int(position) % sample_archive().size, new_byte)
+}
+
+test "a message in parts has a notice wherever it's cut short" {
+  archive = sample_archive()
+  start = archive.find_bytes("; boundary=mixed") else panic("it's in the archive")
+  end = archive.find_bytes("\n--mixed--") else panic("it's in the archive")
+  for size in start..end + "\n--mixed--".size {
+    expect (size, lost_in_silence(archive[..size])) == (size, none)
+  }
+}
+
+test "a forwarded message that was cut short is noted" {
+  forwarded =
+    "Content-Type: message/rfc822\n\nContent-Type: multipart/mixed; boundary=b\n\n--b\n\nPL"
+  expect losses_in(multipart("mixed", [forwarded]))
+    == ["{mime.RecoverableError.missing_final_boundary}"]
+}
+
+test "text outside a message's parts is read" {
+  message = "Content-Type: multipart/mixed; boundary=b\n\nbefore\n--b\n\nwithin\n--b--\nafter\n"
+  expect texts_of(message) == ["within", "before", "after"] and losses_in(message).is_empty()
+}
+
+test "signatures, long addresses and a digest's headers aren't taken for encoded mail" {
+  line = "aB3".repeat(25)
+  body = each(
+    "-----BEGIN PGP SIGNATURE-----\n\n{line}\n-----END PGP SIGNATURE-----",
+    "See https://example.org/\n{line}",
+    "Message: 1\nContent-Type: text/plain; charset=utf-8\n\nHi",
+    "=".repeat(72),
+  )
+  expect losses_in("\n{body}").is_empty()
+}
+
+test "an empty part isn't taken for a cut" {
+  parts = each("--b\n", "--b\n\n", "--b\n\na\n--b\n", "--b\nContent-Type: text/plain\n")
+  expect losses_in("Content-Type: multipart/mixed; boundary=b\n\n{parts}--b--{each("", " \n")}")
+    .is_empty()
+}
+
+test "an archive with lines lost or repeated is decoded without a panic" (edits: List<(u8, u8?)>) {
+  archive = sample_archive()
+  var lines = archive.lines()
+  for (position, source) in edits.first_items(8) {
+    at = 1 + Int(position) % (lines.size - 1)
+    if source is some(from) {
+      lines.insert(at, lines[Int(from) % lines.size])
+    } else {
+      lines.remove(at)
+    }
+  }
+
+  expect mbox.parse(lines.join("\n"))
+    .all(message => decode("here", message).title.starts_with("here"))
+}

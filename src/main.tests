@@ -154,6 +154,14 @@ test "an archive is checked message by message, along with the notes" with scena
   })
 }
 
+test "a mail program's own data is only passed over at the top of an archive" with scenarios {
+  message = "From a@b Sun Feb  1 10:00:00 2026\nX-IMAP: 1 2\n\n146.94 PL 100\n\n"
+  with_files([("news.mbox", message.repeat(2))], () => {
+    expect run_command("list.csv --archive news.mbox").stdout
+      == "Claims in 1 document: 0 contradictions, 0 unreadable, 1 correct, 0 not checked.\n"
+  })
+}
+
 test "a file that isn't an archive stops the run" with scenarios {
   with_files([], () => {
     expect run_command("list.csv --archive list.csv")
