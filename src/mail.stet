@@ -111,6 +111,10 @@ fn decode(place: Str, message: mbox.Message) -> Document {
 
 // Visits each message in turn. `shown` is the archive's name for titles.
 pub fn each_message(archive: Path, shown: Str, visit: fn(Document)) {
+  claim after mbox.Reader.next returned some(message) {
+    message.is_folder_data() or decode(message: message) called
+  } except [visit]
+
   var file = io.reader(archive), reader = mbox.Reader.new(), number = 0, is_first = true
   reader.max_message_bytes = system.no_limit
   while reader.next(() => file.next()) is some(message) {

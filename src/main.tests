@@ -169,6 +169,109 @@ test "a file that isn't an archive stops the run" with scenarios {
   })
 }
 
+test "a subfolder that can't be read is listed" with scenarios {
+  with_files([("notes/old/a", "146.94+"), ("notes/z", "146.94-")], () => {
+    main_host().edit_disk(disk => {
+      with Fs, Disk, FileInfo, FileControl = edit disk { file_details.chmod("notes/old", 0) }
+    })
+
+    expected = """
+      == Not read ==
+
+      notes/old: access is denied
+
+      Claims in 2 documents: 0 contradictions, 0 unreadable, 1 correct, 0 not checked.
+
+      """
+    expect run_command("list.csv --notes notes") == CommandResult { exit_code: 3, stdout: expected }
+  })
+}
+
+test "a tone or an offset contradicts a directory that says there's none" with scenarios {
+  note = "146.52 has PL 67 and plus shift"
+  with_files(
+    [("open.csv", "call,freq,offset,tone\n,146.52,simplex,none"), ("notes/a", note)],
+    () => {
+      ran = run_command("open.csv --notes notes")
+      expect ran.exit_code == 1
+      expect ran.stdout.contains(`Says "PL 67", but the directory has no tone for 146.520.`)
+      expect ran.stdout.contains(`Says "plus shift", but the directory has simplex for 146.520.`)
+    },
+  )
+}
+
+// ## A model of a whole run
+
+// A document's text, the section that lists it, and what's said of it there.
+table Sample | text: Str       | section: Str       | remark: Str {
+  wrong      | "146.94 PL 67"  | "Contradictions"   | `Says "PL 67", but the directory has PL 100.0 for W1ABC 146.940.`
+  odd        | "DPL 9"         | "Unreadable tones" | `Says "DPL 9", which can't be read as a tone.`
+  stray      | "PL 67"         | "Not checked"      | `Says "PL 67", but not after a repeater that's in the directory.`
+  unlisted   | "N3DEF PL 67"   | "Not checked"      | `Says "PL 67", and the directory has nothing for N3DEF 145.230.`
+  garbled    | "\u{fffd}"      | "Not read"         | "some text may be missing: it has characters that couldn't be decoded"
+  right      | "146.94 PL 100" | ""                 | ""
+}
+
+// Each is dated by its place, so that a title or a date can't go to another's entry unnoticed.
+type Samples = List<Sample> where it.size <= 9
+
+fn model_report(titled: [(Text, Text, Sample)], lists_unchecked: Bool) -> Text {
+  var report = ""
+  for heading in ["Contradictions", "Unreadable tones", "Not checked", "Not read"] {
+    listed = titled.filter(each => each.2.section == heading)
+    if listed.is_empty() or (heading == "Not checked" and not lists_unchecked) { continue }
+
+    report.add("== {heading} ==\n\n")
+    for (title, date, sample) in listed {
+      if sample == :garbled {
+        report.add("{title}: {sample.remark}\n")
+      } else {
+        report.add("{title} ({date})\n  {sample.remark}\n  > {sample.text}\n\n")
+      }
+    }
+
+    if heading == "Not read" { report.add("\n") }
+  }
+
+  samples = titled.map(each => each.2)
+  counts: List<Text> = [
+    samples.count(each => each == :wrong).with_noun("contradiction", "contradictions"),
+    "{samples.count(each => each == :odd)} unreadable",
+    "{samples.count(each => each == :right)} correct",
+    "{samples.count(each => each.section == "Not checked")} not checked",
+  ]
+  "{report}Claims in {samples.size.with_noun("document", "documents")}: {counts.join(", ")}.\n"
+}
+
+test "the report and the exit code match the model" (
+  mailed: Samples,
+  noted: Samples,
+  lists_unchecked: Bool,
+) with scenarios {
+  with_files([("notes/.keep", "")], () => {
+    var titled = List<(Text, Text, Sample)>(), mbox_text = ""
+    for at, sample in mailed {
+      mbox_text.add(
+        "From a@b Sun Feb  1 10:00:00 2026\nDate: {at + 1} Mar 2026 12:00 +0000\n\n{sample.text}\n\n"
+      )
+      titled.push(("news.mbox, message {at + 1}", "2026-03-0{at + 1}", sample))
+    }
+
+    write_file("news.mbox", mbox_text)
+    for at, sample in noted {
+      write_file("notes/2026-04-0{at + 1}", sample.text)
+      titled.push(("notes/2026-04-0{at + 1}", "2026-04-0{at + 1}", sample))
+    }
+
+    samples = mailed + noted
+    flags = if lists_unchecked { " --all" } else { "" }
+    expect run_command("list.csv --archive news.mbox --notes notes{flags}") == CommandResult {
+      exit_code: if samples.has(:wrong) { 1 } else if samples.has(:garbled) { 3 } else { 0 },
+      stdout: model_report(titled, lists_unchecked),
+    }
+  })
+}
+
 // ## Lists of repeaters, and offsets with no unit
 
 const club_repeaters = """

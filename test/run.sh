@@ -23,6 +23,14 @@ mkdir notes
 echo 'W1ABC has PL 100.' > notes/right.txt
 expect_exit 0 "$PROGRAM" list.csv --notes notes
 
+# A report that can't be written doesn't pass for a clean run.
+if [ -w /dev/full ]; then
+  code=0
+  "$PROGRAM" list.csv --notes notes > /dev/full 2> err || code=$?
+  [ "$code" = 2 ] || { echo "expected exit code 2 on a full disk, but got $code"; exit 1; }
+  expect_text err 'the report is incomplete'
+fi
+
 # A pipe isn't waited for, and a link doesn't lead out of the folder.
 mkfifo notes/pipe
 ln -s ../list.csv notes/link
