@@ -74,13 +74,14 @@ test "nothing contradicts an empty field" {
 // Each table gives a piece of text beside what it means, so the model has nothing to parse.
 
 // The directory in `rows`. "" is an empty field.
-table Named    | text: Str           | tone: Str | sign: Str | khz: Str {
-  w1abc        | "W1ABC"             | "100.0"   | "-"       | "600"
-  w1abc_output | "146.940 MHz"       | "100.0"   | "-"       | "600"
-  k2xyz        | "k2xyz/r"           | "023"     | "+"       | "600"
-  k2xyz_output | "147.0"             | "023"     | "+"       | "600"
-  n3def        | "N3DEF"             | ""        | ""        | ""
-  unlisted     | "the K9ZZZ machine" | ""        | ""        | ""
+table Named       | text: Str           | tone: Str | sign: Str | khz: Str {
+  w1abc           | "W1ABC"             | "100.0"   | "-"       | "600"
+  w1abc_output    | "146.940 MHz"       | "100.0"   | "-"       | "600"
+  k2xyz           | "k2xyz/r"           | "023"     | "+"       | "600"
+  k2xyz_output    | "147.0"             | "023"     | "+"       | "600"
+  n3def           | "N3DEF"             | ""        | ""        | ""
+  unlisted        | "the K9ZZZ machine" | ""        | ""        | ""
+  unlisted_output | "147.330"           | ""        | ""        | ""
 }
 
 // "?" is an unreadable tone.
@@ -96,9 +97,45 @@ table Said    | text: Str         | tone: Str | sign: Str | khz: Str {
   plus_600    | "plus 600"        | ""        | "+"       | "600"
   minus_5     | "-5 MHz"          | ""        | "-"       | "5000"
   size_600    | "600 kHz offset"  | ""        | ""        | "600"
+  pl_103      | "103.5 PL"        | "103.5"   | ""        | ""
+  dcs_023     | "023 DCS"         | "023"     | ""        | ""
+  minus_06    | "offset is -0.6"  | ""        | "-"       | "600"
 }
 
-type Piece = name(Named) | say(Said) | chatter | new_paragraph
+// Text that's neither a mention nor a claim.
+table Chatter | text: Str {
+  sentence    | "K1BOB brought 12 pies plus 5 cakes"
+  word        | "nightly"
+  capital     | "Sunday"
+  count       | "12"
+  year        | "2027"
+  time        | "7:30"
+  price       | "$5"
+  measure     | "600 feet"
+}
+
+type Piece = name(Named) | say(Said) | chatter(Chatter) | new_paragraph
+
+table Gap   | text: Str {
+  semicolon | "; "
+  space     | " "
+  line      | "\n"
+  comma     | ", "
+  period    | ". "
+  word      | " and "
+  dash      | " - "
+  bracket   | " ("
+  slash     | " / "
+}
+
+fn Piece.text(self) -> Str {
+  match self {
+    :name(named) => named.text
+    :say(said) => said.text
+    :chatter(chatter) => chatter.text
+    :new_paragraph => "\n\n"
+  }
+}
 
 fn is_wrong(said: Said, about: Named) -> Bool {
   [(said.tone, about.tone), (said.sign, about.sign), (said.khz, about.khz)].any(
@@ -106,18 +143,9 @@ fn is_wrong(said: Said, about: Named) -> Bool {
   )
 }
 
-test "contradictions and unreadable tones match the model" (pieces: List<Piece>, wraps: Bool) {
-  var text = "", last: Named? = none, expected = List<Text>()
+fn modeled(pieces: [Piece]) -> List<Text> {
+  var last: Named? = none, expected = List<Text>()
   for piece in pieces {
-    words = match piece {
-      :name(named) => named.text
-      :say(said) => said.text
-      :chatter => "K1BOB brought 12 pies plus 5 cakes"
-      :new_paragraph => "\n\n"
-    }
-
-    text.add("{if wraps { words.replace(" ", "\n") } else { words }}; ")
-
     match piece {
       :name(named) => last = named
       :new_paragraph => last = none
@@ -125,15 +153,75 @@ test "contradictions and unreadable tones match the model" (pieces: List<Piece>,
       :say(said) => expected.push(
         if last is some(about) and is_wrong(said, about) { "contradicts" } else { "passes" }
       )
-      :chatter => {}
+      :chatter(_) => {}
     }
   }
 
-  reported: List<Text> = check_text(text).map(finding => {
+  expected
+}
+
+fn reported(against: Checker, text: Str) -> List<Text> {
+  against.check(text).map(finding => {
     "{if finding.verdict is :contradicts | :unreadable { finding.verdict.name } else { "passes" }}"
   })
+}
 
-  expect reported == expected
+// Whether NOTES.md or README.md reads two pieces together, mostly because a label stands between
+// two values. Those pairs have their own tests, and here a semicolon keeps them apart.
+fn are_read_together(first: Piece, gap: Gap, second: Piece) -> Bool {
+  is_close = gap is :space | :line
+  match (first, second) {
+    (:name(:k2xyz_output | :unlisted_output), :name(:unlisted_output)) => gap == :slash
+    (:say(:minus_shift), :say(:size_600))
+      | (:say(:size_600), :say(:minus_shift | :plus_600 | :minus_5)) => is_close or gap == :bracket
+    (:say(:pl_103 | :dcs_023), :say(:tone_88)) => is_close
+    (:say(:pl_103), :say(:pl_103)) | (:say(:dcs_023), :say(:dcs_023) | :chatter(:measure)) =>
+      is_close or gap is :bracket | :dash
+    else => false
+  }
+}
+
+// Each piece comes with the gap after it.
+fn expect_model(against: Checker, pieces: [(Piece, Gap)], wraps: Bool) {
+  var text = ""
+  for at, (piece, gap) in pieces {
+    is_joined = pieces.get(at + 1) is some(next) and are_read_together(piece, gap, next.0)
+    text.add(if wraps { piece.text().replace(" ", "\n") } else { piece.text() })
+    text.add(if is_joined { "; " } else { gap.text })
+  }
+
+  expect (text, reported(against, text)) == (text, modeled(pieces.map(each => each.0)))
+}
+
+test "contradictions and unreadable tones match the model" (
+  pieces: List<(Piece, Gap)>,
+  wraps: Bool,
+) {
+  expect_model(Checker(directory.read(rows)), pieces, wraps)
+}
+
+// The two tones at the end show which repeater was named last.
+test "any two pieces side by side match the model" {
+  against = Checker(directory.read(rows))
+  (subject, gap) = (each(Named.w1abc, Named.k2xyz), each(Gap.all))
+  pieces = Named.all.map(named => Piece.name(named))
+    + Said.all.map(said => Piece.say(said))
+    + Chatter.all.map(chatter => Piece.chatter(chatter))
+  for first in pieces {
+    for second in pieces {
+      expect_model(
+        against,
+        [
+          (:name(subject), :semicolon),
+          (first, gap),
+          (second, :semicolon),
+          (:say(:pl_100), :semicolon),
+          (:say(:dpl_023), :period),
+        ],
+        wraps: false,
+      )
+    }
+  }
 }
 
 // ## Lists with one repeater to a line

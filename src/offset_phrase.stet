@@ -124,6 +124,11 @@ pub fn is_signed_size(tokens: Tokens, at: Int) -> Bool {
   is_sign and usual_sizes.has(amount.size) and not marks_other_quantity(tokens, amount.end)
 }
 
+// Whether the number at `at` is a size by the word after it, as in "600 kHz" or "600 offset".
+pub fn is_marked_size(tokens: Tokens, at: Int) -> Bool {
+  likely_amount_at(tokens, at) is some(amount) and (amount.has_unit or is_label(tokens, amount.end))
+}
+
 // Whether the words before the sign at `at` call for an offset.
 fn is_expected(tokens: Tokens, at: Int, tone_end: Int?) -> Bool {
   end = lead_end(tokens, at)
@@ -139,7 +144,8 @@ fn sign_at(tokens: Tokens, at: Int) -> Direction? {
   if is_either_way { return none }
   if not is_dash(tokens, at) { return direction }
 
-  if is_dash(tokens, at - 1) or is_dash(tokens, at + 1) { return none }
+  // "--" is one dash, but in "W1ABC - -600" the first only separates.
+  if (is_dash(tokens, at - 1) and tokens.is_attached(at)) or is_dash(tokens, at + 1) { return none }
   if tokens.is_attached(at) and not tokens.is_mark(at - 1) {
     return if follows_frequency(tokens, at) { direction } else { none }
   }

@@ -186,6 +186,27 @@ test "elsewhere, or with a looser sign or an unusual size, the next word still c
   expect stated_in(each("PL 88.5 plus 5 cakes", "PL 88.5 at -5 outside")) == ["PL 88.5"]
 }
 
+test "a dash that only separates doesn't hide the sign after it" {
+  expect stated_in("{each("W1ABC", "146.94", "Offset:")} {each("-", "\u{2013}")} -600")
+    == ["minus 600 kHz"]
+  expect stated_in("146.94--600").is_empty()
+}
+
+test "a size with a unit or a label isn't the code of the tone label before it" {
+  expect stated_in("023 DCS {each("600 kHz offset", "600 offset")}") == ["DPL 023", "600 kHz"]
+  expect stated_in("88.5 tone 600 kHz minus shift") == ["PL 88.5", "minus 600 kHz"]
+}
+
+test "the word tone may end one claim and begin the next" {
+  expect stated_in("a 100 Hz tone Tone 88.5") == ["PL 100.0", "PL 88.5"]
+}
+
+test "an offset label with a value on each side gives one claim" {
+  expect stated_in(
+    each("minus shift 600 kHz offset", "600 kHz offset minus shift", "5 MHz offset (-600)")
+  ) == ["minus 600 kHz"]
+}
+
 test "an offset may give just its direction" {
   paragraph = each(
     "a negative offset",

@@ -86,6 +86,11 @@ fn value_first(tokens: Tokens, start: Int, end: Int, kind: tone.Kind) -> Phrase?
   if has_unit or is_clear { Phrase { start: value_at, value_at, end, statement } } else { none }
 }
 
+// Whether the token `at` and the next are one label, as in "PL tone".
+fn is_double_label(tokens: Tokens, at: Int) -> Bool {
+  tone.labels.has(tokens.word(at)) and tokens.word(at) != "tone" and tokens.word(at + 1) == "tone"
+}
+
 // Returns the claim that the label at `at` is part of. Tokens before `free` belong to earlier ones.
 pub fn at_label(tokens: Tokens, at: Int, free: Int) -> Phrase? {
   claim if result is some(found) {
@@ -102,21 +107,21 @@ pub fn at_label(tokens: Tokens, at: Int, free: Int) -> Phrase? {
   label_kind = try tone.labels.get(tokens.word(at))
   if is_not_an_access_tone(tokens, at) { return none }
 
-  // "PL tone" is one label, which was tried at its first word.
-  if tokens.word(at) == "tone" and tone.labels.has(tokens.word(at - 1)) and at > free {
-    return none
-  }
+  // A double label was tried at its first word.
+  if is_double_label(tokens, at - 1) and at > free { return none }
 
   kind = if tokens.word(at - 1) == "digital" { tone.Kind.dpl } else { label_kind }
   is_in_parentheses = tokens.word(at - 1) == "(" and tokens.word(at + 1) == ")"
-  end = if is_in_parentheses or tokens.word(at + 1) == "tone" { at + 2 } else { at + 1 }
+  end = if is_in_parentheses or is_double_label(tokens, at) { at + 2 } else { at + 1 }
   after = label_first(tokens, at, end, kind)
   before = value_first(tokens, at, end, kind) else return after
 
-  // In "88.5 tone -600", the second number is an offset, though its digits would make a code.
+  // In "88.5 tone -600" or "023 DCS 600 kHz", the second number is an offset, though its digits
+  // would make a code.
   is_tone_after = after is some(other)
     and other.statement is :tone(_)
     and not offset_phrase.is_signed_size(tokens, other.value_at - 1)
+    and not offset_phrase.is_marked_size(tokens, other.value_at)
   is_only_readable = before.statement is :tone(_) and not is_tone_after
   if before.start < free {
     // In "a PL 103.5 tone 7 days a week", the word just ends the claim that's been found.
