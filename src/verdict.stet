@@ -45,12 +45,25 @@ pub spec fn conflicts(statement: Statement, repeater: Repeater) -> Bool {
   }
 }
 
+// Whether the directory has some of what's stated, and nothing against it.
+spec fn confirms(statement: Statement, repeater: Repeater) -> Bool {
+  match statement {
+    :unreadable_tone => false
+    :tone(stated) => repeater.access == :needs(stated)
+    :offset(stated) => not conflicts(statement, repeater)
+      and ((stated.direction is not none and stated.direction == repeater.offset.direction)
+        or (stated.size is not none and stated.size == repeater.offset.size))
+  }
+}
+
 // `repeaters` are all those that the mention could mean. A statement is only wrong if it's wrong
 // for each of them.
 pub fn judge(statement: Statement, repeaters: [Repeater]) -> Verdict {
   claim (result == :contradicts)
     == (not repeaters.is_empty() and every repeater in repeaters { conflicts(statement, repeater) })
   claim (result == :unreadable) == (statement is :unreadable_tone)
+  claim (result == :agrees) == any repeater in repeaters { confirms(statement, repeater) }
+  claim (result == :no_repeater) == (repeaters.is_empty() and statement is not :unreadable_tone)
 
   // Nobody is corrected for repeating the directory, or where it's silent.
   claim if result == :contradicts and statement is :tone(stated) {
