@@ -7,7 +7,10 @@
 - **Does a word such as "members" rule out an offset when it begins the next line?** We say not if it
   has a capital. So "Offset: -5" above "Members: 40" is a claim, and "147.000 +5" above "watts" isn't.
 - **Is the second number in "88.5 tone -600" a code?** Its digits could be, but we read a usual size
-  with a sign against it as an offset. Otherwise a correct line would get a correction.
+  with a sign against it as an offset. So is a size with its unit or "offset" after it, as in "023 DCS
+  600 kHz". Otherwise a correct line would get a correction.
+- **Is a sign of damage enough for "Not read", and so for exit code 3?** We say yes, even if no claim
+  turns out to be lost. "Text" below lists the signs.
 
 ## Rules that must always hold
 1. Every claim that contradicts the directory is listed, with its message, its date and its sentence.
@@ -50,7 +53,9 @@ Offsets
   signs too. Words such as "feet" and "watts" still rule it out, as do "-5°", "+5:30" and "+5/8".
 - The hyphen in "offset-5" isn't a sign, but those in "146.94-0.6" and "PL 88.5-0.6" are.
 - A dash with a space on each side isn't a minus sign, except after ":", "=" or "is". "Up" and "down"
-  aren't directions.
+  aren't directions. Such a dash doesn't hide a sign after it, so "W1ABC - -600" is a claim.
+- An offset label with a value on each side gives one claim. In "600 kHz offset minus" that has both,
+  and in "5 MHz offset (-600)" it's the second.
 
 Mentions
 - A repeater that isn't in the directory is a mention too, so that its claims aren't held against the
@@ -75,7 +80,15 @@ Text
 - A quoted sentence is cut at 300 bytes on each side of the claim.
 - Of a message's plain and HTML versions, the plain one is read, unless the other has over twice the
   words. Text attachments and forwarded messages are read as part of the message that holds them.
-  Pictures, sound, video and signatures are passed over without a notice.
+  Pictures, sound, video and signatures are passed over without a notice, unless their encoding is
+  damaged. A forwarded message that's itself in Base64 is listed as not read.
+- Text before a message's first part or after its last is read too. A mail program's own data (an
+  X-IMAP header) is skipped only if it's the archive's first message.
+- A text is still checked, but is also listed under "Not read", if either of its versions shows a sign
+  of loss. The signs are a damaged encoding, a missing boundary, a character that couldn't be decoded
+  (U+FFFD), a PDF, RTF or binary file labeled as text, HTML that ends inside a tag, comment, script,
+  style or title, and mail that's still encoded. That last is a header line for HTML, Base64 or
+  quoted-printable, or a paragraph that begins with 60 characters of Base64 and isn't a PGP signature.
 - A message's date is its Date header's, or else the day that it arrived. A note's is the last
   YYYY-MM-DD in its path below the folder, or else the day that it was modified, in UTC.
 - Subfolders of notes are read. Names that begin with a dot are skipped, and a link that leads out of

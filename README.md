@@ -34,7 +34,7 @@ Build it with `stet build`, which writes tmp/main. Then:
 - **`--all`** also lists the claims that weren't checked, because they follow no repeater in the
   directory or because its field is empty.
 
-Whatever couldn't be read, such as a PDF, is listed under "Not read".
+Whatever couldn't be read, such as a PDF or a damaged message, is listed under "Not read".
 
 | Exit code | Meaning |
 |-|-|
@@ -62,17 +62,37 @@ feet up" counts as a claim of 100.
 
 ## What's proved and what's tested
 
-Proved, once the claims and mentions in a paragraph have been found:
-- A tone that's read from a claim is a value from the table of 50, or three octal digits. An
-  unreadable tone always gets the verdict "unreadable", and never "contradiction".
-- A claim is judged against the nearest mention before its value, or against none if there's none.
-- A claim is judged a contradiction exactly when its mention could mean at least one repeater, and
-  the claim differs from a filled-in field of each of them. So an empty field is never contradicted.
+Proved:
+- **Tones.** A claim's tone is the one that was written, and is a value from the table of 50 or three
+  octal digits. A value is unreadable only if it's no way to write a tone of its label's kind, and is
+  then never a contradiction. Which words make a claim, and which number is its value, is only tested.
+- **Mentions.** Each call sign or frequency that the search finds, other than a tone claim's value, is
+  a mention exactly when the rules in NOTES.md say so. It means what the directory has under that
+  name, unless it ends a longer one such as "W1ABC 146.94". The search is only tested, and so are the
+  checks on the words, such as whether they're an address, an input, a row of a list or one name.
+- **The directory.** A repeater is filed under its own call sign, output and input, and under no
+  other. An empty tone or offset cell becomes an empty field. Reading the other cells is only tested.
+- **Verdicts.** Each claim that's found is judged against the nearest mention before its value in the
+  same paragraph, or against none if there's none. It's a contradiction exactly when that mention
+  could mean at least one repeater, and the claim differs from a filled-in field of each of them. So
+  an empty field is never contradicted. It's correct exactly when one of them confirms it.
+- **The report.** Each message and note that's read is added to the report, with all its findings and
+  problems. A note that can't be opened is added as a problem. Each contradiction, unreadable tone and
+  problem in the report is printed once, under the right heading, with its document's name. A finding
+  has its date too, and a sentence that holds the claim. The "Says" line's wording, the totals and
+  where a sentence ends are only tested, as is that the report printed is the one that was filled in.
+- **The exit code** is 1 exactly when the report has a contradiction, and otherwise 3 exactly when it
+  has something that wasn't read. A run that stops, or can't write its report, exits with 2.
+- **Your files.** The program has no code that changes a file or runs another program.
 
-Only tested: reading the directory, decoding mail and notes, splitting paragraphs, finding the
-mentions and claims and reading their values, and writing the report. The tests compare verdicts with
-a simple model on generated text, and run the built program on 20,000 messages. On generated text,
-they also check that a claim in a list of repeaters is held against its own line, and that a wrong
-offset such as `offset is -0.6` is listed whatever ordinary word or line comes next.
+Only tested: decoding mail and notes, noticing that they're damaged, splitting paragraphs, finding the
+claims and reading offsets. The tests:
+- compare verdicts with a simple model on generated text, and on every pair of its pieces side by side
+- compare whole reports and exit codes with a model
+- damage each byte of a sample archive, and expect each text to be read or a notice to be given. A
+  text whose own content changes into other valid text can't be told from what was sent
+- check on generated text that a claim in a list of repeaters is held against its own line, and that a
+  wrong offset such as `offset is -0.6` is listed whatever ordinary word or line comes next
+- run the built program on 20,000 messages
 
-Checked at run time: the program can read only the paths on its command line, and can write to no file.
+Checked at run time: the program can read only the paths on its command line.
