@@ -71,7 +71,7 @@ Proved:
   name, unless it ends a longer one such as "W1ABC 146.94". The search is only tested, and so are the
   checks on the words, such as whether they're an address, an input, a row of a list or one name.
 - **The directory.** A repeater is filed under its own call sign, output and input, and under no
-  other. An empty tone or offset cell becomes an empty field. Reading the other cells is only tested.
+  other. An empty tone or offset cell becomes an empty field. The rest of reading it is only tested.
 - **Verdicts.** Each claim that's found is judged against the nearest mention before its value in the
   same paragraph, or against none if there's none. It's a contradiction exactly when that mention
   could mean at least one repeater, and the claim differs from a filled-in field of each of them. So

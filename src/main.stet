@@ -41,6 +41,11 @@ fn read_directory(file: cli.File) -> Directory {
 }
 
 fn check_all(options: Options) -> Report {
+  claim if succeeds {
+    mail.each_message.calls.size == options.archive.size
+      and notes.each_note.calls.size == options.notes.size
+  }
+
   // There's one report, and each message and note goes into it, even one that couldn't be read.
   claim Report.new.calls.size <= 1
   claim after mail.decode returned read { Report.add(read: read) called }
@@ -93,6 +98,7 @@ fn exit_code(results: Report) -> u8 {
 fn stop(message: Str) -> u8 { io.report(2, "tonecheck: {system.unquoted_line(message)}") }
 
 fn main() -> u8 {
+  claim after cli.read<Options> returned options { check_all(options) called }
   claim if check_all failed _ { result == 2 }
   claim every check_all(options) returned results {
     if io.with_stdout failed _ {

@@ -85,7 +85,11 @@ fn Entry.text(self) -> Text {
   "{source}{line("  {explain(@finding)}")}{line("  > {@finding.sentence}")}\n"
 }
 
-fn Problem.text(self) -> Text { line("{@title}: {@reason}") }
+fn Problem.text(self) -> Text {
+  claim result.starts_with(line("{@title}: {@reason}"))
+
+  line("{@title}: {@reason}")
+}
 
 // A heading and its entries, or nothing if it has none.
 spec fn under(heading: [u8], entries: [Entry]) -> [u8] {
