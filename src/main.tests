@@ -200,6 +200,45 @@ test "a tone or an offset contradicts a directory that says there's none" with s
   )
 }
 
+// ## A message's versions
+
+// Returns the "Says" lines for a message that has these two versions, and a mailing list's footer.
+fn said_in_versions(plain: Str, rich: Str, footer: Str = "", rich_header: Str = "") -> List<Text> {
+  message = """
+    From a@b Sun Feb  1 10:00:00 2026
+    Content-Type: multipart/mixed; boundary=m
+
+    --m
+    Content-Type: multipart/alternative; boundary=a
+
+    --a
+
+    {plain}
+    --a
+    Content-Type: text/html{rich_header}
+
+    <p>{rich}</p>
+    --a--
+    --m
+
+    {footer}
+    --m--
+    """
+  write_file("news.mbox", message)
+  run_command("list.csv --archive news.mbox --all").stdout
+    .lines()
+    .filter_map(line => if line.starts_with("  Says") { "{line.trim()}" } else { none })
+}
+
+const wrong_tone = `Says "PL 88.5", but the directory has PL 100.0 for W1ABC 146.940.`
+
+test "a wordy stub doesn't hide a short newsletter" with scenarios {
+  stub = "Your mail program can't show this. View it in your browser."
+  with_files([], () => {
+    expect said_in_versions(stub, "From Monday, 146.94 has PL 88.5.") == [wrong_tone]
+  })
+}
+
 // ## A model of a whole run
 
 // A document's text, the section that lists it, and what's said of it there.
