@@ -239,6 +239,32 @@ test "a wordy stub doesn't hide a short newsletter" with scenarios {
   })
 }
 
+type Place = plain | rich | both
+
+type WordCount = Int where 0 <= it <= 40
+
+test "a wrong claim is listed once, whichever versions have it and however long they are" (
+  place: Place,
+  padding: (WordCount, WordCount, WordCount),
+  is_named: Bool,
+) with scenarios {
+  (plain, rich) = (
+    "word ".repeat(padding.0) + if place == :rich { "Hello" } else { "146.94 has PL 88.5" },
+    "word ".repeat(padding.1) + if place == :plain { "Hello" } else { "146.94: <b>PL 88.5</b>" },
+  )
+
+  with_files([], () => {
+    rich_header = if is_named { "; name=news.html" } else { "" }
+    expect said_in_versions(plain, rich, "word ".repeat(padding.2), rich_header) == [wrong_tone]
+  })
+}
+
+test "a tone that's right in one version doesn't excuse it in the other" with scenarios {
+  with_files([], () => {
+    expect said_in_versions("146.94 PL 100. N3DEF PL 88.5", "146.94 PL 88.5").has(wrong_tone)
+  })
+}
+
 // ## A model of a whole run
 
 // A document's text, the section that lists it, and what's said of it there.
