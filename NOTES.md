@@ -78,8 +78,10 @@ Text
 - A paragraph ends at a blank line, a rule such as `-----`, a change in `>` quoting, or an HTML block
   or table row. Claims in quoted replies are checked like any others.
 - A quoted sentence is cut at 300 bytes on each side of the claim.
-- Of a message's plain and HTML versions, the plain one is read, unless the other has over twice the
-  words. Text attachments and forwarded messages are read as part of the message that holds them.
+- A message's plain and HTML versions are both checked. The plain one is the main one, unless the other
+  has over twice the words. The other adds only the tones and offsets that the main one doesn't state,
+  and the contradictions that it doesn't have.
+- Text attachments and forwarded messages are read as part of the message that holds them.
   Pictures, sound, video and signatures are passed over without a notice, unless their encoding is
   damaged. A forwarded message that's itself in Base64 is listed as not read.
 - Text before a message's first part or after its last is read too. A mail program's own data (an

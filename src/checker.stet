@@ -107,3 +107,41 @@ pub fn Checker.check(self, text: Str) -> List<Finding> {
 
   paragraphs.split(text).flat_map(paragraph => @check_paragraph(paragraph))
 }
+
+pub fn Checker.check_each(self, texts: [Text]) -> List<Finding> {
+  claim every finding: Finding {
+    result.has(finding) == any text in texts { @check(text).has(finding) }
+  }
+
+  texts.flat_map(text => @check(text))
+}
+
+// Returns what a message's other version adds to its main one. The two may be laid out differently,
+// so a statement that's in both only counts again where it contradicts other repeaters.
+pub fn additions(other: [Finding], main: [Finding]) -> List<Finding> {
+  // No contradiction is lost, and none is listed for both versions.
+  claim every finding in other {
+    result.has(finding) or any known in main {
+      known.statement == finding.statement
+        and (known.repeaters == finding.repeaters or finding.verdict != :contradicts)
+    }
+  }
+
+  claim every finding in result {
+    other.has(finding) and not any known in main {
+      known.statement == finding.statement and known.repeaters == finding.repeaters
+    }
+  }
+
+  var stated = Set<Statement>(), judged = Set<(Statement, List<Repeater>)>()
+  for known in main {
+    stated.add(known.statement)
+    judged.add((known.statement, known.repeaters))
+  }
+
+  other.filter(finding => if finding.verdict == :contradicts {
+    not judged.has((finding.statement, finding.repeaters))
+  } else {
+    not stated.has(finding.statement)
+  })
+}

@@ -4,8 +4,9 @@ import ./html_text
 pub data Document {
   title: Text,
   date: Text = "undated",
-  texts: List<Text> = [],     // its plain text, in parts that no paragraph spans
-  problems: List<Text> = [],  // whatever in it couldn't be read, and why
+  texts: List<Text> = [],          // its plain text, in parts that no paragraph spans
+  other_version: List<Text> = [],  // a message's second version, which should say the same
+  problems: List<Text> = [],       // whatever in it couldn't be read, and why
 }
 
 // Whether a file that was decoded as text is something else, such as a PDF or a Word document.

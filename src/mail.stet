@@ -24,18 +24,18 @@ fn read_version(parts: [mime.Part]) -> Document {
 
 fn word_count(version: Document) -> Int { version.texts.sum(text => text.words().count()) }
 
-// Only one version is kept, so that no claim is listed twice. That's the plain one, unless it's a
-// stub such as "view this newsletter in your browser". Returns the parts that were kept.
+// Adds both versions, since either may lack something. The plain one is the main one, unless it's a
+// stub such as "view this newsletter in your browser". Returns the parts of both.
 fn add_body(edit into: Document, message: mime.Part) -> List<mime.Part> {
   (plain_parts, rich_parts) = (message.body_parts("text/plain"), message.body_parts("text/html"))
   (plain, rich) = (read_version(plain_parts), read_version(rich_parts))
-
-  // Damage to either counts, since it may be what made that version look the shorter.
   for problem in plain.problems + rich.problems { into.problems.push_unique(problem) }
 
   is_stub = word_count(rich) > 2 * word_count(plain)
-  into.texts.extend(if is_stub { rich.texts } else { plain.texts })
-  if is_stub { rich_parts } else { plain_parts }
+  (main, other) = if is_stub { (rich.texts, plain.texts) } else { (plain.texts, rich.texts) }
+  into.texts.extend(main)
+  if other != main { into.other_version.extend(other) }
+  plain_parts + rich_parts
 }
 
 // Whether an attachment has no words that a volunteer would expect to have checked.

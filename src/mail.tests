@@ -27,7 +27,7 @@ test "transfer encodings and charsets are decoded" {
   ) == ["WØ 100"]
 }
 
-test "one version of a message is read: the plain one, unless it's a stub" {
+test "the main version of a message is the plain one, unless it's a stub" {
   rich = "Content-Type: text/html\n\n<p>W1ABC has PL 100 now"
   expect texts_of(multipart("alternative", ["\nW1ABC has PL 100", rich])) == ["W1ABC has PL 100"]
   expect texts_of(multipart("alternative", ["\nSee HTML", rich])) == ["W1ABC has PL 100 now"]

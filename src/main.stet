@@ -6,7 +6,7 @@ import io
 import system
 import extra/mbox
 import extra/mime
-import ./checker { Checker, Finding }
+import ./checker { Checker }
 import ./directory { Directory }
 import ./document { Document }
 import ./mail
@@ -77,12 +77,12 @@ fn check_all(options: Options) -> Report {
 
 fn check(against: Checker, read: Document, edit results: Report) {
   claim before Report.add(_, _, findings) {
-    every finding: Finding {
-      findings.has(finding) == any text in read.texts { against.check(text).has(finding) }
-    }
+    main = against.check_each(read.texts)
+    findings == main + checker.additions(against.check_each(read.other_version), main)
   }
 
-  results.add(read, read.texts.flat_map(text => against.check(text)))
+  main = against.check_each(read.texts)
+  results.add(read, main + checker.additions(against.check_each(read.other_version), main))
 }
 
 fn exit_code(results: Report) -> u8 {
