@@ -260,6 +260,14 @@ test "a claim in a list is about its own line, however the line above ends" (lin
   expect held_against == expected
 }
 
+// ## Forms with one field to a line
+
+test "the end of one field isn't read as the beginning of the next" {
+  expect verdicts("W1ABC\nMode: Digital\nPL: 100") == ["agrees W1ABC"]
+  expect verdicts("W1ABC\nLinked: No\nTone: 103.5") == ["contradicts W1ABC"]
+  expect verdicts("W1ABC\nElevation: 500\nOffset: 600 kHz") == ["agrees W1ABC"]
+}
+
 // ## Offsets with no unit
 
 // The words that lead up to an offset of K2XYZ, which is plus 600. Only some take a sign in words.
