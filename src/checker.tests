@@ -268,6 +268,27 @@ test "the end of one field isn't read as the beginning of the next" {
   expect verdicts("W1ABC\nElevation: 500\nOffset: 600 kHz") == ["agrees W1ABC"]
 }
 
+const field_endings: List<Text> = [
+  "No", "Digital", "DTMF", "courtesy", "67", "123", "023", "440 Hz", "500", "5 MHz", "+10", "+",
+  "positive", "A-",
+]
+
+const claim_fields: List<Text> = [
+  "PL: 100", "Tone: 103.5", "Tone: 88", "Tone: none", "PL tone: 123", "DCS: 089", "Offset: 600 kHz",
+  "Offset: minus", "Shift: -0.6", "OFFSET: standard",
+]
+
+test "a field is judged the same whatever field is above it" {
+  against = Checker(directory.read(rows))
+  for field in claim_fields {
+    for ending in field_endings {
+      text = "W1ABC\nOther: {ending}\n{field}"
+      expect (text, against.check(text).map(each => (each.written, each.verdict)))
+        == (text, against.check("W1ABC\n{field}").map(each => (each.written, each.verdict)))
+    }
+  }
+}
+
 // ## Offsets with no unit
 
 // The words that lead up to an offset of K2XYZ, which is plus 600. Only some take a sign in words.
