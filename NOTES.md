@@ -77,6 +77,8 @@ Mentions
 Text
 - A paragraph ends at a blank line, a rule such as `-----`, a change in `>` quoting, or an HTML block
   or table row. Claims in quoted replies are checked like any others.
+- A line that begins with a capitalized label and a colon, such as "Tone:" or "Offset:", is a field of
+  a form. No claim reaches into it from the line above, though it's still about the same repeater.
 - A quoted sentence is cut at 300 bytes on each side of the claim.
 - A message's plain and HTML versions are both checked. The plain one is the main one, unless the other
   has over twice the words. The other adds only the tones and offsets that the main one doesn't state,

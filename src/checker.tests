@@ -268,6 +268,12 @@ test "the end of one field isn't read as the beginning of the next" {
   expect verdicts("W1ABC\nElevation: 500\nOffset: 600 kHz") == ["agrees W1ABC"]
 }
 
+test "a claim may still be wrapped before its label, and a dash may stand before a field" {
+  expect verdicts("W1ABC has a 103.5\n{each("PL", "PL. Note: new", "tone: try it")}")
+    == ["contradicts W1ABC"]
+  expect verdicts("147.000 -\n**Tone:** 023") == ["agrees K2XYZ"]
+}
+
 const field_endings: List<Text> = [
   "No", "Digital", "DTMF", "courtesy", "67", "123", "023", "440 Hz", "500", "5 MHz", "+10", "+",
   "positive", "A-",

@@ -69,12 +69,29 @@ fn is_ignored(text: Str, start: Int, end: Int) -> Bool {
     and (is_unit(next) or offset.labels.has(next))
 }
 
+const emphasis = ascii_set("*_")
+
+// Whether a line is a form's field for a claim, as "Tone: 88.5" and "PL tone: 88.5" are.
+fn is_field(line: Str) -> Bool {
+  (heading, some(_)) = line.first_bytes(20).cut(':') else return false
+  name = heading.trim_chars(emphasis)
+  lower = name.lower_ascii()
+  label = lower.trim_suffix(" tone")
+  name.get(0) is some('A'..='Z') and (tone.labels.has(label) or offset.labels.has(label))
+}
+
 pub fn Tokens.new(paragraph: Str, line_starts: [Int] = []) -> Tokens {
   lower = paragraph.lower_ascii()
+  field_starts = Set.of(line_starts.filter(start => is_field(paragraph[start..])))
   var spans = List<Span>(), start = 0
   while start < lower.size {
     end = token_end(lower, start)
-    if not is_ignored(lower, start, end) { spans.push(Span { start, end }) }
+
+    // The space before a field is a token, like a line feed, so that no phrase reaches across it.
+    if field_starts.has(end) or not is_ignored(lower, start, end) {
+      spans.push(Span { start, end })
+    }
+
     start = end
   }
 
@@ -90,7 +107,8 @@ pub fn Tokens.word(self, at: Int) -> Str {
 
 // Whether there's no space between a token and the one before it.
 pub fn Tokens.is_attached(self, at: Int) -> Bool {
-  @spans.get(at - 1) is some(before) and @spans.get(at) is some(span) and before.end == span.start
+  if @word(at - 1).is_blank() or @word(at).is_blank() { return false }
+  @spans[at - 1].end == @spans[at].start
 }
 
 // Whether a token is punctuation, a line feed or outside the paragraph, and not a word or a number.
