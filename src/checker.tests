@@ -66,6 +66,10 @@ test "a line that's only wrapped carries on from the one above" {
   expect verdicts("Use W4GHI\n147.330, PL 67") == ["agrees W4GHI"]
 }
 
+test "a link to another repeater's page doesn't take over the claims after it" {
+  expect verdicts("W1ABC is back (see https://qrz.com/db/K2XYZ), with PL 100.") == ["agrees W1ABC"]
+}
+
 test "nothing contradicts an empty field" {
   expect verdicts("N3DEF PL 100, minus 600") == ["empty_field N3DEF", "empty_field N3DEF"]
 }
