@@ -25,6 +25,29 @@ test "a call sign isn't found inside a word or an address" {
   expect named_in(each("AK0XYZ", "K0XYZA", "k0xyz@example.org", "www.k0xyz.org")).is_empty()
 }
 
+// Each # is a place for a name.
+const addresses: List<Text> = [
+  "#@example.org", "bob@#.us", "#.bob@example.ca", "#+club@example.org", "bob_#@example.org",
+  "#.radio", "WWW.#.ORG", "#-club.org.uk", "qrz.com/db/#", "https://example.org/?call=#&page=2",
+  "HTTP://10.0.0.1/#/INDEX",
+]
+
+test "nothing in an address is a mention, and the names around it still are" {
+  (opening, closing) = each((" ", " "), (" (", ") "), ("<", ">"), (": ", ". "), (" ", ","))
+  for address in addresses {
+    for name in ["K0XYZ", "k0xyz", "444.500", "147.330", "k9zzz/r"] {
+      if name.has('/') and not address.has('/') { continue }
+      text = "N3DEF{opening}{address.replace("#", name)}{closing}GB3AA"
+      expect (text, named_in(text)) == (text, ["N3DEF", "GB3AA 70.450"])
+    }
+  }
+}
+
+test "a name with no space after it isn't taken for an address" {
+  next = each(".The net", "...and", ".PL 100", ".pl 100", "/R.", "@146.94", ":https://example.org")
+  expect named_in("K0XYZ{next}").first() == "K0XYZ 146.940"
+}
+
 test "a frequency is found however it's written, even outside the usual bands" {
   expect named_in(each("444.5", "on 444.500.", "444.50MHz")) == ["W1ABC 444.500"]
   expect named_in("70.450") == ["GB3AA 70.450"]
