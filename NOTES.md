@@ -72,7 +72,8 @@ Mentions
   and a mention, while "PL 146.3" is just unreadable, and "PL 146.2" is just a tone.
 - Where two lines in a row begin with a repeater-band frequency to three or more decimals, the second
   begins a new mention, even if the first ends in "input" or a call sign.
-- A call sign in a mail or web address isn't a mention.
+- Nothing in a mail or web address is a mention or a claim. An address is known by its "@", "://" or
+  "www.", or by a common ending such as ".org" or ".us".
 
 Text
 - A paragraph ends at a blank line, a rule such as `-----`, a change in `>` quoting, or an HTML block

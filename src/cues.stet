@@ -1,5 +1,6 @@
 // Finds every place where a mention or a claim may be, in one pass over a paragraph.
 import extra/multi_search
+import ./address
 import ./call_sign
 import ./directory { Directory }
 import ./frequency
@@ -40,11 +41,14 @@ pub fn Finder.new(listed: Directory) -> Finder {
   Finder { searcher, kinds: needles.values() }
 }
 
-// Returns the cues in order. `tokens` are those of `paragraph`.
+// Returns the cues in order, leaving out those in addresses. `tokens` are those of `paragraph`.
 pub fn Finder.find(self, paragraph: Str, tokens: Tokens) -> List<Cue> {
+  addresses = address.find_all(paragraph)
   var cues = List<Cue>()
   @searcher.each_match(paragraph, found => {
-    if tokens.starting_at(found.start) is some(at) {
+    next_address = addresses.get(addresses.partition_point(((_, end)) => end <= found.start))
+    is_in_address = next_address is some((start, _)) and start <= found.start
+    if not is_in_address and tokens.starting_at(found.start) is some(at) {
       cues.push(Cue { kind: @kinds[found.index], at })
     }
   })

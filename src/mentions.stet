@@ -9,15 +9,7 @@ import ./tokens { Tokens }
 // directory, whose claims mustn't be held against the one that was named before it.
 pub data Mention { at: Int, repeaters: List<Repeater> }
 
-// Whether a token begins a mail or web address, as in w1abc@example.org or w1abc.org.
-fn is_in_address(tokens: Tokens, at: Int) -> Bool {
-  if not tokens.is_attached(at + 1) or not tokens.is_attached(at + 2) { return false }
-  tokens.word(at + 1) == "@"
-    or (tokens.word(at + 1) == "." and tokens.word(at + 2) is "org" | "com" | "net")
-}
-
 fn listed_call_sign(tokens: Tokens, at: Int, listed: Directory) -> Mention? {
-  if is_in_address(tokens, at) { return none }
   Mention { at, repeaters: try listed.by_call_sign.get(call_sign.normalize(tokens.word(at))) }
 }
 
@@ -60,9 +52,7 @@ spec fn is_unlisted_call_sign(tokens: Tokens, at: Int, listed: Directory) -> Boo
 // Whether a cue shows that the token `at` names a repeater.
 pub spec fn is_mention(tokens: Tokens, cue: Cue, listed: Directory, at: Int) -> Bool {
   match cue.kind {
-    :call_sign => at == cue.at
-      and with_call_sign(tokens, at, listed) is not none
-      and not is_in_address(tokens, at)
+    :call_sign => at == cue.at and with_call_sign(tokens, at, listed) is not none
     :frequency => at == cue.at
       and tokens.frequency(at) is some(value)
       and (not listed.on_frequency(value).is_empty()

@@ -124,6 +124,7 @@ test "other uses of the words aren't claims" {
     "in 2027 tone access ends",
     "the 146.2 tone board",
     "tone\n1. Next",
+    "https://example.org/-600?pl=1",
   )
   expect stated_in(paragraph).is_empty()
 }
