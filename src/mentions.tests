@@ -25,6 +25,26 @@ test "a call sign isn't found inside a word or an address" {
   expect named_in(each("AK0XYZ", "K0XYZA", "k0xyz@example.org", "www.k0xyz.org")).is_empty()
 }
 
+test "only a whole word makes an unlisted call sign a repeater" (letters: List<u8>) {
+  more = letters.map(pick => "{Char('a' + pick % 26)}").join("")
+  for label in ["PL", "CTCSS", "DPL", "DCS", "DTCS", "tone", "offset", "shift"] {
+    expect named_in("{label}{more} for K9ZZZ").is_empty() == (more is not "" | "s")
+  }
+
+  for word in ["repeater", "machine"] {
+    expect named_in("K9ZZZ {word}{more}").is_empty() == (more is not "" | "s")
+  }
+
+  expect named_in("K9ZZZ/r{more}").is_empty()
+    == (more is not "" | "pt" | "ptr" | "epeater" | "epeaters")
+}
+
+test "a cue doesn't hide a call sign that overlaps it" {
+  listed = directory.read("call,frequency,offset,tone\nRA3AA,,,")
+  tokens = Tokens("146.94/RA3AA")
+  expect find(tokens, cues.Finder(listed).find("146.94/RA3AA", tokens), listed).last()?.at == 2
+}
+
 // Each # is a place for a name.
 const addresses: List<Text> = [
   "#@example.org", "bob@#.us", "#.bob@example.ca", "#+club@example.org", "bob_#@example.org",
