@@ -30,7 +30,7 @@ pub fn Finder.new(listed: Directory) -> Finder {
     for megahertz in low..high { needles["{megahertz}."] = :frequency }
   }
 
-  for word in repeater_words + ["/r"] { needles[word] = :repeater_word }
+  for word in repeater_words + ["/"] { needles[word] = :repeater_word }
   for label, _ in tone.labels { needles[label] = :tone_label }
   for label in offset.labels { needles[label] = :offset_label }
   for sign, _ in offset.signs { needles[sign] = :sign }

@@ -2,8 +2,10 @@
 import ./call_sign
 import ./cues { Cue }
 import ./directory { Directory, Repeater }
+import ./offset
 import ./phrase
 import ./tokens { Tokens }
+import ./tone
 
 // `repeaters` are those that the token `at` could mean. It's empty for a repeater that isn't in the
 // directory, whose claims mustn't be held against the one that was named before it.
@@ -21,6 +23,23 @@ fn unlisted_call_sign(tokens: Tokens, at: Int, listed: Directory) -> Mention? {
   }
 
   Mention { at, repeaters: [] }
+}
+
+// Whether the token `at` ends "K9ZZZ repeater" or is the slash of "K9ZZZ/R".
+fn marks_repeater_before(tokens: Tokens, at: Int) -> Bool {
+  if tokens.word(at) != "/" {
+    return cues.repeater_words.has(tokens.word(at).trim_suffix("s"))
+  }
+
+  tokens.is_attached(at + 1)
+    and tokens.word(at + 1) is "r" | "rpt" | "rptr" | "repeater" | "repeaters"
+}
+
+// Whether the token `at` begins "tone for K9ZZZ". Its cue may be a longer word, such as "plan".
+fn marks_repeater_after(tokens: Tokens, at: Int) -> Bool {
+  word = tokens.word(at)
+  [word, word.trim_suffix("s")].any(label => tone.labels.has(label) or offset.labels.has(label))
+    and phrase.is_preposition(tokens.word(at + 1))
 }
 
 // As in "146.94/146.34" or "input is 146.34", where the directory may not give the offset.
@@ -58,9 +77,11 @@ pub spec fn is_mention(tokens: Tokens, cue: Cue, listed: Directory, at: Int) -> 
       and (not listed.on_frequency(value).is_empty()
         or tokens.begins_next_row(at)
         or (tokens.is_band_frequency(at) and not is_marked_as_input(tokens, at)))
-    :repeater_word => at == cue.at - 1 and is_unlisted_call_sign(tokens, at, listed)
+    :repeater_word => at == cue.at - 1
+      and marks_repeater_before(tokens, cue.at)
+      and is_unlisted_call_sign(tokens, at, listed)
     :tone_label | :offset_label => at == cue.at + 2
-      and phrase.is_preposition(tokens.word(cue.at + 1))
+      and marks_repeater_after(tokens, cue.at)
       and is_unlisted_call_sign(tokens, at, listed)
     :sign => false
   }
@@ -86,10 +107,11 @@ fn at_cue(tokens: Tokens, cue: Cue, listed: Directory) -> Mention? {
   match cue.kind {
     :call_sign => listed_call_sign(tokens, cue.at, listed)
     :frequency => by_frequency(tokens, cue.at, listed)
-    :repeater_word => unlisted_call_sign(tokens, cue.at - 1, listed)
-    :tone_label | :offset_label if phrase.is_preposition(tokens.word(cue.at + 1)) =>
+    :repeater_word if marks_repeater_before(tokens, cue.at) =>
+      unlisted_call_sign(tokens, cue.at - 1, listed)
+    :tone_label | :offset_label if marks_repeater_after(tokens, cue.at) =>
       unlisted_call_sign(tokens, cue.at + 2, listed)
-    :tone_label | :offset_label | :sign => none
+    :repeater_word | :tone_label | :offset_label | :sign => none
   }
 }
 
