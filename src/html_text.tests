@@ -9,6 +9,12 @@ test "blocks are paragraphs, and blank lines in the source aren't" {
   expect paragraphs_of("<pre>a\n\nb</pre>c\n\nd") == ["a", "b", "c d"]
 }
 
+test "a centered line or a footnote's number isn't joined to the word before it" {
+  expect paragraphs_of("<center>PL 100</center><center>K2XYZ</center>") == ["PL 100", "K2XYZ"]
+  expect paragraphs_of("K2XYZ<sup>1</sup> has PL 100<sup>23</sup> on the 1<sup>st</sup>")
+    == ["K2XYZ¹ has PL 100²³ on the 1st"]
+}
+
 test "inline tags and references don't break a phrase" {
   expect paragraphs_of("P<b>L</b>&nbsp;<i>88</i>.5 &minus;600") == ["PL 88.5 \u{2212}600"]
 }
