@@ -1,3 +1,4 @@
+import html/appearance
 import ./paragraphs
 
 fn paragraphs_of(source: Str) -> List<Text> {
@@ -13,6 +14,31 @@ test "a centered line or a footnote's number isn't joined to the word before it"
   expect paragraphs_of("<center>PL 100</center><center>K2XYZ</center>") == ["PL 100", "K2XYZ"]
   expect paragraphs_of("K2XYZ<sup>1</sup> has PL 100<sup>23</sup> on the 1<sup>st</sup>")
     == ["K2XYZ¹ has PL 100²³ on the 1st"]
+}
+
+// The elements that a browser lays out as blocks, apart from lists and the parts of a table.
+const block_elements = """
+  address article aside blockquote center details dialog div fieldset figcaption figure footer form
+  h1 h2 h3 h4 h5 h6 header hgroup legend listing main nav p pre search section summary table
+  """
+
+const other_elements = """
+  a abbr b big br button caption cite code dd dir dl dt em font i ins label li mark menu ol optgroup
+  option s select small span strong tbody td tfoot th thead tr u ul wbr
+  """
+
+test "each block is a paragraph" {
+  for tag in block_elements.words() {
+    expect (tag, paragraphs_of("a<{tag}>b</{tag}>c")) == (tag, ["a", "b", "c"])
+  }
+}
+
+test "a tag parts two words exactly when a browser does" {
+  for name in "{block_elements} {other_elements}".words() {
+    for tag in ["<{name}>", "</{name}>"] {
+      expect (tag, plain("a{tag}b") != "ab") == (tag, appearance.separates_words(name))
+    }
+  }
 }
 
 test "inline tags and references don't break a phrase" {
