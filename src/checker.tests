@@ -378,6 +378,14 @@ test "a signed number is no offset if it counts something" (lead: Lead) {
   expect wrong_offsets("K2XYZ {lead.text} -5{next}").is_empty()
 }
 
+// ## Text that looks the same
+
+test "a word processor's characters don't change a verdict" {
+  expect verdicts("W1ABC is down. Use 147\u{200b}.000, DPL 023.") == ["agrees K2XYZ"]
+  expect verdicts("K2XYZ has an off\u{ad}set of \u{2011}0.6") == ["contradicts K2XYZ"]
+  expect verdicts("W1ABC\n{"\u{2014}".repeat(9)}\nPL 88.5") == ["no_repeater"]
+}
+
 // ## Any text at all
 
 const fragments: List<Text> = [
