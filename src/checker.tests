@@ -386,6 +386,42 @@ test "a word processor's characters don't change a verdict" {
   expect verdicts("W1ABC\n{"\u{2014}".repeat(9)}\nPL 88.5") == ["no_repeater"]
 }
 
+const plain_newsletter = """
+  W1ABC has PL-103.5, offset -0.6.
+
+  PL 67 or 147.000- with DPL 023
+  -----
+  > PL 100
+  """
+
+fn outline(against: Checker, text: Str) -> List<(Statement, List<Repeater>, Text)> {
+  against.check(text).map(finding => (finding.statement, finding.repeaters, finding.sentence))
+}
+
+test "an invisible character changes nothing, wherever it is" {
+  against = Checker(directory.read(rows))
+  invisible = each("\u{ad}", "\u{200b}", "\u{200c}", "\u{200e}", "\u{2060}", "\u{feff}", "\u{34f}")
+  for at in 0..=plain_newsletter.size {
+    text = "{plain_newsletter[..at]}{invisible}{plain_newsletter[at..]}"
+    expect (at, outline(against, text)) == (at, outline(against, plain_newsletter))
+  }
+}
+
+test "nor does another kind of hyphen, rule or paragraph break" {
+  against = Checker(directory.read(rows))
+  (plain, fancy) = each(
+    ("-", "\u{2010}"),
+    ("-", "\u{2011}"),
+    ("-----", "\u{2013} \u{2013} \u{2013}"),
+    ("-----", "\u{2014}\u{2014}\u{2014}"),
+    ("-----", "───"),
+    ("-----", "═══"),
+    ("\n\n", "\u{2029}"),
+  )
+  expect outline(against, plain_newsletter.replace(plain, fancy))
+    == outline(against, plain_newsletter)
+}
+
 // ## Any text at all
 
 const fragments: List<Text> = [
