@@ -80,6 +80,7 @@ Text
   or table row. Claims in quoted replies are checked like any others.
 - A line that begins with a capitalized label and a colon, such as "Tone:" or "Offset:", is a field of
   a form. No claim reaches into it from the line above, though it's still about the same repeater.
+- Invisible characters, such as soft hyphens, are left out, and a non-breaking hyphen is a hyphen.
 - A quoted sentence is cut at 300 bytes on each side of the claim.
 - A message's plain and HTML versions are both checked. The plain one is the main one, unless the other
   has over twice the words. The other adds only the tones and offsets that the main one doesn't state,

@@ -15,9 +15,14 @@ fn unquote(line: Str) -> (Int, Str) {
   (depth, rest)
 }
 
+// The ranges are the dashes and the characters for drawing boxes.
+fn is_rule_char(c: Char) -> Bool {
+  c is '-' | '=' | '_' | '*' | '~' | ' ' | '\u{2012}'..='\u{2015}' | '\u{2500}'..='\u{257f}'
+}
+
 // Whether a line separates paragraphs: it's empty, or it's a rule such as ----- or * * *.
 fn is_separator(line: Str) -> Bool {
-  line.is_empty() or (line.size >= 3 and line.bytes.all(byte => "-=_*~ ".has(byte)))
+  line.is_empty() or (line.chars.all(is_rule_char) and line.char_count() >= 3)
 }
 
 fn is_bullet(line: Str) -> Bool { ["- ", "* ", "• "].any(mark => line.starts_with(mark)) }
@@ -26,11 +31,29 @@ fn is_numbered(line: Str, number: Int) -> Bool {
   line.starts_with("{number}. ") or line.starts_with("{number}) ")
 }
 
+// Returns a text as a reader sees it: with no invisible characters, such as soft hyphens, and with
+// one kind of hyphen and of line ending.
+fn as_seen(text: Str) -> Text {
+  unified = text.replace("\r\n", "\n").replace("\r", "\n")
+  if unified.is_ascii() { return unified }
+
+  var seen = ""
+  for c in unified.chars {
+    match c {
+      '\u{2010}' | '\u{2011}' => seen.push('-')
+      '\u{2029}' => seen.add("\n\n")
+      else => if not unicode.is_default_ignorable(c) { seen.push_char(c) }
+    }
+  }
+
+  seen
+}
+
 // Returns each paragraph with its lines joined, so that a phrase is found however it was wrapped.
 // Words are one space apart, except that an item of a list begins after a line feed.
 pub fn split(text: Str) -> List<Paragraph> {
   var paragraphs = List<Paragraph>(), current = Paragraph {}, current_depth = 0, next_number = 1
-  for raw_line in text.replace("\r\n", "\n").replace("\r", "\n").split('\n') {
+  for raw_line in as_seen(text).split('\n') {
     (depth, line) = unquote(raw_line)
     if (is_separator(line) or depth != current_depth) and not current.text.is_empty() {
       paragraphs.push(replace(edit current, Paragraph {}))
