@@ -74,6 +74,10 @@ test "a plaque for a member doesn't make the member a repeater" {
   expect verdicts("W1ABC has a plaque for K9ZZZ. It uses PL 88.5.") == ["contradicts W1ABC"]
 }
 
+test "a correct tone under the heading CTCSS/DCS isn't corrected" {
+  expect verdicts("W1ABC CTCSS/DCS: 100") == ["agrees W1ABC"]
+}
+
 test "nothing contradicts an empty field" {
   expect verdicts("N3DEF PL 100, minus 600") == ["empty_field N3DEF", "empty_field N3DEF"]
 }
