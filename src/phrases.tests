@@ -48,6 +48,22 @@ test "a tone may come before its label" {
   expect stated_in("023 DCS") == ["DPL 023"]
 }
 
+test "a label that offers both kinds takes any value that the word tone does" {
+  (analog, digital) = (each("PL", "CTCSS"), each("DPL", "DCS", "DTCS"))
+  for joiner in ["/", " / ", " or "] {
+    for value in ["100", "123", "103.5", "88.5 Hz", "023", "D100N", "88", "089"] {
+      for label in ["{analog}{joiner}{digital}", "{digital}{joiner}{analog}"] {
+        expect (label, stated_in("{label}: {value}")) == (label, stated_in("tone: {value}"))
+      }
+    }
+  }
+}
+
+test "labels of one kind, or with a value each, keep their kind" {
+  expect stated_in(each("PL/CTCSS 023", "DPL or DCS 88.5")) == ["unreadable"]
+  expect stated_in("{each("PL 88.5", "88.5 PL")} / DPL 100") == ["PL 88.5", "DPL 100"]
+}
+
 test "a number belongs to one claim" {
   expect stated_in("PL 100 DPL 023") == ["PL 100.0", "DPL 023"]
   expect stated_in("PL 100 Hz tone 88.5") == ["PL 100.0", "PL 88.5"]
