@@ -30,7 +30,8 @@
 Tones
 - The standard table is the 50 CTCSS tones from 67.0 to 254.1 Hz.
 - PL, CTCSS or Hz calls for a table value, and DPL, DCS, DTCS or D calls for a code. So "PL 023" and
-  "DPL 88.5" are unreadable. With just "tone", 100 and 123 are table values, and 131 is a code.
+  "DPL 88.5" are unreadable. With just "tone", or with both kinds as in "CTCSS/DCS", 100 and 123 are
+  table values, and 131 is a code.
 - Nothing is rounded, so "PL 88" is unreadable. So is an inverted code, such as 023I.
 - An unreadable tone is listed even if it follows no repeater. It doesn't change the exit code.
 - A label with no number isn't a claim. Nor are "no tone", courtesy, touch and DTMF tones, or PL-259.

@@ -91,6 +91,14 @@ fn is_double_label(tokens: Tokens, at: Int) -> Bool {
   tone.labels.has(tokens.word(at)) and tokens.word(at) != "tone" and tokens.word(at + 1) == "tone"
 }
 
+// Whether the label at `at` is the second of two that offer both kinds, as in "CTCSS/DCS".
+fn ends_mixed_label(tokens: Tokens, at: Int, free: Int) -> Bool {
+  at - 2 >= free
+    and tokens.word(at - 1) is "/" | "or"
+    and tone.labels.get(tokens.word(at - 2)) is some(first)
+    and tone.labels.get(tokens.word(at)) != first
+}
+
 // Returns the claim that the label at `at` is part of. Tokens before `free` belong to earlier ones.
 pub fn at_label(tokens: Tokens, at: Int, free: Int) -> Phrase? {
   claim if result is some(found) {
@@ -99,7 +107,13 @@ pub fn at_label(tokens: Tokens, at: Int, free: Int) -> Phrase? {
       and is_reading(
         tokens,
         found.value_at,
-        if tokens.word(at - 1) == "digital" { :dpl } else { called_for },
+        if tokens.word(at - 1) == "digital" {
+          :dpl
+        } else if ends_mixed_label(tokens, at, free) {
+          :either
+        } else {
+          called_for
+        },
         found.statement,
       )
   }
@@ -110,7 +124,10 @@ pub fn at_label(tokens: Tokens, at: Int, free: Int) -> Phrase? {
   // A double label was tried at its first word.
   if is_double_label(tokens, at - 1) and at > free { return none }
 
-  kind = if tokens.word(at - 1) == "digital" { tone.Kind.dpl } else { label_kind }
+  var kind = label_kind
+  if ends_mixed_label(tokens, at, free) { kind = :either }
+  if tokens.word(at - 1) == "digital" { kind = :dpl }
+
   is_in_parentheses = tokens.word(at - 1) == "(" and tokens.word(at + 1) == ")"
   end = if is_in_parentheses or is_double_label(tokens, at) { at + 2 } else { at + 1 }
   after = label_first(tokens, at, end, kind)
