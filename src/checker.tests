@@ -272,6 +272,13 @@ test "a claim in a list is about its own line, however the line above ends" (lin
   expect held_against == expected
 }
 
+// ## Changes from one value to another
+
+test "the old value in a change isn't corrected, and doesn't hide the new one" {
+  expect verdicts("W1ABC's tone changed from PL 88.5 to PL 100.") == ["agrees W1ABC"]
+  expect verdicts("W1ABC's tone changed from 146.2 to 103.5.") == ["contradicts W1ABC"]
+}
+
 // ## Forms with one field to a line
 
 test "the end of one field isn't read as the beginning of the next" {
