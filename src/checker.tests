@@ -279,6 +279,45 @@ test "the old value in a change isn't corrected, and doesn't hide the new one" {
   expect verdicts("W1ABC's tone changed from 146.2 to 103.5.") == ["contradicts W1ABC"]
 }
 
+// Ways to announce a change, where # is the old value and @ is the new one.
+const tone_changes: List<Text> = [
+  "tone changed from # to @",
+  "tone changed from # to PL @",
+  "went from PL # to @",
+  "tone changed from PL # to PL @",
+  "went from a # Hz tone to a @ Hz tone",
+  "went from PL # to @ Hz tone",
+  "went from CTCSS # Hz to @ Hz",
+]
+
+const offset_changes: List<Text> = [
+  "offset changed from # 600 to @ 600",
+  "went from # 600 kHz to @ 600 kHz",
+  "went from a # shift to a @ shift",
+]
+
+fn expect_new_value_alone(changes: [Text], values: [Str], label: Str) {
+  for change in changes {
+    for before in values {
+      for after in values {
+        text = "W1ABC {change.replace("#", before).replace("@", after)}."
+        expect (text, verdicts(text)) == (text, verdicts("W1ABC {label} {after}."))
+      }
+    }
+  }
+}
+
+test "a change is judged as its new value alone would be" {
+  expect_new_value_alone(tone_changes, ["100", "88.5", "146.2", "88"], "PL")
+  expect_new_value_alone(offset_changes, ["plus", "minus"], "offset is")
+}
+
+test "a move to another frequency isn't a change of tone" {
+  expect verdicts("W1ABC went from PL 88.5 to 147.000, DPL 023")
+    == ["contradicts W1ABC", "agrees K2XYZ"]
+  expect verdicts("W1ABC links from 146.2 to the hill, PL 88.5") == ["empty_field N3DEF"]
+}
+
 // ## Forms with one field to a line
 
 test "the end of one field isn't read as the beginning of the next" {
