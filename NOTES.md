@@ -37,7 +37,8 @@ Tones
 - A label with no number isn't a claim. Nor are "no tone", courtesy, touch and DTMF tones, or PL-259.
 - Before a label and without Hz, only a table value or a code with DPL, DCS or DTCS is a claim, and
   146.2 is a frequency. README.md says which counts when a label has a number on each side.
-- In "changed from 100 to 88.5", only the new value is a claim.
+- In "tone changed from 100 to 88.5" or "from PL 100 to PL 88.5", only the new value is a claim, and the
+  old one isn't a frequency. The same goes for offsets.
 - Any tone contradicts a directory's `none`.
 
 Offsets

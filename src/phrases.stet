@@ -15,6 +15,19 @@ pub spec fn is_faithful(tokens: Tokens, found: Phrase) -> Bool {
   }
 }
 
+// Returns the token before a phrase and its article, if it has one.
+fn word_before(tokens: Tokens, found: Phrase) -> Int {
+  if tokens.word(found.start - 1) is "a" | "an" { found.start - 2 } else { found.start - 1 }
+}
+
+// Whether two phrases are the old and the new value of a change: "from PL 100 to an 88.5 Hz tone".
+fn is_change(tokens: Tokens, first: Phrase, second: Phrase) -> Bool {
+  (first.statement is :offset(_)) == (second.statement is :offset(_))
+    and tokens.word(word_before(tokens, first)) == "from"
+    and word_before(tokens, second) == first.end
+    and tokens.word(first.end) == "to"
+}
+
 // Returns the phrases in order. No two share a token.
 pub fn find(tokens: Tokens, found: [Cue]) -> List<Phrase> {
   claim every each in result { is_faithful(tokens, each) }
@@ -37,6 +50,7 @@ pub fn find(tokens: Tokens, found: [Cue]) -> List<Phrase> {
       tone_end = if tokens.word(claimed.end) == "tone" { claimed.end + 1 } else { claimed.end }
     }
 
+    if phrases.last() is some(last) and is_change(tokens, last, claimed) { _ = phrases.pop() }
     phrases.push(claimed)
   }
 

@@ -142,10 +142,17 @@ pub fn Tokens.begins_next_row(self, at: Int) -> Bool {
   })
 }
 
+// Whether a token is the old tone in "from 146.2 to 88.5" or "from PL 146.2 to PL 88.5".
+fn Tokens.is_old_tone(self, at: Int) -> Bool {
+  if @word(at + 1) != "to" or tone.read(@word(at), :pl) is none { return false }
+  tone.labels.has(@word(at - 1))
+    or (@word(at - 1) == "from" and (@has_digit(at + 2) or tone.labels.has(@word(at + 2))))
+}
+
 // Returns the value of a number that's written as a frequency is: with a point, and not as a price
-// or in hertz.
+// or as a tone.
 pub fn Tokens.frequency(self, at: Int) -> Megahertz? {
-  if not @word(at).has('.') { return none }
+  if not @word(at).has('.') or @is_old_tone(at) { return none }
   if (@word(at - 1) == "$" or @word(at + 1) == "hz") and not @begins_next_row(at) { return none }
   frequency.read(@word(at))
 }

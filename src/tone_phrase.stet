@@ -21,6 +21,10 @@ fn is_not_an_access_tone(tokens: Tokens, label: Int) -> Bool {
       and tokens.word(after) is "258" | "259" | "259s")
 }
 
+fn is_value(tokens: Tokens, at: Int) -> Bool {
+  tokens.has_digit(at) and not call_sign.has_usual_shape(tokens.word(at))
+}
+
 fn value_end(tokens: Tokens, value_at: Int) -> Int {
   if tokens.word(value_at + 1) == "hz" { value_at + 2 } else { value_at + 1 }
 }
@@ -52,13 +56,22 @@ fn read_value(tokens: Tokens, value_at: Int, kind: tone.Kind) -> Statement {
   :tone(tone.read("{tokens.word(value_at)}{unit}", kind) else return :unreadable_tone)
 }
 
+// Returns the place of 88.5 in "100 to 88.5", unless it's a frequency or has a label of its own.
+fn new_value(tokens: Tokens, old_at: Int) -> Int? {
+  at = value_end(tokens, old_at) + 1
+  is_new_value = tokens.word(at - 1) == "to"
+    and is_value(tokens, at)
+    and not tokens.is_clear_frequency(at)
+    and not tone.labels.has(tokens.word(value_end(tokens, at)))
+  if is_new_value { at } else { none }
+}
+
 // Matches "PL 100", where the label is the tokens `start..end`.
 fn label_first(tokens: Tokens, start: Int, end: Int, kind: tone.Kind) -> Phrase? {
   var value_at = phrase.value_position(tokens, end)
   if tokens.word(value_at) is "-" | "\u{2013}" { value_at += 1 }
-  if not tokens.has_digit(value_at) or call_sign.has_usual_shape(tokens.word(value_at)) {
-    return none
-  }
+  if not is_value(tokens, value_at) { return none }
+  if tokens.word(start - 1) == "from" { value_at = new_value(tokens, value_at) else value_at }
 
   Phrase {
     start,
