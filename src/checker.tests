@@ -78,6 +78,11 @@ test "a correct tone under the heading CTCSS/DCS isn't corrected" {
   expect verdicts("W1ABC CTCSS/DCS: 100") == ["agrees W1ABC"]
 }
 
+test "a height or a sum of money doesn't take over the claims after it" {
+  expect verdicts("W1ABC is now 52.5 feet up. Use PL 88.5.") == ["contradicts W1ABC"]
+  expect verdicts("W1ABC cost $1,147.00. Use PL 100.") == ["agrees W1ABC"]
+}
+
 test "nothing contradicts an empty field" {
   expect verdicts("N3DEF PL 100, minus 600") == ["empty_field N3DEF", "empty_field N3DEF"]
 }
