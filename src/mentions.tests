@@ -1,3 +1,5 @@
+import ./frequency
+
 const rows = """
   call,frequency,offset,tone
   W1ABC,146.94,-600,
@@ -72,6 +74,22 @@ test "a frequency is found however it's written, even outside the usual bands" {
   expect named_in(each("444.5", "on 444.500.", "444.50MHz")) == ["W1ABC 444.500"]
   expect named_in("70.450") == ["GB3AA 70.450"]
   expect named_in(each("1444.5", "$444.50", "444", "70.46", "3.444.5")).is_empty()
+}
+
+test "a number in a band is no mention where it's a price or a measure" (hundredths: u8) {
+  for (low, _) in frequency.bands {
+    number = "{low}.{(hundredths % 100).zero_pad(2)}"
+    for form in [
+      "$#", "£#", "€ #", "$1,#", "#%", "#°", "# dollars", "# feet", "# ft.", "#-foot", "# meters",
+      "# miles", "# watts", "# volts", "# ohms",
+    ] {
+      expect (form, named_in(form.replace("#", number))) == (form, [])
+    }
+
+    for form in ["# Ft. Worth", "# members", "#0 ft worth", "PL 100,#", "$5, #", "# - feet first"] {
+      expect (form, named_in(form.replace("#", number)).size) == (form, 1)
+    }
+  }
 }
 
 test "a name that's shared could mean any of its repeaters" {
