@@ -67,8 +67,10 @@ Mentions
   and only `--all` shows it.
 - A call sign or a frequency that several repeaters share could mean any of them, and a claim has to be
   wrong for all of them. A call sign and a frequency side by side pick the repeater that has both.
-- A frequency needs a decimal point. A repeater's input frequency names it too, unless that's another's
-  output. An unknown frequency that's marked as an input isn't a mention.
+- A frequency needs a decimal point. With under three decimals, it isn't one after a currency sign, or
+  before "%" or a lower-case unit such as "feet".
+- A repeater's input frequency names it too, unless that's another's output. An unknown frequency
+  that's marked as an input isn't a mention.
 - A number straight after a tone label is a mention if it isn't a table tone, and is either in the
   directory or in a repeater band with two or more decimals. So "PL 147.33" is both an unreadable tone
   and a mention, while "PL 146.3" is just unreadable, and "PL 146.2" is just a tone.

@@ -149,11 +149,28 @@ fn Tokens.is_old_tone(self, at: Int) -> Bool {
     or (@word(at - 1) == "from" and (@has_digit(at + 2) or tone.labels.has(@word(at + 2))))
 }
 
-// Returns the value of a number that's written as a frequency is: with a point, and not as a price
-// or as a tone.
+const measure_units: List<Text> = [
+  "%", "°", "dollars", "feet", "foot", "ft", "meters", "metres", "miles", "watts", "volts", "ohms",
+]
+
+// Whether a number is a price or a measure, such as $1,147.00 or 52.5 feet. A unit has to be in
+// lower case, since "146.94 Ft. Worth" is a repeater and its town.
+fn Tokens.is_quantity(self, at: Int) -> Bool {
+  if @decimals(at) > 2 { return false }
+
+  has_thousands = @word(at - 1) == "," and @is_attached(at) and @has_digit(at - 2)
+  if @word(if has_thousands { at - 3 } else { at - 1 }) is "$" | "£" | "€" { return true }
+
+  is_hyphenated = @word(at + 1) == "-" and @is_attached(at + 1) and @is_attached(at + 2)
+  unit = @spans.get(if is_hyphenated { at + 2 } else { at + 1 }) else return false
+  measure_units.has(@text[unit.start..unit.end])
+}
+
+// Returns the value of a number that's written as a frequency is: with a point, and not as a tone,
+// a price or a measure.
 pub fn Tokens.frequency(self, at: Int) -> Megahertz? {
-  if not @word(at).has('.') or @is_old_tone(at) { return none }
-  if (@word(at - 1) == "$" or @word(at + 1) == "hz") and not @begins_next_row(at) { return none }
+  if not @word(at).has('.') or @is_old_tone(at) or @is_quantity(at) { return none }
+  if @word(at + 1) == "hz" and not @begins_next_row(at) { return none }
   frequency.read(@word(at))
 }
 
