@@ -27,6 +27,14 @@ test "transfer encodings and charsets are decoded" {
   ) == ["WØ 100"]
 }
 
+fn flowed(body: Str) -> Text {
+  "Content-Type: text/plain; format=Flowed; DelSp=\"Yes\"\n\n{body}"
+}
+
+test "a word that the sender's mail program wrapped is put back together" {
+  expect texts_of(flowed("K2X \nYZ has PL 10 \n3.5")) == ["K2XYZ has PL 103.5"]
+}
+
 test "the main version of a message is the plain one, unless it's a stub" {
   rich = "Content-Type: text/html\n\n<p>W1ABC has PL 100 now"
   expect texts_of(multipart("alternative", ["\nW1ABC has PL 100", rich])) == ["W1ABC has PL 100"]
