@@ -1,4 +1,5 @@
 import codec
+import ./paragraphs
 
 fn decode_text(message: Str) -> Document { decode("here", mbox.Message { bytes: message.bytes }) }
 
@@ -33,6 +34,45 @@ fn flowed(body: Str) -> Text {
 
 test "a word that the sender's mail program wrapped is put back together" {
   expect texts_of(flowed("K2X \nYZ has PL 10 \n3.5")) == ["K2XYZ has PL 103.5"]
+}
+
+// Wraps each line as RFC 3676 says, with `width` bytes of it to a line.
+fn wrap(lines: [(Str, Str)], width: Int, line_ending: Str) -> Text {
+  var body = ""
+  for (quotes, line) in lines {
+    pieces = line.bytes.chunks(width).map(piece => piece.utf8_lossy())
+    stuffed = pieces.map(piece => {
+      if piece.starts_with(" ") or piece.starts_with(">") {
+        "{quotes} {piece}"
+      } else {
+        "{quotes}{piece}"
+      }
+    })
+
+    body.add(stuffed.join(" {line_ending}") + line_ending)
+  }
+
+  body
+}
+
+test "flowed text has the same paragraphs wherever it's wrapped" {
+  lines: List<(Str, Str)> = [
+    ("", "K2XYZ is >100 feet up,  and has PL 103.5."),
+    (">", "W1ABC has PL 100."),
+    (">>", "Is it minus 600?"),
+    ("", "146.940 PL 100"),
+    ("", ""),
+    ("", "147.000 PL 88.5"),
+  ]
+  [text] = texts_of(flowed(wrap(lines, each(1..45), each("\n", "\r\n")))) else panic("one part")
+  expect paragraphs.split(text)
+    == paragraphs.split(lines.map(((quotes, line)) => "{quotes}{line}").join("\n"))
+}
+
+test "a line isn't joined across a signature, a change of quoting or a blank line, or without delsp" {
+  body = each("a \n-- \nb", "> a \nb", "a \n\nb")
+  expect paragraphs.split(texts_of(flowed(body))[0]) == paragraphs.split(body)
+  expect texts_of("Content-Type: text/plain; format=flowed\n\na \nb") == ["a \nb"]
 }
 
 test "the main version of a message is the plain one, unless it's a stub" {
