@@ -6,14 +6,22 @@ import zone
 import extra/mbox
 import extra/mime
 import ./document { Document }
+import ./flowed
 
 fn check_encoding(edit into: Document, part: mime.Part) {
   _ = part.decoded_body_strict() catch e { into.add_loss("{e}") }
 }
 
+fn has_param(part: mime.Part, name: Str, value: Str) -> Bool {
+  part.headers.param_lossy("content-type", name)?.lower_ascii() == value
+}
+
 fn add_text(edit into: Document, part: mime.Part) {
   check_encoding(edit into, part)
-  into.add_text(part.text_lossy(), is_html: part.headers.content_type() == "text/html")
+  is_html = part.headers.content_type() == "text/html"
+  source = part.text_lossy()
+  is_flowed = has_param(part, "format", "flowed") and has_param(part, "delsp", "yes")
+  into.add_text(if is_flowed and not is_html { flowed.unwrap(source) } else { source }, is_html)
 }
 
 fn read_version(parts: [mime.Part]) -> Document {

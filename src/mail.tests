@@ -28,12 +28,12 @@ test "transfer encodings and charsets are decoded" {
   ) == ["WØ 100"]
 }
 
-fn flowed(body: Str) -> Text {
+fn with_delsp(body: Str) -> Text {
   "Content-Type: text/plain; format=Flowed; DelSp=\"Yes\"\n\n{body}"
 }
 
 test "a word that the sender's mail program wrapped is put back together" {
-  expect texts_of(flowed("K2X \nYZ has PL 10 \n3.5")) == ["K2XYZ has PL 103.5"]
+  expect texts_of(with_delsp("K2X \nYZ has PL 10 \n3.5")) == ["K2XYZ has PL 103.5"]
 }
 
 // Wraps each line as RFC 3676 says, with `width` bytes of it to a line.
@@ -64,14 +64,14 @@ test "flowed text has the same paragraphs wherever it's wrapped" {
     ("", ""),
     ("", "147.000 PL 88.5"),
   ]
-  [text] = texts_of(flowed(wrap(lines, each(1..45), each("\n", "\r\n")))) else panic("one part")
+  [text] = texts_of(with_delsp(wrap(lines, each(1..45), each("\n", "\r\n")))) else panic("one part")
   expect paragraphs.split(text)
     == paragraphs.split(lines.map(((quotes, line)) => "{quotes}{line}").join("\n"))
 }
 
 test "a line isn't joined across a signature, a change of quoting or a blank line, or without delsp" {
   body = each("a \n-- \nb", "> a \nb", "a \n\nb")
-  expect paragraphs.split(texts_of(flowed(body))[0]) == paragraphs.split(body)
+  expect paragraphs.split(texts_of(with_delsp(body))[0]) == paragraphs.split(body)
   expect texts_of("Content-Type: text/plain; format=flowed\n\na \nb") == ["a \nb"]
 }
 
