@@ -98,6 +98,10 @@ test "a note may be a web page" {
     == Document { title: "a", texts: ["PL 100"] }
 }
 
+test "a web page needn't be named .html" {
+  expect decode("a", "a.xhtml", "<p>PL&#32;100".bytes).texts == ["\n\nPL 100"]
+}
+
 test "a note that's only partly readable says so" {
   expect decode("a", "a.html", each("%PDF-1.7", "P\u{0}L\u{0}", "a<!-- PL 100").bytes).problems.size
     == 1
