@@ -102,6 +102,18 @@ test "a web page needn't be named .html" {
   expect decode("a", "a.xhtml", "<p>PL&#32;100".bytes).texts == ["\n\nPL 100"]
 }
 
+test "a whole web page is read the same under any name" {
+  opening = each("<html>", "\u{feff}\n<!DOCTYPE html>", `<?xml version="1.0"?><HTML lang="en">`)
+  page = "{opening}<p>W1ABC<p><b>PL</b>&#32;100"
+  expect decode("a", each("a", "a.txt", "a.php", "a.shtml"), page.bytes)
+    == decode("a", "a.html", page.bytes)
+}
+
+test "plain text that speaks of HTML is still plain" {
+  text = each("<ann> PL 100", "Start the page with <html>.")
+  expect decode("a", "a.txt", text.bytes).texts == [text]
+}
+
 test "a note that's only partly readable says so" {
   expect decode("a", "a.html", each("%PDF-1.7", "P\u{0}L\u{0}", "a<!-- PL 100").bytes).problems.size
     == 1
