@@ -101,6 +101,7 @@ Text
   quoted-printable, or a paragraph that begins with 60 characters of Base64 and isn't a PGP signature.
 - A message's date is its Date header's, or else the day that it arrived. A note's is the last
   YYYY-MM-DD in its path below the folder, or else the day that it was modified, in UTC.
+- A note is HTML if it's named .html, .htm or .xhtml, or if it begins as a web page does.
 - Subfolders of notes are read. Names that begin with a dot are skipped, and a link that leads out of
   the folder isn't followed.
 - One cell of the directory that can't be read stops the run, with its line number.

@@ -20,8 +20,16 @@ fn date_of(entry: io.WalkEntry) -> Text {
   "modified {time.date(entry.stat.modified.moment())}"
 }
 
+fn is_web_page(name: Str, contents: [u8]) -> Bool {
+  if name.lower_ascii().cut_last('.').1 is some("html" | "htm" | "xhtml") { return true }
+
+  opening = mime.decode_web_page_lossy(contents.first_items(512), "text/plain").lower_ascii()
+  opening.trim().starts_with("<")
+    and (opening.contains("<html") or opening.contains("<!doctype html"))
+}
+
 fn decode(title: Str, name: Str, contents: [u8]) -> Document {
-  is_html = name.lower_ascii().cut_last('.').1 is some("html" | "htm")
+  is_html = is_web_page(name, contents)
   source = mime.decode_web_page_lossy(contents, if is_html { "text/html" } else { "text/plain" })
   if not is_html and document.is_other_format(source) {
     return Document { title, problems: ["it isn't plain text or HTML"] }
