@@ -43,6 +43,11 @@ TZ=UTC touch -t 202603041200 notes/wrong.txt
 expect_exit 1 "$PROGRAM" list.csv --notes notes
 expect_text out 'notes/wrong.txt (modified 2026-03-04)'
 
+# A link to a note has the note's date.
+ln -s wrong.txt notes/latest
+expect_exit 1 "$PROGRAM" list.csv --notes notes
+expect_text out 'notes/latest (modified 2026-03-04)'
+
 expect_exit 2 "$PROGRAM" missing --notes notes
 expect_text err 'no such file or folder'
 
