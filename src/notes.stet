@@ -15,9 +15,9 @@ fn date_in(name: Str) -> time.Date? {
   none
 }
 
-fn date_of(entry: io.WalkEntry) -> Text {
-  if date_in(entry.name) is some(date) { return "{date}" }
-  "modified {time.date(entry.stat.modified.moment())}"
+fn date_of(name: Str, modified: Moment) -> Text {
+  if date_in(name) is some(date) { return "{date}" }
+  "modified {time.date(modified)}"
 }
 
 fn is_web_page(name: Str, contents: [u8]) -> Bool {
@@ -45,13 +45,13 @@ fn read_note(title: Str, entry: io.WalkEntry) -> Document {
     result.title == title and result.texts.size + result.problems.size > 0
   }
 
-  // Reading a named pipe would wait forever.
-  is_file = io.stat(entry.path)?.kind == :file
-  if not is_file {
-    return Document { title, problems: ["it isn't a regular file"] }
+  // Unlike the entry's own stat, this follows a link. Reading a named pipe would wait forever.
+  if io.stat(entry.path) is some(stat) and stat.kind == :file {
+    date = date_of(entry.name, stat.modified.moment())
+    return Document { ..decode(title, entry.name, io.read(entry.path)), date }
   }
 
-  Document { ..decode(title, entry.name, io.read(entry.path)), date: date_of(entry) }
+  Document { title, problems: ["it isn't a regular file"] }
 }
 
 fn unread(title: Str, failure: io.Error) -> Document {
