@@ -12,6 +12,27 @@
 - **Is a sign of damage enough for "Not read", and so for exit code 3?** We say yes, even if no claim
   turns out to be lost. "Text" below lists the signs.
 
+These follow the rules below, but can correct a correct line. We've left them as they are.
+- **Should a unit rule out the number after a tone label?** "An 88.5 tone 365 days a year" is read as
+  code 365, and "023 DCS 600 feet up" as code 600. The first number could count instead.
+- **Should more words rule out an offset?** "146.94 +5 dB", "(UTC -5)" and "It was -5." are all claims
+  of 5 MHz. We could add "dB" and "UTC", or ask for a label, a frequency or a tone before a bare 5.
+- **Should more wordings name an unlisted repeater?** In "repeater K9ZZZ", "K9ZZZ's repeater" and "the
+  K9ZZZ 2m repeater", the call sign is taken for a member's, so its claims go to the repeater before.
+- **Is a marked input a mention of the repeater that transmits on it?** In "K2XYZ 147.54 (input 146.94)
+  PL 67" it is, so the tone is held against whoever has 146.94. It could stay with K2XYZ.
+
+These can leave a wrong claim unlisted, with exit code 0. We've left them too.
+- **Should a subject line be checked?** Only a message's body and attachments are.
+- **Should a table's row or a run of `<div>` lines be one paragraph?** Each `<p>` or `<div>` ends one,
+  even inside a cell, so its claims are "not checked". Joining them would also join a page's columns.
+- **Should more wordings be claims?** "Tone (Hz): 103.5", "a 103.5 Hz sub-audible tone", "PL — 103.5"
+  and a bare value under a table's heading aren't. "Offset is 600 kHz (+)" gives just the size, and
+  "5 MHz offset (-600)" just the second value.
+- **May a directory's cell have two call signs?** "W1ABC/K2XYZ" is filed only under the first longest.
+- **Is every sign of damage worth its false alarms?** We don't notice Base64 of under 60 characters that
+  has lost its header, or a text that a damaged boundary joins to an unencoded picture.
+
 ## Rules that must always hold
 1. Every claim that contradicts the directory is listed, with its message, its date and its sentence.
 2. Nobody is corrected for a claim that agrees with the directory.

@@ -48,7 +48,7 @@ Whatever couldn't be read, such as a PDF or a damaged message, is listed under "
 | | Examples |
 |-|-|
 | Repeaters | `W1ABC`, `wØabc/r`, `146.94`, `146.940 MHz`, `W1ABC on 146.94` |
-| Tones | `PL 100`, `CTCSS: 88.5 Hz`, `a 100 Hz tone`, `the tone for W1ABC is now 88.5`, `DPL 023`, `DCS D023N` |
+| Tones | `PL 100`, `CTCSS: 88.5 Hz`, `a 100 Hz tone`, `the tone for W1ABC is now 88.5`, `DPL 023`, `DCS D023N`, `CTCSS/DCS: 100` |
 | Offsets | `minus shift`, `plus 600`, `-600 kHz`, `a positive 5 MHz offset`, `offset is -0.6`, `146.94-`, `147.00 (+)`, `146.94 -0.6`, `PL 100 -0.6` |
 
 It matches phrases, and doesn't understand sentences: "no longer PL 100" counts as a claim of PL 100.
@@ -65,22 +65,28 @@ feet up" counts as a claim of 100.
 Proved:
 - **Tones.** A claim's tone is the one that was written, and is a value from the table of 50 or three
   octal digits. A value is unreadable only if it's no way to write a tone of its label's kind, and is
-  then never a contradiction. Which words make a claim, and which number is its value, is only tested.
+  then never a contradiction. Which words make a claim, which number is its value, and whether a label
+  offers both kinds, is only tested.
 - **Mentions.** Each call sign or frequency that the search finds, other than a tone claim's value, is
   a mention exactly when the rules in NOTES.md say so. It means what the directory has under that
   name, unless it ends a longer one such as "W1ABC 146.94". The search is only tested, and so are the
-  checks on the words, such as whether they're an address, an input, a row of a list or one name.
+  checks on the words, such as whether they're an address, a price, an input, a row of a list or one
+  name, or mark an unlisted call sign as a repeater's.
 - **The directory.** A repeater is filed under its own call sign, output and input, and under no
   other. An empty tone or offset cell becomes an empty field. The rest of reading it is only tested.
 - **Verdicts.** Each claim that's found is judged against the nearest mention before its value in the
   same paragraph, or against none if there's none. It's a contradiction exactly when that mention
   could mean at least one repeater, and the claim differs from a filled-in field of each of them. So
   an empty field is never contradicted. It's correct exactly when one of them confirms it.
-- **The report.** Each message and note that's read is added to the report, with all its findings and
+- **Two versions.** A contradiction in either of a message's plain and HTML versions is kept. If both
+  say the same thing of the same repeaters, only one version's findings of it are. Finding the two
+  versions is only tested.
+- **The report.** Each message and note that's read is added to the report, with those findings and its
   problems. A note that can't be opened is added as a problem. Each contradiction, unreadable tone and
   problem in the report is printed once, under the right heading, with its document's name. A finding
   has its date too, and a sentence that holds the claim. The "Says" line's wording, the totals and
-  where a sentence ends are only tested, as is that the report printed is the one that was filled in.
+  where a sentence ends are only tested. So is that an archive is read to its end with no message
+  skipped, and that the report printed is the one that was filled in.
 - **The exit code** is 1 exactly when the report has a contradiction, and otherwise 3 exactly when it
   has something that wasn't read. A run that stops, or can't write its report, exits with 2.
 - **Your files.** The program has no code that changes a file or runs another program.
@@ -93,6 +99,8 @@ claims and reading offsets. The tests:
   text whose own content changes into other valid text can't be told from what was sent
 - check on generated text that a claim in a list of repeaters is held against its own line, and that a
   wrong offset such as `offset is -0.6` is listed whatever ordinary word or line comes next
+- expect the same findings whatever invisible characters a text has, however a mail program wrapped
+  it, and whatever field of a form is above a claim
 - run the built program on 20,000 messages
 
 Checked at run time: the program can read only the paths on its command line.
