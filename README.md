@@ -99,8 +99,8 @@ claims and reading offsets. The tests:
   text whose own content changes into other valid text can't be told from what was sent
 - check on generated text that a claim in a list of repeaters is held against its own line, and that a
   wrong offset such as `offset is -0.6` is listed whatever ordinary word or line comes next
-- expect the same findings whatever invisible characters a text has, however a mail program wrapped
-  it, and whatever field of a form is above a claim
+- expect the same findings whatever invisible characters a text has, wherever a flowed message is
+  wrapped, and whatever field of a form is above a claim
 - run the built program on 20,000 messages
 
 Checked at run time: the program can read only the paths on its command line.
