@@ -520,3 +520,52 @@ test "a signed number that counts something isn't an offset" with scenarios {
     """
   expect_report(note, CommandResult { stdout: expected })
 }
+
+// ## Tables, subjects and wordings
+
+fn expect_contradictions(options: Str, name: Str, contents: Str, expected: Str) {
+  with_files([("club.csv", club_repeaters), (name, "{contents}\n")], () => {
+    expect run_command("club.csv {options}") == CommandResult { exit_code: 1, stdout: expected }
+  })
+}
+
+test "a table from Word is checked row by row" with scenarios {
+  note = """
+    <table>
+    <tr>
+     <td>
+      <p class=MsoNormal>W1ABC<o:p></o:p></p>
+     </td>
+     <td>
+      <p class=MsoNormal>146.940<o:p></o:p></p>
+     </td>
+     <td>
+      <p class=MsoNormal>PL 103.5<o:p></o:p></p>
+     </td>
+    </tr>
+    <tr>
+     <td>
+      <div>K2XYZ</div>
+     </td>
+     <td>
+      <div>147.000</div>
+     </td>
+     <td>
+      <div>PL 88.5</div>
+     </td>
+    </tr>
+    <tr><td><p>Club news</p><p>K2XYZ is back.</p></td><td><p>The fox hunt uses PL 67.</p></td></tr>
+    </table>
+    """
+  expected = """
+    == Contradictions ==
+
+    notes/2026-05-01.html (2026-05-01)
+      Says "PL 103.5", but the directory has PL 100.0 for W1ABC 146.940.
+      > W1ABC 146.940 PL 103.5
+
+    Claims in 1 document: 1 contradiction, 0 unreadable, 1 correct, 1 not checked.
+
+    """
+  expect_contradictions("--notes notes", "notes/2026-05-01.html", note, expected)
+}
