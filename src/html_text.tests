@@ -63,3 +63,54 @@ test "a page ends unseen if it leaves a tag, a comment or a hidden element open"
   expect ends_unseen("PL 100 <a href")
   expect not ends_unseen(each("", "<p>a", "a <", "a &", "<style>a</style>", "<!-- a -->"))
 }
+
+// ## Tables
+
+// What a cell holds, where # is its word. `apart` is how it reads in a row that isn't one line.
+table Cell | source: Str                               | apart: Str        | is_simple: Bool {
+  bare     | "#"                                       | "#"               | true
+  word     | "\n<p class=MsoNormal>#<o:p></o:p></p>\n" | "\n\n#\n\n"       | true
+  div      | "<DIV><b>#</b></DIV>"                     | "\n\n#\n\n"       | true
+  unclosed | "<p>#"                                    | "\n\n#"           | true
+  two      | "<p>#</p><p></p>"                         | "\n\n#\n\n"       | false
+  nested   | "<div><p>#</p></div>"                     | "\n\n#\n\n"       | false
+  inner    | "<table><td><p>#</p><td><div>x</div></table>" | "\n\n# x\n\n" | false
+}
+
+test "a row is one paragraph unless a cell has several blocks or a table" (
+  rows: List<List<(Cell, Bool)>>,
+  has_end_tags: Bool,
+) {
+  var source = "", expected = ""
+  for row in rows {
+    is_simple = row.all(((cell, _)) => cell.is_simple)
+    source.add("<tr>")
+    for at, (cell, is_heading) in row {
+      tag = if is_heading { "th" } else { "td" }
+      source.add("<{tag}>{cell.source.replace("#", "{at}")}")
+      if has_end_tags { source.add("</{tag}>") }
+      expected.add(if is_simple { " {at} " } else { " {cell.apart.replace("#", "{at}")} " })
+    }
+
+    if has_end_tags { source.add("</tr>") }
+    expected.add("\n\n")
+  }
+
+  expect paragraphs_of("<div>a</div><table>{source}</table><div>b</div>c")
+    == paragraphs.split("a\n\n{expected}b\n\nc").map(paragraph => paragraph.text)
+}
+
+test "a row needs no <tr>, and may be cut short" {
+  expect paragraphs_of("<table>{each("", "<tr>")}<td><p>a</p><td><p>b") == ["a b"]
+}
+
+test "a cell's one block doesn't run words together, or hide another kind of break" {
+  expect paragraphs_of("<table><tr><td>PL 100<p>K2XYZ</p>net</table>") == ["PL 100 K2XYZ net"]
+  expect paragraphs_of("<table><tr><td><h1>a</h1><p>b<br><br>c</p><td><p>d</table>")
+    == ["a", "b", "c d"]
+}
+
+test "a block that's in a table but in no cell is still a paragraph" {
+  expect paragraphs_of("<table><caption>a<p>b</caption><tr><td>c</td><p>d</p><td>e</table>")
+    == ["a", "b", "c", "d", "e"]
+}
