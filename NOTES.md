@@ -24,8 +24,6 @@ These follow the rules below, but can correct a correct line. We've left them as
 
 These can leave a wrong claim unlisted, with exit code 0. We've left them too.
 - **Should a subject line be checked?** Only a message's body and attachments are.
-- **Should a table's row or a run of `<div>` lines be one paragraph?** Each `<p>` or `<div>` ends one,
-  even inside a cell, so its claims are "not checked". Joining them would also join a page's columns.
 - **Should more wordings be claims?** "Tone (Hz): 103.5", "a 103.5 Hz sub-audible tone", "PL — 103.5"
   and a bare value under a table's heading aren't. "Offset is 600 kHz (+)" gives just the size, and
   "5 MHz offset (-600)" just the second value.
@@ -46,6 +44,8 @@ These can leave a wrong claim unlisted, with exit code 0. We've left them too.
    decimals, no tone or offset is held against a repeater that only an earlier line names.
 9. A wrong offset of a usual size, with its sign, straight after "offset", "shift", a frequency or a
    tone claim is listed, whatever ordinary word or line comes next. "Offsets" below has the details.
+10. A table row with one line of text in each cell gives the same findings with or without a `<p>` or
+    `<div>` around each.
 
 ## Other rules
 Tones
@@ -103,6 +103,7 @@ Mentions
 Text
 - A paragraph ends at a blank line, a rule such as `-----`, a change in `>` quoting, or an HTML block
   or table row. Claims in quoted replies are checked like any others.
+- Where README.md says that a cell's `<p>` or `<div>` doesn't end a paragraph, it still parts words.
 - A line that begins with a capitalized label and a colon, such as "Tone:" or "Offset:", is a field of
   a form. No claim reaches into it from the line above, though it's still about the same repeater.
 - Invisible characters, such as soft hyphens, are left out, and a non-breaking hyphen is a hyphen.

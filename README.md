@@ -60,6 +60,10 @@ second is then ordinary text, and isn't listed as unreadable, as in "a 103.5 ton
 both can be read, or neither, the claim is the second, unless the first has Hz. So "a 103.5 tone 100
 feet up" counts as a claim of 100.
 
+A row of an HTML table is one paragraph, even with a `<p>` or `<div>` in its cells, so long as each
+cell has at most one and holds no table. In any other row, and outside tables, each `<p>` and `<div>`
+is a paragraph. So a claim there isn't checked against a repeater in the cell or the line before it.
+
 ## What's proved and what's tested
 
 Proved:

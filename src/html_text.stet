@@ -1,5 +1,6 @@
 // Turns HTML into plain text that has the same paragraphs.
 import html
+import ./html_rows
 
 const blocks: List<Text> = [
   "p", "div", "blockquote", "pre", "listing", "hr", "table", "tr", "h1", "h2", "h3", "h4", "h5",
@@ -42,20 +43,22 @@ fn raise(words: Str) -> Text {
 fn is_unseen(tag: Str) -> Bool { tag is "script" | "style" | "title" }
 
 pub fn plain(source: Str) -> Text {
-  var text = "", is_hidden = false, keeps_lines = false, is_raised = false
+  wrappers = html_rows.wrappers(source)
+  var text = "", is_hidden = false, keeps_lines = false, is_raised = false, at = -1
   for token in html.tokenizer(source) {
+    at += 1
     match token {
       :start(tag) => {
         is_hidden = is_unseen(tag.name)
         if tag.name == "pre" { keeps_lines = true }
         if tag.name == "sup" { is_raised = true }
-        text.add(text_for_start(tag.name))
+        text.add(if wrappers.has(at) { " " } else { text_for_start(tag.name) })
       }
       :end(name) => {
         is_hidden = false
         if name == "pre" { keeps_lines = false }
         is_raised = false  // At any end tag, in case a </sup> is missing.
-        text.add(text_for_end(name))
+        text.add(if wrappers.has(at) { " " } else { text_for_end(name) })
       }
       :text(words) if is_raised and words.bytes.all(byte => byte.is_digit()) =>
         text.add(raise(words))
