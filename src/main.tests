@@ -569,3 +569,36 @@ test "a table from Word is checked row by row" with scenarios {
     """
   expect_contradictions("--notes notes", "notes/2026-05-01.html", note, expected)
 }
+
+test "a subject is checked, as a paragraph before the body" with scenarios {
+  messages = """
+    From ann@example.org Fri May  1 10:00:00 2026
+    Date: Fri, 1 May 2026 10:00:00 +0000
+    Subject: =?utf-8?q?W1ABC_now_PL_103=2E5?=
+
+    The fox hunt uses PL 67.
+
+    K2XYZ has PL 100.
+
+    From ann@example.org Sat May  2 10:00:00 2026
+    Date: Sat, 2 May 2026 10:00:00 +0000
+    Subject: Re: K2XYZ PL 88.5
+
+    Thanks.
+    """
+  expected = """
+    == Contradictions ==
+
+    news.mbox, message 1, "W1ABC now PL 103.5" (2026-05-01)
+      Says "PL 103.5", but the directory has PL 100.0 for W1ABC 146.940.
+      > W1ABC now PL 103.5
+
+    news.mbox, message 1, "W1ABC now PL 103.5" (2026-05-01)
+      Says "PL 100", but the directory has PL 88.5 for K2XYZ 147.000.
+      > K2XYZ has PL 100.
+
+    Claims in 2 documents: 2 contradictions, 0 unreadable, 1 correct, 1 not checked.
+
+    """
+  expect_contradictions("--archive news.mbox", "news.mbox", messages, expected)
+}
