@@ -129,6 +129,13 @@ test "bytes that aren't in a part's charset are noted, but a part needn't name o
     == Document { title: "here", texts: ["PL\u{a0}100"] }
 }
 
+test "a subject that can't be decoded is noted, but one that speaks of mail isn't" {
+  expect losses_in("Subject: {each("=?utf-8?q?PL=A0100?=", "=?x-lost?B?UEwgMTAw?=")}\n\nHi")
+    == ["it has characters that couldn't be decoded"]
+  expect losses_in("Subject: {each("Content-Type: text/html", "%PDF-1.7", "PL=? or ?=")}\n\nHi")
+    .is_empty()
+}
+
 test "HTML that hides the rest of itself is noted, and its beginning is kept" {
   message = "Content-Type: text/html\n\n<p>PL 100<!-- <p>PL 88.5"
   expect texts_of(message) == ["PL 100"] and losses_in(message).size == 1

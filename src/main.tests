@@ -602,3 +602,66 @@ test "a subject is checked, as a paragraph before the body" with scenarios {
     """
   expect_contradictions("--archive news.mbox", "news.mbox", messages, expected)
 }
+
+// A subject's header, and the text that it stands for.
+table Subject | header: Str                      | text: Str {
+  missing     | ""                               | ""
+  blank       | "Subject: \n"                    | ""
+  name_only   | "Subject: 146.94\n"              | "146.94"
+  claim_only  | "Subject: PL 67\n"               | "PL 67"
+  folded      | "Subject: Re: 146.94\n\tPL 67\n" | "Re: 146.94 PL 67"
+  encoded     | "Subject: =?utf-8?b?MTQ2Ljk0IFBMIDEwMA==?=\n" | "146.94 PL 100"
+  with_breaks | "Subject: =?utf-8?q?146.94=0A=0A---=E2=80=A9DPL_9?=\n" | "146.94 --- DPL 9"
+}
+
+type Forwards = List<(Subject, Sample)> where 1 <= it.size <= 4
+
+// Returns what a run says of each claim, and the sentence that it quotes.
+fn remarks(options: Str) -> List<Text> {
+  run_command("list.csv {options} --all").stdout
+    .lines()
+    .filter_map(line => if line.starts_with("  ") { "{line}" } else { none })
+}
+
+// Each message of the chain holds the next.
+test "subjects and bodies are judged as the paragraphs of a note would be" (chain: Forwards)
+    with scenarios {
+  var message = "", note = ""
+  for at, (subject, body) in reverse chain {
+    forwarded = if message.is_empty() {
+      ""
+    } else {
+      "--b{at}\nContent-Type: message/rfc822\n\n{message}"
+    }
+
+    content_type = "Content-Type: multipart/mixed; boundary=b{at}"
+    message = "{subject.header}{content_type}\n\n--b{at}\n\n{body.text}\n{forwarded}--b{at}--\n"
+    note = "{subject.text}\n\n{body.text}\n\n{note}"
+  }
+
+  with_files([("news.mbox", "From a@b\n{message}"), ("notes/a", note)], () => {
+    expect remarks("--archive news.mbox") == remarks("--notes notes")
+  })
+}
+
+test "a subject doesn't hide what only a message's other version says" with scenarios {
+  (said, remark) = each(("146.94 PL 67", Sample.wrong.remark), ("DPL 9", Sample.odd.remark))
+  message = """
+    From a@b
+    Subject: {said}
+    Content-Type: multipart/alternative; boundary=a
+
+    --a
+
+    There's no news this month.
+    --a
+    Content-Type: text/html
+
+    <p>Try {said}</p>
+    --a--
+    """
+  with_files([("news.mbox", message)], () => {
+    expect remarks("--archive news.mbox")
+      == ["  {remark}", "  > {said}", "  {remark}", "  > Try {said}"]
+  })
+}
