@@ -23,7 +23,6 @@ These follow the rules below, but can correct a correct line. We've left them as
   PL 67" it is, so the tone is held against whoever has 146.94. It could stay with K2XYZ.
 
 These can leave a wrong claim unlisted, with exit code 0. We've left them too.
-- **Should a subject line be checked?** Only a message's body and attachments are.
 - **Should more wordings be claims?** "Tone (Hz): 103.5", "a 103.5 Hz sub-audible tone", "PL — 103.5"
   and a bare value under a table's heading aren't. "Offset is 600 kHz (+)" gives just the size, and
   "5 MHz offset (-600)" just the second value.
@@ -111,6 +110,9 @@ Text
 - A message's plain and HTML versions are both checked. The plain one is the main one, unless the other
   has over twice the words. The other adds only the tones and offsets that the main one doesn't state,
   and the contradictions that it doesn't have.
+- A subject is a paragraph of its own, before its message's body, and so is a forwarded message's. It's
+  in neither version, so a claim that's in both the subject and the body is listed for each. A subject
+  that can't all be decoded is listed under "Not read".
 - Text attachments and forwarded messages are read as part of the message that holds them.
   Pictures, sound, video and signatures are passed over without a notice, unless their encoding is
   damaged. A forwarded message that's itself in Base64 is listed as not read.

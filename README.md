@@ -30,7 +30,7 @@ Build it with `stet build`, which writes tmp/main. Then:
   Other columns are ignored, and a cell may be empty. Write an offset like `-0.6`, `+600`, `+5 MHz`,
   `minus` or `simplex`, and a tone like `100.0`, `D023` or `none`.
 - **`--archive`** is an mbox file. **`--notes`** is a folder of text or HTML files. Give either or
-  both, as often as you like.
+  both, as often as you like. A message's subject is checked along with its body.
 - **`--all`** also lists the claims that weren't checked, because they follow no repeater in the
   directory or because its field is empty.
 

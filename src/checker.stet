@@ -118,7 +118,7 @@ pub fn Checker.check_each(self, texts: [Text]) -> List<Finding> {
 
 // Returns what a message's other version adds to its main one. The two may be laid out differently,
 // so a statement that's in both only counts again where it contradicts other repeaters.
-pub fn additions(other: [Finding], main: [Finding]) -> List<Finding> {
+fn additions(other: [Finding], main: [Finding]) -> List<Finding> {
   // No contradiction is lost, and none is listed for both versions.
   claim every finding in other {
     result.has(finding) or any known in main {
@@ -144,4 +144,30 @@ pub fn additions(other: [Finding], main: [Finding]) -> List<Finding> {
   } else {
     not stated.has(finding.statement)
   })
+}
+
+// The findings in the texts before `end` that aren't subjects.
+spec fn outside_subjects(by_text: [List<Finding>], subjects: Set<Int>, end: Int) -> [Finding] {
+  require 0 <= end <= by_text.size
+
+  if end == 0 { return [] }
+  outside_subjects(by_text, subjects, end - 1)
+    + if subjects.has(end - 1) { [] } else { by_text[end - 1] }
+}
+
+// Returns the findings in each of a document's texts, and then what its other version adds. A
+// subject is in neither version, so it doesn't stand in for a claim in the other one.
+pub fn merge(by_text: [List<Finding>], subjects: Set<Int>, other: [Finding]) -> List<Finding> {
+  spec in_main = outside_subjects(by_text, subjects, by_text.size)
+  claim in_main.size <= Size.max_items()
+    and result == by_text.flat_map(findings => findings) + additions(other, in_main)
+
+  var main = List<Finding>()
+  for at, findings in by_text {
+    invariant main == outside_subjects(by_text, subjects, at)
+
+    if not subjects.has(at) { main.extend(findings) }
+  }
+
+  by_text.flat_map(findings => findings) + additions(other, main)
 }

@@ -1,10 +1,12 @@
 // A newsletter or a note, once it has been decoded.
+import unicode
 import ./html_text
 
 pub data Document {
   title: Text,
   date: Text = "undated",
   texts: List<Text> = [],          // its plain text, in parts that no paragraph spans
+  subjects: Set<Int> = Set(),      // the places in `texts` of those that are subjects
   other_version: List<Text> = [],  // a message's second version, which should say the same
   problems: List<Text> = [],       // whatever in it couldn't be read, and why
 }
@@ -44,6 +46,16 @@ fn has_encoded_mail(source: Str) -> Bool {
   false
 }
 
+// Whether a decoded header still has a word such as =?x?b?UEw=?=, whose charset wasn't known.
+fn has_encoded_word(header: Str) -> Bool {
+  header.lower_ascii()
+    .split_text("=?")
+    .list()[1..]
+    .any(rest => { rest.split('?').get(1) is some("b" | "q") })
+}
+
+const undecoded = "it has characters that couldn't be decoded"
+
 // Records a reason why there may be more to a document than its texts, unless it's already known.
 pub fn Document.add_loss(edit self, reason: Str) {
   @problems.push_unique("some text may be missing: {reason}")
@@ -54,7 +66,7 @@ pub fn Document.add_text(edit self, source: Str, is_html: Bool) {
   if is_other_format(source) {
     @add_loss("not all of it is plain text or HTML")
   } else if source.contains("\u{fffd}") {
-    @add_loss("it has characters that couldn't be decoded")
+    @add_loss(undecoded)
   }
 
   if has_encoded_mail(source) { @add_loss("it holds mail that's still encoded") }
@@ -64,4 +76,13 @@ pub fn Document.add_text(edit self, source: Str, is_html: Bool) {
   }
 
   @texts.push(if is_html { html_text.plain(source) } else { source })
+}
+
+// Adds a decoded subject as one paragraph, whatever line breaks it has.
+pub fn Document.add_subject(edit self, subject: Str) {
+  if subject.is_blank() { return }
+  if subject.contains("\u{fffd}") or has_encoded_word(subject) { @add_loss(undecoded) }
+
+  @subjects.add(@texts.size)
+  @texts.push(unicode.words(subject).join(" "))
 }

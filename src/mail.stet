@@ -74,8 +74,11 @@ fn add_margins(edit into: Document, whole: mime.Part) {
   }
 }
 
+fn subject_of(message: mime.Part) -> Text { message.headers.get_text("subject") else "" }
+
 // `mime.parse` limits how deeply messages can nest, and so how deep this goes.
 fn add_message(edit into: Document, message: mime.Part) {
+  into.add_subject(subject_of(message))
   body = add_body(edit into, message)
   add_margins(edit into, message)
 
@@ -105,7 +108,7 @@ fn date_of(headers: mime.Headers, received_at: Moment?) -> time.Date? {
 // `place` says where the message is in its archive.
 fn decode(place: Str, message: mbox.Message) -> Document {
   (root, flaws) = mime.parse(message.bytes, mime.Limits {})
-  subject = root.headers.get_text("subject") else ""
+  subject = subject_of(root)
 
   var decoded = Document {
     title: if subject.is_blank() { place } else { "{place}, \"{subject}\"" },

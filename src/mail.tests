@@ -12,7 +12,12 @@ fn multipart(subtype: Str, parts: [Str]) -> Text {
 
 test "a message has its subject, and the date that its sender saw" {
   expect decode_text("Subject: =?utf-8?q?Caf=C3=A9?=\nDate: Sun, 1 Mar 2026 23:30 -0800\n\nHi")
-    == Document { title: "here, \"Café\"", date: "2026-03-01", texts: ["Hi"] }
+    == Document {
+      title: "here, \"Café\"",
+      date: "2026-03-01",
+      texts: ["Café", "Hi"],
+      subjects: Set.of([0]),
+    }
 }
 
 test "a message with no usable date has the day that it arrived, or none" {
@@ -88,7 +93,7 @@ test "attached text and forwarded messages are read, once each" {
     "Content-Type: message/rfc822\n\nSubject: Old\n\nforwarded",
     "Content-Type: image/png\n\nxyz",
   ])
-  expect texts_of(message) == ["body", "attached", "forwarded"]
+  expect texts_of(message) == ["body", "attached", "Old", "forwarded"]
   expect decode_text(message).problems.is_empty()
 }
 

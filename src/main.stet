@@ -77,12 +77,12 @@ fn check_all(options: Options) -> Report {
 
 fn check(against: Checker, read: Document, edit results: Report) {
   claim before Report.add(_, _, findings) {
-    main = against.check_each(read.texts)
-    findings == main + checker.additions(against.check_each(read.other_version), main)
+    by_text = read.texts.map(text => against.check(text))
+    findings == checker.merge(by_text, read.subjects, against.check_each(read.other_version))
   }
 
-  main = against.check_each(read.texts)
-  results.add(read, main + checker.additions(against.check_each(read.other_version), main))
+  by_text = read.texts.map(text => against.check(text))
+  results.add(read, checker.merge(by_text, read.subjects, against.check_each(read.other_version)))
 }
 
 fn exit_code(results: Report) -> u8 {
