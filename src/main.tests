@@ -665,3 +665,36 @@ test "a subject doesn't hide what only a message's other version says" with scen
       == ["  {remark}", "  > {said}", "  {remark}", "  > Try {said}"]
   })
 }
+
+test "a tone is found with its unit in brackets, as sub-audible, and after a long dash"
+    with scenarios {
+  note = """
+    W1ABC
+    Tone (Hz): 103.5
+
+    W1ABC needs a 103.5 Hz sub-audible tone.
+
+    W1ABC PL — 103.5
+
+    K2XYZ needs an 88.5 Hz subaudible tone.
+    """
+  expected = """
+    == Contradictions ==
+
+    notes/2026-05-01.txt (2026-05-01)
+      Says "Tone (Hz): 103.5", but the directory has PL 100.0 for W1ABC 146.940.
+      > W1ABC Tone (Hz): 103.5
+
+    notes/2026-05-01.txt (2026-05-01)
+      Says "103.5 Hz sub-audible tone", but the directory has PL 100.0 for W1ABC 146.940.
+      > W1ABC needs a 103.5 Hz sub-audible tone.
+
+    notes/2026-05-01.txt (2026-05-01)
+      Says "PL — 103.5", but the directory has PL 100.0 for W1ABC 146.940.
+      > W1ABC PL — 103.5
+
+    Claims in 1 document: 3 contradictions, 0 unreadable, 1 correct, 0 not checked.
+
+    """
+  expect_contradictions("--notes notes", "notes/2026-05-01.txt", note, expected)
+}
