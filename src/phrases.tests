@@ -59,6 +59,40 @@ test "a label that offers both kinds takes any value that the word tone does" {
   }
 }
 
+// Pairs of wordings that state the same tones, where # is a value.
+const same_wordings: List<(Text, Text)> = [
+  ("Tone (Hz): #", "PL: #"),
+  ("**tone(HZ):** #", "PL: #"),
+  ("PL tone (Hz): #", "PL tone: #"),
+  ("CTCSS/DCS (Hz): #", "CTCSS: #"),
+  ("# Hz sub-audible tone", "# Hz access tone"),
+  ("# Subaudible PL", "# access PL"),
+  ("# Hz sub-audible access tone", "# Hz access tone"),
+  ("PL \u{2014} #", "PL - #"),
+  ("PL\u{2014}#", "PL-#"),
+  ("tone\u{2014}#", "tone-#"),
+  ("DCS: \u{2014} #", "DCS: - #"),
+]
+
+fn tones_in(paragraph: Str) -> List<Text> {
+  stated_in(paragraph).filter(stated => stated.contains("PL") or stated == "unreadable")
+}
+
+test "another wording of a tone reads any value the same, whatever is around it" {
+  (wording, usual) = each(same_wordings)
+  for around in ["@", "146.94 @.", "88.5 @", "no @", "@ 7 days", "from PL 67 to @"] {
+    for value in ["100", "103.5", "146.2", "88", "88.5 Hz", "023", "D023N", "259", "600", "none"] {
+      text = around.replace("@", wording).replace("#", value)
+      expect (text, tones_in(text))
+        == (text, tones_in(around.replace("@", usual).replace("#", value)))
+    }
+  }
+}
+
+test "a heading with its unit needs a colon, and a long dash is no minus sign" {
+  expect stated_in(each("Tone (Hz) 103.5", "Tone (Hz) 146.940", "146.94 \u{2014}600")).is_empty()
+}
+
 test "labels of one kind, or with a value each, keep their kind" {
   expect stated_in(each("PL/CTCSS 023", "DPL or DCS 88.5")) == ["unreadable"]
   expect stated_in("{each("PL 88.5", "88.5 PL")} / DPL 100") == ["PL 88.5", "DPL 100"]
