@@ -23,8 +23,8 @@ These follow the rules below, but can correct a correct line. We've left them as
   PL 67" it is, so the tone is held against whoever has 146.94. It could stay with K2XYZ.
 
 These can leave a wrong claim unlisted, with exit code 0. We've left them too.
-- **Should more wordings be claims?** "Tone (Hz): 103.5", "a 103.5 Hz sub-audible tone", "PL — 103.5"
-  and a bare value under a table's heading aren't. "Offset is 600 kHz (+)" gives just the size, and
+- **Should more wordings be claims?** A bare value under a table's heading isn't.
+  "Offset is 600 kHz (+)" gives just the size, and
   "5 MHz offset (-600)" just the second value.
 - **May a directory's cell have two call signs?** "W1ABC/K2XYZ" is filed only under the first longest.
 - **Is every sign of damage worth its false alarms?** We don't notice Base64 of under 60 characters that
@@ -52,6 +52,9 @@ Tones
 - PL, CTCSS or Hz calls for a table value, and DPL, DCS, DTCS or D calls for a code. So "PL 023" and
   "DPL 88.5" are unreadable. With just "tone", or with both kinds as in "CTCSS/DCS", 100 and 123 are
   table values, and 131 is a code.
+- "Tone (Hz): 103.5" needs its colon, and calls for a table value. Any label that allows one may stand
+  in place of "Tone". "Sub-audible" may be spelled "subaudible".
+- A long dash separates a tone label from its value as a hyphen does. It's never a minus sign.
 - Nothing is rounded, so "PL 88" is unreadable. So is an inverted code, such as 023I.
 - An unreadable tone is listed even if it follows no repeater. It doesn't change the exit code.
 - A label with no number isn't a claim. Nor are "no tone", courtesy, touch and DTMF tones, or PL-259.
@@ -103,8 +106,8 @@ Text
 - A paragraph ends at a blank line, a rule such as `-----`, a change in `>` quoting, or an HTML block
   or table row. Claims in quoted replies are checked like any others.
 - Where README.md says that a cell's `<p>` or `<div>` doesn't end a paragraph, it still parts words.
-- A line that begins with a capitalized label and a colon, such as "Tone:" or "Offset:", is a field of
-  a form. No claim reaches into it from the line above, though it's still about the same repeater.
+- A line that begins with a capitalized label and a colon, such as "Tone (Hz):" or "Offset:", is a field
+  of a form. No claim reaches into it from the line above, though it's still about the same repeater.
 - Invisible characters, such as soft hyphens, are left out, and a non-breaking hyphen is a hyphen.
 - A quoted sentence is cut at 300 bytes on each side of the claim.
 - A message's plain and HTML versions are both checked. The plain one is the main one, unless the other

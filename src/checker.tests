@@ -256,9 +256,30 @@ table Output  | text: Str   | call_sign: Str {
 const traced_claims: List<Text> = ["PL 71.9", "71.9 PL", "71.9 Hz tone", "(+1.6)", "-1.6 MHz"]
 
 const other_cells: List<Text> = [
-  "PL", "103 PL", "100.0 PL", "146.2 PL", "tone:", "DCS -", "tone of", "PL for", "offset",
-  "minus shift", "+", "(-)", "W1ABC", "W4GHI", "W4GHI/R,", "K9ZZZ repeater", "146.340 input",
-  "input:", "146.340 /", "$", "Mt. Tom", "Tone (Hz):", "PL \u{2014}", "sub-audible tone",
+  "PL",
+  "103 PL",
+  "100.0 PL",
+  "146.2 PL",
+  "tone:",
+  "DCS -",
+  "tone of",
+  "PL for",
+  "offset",
+  "minus shift",
+  "+",
+  "(-)",
+  "W1ABC",
+  "W4GHI",
+  "W4GHI/R,",
+  "K9ZZZ repeater",
+  "146.340 input",
+  "input:",
+  "146.340 /",
+  "$",
+  "Mt. Tom",
+  "Tone (Hz):",
+  "PL \u{2014}",
+  "sub-audible tone",
 ]
 
 data Line { output: Output, traced: u8, cells: List<u8> }
@@ -343,8 +364,18 @@ const field_endings: List<Text> = [
 ]
 
 const claim_fields: List<Text> = [
-  "PL: 100", "Tone: 103.5", "Tone: 88", "Tone: none", "PL tone: 123", "DCS: 089", "Offset: 600 kHz",
-  "Offset: minus", "Shift: -0.6", "OFFSET: standard", "Tone (Hz): 100", "**CTCSS tone(Hz)**: 88",
+  "PL: 100",
+  "Tone: 103.5",
+  "Tone: 88",
+  "Tone: none",
+  "PL tone: 123",
+  "DCS: 089",
+  "Offset: 600 kHz",
+  "Offset: minus",
+  "Shift: -0.6",
+  "OFFSET: standard",
+  "Tone (Hz): 100",
+  "**CTCSS tone(Hz)**: 88",
 ]
 
 test "a field is judged the same whatever field is above it" {

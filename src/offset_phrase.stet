@@ -110,18 +110,27 @@ fn marks_other_quantity(tokens: Tokens, at: Int) -> Bool {
     or (measures.has(tokens.word(at)) and not tokens.begins_capitalized_line(at))
 }
 
+fn is_usual_size(tokens: Tokens, at: Int) -> Bool {
+  amount = amount_at(tokens, at) else return false
+  usual_sizes.has(amount.size) and not marks_other_quantity(tokens, amount.end)
+}
+
 // Whether the sign at `at` belongs to a usual size, as in "-0.6" or "is minus 5".
 pub fn is_signed_size(tokens: Tokens, at: Int) -> Bool {
   if not offset.signs.has(tokens.word(at)) { return false }
 
-  amount = amount_at(tokens, at + 1) else return false
   is_sign = if tokens.is_mark(at) {
     tokens.is_attached(at + 1)
   } else {
     phrase.is_link(tokens, lead_end(tokens, at) - 1)
   }
 
-  is_sign and usual_sizes.has(amount.size) and not marks_other_quantity(tokens, amount.end)
+  is_sign and is_usual_size(tokens, at + 1)
+}
+
+// A long dash isn't a sign, but the number at `at` in "88.5 tone—600" is no more a code for that.
+pub fn is_size_after_long_dash(tokens: Tokens, at: Int) -> Bool {
+  tokens.word(at - 1) == "\u{2014}" and tokens.is_attached(at) and is_usual_size(tokens, at)
 }
 
 // Whether the number at `at` is a size by the word after it, as in "600 kHz" or "600 offset".

@@ -64,7 +64,6 @@ const same_wordings: List<(Text, Text)> = [
   ("Tone (Hz): #", "PL: #"),
   ("**tone(HZ):** #", "PL: #"),
   ("PL tone (Hz): #", "PL tone: #"),
-  ("CTCSS/DCS (Hz): #", "CTCSS: #"),
   ("# Hz sub-audible tone", "# Hz access tone"),
   ("# Subaudible PL", "# access PL"),
   ("# Hz sub-audible access tone", "# Hz access tone"),
@@ -87,6 +86,11 @@ test "another wording of a tone reads any value the same, whatever is around it"
         == (text, tones_in(around.replace("@", usual).replace("#", value)))
     }
   }
+}
+
+test "Hz narrows a label that offers both kinds to the table" {
+  value = each("100", "103.5", "146.2", "88", "023", "D023N")
+  expect stated_in("{each("CTCSS/DCS", "DCS/CTCSS")} (Hz): {value}") == stated_in("CTCSS: {value}")
 }
 
 test "a heading with its unit needs a colon, and a long dash is no minus sign" {

@@ -71,12 +71,12 @@ fn is_ignored(text: Str, start: Int, end: Int) -> Bool {
 
 const emphasis = ascii_set("*_")
 
-// Whether a line is a form's field for a claim, as "Tone: 88.5" and "PL tone: 88.5" are.
+// Whether a line is a form's field for a claim, as "Tone: 88.5" and "PL tone (Hz): 88.5" are.
 fn is_field(line: Str) -> Bool {
   (heading, some(_)) = line.first_bytes(20).cut(':') else return false
   name = heading.trim_chars(emphasis)
   lower = name.lower_ascii()
-  label = lower.trim_suffix(" tone")
+  label = (lower.strip_suffix("(hz)")?.trim() else lower).trim_suffix(" tone")
   name.get(0) is some('A'..='Z') and (tone.labels.has(label) or offset.labels.has(label))
 }
 
@@ -103,6 +103,11 @@ pub fn Tokens.new(paragraph: Str, line_starts: [Int] = []) -> Tokens {
 pub fn Tokens.word(self, at: Int) -> Str {
   span = @spans.get(at) else return ""
   @lower[span.start..span.end]
+}
+
+// Whether the tokens from `start` on begin with these.
+pub fn Tokens.has_words(self, start: Int, words: [Text]) -> Bool {
+  every at, word in words { @word(start + at) == word }
 }
 
 // Whether there's no space between a token and the one before it.

@@ -14,7 +14,7 @@ fn is_not_an_access_tone(tokens: Tokens, label: Int) -> Bool {
     label - 1
   }
 
-  after = if tokens.word(label + 1) == "-" { label + 2 } else { label + 1 }
+  after = if tokens.word(label + 1) is "-" | "\u{2014}" { label + 2 } else { label + 1 }
   tokens.word(before) is "no" | "courtesy" | "touch" | "dtmf"
     or (tokens.word(label) == "pl"
       and tokens.is_attached(after)
@@ -69,7 +69,7 @@ fn new_value(tokens: Tokens, old_at: Int) -> Int? {
 // Matches "PL 100", where the label is the tokens `start..end`.
 fn label_first(tokens: Tokens, start: Int, end: Int, kind: tone.Kind) -> Phrase? {
   var value_at = phrase.value_position(tokens, end)
-  if tokens.word(value_at) is "-" | "\u{2013}" { value_at += 1 }
+  if tokens.word(value_at) is "-" | "\u{2013}" | "\u{2014}" { value_at += 1 }
   if not is_value(tokens, value_at) { return none }
   if tokens.word(start - 1) == "from" { value_at = new_value(tokens, value_at) else value_at }
 
@@ -81,9 +81,16 @@ fn label_first(tokens: Tokens, start: Int, end: Int, kind: tone.Kind) -> Phrase?
   }
 }
 
+// Returns where the words that describe a label begin, as in "sub-audible access tone".
+fn description_start(tokens: Tokens, label: Int) -> Int {
+  at = if tokens.word(label - 1) == "access" { label - 1 } else { label }
+  if tokens.has_words(at - 3, ["sub", "-", "audible"]) { return at - 3 }
+  if tokens.word(at - 1) == "subaudible" { at - 1 } else { at }
+}
+
 // Matches "100 Hz tone" or "88.5 PL", where the label is the tokens `start..end`.
 fn value_first(tokens: Tokens, start: Int, end: Int, kind: tone.Kind) -> Phrase? {
-  last = if tokens.word(start - 1) == "access" { start - 2 } else { start - 1 }
+  last = description_start(tokens, start) - 1
   has_unit = tokens.word(last) == "hz"
   value_at = if has_unit { last - 1 } else { last }
   if not tokens.has_digit(value_at) { return none }
@@ -112,6 +119,15 @@ fn ends_mixed_label(tokens: Tokens, at: Int, free: Int) -> Bool {
     and tone.labels.get(tokens.word(at)) != first
 }
 
+// Returns the token after the label at `at`, which may be "PL tone" or be in parentheses.
+fn label_end(tokens: Tokens, at: Int) -> Int {
+  is_in_parentheses = tokens.word(at - 1) == "(" and tokens.word(at + 1) == ")"
+  if is_in_parentheses or is_double_label(tokens, at) { at + 2 } else { at + 1 }
+}
+
+// What follows the label in "Tone (Hz): 103.5".
+const hertz_heading: List<Text> = ["(", "hz", ")", ":"]
+
 // Returns the claim that the label at `at` is part of. Tokens before `free` belong to earlier ones.
 pub fn at_label(tokens: Tokens, at: Int, free: Int) -> Phrase? {
   claim if result is some(found) {
@@ -122,6 +138,10 @@ pub fn at_label(tokens: Tokens, at: Int, free: Int) -> Phrase? {
         found.value_at,
         if tokens.word(at - 1) == "digital" {
           :dpl
+        } else if called_for == :dpl and not ends_mixed_label(tokens, at, free) {
+          :dpl
+        } else if tokens.has_words(label_end(tokens, at), hertz_heading) {
+          :pl
         } else if ends_mixed_label(tokens, at, free) {
           :either
         } else {
@@ -141,9 +161,11 @@ pub fn at_label(tokens: Tokens, at: Int, free: Int) -> Phrase? {
   if ends_mixed_label(tokens, at, free) { kind = :either }
   if tokens.word(at - 1) == "digital" { kind = :dpl }
 
-  is_in_parentheses = tokens.word(at - 1) == "(" and tokens.word(at + 1) == ")"
-  end = if is_in_parentheses or is_double_label(tokens, at) { at + 2 } else { at + 1 }
-  after = label_first(tokens, at, end, kind)
+  end = label_end(tokens, at)
+  is_in_hertz = kind != :dpl and tokens.has_words(end, hertz_heading)
+  if is_in_hertz { kind = :pl }
+
+  after = label_first(tokens, at, if is_in_hertz { end + hertz_heading.size } else { end }, kind)
   before = value_first(tokens, at, end, kind) else return after
 
   // In "88.5 tone -600" or "023 DCS 600 kHz", the second number is an offset, though its digits
@@ -152,6 +174,7 @@ pub fn at_label(tokens: Tokens, at: Int, free: Int) -> Phrase? {
     and other.statement is :tone(_)
     and not offset_phrase.is_signed_size(tokens, other.value_at - 1)
     and not offset_phrase.is_marked_size(tokens, other.value_at)
+    and not offset_phrase.is_size_after_long_dash(tokens, other.value_at)
   is_only_readable = before.statement is :tone(_) and not is_tone_after
   if before.start < free {
     // In "a PL 103.5 tone 7 days a week", the word just ends the claim that's been found.
