@@ -698,3 +698,22 @@ test "a tone is found with its unit in brackets, as sub-audible, and after a lon
     """
   expect_contradictions("--notes notes", "notes/2026-05-01.txt", note, expected)
 }
+
+test "a sign in brackets after an offset's size is its direction" with scenarios {
+  note = """
+    W1ABC: the offset is 600 kHz (+).
+
+    K2XYZ: the offset is 600 kHz (+).
+    """
+  expected = """
+    == Contradictions ==
+
+    notes/2026-05-01.txt (2026-05-01)
+      Says "offset is 600 kHz (+)", but the directory has minus 600 kHz for W1ABC 146.940.
+      > W1ABC: the offset is 600 kHz (+).
+
+    Claims in 1 document: 1 contradiction, 0 unreadable, 1 correct, 0 not checked.
+
+    """
+  expect_contradictions("--notes notes", "notes/2026-05-01.txt", note, expected)
+}
