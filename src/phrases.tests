@@ -286,6 +286,24 @@ test "an offset may give just its size" {
   expect stated_in("offset-5") == ["5 MHz"]  // The hyphen may not be a sign.
 }
 
+test "a sign in brackets after a size states what it would before the size" {
+  wording = each("the offset is #", "Offset: #.", "shift # at noon", "Offset - #", "a # offset")
+  for size in ["600", "600 kHz", "600k", "0.6", "5 MHz", "1.6"] {
+    for sign in ["+", "-", "\u{2212}", "\u{2013}", "plus ", "negative "] {
+      for brackets in [" (@)", "(@)", " ( @ )", " [@]", " \{@}"] {
+        text = wording.replace("#", size + brackets.replace("@", sign.trim()))
+        expect (text, stated_in(text)) == (text, stated_in("offset {sign}{size}"))
+      }
+    }
+  }
+}
+
+test "a sign gives no direction unless it's alone, straight after a size that has none" {
+  next = each("(+/-)", "(+ tax)", "(+", "(+]", ", (+)", "wide (+)")
+  expect stated_in("offset 600 kHz {next}") == ["600 kHz"]
+  expect stated_in("{each("offset -600 kHz", "minus offset of 600 kHz")} (+)") == ["minus 600 kHz"]
+}
+
 test "everyday uses of plus, shift and dashes aren't claims" {
   paragraph = each(
     "20 members plus 5 guests",
