@@ -24,8 +24,8 @@ These follow the rules below, but can correct a correct line. We've left them as
 
 These can leave a wrong claim unlisted, with exit code 0. We've left them too.
 - **Should more wordings be claims?** A bare value under a table's heading isn't.
-  "Offset is 600 kHz (+)" gives just the size, and
-  "5 MHz offset (-600)" just the second value.
+  "5 MHz offset (-600)" gives
+  just the second value.
 - **May a directory's cell have two call signs?** "W1ABC/K2XYZ" is filed only under the first longest.
 - **Is every sign of damage worth its false alarms?** We don't notice Base64 of under 60 characters that
   has lost its header, or a text that a damaged boundary joins to an unencoded picture.
@@ -76,6 +76,8 @@ Offsets
   (with any "MHz") or a tone claim, even an unreadable one. A comma or an opening bracket may stand
   between. After a linking word other than a bracket, "plus", "minus", "positive" and "negative" are
   signs too. Words such as "feet" and "watts" still rule it out, as do "-5°", "+5:30" and "+5/8".
+- A sign alone in brackets, straight after an offset's size, is the direction of a claim that has no
+  other. So "offset 600 kHz (+)" and "600 kHz [plus] offset" are plus, and "-600 (+)" is minus.
 - The hyphen in "offset-5" isn't a sign, but those in "146.94-0.6" and "PL 88.5-0.6" are.
 - A dash with a space on each side isn't a minus sign, except after ":", "=" or "is". "Up" and "down"
   aren't directions. Such a dash doesn't hide a sign after it, so "W1ABC - -600" is a claim.

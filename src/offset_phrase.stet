@@ -166,6 +166,13 @@ fn sign_at(tokens: Tokens, at: Int) -> Direction? {
   }
 }
 
+// Returns the direction of the three tokens from `start`, if they're a sign alone in brackets.
+fn bracketed_sign(tokens: Tokens, start: Int) -> Direction? {
+  is_bracketed =
+    (tokens.word(start), tokens.word(start + 2)) is ("(", ")") | ("[", "]") | ("\{", "}")
+  if is_bracketed { offset.signs.get(tokens.word(start + 1)) } else { none }
+}
+
 fn phrase_of(
   start: Int,
   value_at: Int,
@@ -252,8 +259,15 @@ pub fn at_label(tokens: Tokens, at: Int, free: Int) -> Phrase? {
 
   if before is some((start, size)) { return phrase_of(start, start, at + 1, none, size) }
 
+  // As in "600 kHz (+) offset".
+  if bracketed_sign(tokens, at - 3) is some(sign)
+      and size_before(tokens, at - 3, free) is some((start, size)) {
+    return phrase_of(start, start, at + 1, sign, size)
+  }
+
   // A dash with a space after it only separates the label from its value.
   size_at = if direction is none and is_dash(tokens, value_at) { value_at + 1 } else { value_at }
   amount = try likely_amount_at(tokens, size_at)
-  phrase_of(at, size_at, amount.end, none, amount.size)
+  sign = bracketed_sign(tokens, amount.end)
+  phrase_of(at, size_at, if sign is none { amount.end } else { amount.end + 3 }, sign, amount.size)
 }
