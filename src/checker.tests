@@ -70,6 +70,11 @@ test "a link to another repeater's page doesn't take over the claims after it" {
   expect verdicts("W1ABC is back (see https://qrz.com/db/K2XYZ), with PL 100.") == ["agrees W1ABC"]
 }
 
+test "a member's address doesn't become a repeater by the word beside it" {
+  expect verdicts("W1ABC has a new tone for k9zzz@example.org to try: PL 88.5.")
+    == ["contradicts W1ABC"]
+}
+
 test "a plaque for a member doesn't make the member a repeater" {
   expect verdicts("W1ABC has a plaque for K9ZZZ. It uses PL 88.5.") == ["contradicts W1ABC"]
 }
