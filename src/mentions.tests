@@ -65,6 +65,14 @@ test "nothing in an address is a mention, and the names around it still are" {
   }
 }
 
+test "nor is it one where the words around the address call for a repeater" {
+  around = each("tone for @", "offset on @", "@ repeater", "@'s 2m machine", "repeater @")
+  for address in addresses {
+    text = around.replace("@", address.replace("#", "K9ZZZ"))
+    expect (text, named_in(text)) == (text, [])
+  }
+}
+
 test "a name with no space after it isn't taken for an address" {
   next = each(".The net", "...and", ".PL 100", ".pl 100", "/R.", "@146.94", ":https://example.org")
   expect named_in("K0XYZ{next}").first() == "K0XYZ 146.940"
