@@ -1,6 +1,5 @@
 // Finds every place where a mention or a claim may be, in one pass over a paragraph.
 import extra/multi_search
-import ./address
 import ./call_sign
 import ./directory { Directory }
 import ./frequency
@@ -43,12 +42,9 @@ pub fn Finder.new(listed: Directory) -> Finder {
 
 // Returns the cues in order, leaving out those in addresses. `tokens` are those of `paragraph`.
 pub fn Finder.find(self, paragraph: Str, tokens: Tokens) -> List<Cue> {
-  addresses = address.find_all(paragraph)
   var cues = List<Cue>()
   @searcher.each_match(paragraph, found => {
-    next_address = addresses.get(addresses.partition_point(((_, end)) => end <= found.start))
-    is_in_address = next_address is some((start, _)) and start <= found.start
-    if not is_in_address and tokens.starting_at(found.start) is some(at) {
+    if tokens.starting_at(found.start) is some(at) and not tokens.is_in_address(at) {
       cues.push(Cue { kind: @kinds[found.index], at })
     }
   })

@@ -17,6 +17,8 @@ fn listed_call_sign(tokens: Tokens, at: Int, listed: Directory) -> Mention? {
 
 // Most other call signs are members', so this is only for where the words call for a repeater.
 fn unlisted_call_sign(tokens: Tokens, at: Int, listed: Directory) -> Mention? {
+  if tokens.is_in_address(at) { return none }
+
   word = tokens.word(at)
   if not call_sign.has_usual_shape(word) or listed.by_call_sign.has(call_sign.normalize(word)) {
     return none
@@ -65,7 +67,9 @@ spec fn with_call_sign(tokens: Tokens, at: Int, listed: Directory) -> List<Repea
 }
 
 spec fn is_unlisted_call_sign(tokens: Tokens, at: Int, listed: Directory) -> Bool {
-  call_sign.has_usual_shape(tokens.word(at)) and with_call_sign(tokens, at, listed) is none
+  call_sign.has_usual_shape(tokens.word(at))
+    and with_call_sign(tokens, at, listed) is none
+    and not tokens.is_in_address(at)
 }
 
 // Whether a cue shows that the token `at` names a repeater.

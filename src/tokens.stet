@@ -1,14 +1,21 @@
 // Cuts a paragraph into words, numbers and marks, so that phrases can be matched a token at a time.
 import unicode
+import ./address
 import ./frequency { Megahertz }
 import ./offset
 import ./tone
 
 pub data Span { start: Int, end: Int }
 
-// `spans` are byte offsets, and are the same in the paragraph as in its lower-case copy.
-// `line_openers` has the first token of each of the writer's lines.
-pub type Tokens { text: Text, lower: Text, pub readonly spans: List<Span>, line_openers: List<Int> }
+// `spans` and `addresses` are byte offsets, and are the same in the paragraph as in its lower-case
+// copy. `line_openers` has the first token of each of the writer's lines.
+pub type Tokens {
+  text: Text,
+  lower: Text,
+  pub readonly spans: List<Span>,
+  line_openers: List<Int>,
+  addresses: List<(Int, Int)>,
+}
 
 const digits = ascii_set("0123456789")
 const letters = ascii_set_where(byte => byte.is_letter())
@@ -96,7 +103,7 @@ pub fn Tokens.new(paragraph: Str, line_starts: [Int] = []) -> Tokens {
   }
 
   line_openers = line_starts.map(offset => spans.partition_point(span => span.start < offset))
-  Tokens { text: paragraph, lower, spans, line_openers }
+  Tokens { text: paragraph, lower, spans, line_openers, addresses: address.find_all(paragraph) }
 }
 
 // Returns a token in lower case, or "" for a place that's outside the paragraph.
@@ -120,6 +127,13 @@ pub fn Tokens.is_attached(self, at: Int) -> Bool {
 pub fn Tokens.is_mark(self, at: Int) -> Bool { not @word(at).char_list().any(is_word_char) }
 
 pub fn Tokens.has_digit(self, at: Int) -> Bool { @word(at).bytes.any(byte => byte.is_digit()) }
+
+// Whether a token begins inside a mail or web address.
+pub fn Tokens.is_in_address(self, at: Int) -> Bool {
+  span = @spans.get(at) else return false
+  next = @addresses.get(@addresses.partition_point(((_, end)) => end <= span.start))
+  next is some((start, _)) and start <= span.start
+}
 
 fn Tokens.decimals(self, at: Int) -> Int { @word(at).cut('.').1?.size else 0 }
 
