@@ -717,3 +717,28 @@ test "a sign in brackets after an offset's size is its direction" with scenarios
     """
   expect_contradictions("--notes notes", "notes/2026-05-01.txt", note, expected)
 }
+
+test "an unlisted repeater is known by its owner, its band or the word before it" with scenarios {
+  note = """
+    W1ABC is down, so use K9ZZZ's repeater with PL 67.
+
+    W1ABC is down, so use the K9ZZZ 2m repeater with PL 67.
+
+    W1ABC is down, so use K9ZZZ's 70 cm machine with PL 67.
+
+    W1ABC is down, so use repeater K9ZZZ with PL 67.
+
+    Thanks for fixing the W1ABC repeater, K9ZZZ. It takes PL 67.
+    """
+  expected = """
+    == Contradictions ==
+
+    notes/2026-05-01.txt (2026-05-01)
+      Says "PL 67", but the directory has PL 100.0 for W1ABC 146.940.
+      > It takes PL 67.
+
+    Claims in 1 document: 1 contradiction, 0 unreadable, 0 correct, 4 not checked.
+
+    """
+  expect_contradictions("--notes notes", "notes/2026-05-01.txt", note, expected)
+}
