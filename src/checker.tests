@@ -41,6 +41,45 @@ test "a claim about an unlisted repeater isn't held against the one before it" {
     == ["no_repeater"]
 }
 
+test "nor is it with any owner's mark or band between the call sign and the word" (number: u16) {
+  against = Checker(directory.read(rows))
+  bands = [
+    "", " VHF", " uhf", " #", " #m", " # m", " #cm", " # CM", " #-cm", " #-meter", " # meter",
+    " #meter",
+  ]
+  for owner in ["", "'s", "’s"] {
+    for band in bands {
+      for word in [" repeater", "\nmachine"] {
+        text = "W1ABC is down, so use K9ZZZ{owner}{band.replace("#", "{number}")}{word} with PL 67."
+        expect (text, against.check(text).map(each => each.verdict)) == (text, [:no_repeater])
+      }
+    }
+  }
+}
+
+test "nor is it when the call sign comes straight after the word" {
+  name = "{each("repeater", "Machine", "K8YYY repeater")}{each(" ", "   ", "\u{a0}")}K9ZZZ"
+  expect verdicts("W1ABC is down, so use {name} with PL 67.") == ["no_repeater"]
+}
+
+test "a member who's only near the word doesn't take over the claims" {
+  words = each(
+    "repeater, K9ZZZ",
+    "repeater. K9ZZZ",
+    "repeater\nK9ZZZ",
+    "repeater (K9ZZZ)",
+    "repeater\" K9ZZZ",
+    "repeater owner K9ZZZ",
+    "K9ZZZ's old repeater",
+    "K9ZZZ, 2m repeater",
+    "K9ZZZ 2.5 repeater",
+    "K9ZZZ 2nd machine",
+    "K9ZZZ meter repeater",
+    "K9ZZZ's 2m radio",
+  )
+  expect verdicts("W1ABC {words} has PL 67.") == ["contradicts W1ABC"]
+}
+
 test "a tone that looks like a frequency isn't a mention" {
   expect verdicts("W1ABC, PL 146.2, plus shift") == ["contradicts W1ABC", "contradicts W1ABC"]
   expect verdicts("W1ABC, PL 146.3, plus shift") == ["unreadable W1ABC", "contradicts W1ABC"]
