@@ -17,8 +17,6 @@ These follow the rules below, but can correct a correct line. We've left them as
   code 365, and "023 DCS 600 feet up" as code 600. The first number could count instead.
 - **Should more words rule out an offset?** "146.94 +5 dB", "(UTC -5)" and "It was -5." are all claims
   of 5 MHz. We could add "dB" and "UTC", or ask for a label, a frequency or a tone before a bare 5.
-- **Should more wordings name an unlisted repeater?** In "repeater K9ZZZ", "K9ZZZ's repeater" and "the
-  K9ZZZ 2m repeater", the call sign is taken for a member's, so its claims go to the repeater before.
 - **Is a marked input a mention of the repeater that transmits on it?** In "K2XYZ 147.54 (input 146.94)
   PL 67" it is, so the tone is held against whoever has 146.94. It could stay with K2XYZ.
 
@@ -86,8 +84,11 @@ Offsets
 
 Mentions
 - A repeater that isn't in the directory is a mention too, so that its claims aren't held against the
-  repeater before it. That covers a frequency in a repeater band, and a call sign in "K9ZZZ/R", "K9ZZZ
-  repeater", "K9ZZZ machine" or "tone for K9ZZZ". Any other unknown call sign is taken for a member's.
+  repeater before it. That covers a frequency in a repeater band, and a call sign in "K9ZZZ/R" or
+  "tone for K9ZZZ", or beside "repeater" or "machine". Any other unknown call sign is taken for a member's.
+- Before either word, "'s", a band or both may stand between. A band is "VHF", "UHF", or a whole number
+  with or without "m", "cm" or "meter". After either word, the call sign has to be on the same line,
+  with only spaces between. So "repeater K9ZZZ" is a mention, and "the repeater, K9ZZZ" isn't.
 - A wrong frequency isn't reported. In "W1ABC 146.49 PL 88.5", the tone is about an unlisted repeater,
   and only `--all` shows it.
 - A call sign or a frequency that several repeaters share could mean any of them, and a claim has to be

@@ -48,6 +48,7 @@ Whatever couldn't be read, such as a PDF or a damaged message, is listed under "
 | | Examples |
 |-|-|
 | Repeaters | `W1ABC`, `wØabc/r`, `146.94`, `146.940 MHz`, `W1ABC on 146.94` |
+| Repeaters that aren't in the directory | `147.33`, `K9ZZZ/R`, `K9ZZZ's 2m repeater`, `repeater K9ZZZ` |
 | Tones | `PL 100`, `CTCSS: 88.5 Hz`, `a 100 Hz tone`, `the tone for W1ABC is now 88.5`, `DPL 023`, `DCS D023N`, `CTCSS/DCS: 100`, `Tone (Hz): 103.5`, `a 103.5 Hz sub-audible tone`, `PL — 103.5` |
 | Offsets | `minus shift`, `plus 600`, `-600 kHz`, `a positive 5 MHz offset`, `offset is -0.6`, `146.94-`, `147.00 (+)`, `146.94 -0.6`, `PL 100 -0.6`, `offset is 600 kHz (+)` |
 

@@ -27,14 +27,57 @@ fn unlisted_call_sign(tokens: Tokens, at: Int, listed: Directory) -> Mention? {
   Mention { at, repeaters: [] }
 }
 
-// Whether the token `at` ends "K9ZZZ repeater" or is the slash of "K9ZZZ/R".
-fn marks_repeater_before(tokens: Tokens, at: Int) -> Bool {
-  if tokens.word(at) != "/" {
-    return cues.repeater_words.has(tokens.word(at).trim_suffix("s"))
+fn is_repeater_word(tokens: Tokens, at: Int) -> Bool {
+  cues.repeater_words.has(tokens.word(at).trim_suffix("s"))
+}
+
+const band_units: List<Text> = ["m", "cm", "meter"]
+
+fn is_whole_number(word: Str) -> Bool {
+  not word.is_empty() and word.bytes.all(byte => byte.is_digit())
+}
+
+// Returns where a band such as "VHF", "440", "2m" or "2-meter" begins, if one ends just before
+// `end`.
+fn band_start(tokens: Tokens, end: Int) -> Int? {
+  last = tokens.word(end - 1)
+  if last is "vhf" | "uhf" or band_units.any(unit => is_whole_number(last.trim_suffix(unit))) {
+    return end - 1
   }
 
-  tokens.is_attached(at + 1)
-    and tokens.word(at + 1) is "r" | "rpt" | "rptr" | "repeater" | "repeaters"
+  number = if tokens.word(end - 2) == "-" { end - 3 } else { end - 2 }
+  if band_units.has(last) and is_whole_number(tokens.word(number)) { number } else { none }
+}
+
+// Returns the call sign's place, if the token `at` ends "K9ZZZ repeater" or "K9ZZZ's 2m repeater",
+// or is the slash of "K9ZZZ/R".
+fn name_before(tokens: Tokens, at: Int) -> Int? {
+  if tokens.word(at) == "/" {
+    is_marked = tokens.is_attached(at + 1)
+      and tokens.word(at + 1) is "r" | "rpt" | "rptr" | "repeater" | "repeaters"
+    return if is_marked { at - 1 } else { none }
+  }
+
+  if not is_repeater_word(tokens, at) { return none }
+
+  end = band_start(tokens, at) else at
+  is_owner = tokens.word(end - 2) is "'" | "’" and tokens.word(end - 1) == "s"
+  if is_owner { end - 3 } else { end - 1 }
+}
+
+// Whether the token `at` begins "repeater K9ZZZ". After a comma or a line break, a call sign is
+// more likely to be a member who's being thanked, or who signs the message.
+fn leads_name(tokens: Tokens, at: Int) -> Bool {
+  is_repeater_word(tokens, at) and tokens.follows_only_spaces(at + 1)
+}
+
+fn by_repeater_word(tokens: Tokens, at: Int, listed: Directory) -> Mention? {
+  if name_before(tokens, at) is some(name)
+      and unlisted_call_sign(tokens, name, listed) is some(mention) {
+    return mention
+  }
+
+  if leads_name(tokens, at) { unlisted_call_sign(tokens, at + 1, listed) } else { none }
 }
 
 // Whether the token `at` begins "tone for K9ZZZ". Its cue may be a longer word, such as "plan".
@@ -81,9 +124,13 @@ pub spec fn is_mention(tokens: Tokens, cue: Cue, listed: Directory, at: Int) -> 
       and (not listed.on_frequency(value).is_empty()
         or tokens.begins_next_row(at)
         or (tokens.is_band_frequency(at) and not is_marked_as_input(tokens, at)))
-    :repeater_word => at == cue.at - 1
-      and marks_repeater_before(tokens, cue.at)
-      and is_unlisted_call_sign(tokens, at, listed)
+    // With an unlisted call sign on each side, the first already keeps the claims from any other.
+    :repeater_word => if name_before(tokens, cue.at) is some(first)
+        and is_unlisted_call_sign(tokens, first, listed) {
+      at == first
+    } else {
+      at == cue.at + 1 and leads_name(tokens, cue.at) and is_unlisted_call_sign(tokens, at, listed)
+    }
     :tone_label | :offset_label => at == cue.at + 2
       and marks_repeater_after(tokens, cue.at)
       and is_unlisted_call_sign(tokens, at, listed)
@@ -111,11 +158,10 @@ fn at_cue(tokens: Tokens, cue: Cue, listed: Directory) -> Mention? {
   match cue.kind {
     :call_sign => listed_call_sign(tokens, cue.at, listed)
     :frequency => by_frequency(tokens, cue.at, listed)
-    :repeater_word if marks_repeater_before(tokens, cue.at) =>
-      unlisted_call_sign(tokens, cue.at - 1, listed)
+    :repeater_word => by_repeater_word(tokens, cue.at, listed)
     :tone_label | :offset_label if marks_repeater_after(tokens, cue.at) =>
       unlisted_call_sign(tokens, cue.at + 2, listed)
-    :repeater_word | :tone_label | :offset_label | :sign => none
+    :tone_label | :offset_label | :sign => none
   }
 }
 

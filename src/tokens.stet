@@ -143,6 +143,14 @@ fn Tokens.line_opened_by(self, at: Int) -> Int? {
   if @line_openers.get(line) == at { line } else { none }
 }
 
+// Whether a token is on the same line as the one before it, with nothing but spaces between.
+pub fn Tokens.follows_only_spaces(self, at: Int) -> Bool {
+  @line_opened_by(at) is none
+    and @spans.get(at - 1) is some(before)
+    and @spans.get(at) is some(span)
+    and @text[before.end..span.start].is_blank()
+}
+
 pub fn Tokens.begins_capitalized_line(self, at: Int) -> Bool {
   @line_opened_by(at) is not none
     and @spans.get(at) is some(span)
