@@ -742,3 +742,26 @@ test "an unlisted repeater is known by its owner, its band or the word before it
     """
   expect_contradictions("--notes notes", "notes/2026-05-01.txt", note, expected)
 }
+
+test "a time zone, a gain or a temperature isn't an offset" with scenarios {
+  note = """
+    The K2XYZ net is at 8 PM (UTC -5).
+
+    On 147.000, -5 degrees was reported.
+
+    W1ABC 146.940 +5 dB since the move.
+
+    W1ABC 146.940 +5 since the move.
+    """
+  expected = """
+    == Contradictions ==
+
+    notes/2026-05-01.txt (2026-05-01)
+      Says "+5", but the directory has minus 600 kHz for W1ABC 146.940.
+      > W1ABC 146.940 +5 since the move.
+
+    Claims in 1 document: 1 contradiction, 0 unreadable, 0 correct, 0 not checked.
+
+    """
+  expect_contradictions("--notes notes", "notes/2026-05-01.txt", note, expected)
+}
