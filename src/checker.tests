@@ -508,6 +508,32 @@ test "a signed number is no offset if it counts something" (lead: Lead) {
   expect wrong_offsets("K2XYZ {lead.text} -5{next}").is_empty()
 }
 
+test "decibels and degrees rule out an offset of any size" (lead: Lead, size: UsualSize) {
+  for unit in [" dB", "dB", " DB", "\ndB", " degrees", " Degrees F", "\ndegrees"] {
+    for sign in [" -", ", \u{2212}", " (minus "] {
+      text = "K2XYZ {lead.text}{sign}{size.text}{unit}"
+      expect (text, wrong_offsets(text)) == (text, [])
+    }
+  }
+}
+
+test "a time zone is no offset, whatever comes next" (size: UsualSize) {
+  against = Checker(directory.read(rows))
+  for zone in ["UTC", "(gmt"] {
+    for sign in ["+", "-", " +", " -", "\n\u{2212}", " \u{2013}", " minus ", " + "] {
+      for next in ["", ")", ".", " and on", " offset", " shift"] {
+        text = "K2XYZ meets at 8 PM {zone}{sign}{size.text}{next}"
+        expect (text, against.check(text).size) == (text, 0)
+      }
+    }
+  }
+}
+
+test "an offset near a time zone is still one if it has a unit, or isn't straight after it" {
+  words = each("UTC -5 MHz", "UTC, -5", "UTC offset -5", "UTC +1, offset -5", "UTC. It was -5.")
+  expect wrong_offsets("K2XYZ meets at 8 PM {words}") == ["minus 5 MHz"]
+}
+
 // ## Text that looks the same
 
 test "a word processor's characters don't change a verdict" {
