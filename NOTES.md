@@ -15,8 +15,6 @@
 These follow the rules below, but can correct a correct line. We've left them as they are.
 - **Should a unit rule out the number after a tone label?** "An 88.5 tone 365 days a year" is read as
   code 365, and "023 DCS 600 feet up" as code 600. The first number could count instead.
-- **Should more words rule out an offset?** "146.94 +5 dB", "(UTC -5)" and "It was -5." are all claims
-  of 5 MHz. We could add "dB" and "UTC", or ask for a label, a frequency or a tone before a bare 5.
 - **Is a marked input a mention of the repeater that transmits on it?** In "K2XYZ 147.54 (input 146.94)
   PL 67" it is, so the tone is held against whoever has 146.94. It could stay with K2XYZ.
 
@@ -73,7 +71,9 @@ Offsets
   after "offset" or "shift" (with any linking words, such as "is" or ":"), a repeater-band frequency
   (with any "MHz") or a tone claim, even an unreadable one. A comma or an opening bracket may stand
   between. After a linking word other than a bracket, "plus", "minus", "positive" and "negative" are
-  signs too. Words such as "feet" and "watts" still rule it out, as do "-5°", "+5:30" and "+5/8".
+  signs too. Words such as "feet", "watts", "dB" and "degrees" still rule it out, as do "-5°", "+5:30"
+  and "+5/8".
+- A signed number with no unit, straight after "UTC" or "GMT", isn't an offset. After "UTC," it may be.
 - A sign alone in brackets, straight after an offset's size, is the direction of a claim that has no
   other. So "offset 600 kHz (+)" and "600 kHz [plus] offset" are plus, and "-600 (+)" is minus.
 - The hyphen in "offset-5" isn't a sign, but those in "146.94-0.6" and "PL 88.5-0.6" are.

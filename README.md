@@ -52,8 +52,9 @@ Whatever couldn't be read, such as a PDF or a damaged message, is listed under "
 | Tones | `PL 100`, `CTCSS: 88.5 Hz`, `a 100 Hz tone`, `the tone for W1ABC is now 88.5`, `DPL 023`, `DCS D023N`, `CTCSS/DCS: 100`, `Tone (Hz): 103.5`, `a 103.5 Hz sub-audible tone`, `PL — 103.5` |
 | Offsets | `minus shift`, `plus 600`, `-600 kHz`, `a positive 5 MHz offset`, `offset is -0.6`, `146.94-`, `147.00 (+)`, `146.94 -0.6`, `PL 100 -0.6`, `offset is 600 kHz (+)` |
 
-It matches phrases, and doesn't understand sentences: "no longer PL 100" counts as a claim of PL 100.
-So read the quoted sentence before you print a correction. NOTES.md has the finer rules.
+It matches phrases, and doesn't understand sentences: "no longer PL 100" counts as a claim of PL 100,
+and "It was -5." as an offset of minus 5 MHz, though "-5 degrees", "+5 dB" and "UTC -5" don't. So read
+the quoted sentence before you print a correction. NOTES.md has the finer rules.
 
 A label with a number on each side gives just one claim. If the first number and the label make a
 readable claim by themselves, and the second can't be read as a tone, the claim is the first. The

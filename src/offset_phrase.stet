@@ -22,7 +22,7 @@ const followers: List<Text> = [
 // "Plus 600" is an offset unless one of these follows.
 const measures: List<Text> = [
   "feet", "foot", "ft", "meters", "metres", "miles", "watts", "ohms", "volts", "hz", "dollars",
-  "members", "people", "contacts", "points", "more", "%",
+  "members", "people", "contacts", "points", "more", "%", "db", "degrees",
 ]
 
 fn is_label(tokens: Tokens, at: Int) -> Bool { offset.labels.has(tokens.word(at)) }
@@ -62,8 +62,13 @@ fn amount_at(tokens: Tokens, at: Int) -> Amount? {
   if tokens.is_band_frequency(at) and unit != :khz { return none }
   if unit is none and tone.read(word, :pl) is not none { return none }
 
-  // -0500 is a time zone.
+  // -0500 and "UTC -5" are time zones.
   if word.starts_with("0") and not word.has('.') { return none }
+  if unit is none
+      and offset.signs.has(tokens.word(at - 1))
+      and tokens.word(at - 2) is "utc" | "gmt" {
+    return none
+  }
 
   size = try offset.read_size(word, unit)
   Amount { size, has_unit: unit is not none, end: if unit is none { at + 1 } else { at + 2 } }
