@@ -765,3 +765,17 @@ test "a time zone, a gain or a temperature isn't an offset" with scenarios {
     """
   expect_contradictions("--notes notes", "notes/2026-05-01.txt", note, expected)
 }
+
+test "two call signs in a directory's cell stop the run" with scenarios {
+  rows = """
+    call sign,frequency,offset,tone
+    VE3/N3DEF,145.230,-0.6,67.0
+    W1ABC/K2XYZ,146.940,-0.6,100.0
+    """
+  with_files([("two.csv", rows), ("notes/2026-05-01.txt", "K2XYZ has PL 100.\n")], () => {
+    expect run_command("two.csv --notes notes") == CommandResult {
+      exit_code: 2,
+      stderr: "tonecheck: two.csv: line 3: can't read the call sign \"W1ABC/K2XYZ\". There's more than one, so give each its own row\n",
+    }
+  })
+}
