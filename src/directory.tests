@@ -58,3 +58,31 @@ test "a bad directory is refused, with the place" {
   expect refusal("{headings},,-,100") == "line 2: a repeater needs a call sign or a frequency"
   expect refusal("{headings}W1ABC,146.94").contains("line 2")
 }
+
+const call_signs: List<Text> = ["K1A", "W1AW", "K2XYZ", "kbØqrs", "2E0XYZ", "GB100RSGB", "WQAB123"]
+
+test "two different call signs in a cell are refused, whatever stands between them" {
+  between = each("/", "/R/", "-", " ", ", ", " & ", " or ", " (", ";", "\n", "\u{a0}", "\u{2013}")
+  for first in call_signs {
+    for second in call_signs.filter(other => other != first) {
+      name = "{first}{between}{second}"
+      expect refusal("call,frequency,offset,tone\n\"{name}\",146.94,,")
+        == "line 2: can't read the call sign \"{name}\". There's more than one, so give each its own row"
+    }
+  }
+}
+
+test "one call sign is read with any prefix or suffix, or written twice" {
+  name = each(
+    "W0ABC/R",
+    "VE3/W0ABC",
+    "W0ABC/KH6",
+    "5B4/W0ABC/4",
+    "W0ABC-10",
+    "W0ABC 2m",
+    "W0ABC 70cm",
+    "W0ABC P25",
+    "W0ABC/wØabc",
+  )
+  expect of_rows("{name},146.94,,").by_call_sign.keys() == ["W0ABC"]
+}
