@@ -22,7 +22,6 @@ These can leave a wrong claim unlisted, with exit code 0. We've left them too.
 - **Should more wordings be claims?** A bare value under a table's heading isn't.
   "5 MHz offset (-600)" gives
   just the second value.
-- **May a directory's cell have two call signs?** "W1ABC/K2XYZ" is filed only under the first longest.
 - **Is every sign of damage worth its false alarms?** We don't notice Base64 of under 60 characters that
   has lost its header, or a text that a damaged boundary joins to an unencoded picture.
 
@@ -134,4 +133,6 @@ Text
 - A note is HTML if it's named .html, .htm or .xhtml, or if it begins as a web page does.
 - Subfolders of notes are read. Names that begin with a dot are skipped, and a link that leads out of
   the folder isn't followed.
-- One cell of the directory that can't be read stops the run, with its line number.
+- One cell of the directory that can't be read stops the run, with its line number. So does a cell with
+  two different call signs, whatever is between them. A prefix or a suffix that's shaped like a call
+  sign counts as one, so "VP2E/W1ABC" and "W1ABC C4FM" are refused too.

@@ -28,7 +28,8 @@ Build it with `stet build`, which writes tmp/main. Then:
 
 - **The directory** is a CSV file with the headings `call sign`, `frequency`, `offset` and `tone`.
   Other columns are ignored, and a cell may be empty. Write an offset like `-0.6`, `+600`, `+5 MHz`,
-  `minus` or `simplex`, and a tone like `100.0`, `D023` or `none`.
+  `minus` or `simplex`, and a tone like `100.0`, `D023` or `none`. Give each call sign its own row:
+  `W1ABC/R` and `VE3/W1ABC` are read, but `W1ABC/K2XYZ` stops the run.
 - **`--archive`** is an mbox file. **`--notes`** is a folder of text or HTML files. Give either or
   both, as often as you like. A message's subject is checked along with its body.
 - **`--all`** also lists the claims that weren't checked, because they follow no repeater in the

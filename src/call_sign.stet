@@ -18,6 +18,22 @@ pub fn key_of(name: Str) -> Text? {
   if is_call_sign { key } else { none }
 }
 
+// Whether a word could be a call sign by itself, unlike VE3, R or 70cm. An amateur's has letters on
+// both sides of a digit, while a GMRS one, such as WQAB123, is known by its length.
+fn is_whole(word: [u8]) -> Bool {
+  letter = word.find_where(byte => byte.is_letter()) else return false
+  digit = word.find_last_where(byte => byte.is_digit()) else return false
+  letter < digit and (digit < word.size - 1 or word.size >= 7)
+}
+
+// Whether a name has different call signs in it, as "W1ABC/K2XYZ" and "W1AW, K2XYZ" do.
+pub fn has_several(name: Str) -> Bool {
+  normalized = normalize(name)
+  words = normalized.bytes.split_where(byte => not byte.is_letter() and not byte.is_digit())
+  whole = words.filter(is_whole)
+  whole.any(word => word != whole[0])
+}
+
 // Whether a word looks like an amateur's call sign: a short prefix, a digit and a few letters.
 pub fn has_usual_shape(word: Str) -> Bool {
   key = normalize(word).into_bytes()

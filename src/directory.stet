@@ -131,9 +131,13 @@ fn cell(row: csv.Reader, column: Column) -> Str {
   unicode.trim(row.get(column.title) else panic("the headings have been checked"))
 }
 
-fn invalid_cell(row: csv.Reader, column: Column) -> Invalid {
+fn bad_cell(row: csv.Reader, column: Column, advice: Str) -> Invalid {
   found = "the {column.title} \"{cell(row, column)}\""
-  Invalid { message: "line {row.line}: can't read {found}. Write it like {column.example}" }
+  Invalid { message: "line {row.line}: can't read {found}. {advice}" }
+}
+
+fn invalid_cell(row: csv.Reader, column: Column) -> Invalid {
+  bad_cell(row, column, "Write it like {column.example}")
 }
 
 fn read_repeater(row: csv.Reader) -> Repeater {
@@ -142,6 +146,10 @@ fn read_repeater(row: csv.Reader) -> Repeater {
   claim if succeeds and cell(row, :offset).is_empty() { result.offset == Offset {} }
 
   name = cell(row, :call_sign)
+  if call_sign.has_several(name) {
+    fail bad_cell(row, :call_sign, "There's more than one, so give each its own row")
+  }
+
   if not name.is_empty() and call_sign.key_of(name) is none { fail invalid_cell(row, :call_sign) }
 
   digits = cell(row, :frequency).lower_ascii()
