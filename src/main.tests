@@ -779,3 +779,37 @@ test "two call signs in a directory's cell stop the run" with scenarios {
     }
   })
 }
+
+// ## Every message is checked
+
+test "a message that's only a picture doesn't hide the next" with scenarios {
+  messages = """
+    From ann@example.org Fri May  1 10:00:00 2026
+    Date: Fri, 1 May 2026 10:00:00 +0000
+    Subject: Field Day
+    Content-Type: image/gif
+    Content-Transfer-Encoding: base64
+
+    R0lGODlhAQABAAAAACw=
+
+    From ann@example.org Sat May  2 10:00:00 2026
+    Date: Sat, 2 May 2026 10:00:00 +0000
+    Subject: News
+
+    W1ABC has PL 103.5.
+    """
+  expected = """
+    == Contradictions ==
+
+    news.mbox, message 2, "News" (2026-05-02)
+      Says "PL 103.5", but the directory has PL 100.0 for W1ABC 146.940.
+      > W1ABC has PL 103.5.
+
+    Claims in 2 documents: 1 contradiction, 0 unreadable, 0 correct, 0 not checked.
+
+    """
+
+  // With no subject, the first message has no text at all.
+  sent = messages.replace("Subject: Field Day\n", each("Subject: Field Day\n", ""))
+  expect_contradictions("--archive news.mbox", "news.mbox", sent, expected)
+}
