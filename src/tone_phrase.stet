@@ -68,6 +68,12 @@ fn new_value(tokens: Tokens, old_at: Int) -> Int? {
 
 // Matches "PL 100", where the label is the tokens `start..end`.
 fn label_first(tokens: Tokens, start: Int, end: Int, kind: tone.Kind) -> Phrase? {
+  claim if result is some(found) {
+    found.start == start
+      and end <= found.value_at < found.end
+      and is_reading(tokens, found.value_at, kind, found.statement)
+  }
+
   var value_at = phrase.value_position(tokens, end)
   if tokens.word(value_at) is "-" | "\u{2013}" | "\u{2014}" { value_at += 1 }
   if not is_value(tokens, value_at) { return none }
