@@ -40,6 +40,7 @@ These can leave a wrong claim unlisted, with exit code 0. We've left them too.
    tone claim is listed, whatever ordinary word or line comes next. "Offsets" below has the details.
 10. A table row with one line of text in each cell gives the same findings with or without a `<p>` or
     `<div>` around each.
+11. Every message in an archive is checked, with its subject, whatever messages come before it.
 
 ## Other rules
 Tones

@@ -88,12 +88,14 @@ Proved:
 - **Two versions.** A contradiction in either of a message's plain and HTML versions is kept. If both
   say the same thing of the same repeaters, only one version's findings of it are. Finding the two
   versions is only tested.
+- **The whole archive.** Unless the run stops with an error, an archive is read to its end, and each
+  message is read. Only the first can be passed over, and only if it's a mail program's own data.
+  Finding where each message begins is only tested, and so is finding its subject and its texts.
 - **The report.** Each message and note that's read is added to the report, with those findings and its
   problems. A note that can't be opened is added as a problem. Each contradiction, unreadable tone and
   problem in the report is printed once, under the right heading, with its document's name. A finding
   has its date too, and a sentence that holds the claim. The "Says" line's wording, the totals and
-  where a sentence ends are only tested. So is that an archive is read to its end with no message
-  skipped, and that the report printed is the one that was filled in.
+  where a sentence ends are only tested. So is that the report printed is the one that was filled in.
 - **The exit code** is 1 exactly when the report has a contradiction, and otherwise 3 exactly when it
   has something that wasn't read. A run that stops, or can't write its report, exits with 2.
 - **Your files.** The program has no code that changes a file or runs another program.
@@ -102,6 +104,9 @@ Only tested: decoding mail and notes, noticing that they're damaged, splitting p
 claims and reading offsets. The tests:
 - compare verdicts with a simple model on generated text, and on every pair of its pieces side by side
 - compare whole reports and exit codes with a model
+- draw archives of pictures and of empty, damaged and forwarded messages, and expect every subject and
+  body to be checked
+- draw tables with any mix of cells, and expect the paragraphs described above
 - damage each byte of a sample archive, and expect each text to be read or a notice to be given. A
   text whose own content changes into other valid text can't be told from what was sent
 - check on generated text that a claim in a list of repeaters is held against its own line, and that a

@@ -122,13 +122,28 @@ fn decode(place: Str, message: mbox.Message) -> Document {
 
 // Visits each message in turn. `shown` is the archive's name for titles.
 pub fn each_message(archive: Path, shown: Str, visit: fn(Document)) {
+  // The archive is read to its end.
+  claim if succeeds { last mbox.Reader.next returned none } except [visit]
+
+  // Only the first message may be passed over, and only if it's a mail program's own data.
   claim after mbox.Reader.next returned some(message) {
-    message.is_folder_data() or decode(message: message) called
+    mbox.Message.is_folder_data(message) returned true or decode(message: message) called
   } except [visit]
+
+  claim before mbox.Message.is_folder_data(_) { mbox.Reader.next.calls.size == 1 } except [visit]
 
   var file = io.reader(archive), reader = mbox.Reader.new(), number = 0, is_first = true
   reader.max_message_bytes = system.no_limit
-  while reader.next(() => file.next()) is some(message) {
+  while reader.next(() => {
+    // The reader gets all of the file, and isn't told that it has ended before it has.
+    claim if succeeds {
+      io.Reader.next.calls.size == 1 and last io.Reader.next returned chunk and chunk == result
+    }
+
+    file.next()
+  }) is some(message) {
+    invariant if is_first { mbox.Reader.next.calls.size == 0 }
+
     if replace(edit is_first, false) and message.is_folder_data() { continue }
     number += 1
     visit(decode("{shown}, message {number}", message))

@@ -46,6 +46,8 @@ fn check_all(options: Options) -> Report {
       and notes.each_note.calls.size == options.notes.size
   }
 
+  claim if succeeds { mail.each_message never failed }
+
   // There's one report, and each message and note goes into it, even one that couldn't be read.
   claim Report.new.calls.size <= 1
   claim after mail.decode returned read { Report.add(read: read) called }

@@ -813,3 +813,47 @@ test "a message that's only a picture doesn't hide the next" with scenarios {
   sent = messages.replace("Subject: Field Day\n", each("Subject: Field Day\n", ""))
   expect_contradictions("--archive news.mbox", "news.mbox", sent, expected)
 }
+
+// A message with no subject, and the sentences that are quoted from it.
+table Mail   | source: Str                               | quoted: Str {
+  wrong      | "\n146.94 PL 67"                          | "146.94 PL 67"
+  right      | "\n146.94 PL 100"                         | ""
+  empty      | ""                                        | ""
+  picture    | "Content-Type: image/gif\nContent-Transfer-Encoding: base64\n\nR0lG" | ""
+  pdf        | "Content-Type: application/pdf\n\n%PDF"   | ""
+  damaged    | "Content-Transfer-Encoding: base64\n\n!"  | ""
+  cut_short  | "Content-Type: multipart/mixed; boundary=b\n\n--b\n\n146.94+" | "146.94+"
+  open_html  | "Content-Type: text/html\n\n<p>DPL 9<!--" | "DPL 9"
+  forwarded  | "Content-Type: message/rfc822\n\nSubject: PL 67\n\nHi" | "PL 67"
+  repeated   | "Message-ID: <1@b>\n\n146.94 PL 77"       | "146.94 PL 77"
+  deleted    | "X-Status: D\n\n146.94 PL 123"            | "146.94 PL 123"
+  wrong_size | "Content-Length: 99999\n\nHi"             | ""
+}
+
+// Each message may have a subject, which says its number.
+test "every message and subject is checked, whatever comes before it" (messages: List<(Mail, Bool)>)
+    with scenarios {
+  var mbox_text = "", expected = List<Text>()
+  for at, (sent, has_subject) in messages {
+    subject = "Issue {at + 1} has 146.94 on PL 88.5"
+    mbox_text.add(
+      "From a@b\n{if has_subject { "Subject: {subject}\n" } else { "" }}{sent.source}\n\n"
+    )
+    place = "news.mbox, message {at + 1}"
+    title = if has_subject { "{place}, \"{subject}\"" } else { place }
+    if has_subject { expected.push("{title} (undated)  > {subject}") }
+    if not sent.quoted.is_empty() { expected.push("{title} (undated)  > {sent.quoted}") }
+  }
+
+  with_files([("news.mbox", mbox_text)], () => {
+    report = run_command("list.csv --archive news.mbox --all").stdout
+    lines = report.lines()
+    var listed = List<Text>()
+    for at, line in lines {
+      if line.starts_with("  > ") { listed.push("{lines[at - 2]}{line}") }
+    }
+
+    expect listed.sorted() == expected.sorted()
+    expect report.contains("Claims in {messages.size.with_noun("document", "documents")}:")
+  })
+}
