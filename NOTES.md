@@ -1,29 +1,9 @@
 # Notes
 
 ## Open questions
-- **Does a tone that already has a label in front also take the label after it?** We say only if
-  that's the word "tone". So "a PL 103.5 tone 7 days a week" is one claim, while "PL 100 DPL 089" and
-  "PL 100 PL 101" still list their unreadable tone.
-- **Does a word such as "members" rule out an offset when it begins the next line?** We say not if it
-  has a capital. So "Offset: -5" above "Members: 40" is a claim, and "147.000 +5" above "watts" isn't.
-- **Is the second number in "88.5 tone -600" a code?** Its digits could be, but we read a usual size
-  with a sign against it as an offset. So is a size with its unit or "offset" after it, as in "023 DCS
-  600 kHz". Otherwise a correct line would get a correction.
-- **Is a sign of damage enough for "Not read", and so for exit code 3?** We say yes, even if no claim
-  turns out to be lost. "Text" below lists the signs.
-
-These follow the rules below, but can correct a correct line. We've left them as they are.
-- **Should a unit rule out the number after a tone label?** "An 88.5 tone 365 days a year" is read as
-  code 365, and "023 DCS 600 feet up" as code 600. The first number could count instead.
-- **Is a marked input a mention of the repeater that transmits on it?** In "K2XYZ 147.54 (input 146.94)
-  PL 67" it is, so the tone is held against whoever has 146.94. It could stay with K2XYZ.
-
-These can leave a wrong claim unlisted, with exit code 0. We've left them too.
-- **Should more wordings be claims?** A bare value under a table's heading isn't.
-  "5 MHz offset (-600)" gives
-  just the second value.
-- **Is every sign of damage worth its false alarms?** We don't notice Base64 of under 60 characters that
-  has lost its header, or a text that a damaged boundary joins to an unencoded picture.
+- **Should a Content-Length header be trusted?** Mutt and Dovecot rely on it, so we do if it ends exactly
+  where a message begins. One that happens to take in the next message too makes that a part of its own,
+  as a quoted archive would be. That message's subject is then only read as a line of the body.
 
 ## Rules that must always hold
 1. Every claim that contradicts the directory is listed, with its message, its date and its sentence.
@@ -54,8 +34,14 @@ Tones
 - Nothing is rounded, so "PL 88" is unreadable. So is an inverted code, such as 023I.
 - An unreadable tone is listed even if it follows no repeater. It doesn't change the exit code.
 - A label with no number isn't a claim. Nor are "no tone", courtesy, touch and DTMF tones, or PL-259.
+  Nor is a bare value under a table's heading.
 - Before a label and without Hz, only a table value or a code with DPL, DCS or DTCS is a claim, and
-  146.2 is a frequency. README.md says which counts when a label has a number on each side.
+  146.2 is a frequency. README.md says which counts when a label has a number on each side. A unit
+  doesn't rule out the second, so "an 88.5 tone 365 days a year" is code 365, with or without a dash.
+- The second number is an offset, and not a code, if it's a usual size with a sign against it, or has its
+  unit or "offset" after it. So "88.5 tone -600" and "023 DCS 600 kHz" each give the first tone.
+- A tone that has a label in front also takes the label after it only if that's the word "tone". So "a PL
+  103.5 tone 7 days a week" is one claim, while "PL 100 DPL 089" lists its unreadable tone.
 - In "tone changed from 100 to 88.5" or "from PL 100 to PL 88.5", only the new value is a claim, and the
   old one isn't a frequency. The same goes for offsets.
 - Any tone contradicts a directory's `none`.
@@ -73,6 +59,8 @@ Offsets
   between. After a linking word other than a bracket, "plus", "minus", "positive" and "negative" are
   signs too. Words such as "feet", "watts", "dB" and "degrees" still rule it out, as do "-5°", "+5:30"
   and "+5/8".
+- Such a word doesn't rule out an offset if it has a capital and begins the next line. So "Offset: -5"
+  above "Members: 40" is a claim, and "147.000 +5" above "watts" isn't.
 - A signed number with no unit, straight after "UTC" or "GMT", isn't an offset. After "UTC," it may be.
 - A sign alone in brackets, straight after an offset's size, is the direction of a claim that has no
   other. So "offset 600 kHz (+)" and "600 kHz [plus] offset" are plus, and "-600 (+)" is minus.
@@ -85,7 +73,8 @@ Offsets
 Mentions
 - A repeater that isn't in the directory is a mention too, so that its claims aren't held against the
   repeater before it. That covers a frequency in a repeater band, and a call sign in "K9ZZZ/R" or
-  "tone for K9ZZZ", or beside "repeater" or "machine". Any other unknown call sign is taken for a member's.
+  "tone for K9ZZZ", or beside "repeater" or "machine". Any other unknown call sign is taken for a
+  member's.
 - Before either word, "'s", a band or both may stand between. A band is "VHF", "UHF", or a whole number
   with or without "m", "cm" or "meter". After either word, the call sign has to be on the same line,
   with only spaces between. So "repeater K9ZZZ" is a mention, and "the repeater, K9ZZZ" isn't.
@@ -96,7 +85,8 @@ Mentions
 - A frequency needs a decimal point. With under three decimals, it isn't one after a currency sign, or
   before "%" or a lower-case unit such as "feet".
 - A repeater's input frequency names it too, unless that's another's output. An unknown frequency
-  that's marked as an input isn't a mention.
+  that's marked as an input isn't a mention, but a listed one is. So in "K2XYZ 147.54 (input 146.94)
+  PL 67", the tone is held against whoever has 146.94.
 - A number straight after a tone label is a mention if it isn't a table tone, and is either in the
   directory or in a repeater band with two or more decimals. So "PL 147.33" is both an unreadable tone
   and a mention, while "PL 146.3" is just unreadable, and "PL 146.2" is just a tone.
@@ -129,6 +119,8 @@ Text
   (U+FFFD), a PDF, RTF or binary file labeled as text, HTML that ends inside a tag, comment, script,
   style or title, and mail that's still encoded. That last is a header line for HTML, Base64 or
   quoted-printable, or a paragraph that begins with 60 characters of Base64 and isn't a PGP signature.
+  A sign is enough, even if no claim was lost. Shorter Base64 with no header isn't noticed, and nor is a
+  text that a damaged boundary joins to an unencoded picture.
 - A message's date is its Date header's, or else the day that it arrived. A note's is the last
   YYYY-MM-DD in its path below the folder, or else the day that it was modified, in UTC.
 - A note is HTML if it's named .html, .htm or .xhtml, or if it begins as a web page does.

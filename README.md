@@ -86,8 +86,9 @@ Proved:
   could mean at least one repeater, and the claim differs from a filled-in field of each of them. So
   an empty field is never contradicted. It's correct exactly when one of them confirms it.
 - **Two versions.** A contradiction in either of a message's plain and HTML versions is kept. If both
-  say the same thing of the same repeaters, only one version's findings of it are. Finding the two
-  versions is only tested.
+  say the same thing of the same repeaters, only one version's findings of it are. A subject's
+  findings are all kept, and don't stand in for either version's. Finding the two versions, and which
+  texts are subjects, is only tested.
 - **The whole archive.** Unless the run stops with an error, an archive is read to its end, and each
   message is read. Only the first can be passed over, and only if it's a mail program's own data.
   Finding where each message begins is only tested, and so is finding its subject and its texts.
