@@ -1,6 +1,6 @@
 #!/bin/sh
 # Runs the built program on far more than a club has: 10,000 repeaters, 20,000 newsletters, and
-# notes that are one huge paragraph.
+# notes that are one huge paragraph or table.
 set -eu
 
 awk 'BEGIN {
@@ -10,7 +10,7 @@ awk 'BEGIN {
 
 awk 'BEGIN {
   for (n = 0; n < 20000; n++) {
-    printf "From ann@example.org Sun Feb  1 10:00:00 2026\nSubject: Issue %d\n\n", n
+    printf "From ann@example.org Sun Feb  1 10:00:00 2026\nSubject: Issue %d: W1X PL 100\n\n", n
     for (line = 0; line < 20; line++) print "The club met on Tuesday, and 20 members plus 5 guests came."
     printf "\nW%dX has PL 88.5, minus shift.\n\n", n % 10000
   }
@@ -19,12 +19,17 @@ awk 'BEGIN {
 mkdir notes
 awk 'BEGIN { for (n = 0; n < 50000; n++) print "W1X PL 100 plus 600" }' > notes/table
 awk 'BEGIN { for (n = 0; n < 25000; n++) print "440.025 +0.6 Mt. Tom 100.0 PL\n147.330 +5 at 67.0 PL" }' > notes/rows
-for word in tone is - 1. 'tone for W1X' 'tone of 146.94' '146.94 on' 'W1X is +5 at'; do
+awk 'BEGIN {
+  print "<table>"
+  for (n = 0; n < 50000; n++) print "<tr><td><p>W1X</p></td><td><div>PL 88.5</div></td></tr>"
+}' > notes/word.html
+for word in tone is - 1. 'tone for W1X' 'tone of 146.94' '146.94 on' 'W1X is +5 at' \
+    "K9ZZZ's 2m repeater"; do
   awk -v word="$word" 'BEGIN { for (n = 0; n < 50000; n++) print word }' > "notes/just $word"
 done
 
 code=0
 "$PROGRAM" list.csv --archive news.mbox --notes notes > out || code=$?
 [ "$code" = 1 ]
-summary='Claims in 20,010 documents: 95,000 contradictions, 50,000 unreadable, 95,000 correct, 50,000 not checked.'
+summary='Claims in 20,012 documents: 145,000 contradictions, 50,000 unreadable, 115,000 correct, 50,000 not checked.'
 [ "$(tail -n 1 out)" = "$summary" ] || { tail -n 1 out; exit 1; }
