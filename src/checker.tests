@@ -436,23 +436,26 @@ test "a field is judged the same whatever field is above it" {
 // ## Offsets with no unit
 
 // The words that lead up to an offset of K2XYZ, which is plus 600. Only some take a sign in words.
-table Lead     | text: Str                 | takes_words: Bool {
-  offset       | "offset"                  | false
-  shift        | "shift"                   | false
-  colon        | "Offset:"                 | true
-  linked       | "the shift is now"        | true
-  set_at       | "the offset is set at"    | true
-  with_subject | "the offset for K2XYZ is" | true
-  after_claim  | "the plus offset is"      | true
-  frequency    | "147.000"                 | false
-  megahertz    | "147.0 MHz"               | false
-  tone         | "PL 88.5"                 | false
-  hertz        | "88.5 Hz tone"            | false
-  tone_first   | "88.5 PL"                 | false
-  any_tone     | "88.5 tone"               | false
-  both_sides   | "PL 88.5 tone"            | false
-  code         | "023 DCS"                 | false
-  unreadable   | "PL 88"                   | false
+table Lead     | text: Str                  | takes_words: Bool {
+  offset       | "offset"                   | false
+  shift        | "shift"                    | false
+  colon        | "Offset:"                  | true
+  linked       | "the shift is now"         | true
+  set_at       | "the offset is set at"     | true
+  with_subject | "the offset for K2XYZ is"  | true
+  after_claim  | "the plus offset is"       | true
+  frequency    | "147.000"                  | false
+  megahertz    | "147.0 MHz"                | false
+  tone         | "PL 88.5"                  | false
+  hertz        | "88.5 Hz tone"             | false
+  tone_first   | "88.5 PL"                  | false
+  any_tone     | "88.5 tone"                | false
+  both_sides   | "PL 88.5 tone"             | false
+  sub_audible  | "88.5 Hz subaudible tone"  | false
+  described    | "PL 88.5 sub-audible tone" | false
+  access       | "PL 88.5 access tone"      | false
+  code         | "023 DCS"                  | false
+  unreadable   | "PL 88"                    | false
 }
 
 table UsualSize | text: Str | stated: Str {
@@ -501,6 +504,11 @@ test "a wrong offset in a plain form is listed, whatever comes next" (lead: Lead
       }
     }
   }
+}
+
+test "a word that describes a tone doesn't hide the offset after it" {
+  expect wrong_offsets("K2XYZ has a PL 88.5 sub-audible tone, -0.6 from Mt. Tom")
+    == ["minus 600 kHz"]
 }
 
 test "a signed number is no offset if it counts something" (lead: Lead) {
