@@ -45,11 +45,7 @@ pub fn find(tokens: Tokens, found: [Cue]) -> List<Phrase> {
     }
 
     claimed = next else continue
-    if cue.kind == :tone_label {
-      // "PL 88.5 tone" ends a word after its value.
-      tone_end = if tokens.word(claimed.end) == "tone" { claimed.end + 1 } else { claimed.end }
-    }
-
+    if cue.kind == :tone_label { tone_end = tone_phrase.wording_end(tokens, claimed) }
     if phrases.last() is some(last) and is_change(tokens, last, claimed) { _ = phrases.pop() }
     phrases.push(claimed)
   }

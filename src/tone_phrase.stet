@@ -94,6 +94,15 @@ fn description_start(tokens: Tokens, label: Int) -> Int {
   if tokens.word(at - 1) == "subaudible" { at - 1 } else { at }
 }
 
+// Returns where a claim's words end. In "PL 88.5 sub-audible access tone", that's past the phrase.
+pub fn wording_end(tokens: Tokens, found: Phrase) -> Int {
+  for at in found.end..=found.end + 4 {
+    if tokens.word(at) == "tone" and description_start(tokens, at) == found.end { return at + 1 }
+  }
+
+  found.end
+}
+
 // Matches "100 Hz tone" or "88.5 PL", where the label is the tokens `start..end`.
 fn value_first(tokens: Tokens, start: Int, end: Int, kind: tone.Kind) -> Phrase? {
   last = description_start(tokens, start) - 1
