@@ -157,17 +157,30 @@ spec fn outside_subjects(by_text: [List<Finding>], subjects: Set<Int>, end: Int)
 
 // Returns the findings in each of a document's texts, and then what its other version adds. A
 // subject is in neither version, so it doesn't stand in for a claim in the other one.
-pub fn merge(by_text: [List<Finding>], subjects: Set<Int>, other: [Finding]) -> List<Finding> {
-  spec in_main = outside_subjects(by_text, subjects, by_text.size)
-  claim in_main.size <= Size.max_items()
-    and result == by_text.flat_map(findings => findings) + additions(other, in_main)
-
-  var main = List<Finding>()
-  for at, findings in by_text {
-    invariant main == outside_subjects(by_text, subjects, at)
-
-    if not subjects.has(at) { main.extend(findings) }
+pub fn merge(
+  take by_text: List<List<Finding>>,
+  subjects: Set<Int>,
+  other: [Finding],
+) -> List<Finding> {
+  spec given = old by_text
+  spec in_main = outside_subjects(given, subjects, given.size)
+  spec in_texts = given.flat_map(findings => findings)
+  claim if other.is_empty() {
+    result == in_texts
+  } else {
+    in_main.size <= Size.max_items() and result == in_texts + additions(other, in_main)
   }
 
-  by_text.flat_map(findings => findings) + additions(other, main)
+  // Findings are slow to copy, and most documents have no other version.
+  var all = List<Finding>(), main = List<Finding>()
+  for at, findings in take by_text {
+    invariant all == given[..at].flat_map(each => each)
+    invariant other.is_empty() or main == outside_subjects(given, subjects, at)
+
+    if not other.is_empty() and not subjects.has(at) { main.extend(findings) }
+    all.append(findings)
+  }
+
+  if not other.is_empty() { all.append(additions(other, main)) }
+  all
 }
