@@ -1,9 +1,10 @@
 # Notes
 
 ## Open questions
-- **Should a Content-Length header be trusted?** Mutt and Dovecot rely on it, so we do if it ends exactly
-  where a message begins. One that happens to take in the next message too makes that a part of its own,
-  as a quoted archive would be. That message's subject is then only read as a line of the body.
+- **Should a Content-Length header be trusted?** We trust one that ends exactly where a message begins,
+  or at the end of the file. A wrong one that does so takes in the messages between, against rule 11.
+  They're then read as its text, or lost with no notice if it's an unencoded picture. But without it, a
+  line such as "From 10:00 ... 2026" could split a message that Mutt or Dovecot saved, which is likelier.
 
 ## Rules that must always hold
 1. Every claim that contradicts the directory is listed, with its message, its date and its sentence.

@@ -73,7 +73,7 @@ Proved:
 - **Tones.** A claim's tone is the one that was written, and is a value from the table of 50 or three
   octal digits. A value is unreadable only if it's no way to write a tone of its label's kind, and is
   then never a contradiction. Which words make a claim, which number is its value, and whether a label
-  offers both kinds, is only tested.
+  offers both kinds or has "(Hz):", is only tested.
 - **Mentions.** Each call sign or frequency that the search finds, other than a tone claim's value, is
   a mention exactly when the rules in NOTES.md say so. It means what the directory has under that
   name, unless it ends a longer one such as "W1ABC 146.94". The search is only tested, and so are the
