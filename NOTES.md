@@ -1,14 +1,15 @@
 # Notes
 
 ## Open questions
-- **Should a Content-Length header be trusted?** We trust one that ends exactly where a message begins,
-  or at the end of the file. A wrong one that does so takes in the messages between, against rule 11.
-  They're then read as its text, or lost with no notice if it's an unencoded picture. But without it, a
-  line such as "From 10:00 ... 2026" could split a message that Mutt or Dovecot saved, which is likelier.
+- **Are rows that differ in frequency or offset "the repeater they mention" in rule 12?** We take a
+  mention to mean the rows that it picks with no regard to dates. So if K2XYZ's old row has no frequency
+  and its new one has 147.000, "K2XYZ 147.000" means just the new one. In the 60 days before that
+  begins, the old tone is then corrected, while after plain "K2XYZ" it isn't.
 
 ## Rules that must always hold
-1. Every claim that contradicts the directory is listed, with its message, its date and its sentence.
-2. Nobody is corrected for a claim that agrees with the directory.
+1. Every claim that contradicts the directory's rows that count for it is listed, with its message, its
+   date and its sentence. "Dates" below says which rows count.
+2. Nobody is corrected for a claim that agrees with a row that counts for it.
 3. A tone is read only as a value from the standard table or as three octal digits. Anything else is
    reported as unreadable, and never as a contradiction.
 4. A claim belongs to the nearest repeater mention before it in the same paragraph, or to none.
@@ -21,7 +22,11 @@
    tone claim is listed, whatever ordinary word or line comes next. "Offsets" below has the details.
 10. A table row with one line of text in each cell gives the same findings with or without a `<p>` or
     `<div>` around each.
-11. Every message in an archive is checked, with its subject, whatever messages come before it.
+11. Every message in an archive is checked, with its subject, whatever messages come before it. The one
+    known limit is a wrong Content-Length header, under "Text" below.
+12. Nobody is corrected for a claim that agrees with a row of the repeater they mention, if their
+    document's day is within that row's dates.
+13. A directory with no dates gives the same report and exit code as it did before rows could have them.
 
 ## Other rules
 Tones
@@ -96,6 +101,23 @@ Mentions
 - Nothing in a mail or web address is a mention or a claim. An address is known by its "@", "://" or
   "www.", or by a common ending such as ".org" or ".us".
 
+Dates
+- A row's first and last day are each a real YYYY-MM-DD date, or empty for no limit. Any other cell stops
+  the run, and so does a last day before the first, or a row that has nothing but dates.
+- A document's day is the date that the report prints for it. An undated message has none, and nor has
+  a note with only a "modified" date. Every row counts for those.
+- A row counts from 60 days before its first day, through its last. After that it has ended.
+- Mentions are found among all the rows, and only then are those that don't count left out. The rest are
+  treated as repeaters that share a name. If none is left, the claim isn't checked.
+- Ended rows also count for a claim about the past. Its quoted words come straight after the whole words
+  "formerly", "previously", "instead of", "no longer" or "no longer uses", in any case, with only spaces
+  or a line break between. So "formerly a 67 Hz tone" and "formerly *PL 67*" aren't about the past.
+- Wherever a row is named, its dates follow it. Rows keep the directory's order.
+- A contradiction "was right until" the latest last day of its mention's ended rows that confirm it. A row
+  that only leaves the field empty doesn't confirm it.
+- In a document with no day, a claim that only rows with a last day confirm "may be out of date", even if
+  that day is still to come. It counts as not checked. If it's about the past, it's correct.
+
 Text
 - A paragraph ends at a blank line, a rule such as `-----`, a change in `>` quoting, or an HTML block
   or table row. Claims in quoted replies are checked like any others.
@@ -115,6 +137,9 @@ Text
   damaged. A forwarded message that's itself in Base64 is listed as not read.
 - Text before a message's first part or after its last is read too. A mail program's own data (an
   X-IMAP header) is skipped only if it's the archive's first message.
+- A Content-Length header is trusted if it ends exactly where a message begins, or at the end of the
+  file. A wrong one that does so takes in the messages between. They're then read as its text, or lost
+  with no notice if it's an unencoded picture.
 - A text is still checked, but is also listed under "Not read", if either of its versions shows a sign
   of loss. The signs are a damaged encoding, a missing boundary, a character that couldn't be decoded
   (U+FFFD), a PDF, RTF or binary file labeled as text, HTML that ends inside a tag, comment, script,
