@@ -1,5 +1,6 @@
 // The club's directory of repeaters, and how it's read from a CSV file.
 import csv
+import time { Date }
 import unicode
 import ./call_sign
 import ./frequency { Megahertz }
@@ -19,15 +20,24 @@ pub Access is Shown {
   }
 }
 
+// One row of the directory. A repeater that has changed has a row for each stretch of days.
 pub data Repeater {
   call_sign: Text = "",
   output: Megahertz? = none,
   offset: Offset = Offset {},
   access: Access = :unstated,
+  first_day: Date? = none,
+  last_day: Date? = none,
 }
 
 pub fn Repeater.name(self) -> Text {
-  "{@call_sign} {@output.map(output => frequency.show(output)) else ""}".trim()
+  name = "{@call_sign} {@output.map(output => frequency.show(output)) else ""}".trim()
+  match (@first_day, @last_day) {
+    (none, none) => name
+    (some(first), none) => "{name} (from {first})"
+    (none, some(last)) => "{name} (until {last})"
+    (some(first), some(last)) => "{name} (from {first} until {last})"
+  }
 }
 
 // One call sign may be on several repeaters, and so may one frequency.
@@ -93,11 +103,13 @@ pub fn Directory.frequencies(self) -> List<Megahertz> { @by_output.keys() + @by_
 // Why a directory was refused, in words for the volunteer.
 pub data Invalid { message: Text }
 
-table Column | title: Str  | example: Str {
-  call_sign  | "call sign" | "W1ABC"
-  frequency  | "frequency" | "146.940"
-  offset     | "offset"    | "-0.6, +5 MHz, minus or simplex"
-  tone       | "tone"      | "100.0, D023 or none"
+table Column | title: Str  | is_required: Bool | example: Str {
+  call_sign  | "call sign" | true              | "W1ABC"
+  frequency  | "frequency" | true              | "146.940"
+  offset     | "offset"    | true              | "-0.6, +5 MHz, minus or simplex"
+  tone       | "tone"      | true              | "100.0, D023 or none"
+  first_day  | "first day" | false             | "2026-06-01"
+  last_day   | "last day"  | false             | "2026-05-31"
 }
 
 // Maps the ways that people write a heading to its column's title.
@@ -108,6 +120,8 @@ fn standard_heading(heading: Str) -> Text {
     "frequency" | "freq" | "output" => Column.frequency.title
     "offset" | "shift" => Column.offset.title
     "tone" | "accesstone" | "pl" => Column.tone.title
+    "firstday" => Column.first_day.title
+    "lastday" => Column.last_day.title
     else => ""
   }
 }
@@ -128,7 +142,9 @@ fn read_access(cell: Str) -> Access? {
 }
 
 fn cell(row: csv.Reader, column: Column) -> Str {
-  unicode.trim(row.get(column.title) else panic("the headings have been checked"))
+  if row.get(column.title) is some(text) { return unicode.trim(text) }
+  if column.is_required { panic("the headings have been checked") }
+  ""
 }
 
 fn bad_cell(row: csv.Reader, column: Column, advice: Str) -> Invalid {
@@ -138,6 +154,13 @@ fn bad_cell(row: csv.Reader, column: Column, advice: Str) -> Invalid {
 
 fn invalid_cell(row: csv.Reader, column: Column) -> Invalid {
   bad_cell(row, column, "Write it like {column.example}")
+}
+
+fn read_day(row: csv.Reader, column: Column) -> Date? {
+  text = cell(row, column)
+  day = Date.parse(text)
+  if not text.is_empty() and day is none { fail invalid_cell(row, column) }
+  day
 }
 
 fn read_repeater(row: csv.Reader) -> Repeater {
@@ -160,11 +183,18 @@ fn read_repeater(row: csv.Reader) -> Repeater {
     fail Invalid { message: "line {row.line}: a repeater needs a call sign or a frequency" }
   }
 
+  (first_day, last_day) = (read_day(row, :first_day), read_day(row, :last_day))
+  if first_day is some(first) and last_day is some(last) and last.is_before(first) {
+    fail Invalid { message: "line {row.line}: the last day, {last}, is before the first, {first}" }
+  }
+
   Repeater {
     call_sign: name,
     output,
     offset: offset.read(cell(row, :offset)) else fail invalid_cell(row, :offset),
     access: read_access(cell(row, :tone)) else fail invalid_cell(row, :tone),
+    first_day,
+    last_day,
   }
 }
 
@@ -172,7 +202,7 @@ fn read_rows(text: Str) -> Directory {
   var rows = csv.named_reader(text, csv.guess_separator(text)), directory = Directory {}
   rows.rename_columns(standard_heading)
   for column in Column.all {
-    if not rows.names.has(column.title) {
+    if column.is_required and not rows.names.has(column.title) {
       fail Invalid { message: "the first row has no \"{column.title}\" heading" }
     }
   }

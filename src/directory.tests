@@ -86,3 +86,54 @@ test "one call sign is read with any prefix or suffix, or written twice" {
   )
   expect of_rows("{name},146.94,,").by_call_sign.keys() == ["W0ABC"]
 }
+
+// ## Rows with dates
+
+const dated_headings = "call,frequency,offset,tone,first day,last day"
+
+test "a row is named with its dates, in the directory's order" {
+  rows = """
+    K2XYZ,147,,,2026-06-01,
+    K2XYZ,147,,,,
+    ,147,,, 2020-01-01 ,2024-02-29
+    K2XYZ,147,,,,2026-05-31
+    K2XYZ,,,,2026-06-01,2026-06-01
+    ,,,,,
+    """
+  directory = read("{dated_headings}\n{rows}")
+  expect names(directory.on_frequency(147.0)) == [
+    "K2XYZ 147.000 (from 2026-06-01)",
+    "K2XYZ 147.000",
+    "147.000 (from 2020-01-01 until 2024-02-29)",
+    "K2XYZ 147.000 (until 2026-05-31)",
+  ]
+  expect names(directory.by_call_sign["K2XYZ"]).last() == "K2XYZ (from 2026-06-01 until 2026-06-01)"
+}
+
+test "either column of days may stand alone, under a loosely written heading" {
+  (which, word) = each(("first", "from"), ("Last", "until"))
+  heading = each("{which} day", "{which}_Day", " {which.upper_ascii()}DAY (YYYY-MM-DD)")
+  directory = read("{heading},call,frequency,offset,tone\n2026-06-01,K2XYZ,,,")
+  expect names(directory.by_call_sign["K2XYZ"]) == ["K2XYZ ({word} 2026-06-01)"]
+}
+
+test "a day that isn't a real date written YYYY-MM-DD is refused" {
+  day = each(
+    "2026-02-29",
+    "2026-13-01",
+    "2026-6-1",
+    "6/1/2026",
+    "20260601",
+    "2026-06-01 12:00",
+    "-",
+  )
+  expect refusal("{dated_headings}\nK2XYZ,,,,{day},")
+    == "line 2: can't read the first day \"{day}\". Write it like 2026-06-01"
+  expect refusal("{dated_headings}\nK2XYZ,,,,,{day}")
+    == "line 2: can't read the last day \"{day}\". Write it like 2026-05-31"
+}
+
+test "a row that has only a date isn't skipped as an empty one" {
+  expect refusal("{dated_headings}\n,,,,{each("2026-06-01,", ",2026-06-01", "soon,")}")
+    == "line 2: a repeater needs a call sign or a frequency"
+}

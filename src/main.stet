@@ -14,7 +14,8 @@ import ./notes
 import ./report { Report }
 
 // Lists the tone and offset claims that contradict a directory of repeaters. DIRECTORY is a CSV
-// file with the columns call sign, frequency, offset and tone.
+// file with the columns call sign, frequency, offset and tone, and optionally first day and last
+// day.
 data Options {
   directory: cli.File,
   archive: List<cli.File>,  // an mbox file of newsletters

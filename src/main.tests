@@ -857,3 +857,33 @@ test "every message and subject is checked, whatever comes before it" (messages:
     expect report.contains("Claims in {messages.size.with_noun("document", "documents")}:")
   })
 }
+
+// ## Rows with dates
+
+test "a day that doesn't exist stops the run" with scenarios {
+  rows = """
+    call sign,frequency,offset,tone,last day
+    W1ABC,146.940,-0.6,100.0,
+    K2XYZ,147.000,+0.6,67.0,2026-02-30
+    """
+  with_files([("club.csv", rows), ("notes/2026-01-01.txt", "W1ABC has PL 100.\n")], () => {
+    expect run_command("club.csv --notes notes") == CommandResult {
+      exit_code: 2,
+      stderr: "tonecheck: club.csv: line 3: can't read the last day \"2026-02-30\". Write it like 2026-05-31\n",
+    }
+  })
+}
+
+test "a last day before the first stops the run" with scenarios {
+  rows = """
+    call sign,frequency,offset,tone,first day,last day
+    W1ABC,146.940,-0.6,100.0,2026-06-01,2026-06-01
+    K2XYZ,147.000,+0.6,67.0,2026-06-01,2026-05-31
+    """
+  with_files([("club.csv", rows), ("notes/2026-01-01.txt", "W1ABC has PL 100.\n")], () => {
+    expect run_command("club.csv --notes notes") == CommandResult {
+      exit_code: 2,
+      stderr: "tonecheck: club.csv: line 3: the last day, 2026-05-31, is before the first, 2026-06-01\n",
+    }
+  })
+}
