@@ -1,10 +1,24 @@
 // A newsletter or a note, once it has been decoded.
+import time { Date }
 import unicode
 import ./html_text
 
+// What's known of when a document was written. The day that a file was modified doesn't say.
+pub type Dating = written(Date) | modified(Date) | undated
+
+pub Dating is Shown {
+  fn text(self) -> Text {
+    match self {
+      :written(day) => "{day}"
+      :modified(day) => "modified {day}"
+      :undated => "undated"
+    }
+  }
+}
+
 pub data Document {
   title: Text,
-  date: Text = "undated",
+  date: Dating = :undated,
   texts: List<Text> = [],          // its plain text, in parts that no paragraph spans
   subjects: Set<Int> = Set(),      // the places in `texts` of those that are subjects
   other_version: List<Text> = [],  // a message's second version, which should say the same

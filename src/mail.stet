@@ -114,7 +114,7 @@ fn decode(place: Str, message: mbox.Message) -> Document {
     title: if subject.is_blank() { place } else { "{place}, \"{subject}\"" },
   }
 
-  if date_of(root.headers, message.received_at) is some(date) { decoded.date = "{date}" }
+  if date_of(root.headers, message.received_at) is some(date) { decoded.date = :written(date) }
   for flaw in flaws { decoded.add_loss("{flaw}") }
   add_message(edit decoded, root)
   decoded

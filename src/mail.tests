@@ -14,7 +14,7 @@ test "a message has its subject, and the date that its sender saw" {
   expect decode_text("Subject: =?utf-8?q?Caf=C3=A9?=\nDate: Sun, 1 Mar 2026 23:30 -0800\n\nHi")
     == Document {
       title: "here, \"Café\"",
-      date: "2026-03-01",
+      date: :written(time.Date { year: 2026, month: 3, day: 1 }),
       texts: ["Café", "Hi"],
       subjects: Set.of([0]),
     }
@@ -22,8 +22,8 @@ test "a message has its subject, and the date that its sender saw" {
 
 test "a message with no usable date has the day that it arrived, or none" {
   message = mbox.Message { bytes: "Date: soon\n\n".bytes, received_at: Moment.from_seconds(86400) }
-  expect decode("here", message).date == "1970-01-02"
-  expect decode_text("Date: soon\n\n").date == "undated"
+  expect decode("here", message).date == :written(time.Date { year: 1970, month: 1, day: 2 })
+  expect decode_text("Date: soon\n\n").date == :undated
 }
 
 test "transfer encodings and charsets are decoded" {

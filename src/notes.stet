@@ -2,7 +2,7 @@
 import io
 import time
 import extra/mime
-import ./document { Document }
+import ./document { Dating, Document }
 
 fn is_hidden(name: Str) -> Bool { name.split('/').any(part => part.starts_with(".")) }
 
@@ -15,9 +15,9 @@ fn date_in(name: Str) -> time.Date? {
   none
 }
 
-fn date_of(name: Str, modified: Moment) -> Text {
-  if date_in(name) is some(date) { return "{date}" }
-  "modified {time.date(modified)}"
+fn date_of(name: Str, modified: Moment) -> Dating {
+  if date_in(name) is some(date) { return :written(date) }
+  :modified(time.date(modified))
 }
 
 fn is_web_page(name: Str, contents: [u8]) -> Bool {

@@ -2,10 +2,10 @@
 import printf
 import ./checker { Finding }
 import ./directory { Repeater }
-import ./document { Document }
+import ./document { Dating, Document }
 import ./verdict { Statement, Verdict }
 
-pub data Entry { title: Text, date: Text, finding: Finding }
+pub data Entry { title: Text, date: Dating, finding: Finding }
 
 pub data Problem { title: Text, reason: Text }
 
