@@ -1,6 +1,8 @@
 // Checks a text's claims against the directory, a paragraph at a time.
+import time { Date }
 import ./cues { Cue }
 import ./directory { Directory, Repeater }
+import ./history { Occasion }
 import ./mentions { Mention }
 import ./paragraphs { Paragraph }
 import ./phrase { Phrase }
@@ -8,7 +10,7 @@ import ./phrases
 import ./tokens { Tokens }
 import ./verdict { Statement, Verdict }
 
-// One claim and its verdict. `repeaters` are those that it could be about.
+// One claim and its verdict. `repeaters` are the rows that it could be about on its day.
 pub type Finding {
   pub readonly statement: Statement,
   pub readonly repeaters: List<Repeater>,
@@ -60,25 +62,38 @@ fn Checker.without_tone_values(self, tokens: Tokens, found: [Cue], claims: [Phra
   found.filter(cue => not values.has(cue.at))
 }
 
-fn check_phrase(paragraph: Str, tokens: Tokens, named: [Mention], found: Phrase) -> Finding {
+// Whether a finding is the ruling on a phrase, by the rows of the nearest mention before its value.
+spec fn is_judged(finding: Finding, named: [Mention], found: Phrase, day: Date?) -> Bool {
+  mentioned = mentions.nearest_before(named, found.value_at)?.repeaters else []
+  ruling = history.judge(found.statement, mentioned, Occasion { day })
+  finding.verdict == ruling.verdict and finding.repeaters == ruling.repeaters
+}
+
+fn check_phrase(
+  paragraph: Str,
+  tokens: Tokens,
+  named: [Mention],
+  found: Phrase,
+  day: Date?,
+) -> Finding {
   proved require mentions.are_in_order(named)
   proved require phrases.is_faithful(tokens, found)
   claim result.statement == found.statement
-  claim result.verdict == verdict.judge(found.statement, result.repeaters)
-  claim result.repeaters == (mentions.nearest_before(named, found.value_at)?.repeaters else [])
+  claim is_judged(result, named, found, day)
 
-  repeaters = mentions.nearest_before(named, found.value_at)?.repeaters else []
+  mentioned = mentions.nearest_before(named, found.value_at)?.repeaters else []
+  ruling = history.judge(found.statement, mentioned, Occasion { day })
   (start, end) = (tokens.spans[found.start].start, tokens.spans[found.end - 1].end)
   Finding {
     statement: found.statement,
-    repeaters,
-    verdict: verdict.judge(found.statement, repeaters),
+    repeaters: ruling.repeaters,
+    verdict: ruling.verdict,
     written: paragraph[start..end],
     sentence: paragraphs.sentence_around(paragraph, start, end),
   }
 }
 
-fn Checker.check_paragraph(self, paragraph: Paragraph) -> List<Finding> {
+fn Checker.check_paragraph(self, paragraph: Paragraph, day: Date?) -> List<Finding> {
   spec words = Tokens(paragraph.text, paragraph.line_starts)
   spec all_cues = @finder.find(paragraph.text, words)
   spec stated = phrases.find(words, all_cues)
@@ -87,33 +102,33 @@ fn Checker.check_paragraph(self, paragraph: Paragraph) -> List<Finding> {
   // Each claim gets one finding, against the nearest mention in its own paragraph.
   claim result.size == stated.size
   claim every at, each in stated {
-    result[at].statement == each.statement
-      and result[at].repeaters == (mentions.nearest_before(names, each.value_at)?.repeaters else [])
+    result[at].statement == each.statement and is_judged(result[at], names, each, day)
   }
 
   tokens = Tokens(paragraph.text, paragraph.line_starts)
   found = @finder.find(paragraph.text, tokens)
   claims = phrases.find(tokens, found)
   named = mentions.find(tokens, @without_tone_values(tokens, found, claims), @listed)
-  claims.map(each => check_phrase(paragraph.text, tokens, named, each))
+  claims.map(each => check_phrase(paragraph.text, tokens, named, each, day))
 }
 
-// Returns a finding for each claim in a plain text, in order.
-pub fn Checker.check(self, text: Str) -> List<Finding> {
+// Returns a finding for each claim in a plain text, in order. `day` is its document's, if it has
+// one.
+pub fn Checker.check(self, text: Str, day: Date? = none) -> List<Finding> {
   claim every finding: Finding {
     result.has(finding)
-      == any paragraph in paragraphs.split(text) { @check_paragraph(paragraph).has(finding) }
+      == any paragraph in paragraphs.split(text) { @check_paragraph(paragraph, day).has(finding) }
   }
 
-  paragraphs.split(text).flat_map(paragraph => @check_paragraph(paragraph))
+  paragraphs.split(text).flat_map(paragraph => @check_paragraph(paragraph, day))
 }
 
-pub fn Checker.check_each(self, texts: [Text]) -> List<Finding> {
+pub fn Checker.check_each(self, texts: [Text], day: Date?) -> List<Finding> {
   claim every finding: Finding {
-    result.has(finding) == any text in texts { @check(text).has(finding) }
+    result.has(finding) == any text in texts { @check(text, day).has(finding) }
   }
 
-  texts.flat_map(text => @check(text))
+  texts.flat_map(text => @check(text, day))
 }
 
 // Returns what a message's other version adds to its main one. The two may be laid out differently,

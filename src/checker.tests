@@ -634,3 +634,26 @@ test "any jumble of phrases is quoted faithfully" (picks: List<(u8, Bool)>) {
     expect not finding.written.is_empty() and finding.sentence.contains(finding.written)
   }
 }
+
+// ## Rows with dates
+
+const dated_rows = """
+  call,frequency,offset,tone,first day,last day
+  K2XYZ,147.00,+600,67.0,,2026-05-31
+  K2XYZ,147.00,+600,88.5,2026-06-01,
+  W1ABC,146.94,-600,100.0,,2025-12-31
+  W1ABC,146.61,-600,123.0,2026-01-01,
+  N3DEF,147.60,,131.8,,2020-12-31
+  """
+
+fn verdicts_in_august(text: Str) -> List<Verdict> {
+  Checker(directory.read(dated_rows)).check(text, Date.of(2026, 8, 1)).map(each => each.verdict)
+}
+
+test "a mention picks its rows before those that don't count are left out" {
+  expect verdicts_in_august("W1ABC PL 67") == [:contradicts]
+  expect verdicts_in_august("{each("W1ABC 146.94", "146.94 (W1ABC)")} PL 67") == [:not_that_day]
+
+  // 147.6 is K2XYZ's input, but it was N3DEF's output.
+  expect verdicts_in_august("147.6 PL 67") == [:not_that_day]
+}

@@ -16,6 +16,13 @@ pub Dating is Shown {
   }
 }
 
+pub fn Dating.day(self) -> Date? {
+  match self {
+    :written(day) => day
+    :modified(_) | :undated => none
+  }
+}
+
 pub data Document {
   title: Text,
   date: Dating = :undated,

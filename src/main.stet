@@ -80,12 +80,18 @@ fn check_all(options: Options) -> Report {
 
 fn check(against: Checker, read: Document, edit results: Report) {
   claim before Report.add(_, _, findings) {
-    by_text = read.texts.map(text => against.check(text))
-    findings == checker.merge(by_text, read.subjects, against.check_each(read.other_version))
+    printed_day = if read.date is :written(date) { some(date) } else { none }
+    by_text = read.texts.map(text => against.check(text, printed_day))
+    findings
+      == checker.merge(by_text, read.subjects, against.check_each(read.other_version, printed_day))
   }
 
-  by_text = read.texts.map(text => against.check(text))
-  results.add(read, checker.merge(by_text, read.subjects, against.check_each(read.other_version)))
+  day = read.date.day()
+  by_text = read.texts.map(text => against.check(text, day))
+  results.add(
+    read,
+    checker.merge(by_text, read.subjects, against.check_each(read.other_version, day)),
+  )
 }
 
 fn exit_code(results: Report) -> u8 {

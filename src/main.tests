@@ -887,3 +887,101 @@ test "a last day before the first stops the run" with scenarios {
     }
   })
 }
+
+const changed_tone = """
+  call sign,frequency,offset,tone,first day,last day
+  W1ABC,146.940,-0.6,100.0,,
+  K2XYZ,147.000,+0.6,67.0,,2026-05-31
+  K2XYZ,147.000,+0.6,88.5,2026-06-01,
+  """
+
+test "a change may be announced 60 days ahead" with scenarios {
+  expected = """
+    == Contradictions ==
+
+    notes/2026-04-01.txt (2026-04-01)
+      Says "PL 88.5", but the directory has PL 67.0 for K2XYZ 147.000 (until 2026-05-31).
+      > K2XYZ will use PL 88.5.
+
+    notes/2026-04-02.txt (2026-04-02)
+      Says "PL 100", but the directory has PL 67.0 for K2XYZ 147.000 (until 2026-05-31) and PL 88.5 for K2XYZ 147.000 (from 2026-06-01).
+      > Bob says PL 100.
+
+    Claims in 2 documents: 2 contradictions, 0 unreadable, 2 correct, 0 not checked.
+
+    """
+  with_files(
+    [
+      ("club.csv", changed_tone),
+      ("notes/2026-04-01.txt", "K2XYZ will use PL 88.5.\n"),
+      ("notes/2026-04-02.txt", "K2XYZ will use PL 88.5. For now it has PL 67. Bob says PL 100.\n"),
+    ],
+    () => {
+      expect run_command("club.csv --notes notes")
+        == CommandResult { exit_code: 1, stdout: expected }
+    },
+  )
+}
+
+test "a repeater that has gone isn't checked, and its claims don't go to the one before it"
+    with scenarios {
+  rows = """
+    call sign,frequency,offset,tone,first day,last day
+    W1ABC,146.940,-0.6,100.0,,
+    N3DEF,145.230,-0.6,67.0,2020-01-01,2024-12-31
+    """
+  expected = """
+    == Contradictions ==
+
+    notes/2024-12-31.txt (2024-12-31)
+      Says "plus shift", but the directory has minus 600 kHz for N3DEF 145.230 (from 2020-01-01 until 2024-12-31).
+      > N3DEF has a plus shift.
+
+    == Unreadable tones ==
+
+    notes/2025-01-01.txt (2025-01-01)
+      Says "PL 68", which can't be read as a tone.
+      > Bob says PL 68.
+
+    == Not checked ==
+
+    notes/2025-01-01.txt (2025-01-01)
+      Says "PL 67", but that repeater isn't in the directory for that day.
+      > N3DEF has PL 67.
+
+    Claims in 2 documents: 1 contradiction, 1 unreadable, 0 correct, 1 not checked.
+
+    """
+  with_files(
+    [
+      ("club.csv", rows),
+      ("notes/2024-12-31.txt", "N3DEF has a plus shift.\n"),
+      ("notes/2025-01-01.txt", "W1ABC is fine. N3DEF has PL 67. Bob says PL 68.\n"),
+    ],
+    () => {
+      expect run_command("club.csv --notes notes --all")
+        == CommandResult { exit_code: 1, stdout: expected }
+    },
+  )
+}
+
+test "a message with no Date header is judged by the day that it arrived" with scenarios {
+  message = "From a@b Sun Feb  1 10:00:00 2026\nSubject: K2XYZ PL 88.5\n\nK2XYZ has PL 67.\n"
+  with_files([("news.mbox", message)], () => {
+    write_file("list.csv", changed_tone)
+    expect remarks("--archive news.mbox") == [
+      `  Says "PL 88.5", but the directory has PL 67.0 for K2XYZ 147.000 (until 2026-05-31).`,
+      "  > K2XYZ PL 88.5",
+    ]
+  })
+}
+
+test "both versions of a message are judged by its day" with scenarios {
+  with_files([], () => {
+    write_file("list.csv", changed_tone)
+    expect said_in_versions("K2XYZ has PL 88.5", each("K2XYZ has PL 88.5", "147.0: PL 88.5"))
+      == said_in_versions("There's no news this month.", "K2XYZ has PL 88.5")
+    expect said_in_versions("There's no news this month.", "K2XYZ has PL 88.5")
+      == [`Says "PL 88.5", but the directory has PL 67.0 for K2XYZ 147.000 (until 2026-05-31).`]
+  })
+}

@@ -62,6 +62,7 @@ fn explain(finding: Finding) -> Text {
     :contradicts => "{said}, but the directory has {stored}."
     :agrees | :empty_field => "{said}, and the directory has {stored}."
     :no_repeater => "{said}, but not after a repeater that's in the directory."
+    :not_that_day => "{said}, but that repeater isn't in the directory for that day."
     :unreadable if stored.is_empty() => "{said}, which can't be read as a tone."
     :unreadable => "{said}, which can't be read as a tone. The directory has {stored}."
   }
@@ -132,11 +133,12 @@ fn Report.problem_section(self) -> Text {
 }
 
 fn Report.summary(self) -> Text {
+  unchecked = @count(:empty_field) + @count(:no_repeater) + @count(:not_that_day)
   counts: List<Text> = [
     @count(:contradicts).with_noun("contradiction", "contradictions"),
     "{@count(:unreadable).with_commas()} unreadable",
     "{@count(:agrees).with_commas()} correct",
-    "{(@count(:empty_field) + @count(:no_repeater)).with_commas()} not checked",
+    "{unchecked.with_commas()} not checked",
   ]
   "Claims in {@document_count.with_noun("document", "documents")}: {counts.join(", ")}.\n"
 }
@@ -145,7 +147,8 @@ fn Report.summary(self) -> Text {
 pub spec fn Report.page(self, lists_unchecked: Bool) -> [u8] {
   wrong = @entries.filter(entry => entry.finding.verdict == :contradicts)
   unreadable = @entries.filter(entry => entry.finding.verdict == :unreadable)
-  unchecked = @entries.filter(entry => entry.finding.verdict is :empty_field | :no_repeater)
+  unchecked =
+    @entries.filter(entry => entry.finding.verdict is :empty_field | :no_repeater | :not_that_day)
   under("Contradictions".bytes, wrong)
     + under("Unreadable tones".bytes, unreadable)
     + (if lists_unchecked { under("Not checked".bytes, unchecked) } else { [] })
@@ -159,7 +162,7 @@ pub fn Report.render(self, lists_unchecked: Bool) -> Text {
   var text = @section("Contradictions", [:contradicts])
   text += @section("Unreadable tones", [:unreadable])
   if lists_unchecked {
-    text += @section("Not checked", [:empty_field, :no_repeater])
+    text += @section("Not checked", [:empty_field, :no_repeater, :not_that_day])
   }
 
   text + @problem_section() + @summary()

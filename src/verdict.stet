@@ -9,8 +9,9 @@ pub type Verdict =
   | contradicts
   | agrees
   | unreadable
-  | empty_field  // the directory has nothing to compare it with
-  | no_repeater  // it isn't about a repeater in the directory
+  | empty_field   // the directory has nothing to compare it with
+  | no_repeater   // it isn't about a repeater in the directory
+  | not_that_day  // none of its repeater's rows counts for its day
 
 fn compare_field<T: Equal>(stated: T?, stored: T?) -> Verdict {
   if stated is none or stored is none { return :empty_field }

@@ -1,0 +1,43 @@
+fn day(text: Str) -> Date { Date.parse(text) else panic("it's a date") }
+
+fn row(hertz: Str, first: Str, last: Str) -> Repeater {
+  Repeater {
+    access: if hertz.is_empty() { :unstated } else { :needs(:pl(hertz)) },
+    first_day: Date.parse(first),
+    last_day: Date.parse(last),
+  }
+}
+
+fn on(text: Str) -> Occasion { Occasion { day: day(text) } }
+
+const pl_67 = Statement.tone(:pl("67.0"))
+
+test "a row counts from 60 days before its first day, through its last" {
+  rows = [row("67.0", "2024-03-01", "2024-12-31")]
+  expect judge(pl_67, rows, on(each("2024-01-01", "2024-03-01", "2024-12-31")))
+    == Ruling { verdict: :agrees, repeaters: rows }
+  expect judge(pl_67, rows, on(each("0000-01-01", "2023-12-31", "2025-01-01", "9999-12-31")))
+    == Ruling { verdict: :not_that_day, repeaters: [] }
+}
+
+test "a row may reach to either end of the calendar" {
+  rows = [row("67.0", each("", "0000-01-01"), each("", "9999-12-31"))]
+  expect judge(pl_67, rows, on(each("0000-01-01", "9999-12-31"))).verdict == :agrees
+}
+
+test "rows that overlap are treated as repeaters that share a name" {
+  (new, ending) = (row("88.5", "2026-06-01", ""), row("", "", "2026-06-30"))
+  expect judge(pl_67, [new, ending], on("2026-06-30"))
+    == Ruling { verdict: :empty_field, repeaters: [new, ending] }
+  expect judge(pl_67, [new, ending], on("2026-07-01"))
+    == Ruling { verdict: :contradicts, repeaters: [new] }
+}
+
+test "every row counts where there's no day" {
+  rows = [row("88.5", "", "1999-12-31"), row("100.0", "2099-01-01", "")]
+  expect judge(pl_67, rows, Occasion {}) == Ruling { verdict: :contradicts, repeaters: rows }
+}
+
+test "a claim that follows no listed repeater isn't put down to its day" {
+  expect judge(pl_67, [], on("2026-06-01")).verdict == :no_repeater
+}
