@@ -63,9 +63,16 @@ fn Checker.without_tone_values(self, tokens: Tokens, found: [Cue], claims: [Phra
 }
 
 // Whether a finding is the ruling on a phrase, by the rows of the nearest mention before its value.
-spec fn is_judged(finding: Finding, named: [Mention], found: Phrase, day: Date?) -> Bool {
+spec fn is_judged(
+  finding: Finding,
+  tokens: Tokens,
+  named: [Mention],
+  found: Phrase,
+  day: Date?,
+) -> Bool {
   mentioned = mentions.nearest_before(named, found.value_at)?.repeaters else []
-  ruling = history.judge(found.statement, mentioned, Occasion { day })
+  occasion = Occasion { day, is_about_past: found.is_about_past(tokens) }
+  ruling = history.judge(found.statement, mentioned, occasion)
   finding.verdict == ruling.verdict and finding.repeaters == ruling.repeaters
 }
 
@@ -79,10 +86,11 @@ fn check_phrase(
   proved require mentions.are_in_order(named)
   proved require phrases.is_faithful(tokens, found)
   claim result.statement == found.statement
-  claim is_judged(result, named, found, day)
+  claim is_judged(result, tokens, named, found, day)
 
   mentioned = mentions.nearest_before(named, found.value_at)?.repeaters else []
-  ruling = history.judge(found.statement, mentioned, Occasion { day })
+  occasion = Occasion { day, is_about_past: found.is_about_past(tokens) }
+  ruling = history.judge(found.statement, mentioned, occasion)
   (start, end) = (tokens.spans[found.start].start, tokens.spans[found.end - 1].end)
   Finding {
     statement: found.statement,
@@ -102,7 +110,7 @@ fn Checker.check_paragraph(self, paragraph: Paragraph, day: Date?) -> List<Findi
   // Each claim gets one finding, against the nearest mention in its own paragraph.
   claim result.size == stated.size
   claim every at, each in stated {
-    result[at].statement == each.statement and is_judged(result[at], names, each, day)
+    result[at].statement == each.statement and is_judged(result[at], words, names, each, day)
   }
 
   tokens = Tokens(paragraph.text, paragraph.line_starts)

@@ -657,3 +657,42 @@ test "a mention picks its rows before those that don't count are left out" {
   // 147.6 is K2XYZ's input, but it was N3DEF's output.
   expect verdicts_in_august("147.6 PL 67") == [:not_that_day]
 }
+
+test "a claim is about the past straight after any of the markers, however they're wrapped" {
+  marker = each("formerly", "Previously", "instead of", "NO LONGER", "no longer uses")
+  for space in [" ", "   ", "\n", " \r\n  ", "\u{a0}"] {
+    for opening in [" ", " (", " *", "\n"] {
+      for said in ["PL 67", "67.0 Hz tone", "Tone: 67"] {
+        text = "K2XYZ{opening}{marker.replace(" ", space)}{space}{said}"
+        expect (text, verdicts_in_august(text)) == (text, [:agrees])
+      }
+    }
+  }
+}
+
+test "no other wording marks a claim as about the past" {
+  lead = each(
+    "formerly, ",
+    "formerly: ",
+    "formerly (",
+    "formerly *",
+    "_formerly_ ",
+    "formerly \"",
+    "formerly\n* ",
+    "formerly a ",
+    "formerly used ",
+    "unformerly ",
+    "éformerly ",
+    "piano longer ",
+    "no longer use ",
+    "instead ",
+    "uses ",
+    "used to have ",
+  )
+  expect verdicts_in_august("K2XYZ {lead}PL 67") == [:contradicts]
+}
+
+test "a marker covers an offset too, but only the one claim after it" {
+  expect verdicts_in_august("146.94 formerly {each("-600", "minus shift", "offset -0.6")}, PL 100")
+    == [:agrees, :not_that_day]
+}

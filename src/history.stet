@@ -4,7 +4,7 @@ import ./directory { Repeater }
 import ./verdict { Statement, Verdict }
 
 // `day` is the document's, if it has one.
-pub data Occasion { day: Date? = none }
+pub data Occasion { day: Date? = none, is_about_past: Bool = false }
 
 // `repeaters` are the rows that counted.
 pub data Ruling { verdict: Verdict, repeaters: List<Repeater> }
@@ -23,7 +23,7 @@ fn has_ended(row: Repeater, day: Date) -> Bool {
 
 fn counts(row: Repeater, occasion: Occasion) -> Bool {
   day = occasion.day else return true
-  is_announced(row, day) and not has_ended(row, day)
+  is_announced(row, day) and (occasion.is_about_past or not has_ended(row, day))
 }
 
 // `mentioned` are all the rows that the claim's mention could mean, whatever their dates.

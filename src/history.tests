@@ -41,3 +41,9 @@ test "every row counts where there's no day" {
 test "a claim that follows no listed repeater isn't put down to its day" {
   expect judge(pl_67, [], on("2026-06-01")).verdict == :no_repeater
 }
+
+test "a claim about the past may use ended rows, but not those that are still far off" {
+  (ended, far_off) = (row("88.5", "", "2020-12-31"), row("67.0", "2027-01-01", ""))
+  expect judge(pl_67, [ended, far_off], Occasion { ..on("2026-06-01"), is_about_past: true })
+    == Ruling { verdict: :contradicts, repeaters: [ended] }
+}

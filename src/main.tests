@@ -985,3 +985,13 @@ test "both versions of a message are judged by its day" with scenarios {
       == [`Says "PL 88.5", but the directory has PL 67.0 for K2XYZ 147.000 (until 2026-05-31).`]
   })
 }
+
+test "an old tone is corrected if only one version gives it as the past" with scenarios {
+  (past, present) = ("K2XYZ was formerly PL 67", "K2XYZ still has PL 67")
+  (plain, rich) = each((past, present), (present, past))
+  with_files([], () => {
+    write_file("list.csv", changed_tone.replace("2026-", "2025-"))
+    expect said_in_versions(plain, rich).size == 1
+    expect run_command("list.csv --archive news.mbox").exit_code == 1
+  })
+}

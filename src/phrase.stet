@@ -69,3 +69,11 @@ pub fn label_position(tokens: Tokens, value_at: Int) -> Int {
   has_subject = before_subject < at < value_at - 1 and is_preposition(tokens.word(before_subject))
   if has_subject { before_subject - 1 } else { at }
 }
+
+const past_markers: List<Text> = [
+  "formerly", "previously", "instead of", "no longer", "no longer uses",
+]
+
+pub fn Phrase.is_about_past(self, tokens: Tokens) -> Bool {
+  past_markers.any(marker => tokens.follows_words(@start, marker))
+}

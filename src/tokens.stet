@@ -151,6 +151,13 @@ pub fn Tokens.follows_only_spaces(self, at: Int) -> Bool {
     and @text[before.end..span.start].is_blank()
 }
 
+// Whether a token comes straight after some whole words, given in lower case. Only spaces or a line
+// break may stand between, and not the emphasis or quotation marks that tokens leave out.
+pub fn Tokens.follows_words(self, at: Int, words: Str) -> Bool {
+  before = @lower[..@spans[at].start].trim_end()
+  before.ends_with(words) and @starting_at(before.size - words.size) is not none
+}
+
 pub fn Tokens.begins_capitalized_line(self, at: Int) -> Bool {
   @line_opened_by(at) is not none
     and @spans.get(at) is some(span)
