@@ -15,6 +15,7 @@ pub type Finding {
   pub readonly statement: Statement,
   pub readonly repeaters: List<Repeater>,
   pub readonly verdict: Verdict,
+  pub readonly right_until: Date?,
   pub readonly written: Text,
   pub readonly sentence: Text,
 }
@@ -73,7 +74,9 @@ spec fn is_judged(
   mentioned = mentions.nearest_before(named, found.value_at)?.repeaters else []
   occasion = Occasion { day, is_about_past: found.is_about_past(tokens) }
   ruling = history.judge(found.statement, mentioned, occasion)
-  finding.verdict == ruling.verdict and finding.repeaters == ruling.repeaters
+  finding.verdict == ruling.verdict
+    and finding.repeaters == ruling.repeaters
+    and finding.right_until == ruling.right_until
 }
 
 fn check_phrase(
@@ -96,6 +99,7 @@ fn check_phrase(
     statement: found.statement,
     repeaters: ruling.repeaters,
     verdict: ruling.verdict,
+    right_until: ruling.right_until,
     written: paragraph[start..end],
     sentence: paragraphs.sentence_around(paragraph, start, end),
   }

@@ -47,3 +47,19 @@ test "a claim about the past may use ended rows, but not those that are still fa
   expect judge(pl_67, [ended, far_off], Occasion { ..on("2026-06-01"), is_about_past: true })
     == Ruling { verdict: :contradicts, repeaters: [ended] }
 }
+
+test "a contradiction was right until the latest day of the ended rows that confirm it" {
+  rows: List<Repeater> = [
+    row("67.0", "", "2019-12-31"),
+    row("67.0", "", "2021-01-01"),
+    row("67.0", "", "2020-06-30"),
+    row("", "", "2023-12-31"),
+    row("100.0", "", "2024-12-31"),
+    row("88.5", "2025-01-01", ""),
+    row("67.0", "2030-01-01", "2030-12-31"),
+  ]
+  expect judge(pl_67, rows, on("2026-06-01"))
+    == Ruling { verdict: :contradicts, repeaters: [rows[5]], right_until: day("2021-01-01") }
+  expect judge(pl_67, rows[3..], on("2026-06-01"))
+    == Ruling { verdict: :contradicts, repeaters: [rows[5]] }
+}

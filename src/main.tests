@@ -995,3 +995,114 @@ test "an old tone is corrected if only one version gives it as the past" with sc
     expect run_command("list.csv --archive news.mbox").exit_code == 1
   })
 }
+
+test "an old tone is right through its last day, as the sender saw it" with scenarios {
+  messages = """
+    From ann@example.org Mon Jun  1 04:30:00 2026
+    Date: Sun, 31 May 2026 23:30:00 -0500
+    Subject: May
+
+    K2XYZ has PL 67.
+
+    From ann@example.org Mon Jun  1 15:00:00 2026
+    Date: Mon, 1 Jun 2026 10:00:00 -0500
+    Subject: June
+
+    K2XYZ has PL 67.
+
+    W1ABC has PL 67.
+
+    From ann@example.org Wed Jul  1 15:00:00 2026
+    Date: Wed, 1 Jul 2026 10:00:00 -0500
+    Subject: July
+
+    K2XYZ has PL 88.5.
+    """
+  expected = """
+    == Contradictions ==
+
+    news.mbox, message 2, "June" (2026-06-01)
+      Says "PL 67", but the directory has PL 88.5 for K2XYZ 147.000 (from 2026-06-01). That was right until 2026-05-31.
+      > K2XYZ has PL 67.
+
+    news.mbox, message 2, "June" (2026-06-01)
+      Says "PL 67", but the directory has PL 100.0 for W1ABC 146.940.
+      > W1ABC has PL 67.
+
+    Claims in 3 documents: 2 contradictions, 0 unreadable, 2 correct, 0 not checked.
+
+    """
+  with_files([("club.csv", changed_tone), ("news.mbox", messages)], () => {
+    expect run_command("club.csv --archive news.mbox")
+      == CommandResult { exit_code: 1, stdout: expected }
+  })
+}
+
+test "an old tone is correct only straight after a word such as formerly" with scenarios {
+  note = """
+    K2XYZ now uses PL 88.5 instead of
+    PL 67.
+
+    K2XYZ NO LONGER USES PL 67. It was previously PL 100.
+
+    K2XYZ was formerly at the school, with PL 67.
+    """
+  expected = """
+    == Contradictions ==
+
+    notes/2026-08-01.txt (2026-08-01)
+      Says "PL 100", but the directory has PL 67.0 for K2XYZ 147.000 (until 2026-05-31) and PL 88.5 for K2XYZ 147.000 (from 2026-06-01).
+      > It was previously PL 100.
+
+    notes/2026-08-01.txt (2026-08-01)
+      Says "PL 67", but the directory has PL 88.5 for K2XYZ 147.000 (from 2026-06-01). That was right until 2026-05-31.
+      > K2XYZ was formerly at the school, with PL 67.
+
+    Claims in 1 document: 2 contradictions, 0 unreadable, 3 correct, 0 not checked.
+
+    """
+  with_files([("club.csv", changed_tone), ("notes/2026-08-01.txt", note)], () => {
+    expect run_command("club.csv --notes notes") == CommandResult { exit_code: 1, stdout: expected }
+  })
+}
+
+test "an old value is put down to the latest row that had it" with scenarios {
+  rows = """
+    Call Sign,Frequency,Offset,Tone,First Day,Last Day
+    K2XYZ,147.000,+0.6,88.5,2025-01-01,
+    K2XYZ,147.000,-0.6,67.0,2022-01-01,2024-12-31
+    K2XYZ,147.000,-0.6,,2020-01-01,2021-12-31
+    K2XYZ,147.000,-0.6,67.0,,2019-12-31
+    """
+  expected = """
+    == Contradictions ==
+
+    notes/2026-01-01.txt (2026-01-01)
+      Says "-", but the directory has plus 600 kHz for K2XYZ 147.000 (from 2025-01-01). That was right until 2024-12-31.
+      > 147.000 (-) PL 67
+
+    notes/2026-01-01.txt (2026-01-01)
+      Says "PL 67", but the directory has PL 88.5 for K2XYZ 147.000 (from 2025-01-01). That was right until 2024-12-31.
+      > 147.000 (-) PL 67
+
+    == Not checked ==
+
+    notes/2020-06-01.txt (2020-06-01)
+      Says "PL 100", and the directory has nothing for K2XYZ 147.000 (from 2020-01-01 until 2021-12-31).
+      > K2XYZ has PL 100.
+
+    Claims in 2 documents: 2 contradictions, 0 unreadable, 0 correct, 1 not checked.
+
+    """
+  with_files(
+    [
+      ("club.csv", rows),
+      ("notes/2020-06-01.txt", "K2XYZ has PL 100.\n"),
+      ("notes/2026-01-01.txt", "147.000 (-) PL 67\n"),
+    ],
+    () => {
+      expect run_command("club.csv --notes notes --all")
+        == CommandResult { exit_code: 1, stdout: expected }
+    },
+  )
+}

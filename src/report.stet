@@ -59,6 +59,8 @@ fn explain(finding: Finding) -> Text {
   stored =
     finding.repeaters.map(repeater => stored_field(finding.statement, repeater)).join(" and ")
   match finding.verdict {
+    :contradicts if finding.right_until is some(last) =>
+      "{said}, but the directory has {stored}. That was right until {last}."
     :contradicts => "{said}, but the directory has {stored}."
     :agrees | :empty_field => "{said}, and the directory has {stored}."
     :no_repeater => "{said}, but not after a repeater that's in the directory."

@@ -18,7 +18,7 @@ fn compare_field<T: Equal>(stated: T?, stored: T?) -> Verdict {
   if stated == stored { :agrees } else { :contradicts }
 }
 
-fn compare(statement: Statement, repeater: Repeater) -> Verdict {
+pub fn compare(statement: Statement, repeater: Repeater) -> Verdict {
   match statement {
     :unreadable_tone => :unreadable
     :tone(stated) => match repeater.access {
