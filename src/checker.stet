@@ -23,6 +23,7 @@ pub type Finding {
     == (not @repeaters.is_empty()
       and every repeater in @repeaters { verdict.conflicts(@statement, repeater) })
   claim (@verdict == :unreadable) == (@statement is :unreadable_tone)
+  claim if @verdict == :out_of_date { @right_until is not none }
   claim if @statement is :tone(stated) { stated.is_standard() }
   claim @sentence.contains(@written)
 

@@ -34,6 +34,18 @@ fn last_right_before(statement: Statement, rows: [Repeater], day: Date) -> Date?
     .max()
 }
 
+// Returns the latest last day of the rows that confirm a statement, if each of them has one.
+fn only_right_until(statement: Statement, rows: [Repeater]) -> Date? {
+  if rows.any(row => row.last_day is none and verdict.compare(statement, row) == :agrees) {
+    return none
+  }
+
+  rows
+    .filter(row => verdict.compare(statement, row) == :agrees)
+    .filter_map(row => row.last_day)
+    .max()
+}
+
 // `mentioned` are all the rows that the claim's mention could mean, whatever their dates.
 pub fn judge(statement: Statement, mentioned: [Repeater], occasion: Occasion) -> Ruling {
   repeaters = mentioned.filter(row => counts(row, occasion))
@@ -44,6 +56,14 @@ pub fn judge(statement: Statement, mentioned: [Repeater], occasion: Occasion) ->
       repeaters,
       right_until: last_right_before(statement, mentioned, day),
     }
+    :agrees
+      if occasion.day is none
+        and not occasion.is_about_past
+        and only_right_until(statement, mentioned) is some(last) => Ruling {
+          verdict: :out_of_date,
+          repeaters,
+          right_until: last,
+        }
     other => Ruling { verdict: other, repeaters }
   }
 }

@@ -63,3 +63,17 @@ test "a contradiction was right until the latest day of the ended rows that conf
   expect judge(pl_67, rows[3..], on("2026-06-01"))
     == Ruling { verdict: :contradicts, repeaters: [rows[5]] }
 }
+
+test "with no day, a claim may be out of date unless a row with no last day confirms it" {
+  old_rows: List<Repeater> = [
+    row("67.0", "", "2099-12-31"),
+    row("67.0", "", "2019-12-31"),
+    row("88.5", "", "2100-12-31"),
+    row("", "2020-01-01", ""),
+  ]
+  expect judge(pl_67, old_rows, Occasion {})
+    == Ruling { verdict: :out_of_date, repeaters: old_rows, right_until: day("2099-12-31") }
+  expect judge(pl_67, old_rows + [row("67.0", "2101-01-01", "")], Occasion {}).verdict == :agrees
+  expect judge(pl_67, old_rows, each(Occasion { is_about_past: true }, on("2026-06-01"))).verdict
+    == :agrees
+}

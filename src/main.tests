@@ -1106,3 +1106,76 @@ test "an old value is put down to the latest row that had it" with scenarios {
     },
   )
 }
+
+test "a handout with no date may be out of date" with scenarios {
+  rows = """
+    call sign,frequency,offset,tone,first day,last day
+    W1ABC,146.940,-0.6,100.0,,
+    K2XYZ,147.000,+0.6,67.0,,2026-05-31
+    K2XYZ,147.000,+0.6,88.5,2026-06-01,
+    N3DEF,145.230,-0.6,131.8,2099-01-01,
+    """
+  messages = """
+    From ann@example.org
+    Subject: Handout
+
+    K2XYZ has PL 67. It has a plus shift. Bob says PL 88.
+
+    K2XYZ has PL 88.5 (formerly PL 67).
+    """
+  expected = """
+    == Unreadable tones ==
+
+    news.mbox, message 1, "Handout" (undated)
+      Says "PL 88", which can't be read as a tone. The directory has PL 67.0 for K2XYZ 147.000 (until 2026-05-31) and PL 88.5 for K2XYZ 147.000 (from 2026-06-01).
+      > Bob says PL 88.
+
+    == May be out of date ==
+
+    news.mbox, message 1, "Handout" (undated)
+      Says "PL 67", which the directory has only until 2026-05-31.
+      > K2XYZ has PL 67.
+
+    Claims in 2 documents: 0 contradictions, 1 unreadable, 4 correct, 1 not checked.
+
+    """
+  with_files(
+    [
+      ("club.csv", rows),
+      ("news.mbox", messages),
+      ("notes/plans.txt", "N3DEF will use PL 131.8.\n"),
+    ],
+    () => {
+      expect run_command("club.csv --archive news.mbox --notes notes")
+        == CommandResult { stdout: expected }
+    },
+  )
+}
+
+test "so may a note with only a modified date, which is listed before those not checked"
+    with scenarios {
+  with_files(
+    [
+      ("club.csv", changed_tone),
+      ("notes/a", "PL 100. K2XYZ has PL 67. Or PL 88."),
+      ("notes/b", "%PDF-"),
+    ],
+    () => {
+      ran = run_command("club.csv --notes notes --all")
+      expect ran.exit_code == 3
+      expect ran.stdout.lines()
+          .filter(line => line.starts_with("==") or line.starts_with("  Says"))
+          .join("\n")
+        == """
+          == Unreadable tones ==
+            Says "PL 88", which can't be read as a tone. The directory has PL 67.0 for K2XYZ 147.000 (until 2026-05-31) and PL 88.5 for K2XYZ 147.000 (from 2026-06-01).
+          == May be out of date ==
+            Says "PL 67", which the directory has only until 2026-05-31.
+          == Not checked ==
+            Says "PL 100", but not after a repeater that's in the directory.
+          == Not read ==
+          """
+      expect ran.stdout.ends_with("0 contradictions, 1 unreadable, 0 correct, 2 not checked.\n")
+    },
+  )
+}

@@ -65,6 +65,10 @@ fn explain(finding: Finding) -> Text {
     :agrees | :empty_field => "{said}, and the directory has {stored}."
     :no_repeater => "{said}, but not after a repeater that's in the directory."
     :not_that_day => "{said}, but that repeater isn't in the directory for that day."
+    :out_of_date => {
+      last = finding.right_until else panic("such a finding has its last day")
+      "{said}, which the directory has only until {last}."
+    }
     :unreadable if stored.is_empty() => "{said}, which can't be read as a tone."
     :unreadable => "{said}, which can't be read as a tone. The directory has {stored}."
   }
@@ -135,7 +139,8 @@ fn Report.problem_section(self) -> Text {
 }
 
 fn Report.summary(self) -> Text {
-  unchecked = @count(:empty_field) + @count(:no_repeater) + @count(:not_that_day)
+  unchecked =
+    @count(:empty_field) + @count(:no_repeater) + @count(:not_that_day) + @count(:out_of_date)
   counts: List<Text> = [
     @count(:contradicts).with_noun("contradiction", "contradictions"),
     "{@count(:unreadable).with_commas()} unreadable",
@@ -149,10 +154,12 @@ fn Report.summary(self) -> Text {
 pub spec fn Report.page(self, lists_unchecked: Bool) -> [u8] {
   wrong = @entries.filter(entry => entry.finding.verdict == :contradicts)
   unreadable = @entries.filter(entry => entry.finding.verdict == :unreadable)
+  out_of_date = @entries.filter(entry => entry.finding.verdict == :out_of_date)
   unchecked =
     @entries.filter(entry => entry.finding.verdict is :empty_field | :no_repeater | :not_that_day)
   under("Contradictions".bytes, wrong)
     + under("Unreadable tones".bytes, unreadable)
+    + under("May be out of date".bytes, out_of_date)
     + (if lists_unchecked { under("Not checked".bytes, unchecked) } else { [] })
     + not_read(@problems)
     + @summary().bytes
@@ -163,6 +170,7 @@ pub fn Report.render(self, lists_unchecked: Bool) -> Text {
 
   var text = @section("Contradictions", [:contradicts])
   text += @section("Unreadable tones", [:unreadable])
+  text += @section("May be out of date", [:out_of_date])
   if lists_unchecked {
     text += @section("Not checked", [:empty_field, :no_repeater, :not_that_day])
   }

@@ -12,6 +12,7 @@ pub type Verdict =
   | empty_field   // the directory has nothing to compare it with
   | no_repeater   // it isn't about a repeater in the directory
   | not_that_day  // none of its repeater's rows counts for its day
+  | out_of_date   // it has no day, and only rows that have a last day confirm it
 
 fn compare_field<T: Equal>(stated: T?, stored: T?) -> Verdict {
   if stated is none or stored is none { return :empty_field }
