@@ -1179,3 +1179,102 @@ test "so may a note with only a modified date, which is listed before those not 
     },
   )
 }
+
+// ## A model of a repeater's history
+
+// Days on each side of the 60 days' notice. `number` counts from the first.
+table Day | text: Str    | number: Int {
+  jan_1   | "2024-01-01" | 0
+  jan_2   | "2024-01-02" | 1
+  mar_1   | "2024-03-01" | 60
+  mar_2   | "2024-03-02" | 61
+  may_1   | "2024-05-01" | 121
+}
+
+table ToneCell | text: Str | shown: Str {
+  said         | "67.0"    | "PL 67.0"
+  other        | "88.5"    | "PL 88.5"
+  empty        | ""        | "nothing"
+}
+
+data DatedRow { tone: ToneCell, first: Day?, last: Day? }
+
+type DatedRows = List<DatedRow> where 1 <= it.size <= 4
+
+fn DatedRow.shown(self) -> Text {
+  limits = [@first.map(day => "from {day.text}"), @last.map(day => "until {day.text}")].filter_map(
+    limit => limit
+  )
+  "{@tone.shown} for K2XYZ{if limits.is_empty() { "" } else { " ({limits.join(" ")})" }}"
+}
+
+// Returns the heading that "K2XYZ PL 67" goes under and how its "Says" line ends, unless it's
+// correct.
+fn model_remark(rows: [DatedRow], day: Day?, is_about_past: Bool) -> (Text, Text)? {
+  var counted = List<DatedRow>(), was_right = List<Text>()
+  for row in rows {
+    is_early = day is some(today) and row.first is some(first) and first.number - today.number > 60
+    is_late = day is some(today) and row.last is some(last) and today.number > last.number
+    if not is_early and (is_about_past or not is_late) { counted.push(row) }
+    if row.tone == :said and (is_late or day is none) {
+      was_right.push(row.last?.text else "never")
+    }
+  }
+
+  stored = counted.map(row => row.shown()).join(" and ")
+  latest = was_right.max() else "never"
+  if counted.is_empty() {
+    return ("Not checked", "but that repeater isn't in the directory for that day.")
+  }
+
+  if counted.any(row => row.tone == :said) {
+    if day is not none or is_about_past or latest == "never" { return none }
+    return ("May be out of date", "which the directory has only until {latest}.")
+  }
+
+  if counted.any(row => row.tone == :empty) {
+    return ("Not checked", "and the directory has {stored}.")
+  }
+
+  more = if latest == "never" { "" } else { " That was right until {latest}." }
+  ("Contradictions", "but the directory has {stored}.{more}")
+}
+
+test "any history gives the model's report, on any day or none" (
+  drawn: DatedRows,
+  is_about_past: Bool,
+) with scenarios {
+  rows = drawn.map(row => {
+    is_backward = row.first is some(first) and row.last is some(last) and last.number < first.number
+    if is_backward { DatedRow { ..row, first: row.last, last: row.first } } else { row }
+  })
+
+  cells =
+    rows.map(row => "K2XYZ,,,{row.tone.text},{row.first?.text else ""},{row.last?.text else ""}\n")
+  sentence = if is_about_past { "K2XYZ formerly PL 67" } else { "K2XYZ PL 67" }
+  with_files([], () => {
+    write_file("list.csv", "call,frequency,offset,tone,first day,last day\n{cells.join("")}")
+    for at in 0..=Day.all.size {
+      day: Day? = Day.all.get(at)
+      write_file("notes{at}/{day?.text else "handout"}", sentence)
+      ran = run_command("list.csv --notes notes{at} --all")
+      lines = ran.stdout.lines()
+      remark = model_remark(rows, day, is_about_past)
+      if remark is some((heading, ending)) {
+        expect (day, lines[0], lines[3]) == (day, "== {heading} ==", "  Says \"PL 67\", {ending}")
+      }
+
+      is_wrong = remark?.0 == "Contradictions"
+      totals = if is_wrong {
+        "1 contradiction, 0 unreadable, 0 correct, 0"
+      } else if remark is none {
+        "0 contradictions, 0 unreadable, 1 correct, 0"
+      } else {
+        "0 contradictions, 0 unreadable, 0 correct, 1"
+      }
+
+      expect (day, lines.last()) == (day, "Claims in 1 document: {totals} not checked.")
+      expect ran.exit_code == if is_wrong { 1 } else { 0 }
+    }
+  })
+}

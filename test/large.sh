@@ -33,3 +33,24 @@ code=0
 [ "$code" = 1 ]
 summary='Claims in 20,012 documents: 145,000 contradictions, 50,000 unreadable, 115,000 correct, 50,000 not checked.'
 [ "$(tail -n 1 out)" = "$summary" ] || { tail -n 1 out; exit 1; }
+
+# The same repeaters with ten years of rows each. The tone was 88.5 in 2020, and the shift was minus
+# until the end of 2025.
+awk 'BEGIN {
+  print "call sign,frequency,offset,tone,first day,last day"
+  for (n = 0; n < 10000; n++) for (year = 2017; year <= 2026; year++) {
+    printf "W%dX,%.3f,%s,%s,%d-01-01,%d-12-31\n", n, 440 + n % 400 * 0.025,
+      (year < 2026 ? "-0.6" : "+0.6"), (year == 2020 ? "88.5" : "100.0"), year, year
+  }
+}' > history.csv
+
+mkdir handouts
+awk 'BEGIN { for (n = 0; n < 50000; n++) print "W1X PL 100, formerly PL 88.5" }' > handouts/table
+
+code=0
+"$PROGRAM" history.csv --archive news.mbox --notes handouts > out || code=$?
+[ "$code" = 1 ]
+summary='Claims in 20,001 documents: 40,000 contradictions, 0 unreadable, 70,000 correct, 50,000 not checked.'
+[ "$(tail -n 1 out)" = "$summary" ] || { tail -n 1 out; exit 1; }
+[ "$(grep -c 'That was right until 2020-12-31' out)" = 20000 ]
+[ "$(grep -c 'has only until 2026-12-31' out)" = 50000 ]
