@@ -163,10 +163,24 @@ fn read_day(row: csv.Reader, column: Column) -> Date? {
   day
 }
 
+spec fn is_day_in(text: Str, day: Date?) -> Bool {
+  day == Date.parse(text) and (day is none) == text.is_empty()
+}
+
 fn read_repeater(row: csv.Reader) -> Repeater {
   // An empty cell becomes a field that `verdict.judge` never contradicts.
   claim if succeeds { (result.access == :unstated) == cell(row, :tone).is_empty() }
   claim if succeeds and cell(row, :offset).is_empty() { result.offset == Offset {} }
+
+  // A row has the days that its cells give, in order, and only an empty cell means no limit.
+  claim if succeeds {
+    is_day_in(cell(row, :first_day), result.first_day)
+      and is_day_in(cell(row, :last_day), result.last_day)
+  }
+
+  claim if succeeds and result.first_day is some(first) and result.last_day is some(last) {
+    not first.is_after(last)
+  }
 
   name = cell(row, :call_sign)
   if call_sign.has_several(name) {

@@ -48,7 +48,7 @@ pub spec fn conflicts(statement: Statement, repeater: Repeater) -> Bool {
 }
 
 // Whether the directory has some of what's stated, and nothing against it.
-spec fn confirms(statement: Statement, repeater: Repeater) -> Bool {
+pub spec fn confirms(statement: Statement, repeater: Repeater) -> Bool {
   match statement {
     :unreadable_tone => false
     :tone(stated) => repeater.access == :needs(stated)
