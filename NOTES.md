@@ -5,6 +5,9 @@
   mention to mean the rows that it picks with no regard to dates. So if K2XYZ's old row has no frequency
   and its new one has 147.000, "K2XYZ 147.000" means just the new one. In the 60 days before that
   begins, the old tone is then corrected, while after plain "K2XYZ" it isn't.
+- **Should emphasis keep a claim from being about the past?** It does, since only spaces may stand
+  between. But many mail programs write bold as `*PL 67*` in a message's plain version. So a true "instead
+  of PL 67" with the tone in bold is corrected there, though its HTML version passes.
 
 ## Rules that must always hold
 1. Every claim that contradicts the directory's rows that count for it is listed, with its message, its
@@ -128,7 +131,9 @@ Text
 - A quoted sentence is cut at 300 bytes on each side of the claim.
 - A message's plain and HTML versions are both checked. The plain one is the main one, unless the other
   has over twice the words. The other adds only the tones and offsets that the main one doesn't state,
-  and the contradictions that it doesn't have.
+  and the contradictions that it doesn't have against the same rows. So a wrong claim that's about the
+  past in just one version may be listed for each. A claim that may be out of date isn't a contradiction,
+  so it's only added if the main one doesn't state that tone or offset.
 - A subject is a paragraph of its own, before its message's body, and so is a forwarded message's. It's
   in neither version, so a claim that's in both the subject and the body is listed for each. A subject
   that can't all be decoded is listed under "Not read".

@@ -27,13 +27,14 @@ Build it with `stet build`, which writes tmp/main. Then:
     Claims in 2 documents: 2 contradictions, 1 unreadable, 2 correct, 1 not checked.
 
 - **The directory** is a CSV file with the headings `call sign`, `frequency`, `offset` and `tone`.
+  It may also have `first day`, `last day` or both, as in "Recording a change" below.
   Other columns are ignored, and a cell may be empty. Write an offset like `-0.6`, `+600`, `+5 MHz`,
   `minus` or `simplex`, and a tone like `100.0`, `D023` or `none`. Give each call sign its own row:
   `W1ABC/R` and `VE3/W1ABC` are read, but `W1ABC/K2XYZ` stops the run.
 - **`--archive`** is an mbox file. **`--notes`** is a folder of text or HTML files. Give either or
   both, as often as you like. A message's subject is checked along with its body.
 - **`--all`** also lists the claims that weren't checked, because they follow no repeater in the
-  directory or because its field is empty.
+  directory, or none that's there for their day, or because its field is empty.
 
 Whatever couldn't be read, such as a PDF or a damaged message, is listed under "Not read".
 
@@ -43,6 +44,37 @@ Whatever couldn't be read, such as a PDF or a damaged message, is listed under "
 | 1 | At least one contradiction |
 | 2 | It couldn't run, as with a missing file or a bad cell in the directory |
 | 3 | No contradictions, but something wasn't read |
+
+## Recording a change
+
+When a repeater changes, keep its old row and give it a last day. Then add a whole new row, with a first
+day. Write a day as YYYY-MM-DD, or leave it empty for no limit. Any other cell stops the run, and so
+does a last day before the first. Here K2XYZ changed its tone on June 1:
+
+    call sign,frequency,offset,tone,first day,last day
+    W1ABC,146.940,-0.6,100.0,,
+    K2XYZ,147.000,+0.6,67.0,,2026-05-31
+    K2XYZ,147.000,+0.6,88.5,2026-06-01,
+
+Each claim is judged by the rows that count for its document's day, which is the date that the report
+prints. A row counts from 60 days before its first day, since changes are announced ahead, through its
+last day. So both tones are correct from April 2 to May 31, and after that the old one gets:
+
+    Says "PL 67", but the directory has PL 88.5 for K2XYZ 147.000 (from 2026-06-01). That was right until 2026-05-31.
+
+- **A repeater that has gone** just needs a last day. If no row counts, a claim isn't checked.
+- **A claim about the past** may also agree with a row that has ended. Its quoted words have to come
+  straight after "formerly", "previously", "instead of", "no longer" or "no longer uses", with only
+  spaces or a line break between.
+- **An undated message** has no day, and nor has a note with only a "modified" date, so every row counts.
+  A claim there that only rows with a last day confirm is listed under "May be out of date", unless it's
+  about the past. It counts as not checked, and doesn't change the exit code. To give a note a day, put
+  it in the name, as in `minutes-2026-04-07.txt`.
+
+There are two limits:
+- A quoted reply or a forwarded message has the day of the message that holds it.
+- No other wording marks a claim as about the past. So "used to have PL 67", "formerly a 67 Hz tone" and
+  "formerly \*PL 67\*" are all judged as claims about that day.
 
 ## What it recognizes
 
@@ -80,23 +112,32 @@ Proved:
   checks on the words, such as whether they're an address, a price, an input, a row of a list or one
   name, or mark an unlisted call sign as a repeater's.
 - **The directory.** A repeater is filed under its own call sign, output and input, and under no
-  other. An empty tone or offset cell becomes an empty field. The rest of reading it is only tested.
+  other. An empty tone or offset cell becomes an empty field. A row that's accepted has the days that
+  its cells give, in order, and only an empty cell means no limit. The rest of reading it is only tested.
 - **Verdicts.** Each claim that's found is judged against the nearest mention before its value in the
-  same paragraph, or against none if there's none. It's a contradiction exactly when that mention
-  could mean at least one repeater, and the claim differs from a filled-in field of each of them. So
-  an empty field is never contradicted. It's correct exactly when one of them confirms it.
+  same paragraph, or against none if there's none. It's a contradiction exactly when at least one of
+  that mention's rows counts, and the claim differs from a filled-in field of each that does. So an
+  empty field is never contradicted. It's correct, or may be out of date, exactly when one of them
+  confirms it.
+- **Dates.** The rows that count, and the claims that may be out of date, are exactly those described
+  under "Recording a change". A claim is correct if one of its mention's rows confirms it, and its
+  document's day is within that row's dates. A contradiction "was right until" a day exactly when an
+  ended row confirms it, and the day given for an old value is the latest such last day. If none of a
+  mention's rows has a date, the day and the wording make no difference to the verdict. Finding a
+  document's day, and which claims are about the past, is only tested.
 - **Two versions.** A contradiction in either of a message's plain and HTML versions is kept. If both
-  say the same thing of the same repeaters, only one version's findings of it are. A subject's
+  say the same thing of the same rows, only one version's findings of it are. A subject's
   findings are all kept, and don't stand in for either version's. Finding the two versions, and which
   texts are subjects, is only tested.
 - **The whole archive.** Unless the run stops with an error, an archive is read to its end, and each
   message is read. Only the first can be passed over, and only if it's a mail program's own data.
   Finding where each message begins is only tested, and so is finding its subject and its texts.
 - **The report.** Each message and note that's read is added to the report, with those findings and its
-  problems. A note that can't be opened is added as a problem. Each contradiction, unreadable tone and
-  problem in the report is printed once, under the right heading, with its document's name. A finding
-  has its date too, and a sentence that holds the claim. The "Says" line's wording, the totals and
-  where a sentence ends are only tested. So is that the report printed is the one that was filled in.
+  problems. A note that can't be opened is added as a problem. Each contradiction, unreadable tone,
+  claim that may be out of date and problem in the report is printed once, under the right heading, with
+  its document's name. A finding has its date too, and a sentence that holds the claim. The "Says" line's
+  wording and dates, the totals and where a sentence ends are only tested. So is that the report printed
+  is the one that was filled in.
 - **The exit code** is 1 exactly when the report has a contradiction, and otherwise 3 exactly when it
   has something that wasn't read. A run that stops, or can't write its report, exits with 2.
 - **Your files.** The program has no code that changes a file or runs another program.
@@ -105,6 +146,7 @@ Only tested: decoding mail and notes, noticing that they're damaged, splitting p
 claims and reading offsets. The tests:
 - compare verdicts with a simple model on generated text, and on every pair of its pieces side by side
 - compare whole reports and exit codes with a model
+- draw a repeater's dated rows, and compare what's said of a claim on each day, and on none, with a model
 - draw archives of pictures and of empty, damaged and forwarded messages, and expect every subject and
   body to be checked
 - draw tables with any mix of cells, and expect the paragraphs described above
@@ -114,6 +156,6 @@ claims and reading offsets. The tests:
   wrong offset such as `offset is -0.6` is listed whatever ordinary word or line comes next
 - expect the same findings whatever invisible characters a text has, wherever a flowed message is
   wrapped, and whatever field of a form is above a claim
-- run the built program on 20,000 messages
+- run the built program on 20,000 messages, with and without ten years of rows for each repeater
 
 Checked at run time: the program can read only the paths on its command line.
