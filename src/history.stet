@@ -74,6 +74,8 @@ pub fn judge(statement: Statement, mentioned: [Repeater], occasion: Occasion) ->
   claim (result.verdict == :contradicts)
     == (not counted.is_empty() and every row in counted { verdict.conflicts(statement, row) })
   claim (result.verdict == :unreadable) == (statement is :unreadable_tone)
+  claim (result.verdict == :no_repeater)
+    == (mentioned.is_empty() and statement is not :unreadable_tone)
   claim (result.verdict == :not_that_day)
     == (counted.is_empty() and not mentioned.is_empty() and statement is not :unreadable_tone)
   claim (result.verdict is :agrees | :out_of_date) == is_confirmed
