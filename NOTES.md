@@ -1,23 +1,19 @@
 # Notes
 
 ## Open questions
-- **Are rows that differ in frequency or offset "the repeater they mention" in rule 12?** We take a
-  mention to mean the rows that it picks with no regard to dates. So if K2XYZ's old row has no frequency
-  and its new one has 147.000, "K2XYZ 147.000" means just the new one. In the 60 days before that
-  begins, the old tone is then corrected, while after plain "K2XYZ" it isn't.
-- **Should emphasis keep a claim from being about the past?** It does, since only spaces may stand
-  between. But many mail programs write bold as `*PL 67*` in a message's plain version. So a true "instead
-  of PL 67" with the tone in bold is corrected there, though its HTML version passes.
+- **Should `--since` also hide what couldn't be read in a skipped document?** It doesn't, because of rule
+  6: the ticket speaks only of claims, and a damaged old message may have a newer one inside it. So an
+  old PDF is listed under "Not read" every month, and makes the exit code 3 if there's no contradiction.
 
 ## Rules that must always hold
 1. Every claim that contradicts the directory's rows that count for it is listed, with its message, its
-   date and its sentence. "Dates" below says which rows count.
+   date and its sentence, unless `--since` skips its document. "Dates" below says which rows count.
 2. Nobody is corrected for a claim that agrees with a row that counts for it.
 3. A tone is read only as a value from the standard table or as three octal digits. Anything else is
    reported as unreadable, and never as a contradiction.
 4. A claim belongs to the nearest repeater mention before it in the same paragraph, or to none.
 5. Nothing contradicts a field that the directory leaves empty.
-6. A message or a note that couldn't be read is never passed over in silence.
+6. A message or a note that couldn't be read is never passed over in silence, even if `--since` skips it.
 7. The directory, the archive and the notes are never changed.
 8. In a list with one repeater to a line, each line beginning with a repeater-band frequency to three
    decimals, no tone or offset is held against a repeater that only an earlier line names.
@@ -25,11 +21,13 @@
    tone claim is listed, whatever ordinary word or line comes next. "Offsets" below has the details.
 10. A table row with one line of text in each cell gives the same findings with or without a `<p>` or
     `<div>` around each.
-11. Every message in an archive is checked, with its subject, whatever messages come before it. The one
-    known limit is a wrong Content-Length header, under "Text" below.
+11. Every message in an archive is checked, with its subject, whatever messages come before it, unless
+    `--since` skips it. The one known limit is a wrong Content-Length header, under "Text" below.
 12. Nobody is corrected for a claim that agrees with a row of the repeater they mention, if their
-    document's day is within that row's dates.
+    document's day is within that row's dates. A mention means the rows that it picks, as in "Dates".
 13. A directory with no dates gives the same report and exit code as it did before rows could have them.
+14. A document that isn't skipped gets the same entries as it does without `--since`.
+15. Without `--since`, nothing is skipped, so the report and exit code are as they were before that option.
 
 ## Other rules
 Tones
@@ -112,14 +110,28 @@ Dates
 - A row counts from 60 days before its first day, through its last. After that it has ended.
 - Mentions are found among all the rows, and only then are those that don't count left out. The rest are
   treated as repeaters that share a name. If none is left, the claim isn't checked.
+- So if K2XYZ's old row has no frequency and its new one has 147.000, "K2XYZ 147.000" means just the new
+  one, and the old tone is corrected in the 60 days before that begins. This is a known limit.
 - Ended rows also count for a claim about the past. Its quoted words come straight after the whole words
   "formerly", "previously", "instead of", "no longer" or "no longer uses", in any case, with only spaces
   or a line break between. So "formerly a 67 Hz tone" and "formerly *PL 67*" aren't about the past.
+  That's a known limit, since many mail programs write bold that way in a message's plain version.
 - Wherever a row is named, its dates follow it. Rows keep the directory's order.
 - A contradiction "was right until" the latest last day of its mention's ended rows that confirm it. A row
   that only leaves the field empty doesn't confirm it.
 - In a document with no day, a claim that only rows with a last day confirm "may be out of date", even if
   that day is still to come. It counts as not checked. If it's about the past, it's correct.
+
+Skipping
+- `--since DATE` skips each document whose day is before DATE, wherever it is in its archive. One from DATE
+  itself is checked, and so is one with no day. Messages keep their numbers in the whole archive.
+- A skipped document's claims aren't listed, even with `--all`, and don't affect the exit code. The summary
+  counts neither them nor the document. What couldn't be read in it is still listed, and can give exit code 3.
+- A note that can't be opened still has the day in its path. A subfolder that can't be opened has none.
+- A message that's read as part of another has that one's day, and is skipped with it. That covers one
+  that's forwarded, and one that's taken in by a wrong Content-Length or has lost its From line.
+- DATE is a real date written YYYY-MM-DD, and may be in the future. Anything else stops the run with exit
+  code 2, no report, and a message that names `--since`.
 
 Text
 - A paragraph ends at a blank line, a rule such as `-----`, a change in `>` quoting, or an HTML block
