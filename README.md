@@ -71,10 +71,14 @@ last day. So both tones are correct from April 2 to May 31, and after that the o
   about the past. It counts as not checked, and doesn't change the exit code. To give a note a day, put
   it in the name, as in `minutes-2026-04-07.txt`.
 
-There are two limits:
+There are three limits:
+- A mention means only the rows that it picks, so **give each of a repeater's rows its frequency**, and
+  its offset too. If K2XYZ's old row had no frequency, "K2XYZ 147.000" would mean just the new row, and
+  the old tone would be corrected in the 60 days before the change.
 - A quoted reply or a forwarded message has the day of the message that holds it.
 - No other wording marks a claim as about the past. So "used to have PL 67", "formerly a 67 Hz tone" and
-  "formerly \*PL 67\*" are all judged as claims about that day.
+  "formerly \*PL 67\*" are all judged as claims about that day. Many mail programs write bold that way
+  in a message's plain version, so emphasis there keeps a claim from being about the past.
 
 ## What it recognizes
 
