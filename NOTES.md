@@ -131,7 +131,7 @@ Skipping
 - A message that's read as part of another has that one's day, and is skipped with it. That covers one
   that's forwarded, and one that's taken in by a wrong Content-Length or has lost its From line.
 - DATE is a real date written YYYY-MM-DD, and may be in the future. Anything else stops the run with exit
-  code 2, no report, and a message that names `--since`.
+  code 2, no report, and a message that names `--since`. If the option is repeated, only the last is read.
 
 Text
 - A paragraph ends at a blank line, a rule such as `-----`, a change in `>` quoting, or an HTML block

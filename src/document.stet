@@ -32,6 +32,11 @@ pub data Document {
   problems: List<Text> = [],       // whatever in it couldn't be read, and why
 }
 
+// Whether a document is known to be from before `since`, and so is skipped.
+pub fn Document.is_before(self, since: Date?) -> Bool {
+  @date.day() is some(day) and since is some(first) and day.is_before(first)
+}
+
 // Whether a file that was decoded as text is something else, such as a PDF or a Word document.
 pub fn is_other_format(source: Str) -> Bool {
   source.has(0) or source.starts_with("%PDF-") or source.starts_with(`{\rtf`)

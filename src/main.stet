@@ -1,9 +1,10 @@
-// tonecheck DIRECTORY [--archive MBOX]... [--notes FOLDER]... [--all]
+// tonecheck DIRECTORY [--archive MBOX]... [--notes FOLDER]... [--since DATE] [--all]
 //
 // Lists the tone and offset claims that contradict a directory of repeaters.
 import cli
 import io
 import system
+import time { Date }
 import extra/mbox
 import extra/mime
 import ./checker { Checker }
@@ -20,11 +21,15 @@ data Options {
   directory: cli.File,
   archive: List<cli.File>,  // an mbox file of newsletters
   notes: List<cli.File>,    // a folder of notes
+  since: Date?,             // skip messages and notes from before this day, written YYYY-MM-DD
   all: Bool,                // also list the claims that couldn't be checked
 } where not (archive.is_empty() and notes.is_empty()), "give --archive, --notes or both"
 
 Options is cli.Cli {
-  directory as "DIRECTORY", archive as "--archive MBOX", notes as "--notes FOLDER"
+  directory as "DIRECTORY",
+  archive as "--archive MBOX",
+  notes as "--notes FOLDER",
+  since as "--since DATE"
 }
 
 // The directory, the archive and the notes are never changed.
@@ -49,11 +54,12 @@ fn check_all(options: Options) -> Report {
 
   claim if succeeds { mail.each_message never failed }
 
-  // There's one report, and each message and note goes into it, even one that couldn't be read.
+  // There's one report, and each message and note is checked for it, even one that couldn't be
+  // read.
   claim Report.new.calls.size <= 1
-  claim after mail.decode returned read { Report.add(read: read) called }
-  claim after notes.read_note returned read { Report.add(read: read) called }
-  claim after notes.unread returned read { Report.add(read: read) called }
+  claim after mail.decode returned read { check(since: options.since, read: read) called }
+  claim after notes.read_note returned read { check(since: options.since, read: read) called }
+  claim after notes.unread returned read { check(since: options.since, read: read) called }
 
   against = Checker(read_directory(options.directory))
   var results = Report()
@@ -61,7 +67,7 @@ fn check_all(options: Options) -> Report {
     mail.each_message(
       file.path(),
       file.text(),
-      message => check(against, message, edit results),
+      message => check(against, options.since, message, edit results),
     ) catch e {
       match e {
         io.Error(failure) => fail failure
@@ -72,18 +78,29 @@ fn check_all(options: Options) -> Report {
   }
 
   for folder in options.notes {
-    notes.each_note(folder.path(), folder.text(), note => check(against, note, edit results))
+    notes.each_note(
+      folder.path(),
+      folder.text(),
+      note => check(against, options.since, note, edit results),
+    )
   }
 
   results
 }
 
-fn check(against: Checker, read: Document, edit results: Report) {
+fn check(against: Checker, since: Date?, read: Document, edit results: Report) {
+  claim read.is_before(since) or Report.add(read: read) called
   claim before Report.add(_, _, findings) {
     printed_day = if read.date is :written(date) { some(date) } else { none }
     by_text = read.texts.map(text => against.check(text, printed_day))
     findings
       == checker.merge(by_text, read.subjects, against.check_each(read.other_version, printed_day))
+  }
+
+  // A damaged message may have newer ones inside it, so its problems are listed however old it is.
+  if read.is_before(since) {
+    results.add_problems(read)
+    return
   }
 
   day = read.date.day()

@@ -22,6 +22,11 @@ pub fn Report.new() -> Report {
   Report {}
 }
 
+// Lists what couldn't be read in a document, without counting the document.
+pub fn Report.add_problems(edit self, read: Document) {
+  for reason in read.problems { @problems.push(Problem { title: read.title, reason }) }
+}
+
 pub fn Report.add(edit self, read: Document, findings: [Finding]) {
   // Nothing is dropped, repeated or given another document's name.
   claim @entries
@@ -34,7 +39,7 @@ pub fn Report.add(edit self, read: Document, findings: [Finding]) {
   claim @document_count == old @document_count + 1
 
   @document_count += 1
-  for reason in read.problems { @problems.push(Problem { title: read.title, reason }) }
+  @add_problems(read)
   for finding in findings {
     if finding.verdict == :agrees {
       @agreeing += 1
