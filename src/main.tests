@@ -1506,3 +1506,38 @@ test "a skipped message that's damaged is still listed, since a newer one may be
     stdout: expected,
   })
 }
+
+test "an old note that can't be read is listed but not counted, and a folder has no day"
+    with scenarios {
+  expected = """
+    == Not read ==
+
+    notes/2026-03-01: access is denied
+    notes/2026-01-01.pdf: it isn't plain text or HTML
+    notes/2026-02-01.txt: access is denied
+    notes/2026-06-01.txt: access is denied
+
+    Claims in 2 documents: 0 contradictions, 0 unreadable, 0 correct, 0 not checked.
+
+    """
+  with_files(
+    [
+      ("notes/2026-01-01.pdf", "%PDF-1.7"),
+      ("notes/2026-02-01.txt", ""),
+      ("notes/2026-03-01/2026-07-01.txt", ""),
+      ("notes/2026-06-01.txt", ""),
+    ],
+    () => {
+      main_host().edit_disk(disk => {
+        with Fs, Disk, FileInfo, FileControl = edit disk {
+          for name in ["2026-02-01.txt", "2026-03-01", "2026-06-01.txt"] {
+            file_details.chmod("notes/{name}", 0)
+          }
+        }
+      })
+
+      expect run_command("list.csv --notes notes --since 2026-06-01")
+        == CommandResult { exit_code: 3, stdout: expected }
+    },
+  )
+}

@@ -15,9 +15,10 @@ fn date_in(name: Str) -> time.Date? {
   none
 }
 
-fn date_of(name: Str, modified: Moment) -> Dating {
+// `modified` is none for a note that couldn't be opened.
+fn date_of(name: Str, modified: Moment?) -> Dating {
   if date_in(name) is some(date) { return :written(date) }
-  :modified(time.date(modified))
+  if modified is some(moment) { :modified(time.date(moment)) } else { :undated }
 }
 
 fn is_web_page(name: Str, contents: [u8]) -> Bool {
@@ -51,13 +52,13 @@ fn read_note(title: Str, entry: io.WalkEntry) -> Document {
     return Document { ..decode(title, entry.name, io.read(entry.path)), date }
   }
 
-  Document { title, problems: ["it isn't a regular file"] }
+  Document { title, date: date_of(entry.name, none), problems: ["it isn't a regular file"] }
 }
 
-fn unread(title: Str, failure: io.Error) -> Document {
+fn unread(title: Str, date: Dating, failure: io.Error) -> Document {
   claim result.title == title and not result.problems.is_empty()
 
-  Document { title, problems: ["{failure.reason}"] }
+  Document { title, date, problems: ["{failure.reason}"] }
 }
 
 // Visits each note in a folder and the folders below it, in order of name. `shown` is the folder's
@@ -77,13 +78,16 @@ pub fn each_note(folder: Path, shown: Str, visit: fn(Document)) {
   entries = io.walk(
     folder,
     enter: below => not is_hidden(below),
-    on_failure: (below, failure) => visit(unread("{top}/{below}", failure)),
+    // A folder's name doesn't date it, since a note in it may have a later date in its own name.
+    on_failure: (below, failure) => visit(unread("{top}/{below}", :undated, failure)),
   )
 
   for entry in entries {
     if entry.stat.kind == :folder or is_hidden(entry.name) { continue }
     title = "{top}/{entry.name}"
-    visit(read_note(title, entry) catch failure { unread(title, failure) })
+    visit(read_note(title, entry) catch failure {
+      unread(title, date_of(entry.name, none), failure)
+    })
   }
 }
 

@@ -48,6 +48,15 @@ ln -s wrong.txt notes/latest
 expect_exit 1 "$PROGRAM" list.csv --notes notes
 expect_text out 'notes/latest (modified 2026-03-04)'
 
+# --since goes by the date in a note's name, even a pipe's, and not by when it was modified.
+mkdir past
+mkfifo past/2026-01-01
+cp -p notes/wrong.txt past/
+expect_exit 1 "$PROGRAM" list.csv --notes past --since 2026-06-01
+expect_text out 'past/wrong.txt (modified 2026-03-04)'
+expect_text out "past/2026-01-01: it isn't a regular file"
+expect_text out 'Claims in 1 document:'
+
 expect_exit 2 "$PROGRAM" missing --notes notes
 expect_text err 'no such file or folder'
 
