@@ -1,5 +1,7 @@
 // These tests run the real main on a simulated machine.
 import file_details
+import time
+import zone
 import server/scenarios { CommandResult, main_host, run_command, start_command, write_file }
 
 const repeaters = """
@@ -280,7 +282,8 @@ table Sample | text: Str       | section: Str       | remark: Str {
 // Each is dated by its place, so that a title or a date can't go to another's entry unnoticed.
 type Samples = List<Sample> where it.size <= 9
 
-fn model_report(titled: [(Text, Text, Sample)], lists_unchecked: Bool) -> Text {
+// `uncounted` is how many of them are skipped, and are only there for "Not read".
+fn model_report(titled: [(Text, Text, Sample)], lists_unchecked: Bool, uncounted: Int = 0) -> Text {
   var report = ""
   for heading in ["Contradictions", "Unreadable tones", "Not checked", "Not read"] {
     listed = titled.filter(each => each.2.section == heading)
@@ -305,7 +308,8 @@ fn model_report(titled: [(Text, Text, Sample)], lists_unchecked: Bool) -> Text {
     "{samples.count(each => each == :right)} correct",
     "{samples.count(each => each.section == "Not checked")} not checked",
   ]
-  "{report}Claims in {samples.size.with_noun("document", "documents")}: {counts.join(", ")}.\n"
+  documents = (samples.size - uncounted).with_noun("document", "documents")
+  "{report}Claims in {documents}: {counts.join(", ")}.\n"
 }
 
 test "the report and the exit code match the model" (
@@ -1540,4 +1544,45 @@ test "an old note that can't be read is listed but not counted, and a folder has
         == CommandResult { exit_code: 3, stdout: expected }
     },
   )
+}
+
+// They're in any order of date, and some have no day.
+type DatedSamples = List<(Sample, Day?)> where it.size <= 9
+
+test "the report and the exit code match the model, with any --since or none" (
+  mailed: DatedSamples,
+  noted: DatedSamples,
+  since: Day?,
+  lists_unchecked: Bool,
+) with scenarios {
+  with_files([("notes/.keep", "")], () => {
+    var written = List<(Text, Text, Sample, Day?)>(), mbox_text = ""
+    for at, (sample, day) in mailed {
+      sent = day.map(known => time.Date.parse(known.text) else panic("a Day is a date"))
+      header = sent.map(date => zone.format("Date: %d %b %Y 12:00 +0000\n", date.start_of_day()))
+      mbox_text.add("From a@b\n{header else ""}\n{sample.text}\n\n")
+      written.push(("news.mbox, message {at + 1}", day?.text else "undated", sample, day))
+    }
+
+    write_file("news.mbox", mbox_text)
+    for at, (sample, day) in noted {
+      name = "notes/{at}_{day?.text else "handout"}"
+      write_file(name, sample.text)
+      written.push((name, "{day?.text else "modified {time.date(Clock.now())}"}", sample, day))
+    }
+
+    var titled = List<(Text, Text, Sample)>(), uncounted = 0
+    for (title, date, sample, day) in written {
+      is_old = day is some(known) and since is some(first) and known.number < first.number
+      if not is_old or sample == :garbled { titled.push((title, date, sample)) }
+      if is_old and sample == :garbled { uncounted += 1 }
+    }
+
+    samples = titled.map(each => each.2)
+    flags = "{since.map(day => " --since {day.text}") else ""}{if lists_unchecked { " --all" } else { "" }}"
+    expect run_command("list.csv --archive news.mbox --notes notes{flags}") == CommandResult {
+      exit_code: if samples.has(:wrong) { 1 } else if samples.has(:garbled) { 3 } else { 0 },
+      stdout: model_report(titled, lists_unchecked, uncounted),
+    }
+  })
 }

@@ -54,3 +54,17 @@ summary='Claims in 20,001 documents: 40,000 contradictions, 0 unreadable, 70,000
 [ "$(tail -n 1 out)" = "$summary" ] || { tail -n 1 out; exit 1; }
 [ "$(grep -c 'That was right until 2020-12-31' out)" = 20000 ]
 [ "$(grep -c 'has only until 2026-12-31' out)" = 50000 ]
+
+# With --since, the report has just the entries that it would have had from that day on. The messages
+# are spread over twelve years, in no order.
+awk '/^From / { $7 = 2015 + n++ * 7 % 12 } { print }' news.mbox > years.mbox
+code=0
+"$PROGRAM" history.csv --archive years.mbox > whole || code=$?
+[ "$code" = 1 ]
+code=0
+"$PROGRAM" history.csv --archive years.mbox --since 2020-02-01 > out || code=$?
+[ "$code" = 1 ]
+awk -v RS= '/\(202[0-6]-02-01\)\n/' whole > expected
+awk -v RS= '/^years.mbox/' out | cmp - expected
+summary='Claims in 11,666 documents: 13,333 contradictions, 0 unreadable, 21,665 correct, 0 not checked.'
+[ "$(tail -n 1 out)" = "$summary" ] || { tail -n 1 out; exit 1; }
