@@ -34,6 +34,9 @@ pub data Document {
 
 // Whether a document is known to be from before `since`, and so is skipped.
 pub fn Document.is_before(self, since: Date?) -> Bool {
+  claim result
+    == (@date is :written(day) and since is some(first) and day.day_number() < first.day_number())
+
   @date.day() is some(day) and since is some(first) and day.is_before(first)
 }
 

@@ -89,7 +89,19 @@ fn check_all(options: Options) -> Report {
 }
 
 fn check(against: Checker, since: Date?, read: Document, edit results: Report) {
-  claim read.is_before(since) or Report.add(read: read) called
+  // A skipped document adds no entry, and changes no total.
+  claim if read.is_before(since) {
+    results.has_claims_of(old results)
+  } else {
+    Report.add(read: read) called and Report.add.calls.size == 1
+  }
+
+  // Nothing that couldn't be read is passed over, skipped or not.
+  claim results.problems
+    == old results.problems
+      + read.problems.map(reason => report.Problem { title: read.title, reason })
+
+  // A document that's added has the findings of its own texts and day, whatever `since` is.
   claim before Report.add(_, _, findings) {
     printed_day = if read.date is :written(date) { some(date) } else { none }
     by_text = read.texts.map(text => against.check(text, printed_day))

@@ -22,8 +22,19 @@ pub fn Report.new() -> Report {
   Report {}
 }
 
+// Whether two reports have the same entries and totals, whatever their problems.
+pub spec fn Report.has_claims_of(self, other: Report) -> Bool {
+  @entries == other.entries
+    and @agreeing == other.agreeing
+    and @document_count == other.document_count
+}
+
 // Lists what couldn't be read in a document, without counting the document.
 pub fn Report.add_problems(edit self, read: Document) {
+  claim @problems
+    == old @problems + read.problems.map(reason => Problem { title: read.title, reason })
+  claim @has_claims_of(old self)
+
   for reason in read.problems { @problems.push(Problem { title: read.title, reason }) }
 }
 
