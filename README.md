@@ -33,6 +33,7 @@ Build it with `stet build`, which writes tmp/main. Then:
   `W1ABC/R` and `VE3/W1ABC` are read, but `W1ABC/K2XYZ` stops the run.
 - **`--archive`** is an mbox file. **`--notes`** is a folder of text or HTML files. Give either or
   both, as often as you like. A message's subject is checked along with its body.
+- **`--since`** skips the messages and notes from before a day, as in "A monthly run" below.
 - **`--all`** also lists the claims that weren't checked, because they follow no repeater in the
   directory, or none that's there for their day, or because its field is empty.
 
@@ -44,6 +45,37 @@ Whatever couldn't be read, such as a PDF or a damaged message, is listed under "
 | 1 | At least one contradiction |
 | 2 | It couldn't run, as with a missing file or a bad cell in the directory |
 | 3 | No contradictions, but something wasn't read |
+
+## A monthly run
+
+To leave out what you've already dealt with, give `--since` the day of your last run, as YYYY-MM-DD.
+Here that was April 1, so the March newsletter is skipped:
+
+    $ tmp/main example/repeaters.csv --archive example/newsletters.mbox --notes example/notes \
+        --since 2026-04-01
+    == Contradictions ==
+
+    example/notes/minutes-2026-04-07.txt (2026-04-07)
+      Says "minus 600", but the directory has plus for K2XYZ 147.000.
+      > Ann reported that K2XYZ is working well on minus 600, tone 88.
+
+    == Unreadable tones ==
+
+    example/notes/minutes-2026-04-07.txt (2026-04-07)
+      Says "tone 88", which can't be read as a tone. The directory has PL 88.5 for K2XYZ 147.000.
+      > Ann reported that K2XYZ is working well on minus 600, tone 88.
+
+    Claims in 1 document: 1 contradiction, 1 unreadable, 0 correct, 0 not checked.
+
+- **A message or a note from before that day** is skipped, wherever it is in the archive. Its claims aren't
+  listed, even with `--all`, and don't affect the exit code. The summary counts neither them nor it.
+  Messages keep the numbers that they have in the whole archive.
+- **One from that very day** is checked. So is an undated message, or a note with only a "modified" date.
+- **What couldn't be read** is listed under "Not read" even if its document is skipped, and can still
+  give exit code 3. A damaged old message may have a newer one inside it.
+
+It goes by a document's day, which is the date that the report prints, and not by when you added it. So
+if you add April's minutes after your May run, or correct the directory, use an earlier day or none.
 
 ## Recording a change
 
@@ -136,12 +168,17 @@ Proved:
 - **The whole archive.** Unless the run stops with an error, an archive is read to its end, and each
   message is read. Only the first can be passed over, and only if it's a mail program's own data.
   Finding where each message begins is only tested, and so is finding its subject and its texts.
-- **The report.** Each message and note that's read is added to the report, with those findings and its
-  problems. A note that can't be opened is added as a problem. Each contradiction, unreadable tone,
-  claim that may be out of date and problem in the report is printed once, under the right heading, with
-  its document's name. A finding has its date too, and a sentence that holds the claim. The "Says" line's
-  wording and dates, the totals and where a sentence ends are only tested. So is that the report printed
-  is the one that was filled in.
+- **Skipping.** A document is skipped exactly when it has a day, and that's before the day of `--since`.
+  So none is without `--since`. A skipped one adds nothing to the report but its problems. Any other
+  gets the findings of its own texts and day, whatever `--since` is. Reading the option, finding a
+  document's day and numbering messages are only tested, and so is that a run without `--since` prints
+  what it used to.
+- **The report.** Each message and note that's read and isn't skipped is added to the report, with those
+  findings and its problems. A note that can't be opened is added as a problem. Each contradiction,
+  unreadable tone, claim that may be out of date and problem in the report is printed once, under the
+  right heading, with its document's name. A finding has its date too, and a sentence that holds the
+  claim. The "Says" line's wording and dates, the totals and where a sentence ends are only tested. So
+  is that the report printed is the one that was filled in.
 - **The exit code** is 1 exactly when the report has a contradiction, and otherwise 3 exactly when it
   has something that wasn't read. A run that stops, or can't write its report, exits with 2.
 - **Your files.** The program has no code that changes a file or runs another program.
@@ -149,7 +186,7 @@ Proved:
 Only tested: decoding mail and notes, noticing that they're damaged, splitting paragraphs, finding the
 claims and reading offsets. The tests:
 - compare verdicts with a simple model on generated text, and on every pair of its pieces side by side
-- compare whole reports and exit codes with a model
+- compare whole reports and exit codes with a model, with and without `--since`
 - draw a repeater's dated rows, and compare what's said of a claim on each day, and on none, with a model
 - draw archives of pictures and of empty, damaged and forwarded messages, and expect every subject and
   body to be checked
@@ -160,6 +197,7 @@ claims and reading offsets. The tests:
   wrong offset such as `offset is -0.6` is listed whatever ordinary word or line comes next
 - expect the same findings whatever invisible characters a text has, wherever a flowed message is
   wrapped, and whatever field of a form is above a claim
-- run the built program on 20,000 messages, with and without ten years of rows for each repeater
+- run the built program on 20,000 messages, with and without ten years of rows for each repeater, and
+  expect `--since` to leave just the entries that a whole run has from that day on
 
 Checked at run time: the program can read only the paths on its command line.
