@@ -137,54 +137,52 @@ is a paragraph. So a claim there isn't checked against a repeater in the cell or
 
 ## What's proved and what's tested
 
+The proofs are mostly about what happens to a claim once it has been found. **Finding the claims is only
+tested**, so a mistake can still be missed, or a true sentence corrected.
+
 Proved:
-- **Tones.** A claim's tone is the one that was written, and is a value from the table of 50 or three
-  octal digits. A value is unreadable only if it's no way to write a tone of its label's kind, and is
-  then never a contradiction. Which words make a claim, which number is its value, and whether a label
-  offers both kinds or has "(Hz):", is only tested.
-- **Mentions.** Each call sign or frequency that the search finds, other than a tone claim's value, is
-  a mention exactly when the rules in NOTES.md say so. It means what the directory has under that
-  name, unless it ends a longer one such as "W1ABC 146.94". The search is only tested, and so are the
-  checks on the words, such as whether they're an address, a price, an input, a row of a list or one
-  name, or mark an unlisted call sign as a repeater's.
-- **The directory.** A repeater is filed under its own call sign, output and input, and under no
-  other. An empty tone or offset cell becomes an empty field. A row that's accepted has the days that
-  its cells give, in order, and only an empty cell means no limit. The rest of reading it is only tested.
-- **Verdicts.** Each claim that's found is judged against the nearest mention before its value in the
-  same paragraph, or against none if there's none. It's a contradiction exactly when at least one of
-  that mention's rows counts, and the claim differs from a filled-in field of each that does. So an
-  empty field is never contradicted. It's correct, or may be out of date, exactly when one of them
-  confirms it.
-- **Dates.** The rows that count, and the claims that may be out of date, are exactly those described
-  under "Recording a change". A claim is correct if one of its mention's rows confirms it, and its
-  document's day is within that row's dates. A contradiction "was right until" a day exactly when an
-  ended row confirms it, and the day given for an old value is the latest such last day. If none of a
-  mention's rows has a date, the day and the wording make no difference to the verdict. Finding a
-  document's day, and which claims are about the past, is only tested.
-- **Two versions.** A contradiction in either of a message's plain and HTML versions is kept. If both
-  say the same thing of the same rows, only one version's findings of it are. A subject's
-  findings are all kept, and don't stand in for either version's. Finding the two versions, and which
-  texts are subjects, is only tested.
-- **The whole archive.** Unless the run stops with an error, an archive is read to its end, and each
+- **Tones.** A claim's tone is the value that was written, and is one of the 50 standard tones or three
+  octal digits. A value is unreadable only if it's no way to write the kind of tone that its label calls
+  for. An unreadable tone is never a contradiction. Finding the label and its value is only tested.
+- **Mentions.** A call sign or frequency that's found is a mention exactly when the rules in NOTES.md say
+  so. It means the rows that are looked up for it, narrowed down if it ends a longer name such as
+  "W1ABC 146.94". Finding it is only tested. So are looking up an input frequency, and the checks that
+  those rules use, such as whether a number is a price or two words are one name.
+- **The directory.** A repeater is filed under one call sign, output and input, and under no other. An
+  empty tone or offset cell becomes an empty field. A row has the first and last day that its cells give,
+  and only an empty cell means no limit. The rest of reading it is only tested, including which part of a
+  cell such as `W1ABC/R` is the call sign, and working out the input.
+- **Verdicts.** Each claim is judged against the nearest mention before its value in the same paragraph,
+  if there is one. It's a contradiction exactly when some of that mention's rows count for its day, and it
+  differs from a filled-in field in every one of them. So an empty field is never contradicted. It's
+  correct, or may be out of date, exactly when one of those rows confirms it.
+- **Dates.** Which rows count, and which claims may be out of date, are exactly as "Recording a change"
+  says. A claim is correct if one of its mention's rows confirms it and covers its document's day. A
+  contradiction "was right until" a day exactly when an ended row confirms it, and that day is the latest
+  such row's last. If a mention's rows have no dates, the document's day makes no difference. Finding that
+  day, and which claims are about the past, is only tested.
+- **Two versions.** Both the plain and the HTML version of a message count. A contradiction in the main
+  one is always kept. One in the other is kept unless the main one, an attachment or a forwarded message
+  already gives that value for the same rows, even in a different sentence. Those in a subject are always
+  kept, and hide no others. Finding the versions and the subjects is only tested.
+- **The whole archive.** Unless the run stops with an error, each archive is read to its end, and each
   message is read. Only the first can be passed over, and only if it's a mail program's own data.
-  Finding where each message begins is only tested, and so is finding its subject and its texts.
-- **Skipping.** A document is skipped exactly when it has a day, and that's before the day of `--since`.
-  So none is without `--since`. A skipped one adds nothing to the report but its problems. Any other
-  gets the findings of its own texts and day, whatever `--since` is. Reading the option, finding a
-  document's day and numbering messages are only tested, and so is that a run without `--since` prints
-  what it used to.
-- **The report.** Each message and note that's read and isn't skipped is added to the report, with those
-  findings and its problems. A note that can't be opened is added as a problem. Each contradiction,
-  unreadable tone, claim that may be out of date and problem in the report is printed once, under the
-  right heading, with its document's name. A finding has its date too, and a sentence that holds the
-  claim. The "Says" line's wording and dates, the totals and where a sentence ends are only tested. So
-  is that the report printed is the one that was filled in.
+  Finding where each message begins is only tested.
+- **Skipping.** A document is skipped exactly when its day is before the day of `--since`, so none is
+  skipped without that option. A skipped one adds nothing to the report except under "Not read". Any other
+  gets the same findings whatever `--since` is. Reading the option and numbering messages are only tested.
+- **The report.** Each message and note that's read and isn't skipped is added to the report, and so is
+  each note that can't be opened. Everything in the report that's a contradiction, is unreadable, may be
+  out of date or wasn't read is printed once, under the right heading, with its document's name. A claim
+  also has its date, and a sentence that holds it. Only tested are the "Says" line, the totals, where a
+  sentence ends, a line that has control characters, and that the report isn't changed before it's printed.
 - **The exit code** is 1 exactly when the report has a contradiction, and otherwise 3 exactly when it
-  has something that wasn't read. A run that stops, or can't write its report, exits with 2.
+  has something that wasn't read. It's 2 if the run stops while reading your files, or can't write its
+  report. That it's 2 for a bad option is only tested.
 - **Your files.** The program has no code that changes a file or runs another program.
 
-Only tested: decoding mail and notes, noticing that they're damaged, splitting paragraphs, finding the
-claims and reading offsets. The tests:
+Also only tested: decoding mail and notes, noticing that they're damaged, splitting paragraphs and
+reading offsets. The tests:
 - compare verdicts with a simple model on generated text, and on every pair of its pieces side by side
 - compare whole reports and exit codes with a model, with and without `--since`
 - draw a repeater's dated rows, and compare what's said of a claim on each day, and on none, with a model
