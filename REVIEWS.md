@@ -88,3 +88,116 @@ These two aren't named, but an owner could want either answer:
 - A directory's heading that's nearly right, such as `last date`, is ignored. Old tones then pass as correct.
 - An offset cell may have any size. `147.600`, an input frequency, is read as 147.6 kHz, so a true
   `plus 600` is corrected.
+
+## 2027-01-07, at e5197b9
+
+A second look at the same code, in places that the first didn't report on. Tried on the built program:
+about 450 inputs, among them forms and lists, HTML as mail editors write it, nested MIME parts, charsets,
+From lines inside a body, repeaters that share a call sign or a frequency, and linked folders. Nothing
+panicked or was slow: a 35,000-row directory, a 100,000-row table and 30 MB of inline picture each took
+under 3 seconds. The eight bugs above aren't repeated here.
+
+### Bugs, worst first
+
+Each input is a note, checked against this directory unless it says otherwise. Rules are NOTES.md's.
+
+    call sign,frequency,offset,tone
+    W1ABC,146.940,-0.6,100.0
+    K2XYZ,147.000,+0.6,88.5
+
+1. **In a list, a call sign is joined to the frequency that ends the line above.** Add the row
+   `K2XYZ,444.500,+5,100.0`. Both of these lines are right, so nothing should be listed (rules 2 and 4):
+
+       K2XYZ PL 88.5 on 147.000
+       K2XYZ PL 100 on 444.500
+
+   The program prints `Says "PL 100", but the directory has PL 88.5 for K2XYZ 147.000`, and exits with 1.
+   With a period after each line, both are correct.
+
+2. **A `<br>` in a table's cells splits its row.** README.md says that a row is one paragraph, and the
+   program takes a list for one too. So each of these three HTML notes should give a contradiction
+   (rule 1). Editors often put a `<br>` in an empty cell.
+
+       <table><tr><td>K2XYZ</td><td><br></td><td><br></td><td>PL 103.5</td></tr></table>
+       <table><tr><td>K2XYZ<br></td><td><br></td><td>PL 103.5<br></td></tr></table>
+       <ul><li>K2XYZ<br></li><li>PL 103.5</li></ul>
+
+   The program counts 1 not checked, and exits with 0. Without the `<br>` tags, which don't change what a
+   reader sees, it lists each one.
+
+3. **The answer in one field changes the tone in the next.**
+   - `K2XYZ  Autopatch: No  Tone: 103.5` should be a contradiction (rule 1), as it is with `Yes`. The
+     program finds no claim, even with `--all`, and exits with 0. So it does for a line `PL 103.5` under
+     `Autopatch: No`, and for the table cells `K2XYZ`, `No` and `PL 103.5`.
+   - `W1ABC  Mode: FM/Digital  PL: 100` is right (rule 2). The program prints `Says "PL: 100", but the
+     directory has PL 100.0`, and exits with 1. With 103.5, a table tone, it says that it can't be read.
+
+4. **A change is still read by its old value in other wordings,** which have no "a" or "the" as the first
+   review's bug 1 does. Only the new value should be a claim.
+   - `K2XYZ changed from plus offset to minus.` should be a contradiction (rule 1). The program counts
+     1 correct, and exits with 0. So it does for `from +600 to minus`, `from 88.5 Hz PL to 103.5` and
+     `from PL 88.5 back to 103.5`.
+   - `K2XYZ changed from PL 100 tone to PL 88.5 tone.` is right (rule 2), but the program corrects
+     "PL 100". It also corrects `from 100 Hz PL to 88.5` and `from PL 100 back to PL 88.5`.
+
+5. **A sentence that begins with "From" and has a time and a year is lost, with no notice.** This takes
+   an archive that doesn't write such a line as `>From`:
+
+       From ann@example.org Sun Mar  1 10:00:00 2026
+       Subject: March
+
+       Hello all.
+
+       From 7:00 pm on March 3, 2026, K2XYZ uses PL 103.5.
+       Note: W1ABC uses PL 67.
+
+       Bye.
+
+   That's one message with two contradictions, or else it needs a line under "Not read" (rules 1 and 6).
+   The program counts 2 documents and no claims, and exits with 0. Later messages get the wrong number.
+
+6. **A mode or a model before "repeater" is taken for another repeater.** `The K2XYZ C4FM repeater uses
+   PL 103.5.` should be a contradiction (rules 1 and 4), as it is with `FM`. The program counts 1 not
+   checked, and exits with 0. So it does for `K2XYZ is a Yaesu DR2X repeater with PL 103.5`.
+
+7. **A hyphen after "minus" loses the direction.** `K2XYZ has a minus-600 kHz offset.` should be a
+   contradiction (rule 1). The program counts 1 correct, and exits with 0.
+
+8. **Two kinds of HTML send a claim to the wrong repeater.** Nothing should be listed for either (rules 2
+   and 4), but the program gives a contradiction for each, and exits with 1.
+   - `W1ABC is down. Use K2XYZ<sup>1,2</sup> with PL 88.5.` is held against W1ABC. So it is with
+     `<sup>a</sup>`, though `<sup>1</sup>` works.
+   - In a `<div style="white-space:pre-wrap">`, put `K2XYZ is up.`, a blank line and `Simplex uses PL 103.5`.
+     A reader sees two paragraphs, but the tone is held against K2XYZ.
+
+9. **A second version of the same type hides the first, with no notice.** Give a multipart/alternative
+   message two text/plain parts, `K2XYZ uses PL 103.5.` and then `Footer`. That needs a contradiction or a
+   line under "Not read" (rules 1 and 6), as a text/enriched part gets. The program finds no claim, and
+   exits with 0. The same goes for two HTML parts. Such mail is rare.
+
+### For the owner to decide
+
+Each of these follows from a rule or a limit that README.md or NOTES.md gives.
+
+- **A printed correction is itself corrected.** Next month's run lists `Correction: K2XYZ uses PL 88.5, not
+  PL 103.5.` as a contradiction, even with `--since`.
+- **A tone with no label isn't checked,** as in the usual listing `K2XYZ 147.000 + 103.5`. Nor is
+  `K2XYZ needs no tone`. Neither tone shows with `--all`.
+- **Common wordings give no claim:** `tone will change from 88.5 to 103.5`, `tone is changing to 103.5`,
+  `tone is currently 103.5`, `PL freq 103.5`, `PL -- 103.5` and `P.L. 103.5`.
+- **Ordinary sentences are corrected** after W1ABC: `12 check-ins, plus 5 on EchoLink`, `$400 plus 200 for
+  shipping` and `a positive shift in attendance`. So is a dash in `147.000–and it works`.
+- **A tone of 146.2 before its label hides the claims after it.** In `K2XYZ uses a 146.2 tone and minus
+  shift`, the tone isn't found, and the wrong shift shows only with `--all`.
+- **A directory's bare code may be the other kind of tone.** `123`, meant as DCS, corrects a true `DCS 123`.
+  `107`, meant as 107.2, corrects a true `PL 107.2`.
+- **Where two repeaters share 147.000,** `K2XYZ is on 147.000 with PL 100` is correct if the other has
+  that tone. So is `K2XYZ | 147.000 | PL 100`, while `K2XYZ 147.000 PL 100` is listed.
+
+These aren't named, but an owner could want either answer:
+
+- Struck-out and hidden HTML is read as if it stood. `K2XYZ uses PL <s>88.5</s> 103.5` counts as correct,
+  and `PL <s>100</s> 88.5` is corrected.
+- A message that's a whole web page but has no Content-Type is read as plain text, so `PL <b>103.5</b>` is
+  missed with no notice. The same text in a note is read as HTML.
+- `The K9ZZZ repeater on 147.000 uses PL 67` is held against K2XYZ, though it names another repeater.
