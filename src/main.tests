@@ -1586,3 +1586,31 @@ test "the report and the exit code match the model, with any --since or none" (
     }
   })
 }
+
+// ## Announcements, forms and lists
+
+const shared_call_sign = """
+  call sign,frequency,offset,tone
+  W1ABC,146.940,-0.6,100.0
+  K2XYZ,147.000,+0.6,88.5
+  N3QQ,145.230,-0.6,146.2
+  N3QQ,444.500,+5,100.0
+  """
+
+fn expect_note(rows: Str, note: Str, expected: CommandResult) {
+  with_files([("club.csv", rows), ("notes/2026-03-01.txt", "{note}\n")], () => {
+    expect run_command("club.csv --notes notes") == expected
+  })
+}
+
+test "a gain or a signal level isn't an offset" with scenarios {
+  note = """
+    K2XYZ 147.000 +5 dBd gain
+
+    K2XYZ 147.000 +5 dBi gain
+
+    K2XYZ 147.000 -5 dBm
+    """
+  expected = "Claims in 1 document: 0 contradictions, 0 unreadable, 0 correct, 0 not checked.\n"
+  expect_note(shared_call_sign, note, CommandResult { stdout: expected })
+}
