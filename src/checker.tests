@@ -517,7 +517,11 @@ test "a signed number is no offset if it counts something" (lead: Lead) {
 }
 
 test "decibels and degrees rule out an offset of any size" (lead: Lead, size: UsualSize) {
-  for unit in [" dB", "dB", " DB", "\ndB", " degrees", " Degrees F", "\ndegrees"] {
+  units = [
+    " dB", "dB", " DB", "\ndB", " dBd", "dBd", " dBi", " DBI", " dBm", "\ndBm", " degrees",
+    " Degrees F", "\ndegrees",
+  ]
+  for unit in units {
     for sign in [" -", ", \u{2212}", " (minus "] {
       text = "K2XYZ {lead.text}{sign}{size.text}{unit}"
       expect (text, wrong_offsets(text)) == (text, [])
