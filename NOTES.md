@@ -65,7 +65,7 @@ Offsets
   (with any "MHz") or a tone claim, even an unreadable one. A comma or an opening bracket may stand
   between. After a linking word other than a bracket, "plus", "minus", "positive" and "negative" are
   signs too. Words such as "feet", "watts", "dB" and "degrees" still rule it out, as do "-5°", "+5:30"
-  and "+5/8".
+  and "+5/8". "dBd", "dBi" and "dBm" count as "dB".
 - Such a word doesn't rule out an offset if it has a capital and begins the next line. So "Offset: -5"
   above "Members: 40" is a claim, and "147.000 +5" above "watts" isn't.
 - A signed number with no unit, straight after "UTC" or "GMT", isn't an offset. After "UTC," it may be.

@@ -22,7 +22,7 @@ const followers: List<Text> = [
 // "Plus 600" is an offset unless one of these follows.
 const measures: List<Text> = [
   "feet", "foot", "ft", "meters", "metres", "miles", "watts", "ohms", "volts", "hz", "dollars",
-  "members", "people", "contacts", "points", "more", "%", "db", "degrees",
+  "members", "people", "contacts", "points", "more", "%", "db", "dbd", "dbi", "dbm", "degrees",
 ]
 
 fn is_label(tokens: Tokens, at: Int) -> Bool { offset.labels.has(tokens.word(at)) }
