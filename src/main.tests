@@ -1614,3 +1614,31 @@ test "a gain or a signal level isn't an offset" with scenarios {
   expected = "Claims in 1 document: 0 contradictions, 0 unreadable, 0 correct, 0 not checked.\n"
   expect_note(shared_call_sign, note, CommandResult { stdout: expected })
 }
+
+test "a directory's call sign is found beside a longer band or an equal prefix" with scenarios {
+  rows = """
+    call sign,frequency,offset,tone
+    K2XYZ,147.000,+0.6,88.5
+    W1AW 440MHz,444.500,+5,100.0
+    70cm W2BX,443.100,+5,67.0
+    VE3/K1A,224.100,-1.6,123.0
+    """
+  note = """
+    K2XYZ is down. Use W1AW with PL 100.
+
+    K2XYZ is down. Use W2BX with PL 67.
+
+    K1A uses PL 67.
+    """
+  expected = """
+    == Contradictions ==
+
+    notes/2026-03-01.txt (2026-03-01)
+      Says "PL 67", but the directory has PL 123.0 for VE3/K1A 224.100.
+      > K1A uses PL 67.
+
+    Claims in 1 document: 1 contradiction, 0 unreadable, 2 correct, 0 not checked.
+
+    """
+  expect_note(rows, note, CommandResult { exit_code: 1, stdout: expected })
+}
