@@ -87,6 +87,20 @@ test "one call sign is read with any prefix or suffix, or written twice" {
   expect of_rows("{name},146.94,,").by_call_sign.keys() == ["W0ABC"]
 }
 
+test "a row is filed under its call sign, whatever band or prefix is beside it" (number: u16) {
+  others = ["#MHz", "#GHz", "#cm", "#m", "#meter", "VE3", "5B4", "KH6", "Site2", "P25"]
+  for name in call_signs {
+    for other in others.map(each => each.replace("#", "{number}")) {
+      for between in [" ", "/", "-"] {
+        for text in ["{name}{between}{other}", "{other}{between}{name}"] {
+          expect (text, of_rows("{text},146.94,,").by_call_sign.keys())
+            == (text, [call_sign.normalize(name)])
+        }
+      }
+    }
+  }
+}
+
 // ## Rows with dates
 
 const dated_headings = "call,frequency,offset,tone,first day,last day"
