@@ -172,3 +172,5 @@ Text
 - One cell of the directory that can't be read stops the run, with its line number. So does a cell with
   two different call signs, whatever is between them. A prefix or a suffix that's shaped like a call
   sign counts as one, so "VP2E/W1ABC" and "W1ABC C4FM" are refused too.
+- A row's call sign is the word in its cell that's shaped like one, or else the longest. That longest word
+  has to be letters and digits, with some of each. So "W1AW 440MHz" is W1AW, and "W1AW Hilltop" is refused.

@@ -30,7 +30,7 @@ Build it with `stet build`, which writes tmp/main. Then:
   It may also have `first day`, `last day` or both, as in "Recording a change" below.
   Other columns are ignored, and a cell may be empty. Write an offset like `-0.6`, `+600`, `+5 MHz`,
   `minus` or `simplex`, and a tone like `100.0`, `D023` or `none`. Give each call sign its own row:
-  `W1ABC/R` and `VE3/W1ABC` are read, but `W1ABC/K2XYZ` stops the run.
+  `W1ABC/R`, `VE3/K1A` and `W1AW 440MHz` are read, but `W1ABC/K2XYZ` stops the run.
 - **`--archive`** is an mbox file. **`--notes`** is a folder of text or HTML files. Give either or
   both, as often as you like. A message's subject is checked along with its body.
 - **`--since`** skips the messages and notes from before a day, as in "A monthly run" below.

@@ -8,14 +8,14 @@ pub fn spellings(key: Str) -> List<Text> { [key, key.replace("0", "Ø"), key.rep
 
 const separators = ascii_set("/- ")
 
-// Returns the normalized call sign in a name such as "W1ABC/R", "W1ABC-B" or "VE3/W1ABC".
+// Returns the normalized call sign in a name such as "W1ABC/R", "W1AW 440MHz" or "VE3/K1A".
 pub fn key_of(name: Str) -> Text? {
   normalized = normalize(name)
-  key = try normalized.split_in(separators).max_by(part => part.size)
-  is_call_sign = key.bytes.all(byte => byte.is_letter() or byte.is_digit())
-    and key.bytes.any(byte => byte.is_letter())
-    and key.bytes.any(byte => byte.is_digit())
-  if is_call_sign { key } else { none }
+  longest = try normalized.split_in(separators).max_by(part => part.size)
+  is_readable = longest.bytes.all(byte => byte.is_letter() or byte.is_digit())
+    and longest.bytes.any(byte => byte.is_letter())
+    and longest.bytes.any(byte => byte.is_digit())
+  if is_readable { whole_words(normalized).first() else longest } else { none }
 }
 
 // Whether a word could be a call sign by itself, unlike VE3, R or 70cm. An amateur's has letters on
@@ -26,11 +26,14 @@ fn is_whole(word: [u8]) -> Bool {
   letter < digit and (digit < word.size - 1 or word.size >= 7)
 }
 
+fn whole_words(name: Str) -> List<Text> {
+  words = name.bytes.split_where(byte => not byte.is_letter() and not byte.is_digit())
+  words.filter(is_whole).map(word => word.utf8_lossy())
+}
+
 // Whether a name has different call signs in it, as "W1ABC/K2XYZ" and "W1AW, K2XYZ" do.
 pub fn has_several(name: Str) -> Bool {
-  normalized = normalize(name)
-  words = normalized.bytes.split_where(byte => not byte.is_letter() and not byte.is_digit())
-  whole = words.filter(is_whole)
+  whole = whole_words(normalize(name))
   whole.any(word => word != whole[0])
 }
 
