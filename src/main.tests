@@ -1642,3 +1642,34 @@ test "a directory's call sign is found beside a longer band or an equal prefix" 
     """
   expect_note(rows, note, CommandResult { exit_code: 1, stdout: expected })
 }
+
+test "146.2 before a label is a tone, unless a tone follows" with scenarios {
+  note = """
+    K2XYZ uses a 146.2 tone and minus shift.
+
+    N3QQ 145.230 146.2 PL minus 600
+
+    K2XYZ is up. 146.2 PL 100 is the other club's.
+
+    K2XYZ 147.000 +5 dBd gain
+
+    K2XYZ 147.000 +5 dBi gain
+
+    K2XYZ 147.000 -5 dBm
+    """
+  expected = """
+    == Contradictions ==
+
+    notes/2026-03-01.txt (2026-03-01)
+      Says "146.2 tone", but the directory has PL 88.5 for K2XYZ 147.000.
+      > K2XYZ uses a 146.2 tone and minus shift.
+
+    notes/2026-03-01.txt (2026-03-01)
+      Says "minus shift", but the directory has plus 600 kHz for K2XYZ 147.000.
+      > K2XYZ uses a 146.2 tone and minus shift.
+
+    Claims in 1 document: 2 contradictions, 0 unreadable, 2 correct, 1 not checked.
+
+    """
+  expect_note(shared_call_sign, note, CommandResult { exit_code: 1, stdout: expected })
+}
