@@ -86,6 +86,25 @@ test "a tone that looks like a frequency isn't a mention" {
   expect verdicts("W1ABC tone\n147.00 plus shift") == ["unreadable W1ABC", "agrees K2XYZ"]
 }
 
+test "before a label, 146.2 is read as any other tone is" {
+  label = each("tone", "PL", "CTCSS tone", "sub-audible tone", "access tone")
+  for lead in ["W1ABC uses a ", "W1ABC 146.94 ", "W1ABC PL "] {
+    for next in ["", " and", " 7 days", ": 88", " -600", " 600 kHz offset", " board", "\nK2XYZ"] {
+      text = "{lead}# {label}{next}, plus shift"
+      for spelling in ["146.2", "146.20"] {
+        expect (text, verdicts(text.replace("#", spelling)))
+          == (text, verdicts(text.replace("#", "103.5")))
+      }
+    }
+  }
+}
+
+test "but it's a frequency if a readable tone follows that label" {
+  words =
+    each("PL 100", "tone is 88.5", "DCS 023", "Tone: PL 100", "CTCSS/DCS 100", "PL (CTCSS) 67")
+  expect verdicts("W1ABC is up. 146.2 {words}") == ["empty_field N3DEF"]
+}
+
 test "a frequency with two decimals is a mention even after a tone label, unless it's a tone" {
   expect verdicts("W1ABC PL {each("147.33", "147.330", "146.30", "446.00625")} plus shift")
     == ["unreadable W1ABC", "no_repeater"]
