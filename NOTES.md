@@ -42,8 +42,9 @@ Tones
 - An unreadable tone is listed even if it follows no repeater. It doesn't change the exit code.
 - A label with no number isn't a claim. Nor are "no tone", courtesy, touch and DTMF tones, or PL-259.
   Nor is a bare value under a table's heading.
-- Before a label and without Hz, only a table value or a code with DPL, DCS or DTCS is a claim, and
-  146.2 is a frequency. README.md says which counts when a label has a number on each side. A unit
+- Before a label and without Hz, only a table value or a code with DPL, DCS or DTCS is a claim. That
+  includes 146.2, unless a readable tone follows the label, as in "146.2 PL 100" or "146.2 Tone: PL 100".
+  Then it's a frequency. README.md says which counts when a label has a number on each side. A unit
   doesn't rule out the second, so "an 88.5 tone 365 days a year" is code 365, with or without a dash.
 - The second number is an offset, and not a code, if it's a usual size with a sign against it, or has its
   unit or "offset" after it. So "88.5 tone -600" and "023 DCS 600 kHz" each give the first tone.

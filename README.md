@@ -129,7 +129,8 @@ A label with a number on each side gives just one claim. If the first number and
 readable claim by themselves, and the second can't be read as a tone, the claim is the first. The
 second is then ordinary text, and isn't listed as unreadable, as in "a 103.5 tone 7 days a week". If
 both can be read, or neither, the claim is the second, unless the first has Hz. So "a 103.5 tone 100
-feet up" counts as a claim of 100.
+feet up" counts as a claim of 100. 146.2 is both a tone and a frequency. Before a label it's a tone
+unless a readable one follows, so "the 146.2 tone board" counts as a claim of 146.2.
 
 A row of an HTML table is one paragraph, even with a `<p>` or `<div>` in its cells, so long as each
 cell has at most one and holds no table. In any other row, and outside tables, each `<p>` and `<div>`

@@ -117,6 +117,7 @@ table Before | text: Str         | stated: Str {
   access     | "100 access tone" | "PL 100.0"
   both_sides | "PL 103.5 tone"   | "PL 103.5"
   hertz      | "146.2 Hz PL"     | "PL 146.2"
+  in_a_band  | "146.2 PL"        | "PL 146.2"
   code       | "023 DCS"         | "DPL 023"
 }
 
@@ -134,7 +135,7 @@ test "a tone before its label isn't lost to a number after it that's no tone" (
 
 test "with two readable tones or none, Hz decides, and otherwise the one after the label" {
   expect stated_in(each("103.5 PL 88.5", "88.5 Hz PL 103.5")) == ["PL 88.5"]
-  expect stated_in(each("103 PL 7", "103 Hz PL 7", "146.2 PL 7", "023 tone 7")) == ["unreadable"]
+  expect stated_in(each("103 PL 7", "103 Hz PL 7", "023 tone 7")) == ["unreadable"]
 }
 
 test "a tone that has its own label doesn't hide an unreadable one after it" {
@@ -176,7 +177,6 @@ test "other uses of the words aren't claims" {
     "tone. 100 came",
     "tone W1ABC",
     "in 2027 tone access ends",
-    "the 146.2 tone board",
     "tone\n1. Next",
     "https://example.org/-600?pl=1",
   )

@@ -113,7 +113,7 @@ fn value_first(tokens: Tokens, start: Int, end: Int, kind: tone.Kind) -> Phrase?
   // Without Hz, the number may just be the end of what came before: "in 2027 tone access ends".
   statement = read_value(tokens, value_at, kind)
   is_clear = match statement {
-    :tone(:pl(_)) => not tokens.is_band_frequency(value_at)
+    :tone(:pl(_)) => true
     :tone(:dpl(_)) => kind == :dpl
     else => false
   }
@@ -138,6 +138,15 @@ fn ends_mixed_label(tokens: Tokens, at: Int, free: Int) -> Bool {
 fn label_end(tokens: Tokens, at: Int) -> Int {
   is_in_parentheses = tokens.word(at - 1) == "(" and tokens.word(at + 1) == ")"
   if is_in_parentheses or is_double_label(tokens, at) { at + 2 } else { at + 1 }
+}
+
+// Whether a label leads to a second one that has a readable tone, as in "Tone: PL 100".
+fn leads_to_labeled_tone(tokens: Tokens, after_label: Int) -> Bool {
+  is_joined = tokens.word(after_label) is "/" | "or"
+  second = if is_joined { after_label + 1 } else { phrase.value_position(tokens, after_label) }
+  tone.labels.has(tokens.word(second))
+    and label_first(tokens, second, label_end(tokens, second), :either) is some(found)
+    and found.statement is :tone(_)
 }
 
 // What follows the label in "Tone (Hz): 103.5".
@@ -182,6 +191,11 @@ pub fn at_label(tokens: Tokens, at: Int, free: Int) -> Phrase? {
 
   after = label_first(tokens, at, if is_in_hertz { end + hertz_heading.size } else { end }, kind)
   before = value_first(tokens, at, end, kind) else return after
+
+  // 146.2 is also a frequency, and is taken for one if the label has another tone.
+  if tokens.is_band_frequency(before.value_at) and leads_to_labeled_tone(tokens, end) {
+    return after
+  }
 
   // In "88.5 tone -600" or "023 DCS 600 kHz", the second number is an offset, though its digits
   // would make a code.
