@@ -1673,3 +1673,25 @@ test "146.2 before a label is a tone, unless a tone follows" with scenarios {
     """
   expect_note(shared_call_sign, note, CommandResult { exit_code: 1, stdout: expected })
 }
+
+test "a call sign isn't paired with the frequency that ends the row above" with scenarios {
+  note = """
+    N3QQ PL 146.2 on 145.230
+    N3QQ PL 100 on 444.500
+    K2XYZ PL 88.5 on 147.000
+
+    444.500
+    N3QQ PL 146.2
+    """
+  expected = """
+    == Contradictions ==
+
+    notes/2026-03-01.txt (2026-03-01)
+      Says "PL 146.2", but the directory has PL 100.0 for N3QQ 444.500.
+      > 444.500 N3QQ PL 146.2
+
+    Claims in 1 document: 1 contradiction, 0 unreadable, 3 correct, 0 not checked.
+
+    """
+  expect_note(shared_call_sign, note, CommandResult { exit_code: 1, stdout: expected })
+}
