@@ -361,6 +361,71 @@ test "a claim in a list is about its own line, however the line above ends" (lin
   expect held_against == expected
 }
 
+const shared_rows = """
+  call,frequency,offset,tone
+  N3QQ,145.23,-600,146.2
+  N3QQ,444.5,+5,100.0
+  VE3/K1A,224.1,-1.6,123.0
+  VE3/K1A,146.94,-600,67.0
+  WQAB123,462.55,+5,141.3
+  WQAB123,462.7,+5,88.5
+  """
+
+table Opening | text: Str {
+  usual       | "N3QQ"
+  marked      | "**n3qq/r**"
+  short       | "K1A"
+  prefixed    | "VE3/K1A"
+  gmrs        | "WQAB123"
+}
+
+table Ending | text: Str {
+  nothing    | ""
+  megahertz  | " MHz"
+  bracket    | ")"
+  comma      | ","
+  dangling   | " on"
+  repeater   | " repeater"
+  label      | ", ask for the PL"
+  subject    | ", ask about the tone for"
+}
+
+table Separator | text: Str {
+  space         | " "
+  colon         | ": "
+  bracket       | " ("
+}
+
+const row_outputs: List<Text> = ["145.230", "444.5", "224.100", "146.94", "462.550", "147.330"]
+
+data Row { opening: Opening, separator: Separator, traced: u8, output: u8, ending: Ending }
+
+fn traced_in(against: Checker, text: Str) -> List<List<Repeater>> {
+  against.check(text)
+    .filter(finding => finding.written.contains("71.9") or finding.written.contains("1.6"))
+    .map(finding => finding.repeaters)
+}
+
+test "in a list of call signs, a claim is about what its line alone would pick" (list: List<Row>) {
+  against = Checker(directory.read(shared_rows))
+  lines = list.map(row => {
+    traced = traced_claims[row.traced % traced_claims.size]
+    output = row_outputs[row.output % row_outputs.size]
+    "{row.opening.text}{row.separator.text}{traced} on {output}{row.ending.text}"
+  })
+
+  text = lines.join("\n")
+  expect (text, traced_in(against, text))
+    == (text, lines.flat_map(line => traced_in(against, line)))
+}
+
+test "a label's subject doesn't run on into the next row, unless the line is unfinished" {
+  expect verdicts("W1ABC minus shift on {each("146.940", "the repeater")}\nK2XYZ: 600 kHz offset")
+    == ["agrees W1ABC", "agrees K2XYZ"]
+  expect verdicts("K2XYZ is up, and the tone for{each("", " the")}\nW1ABC is 88.5")
+    == ["contradicts W1ABC"]
+}
+
 // ## Changes from one value to another
 
 test "the old value in a change isn't corrected, and doesn't hide the new one" {
