@@ -28,6 +28,8 @@
 13. A directory with no dates gives the same report and exit code as it did before rows could have them.
 14. A document that isn't skipped gets the same entries as it does without `--since`.
 15. Without `--since`, nothing is skipped, so the report and exit code are as they were before that option.
+16. In a list where every line begins with a call sign from the directory, only a claim's own line picks
+    its repeater.
 
 ## Other rules
 Tones
@@ -100,6 +102,9 @@ Mentions
   and a mention, while "PL 146.3" is just unreadable, and "PL 146.2" is just a tone.
 - Where two lines in a row begin with a repeater-band frequency to three or more decimals, the second
   begins a new mention, even if the first ends in "input" or a call sign.
+- Where two lines in a row begin with a call sign, the second isn't paired with anything on the first.
+  That call sign may be an amateur's or any in the directory, and may have a prefix, as in "VE3/K1A".
+  In either kind of list, "the tone for" doesn't run on into the next line once it has named something.
 - Nothing in a mail or web address is a mention or a claim. An address is known by its "@", "://" or
   "www.", or by a common ending such as ".org" or ".us".
 

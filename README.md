@@ -132,6 +132,10 @@ both can be read, or neither, the claim is the second, unless the first has Hz. 
 feet up" counts as a claim of 100. 146.2 is both a tone and a frequency. Before a label it's a tone
 unless a readable one follows, so "the 146.2 tone board" counts as a claim of 146.2.
 
+Where two lines in a row begin with a call sign, each picks its own repeater, even if they're only wrapped
+prose. A frequency that comes after a claim doesn't pick it. So "N3QQ PL 100 on 145.230" is correct if any
+of N3QQ's repeaters has that tone.
+
 A row of an HTML table is one paragraph, even with a `<p>` or `<div>` in its cells, so long as each
 cell has at most one and holds no table. In any other row, and outside tables, each `<p>` and `<div>`
 is a paragraph. So a claim there isn't checked against a repeater in the cell or the line before it.

@@ -1,4 +1,5 @@
 import ./frequency
+import ./paragraphs { Paragraph }
 
 const rows = """
   call,frequency,offset,tone
@@ -12,7 +13,7 @@ const rows = """
 // Returns each mention as the names of its repeaters, joined by "or".
 fn named_in(paragraph: Str) -> List<Text> {
   listed = directory.read(rows)
-  tokens = Tokens(paragraph)
+  tokens = Tokens(Paragraph { text: paragraph }, listed)
   find(tokens, cues.Finder(listed).find(paragraph, tokens), listed)
     .map(mention => mention.repeaters.map(repeater => repeater.name()).join(" or "))
 }
@@ -43,7 +44,7 @@ test "only a whole word makes an unlisted call sign a repeater" (letters: List<u
 
 test "a cue doesn't hide a call sign that overlaps it" {
   listed = directory.read("call,frequency,offset,tone\nRA3AA,,,")
-  tokens = Tokens("146.94/RA3AA")
+  tokens = Tokens(Paragraph { text: "146.94/RA3AA" }, listed)
   expect find(tokens, cues.Finder(listed).find("146.94/RA3AA", tokens), listed).last()?.at == 2
 }
 

@@ -1,5 +1,4 @@
 // A claim as it was written, and the grammar that tone and offset claims share.
-import ./call_sign
 import ./cues
 import ./offset
 import ./tokens { Tokens }
@@ -35,11 +34,19 @@ fn skip_links(tokens: Tokens, from: Int) -> Int {
 
 pub fn is_preposition(word: Str) -> Bool { word is "for" | "on" | "of" | "at" }
 
+fn is_determiner(word: Str) -> Bool { word is "the" | "our" | "this" | "that" }
+
 fn is_part_of_subject(tokens: Tokens, at: Int) -> Bool {
+  // A subject ends with its row of a list, unless it hasn't named anything yet.
+  if tokens.begins_next_row(at) {
+    return is_preposition(tokens.word(at - 1)) or is_determiner(tokens.word(at - 1))
+  }
+
   word = tokens.word(at)
-  word is "the" | "our" | "this" | "that" | "mhz" | "/" | "r"
+  is_determiner(word)
+    or word is "mhz" | "/" | "r"
     or cues.repeater_words.has(word)
-    or call_sign.has_usual_shape(word)
+    or tokens.is_call_sign(at)
     or tokens.is_band_frequency(at)
 }
 

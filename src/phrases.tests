@@ -1,10 +1,11 @@
 import ./directory
+import ./paragraphs { Paragraph }
 
 // Returns what each claim in a paragraph states.
 fn stated_in(paragraph: Str) -> List<Text> {
-  tokens = Tokens(paragraph)
-  finder = cues.Finder(directory.read("call,frequency,offset,tone"))
-  find(tokens, finder.find(paragraph, tokens)).map(found => match found.statement {
+  listed = directory.read("call,frequency,offset,tone")
+  tokens = Tokens(Paragraph { text: paragraph }, listed)
+  find(tokens, cues.Finder(listed).find(paragraph, tokens)).map(found => match found.statement {
     :tone(stated) => "{stated}"
     :offset(stated) => "{stated}"
     :unreadable_tone => "unreadable"

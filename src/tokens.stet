@@ -1,20 +1,25 @@
 // Cuts a paragraph into words, numbers and marks, so that phrases can be matched a token at a time.
 import unicode
 import ./address
+import ./call_sign
+import ./directory { Directory }
 import ./frequency { Megahertz }
 import ./offset
+import ./paragraphs { Paragraph }
 import ./tone
 
 pub data Span { start: Int, end: Int }
 
 // `spans` and `addresses` are byte offsets, and are the same in the paragraph as in its lower-case
-// copy. `line_openers` has the first token of each of the writer's lines.
+// copy. `line_openers` has the first token of each of the writer's lines, and `listed_starts` has
+// the offset of each call sign that's in the directory.
 pub type Tokens {
   text: Text,
   lower: Text,
   pub readonly spans: List<Span>,
   line_openers: List<Int>,
   addresses: List<(Int, Int)>,
+  listed_starts: Set<Int>,
 }
 
 const digits = ascii_set("0123456789")
@@ -87,10 +92,17 @@ fn is_field(line: Str) -> Bool {
   name.get(0) is some('A'..='Z') and (tone.labels.has(label) or offset.labels.has(label))
 }
 
-pub fn Tokens.new(paragraph: Str, line_starts: [Int] = []) -> Tokens {
-  lower = paragraph.lower_ascii()
-  field_starts = Set.of(line_starts.filter(start => is_field(paragraph[start..])))
-  var spans = List<Span>(), start = 0
+fn is_listed(word: Str, listed: Directory) -> Bool {
+  word.bytes.any(byte => byte.is_letter())
+    and (word.bytes.any(byte => byte.is_digit()) or not word.is_ascii())
+    and listed.by_call_sign.has(call_sign.normalize(word))
+}
+
+pub fn Tokens.new(paragraph: Paragraph, listed: Directory) -> Tokens {
+  Paragraph { text, line_starts } = paragraph
+  lower = text.lower_ascii()
+  field_starts = Set.of(line_starts.filter(start => is_field(text[start..])))
+  var spans = List<Span>(), listed_starts = Set<Int>(), start = 0
   while start < lower.size {
     end = token_end(lower, start)
 
@@ -99,11 +111,12 @@ pub fn Tokens.new(paragraph: Str, line_starts: [Int] = []) -> Tokens {
       spans.push(Span { start, end })
     }
 
+    if is_listed(lower[start..end], listed) { listed_starts.add(start) }
     start = end
   }
 
   line_openers = line_starts.map(offset => spans.partition_point(span => span.start < offset))
-  Tokens { text: paragraph, lower, spans, line_openers, addresses: address.find_all(paragraph) }
+  Tokens { text, lower, spans, line_openers, addresses: address.find_all(text), listed_starts }
 }
 
 // Returns a token in lower case, or "" for a place that's outside the paragraph.
@@ -127,6 +140,12 @@ pub fn Tokens.is_attached(self, at: Int) -> Bool {
 pub fn Tokens.is_mark(self, at: Int) -> Bool { not @word(at).char_list().any(is_word_char) }
 
 pub fn Tokens.has_digit(self, at: Int) -> Bool { @word(at).bytes.any(byte => byte.is_digit()) }
+
+// Whether a token is shaped like an amateur's call sign, or is any other that's in the directory.
+pub fn Tokens.is_call_sign(self, at: Int) -> Bool {
+  @spans.get(at) is some(span)
+    and (@listed_starts.has(span.start) or call_sign.has_usual_shape(@word(at)))
+}
 
 // Whether a token begins inside a mail or web address.
 pub fn Tokens.is_in_address(self, at: Int) -> Bool {
@@ -164,16 +183,25 @@ pub fn Tokens.begins_capitalized_line(self, at: Int) -> Bool {
     and @text[span.start] is 'A'..='Z'
 }
 
-// Whether a token begins a row of a list, below another row. A row is a line that begins with a
-// repeater-band frequency to three decimals. Any other line may just be wrapped prose.
+fn Tokens.begins_with_frequency(self, opener: Int) -> Bool {
+  @decimals(opener) >= 3
+    and frequency.read(@word(opener)) is some(value)
+    and frequency.is_in_a_band(value)
+}
+
+// The call sign may have a prefix, as in VE3/K1A.
+fn Tokens.begins_with_call_sign(self, opener: Int) -> Bool {
+  @is_call_sign(opener)
+    or (@word(opener + 1) == "/" and not @word(opener).has('.') and @is_call_sign(opener + 2))
+}
+
+// Whether a token begins a row of a list, below another row. Both lines have to begin with a call
+// sign, or with a repeater-band frequency to three decimals. Any other may just be wrapped prose.
 pub fn Tokens.begins_next_row(self, at: Int) -> Bool {
   line = @line_opened_by(at) else return false
   above = @line_openers.get(line - 1) else return false
-  [above, at].all(opener => {
-    @decimals(opener) >= 3
-      and frequency.read(@word(opener)) is some(value)
-      and frequency.is_in_a_band(value)
-  })
+  (@begins_with_frequency(above) and @begins_with_frequency(at))
+    or (@begins_with_call_sign(above) and @begins_with_call_sign(at))
 }
 
 // Whether a token is the old tone in "from 146.2 to 88.5" or "from PL 146.2 to PL 88.5".

@@ -1,5 +1,9 @@
+fn tokens_of(text: Str) -> Tokens {
+  Tokens(Paragraph { text }, directory.read("call,frequency,offset,tone"))
+}
+
 fn cut(paragraph: Str) -> Text {
-  tokens = Tokens(paragraph)
+  tokens = tokens_of(paragraph)
   List.filled_by(tokens.spans.size, at => "{tokens.word(at)}").join("|")
 }
 
@@ -18,7 +22,7 @@ test "a number keeps its points and its comma" {
 }
 
 test "a frequency has a point, and isn't a price or a tone" {
-  tokens = Tokens("146.94 147 $146.94 146.2 Hz")
+  tokens = tokens_of("146.94 147 $146.94 146.2 Hz")
   expect tokens.frequency(0) == 146.94
   expect tokens.frequency(each(1, 3, 4, 9)) is none
 }
@@ -34,7 +38,7 @@ fn without_ignored(text: Str) -> List<Char> {
 }
 
 test "no text is lost but spaces, hyphens, emphasis and quotation marks" (paragraph: Text) {
-  tokens = Tokens(paragraph)
+  tokens = tokens_of(paragraph)
   kept = tokens.spans.map(span => "{paragraph[span.start..span.end]}").join("")
   expect without_ignored(kept) == without_ignored(paragraph)
 }

@@ -1,5 +1,4 @@
 // Recognizes tone claims, such as "PL 100", "the tone is now 88.5" and "a 100 Hz tone".
-import ./call_sign
 import ./offset_phrase
 import ./phrase { Phrase }
 import ./tokens { Tokens }
@@ -22,7 +21,7 @@ fn is_not_an_access_tone(tokens: Tokens, label: Int) -> Bool {
 }
 
 fn is_value(tokens: Tokens, at: Int) -> Bool {
-  tokens.has_digit(at) and not call_sign.has_usual_shape(tokens.word(at))
+  tokens.has_digit(at) and not tokens.is_call_sign(at)
 }
 
 fn value_end(tokens: Tokens, value_at: Int) -> Int {
