@@ -1695,3 +1695,57 @@ test "a call sign isn't paired with the frequency that ends the row above" with 
     """
   expect_note(shared_call_sign, note, CommandResult { exit_code: 1, stdout: expected })
 }
+
+test "one field's answer doesn't change the next field" with scenarios {
+  note = """
+    K2XYZ  Autopatch: No  Tone: 103.5
+
+    W1ABC  Mode: FM/Digital  PL: 100
+
+    K2XYZ
+    Autopatch: No
+    PL 107.2
+
+    W1ABC Access: digital PL 023
+
+    K2XYZ has no
+    tone 7 days a week.
+    """
+  page = """
+    <table><tr><td>K2XYZ</td><td>No</td><td>PL 67</td></tr>
+    <tr><td>W1ABC</td><td>Digital</td><td>PL 100</td></tr></table>
+    """
+  expected = """
+    == Contradictions ==
+
+    notes/2026-03-01.txt (2026-03-01)
+      Says "Tone: 103.5", but the directory has PL 88.5 for K2XYZ 147.000.
+      > K2XYZ Autopatch: No Tone: 103.5
+
+    notes/2026-03-01.txt (2026-03-01)
+      Says "PL 107.2", but the directory has PL 88.5 for K2XYZ 147.000.
+      > K2XYZ Autopatch: No PL 107.2
+
+    notes/2026-03-01.txt (2026-03-01)
+      Says "PL 023", but the directory has PL 100.0 for W1ABC 146.940.
+      > W1ABC Access: digital PL 023
+
+    notes/2026-04-01.html (2026-04-01)
+      Says "PL 67", but the directory has PL 88.5 for K2XYZ 147.000.
+      > K2XYZ No PL 67
+
+    Claims in 2 documents: 4 contradictions, 0 unreadable, 2 correct, 0 not checked.
+
+    """
+  with_files(
+    [
+      ("club.csv", shared_call_sign),
+      ("notes/2026-03-01.txt", note),
+      ("notes/2026-04-01.html", page),
+    ],
+    () => {
+      expect run_command("club.csv --notes notes")
+        == CommandResult { exit_code: 1, stdout: expected }
+    },
+  )
+}
