@@ -1,3 +1,5 @@
+import ./html_text
+
 const rows = """
   call,frequency,offset,tone
   W1ABC,146.94,-600,100.0
@@ -472,7 +474,7 @@ test "a move to another frequency isn't a change of tone" {
   expect verdicts("W1ABC links from 146.2 to the hill, PL 88.5") == ["empty_field N3DEF"]
 }
 
-// ## Forms with one field to a line
+// ## Forms
 
 test "the end of one field isn't read as the beginning of the next" {
   expect verdicts("W1ABC\nMode: Digital\nPL: 100") == ["agrees W1ABC"]
@@ -488,7 +490,8 @@ test "a claim may still be wrapped before its label, and a dash may stand before
 
 const field_endings: List<Text> = [
   "No", "Digital", "DTMF", "courtesy", "67", "123", "023", "440 Hz", "500", "5 MHz", "+10", "+",
-  "positive", "A-",
+  "positive", "A-", "FM/Digital", "touch", "PL", "DCS", "DCS/", "offset", "minus", "7:30", "from",
+  "**No**", "K9ZZZ",
 ]
 
 const claim_fields: List<Text> = [
@@ -505,6 +508,73 @@ const claim_fields: List<Text> = [
   "Tone (Hz): 100",
   "**CTCSS tone(Hz)**: 88",
 ]
+
+// These only stand apart from a field's answer, and not from whatever ends the line above.
+const looser_fields: List<Text> = [
+  "tone: 103.5",
+  "pl : 100",
+  "Access tone: 88",
+  "Sub-audible tone: 103.5",
+  "CTCSS/DCS: 100",
+  "PL (CTCSS): 100",
+  "PL frequency: 100",
+  "DCS code: 089",
+  "offset: 600 kHz",
+]
+
+const bare_fields: List<Text> = ["PL 100", "tone 88", "**PL** 103.5", "PL100", "Offset 600 kHz"]
+
+// Returns what's quoted and said of each claim in a field, with `above` before it.
+fn field_after(against: Checker, above: Str, field: Str) -> List<(Text, Verdict)> {
+  against.check("W1ABC {above}{field}").map(each => (each.written, each.verdict))
+}
+
+test "a field is judged the same whatever one-word answer is before it" {
+  against = Checker(directory.read(rows))
+  heading = each("Other: ", "**Other:** ", "other:", "Other : ", "C4FM: ", "Link 2: ")
+  for (gap, fields) in [("  ", claim_fields + looser_fields), ("\n", looser_fields + bare_fields)] {
+    for field in fields {
+      alone = field_after(against, "", field)
+      for ending in field_endings.filter(each => not each.has(' ')) {
+        above = "{heading}{ending}{gap}"
+        expect (above + field, field_after(against, above, field)) == (above + field, alone)
+      }
+    }
+  }
+}
+
+test "a field is judged the same whatever is in the cell before it" {
+  against = Checker(directory.read(rows))
+  cells = each("<td>#</td><td>@</td>", "<th><p>#<td><p>@", "<td>#<br><td>@", "<td>#<td><br>@")
+  words: List<Text> = ["No", "Digital", "FM and digital", "DTMF"]
+  for (endings, fields) in [(field_endings, claim_fields + looser_fields), (words, bare_fields)] {
+    for field in fields {
+      alone = field_after(against, "", field)
+      for ending in endings {
+        row = html_text.plain(cells.replace("#", ending).replace("@", field))
+        expect (row, field_after(against, "", row)) == (row, alone)
+      }
+    }
+  }
+}
+
+test "so is one in a row of plain text that has tabs between its cells" {
+  expect verdicts("W1ABC\t{each("No", "Digital")}\tPL 100") == ["agrees W1ABC"]
+}
+
+test "a word that isn't a field's whole answer still goes with the label after it" {
+  expect verdicts("W1ABC Access: digital PL 023") == ["contradicts W1ABC"]
+  expect verdicts("{each("K2XYZ", "K2XYZ/R", "(147.000)")}: digital PL: 023") == ["agrees K2XYZ"]
+  expect verdicts("W1ABC Access: 103.5 PL Offset: -600") == ["contradicts W1ABC", "agrees W1ABC"]
+  words = each("has no\ntone 7", "has no\n\ttone 7", "has no\ttone 7", "Note: it has no tone: 7")
+  expect verdicts("W1ABC {words}").is_empty()
+  expect verdicts("W1ABC is on at 7:30 Courtesy tone: 440").is_empty()
+}
+
+test "a claim may still be spread over cells" {
+  row = html_text.plain("<td>W1ABC<td>{each("PL<td>103.5", "103.5<td>PL", "Tone:<td>103.5")}")
+  expect verdicts(row) == ["contradicts W1ABC"]
+}
 
 test "a field is judged the same whatever field is above it" {
   against = Checker(directory.read(rows))
@@ -778,6 +848,10 @@ test "no other wording marks a claim as about the past" {
     "used to have ",
   )
   expect verdicts_in_august("K2XYZ {lead}PL 67") == [:contradicts]
+}
+
+test "nor does a field's answer" {
+  expect verdicts_in_august("K2XYZ Linked: Previously{each(" ", "\n")}Tone: 67") == [:contradicts]
 }
 
 test "a marker covers an offset too, but only the one claim after it" {
