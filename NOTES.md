@@ -30,6 +30,8 @@
 15. Without `--since`, nothing is skipped, so the report and exit code are as they were before that option.
 16. In a list where every line begins with a call sign from the directory, only a claim's own line picks
     its repeater.
+17. In a form, another field's one-word answer never changes the verdict on "Tone: 103.5" or any such
+    field, unless it names a repeater.
 
 ## Other rules
 Tones
@@ -145,6 +147,12 @@ Text
 - Where README.md says that a cell's `<p>` or `<div>` doesn't end a paragraph, it still parts words.
 - A line that begins with a capitalized label and a colon, such as "Tone (Hz):" or "Offset:", is a field
   of a form. No claim reaches into it from the line above, though it's still about the same repeater.
+- After a field's one-word answer, so is a label in any case that has its own colon or begins the next line.
+  That answer is whatever has no space in it and follows a colon, unless the colon is in a time or comes
+  after a listed call sign or a frequency. It doesn't make the field a claim about the past, either.
+- So is a label that begins a table's cell and has its own colon. Other claims may span cells, but "no",
+  "digital", "courtesy", "touch" and "DTMF" don't affect a label in the next. In plain text, a line with
+  two or more tabs between its words is a row of cells.
 - Invisible characters, such as soft hyphens, are left out, and a non-breaking hyphen is a hyphen.
 - A quoted sentence is cut at 300 bytes on each side of the claim.
 - A message's plain and HTML versions are both checked. The plain one is the main one, unless the other

@@ -132,6 +132,12 @@ both can be read, or neither, the claim is the second, unless the first has Hz. 
 feet up" counts as a claim of 100. 146.2 is both a tone and a frequency. Before a label it's a tone
 unless a readable one follows, so "the 146.2 tone board" counts as a claim of 146.2.
 
+In a form, a one-word answer doesn't affect a label that has its own colon or begins the next line, as in
+"Autopatch: No  Tone: 103.5". Nor does a "No" or "Digital" in another cell of a table. A longer answer, or
+one whose heading has no colon, still can. So "Mode: FM and Digital  PL: 100" is read as code 100, and
+"Autopatch? No  Tone: 103.5" gives no claim, unless that field begins a line. A claim that's wrapped one
+word after a colon is taken for two fields, so "Note: minus" above "shift" gives none.
+
 Where two lines in a row begin with a call sign, each picks its own repeater, even if they're only wrapped
 prose. A frequency that comes after a claim doesn't pick it. So "N3QQ PL 100 on 145.230" is correct if any
 of N3QQ's repeaters has that tone.

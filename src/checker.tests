@@ -524,9 +524,8 @@ const looser_fields: List<Text> = [
 
 const bare_fields: List<Text> = ["PL 100", "tone 88", "**PL** 103.5", "PL100", "Offset 600 kHz"]
 
-// Returns what's quoted and said of each claim in a field, with `above` before it.
-fn field_after(against: Checker, above: Str, field: Str) -> List<(Text, Verdict)> {
-  against.check("W1ABC {above}{field}").map(each => (each.written, each.verdict))
+fn quoted_verdicts(against: Checker, text: Str) -> List<(Text, Verdict)> {
+  against.check(text).map(each => (each.written, each.verdict))
 }
 
 test "a field is judged the same whatever one-word answer is before it" {
@@ -534,10 +533,10 @@ test "a field is judged the same whatever one-word answer is before it" {
   heading = each("Other: ", "**Other:** ", "other:", "Other : ", "C4FM: ", "Link 2: ")
   for (gap, fields) in [("  ", claim_fields + looser_fields), ("\n", looser_fields + bare_fields)] {
     for field in fields {
-      alone = field_after(against, "", field)
+      alone = quoted_verdicts(against, "W1ABC {field}")
       for ending in field_endings.filter(each => not each.has(' ')) {
-        above = "{heading}{ending}{gap}"
-        expect (above + field, field_after(against, above, field)) == (above + field, alone)
+        text = "W1ABC {heading}{ending}{gap}{field}"
+        expect (text, quoted_verdicts(against, text)) == (text, alone)
       }
     }
   }
@@ -549,10 +548,10 @@ test "a field is judged the same whatever is in the cell before it" {
   words: List<Text> = ["No", "Digital", "FM and digital", "DTMF"]
   for (endings, fields) in [(field_endings, claim_fields + looser_fields), (words, bare_fields)] {
     for field in fields {
-      alone = field_after(against, "", field)
+      alone = quoted_verdicts(against, "W1ABC {field}")
       for ending in endings {
-        row = html_text.plain(cells.replace("#", ending).replace("@", field))
-        expect (row, field_after(against, "", row)) == (row, alone)
+        row = "<table><td>W1ABC{cells.replace("#", ending).replace("@", field)}"
+        expect (row, quoted_verdicts(against, html_text.plain(row))) == (row, alone)
       }
     }
   }

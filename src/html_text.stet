@@ -1,6 +1,7 @@
 // Turns HTML into plain text that has the same paragraphs.
 import html
 import ./html_rows
+import ./paragraphs
 
 const blocks: List<Text> = [
   "p", "div", "blockquote", "pre", "listing", "hr", "table", "tr", "h1", "h2", "h3", "h4", "h5",
@@ -17,8 +18,11 @@ const boxes: List<Text> = [
   "textarea",
 ]
 
+const cell_opening: Text = " {paragraphs.cell_mark}"
+
 fn text_for_start(tag: Str) -> Str {
   if tag == "li" { return "\n• " }
+  if tag is "td" | "th" { return cell_opening }
   if tag is "br" | "dt" | "dd" { return "\n" }
   if blocks.has(tag) { return "\n\n" }
   if lists.has(tag) or boxes.has(tag) { " " } else { "" }

@@ -1,5 +1,4 @@
 import html/appearance
-import ./paragraphs
 
 fn paragraphs_of(source: Str) -> List<Text> {
   paragraphs.split(plain(source)).map(paragraph => paragraph.text)

@@ -1,23 +1,25 @@
 // Splits plain text into paragraphs, and finds the sentence around a place in one.
 import unicode
 
-// `line_starts` are the byte offsets in `text` at which the writer's lines began.
-pub data Paragraph { text: Text = "", line_starts: List<Int> = [] }
+// `line_starts` are the byte offsets in `text` at which the writer's lines began. Each of
+// `cell_starts` is where a table's cell began, or is at the space before that.
+pub data Paragraph { text: Text = "", line_starts: List<Int> = [], cell_starts: List<Int> = [] }
+
+// Begins a table's cell in text that was made from HTML. It's a form feed, and so counts as a
+// space.
+pub const cell_mark = "\u{c}"
 
 // Removes the > marks of a quoted reply from a line, and returns how many there were.
 fn unquote(line: Str) -> (Int, Str) {
-  var depth = 0, rest = unicode.trim(line)
-  while rest.strip_prefix(">") is some(inner) {
-    depth += 1
-    rest = unicode.trim(inner)
-  }
-
-  (depth, rest)
+  marks = unicode.split_prefix_where(line, c => c == '>' or c.is_space()).0
+  last = marks.find_last('>') else return (0, line)
+  (marks.count(">"), line[last + 1..])
 }
 
 // The ranges are the dashes and the characters for drawing boxes.
 fn is_rule_char(c: Char) -> Bool {
-  c is '-' | '=' | '_' | '*' | '~' | ' ' | '\u{2012}'..='\u{2015}' | '\u{2500}'..='\u{257f}'
+  c is '-' | '=' | '_' | '*' | '~' | ' ' | '\u{c}' | '\u{2012}'..='\u{2015}'
+    | '\u{2500}'..='\u{257f}'
 }
 
 // Whether a line separates paragraphs: it's empty, or it's a rule such as ----- or * * *.
@@ -49,12 +51,27 @@ fn as_seen(text: Str) -> Text {
   seen
 }
 
+fn Paragraph.add_line(edit self, line: Str) {
+  // In plain text, a line with several tabs between its words is a row of a table too.
+  is_tabbed = unicode.trim(line).count("\t") > 1
+  start = @text.size
+  @line_starts.push(start)
+  for at, cell in line.split_text(if is_tabbed { "\t" } else { cell_mark }).list() {
+    if at > 0 { @cell_starts.push(@text.size) }
+    for word in unicode.words(cell) {
+      if @text.size > start { @text.push(' ') }
+      @text.add(word)
+    }
+  }
+}
+
 // Returns each paragraph with its lines joined, so that a phrase is found however it was wrapped.
 // Words are one space apart, except that an item of a list begins after a line feed.
 pub fn split(text: Str) -> List<Paragraph> {
   var paragraphs = List<Paragraph>(), current = Paragraph {}, current_depth = 0, next_number = 1
   for raw_line in as_seen(text).split('\n') {
-    (depth, line) = unquote(raw_line)
+    (depth, untrimmed) = unquote(raw_line)
+    line = unicode.trim(untrimmed)
     if (is_separator(line) or depth != current_depth) and not current.text.is_empty() {
       paragraphs.push(replace(edit current, Paragraph {}))
     }
@@ -71,8 +88,7 @@ pub fn split(text: Str) -> List<Paragraph> {
       current.text.add(if is_item { "\n" } else { " " })
     }
 
-    current.line_starts.push(current.text.size)
-    current.text.add(unicode.words(line).join(" "))
+    current.add_line(untrimmed)
   }
 
   if not current.text.is_empty() { paragraphs.push(current) }

@@ -1,5 +1,6 @@
 // A claim as it was written, and the grammar that tone and offset claims share.
 import ./cues
+import ./forms
 import ./offset
 import ./tokens { Tokens }
 import ./verdict { Statement }
@@ -82,5 +83,7 @@ const past_markers: List<Text> = [
 ]
 
 pub fn Phrase.is_about_past(self, tokens: Tokens) -> Bool {
-  past_markers.any(marker => tokens.follows_words(@start, marker))
+  // In "Linked: Previously  Tone: 67", the word belongs to the field before.
+  is_after_answer = tokens.word(@start - 1) == " " and forms.ends_answer(tokens, @start - 2)
+  not is_after_answer and past_markers.any(marker => tokens.follows_words(@start, marker))
 }

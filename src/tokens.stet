@@ -3,6 +3,7 @@ import unicode
 import ./address
 import ./call_sign
 import ./directory { Directory }
+import ./forms
 import ./frequency { Megahertz }
 import ./offset
 import ./paragraphs { Paragraph }
@@ -11,13 +12,14 @@ import ./tone
 pub data Span { start: Int, end: Int }
 
 // `spans` and `addresses` are byte offsets, and are the same in the paragraph as in its lower-case
-// copy. `line_openers` has the first token of each of the writer's lines, and `listed_starts` has
-// the offset of each call sign that's in the directory.
+// copy. `line_openers` and `cell_openers` have the first token of each of the writer's lines and
+// cells, and `listed_starts` has the offset of each call sign that's in the directory.
 pub type Tokens {
   text: Text,
   lower: Text,
   pub readonly spans: List<Span>,
   line_openers: List<Int>,
+  cell_openers: Set<Int>,
   addresses: List<(Int, Int)>,
   listed_starts: Set<Int>,
 }
@@ -98,15 +100,14 @@ fn is_listed(word: Str, listed: Directory) -> Bool {
     and listed.by_call_sign.has(call_sign.normalize(word))
 }
 
-pub fn Tokens.new(paragraph: Paragraph, listed: Directory) -> Tokens {
-  Paragraph { text, line_starts } = paragraph
+// The space before each of `field_starts` is a token, like a line feed, so that no phrase reaches
+// across it.
+fn tokenize(paragraph: Paragraph, listed: Directory, field_starts: Set<Int>) -> Tokens {
+  Paragraph { text, line_starts, cell_starts } = paragraph
   lower = text.lower_ascii()
-  field_starts = Set.of(line_starts.filter(start => is_field(text[start..])))
   var spans = List<Span>(), listed_starts = Set<Int>(), start = 0
   while start < lower.size {
     end = token_end(lower, start)
-
-    // The space before a field is a token, like a line feed, so that no phrase reaches across it.
     if field_starts.has(end) or not is_ignored(lower, start, end) {
       spans.push(Span { start, end })
     }
@@ -115,8 +116,34 @@ pub fn Tokens.new(paragraph: Paragraph, listed: Directory) -> Tokens {
     start = end
   }
 
-  line_openers = line_starts.map(offset => spans.partition_point(span => span.start < offset))
-  Tokens { text, lower, spans, line_openers, addresses: address.find_all(text), listed_starts }
+  line_openers = first_tokens(spans, line_starts)
+  cell_openers = Set.of(first_tokens(spans, cell_starts))
+  addresses = address.find_all(text)
+  Tokens { text, lower, spans, line_openers, cell_openers, addresses, listed_starts }
+}
+
+fn first_tokens(spans: [Span], offsets: [Int]) -> List<Int> {
+  offsets.map(offset => spans.partition_point(span => span.start < offset))
+}
+
+pub fn Tokens.new(paragraph: Paragraph, listed: Directory) -> Tokens {
+  field_lines = Set.of(paragraph.line_starts.filter(start => is_field(paragraph.text[start..])))
+  tokens = tokenize(paragraph, listed, field_lines)
+  if not paragraph.text.has(':') { return tokens }
+
+  // The other fields are known by the tokens around them.
+  var field_starts = copy field_lines
+  for at in 0..tokens.spans.size {
+    if forms.field_start(tokens, at) is some(start) and tokens.space_before(start) is some(space) {
+      field_starts.add(space + 1)
+    }
+  }
+
+  if field_starts.size == field_lines.size {
+    tokens
+  } else {
+    tokenize(paragraph, listed, field_starts)
+  }
 }
 
 // Returns a token in lower case, or "" for a place that's outside the paragraph.
@@ -136,15 +163,25 @@ pub fn Tokens.is_attached(self, at: Int) -> Bool {
   @spans[at - 1].end == @spans[at].start
 }
 
+// Returns the byte offset of a space between a token and the one before it. Either may be that
+// space.
+pub fn Tokens.space_before(self, at: Int) -> Int? {
+  (start, end) = ((try @spans.get(at - 1)).start, (try @spans.get(at)).end)
+  start + try @text[start..end].find(' ')
+}
+
 // Whether a token is punctuation, a line feed or outside the paragraph, and not a word or a number.
 pub fn Tokens.is_mark(self, at: Int) -> Bool { not @word(at).char_list().any(is_word_char) }
 
 pub fn Tokens.has_digit(self, at: Int) -> Bool { @word(at).bytes.any(byte => byte.is_digit()) }
 
+pub fn Tokens.is_listed_call_sign(self, at: Int) -> Bool {
+  @spans.get(at) is some(span) and @listed_starts.has(span.start)
+}
+
 // Whether a token is shaped like an amateur's call sign, or is any other that's in the directory.
 pub fn Tokens.is_call_sign(self, at: Int) -> Bool {
-  @spans.get(at) is some(span)
-    and (@listed_starts.has(span.start) or call_sign.has_usual_shape(@word(at)))
+  @is_listed_call_sign(at) or call_sign.has_usual_shape(@word(at))
 }
 
 // Whether a token begins inside a mail or web address.
@@ -162,9 +199,13 @@ fn Tokens.line_opened_by(self, at: Int) -> Int? {
   if @line_openers.get(line) == at { line } else { none }
 }
 
+pub fn Tokens.begins_line(self, at: Int) -> Bool { @line_opened_by(at) is not none }
+
+pub fn Tokens.begins_cell(self, at: Int) -> Bool { @cell_openers.has(at) }
+
 // Whether a token is on the same line as the one before it, with nothing but spaces between.
 pub fn Tokens.follows_only_spaces(self, at: Int) -> Bool {
-  @line_opened_by(at) is none
+  not @begins_line(at)
     and @spans.get(at - 1) is some(before)
     and @spans.get(at) is some(span)
     and @text[before.end..span.start].is_blank()
@@ -178,9 +219,7 @@ pub fn Tokens.follows_words(self, at: Int, words: Str) -> Bool {
 }
 
 pub fn Tokens.begins_capitalized_line(self, at: Int) -> Bool {
-  @line_opened_by(at) is not none
-    and @spans.get(at) is some(span)
-    and @text[span.start] is 'A'..='Z'
+  @begins_line(at) and @spans.get(at) is some(span) and @text[span.start] is 'A'..='Z'
 }
 
 fn Tokens.begins_with_frequency(self, opener: Int) -> Bool {

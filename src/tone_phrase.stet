@@ -5,16 +5,17 @@ import ./tokens { Tokens }
 import ./tone { Tone }
 import ./verdict { Statement }
 
+// Returns the word before a label, unless it's in another cell of a table.
+fn word_before(tokens: Tokens, label: Int) -> Str {
+  if tokens.begins_cell(label) { "" } else { tokens.word(label - 1) }
+}
+
 // Whether a label is about something else, as in "no tone", "courtesy tone" or a PL-259 plug.
 fn is_not_an_access_tone(tokens: Tokens, label: Int) -> Bool {
-  before = if tokens.word(label - 1) == "-" and tokens.is_attached(label - 1) {
-    label - 2
-  } else {
-    label - 1
-  }
-
+  is_hyphenated = word_before(tokens, label) == "-" and tokens.is_attached(label - 1)
+  before = word_before(tokens, if is_hyphenated { label - 1 } else { label })
   after = if tokens.word(label + 1) is "-" | "\u{2014}" { label + 2 } else { label + 1 }
-  tokens.word(before) is "no" | "courtesy" | "touch" | "dtmf"
+  before is "no" | "courtesy" | "touch" | "dtmf"
     or (tokens.word(label) == "pl"
       and tokens.is_attached(after)
       and tokens.word(after) is "258" | "259" | "259s")
@@ -87,7 +88,7 @@ fn label_first(tokens: Tokens, start: Int, end: Int, kind: tone.Kind) -> Phrase?
 }
 
 // Returns where the words that describe a label begin, as in "sub-audible access tone".
-fn description_start(tokens: Tokens, label: Int) -> Int {
+pub fn description_start(tokens: Tokens, label: Int) -> Int {
   at = if tokens.word(label - 1) == "access" { label - 1 } else { label }
   if tokens.has_words(at - 3, ["sub", "-", "audible"]) { return at - 3 }
   if tokens.word(at - 1) == "subaudible" { at - 1 } else { at }
@@ -159,7 +160,7 @@ pub fn at_label(tokens: Tokens, at: Int, free: Int) -> Phrase? {
       and is_reading(
         tokens,
         found.value_at,
-        if tokens.word(at - 1) == "digital" {
+        if word_before(tokens, at) == "digital" {
           :dpl
         } else if called_for == :dpl and not ends_mixed_label(tokens, at, free) {
           :dpl
@@ -182,7 +183,7 @@ pub fn at_label(tokens: Tokens, at: Int, free: Int) -> Phrase? {
 
   var kind = label_kind
   if ends_mixed_label(tokens, at, free) { kind = :either }
-  if tokens.word(at - 1) == "digital" { kind = :dpl }
+  if word_before(tokens, at) == "digital" { kind = :dpl }
 
   end = label_end(tokens, at)
   is_in_hertz = kind != :dpl and tokens.has_words(end, hertz_heading)
