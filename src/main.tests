@@ -1749,3 +1749,38 @@ test "one field's answer doesn't change the next field" with scenarios {
     },
   )
 }
+
+test "a repeater may be named twice between a label and its value" with scenarios {
+  note = """
+    The tone for K2XYZ on 147.000 is 103.5.
+
+    The offset for K2XYZ on 147.000 is minus.
+
+    The tone for N3QQ (444.500) is 146.2.
+
+    The tone for K2XYZ (147.000) is 88.5.
+
+    The tone for 146.940 (W1ABC) is 100.
+
+    The tone for the N3QQ repeater at 145.230 MHz is 146.2.
+    """
+  expected = """
+    == Contradictions ==
+
+    notes/2026-03-01.txt (2026-03-01)
+      Says "tone for K2XYZ on 147.000 is 103.5", but the directory has PL 88.5 for K2XYZ 147.000.
+      > The tone for K2XYZ on 147.000 is 103.5.
+
+    notes/2026-03-01.txt (2026-03-01)
+      Says "offset for K2XYZ on 147.000 is minus", but the directory has plus 600 kHz for K2XYZ 147.000.
+      > The offset for K2XYZ on 147.000 is minus.
+
+    notes/2026-03-01.txt (2026-03-01)
+      Says "tone for N3QQ (444.500) is 146.2", but the directory has PL 100.0 for N3QQ 444.500.
+      > The tone for N3QQ (444.500) is 146.2.
+
+    Claims in 1 document: 3 contradictions, 0 unreadable, 3 correct, 0 not checked.
+
+    """
+  expect_note(shared_call_sign, note, CommandResult { exit_code: 1, stdout: expected })
+}
