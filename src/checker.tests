@@ -38,6 +38,63 @@ test "a repeater that's named between a label and its value is the nearest" {
   expect verdicts("K2XYZ is fine, and the tone for W1ABC is 100.") == ["agrees W1ABC"]
 }
 
+fn outcomes(against: Checker, text: Str) -> List<(Statement, List<Repeater>)> {
+  against.check(text).map(finding => (finding.statement, finding.repeaters))
+}
+
+// Ways to pair two parts of a name, where # and % are the parts.
+const pairings: List<Text> = [
+  "# %",
+  "# on %",
+  "# at %",
+  "# @ %",
+  "#@%",
+  "# (%)",
+  "#, %",
+  "#, %,",
+  "#: %",
+  "#/%",
+  "# - %",
+  "#-%",
+  "# \u{2013} % \u{2013}",
+  "#'s %",
+  "the # repeater on %",
+  "#’s machine (%)",
+  "#\n(%)",
+]
+
+test "whatever pairs a call sign with a frequency also does between a label and its value" {
+  against = Checker(directory.read(shared_rows))
+  (call, output) =
+    each(("N3QQ", "444.500"), ("N3QQ/R", "145.23 MHz"), ("WQAB123", "462.7"), ("K9ZZZ", "147.330"))
+  for pairing in pairings {
+    for (first, second) in [(call, output), (output, call)] {
+      name = pairing.replace("#", first).replace("%", second)
+      for (label, value) in [
+        ("tone", "is 100"),
+        ("PL", "is now 146.2"),
+        ("tone", ": 88"),
+        ("offset", "is minus"),
+        ("shift", "is -0.6 at noon"),
+        ("offset", "is (-0.6 at noon"),
+      ] {
+        text = "K1A is up. The {label} for {name} {value}."
+        expect (text, outcomes(against, text))
+          == (text, outcomes(against, "K1A is up. {name} has {label} {value}."))
+      }
+    }
+  }
+}
+
+test "a value isn't taken for the second part of a name, nor that for a value" {
+  expect verdicts("The tone for W1ABC{each(": 146.2", " (146.2)", ": 146.2 (100 watts)")}")
+    == ["contradicts W1ABC"]
+  expect verdicts("The tone for W1ABC: 146.3") == ["unreadable W1ABC"]
+  expect verdicts("Ask about the tone for W1ABC (146.940).").is_empty()
+  expect verdicts("I like the tone on W1ABC, K2XYZ is 5 miles off.").is_empty()
+  expect wrong_offsets("Ask about the tone for K2XYZ on 147.000 (-600).") == ["minus 600 kHz"]
+}
+
 test "a claim about an unlisted repeater isn't held against the one before it" {
   expect verdicts("W1ABC is down, so use {each("147.33", "the K9ZZZ repeater")} with PL 88.5.")
     == ["no_repeater"]
@@ -596,6 +653,7 @@ table Lead     | text: Str                  | takes_words: Bool {
   linked       | "the shift is now"         | true
   set_at       | "the offset is set at"     | true
   with_subject | "the offset for K2XYZ is"  | true
+  with_pair    | "shift on K2XYZ at 147.0:" | true
   after_claim  | "the plus offset is"       | true
   frequency    | "147.000"                  | false
   megahertz    | "147.0 MHz"                | false
