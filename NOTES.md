@@ -94,6 +94,9 @@ Mentions
   and only `--all` shows it.
 - A call sign or a frequency that several repeaters share could mean any of them, and a claim has to be
   wrong for all of them. A call sign and a frequency side by side pick the repeater that has both.
+- Between a label and its value, a repeater may be named by a call sign and a repeater-band frequency that
+  are paired in any of the usual ways. A linking word such as "is" or ":" has to follow. In "the tone for
+  W1ABC: 146.2" the number is the tone, and in "the tone for W1ABC on 146.94 (-600)" it's an offset.
 - A frequency needs a decimal point. With under three decimals, it isn't one after a currency sign, or
   before "%" or a lower-case unit such as "feet".
 - A repeater's input frequency names it too, unless that's another's output. An unknown frequency

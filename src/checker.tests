@@ -479,8 +479,9 @@ test "in a list of call signs, a claim is about what its line alone would pick" 
 }
 
 test "a label's subject doesn't run on into the next row, unless the line is unfinished" {
-  expect verdicts("W1ABC minus shift on {each("146.940", "the repeater")}\nK2XYZ: 600 kHz offset")
-    == ["agrees W1ABC", "agrees K2XYZ"]
+  expect verdicts(
+    "W1ABC minus shift on {each("146.940", "the repeater", "146.940 at")}\nK2XYZ: 600 kHz offset"
+  ) == ["agrees W1ABC", "agrees K2XYZ"]
   expect verdicts("K2XYZ is up, and the tone for{each("", " the")}\nW1ABC is 88.5")
     == ["contradicts W1ABC"]
 }

@@ -165,13 +165,10 @@ fn at_cue(tokens: Tokens, cue: Cue, listed: Directory) -> Mention? {
   }
 }
 
-const name_joiners: List<Text> = cues.repeater_words
-  + ["(", ")", ",", ":", "/", "-", "\u{2013}", "'", "’", "s", "r", "mhz", "on", "at", "@"]
-
 // Whether two tokens are parts of one name, as in "W1ABC (146.94)" or "W1ABC/R on 146.94".
 fn are_one_name(tokens: Tokens, first: Int, second: Int) -> Bool {
   not tokens.begins_next_row(second)
-    and every at in first + 1..second { name_joiners.has(tokens.word(at)) }
+    and every at in first + 1..second { phrase.name_joiners.has(tokens.word(at)) }
 }
 
 // Whether `both` is what a name means, if its two parts by themselves mean `first` and `second`.

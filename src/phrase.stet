@@ -3,6 +3,7 @@ import ./cues
 import ./forms
 import ./offset
 import ./tokens { Tokens }
+import ./tone
 import ./verdict { Statement }
 
 // The phrase is the tokens `start..end`. Its value begins at `value_at`, which decides the mention
@@ -37,12 +38,13 @@ pub fn is_preposition(word: Str) -> Bool { word is "for" | "on" | "of" | "at" }
 
 fn is_determiner(word: Str) -> Bool { word is "the" | "our" | "this" | "that" }
 
-fn is_part_of_subject(tokens: Tokens, at: Int) -> Bool {
-  // A subject ends with its row of a list, unless it hasn't named anything yet.
-  if tokens.begins_next_row(at) {
-    return is_preposition(tokens.word(at - 1)) or is_determiner(tokens.word(at - 1))
-  }
+// A subject that begins at `start` ends with its row of a list, unless it hasn't named anything
+// yet.
+fn leaves_row(tokens: Tokens, start: Int, at: Int) -> Bool {
+  tokens.begins_next_row(at) and any each in start..at { not is_determiner(tokens.word(each)) }
+}
 
+fn is_part_of_subject(tokens: Tokens, at: Int) -> Bool {
   word = tokens.word(at)
   is_determiner(word)
     or word is "mhz" | "/" | "r"
@@ -51,16 +53,72 @@ fn is_part_of_subject(tokens: Tokens, at: Int) -> Bool {
     or tokens.is_band_frequency(at)
 }
 
+// What may stand between the two parts of a name, as in "W1ABC (146.94)" or "W1ABC/R on 146.94".
+pub const name_joiners: List<Text> = cues.repeater_words
+  + ["(", ")", ",", ":", "/", "-", "\u{2013}", "'", "’", "s", "r", "mhz", "on", "at", "@"]
+
+fn is_part_of_pair(tokens: Tokens, at: Int) -> Bool {
+  is_part_of_subject(tokens, at) or name_joiners.has(tokens.word(at))
+}
+
+// A dash that's against the name is a sign, as in "146.94-".
+fn closes_pair(tokens: Tokens, at: Int) -> Bool {
+  tokens.word(at) is ")" | "," | "'" | "’" | "s"
+    or (tokens.word(at) is "-" | "\u{2013}" and not tokens.is_attached(at))
+}
+
+// Returns the token after a subject that has both a call sign and a frequency, if one is at
+// `start`.
+fn pair_end(tokens: Tokens, start: Int) -> Int? {
+  var at = start, has_call_sign = false, has_frequency = false
+  while not (has_call_sign and has_frequency) {
+    is_value = tokens.word(at - 1) == ":" and tone.read(tokens.word(at), :pl) is not none
+    if is_value or leaves_row(tokens, start, at) or not is_part_of_pair(tokens, at) { return none }
+
+    if tokens.is_call_sign(at) { has_call_sign = true }
+    if tokens.is_band_frequency(at) { has_frequency = true }
+    at += 1
+  }
+
+  while (is_part_of_subject(tokens, at) or closes_pair(tokens, at))
+      and not leaves_row(tokens, start, at) {
+    at += 1
+  }
+
+  at
+}
+
+fn subject_end(tokens: Tokens, start: Int) -> Int {
+  var at = start
+  while is_part_of_subject(tokens, at) and not leaves_row(tokens, start, at) { at += 1 }
+  at
+}
+
+// Returns the place of the value in "is 88.5", which needs at least one linking word.
+fn linked_value(tokens: Tokens, from: Int) -> Int? {
+  at = skip_links(tokens, from)
+  if from < at and (tokens.has_digit(at) or offset.signs.has(tokens.word(at))) { at } else { none }
+}
+
+// Returns the place of the value after a subject, as in "the W1ABC repeater on 146.94 is 88.5".
+fn value_after_subject(tokens: Tokens, start: Int) -> Int? {
+  pair = pair_end(tokens, start)
+  if pair is some(end) and linked_value(tokens, end) is some(at) { return at }
+
+  end = subject_end(tokens, start)
+  at = try linked_value(tokens, end)
+
+  // The brackets of "W1ABC (146.94)" hold part of the name, even if no value follows.
+  is_name = pair is some(after) and tokens.word(after - 1) == ")" and tokens.is_clear_frequency(at)
+  if start < end and not is_name { at } else { none }
+}
+
 // Returns where a label's value would be, given the token after the label. That's past any words
 // such as "is now" or "for the W1ABC repeater is".
 pub fn value_position(tokens: Tokens, after_label: Int) -> Int {
-  if is_preposition(tokens.word(after_label)) {
-    var after_subject = after_label + 1
-    while is_part_of_subject(tokens, after_subject) { after_subject += 1 }
-
-    at = skip_links(tokens, after_subject)
-    is_value = tokens.has_digit(at) or offset.signs.has(tokens.word(at))
-    if after_label + 1 < after_subject < at and is_value { return at }
+  if is_preposition(tokens.word(after_label))
+      and value_after_subject(tokens, after_label + 1) is some(at) {
+    return at
   }
 
   skip_links(tokens, after_label)
@@ -71,11 +129,15 @@ pub fn label_position(tokens: Tokens, value_at: Int) -> Int {
   var at = value_at - 1
   while is_link(tokens, at) { at -= 1 }
 
-  var before_subject = at
-  while is_part_of_subject(tokens, before_subject) { before_subject -= 1 }
+  var before = at
+  while is_part_of_pair(tokens, before) { before -= 1 }
 
-  has_subject = before_subject < at < value_at - 1 and is_preposition(tokens.word(before_subject))
-  if has_subject { before_subject - 1 } else { at }
+  // "On" and "at" have been passed, since they also join a pair.
+  label = if is_preposition(tokens.word(before)) { before - 1 } else { before }
+  has_subject = label + 1 < at < value_at - 1
+    and is_preposition(tokens.word(label + 1))
+    and (pair_end(tokens, label + 2) else subject_end(tokens, label + 2)) == at + 1
+  if has_subject { label } else { at }
 }
 
 const past_markers: List<Text> = [

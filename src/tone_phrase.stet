@@ -75,6 +75,11 @@ fn label_first(tokens: Tokens, start: Int, end: Int, kind: tone.Kind) -> Phrase?
   }
 
   var value_at = phrase.value_position(tokens, end)
+
+  // In "the tone for W1ABC on 146.94 (-600)", the dash is a sign.
+  has_subject = phrase.is_preposition(tokens.word(end)) and value_at > end + 1
+  if has_subject and offset_phrase.is_signed_size(tokens, value_at) { return none }
+
   if tokens.word(value_at) is "-" | "\u{2013}" | "\u{2014}" { value_at += 1 }
   if not is_value(tokens, value_at) { return none }
   if tokens.word(start - 1) == "from" { value_at = new_value(tokens, value_at) else value_at }
