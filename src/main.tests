@@ -1784,3 +1784,46 @@ test "a repeater may be named twice between a label and its value" with scenario
     """
   expect_note(shared_call_sign, note, CommandResult { exit_code: 1, stdout: expected })
 }
+
+test "a direction is read after a size, or before brackets or a hyphen" with scenarios {
+  note = """
+    K2XYZ offset is 600 kHz minus.
+
+    K2XYZ has a negative (-) 600 kHz offset.
+
+    K2XYZ has a minus-600 kHz offset.
+
+    K2XYZ has a minus (-) offset.
+
+    W1ABC offset is 600 kHz plus.
+
+    W1ABC offset is 600 kHz plus a tone.
+    """
+  expected = """
+    == Contradictions ==
+
+    notes/2026-03-01.txt (2026-03-01)
+      Says "offset is 600 kHz minus", but the directory has plus 600 kHz for K2XYZ 147.000.
+      > K2XYZ offset is 600 kHz minus.
+
+    notes/2026-03-01.txt (2026-03-01)
+      Says "negative (-) 600 kHz offset", but the directory has plus 600 kHz for K2XYZ 147.000.
+      > K2XYZ has a negative (-) 600 kHz offset.
+
+    notes/2026-03-01.txt (2026-03-01)
+      Says "minus-600 kHz offset", but the directory has plus 600 kHz for K2XYZ 147.000.
+      > K2XYZ has a minus-600 kHz offset.
+
+    notes/2026-03-01.txt (2026-03-01)
+      Says "minus (-) offset", but the directory has plus 600 kHz for K2XYZ 147.000.
+      > K2XYZ has a minus (-) offset.
+
+    notes/2026-03-01.txt (2026-03-01)
+      Says "offset is 600 kHz plus", but the directory has minus 600 kHz for W1ABC 146.940.
+      > W1ABC offset is 600 kHz plus.
+
+    Claims in 1 document: 5 contradictions, 0 unreadable, 1 correct, 0 not checked.
+
+    """
+  expect_note(shared_call_sign, note, CommandResult { exit_code: 1, stdout: expected })
+}
