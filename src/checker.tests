@@ -723,6 +723,14 @@ test "a word that describes a tone doesn't hide the offset after it" {
     == ["minus 600 kHz"]
 }
 
+test "a direction after the size has to be on its line, and plus has to end its words" {
+  word = each("minus", "negative", "positive", "plus")
+  expect verdicts("W1ABC offset 600 kHz\n{word}.") == ["agrees W1ABC"]
+  expect verdicts("K2XYZ offset 600 kHz\n{word}.") == ["agrees K2XYZ"]
+  expect wrong_offsets("W1ABC offset 5 MHz {word}\nand on") == wrong_offsets("W1ABC {word} 5 MHz")
+  expect (wrong_offsets("W1ABC offset 5 MHz {word} and on") == ["5 MHz"]) == (word == "plus")
+}
+
 test "a signed number is no offset if it counts something" (lead: Lead) {
   next = each(" feet", "\nwatts", " Members", " more", "%", "°", ":30", "-10", "/8 wave")
   expect wrong_offsets("K2XYZ {lead.text} -5{next}").is_empty()

@@ -299,6 +299,44 @@ test "a sign in brackets after a size states what it would before the size" {
   }
 }
 
+// Ways to give a direction, where @ is its word, % is its sign and # is a size.
+const direction_wordings: List<Text> = [
+  "offset is # @",
+  "Offset: # @.",
+  "(shift # @) tonight",
+  "offset of #, @.",
+  "\"offset # @\" he said",
+  "a @ (%) # offset",
+  "a @(%) # shift",
+  "a @ [%] offset of #",
+  "a # @ (%) offset",
+  "a (%) # offset",
+  "a @-# offset",
+  "the offset is @-# these days",
+  "the offset is @ (%) # these days",
+  "Offset: @-#.",
+]
+
+test "a direction states the same wherever it's written" {
+  wording = each(direction_wordings)
+  for (word, sign) in [("minus", "-"), ("Negative", "\u{2212}"), ("plus", "+"), ("positive", "+")] {
+    for size in ["600", "600 kHz", "600k", "5 MHz", "0.6", "5"] {
+      // With no unit, only 600 is a size in front of a direction.
+      if wording.starts_with("a #") and size is "0.6" | "5" { continue }
+
+      text = wording.replace("@", word).replace("%", sign).replace("#", size)
+      expect (text, stated_in(text)) == (text, stated_in("offset {sign}{size}"))
+    }
+  }
+}
+
+test "a word after the size isn't a direction if it begins something else" {
+  next =
+    each("plus a tone", "plus *a* tone", "plus $5", "plus/minus", "minus or plus", ", minus a tone")
+  expect stated_in("offset 600 kHz {next}") == ["600 kHz"]
+  expect stated_in("offset 600 kHz minus 5 MHz") == ["600 kHz", "minus 5 MHz"]
+}
+
 test "a sign gives no direction unless it's alone, straight after a size that has none" {
   next = each("(+/-)", "(+ tax)", "(+", "(+]", ", (+)", "wide (+)")
   expect stated_in("offset 600 kHz {next}") == ["600 kHz"]
