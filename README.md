@@ -119,7 +119,7 @@ There are three limits:
 | Repeaters | `W1ABC`, `wØabc/r`, `146.94`, `146.940 MHz`, `W1ABC on 146.94` |
 | Repeaters that aren't in the directory | `147.33`, `K9ZZZ/R`, `K9ZZZ's 2m repeater`, `repeater K9ZZZ` |
 | Tones | `PL 100`, `CTCSS: 88.5 Hz`, `a 100 Hz tone`, `the tone for W1ABC is now 88.5`, `the tone for W1ABC (146.94) is 88.5`, `DPL 023`, `DCS D023N`, `CTCSS/DCS: 100`, `Tone (Hz): 103.5`, `a 103.5 Hz sub-audible tone`, `PL — 103.5` |
-| Offsets | `minus shift`, `plus 600`, `-600 kHz`, `a positive 5 MHz offset`, `offset is -0.6`, `146.94-`, `147.00 (+)`, `146.94 -0.6`, `PL 100 -0.6`, `offset is 600 kHz (+)` |
+| Offsets | `minus shift`, `plus 600`, `-600 kHz`, `a positive 5 MHz offset`, `offset is -0.6`, `146.94-`, `147.00 (+)`, `146.94 -0.6`, `PL 100 -0.6`, `offset is 600 kHz (+)`, `offset is 600 kHz minus`, `a minus (-) offset`, `a minus-600 kHz offset` |
 
 It matches phrases, and doesn't understand sentences: "no longer PL 100" counts as a claim of PL 100,
 and "It was -5." as an offset of minus 5 MHz, though "-5 degrees", "+5 dB" and "UTC -5" don't. So read
@@ -131,6 +131,10 @@ second is then ordinary text, and isn't listed as unreadable, as in "a 103.5 ton
 both can be read, or neither, the claim is the second, unless the first has Hz. So "a 103.5 tone 100
 feet up" counts as a claim of 100. 146.2 is both a tone and a frequency. Before a label it's a tone
 unless a readable one follows, so "the 146.2 tone board" counts as a claim of 146.2.
+
+A direction after an offset's size has to be on the same line, and "plus" has to come before punctuation or
+the line's end. So only the size is checked in "offset is 600 kHz plus a tone", but also in "offset is 600
+kHz plus on Sundays".
 
 Only a repeater's name may stand between "the tone for" and "is", so the tone isn't checked in "the tone
 for K2XYZ on 147.000+ is 103.5" or "the tone for K2XYZ on Mt. Tom is 103.5".

@@ -29,6 +29,8 @@ fn is_label(tokens: Tokens, at: Int) -> Bool { offset.labels.has(tokens.word(at)
 
 fn is_dash(tokens: Tokens, at: Int) -> Bool { tokens.word(at) is "-" | "\u{2013}" }
 
+fn is_time_zone(tokens: Tokens, at: Int) -> Bool { tokens.word(at) is "utc" | "gmt" }
+
 // Whether a token is a mark such as the one in 5-10 or 5:30.
 fn is_inside_number(tokens: Tokens, at: Int) -> Bool {
   tokens.is_mark(at)
@@ -64,9 +66,7 @@ fn amount_at(tokens: Tokens, at: Int) -> Amount? {
 
   // -0500 and "UTC -5" are time zones.
   if word.starts_with("0") and not word.has('.') { return none }
-  if unit is none
-      and offset.signs.has(tokens.word(at - 1))
-      and tokens.word(at - 2) is "utc" | "gmt" {
+  if unit is none and offset.signs.has(tokens.word(at - 1)) and is_time_zone(tokens, at - 2) {
     return none
   }
 
@@ -120,6 +120,19 @@ fn is_usual_size(tokens: Tokens, at: Int) -> Bool {
   usual_sizes.has(amount.size) and not marks_other_quantity(tokens, amount.end)
 }
 
+// Returns the token after a sign. A word takes in the "(-)" of "minus (-) offset" and the hyphen of
+// "minus-600", if a label or a size comes next.
+fn sign_end(tokens: Tokens, at: Int) -> Int {
+  if tokens.is_mark(at) or is_time_zone(tokens, at - 1) { return at + 1 }
+
+  is_repeated = bracketed_sign(tokens, at + 1) == offset.signs.get(tokens.word(at))
+  is_hyphenated =
+    is_dash(tokens, at + 1) and tokens.is_attached(at + 1) and tokens.is_attached(at + 2)
+  end = if is_repeated { at + 4 } else if is_hyphenated { at + 2 } else { return at + 1 }
+  leads_on = is_label(tokens, end) or is_usual_size(tokens, end) or is_marked_size(tokens, end)
+  if leads_on { end } else { at + 1 }
+}
+
 // Whether the sign at `at` belongs to a usual size, as in "-0.6" or "is minus 5".
 pub fn is_signed_size(tokens: Tokens, at: Int) -> Bool {
   if not offset.signs.has(tokens.word(at)) { return false }
@@ -130,7 +143,7 @@ pub fn is_signed_size(tokens: Tokens, at: Int) -> Bool {
     phrase.is_link(tokens, lead_end(tokens, at) - 1)
   }
 
-  is_sign and is_usual_size(tokens, at + 1)
+  is_sign and is_usual_size(tokens, sign_end(tokens, at))
 }
 
 // A long dash isn't a sign, but the number at `at` in "88.5 tone—600" is no more a code for that.
@@ -178,6 +191,34 @@ fn bracketed_sign(tokens: Tokens, start: Int) -> Direction? {
   if is_bracketed { offset.signs.get(tokens.word(start + 1)) } else { none }
 }
 
+// Returns the direction in "600 kHz (+)" or "600 kHz minus", where the size ends just before `end`,
+// and the token after that direction.
+fn direction_after(tokens: Tokens, end: Int) -> (Direction, Int)? {
+  if bracketed_sign(tokens, end) is some(sign) { return (sign, end + 3) }
+
+  at = if tokens.word(end) == "," { end + 1 } else { end }
+  has_own_size = likely_amount_at(tokens, at + 1) is not none
+  if tokens.is_mark(at) or tokens.begins_line(at) or has_own_size { return none }
+
+  // "Plus" may mean "and", and any word after a comma may begin something else.
+  is_last = tokens.ends_line_or_quote(at) or (tokens.is_mark(at + 1) and is_ending(tokens, at + 1))
+  if (tokens.word(at) == "plus" or at > end) and not is_last { return none }
+
+  (try sign_at(tokens, at), at + 1)
+}
+
+// Matches the "600 kHz" or "600 kHz minus" at `at`, for a phrase that begins at `start`.
+fn size_first(tokens: Tokens, start: Int, at: Int) -> Phrase? {
+  amount = try amount_at(tokens, at)
+  is_likely = likely_amount_at(tokens, at) is not none
+  if direction_after(tokens, amount.end) is some((direction, end))
+      and (is_likely or usual_sizes.has(amount.size)) {
+    return phrase_of(start, at, end, direction, amount.size)
+  }
+
+  if is_likely { phrase_of(start, at, amount.end, none, amount.size) } else { none }
+}
+
 fn phrase_of(
   start: Int,
   value_at: Int,
@@ -201,12 +242,13 @@ fn size_before(tokens: Tokens, at: Int, free: Int) -> (Int, Megahertz)? {
 
 // Matches "minus shift", which may have its size on either side.
 fn sign_and_label(tokens: Tokens, at: Int, free: Int, direction: Direction) -> Phrase {
+  end = sign_end(tokens, at) + 1
   if size_before(tokens, at, free) is some((start, size)) {
-    return phrase_of(start, start, at + 2, direction, size)
+    return phrase_of(start, start, end, direction, size)
   }
 
-  size_at = phrase.value_position(tokens, at + 2)
-  amount = likely_amount_at(tokens, size_at) else return phrase_of(at, at, at + 2, direction, none)
+  size_at = phrase.value_position(tokens, end)
+  amount = likely_amount_at(tokens, size_at) else return phrase_of(at, at, end, direction, none)
   phrase_of(at, size_at, amount.end, direction, amount.size)
 }
 
@@ -222,13 +264,14 @@ pub fn at_sign(tokens: Tokens, at: Int, free: Int, tone_end: Int?) -> Phrase? {
     sign_at(tokens, at)
   }
 
-  if is_label(tokens, at + 1) { return sign_and_label(tokens, at, free, direction) }
+  next = sign_end(tokens, at)
+  if is_label(tokens, next) { return sign_and_label(tokens, at, free, direction) }
 
-  if amount_at(tokens, at + 1) is some(amount) and is_label(tokens, amount.end) {
+  if amount_at(tokens, next) is some(amount) and is_label(tokens, amount.end) {
     return phrase_of(at, at, amount.end + 1, direction, amount.size)
   }
 
-  likely = if is_plain { amount_at(tokens, at + 1) } else { likely_amount_at(tokens, at + 1) }
+  likely = if is_plain { amount_at(tokens, next) } else { likely_amount_at(tokens, next) }
   if likely is some(amount) { return phrase_of(at, at, amount.end, direction, amount.size) }
 
   // As in "146.94-", "147.00 (+)" or "146.94, minus, PL 100".
@@ -250,7 +293,7 @@ pub fn at_label(tokens: Tokens, at: Int, free: Int) -> Phrase? {
   // "-600" needs no label, so it's left to be found and quoted by its sign.
   is_plain = is_signed_size(tokens, value_at) and tokens.word(value_at + 1) != "600"
   if direction is not none
-      and amount_at(tokens, value_at + 1) is some(amount)
+      and amount_at(tokens, sign_end(tokens, value_at)) is some(amount)
       and (is_plain or amount.has_unit or is_ending(tokens, amount.end)) {
     return phrase_of(at, value_at, amount.end, direction, amount.size)
   }
@@ -262,7 +305,11 @@ pub fn at_label(tokens: Tokens, at: Int, free: Int) -> Phrase? {
     return phrase_of(before?.0 else at, value_at, value_at + 1, direction, before?.1)
   }
 
-  if before is some((start, size)) { return phrase_of(start, start, at + 1, none, size) }
+  if before is some((start, size)) {
+    // As in "a (+) 600 kHz offset".
+    sign = if start - 3 >= free { bracketed_sign(tokens, start - 3) } else { none }
+    return phrase_of(if sign is none { start } else { start - 3 }, start, at + 1, sign, size)
+  }
 
   // As in "600 kHz (+) offset".
   if bracketed_sign(tokens, at - 3) is some(sign)
@@ -272,7 +319,5 @@ pub fn at_label(tokens: Tokens, at: Int, free: Int) -> Phrase? {
 
   // A dash with a space after it only separates the label from its value.
   size_at = if direction is none and is_dash(tokens, value_at) { value_at + 1 } else { value_at }
-  amount = try likely_amount_at(tokens, size_at)
-  sign = bracketed_sign(tokens, amount.end)
-  phrase_of(at, size_at, if sign is none { amount.end } else { amount.end + 3 }, sign, amount.size)
+  size_first(tokens, at, size_at)
 }

@@ -203,6 +203,12 @@ pub fn Tokens.begins_line(self, at: Int) -> Bool { @line_opened_by(at) is not no
 
 pub fn Tokens.begins_cell(self, at: Int) -> Bool { @cell_openers.has(at) }
 
+// Whether a token is the last of its line or its cell, or of some quoted or emphasized words.
+pub fn Tokens.ends_line_or_quote(self, at: Int) -> Bool {
+  is_closed = not @is_attached(at + 1) and @text.get(@spans[at].end) != ' '
+  is_closed or @begins_line(at + 1) or @begins_cell(at + 1)
+}
+
 // Whether a token is on the same line as the one before it, with nothing but spaces between.
 pub fn Tokens.follows_only_spaces(self, at: Int) -> Bool {
   not @begins_line(at)
