@@ -1827,3 +1827,87 @@ test "a direction is read after a size, or before brackets or a hyphen" with sce
     """
   expect_note(shared_call_sign, note, CommandResult { exit_code: 1, stdout: expected })
 }
+
+test "a change to a wrong value is listed, however the old one is written" with scenarios {
+  note = """
+    K2XYZ changed from a PL of 88.5 to 103.5.
+
+    K2XYZ changed from an 88.5 Hz tone to 107.2.
+
+    K2XYZ changed from PL 88.5 back to 67.
+
+    K2XYZ changed from plus offset to minus.
+
+    K2XYZ changed from +600 to minus.
+
+    The W1ABC tone will change from 100 to 103.5.
+
+    The W1ABC tone is changing to 107.2.
+
+    K2XYZ benefits from a 103.5 Hz tone to keep out noise.
+    """
+  expected = """
+    == Contradictions ==
+
+    notes/2026-03-01.txt (2026-03-01)
+      Says "PL of 88.5 to 103.5", but the directory has PL 88.5 for K2XYZ 147.000.
+      > K2XYZ changed from a PL of 88.5 to 103.5.
+
+    notes/2026-03-01.txt (2026-03-01)
+      Says "88.5 Hz tone to 107.2", but the directory has PL 88.5 for K2XYZ 147.000.
+      > K2XYZ changed from an 88.5 Hz tone to 107.2.
+
+    notes/2026-03-01.txt (2026-03-01)
+      Says "PL 88.5 back to 67", but the directory has PL 88.5 for K2XYZ 147.000.
+      > K2XYZ changed from PL 88.5 back to 67.
+
+    notes/2026-03-01.txt (2026-03-01)
+      Says "plus offset to minus", but the directory has plus 600 kHz for K2XYZ 147.000.
+      > K2XYZ changed from plus offset to minus.
+
+    notes/2026-03-01.txt (2026-03-01)
+      Says "+600 to minus", but the directory has plus 600 kHz for K2XYZ 147.000.
+      > K2XYZ changed from +600 to minus.
+
+    notes/2026-03-01.txt (2026-03-01)
+      Says "tone will change from 100 to 103.5", but the directory has PL 100.0 for W1ABC 146.940.
+      > The W1ABC tone will change from 100 to 103.5.
+
+    notes/2026-03-01.txt (2026-03-01)
+      Says "tone is changing to 107.2", but the directory has PL 100.0 for W1ABC 146.940.
+      > The W1ABC tone is changing to 107.2.
+
+    notes/2026-03-01.txt (2026-03-01)
+      Says "103.5 Hz tone", but the directory has PL 88.5 for K2XYZ 147.000.
+      > K2XYZ benefits from a 103.5 Hz tone to keep out noise.
+
+    Claims in 1 document: 8 contradictions, 0 unreadable, 0 correct, 0 not checked.
+
+    """
+  expect_note(shared_call_sign, note, CommandResult { exit_code: 1, stdout: expected })
+}
+
+test "a change to the right value isn't corrected" with scenarios {
+  note = """
+    K2XYZ changed from a PL of 100 to 88.5.
+
+    K2XYZ changed from a 100 Hz tone to 88.5 Hz.
+
+    K2XYZ changed from the 100 Hz tone to the 88.5 Hz tone.
+
+    K2XYZ changed from PL 100 tone to PL 88.5 tone.
+
+    K2XYZ changed from 100 Hz PL to 88.5.
+
+    K2XYZ changed from PL 100 back to PL 88.5.
+
+    K2XYZ changed from negative offset to positive.
+
+    The K2XYZ tone changes from 100 to 88.5 in June.
+    """
+  expected = """
+    Claims in 1 document: 0 contradictions, 0 unreadable, 8 correct, 0 not checked.
+
+    """
+  expect_note(shared_call_sign, note, CommandResult { stdout: expected })
+}
