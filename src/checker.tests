@@ -526,6 +526,148 @@ test "a change is judged as its new value alone would be" {
   expect_new_value_alone(offset_changes, ["plus", "minus"], "offset is")
 }
 
+// Ways to write a tone, where # is its value. The bare ones are no claim by themselves.
+const labeled_tones: List<Text> = [
+  "PL #",
+  "a PL of #",
+  "PL # Hz",
+  "PL # tone",
+  "PL-#",
+  "PL (#)",
+  "a # Hz tone",
+  "# Hz PL",
+  "the # Hz sub-audible tone",
+  "its old PL tone of #",
+  "the usual CTCSS #",
+  "a # PL",
+  "a # tone",
+]
+
+const bare_tones: List<Text> = ["#", "# Hz"]
+
+// Ways to write an offset, where # is its direction's word and % is its sign.
+const labeled_offsets: List<Text> = [
+  "%600",
+  "# 600",
+  "%5 MHz",
+  "# offset",
+  "a # shift",
+  "the old # 600 kHz offset",
+  "a 5 MHz # offset",
+  "an offset of %0.6",
+  "a # (%) offset",
+  "a 5 MHz offset",
+  "offset 600 kHz (%)",
+]
+
+const bare_offsets: List<Text> = ["#", "600 kHz", "600 kHz #", "%0.6"]
+
+// Ways to join the two, where # is the old one and @ is the new one.
+const change_frames: List<Text> = [
+  "changed from # to @",
+  "went from # back to @",
+  "will move from #, over to @",
+  "changed from\n#\nto\n@",
+  "switched to @ from #",
+]
+
+// Expects just the claim that "LABEL is" makes of the new value, and then the one that follows it.
+fn expect_change(against: Checker, frame: Str, before: Str, after: Str, label: Str) {
+  text = "W1ABC {frame.replace("#", before).replace("@", after)}. Use -1.6 MHz."
+  expect (text, outcomes(against, text))
+    == (text, outcomes(against, "W1ABC {label} is {after}. Use -1.6 MHz."))
+}
+
+test "a change of tone is judged by its new value, however each is written" {
+  against = Checker(directory.read(rows))
+  (frame, (first, second)) =
+    (each(change_frames), each(("88.5", "100"), ("146.2", "103.5"), ("146.3", "146.2")))
+  for old_form in labeled_tones + bare_tones {
+    for new_form in labeled_tones + bare_tones {
+      // Nothing says that a bare number is a tone if the new one is bare too, or if it's only a
+      // frequency.
+      if bare_tones.has(old_form) and (bare_tones.has(new_form) or first == "146.3") { continue }
+
+      expect_change(
+        against,
+        frame,
+        old_form.replace("#", first),
+        new_form.replace("#", second),
+        "PL",
+      )
+    }
+  }
+}
+
+test "so is a change of offset" {
+  against = Checker(directory.read(rows))
+  frame = each(change_frames)
+  (first, second) = each((("plus", "+"), ("minus", "-")), (("negative", "-"), ("positive", "+")))
+  for old_form in labeled_offsets {
+    for new_form in labeled_offsets + bare_offsets {
+      before = old_form.replace("#", first.0).replace("%", first.1)
+      after = new_form.replace("#", second.0).replace("%", second.1)
+      expect_change(
+        against,
+        frame,
+        before,
+        after,
+        if bare_offsets.has(new_form) { "offset" } else { "it" },
+      )
+    }
+  }
+}
+
+test "each form of the verb reads as changed does, after a label or after the old value" {
+  against = Checker(directory.read(rows))
+  verb = each("changed", "changes", "will change", "is changing", "has been changed")
+  for before in ["88.5", "146.2", "the old 146.3 Hz", "a PL of 100", "none"] {
+    for after in ["100", "103.5", "88"] {
+      expect_change(against, "tone {verb} from # to @", before, after, "PL")
+      expect_change(against, "tone for W1ABC {verb} to @", before, after, "PL")
+    }
+  }
+
+  for before in ["PL 100", "PL 146.2", "PL 88.5 tone", "88.5 Hz tone"] {
+    for after in ["100", "103.5", "88", "PL 100", "a 103.5 Hz tone"] {
+      expect_change(against, "# {verb} to @", before, after, "PL")
+    }
+  }
+
+  for after in ["minus", "+600", "plus 5 MHz"] {
+    expect_change(against, "offset {verb} from # to @", "the usual 600 kHz", after, "offset")
+    expect_change(against, "# {verb} back to @", "+600 offset", after, "offset")
+  }
+}
+
+test "an old value that's no claim by itself still makes a change" {
+  expect verdicts("K2XYZ changed from {each("+0.6", "plus 5")} to {each("minus", "-0.6")} today")
+    == ["contradicts K2XYZ"]
+  expect verdicts("K2XYZ went from +0.6 to minus last week") == ["contradicts K2XYZ"]
+  expect verdicts("K2XYZ went from {each("-5 to +5 overnight", "positive to negative")}").is_empty()
+}
+
+test "a tone and an offset may change together, or to none" {
+  expect verdicts("W1ABC went from PL 88.5 and +600 to {each("PL 100", "100")} and -600.")
+    == ["agrees W1ABC", "agrees W1ABC"]
+  expect verdicts("W1ABC went from {each("PL 88.5 to no tone", "+600 to simplex")}.").is_empty()
+}
+
+test "a claim between from and to stands if no new value follows" {
+  said = each("a 103.5 Hz tone", "PL 103.5", "a +600 offset")
+  next =
+    each("to keep out noise", "to 30 miles", "up to 50 km", "to the 440 machine", "to the hill")
+  expect verdicts("W1ABC benefits from {said} {next}.") == ["contradicts W1ABC"]
+}
+
+test "nor is it a change from a tone to an offset, or from one repeater's tone to another's" {
+  expect verdicts("W1ABC went from PL 88.5 to plus shift")
+    == ["contradicts W1ABC", "contradicts W1ABC"]
+  expect verdicts("Go from {each("146.94", "W1ABC")} PL 88.5 to {each("147.0", "K2XYZ")} DPL 023")
+    == ["contradicts W1ABC", "agrees K2XYZ"]
+  expect verdicts("W1ABC has PL 88.5, and the net changed to 7 pm") == ["contradicts W1ABC"]
+}
+
 test "a move to another frequency isn't a change of tone" {
   expect verdicts("W1ABC went from PL 88.5 to 147.000, DPL 023")
     == ["contradicts W1ABC", "agrees K2XYZ"]
