@@ -32,6 +32,8 @@
     its repeater.
 17. In a form, another field's one-word answer never changes the verdict on "Tone: 103.5" or any such
     field, unless it names a repeater.
+18. In a change from one tone or offset to another, the old value never decides the verdict. "Changes" below
+    says which wordings are known as one.
 
 ## Other rules
 Tones
@@ -54,8 +56,6 @@ Tones
   unit or "offset" after it. So "88.5 tone -600" and "023 DCS 600 kHz" each give the first tone.
 - A tone that has a label in front also takes the label after it only if that's the word "tone". So "a PL
   103.5 tone 7 days a week" is one claim, while "PL 100 DPL 089" lists its unreadable tone.
-- In "tone changed from 100 to 88.5" or "from PL 100 to PL 88.5", only the new value is a claim, and the
-  old one isn't a frequency. The same goes for offsets.
 - Any tone contradicts a directory's `none`.
 
 Offsets
@@ -87,6 +87,23 @@ Offsets
   aren't directions. Such a dash doesn't hide a sign after it, so "W1ABC - -600" is a claim.
 - An offset label with a value on each side gives one claim. In "600 kHz offset minus" that has both,
   and in "5 MHz offset (-600)" it's the second.
+
+Changes
+- In "from OLD to NEW", "to NEW from OLD" and "OLD changed to NEW", only the new value is a claim, and an old
+  tone isn't a frequency. The two have to be both tones or both offsets. A change to "no tone", "none" or
+  "simplex" gives no claim.
+- Either value may follow a word such as "a", "the", "its" or "old", and one other word after that. The old
+  one may follow its repeater's name, and "back", "over", "up" or "down" may come before "to".
+- A new value that's a claim by itself is quoted by itself. Any other is quoted with the old one, and an
+  offset's is read as after "the offset is". It takes neither its size nor its direction from the old one.
+- Such a tone is of the old label's kind, unless it has a decimal point, Hz or D. So "from PL 88.5 to 103"
+  is unreadable, and "from DPL 023 to 103.5" is PL 103.5.
+- A number with a word such as "miles" after it isn't a new value, and nor is a clear frequency. After
+  "up to" or "to the", a number has to be a table tone, or have a unit or a label.
+- An old "+5" or "+0.6", with no label, only makes a change after a form of "change", or before a bare
+  direction. So "went from -5 to +5 overnight" gives no claim.
+- "Changes" links a label to its value as "changed" does. So do "change" and "changing" after another
+  linking word, as in "will change" and "is changing".
 
 Mentions
 - A repeater that isn't in the directory is a mention too, so that its claims aren't held against the

@@ -120,6 +120,7 @@ There are three limits:
 | Repeaters that aren't in the directory | `147.33`, `K9ZZZ/R`, `K9ZZZ's 2m repeater`, `repeater K9ZZZ` |
 | Tones | `PL 100`, `CTCSS: 88.5 Hz`, `a 100 Hz tone`, `the tone for W1ABC is now 88.5`, `the tone for W1ABC (146.94) is 88.5`, `DPL 023`, `DCS D023N`, `CTCSS/DCS: 100`, `Tone (Hz): 103.5`, `a 103.5 Hz sub-audible tone`, `PL — 103.5` |
 | Offsets | `minus shift`, `plus 600`, `-600 kHz`, `a positive 5 MHz offset`, `offset is -0.6`, `146.94-`, `147.00 (+)`, `146.94 -0.6`, `PL 100 -0.6`, `offset is 600 kHz (+)`, `offset is 600 kHz minus`, `a minus (-) offset`, `a minus-600 kHz offset` |
+| Changes, where only the new value counts | `from a PL of 88.5 to 103.5`, `from plus offset back to minus`, `the tone will change from 100 to 103.5`, `to PL 103.5 from PL 88.5`, `the 88.5 Hz tone is changing to 103.5` |
 
 It matches phrases, and doesn't understand sentences: "no longer PL 100" counts as a claim of PL 100,
 and "It was -5." as an offset of minus 5 MHz, though "-5 degrees", "+5 dB" and "UTC -5" don't. So read
@@ -131,6 +132,11 @@ second is then ordinary text, and isn't listed as unreadable, as in "a 103.5 ton
 both can be read, or neither, the claim is the second, unless the first has Hz. So "a 103.5 tone 100
 feet up" counts as a claim of 100. 146.2 is both a tone and a frequency. Before a label it's a tone
 unless a readable one follows, so "the 146.2 tone board" counts as a claim of 146.2.
+
+A change is only known by "from" and "to", or by "changed to", with little but the values between. So the
+old value is still judged in "from PL 88.5 in March to 103.5", "was PL 88.5, now PL 103.5" and "PL 88.5 ->
+103.5". A number straight after that "to" is usually taken for the new value, so "benefits from a 103.5 Hz
+tone to 2m users" is listed as unreadable.
 
 A direction after an offset's size has to be on the same line, and "plus" has to come before punctuation or
 the line's end. So only the size is checked in "offset is 600 kHz plus a tone", but also in "offset is 600

@@ -93,6 +93,7 @@ test "a value isn't taken for the second part of a name, nor that for a value" {
   expect verdicts("Ask about the tone for W1ABC (146.940).").is_empty()
   expect verdicts("I like the tone on W1ABC, K2XYZ is 5 miles off.").is_empty()
   expect wrong_offsets("Ask about the tone for K2XYZ on 147.000 (-600).") == ["minus 600 kHz"]
+  expect wrong_offsets("The tone for 147.000- K2XYZ is 023.") == ["minus"]
 }
 
 test "a claim about an unlisted repeater isn't held against the one before it" {
@@ -534,6 +535,7 @@ const labeled_tones: List<Text> = [
   "PL # tone",
   "PL-#",
   "PL (#)",
+  "a PL set at #",
   "a # Hz tone",
   "# Hz PL",
   "the # Hz sub-audible tone",
@@ -647,6 +649,23 @@ test "an old value that's no claim by itself still makes a change" {
   expect verdicts("K2XYZ went from {each("-5 to +5 overnight", "positive to negative")}").is_empty()
 }
 
+test "the old value may come after its repeater's name" {
+  change = each(
+    "147.000+ to minus",
+    "147.000 (+) to 147.000 (-)",
+    "K2XYZ's DPL 023 to 025",
+    "147.000 PL 100 to 147.000 PL 88.5",
+  )
+  expect verdicts("It changed from {change}.") == ["contradicts K2XYZ"]
+}
+
+test "a bare new tone is of the old one's kind, unless it shows its own" {
+  expect verdicts("W1ABC went from DPL 023 to {each("100.0", "100 Hz")}") == ["agrees W1ABC"]
+  expect verdicts("K2XYZ went from {each("PL 100 to D023N", "DCS 025 to 023")}") == ["agrees K2XYZ"]
+  expect verdicts("W1ABC went from {each("PL 88.5 to 103", "DPL 023 to 89")}")
+    == ["unreadable W1ABC"]
+}
+
 test "a tone and an offset may change together, or to none" {
   expect verdicts("W1ABC went from PL 88.5 and +600 to {each("PL 100", "100")} and -600.")
     == ["agrees W1ABC", "agrees W1ABC"]
@@ -664,6 +683,8 @@ test "nor is it a change from a tone to an offset, or from one repeater's tone t
   expect verdicts("W1ABC went from PL 88.5 to plus shift")
     == ["contradicts W1ABC", "contradicts W1ABC"]
   expect verdicts("Go from {each("146.94", "W1ABC")} PL 88.5 to {each("147.0", "K2XYZ")} DPL 023")
+    == ["contradicts W1ABC", "agrees K2XYZ"]
+  expect verdicts("It went from 146.94 PL 88.5 to 147.0, DPL 023")
     == ["contradicts W1ABC", "agrees K2XYZ"]
   expect verdicts("W1ABC has PL 88.5, and the net changed to 7 pm") == ["contradicts W1ABC"]
 }

@@ -1,5 +1,5 @@
 // Finds where a form's fields begin, so that one's answer isn't read as part of the next.
-import ./offset
+import ./phrase
 import ./tokens { Tokens }
 import ./tone
 import ./tone_phrase
@@ -47,8 +47,7 @@ fn has_colon(tokens: Tokens, label: Int) -> Bool {
 // Returns where a field begins, if the token `label` is its label and it follows an answer or a
 // cell.
 pub fn field_start(tokens: Tokens, label: Int) -> Int? {
-  word = tokens.word(label)
-  if not tone.labels.has(word) and not offset.labels.has(word) { return none }
+  if not phrase.is_label(tokens.word(label)) { return none }
 
   start = tone_phrase.description_start(tokens, label)
   is_field = if has_colon(tokens, label) {

@@ -1,11 +1,10 @@
 // Finds the places where a paragraph names a repeater.
 import ./call_sign
+import ./changes
 import ./cues { Cue }
 import ./directory { Directory, Repeater }
-import ./offset
 import ./phrase
 import ./tokens { Tokens }
-import ./tone
 
 // `repeaters` are those that the token `at` could mean. It's empty for a repeater that isn't in the
 // directory, whose claims mustn't be held against the one that was named before it.
@@ -83,7 +82,7 @@ fn by_repeater_word(tokens: Tokens, at: Int, listed: Directory) -> Mention? {
 // Whether the token `at` begins "tone for K9ZZZ". Its cue may be a longer word, such as "plan".
 fn marks_repeater_after(tokens: Tokens, at: Int) -> Bool {
   word = tokens.word(at)
-  [word, word.trim_suffix("s")].any(label => tone.labels.has(label) or offset.labels.has(label))
+  [word, word.trim_suffix("s")].any(label => phrase.is_label(label))
     and phrase.is_preposition(tokens.word(at + 1))
 }
 
@@ -95,6 +94,8 @@ fn is_marked_as_input(tokens: Tokens, at: Int) -> Bool {
 }
 
 fn by_frequency(tokens: Tokens, at: Int, listed: Directory) -> Mention? {
+  if changes.is_old_tone(tokens, at) { return none }
+
   repeaters = listed.on_frequency(try tokens.frequency(at))
   if tokens.begins_next_row(at) { return Mention { at, repeaters } }
 
@@ -120,6 +121,7 @@ pub spec fn is_mention(tokens: Tokens, cue: Cue, listed: Directory, at: Int) -> 
   match cue.kind {
     :call_sign => at == cue.at and with_call_sign(tokens, at, listed) is not none
     :frequency => at == cue.at
+      and not changes.is_old_tone(tokens, at)
       and tokens.frequency(at) is some(value)
       and (not listed.on_frequency(value).is_empty()
         or tokens.begins_next_row(at)

@@ -2,6 +2,7 @@
 //
 // "Plus", "shift" and dashes are everyday English, so the less that a phrase says by itself, the
 // more is asked of its number and of the word after it.
+import ./changes { Change }
 import ./frequency { Megahertz }
 import ./offset { Direction, Offset }
 import ./phrase { Phrase }
@@ -103,7 +104,7 @@ fn lead_end(tokens: Tokens, sign: Int) -> Int {
 }
 
 // Whether the token at `at` shows that the number before it is some other quantity.
-fn marks_other_quantity(tokens: Tokens, at: Int) -> Bool {
+pub fn marks_other_quantity(tokens: Tokens, at: Int) -> Bool {
   // "+5/8" is a fraction, but "+5/100" gives a tone.
   if is_inside_number(tokens, at) {
     next = tokens.word(at + 1)
@@ -320,4 +321,37 @@ pub fn at_label(tokens: Tokens, at: Int, free: Int) -> Phrase? {
   // A dash with a space after it only separates the label from its value.
   size_at = if direction is none and is_dash(tokens, value_at) { value_at + 1 } else { value_at }
   size_first(tokens, at, size_at)
+}
+
+// Whether the token `at` begins an offset, even one that's too unusual to be a claim.
+pub fn begins_value(tokens: Tokens, at: Int) -> Bool {
+  offset.signs.has(tokens.word(at))
+    or is_usual_size(tokens, at)
+    or (amount_at(tokens, at) is some(amount)
+      and (amount.has_unit or is_ending(tokens, amount.end)))
+}
+
+// Matches "+600 to minus", where the new value is read as it would be after "the offset is".
+pub fn new_value(tokens: Tokens, change: Change) -> Phrase? {
+  (start, at) = (min(change.start, change.new_at), change.new_at)
+  direction = sign_at(tokens, at) else return size_first(tokens, start, at)
+  if amount_at(tokens, sign_end(tokens, at)) is some(amount)
+      and (is_signed_size(tokens, at) or amount.has_unit or is_ending(tokens, amount.end)) {
+    return phrase_of(start, at, amount.end, direction, amount.size)
+  }
+
+  is_alone = not tokens.has_digit(at + 1) or is_ending(tokens, at + 1)
+  if is_alone { phrase_of(start, at, at + 1, direction, none) } else { none }
+}
+
+// Whether the token `at` of an old value, which is no claim by itself, still shows that `new` is an
+// offset. It does in "changed from +5 to -5 today", but not in "went from -5 to +5 overnight".
+pub fn marks_old_offset(tokens: Tokens, at: Int, new: Phrase) -> Bool {
+  if is_label(tokens, at) { return true }
+
+  is_announced = phrase.is_change_verb(tokens.word(changes.wording_edge(tokens, at, -1) - 1))
+  is_direction = new.statement is :offset(stated) and stated.size is none
+  offset.signs.has(tokens.word(at))
+    and is_usual_size(tokens, at + 1)
+    and (is_announced or is_direction)
 }

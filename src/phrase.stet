@@ -1,4 +1,5 @@
 // A claim as it was written, and the grammar that tone and offset claims share.
+import ./changes
 import ./cues
 import ./forms
 import ./offset
@@ -13,12 +14,18 @@ pub data Phrase { start: Int, value_at: Int, end: Int, statement: Statement }
 // The words that may stand between a label and its value.
 const links: List<Text> = [
   ":", "=", "(", "is", "was", "of", "to", "now", "still", "remains", "will", "should", "be", "has",
-  "been", "set", "changed", "frequency", "code",
+  "been", "set", "changed", "changes", "frequency", "code",
 ]
 
+pub fn is_change_verb(word: Str) -> Bool { word is "change" | "changes" | "changed" | "changing" }
+
+// "Change" links in "the tone will change", but not in "the tone change".
 pub fn is_link(tokens: Tokens, at: Int) -> Bool {
-  links.has(tokens.word(at)) or (tokens.word(at - 1), tokens.word(at)) == ("set", "at")
+  (before, word) = (tokens.word(at - 1), tokens.word(at))
+  links.has(word) or (before, word) == ("set", "at") or (is_change_verb(word) and links.has(before))
 }
+
+pub fn is_label(word: Str) -> Bool { tone.labels.has(word) or offset.labels.has(word) }
 
 fn skip_links(tokens: Tokens, from: Int) -> Int {
   var at = from
@@ -28,6 +35,12 @@ fn skip_links(tokens: Tokens, from: Int) -> Int {
   if tokens.word(at) == "from" {
     for to in at + 2..=at + 4 {
       if tokens.word(to) == "to" { return to + 1 }
+    }
+
+    // A longer old value that has its own label is quoted from there.
+    to = changes.wording_edge(tokens, at, 1)
+    if tokens.word(to) == "to" and not any each in at..to { is_label(tokens.word(each)) } {
+      return to + 1
     }
   }
 
@@ -57,11 +70,19 @@ fn is_part_of_subject(tokens: Tokens, at: Int) -> Bool {
 pub const name_joiners: List<Text> = cues.repeater_words
   + ["(", ")", ",", ":", "/", "-", "\u{2013}", "'", "’", "s", "r", "mhz", "on", "at", "@"]
 
-fn is_part_of_pair(tokens: Tokens, at: Int) -> Bool {
-  is_part_of_subject(tokens, at) or name_joiners.has(tokens.word(at))
+// Whether a token is a dash such as the one in "146.94- W1ABC", which is a claim of its own.
+fn is_sign_suffix(tokens: Tokens, at: Int) -> Bool {
+  tokens.word(at) is "-" | "\u{2013}"
+    and tokens.is_attached(at)
+    and not tokens.is_attached(at + 1)
+    and not tokens.is_call_sign(at - 1)
 }
 
-// A dash that's against the name is a sign, as in "146.94-".
+fn is_part_of_pair(tokens: Tokens, at: Int) -> Bool {
+  is_part_of_subject(tokens, at)
+    or (name_joiners.has(tokens.word(at)) and not is_sign_suffix(tokens, at))
+}
+
 fn closes_pair(tokens: Tokens, at: Int) -> Bool {
   tokens.word(at) is ")" | "," | "'" | "’" | "s"
     or (tokens.word(at) is "-" | "\u{2013}" and not tokens.is_attached(at))
@@ -124,11 +145,16 @@ pub fn value_position(tokens: Tokens, after_label: Int) -> Int {
   skip_links(tokens, after_label)
 }
 
-// Returns where a value's label would be. That's back past the same words.
-pub fn label_position(tokens: Tokens, value_at: Int) -> Int {
+// Returns the last token before a value and its linking words.
+pub fn before_links(tokens: Tokens, value_at: Int) -> Int {
   var at = value_at - 1
   while is_link(tokens, at) { at -= 1 }
+  at
+}
 
+// Returns where a value's label would be. That's back past the same words as `value_position`.
+pub fn label_position(tokens: Tokens, value_at: Int) -> Int {
+  at = before_links(tokens, value_at)
   var before = at
   while is_part_of_pair(tokens, before) { before -= 1 }
 

@@ -33,7 +33,7 @@ fn word_at(text: Str, at: Int) -> Str { unicode.split_prefix_where(text[at..], i
 
 fn is_digit_at(text: Str, at: Int) -> Bool { text.get(at) is some('0'..='9') }
 
-fn is_unit(word: Str) -> Bool { word is "hz" | "khz" | "k" | "mhz" }
+pub fn is_unit(word: Str) -> Bool { word is "hz" | "khz" | "k" | "mhz" }
 
 // A number takes in one comma, so that 88,5 and 100,000 aren't mistaken for 88 and 100. But
 // 100,147.0 is a tone and then a frequency.
@@ -249,13 +249,6 @@ pub fn Tokens.begins_next_row(self, at: Int) -> Bool {
     or (@begins_with_call_sign(above) and @begins_with_call_sign(at))
 }
 
-// Whether a token is the old tone in "from 146.2 to 88.5" or "from PL 146.2 to PL 88.5".
-fn Tokens.is_old_tone(self, at: Int) -> Bool {
-  if @word(at + 1) != "to" or tone.read(@word(at), :pl) is none { return false }
-  tone.labels.has(@word(at - 1))
-    or (@word(at - 1) == "from" and (@has_digit(at + 2) or tone.labels.has(@word(at + 2))))
-}
-
 const measure_units: List<Text> = [
   "%", "°", "dollars", "feet", "foot", "ft", "meters", "metres", "miles", "watts", "volts", "ohms",
 ]
@@ -276,7 +269,7 @@ fn Tokens.is_quantity(self, at: Int) -> Bool {
 // Returns the value of a number that's written as a frequency is: with a point, and not as a tone,
 // a price or a measure.
 pub fn Tokens.frequency(self, at: Int) -> Megahertz? {
-  if not @word(at).has('.') or @is_old_tone(at) or @is_quantity(at) { return none }
+  if not @word(at).has('.') or @is_quantity(at) { return none }
   if @word(at + 1) == "hz" and not @begins_next_row(at) { return none }
   frequency.read(@word(at))
 }

@@ -1,4 +1,5 @@
 // Recognizes tone claims, such as "PL 100", "the tone is now 88.5" and "a 100 Hz tone".
+import ./changes { Change }
 import ./offset_phrase
 import ./phrase { Phrase }
 import ./tokens { Tokens }
@@ -56,16 +57,6 @@ fn read_value(tokens: Tokens, value_at: Int, kind: tone.Kind) -> Statement {
   :tone(tone.read("{tokens.word(value_at)}{unit}", kind) else return :unreadable_tone)
 }
 
-// Returns the place of 88.5 in "100 to 88.5", unless it's a frequency or has a label of its own.
-fn new_value(tokens: Tokens, old_at: Int) -> Int? {
-  at = value_end(tokens, old_at) + 1
-  is_new_value = tokens.word(at - 1) == "to"
-    and is_value(tokens, at)
-    and not tokens.is_clear_frequency(at)
-    and not tone.labels.has(tokens.word(value_end(tokens, at)))
-  if is_new_value { at } else { none }
-}
-
 // Matches "PL 100", where the label is the tokens `start..end`.
 fn label_first(tokens: Tokens, start: Int, end: Int, kind: tone.Kind) -> Phrase? {
   claim if result is some(found) {
@@ -82,7 +73,6 @@ fn label_first(tokens: Tokens, start: Int, end: Int, kind: tone.Kind) -> Phrase?
 
   if tokens.word(value_at) is "-" | "\u{2013}" | "\u{2014}" { value_at += 1 }
   if not is_value(tokens, value_at) { return none }
-  if tokens.word(start - 1) == "from" { value_at = new_value(tokens, value_at) else value_at }
 
   Phrase {
     start,
@@ -157,43 +147,79 @@ fn leads_to_labeled_tone(tokens: Tokens, after_label: Int) -> Bool {
 // What follows the label in "Tone (Hz): 103.5".
 const hertz_heading: List<Text> = ["(", "hz", ")", ":"]
 
-// Returns the claim that the label at `at` is part of. Tokens before `free` belong to earlier ones.
-pub fn at_label(tokens: Tokens, at: Int, free: Int) -> Phrase? {
-  claim if result is some(found) {
-    found.start <= found.value_at < found.end
-      and tone.labels.get(tokens.word(at)) is some(called_for)
-      and is_reading(
-        tokens,
-        found.value_at,
-        if word_before(tokens, at) == "digital" {
-          :dpl
-        } else if called_for == :dpl and not ends_mixed_label(tokens, at, free) {
-          :dpl
-        } else if tokens.has_words(label_end(tokens, at), hertz_heading) {
-          :pl
-        } else if ends_mixed_label(tokens, at, free) {
-          :either
-        } else {
-          called_for
-        },
-        found.statement,
-      )
+// The kind of tone that the label at `at` calls for, if it's a tone's label.
+spec fn called_for(tokens: Tokens, at: Int, free: Int) -> tone.Kind? {
+  own = try tone.labels.get(tokens.word(at))
+  if word_before(tokens, at) == "digital" {
+    :dpl
+  } else if own == :dpl and not ends_mixed_label(tokens, at, free) {
+    :dpl
+  } else if tokens.has_words(label_end(tokens, at), hertz_heading) {
+    :pl
+  } else if ends_mixed_label(tokens, at, free) {
+    :either
+  } else {
+    own
   }
+}
 
-  label_kind = try tone.labels.get(tokens.word(at))
+// Returns that kind, if the token `at` begins the label of an access tone.
+fn label_kind(tokens: Tokens, at: Int, free: Int) -> tone.Kind? {
+  claim result is none or result == called_for(tokens, at, free)
+
+  var kind = try tone.labels.get(tokens.word(at))
   if is_not_an_access_tone(tokens, at) { return none }
 
   // A double label was tried at its first word.
   if is_double_label(tokens, at - 1) and at > free { return none }
 
-  var kind = label_kind
   if ends_mixed_label(tokens, at, free) { kind = :either }
   if word_before(tokens, at) == "digital" { kind = :dpl }
+  if kind != :dpl and tokens.has_words(label_end(tokens, at), hertz_heading) { :pl } else { kind }
+}
 
+// Returns the kind of tone that a value is by how it's written, as 88.5, 100 Hz and D023N show.
+fn evident_kind(tokens: Tokens, value_at: Int) -> tone.Kind? {
+  if tokens.word(value_at).has('.') or tokens.word(value_at + 1) == "hz" { return :pl }
+  if tokens.word(value_at).starts_with("d") { :dpl } else { none }
+}
+
+// Matches "PL 100 to 88.5", where the label at `label` is the old value's, and the new has none.
+pub fn new_value(tokens: Tokens, label: Int, free: Int, change: Change) -> Phrase? {
+  claim if result is some(found) {
+    found.start <= found.value_at < found.end
+      and (evident_kind(tokens, found.value_at) else called_for(tokens, label, free)) is some(kind)
+      and is_reading(tokens, found.value_at, kind, found.statement)
+  }
+
+  old_kind = try label_kind(tokens, label, free)
+  value_at = change.new_at
+  is_frequency = tokens.is_band_frequency(value_at) and tone.labels.has(tokens.word(value_at + 1))
+  if not is_value(tokens, value_at)
+      or is_frequency
+      or offset_phrase.is_marked_size(tokens, value_at) {
+    return none
+  }
+
+  Phrase {
+    start: min(change.start, value_at),
+    value_at,
+    end: value_end(tokens, value_at),
+    statement: read_value(tokens, value_at, evident_kind(tokens, value_at) else old_kind),
+  }
+}
+
+// Returns the claim that the label at `at` is part of. Tokens before `free` belong to earlier ones.
+pub fn at_label(tokens: Tokens, at: Int, free: Int) -> Phrase? {
+  claim if result is some(found) {
+    found.start <= found.value_at < found.end
+      and called_for(tokens, at, free) is some(kind)
+      and is_reading(tokens, found.value_at, kind, found.statement)
+  }
+
+  kind = try label_kind(tokens, at, free)
   end = label_end(tokens, at)
   is_in_hertz = kind != :dpl and tokens.has_words(end, hertz_heading)
-  if is_in_hertz { kind = :pl }
-
   after = label_first(tokens, at, if is_in_hertz { end + hertz_heading.size } else { end }, kind)
   before = value_first(tokens, at, end, kind) else return after
 

@@ -1,0 +1,157 @@
+// Finds the old value in a change from one tone or offset to another, since that isn't a claim.
+import ./offset
+import ./offset_phrase
+import ./phrase
+import ./tokens { Tokens, is_unit }
+import ./tone
+
+// The old value's words begin at the token `start`, and end before `end`. The new value's begin at
+// `new_at`, which comes first in "to PL 88.5 from PL 100".
+pub data Change { start: Int, end: Int, new_at: Int }
+
+const determiners: List<Text> = ["a", "an", "the", "its", "our", "their", "old", "new", "using"]
+
+// How many tokens are searched for "from" or "to". Without this, a long run of labels would be
+// searched whole for each of them.
+const max_wording_tokens = 24
+
+fn is_tone_label(tokens: Tokens, at: Int) -> Bool { tone.labels.has(tokens.word(at)) }
+
+fn is_table_tone(tokens: Tokens, at: Int) -> Bool { tone.read(tokens.word(at), :pl) is not none }
+
+fn is_name(tokens: Tokens, at: Int) -> Bool {
+  tokens.is_call_sign(at) or tokens.is_clear_frequency(at)
+}
+
+// Whether a token is among the words that a tone or an offset is written in.
+fn is_value_part(tokens: Tokens, at: Int) -> Bool {
+  word = tokens.word(at)
+  if tokens.has_digit(at) { return not is_name(tokens, at) }
+
+  phrase.is_label(word)
+    or offset.signs.has(word)
+    or is_unit(word)
+    or word is "of" | ":" | "=" | "(" | ")" | "[" | "]" | "/" | "\u{2014}"
+    or word is "sub" | "audible" | "subaudible" | "access" | "digital" | "frequency" | "code"
+    or (tokens.word(at - 1), word) == ("set", "at")
+    or (word, tokens.word(at + 1)) == ("set", "at")
+}
+
+// Whether a token only leads up to a value, as both words of "the usual" do.
+fn is_lead(tokens: Tokens, at: Int) -> Bool {
+  if determiners.has(tokens.word(at)) { return true }
+  determiners.has(tokens.word(at - 1))
+    and tokens.word(at) is not "from" | "to" | "no"
+    and not (tokens.is_mark(at) or tokens.has_digit(at) or is_value_part(tokens, at))
+}
+
+fn is_joiner(tokens: Tokens, at: Int) -> Bool { tokens.word(at) is "," | "and" }
+
+// Returns the first token after `at` that's no part of how values are written, or with a `step` of
+// -1, the last one before it.
+pub fn wording_edge(tokens: Tokens, at: Int, step: Int) -> Int {
+  var edge = at + step
+  while (edge - at).abs() < max_wording_tokens
+      and (is_value_part(tokens, edge)
+        or is_lead(tokens, edge)
+        or is_joiner(tokens, edge)
+        or tokens.word(edge) is "back" | "over" | "up" | "down") {
+    edge += step
+  }
+
+  edge
+}
+
+pub fn is_no_tone(tokens: Tokens, at: Int) -> Bool {
+  tokens.word(at) is "none" | "csq" or (tokens.word(at) == "no" and is_tone_label(tokens, at + 1))
+}
+
+pub fn is_no_offset(tokens: Tokens, at: Int) -> Bool { tokens.word(at) is "none" | "simplex" }
+
+// Returns where a new value begins, if one may follow the token `to`.
+fn new_value_at(tokens: Tokens, to: Int) -> Int? {
+  var at = to + 1
+  while is_lead(tokens, at) { at += 1 }
+
+  if is_no_tone(tokens, at) or is_no_offset(tokens, at) { return at }
+  if not is_value_part(tokens, at) { return none }
+  if not tokens.has_digit(at) { return at }
+
+  next = tokens.word(at + 1)
+  if next != "hz" and offset_phrase.marks_other_quantity(tokens, at + 1) { return none }
+
+  // More is asked of the number in "to the 440 machine" or "up to 50 km".
+  is_loose = at > to + 1 or tokens.word(to - 1) == "up"
+  is_value = is_table_tone(tokens, at) or is_unit(next) or phrase.is_label(next)
+  if is_value or not is_loose { at } else { none }
+}
+
+// Returns the change whose old value follows "from", and has the token `at` among its words.
+pub fn around(tokens: Tokens, at: Int) -> Change? {
+  // The repeater may be named first, as in "from 147.000+" or "from W1ABC's PL 100".
+  edge = wording_edge(tokens, at, -1)
+  name = if tokens.word(edge) == "s" { edge - 2 } else { edge }
+  is_named = is_name(tokens, name)
+  from = if is_named { wording_edge(tokens, name, -1) } else { edge }
+  if tokens.word(from) != "from" { return none }
+
+  end = wording_edge(tokens, at, 1)
+  has_value = any each in edge + 1..end {
+    tokens.has_digit(each) or offset.signs.has(tokens.word(each))
+  }
+
+  if not has_value { return none }
+
+  var start = at
+  while is_value_part(tokens, start - 1) { start -= 1 }
+
+  is_named_again = is_named and tokens.word(end + 1) == tokens.word(name)
+  if tokens.word(end) == "to"
+      and new_value_at(tokens, if is_named_again { end + 1 } else { end }) is some(new_at) {
+    // "From 146.94 PL 100 to 147.0" is a move to another frequency.
+    is_move = is_named and tokens.is_band_frequency(new_at) and not is_table_tone(tokens, new_at)
+    return if is_move { none } else { Change { start, end, new_at } }
+  }
+
+  // In "to PL 88.5 from PL 100, minus shift", the old value ends at the comma.
+  to = wording_edge(tokens, from, -1)
+  is_apart = is_named or any each in from..at { is_joiner(tokens, each) }
+  if tokens.word(to) != "to" or is_apart { return none }
+  Change { start, end, new_at: try new_value_at(tokens, to) }
+}
+
+// Returns where the new value begins in "PL 100 was changed to 88.5", given where the old one ends.
+pub fn new_value_after_verb(tokens: Tokens, end: Int) -> Int? {
+  at = phrase.value_position(tokens, end)
+  (verb, to) = if tokens.has_words(at, ["back", "to"]) {
+    (at - 1, at + 1)
+  } else {
+    (at - 2, at - 1)
+  }
+
+  is_change = verb >= end and phrase.is_change_verb(tokens.word(verb)) and tokens.word(to) == "to"
+  if is_change { new_value_at(tokens, to) } else { none }
+}
+
+// Whether a number that could be a frequency is the old tone, as in "from 146.2 to PL 88.5".
+pub fn is_old_tone(tokens: Tokens, at: Int) -> Bool {
+  if tokens.is_clear_frequency(at) { return false }
+
+  is_after_dash = tokens.word(at - 1) is "-" | "\u{2013}" | "\u{2014}"
+  follows_label =
+    is_tone_label(tokens, phrase.before_links(tokens, if is_after_dash { at - 1 } else { at }))
+  end = if tokens.word(at + 1) == "tone" { at + 2 } else { at + 1 }
+  if follows_label and new_value_after_verb(tokens, end) is not none { return true }
+
+  change = around(tokens, at) else return false
+  if follows_label { return true }
+
+  // In "from 146.2 PL 100 to 88.5", the label has another number.
+  if is_tone_label(tokens, at + 1) {
+    value_at = phrase.value_position(tokens, at + 2)
+    return value_at >= change.end or not tokens.has_digit(value_at)
+  }
+
+  is_table_tone(tokens, at)
+    or is_tone_label(tokens, phrase.label_position(tokens, wording_edge(tokens, at, -1)))
+}
