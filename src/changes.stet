@@ -15,6 +15,9 @@ const determiners: List<Text> = ["a", "an", "the", "its", "our", "their", "old",
 // searched whole for each of them.
 const max_wording_tokens = 24
 
+// Whether a paragraph has a word that every change needs. Most don't, and needn't be searched.
+pub fn are_possible(tokens: Tokens) -> Bool { tokens.contains("from") or tokens.contains("chang") }
+
 fn is_tone_label(tokens: Tokens, at: Int) -> Bool { tone.labels.has(tokens.word(at)) }
 
 fn is_table_tone(tokens: Tokens, at: Int) -> Bool { tone.read(tokens.word(at), :pl) is not none }

@@ -18,7 +18,7 @@ const boxes: List<Text> = [
   "textarea",
 ]
 
-const cell_opening: Text = " {paragraphs.cell_mark}"
+const cell_opening: Text = " {Char(paragraphs.cell_mark)}"
 
 fn text_for_start(tag: Str) -> Str {
   if tag == "li" { return "\n• " }

@@ -7,7 +7,7 @@ pub data Paragraph { text: Text = "", line_starts: List<Int> = [], cell_starts: 
 
 // Begins a table's cell in text that was made from HTML. It's a form feed, and so counts as a
 // space.
-pub const cell_mark = "\u{c}"
+pub const cell_mark: Ascii = '\u{c}'
 
 // Removes the > marks of a quoted reply from a line, and returns how many there were.
 fn unquote(line: Str) -> (Int, Str) {
@@ -53,15 +53,17 @@ fn as_seen(text: Str) -> Text {
 
 fn Paragraph.add_line(edit self, line: Str) {
   // In plain text, a line with several tabs between its words is a row of a table too.
-  is_tabbed = unicode.trim(line).count("\t") > 1
+  is_tabbed = line.has('\t') and unicode.trim(line).count("\t") > 1
   start = @text.size
   @line_starts.push(start)
-  for at, cell in line.split_text(if is_tabbed { "\t" } else { cell_mark }).list() {
-    if at > 0 { @cell_starts.push(@text.size) }
-    for word in unicode.words(cell) {
-      if @text.size > start { @text.push(' ') }
-      @text.add(word)
-    }
+
+  var is_first = true
+  for cell in line.split(if is_tabbed { '\t' } else { cell_mark }) {
+    if not replace(edit is_first, false) { @cell_starts.push(@text.size) }
+
+    words = unicode.words(cell).join(" ")
+    if @text.size > start and not words.is_empty() { @text.push(' ') }
+    @text.add(words)
   }
 }
 

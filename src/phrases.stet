@@ -95,13 +95,14 @@ fn in_change(tokens: Tokens, cue: Cue, free: Int, change: Change, alone: Phrase?
 pub fn find(tokens: Tokens, found: [Cue]) -> List<Phrase> {
   claim every each in result { is_faithful(tokens, each) }
 
+  may_have_changes = changes.are_possible(tokens)
   var phrases = List<Phrase>(), tone_end: Int? = none
   for cue in found {
     free = phrases.last()?.end else 0
     if cue.at < free or cue.kind is :call_sign | :frequency | :repeater_word { continue }
 
     var next = at_cue(tokens, cue, free, tone_end)
-    if change_at(tokens, cue, next) is some(change) {
+    if may_have_changes and change_at(tokens, cue, next) is some(change) {
       next = in_change(tokens, cue, free, change, next)
     }
 

@@ -94,9 +94,10 @@ fn is_field(line: Str) -> Bool {
   name.get(0) is some('A'..='Z') and (tone.labels.has(label) or offset.labels.has(label))
 }
 
+// Few words have both a letter and a digit or a slashed zero, and only those are looked up.
 fn is_listed(word: Str, listed: Directory) -> Bool {
-  word.bytes.any(byte => byte.is_letter())
-    and (word.bytes.any(byte => byte.is_digit()) or not word.is_ascii())
+  word.bytes.any(byte => byte.is_digit() or byte >= 0x80)
+    and word.bytes.any(byte => byte.is_letter())
     and listed.by_call_sign.has(call_sign.normalize(word))
 }
 
@@ -110,9 +111,9 @@ fn tokenize(paragraph: Paragraph, listed: Directory, field_starts: Set<Int>) -> 
     end = token_end(lower, start)
     if field_starts.has(end) or not is_ignored(lower, start, end) {
       spans.push(Span { start, end })
+      if is_listed(lower[start..end], listed) { listed_starts.add(start) }
     }
 
-    if is_listed(lower[start..end], listed) { listed_starts.add(start) }
     start = end
   }
 
@@ -151,6 +152,9 @@ pub fn Tokens.word(self, at: Int) -> Str {
   span = @spans.get(at) else return ""
   @lower[span.start..span.end]
 }
+
+// Whether the paragraph has some text, given in lower case, even as part of a word.
+pub fn Tokens.contains(self, part: Str) -> Bool { @lower.contains(part) }
 
 // Whether the tokens from `start` on begin with these.
 pub fn Tokens.has_words(self, start: Int, words: [Text]) -> Bool {
