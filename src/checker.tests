@@ -912,6 +912,11 @@ test "decibels and degrees rule out an offset of any size" (lead: Lead, size: Us
   }
 }
 
+test "a level in decibels is no direction, even if its number is a tone's" {
+  text = "K2XYZ {each("147.000", "147.000,", "offset")} -{each("67", "88.5", "100", "123")}"
+  expect verdicts("{text} {each("dB", "dBm", "dBd", "dBi")}").is_empty()
+}
+
 test "a time zone is no offset, whatever comes next" (size: UsualSize) {
   against = Checker(directory.read(rows))
   for zone in ["UTC", "(gmt"] {

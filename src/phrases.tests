@@ -305,6 +305,7 @@ const direction_wordings: List<Text> = [
   "Offset: # @.",
   "(shift # @) tonight",
   "offset of #, @.",
+  "a # offset, @.",
   "\"offset # @\" he said",
   "a @ (%) # offset",
   "a @(%) # shift",
@@ -328,6 +329,12 @@ test "a direction states the same wherever it's written" {
       expect (text, stated_in(text)) == (text, stated_in("offset {sign}{size}"))
     }
   }
+}
+
+test "a direction may follow both the size and the label, whatever word comes next" {
+  expect stated_in("a 600 kHz offset {each("minus", "negative")} from the output")
+    == ["minus 600 kHz"]
+  expect stated_in("a 600 kHz offset plus a tone") == ["600 kHz"]
 }
 
 test "a word after the size isn't a direction if it begins something else" {
