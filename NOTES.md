@@ -77,9 +77,9 @@ Offsets
 - A sign alone in brackets, straight after an offset's size, is the direction of a claim that has no
   other. So "offset 600 kHz (+)" and "600 kHz [plus] offset" are plus, and "-600 (+)" is minus. So is
   one straight before the size in "(+) 600 kHz offset".
-- So is "minus", "negative" or "positive" after the size and on its line, as in "offset is 600 kHz minus",
-  unless it has a size of its own. "Plus" there, or any of them after a comma, counts only before
-  punctuation or the end of its line or cell.
+- So is "minus", "negative" or "positive" after the size and on its line, as in "offset is 600 kHz minus"
+  or "600 kHz offset minus", unless it has a size of its own. "Plus" there, or any of them after a comma,
+  counts only before punctuation or the end of its line or cell.
 - A word for a direction may have its own sign in brackets after it, as in "minus (-) offset", or a hyphen
   before its size, as in "minus-600".
 - The hyphen in "offset-5" isn't a sign, but those in "146.94-0.6" and "PL 88.5-0.6" are.

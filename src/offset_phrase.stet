@@ -20,10 +20,12 @@ const followers: List<Text> = [
   "and", "with", "but", "as", "on", "for", "since", "now", "today", "too", "again", "instead",
 ]
 
+const decibels: List<Text> = ["db", "dbd", "dbi", "dbm"]
+
 // "Plus 600" is an offset unless one of these follows.
-const measures: List<Text> = [
+const measures: List<Text> = decibels + [
   "feet", "foot", "ft", "meters", "metres", "miles", "watts", "ohms", "volts", "hz", "dollars",
-  "members", "people", "contacts", "points", "more", "%", "db", "dbd", "dbi", "dbm", "degrees",
+  "members", "people", "contacts", "points", "more", "%", "degrees",
 ]
 
 fn is_label(tokens: Tokens, at: Int) -> Bool { offset.labels.has(tokens.word(at)) }
@@ -50,7 +52,7 @@ fn is_ending(tokens: Tokens, at: Int) -> Bool {
   followers.has(word)
     or tone.labels.has(word)
     or is_label(tokens, at)
-    or tone.read(word, :pl) is not none
+    or (tone.read(word, :pl) is not none and not decibels.has(tokens.word(at + 1)))
 }
 
 fn amount_at(tokens: Tokens, at: Int) -> Amount? {
@@ -198,8 +200,9 @@ fn direction_after(tokens: Tokens, end: Int) -> (Direction, Int)? {
   if bracketed_sign(tokens, end) is some(sign) { return (sign, end + 3) }
 
   at = if tokens.word(end) == "," { end + 1 } else { end }
-  has_own_size = likely_amount_at(tokens, at + 1) is not none
-  if tokens.is_mark(at) or tokens.begins_line(at) or has_own_size { return none }
+  is_own_claim =
+    likely_amount_at(tokens, at + 1) is not none or (at > end and is_label(tokens, at + 1))
+  if tokens.is_mark(at) or tokens.begins_line(at) or is_own_claim { return none }
 
   // "Plus" may mean "and", and any word after a comma may begin something else.
   is_last = tokens.ends_line_or_quote(at) or (tokens.is_mark(at + 1) and is_ending(tokens, at + 1))
@@ -307,6 +310,10 @@ pub fn at_label(tokens: Tokens, at: Int, free: Int) -> Phrase? {
   }
 
   if before is some((start, size)) {
+    if direction_after(tokens, at + 1) is some((later, end)) {
+      return phrase_of(start, start, end, later, size)
+    }
+
     // As in "a (+) 600 kHz offset".
     sign = if start - 3 >= free { bracketed_sign(tokens, start - 3) } else { none }
     return phrase_of(if sign is none { start } else { start - 3 }, start, at + 1, sign, size)

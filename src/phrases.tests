@@ -342,6 +342,7 @@ test "a word after the size isn't a direction if it begins something else" {
     each("plus a tone", "plus *a* tone", "plus $5", "plus/minus", "minus or plus", ", minus a tone")
   expect stated_in("offset 600 kHz {next}") == ["600 kHz"]
   expect stated_in("offset 600 kHz minus 5 MHz") == ["600 kHz", "minus 5 MHz"]
+  expect stated_in("600 kHz offset, minus-shift") == ["600 kHz", "minus"]
 }
 
 test "a sign gives no direction unless it's alone, straight after a size that has none" {
