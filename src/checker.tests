@@ -479,6 +479,12 @@ test "in a list of call signs, a claim is about what its line alone would pick" 
     == (text, lines.flat_map(line => traced_in(against, line)))
 }
 
+test "a claim that has its value keeps to its row, even if the line is unfinished" {
+  said = each("minus shift", "600 kHz offset", "a 100 tone")
+  next = each("+5 MHz", "5 MHz offset", "023 DCS")
+  expect verdicts("W1ABC {said} for\nK2XYZ: {next}") == verdicts("W1ABC {said}\n\nK2XYZ: {next}")
+}
+
 test "a label's subject doesn't run on into the next row, unless the line is unfinished" {
   expect verdicts(
     "W1ABC minus shift on {each("146.940", "the repeater", "146.940 at")}\nK2XYZ: 600 kHz offset"
