@@ -132,7 +132,8 @@ Mentions
   begins a new mention, even if the first ends in "input" or a call sign.
 - Where two lines in a row begin with a call sign, the second isn't paired with anything on the first.
   That call sign may be an amateur's or any in the directory, and may have a prefix, as in "VE3/K1A".
-  In either kind of list, "the tone for" doesn't run on into the next line once it has named something.
+  In either kind of list, "the tone for" doesn't run on into the next line once it has named something,
+  or if it has a value in front.
 - Nothing in a mail or web address is a mention or a claim. An address is known by its "@", "://" or
   "www.", or by a common ending such as ".org" or ".us".
 

@@ -251,7 +251,7 @@ fn sign_and_label(tokens: Tokens, at: Int, free: Int, direction: Direction) -> P
     return phrase_of(start, start, end, direction, size)
   }
 
-  size_at = phrase.value_position(tokens, end)
+  size_at = phrase.second_value_position(tokens, end)
   amount = likely_amount_at(tokens, size_at) else return phrase_of(at, at, end, direction, none)
   phrase_of(at, size_at, amount.end, direction, amount.size)
 }
@@ -291,7 +291,13 @@ pub fn at_sign(tokens: Tokens, at: Int, free: Int, tone_end: Int?) -> Phrase? {
 pub fn at_label(tokens: Tokens, at: Int, free: Int) -> Phrase? {
   if not is_label(tokens, at) { return none }
 
-  value_at = phrase.value_position(tokens, at + 1)
+  before = size_before(tokens, at, free)
+  value_at = if before is none {
+    phrase.value_position(tokens, at + 1)
+  } else {
+    phrase.second_value_position(tokens, at + 1)
+  }
+
   direction = sign_at(tokens, value_at)
 
   // "-600" needs no label, so it's left to be found and quoted by its sign.
@@ -303,7 +309,6 @@ pub fn at_label(tokens: Tokens, at: Int, free: Int) -> Phrase? {
   }
 
   // In "the offset plus a tone", the sign is just a word. After "is", it's the value.
-  before = size_before(tokens, at, free)
   is_linked = value_at > at + 1 and not tokens.has_digit(value_at + 1)
   if direction is not none and (is_linked or is_ending(tokens, value_at + 1)) {
     return phrase_of(before?.0 else at, value_at, value_at + 1, direction, before?.1)

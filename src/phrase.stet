@@ -145,6 +145,13 @@ pub fn value_position(tokens: Tokens, after_label: Int) -> Int {
   skip_links(tokens, after_label)
 }
 
+// The same, for a label that already has a value in front, and so needs none from the next row of a
+// list.
+pub fn second_value_position(tokens: Tokens, after_label: Int) -> Int {
+  at = value_position(tokens, after_label)
+  if tokens.are_in_different_rows(after_label, at) { after_label } else { at }
+}
+
 // Returns the last token before a value and its linking words.
 pub fn before_links(tokens: Tokens, value_at: Int) -> Int {
   var at = value_at - 1

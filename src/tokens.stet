@@ -253,6 +253,11 @@ pub fn Tokens.begins_next_row(self, at: Int) -> Bool {
     or (@begins_with_call_sign(above) and @begins_with_call_sign(at))
 }
 
+// Whether a row of a list begins after the token `first`, and by the token `last`.
+pub fn Tokens.are_in_different_rows(self, first: Int, last: Int) -> Bool {
+  any at in first + 1..last + 1 { @begins_next_row(at) }
+}
+
 const measure_units: List<Text> = [
   "%", "°", "dollars", "feet", "foot", "ft", "meters", "metres", "miles", "watts", "volts", "ohms",
 ]

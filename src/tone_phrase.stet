@@ -229,9 +229,10 @@ pub fn at_label(tokens: Tokens, at: Int, free: Int) -> Phrase? {
   }
 
   // In "88.5 tone -600" or "023 DCS 600 kHz", the second number is an offset, though its digits
-  // would make a code.
+  // would make a code. Nor does a tone on the next row of a list take the first one's place.
   is_tone_after = after is some(other)
     and other.statement is :tone(_)
+    and not tokens.are_in_different_rows(at, other.value_at)
     and not offset_phrase.is_signed_size(tokens, other.value_at - 1)
     and not offset_phrase.is_marked_size(tokens, other.value_at)
     and not offset_phrase.is_size_after_long_dash(tokens, other.value_at)
