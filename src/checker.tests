@@ -1022,6 +1022,14 @@ const fragments: List<Text> = [
   "\n",
   "\n- ",
   "99999999999999999999.9",
+  "changed",
+  "back",
+  "the",
+  "on",
+  ":",
+  "minus",
+  "(-)",
+  "\t",
 ]
 
 test "any jumble of phrases is quoted faithfully" (picks: List<(u8, Bool)>) {

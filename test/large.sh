@@ -34,6 +34,19 @@ code=0
 summary='Claims in 20,012 documents: 145,000 contradictions, 50,000 unreadable, 115,000 correct, 50,000 not checked.'
 [ "$(tail -n 1 out)" = "$summary" ] || { tail -n 1 out; exit 1; }
 
+# Long runs of the words that changes, forms and lists are known by.
+mkdir runs
+for word in 'W1X went from a PL of 88.5 to 100' 'W1X Autopatch: No Tone: 88.5' 'from 146.2 to' \
+    '147.0:' '147.33- on' 'a:b:' 'from tone'; do
+  awk -v word="$word" 'BEGIN { for (n = 0; n < 50000; n++) print word }' > "runs/$word"
+done
+
+code=0
+"$PROGRAM" list.csv --notes runs > out || code=$?
+[ "$code" = 1 ]
+summary='Claims in 7 documents: 50,000 contradictions, 0 unreadable, 50,000 correct, 50,000 not checked.'
+[ "$(tail -n 1 out)" = "$summary" ] || { tail -n 1 out; exit 1; }
+
 # The same repeaters with ten years of rows each. The tone was 88.5 in 2020, and the shift was minus
 # until the end of 2025.
 awk 'BEGIN {
