@@ -1,9 +1,7 @@
 # Notes
 
 ## Open questions
-- **Should `--since` also hide what couldn't be read in a skipped document?** It doesn't, because of rule
-  6: the ticket speaks only of claims, and a damaged old message may have a newer one inside it. So an
-  old PDF is listed under "Not read" every month, and makes the exit code 3 if there's no contradiction.
+None.
 
 ## Rules that must always hold
 1. Every claim that contradicts the directory's rows that count for it is listed, with its message, its
@@ -162,6 +160,7 @@ Skipping
   itself is checked, and so is one with no day. Messages keep their numbers in the whole archive.
 - A skipped document's claims aren't listed, even with `--all`, and don't affect the exit code. The summary
   counts neither them nor the document. What couldn't be read in it is still listed, and can give exit code 3.
+  So an old PDF is listed every month, since a damaged old document may have a newer one inside it.
 - A note that can't be opened still has the day in its path. A subfolder that can't be opened has none.
 - A message that's read as part of another has that one's day, and is skipped with it. That covers one
   that's forwarded, and one that's taken in by a wrong Content-Length or has lost its From line.

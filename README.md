@@ -167,11 +167,12 @@ tested**, so a mistake can still be missed, or a true sentence corrected.
 Proved:
 - **Tones.** A claim's tone is the value that was written, and is one of the 50 standard tones or three
   octal digits. A value is unreadable only if it's no way to write the kind of tone that its label calls
-  for. An unreadable tone is never a contradiction. Finding the label and its value is only tested.
+  for. An unreadable tone is never a contradiction. Finding the label and its value is only tested,
+  and so is the kind of tone that's called for where a change's new value has no label.
 - **Mentions.** A call sign or frequency that's found is a mention exactly when the rules in NOTES.md say
   so. It means the rows that are looked up for it, narrowed down if it ends a longer name such as
   "W1ABC 146.94". Finding it is only tested. So are looking up an input frequency, and the checks that
-  those rules use, such as whether a number is a price or two words are one name.
+  those rules use, such as whether a number is a price or a change's old tone, or two words are one name.
 - **The directory.** A repeater is filed under one call sign, output and input, and under no other. An
   empty tone or offset cell becomes an empty field. A row has the first and last day that its cells give,
   and only an empty cell means no limit. The rest of reading it is only tested, including which part of a
@@ -205,8 +206,8 @@ Proved:
   report. That it's 2 for a bad option is only tested.
 - **Your files.** The program has no code that changes a file or runs another program.
 
-Also only tested: decoding mail and notes, noticing that they're damaged, splitting paragraphs and
-reading offsets. The tests:
+Also only tested: decoding mail and notes, noticing that they're damaged, splitting paragraphs, reading
+offsets, and knowing a change, a form or a list. The tests:
 - compare verdicts with a simple model on generated text, and on every pair of its pieces side by side
 - compare whole reports and exit codes with a model, with and without `--since`
 - draw a repeater's dated rows, and compare what's said of a claim on each day, and on none, with a model
@@ -217,6 +218,9 @@ reading offsets. The tests:
   text whose own content changes into other valid text can't be told from what was sent
 - check on generated text that a claim in a list of repeaters is held against its own line, and that a
   wrong offset such as `offset is -0.6` is listed whatever ordinary word or line comes next
+- mix the ways to write a change's old and new value, and expect what the new one gives alone
+- put each one-word answer and each cell before each field of a form, and expect the field's own verdict
+- put each pairing of a call sign and a frequency after a label, and each direction around a size
 - expect the same findings whatever invisible characters a text has, wherever a flowed message is
   wrapped, and whatever field of a form is above a claim
 - run the built program on 20,000 messages, with and without ten years of rows for each repeater, and
