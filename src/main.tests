@@ -1911,3 +1911,336 @@ test "a change to the right value isn't corrected" with scenarios {
     """
   expect_note(shared_call_sign, note, CommandResult { stdout: expected })
 }
+
+// ## Behavior that no test above shows
+
+const two_repeaters = """
+  call sign,frequency,offset,tone
+  W1ABC,146.940,-0.6,100.0
+  K2XYZ,147.000,+0.6,88.5
+  """
+
+test "a field stands apart from an answer, a cell or a line before it" with scenarios {
+  note = """
+    W1ABC
+    Mode: FM and Digital
+    PL: 100
+
+    K2XYZ
+    Linked: no
+    access tone: 103.5
+
+    K2XYZ\tNo\tPL 107.2
+
+    K2XYZ  Linked: Previously  Tone: 67
+
+    K2XYZ
+    Elevation: 500
+    Offset: 600 kHz
+
+    W1ABC  Mode: Digital  CTCSS/DCS: 100
+    """
+  expected = """
+    == Contradictions ==
+
+    notes/2026-08-01.txt (2026-08-01)
+      Says "tone: 103.5", but the directory has PL 88.5 for K2XYZ 147.000 (from 2026-06-01).
+      > K2XYZ Linked: no access tone: 103.5
+
+    notes/2026-08-01.txt (2026-08-01)
+      Says "PL 107.2", but the directory has PL 88.5 for K2XYZ 147.000 (from 2026-06-01).
+      > K2XYZ No PL 107.2
+
+    notes/2026-08-01.txt (2026-08-01)
+      Says "Tone: 67", but the directory has PL 88.5 for K2XYZ 147.000 (from 2026-06-01). That was right until 2026-05-31.
+      > K2XYZ Linked: Previously Tone: 67
+
+    Claims in 1 document: 3 contradictions, 0 unreadable, 3 correct, 0 not checked.
+
+    """
+  with_files([("notes/2026-08-01.txt", note)], () => {
+    write_file("list.csv", changed_tone)
+    expect run_command("list.csv --notes notes") == CommandResult { exit_code: 1, stdout: expected }
+  })
+}
+
+test "a change is quoted from its old value only if the new one has no label" with scenarios {
+  note = """
+    K2XYZ switched to PL 103.5 from PL 88.5.
+
+    K2XYZ's 88.5 Hz tone changed to 107.2.
+
+    K2XYZ went from DPL 023 to 88.5.
+
+    K2XYZ went from PL 88.5 to 103.
+
+    K2XYZ went from PL 100 to no tone.
+
+    K2XYZ went from -5 to +5 overnight.
+
+    K2XYZ changed from +5 to -5 last week.
+
+    The K2XYZ tone changed from 146.2 to 88.5.
+    """
+  expected = """
+    == Contradictions ==
+
+    notes/2026-08-01.txt (2026-08-01)
+      Says "PL 103.5", but the directory has PL 88.5 for K2XYZ 147.000.
+      > K2XYZ switched to PL 103.5 from PL 88.5.
+
+    notes/2026-08-01.txt (2026-08-01)
+      Says "88.5 Hz tone changed to 107.2", but the directory has PL 88.5 for K2XYZ 147.000.
+      > K2XYZ's 88.5 Hz tone changed to 107.2.
+
+    notes/2026-08-01.txt (2026-08-01)
+      Says "+5 to -5", but the directory has plus 600 kHz for K2XYZ 147.000.
+      > K2XYZ changed from +5 to -5 last week.
+
+    == Unreadable tones ==
+
+    notes/2026-08-01.txt (2026-08-01)
+      Says "PL 88.5 to 103", which can't be read as a tone. The directory has PL 88.5 for K2XYZ 147.000.
+      > K2XYZ went from PL 88.5 to 103.
+
+    Claims in 1 document: 3 contradictions, 1 unreadable, 2 correct, 0 not checked.
+
+    """
+  with_files([("notes/2026-08-01.txt", note)], () => {
+    write_file("list.csv", two_repeaters)
+    expect run_command("list.csv --notes notes") == CommandResult { exit_code: 1, stdout: expected }
+  })
+}
+
+test "a sign may be in brackets or be any short dash, but a long dash only separates"
+    with scenarios {
+  note = """
+    K2XYZ has a (-) 600 kHz offset.
+
+    K2XYZ has a 600 kHz [minus] offset.
+
+    K2XYZ has a 600 kHz offset negative from the output.
+
+    The K2XYZ offset is -600 at night.
+
+    K2XYZ 147.000 –600
+
+    K2XYZ 147.000 −600
+
+    K2XYZ 147.000 —600
+
+    K2XYZ PL – 103.5
+
+    K2XYZ Offset - 600 kHz
+    """
+  expected = """
+    == Contradictions ==
+
+    notes/2026-08-01.txt (2026-08-01)
+      Says "(-) 600 kHz offset", but the directory has plus 600 kHz for K2XYZ 147.000.
+      > K2XYZ has a (-) 600 kHz offset.
+
+    notes/2026-08-01.txt (2026-08-01)
+      Says "600 kHz [minus] offset", but the directory has plus 600 kHz for K2XYZ 147.000.
+      > K2XYZ has a 600 kHz [minus] offset.
+
+    notes/2026-08-01.txt (2026-08-01)
+      Says "600 kHz offset negative", but the directory has plus 600 kHz for K2XYZ 147.000.
+      > K2XYZ has a 600 kHz offset negative from the output.
+
+    notes/2026-08-01.txt (2026-08-01)
+      Says "-600", but the directory has plus 600 kHz for K2XYZ 147.000.
+      > The K2XYZ offset is -600 at night.
+
+    notes/2026-08-01.txt (2026-08-01)
+      Says "–600", but the directory has plus 600 kHz for K2XYZ 147.000.
+      > K2XYZ 147.000 –600
+
+    notes/2026-08-01.txt (2026-08-01)
+      Says "−600", but the directory has plus 600 kHz for K2XYZ 147.000.
+      > K2XYZ 147.000 −600
+
+    notes/2026-08-01.txt (2026-08-01)
+      Says "PL – 103.5", but the directory has PL 88.5 for K2XYZ 147.000.
+      > K2XYZ PL – 103.5
+
+    Claims in 1 document: 7 contradictions, 0 unreadable, 1 correct, 0 not checked.
+
+    """
+  with_files([("notes/2026-08-01.txt", note)], () => {
+    write_file("list.csv", two_repeaters)
+    expect run_command("list.csv --notes notes") == CommandResult { exit_code: 1, stdout: expected }
+  })
+}
+
+test "an input frequency is a mention, and an address, a price or a height isn't" with scenarios {
+  note = """
+    K2XYZ is down, so transmit on 146.340 with PL 88.5.
+
+    W1ABC is back (see https://example.org/K2XYZ), with PL 100.
+
+    W1ABC cost $147.00 and is 52.5 feet up. Use PL 100.
+
+    K2XYZ links to 146.94 Ft. Worth, PL 100.
+
+    K2XYZ thanks the 146.94 members, who use PL 100.
+
+    W1ABC has 20 officers plus 600 members.
+    """
+  expected = """
+    == Contradictions ==
+
+    notes/2026-08-01.txt (2026-08-01)
+      Says "PL 88.5", but the directory has PL 100.0 for W1ABC 146.940.
+      > K2XYZ is down, so transmit on 146.340 with PL 88.5.
+
+    Claims in 1 document: 1 contradiction, 0 unreadable, 4 correct, 0 not checked.
+
+    """
+  with_files([("notes/2026-08-01.txt", note)], () => {
+    write_file("list.csv", two_repeaters)
+    expect run_command("list.csv --notes notes") == CommandResult { exit_code: 1, stdout: expected }
+  })
+}
+
+test "a directory may have other headings, other columns and words for its values" with scenarios {
+  rows = """
+    Call,Output (MHz),Shift,PL,Site
+    KB0QRS/R,146.61 MHz,minus,D023,Water tower
+    N3DEF,145.230,,,Hospital
+    ,146.520,simplex,none,
+    """
+  note = """
+    kbØqrs has DCS 025 and -600.
+
+    N3DEF has PL 67.
+
+    146.52 has PL 100 and a plus shift.
+    """
+  expected = """
+    == Contradictions ==
+
+    notes/2026-08-01.txt (2026-08-01)
+      Says "DCS 025", but the directory has DPL 023 for KB0QRS/R 146.610.
+      > kbØqrs has DCS 025 and -600.
+
+    notes/2026-08-01.txt (2026-08-01)
+      Says "PL 100", but the directory has no tone for 146.520.
+      > 146.52 has PL 100 and a plus shift.
+
+    notes/2026-08-01.txt (2026-08-01)
+      Says "plus shift", but the directory has simplex for 146.520.
+      > 146.52 has PL 100 and a plus shift.
+
+    == Not checked ==
+
+    notes/2026-08-01.txt (2026-08-01)
+      Says "PL 67", and the directory has nothing for N3DEF 145.230.
+      > N3DEF has PL 67.
+
+    Claims in 1 document: 3 contradictions, 0 unreadable, 1 correct, 1 not checked.
+
+    """
+  with_files([("notes/2026-08-01.txt", note)], () => {
+    write_file("list.csv", rows)
+    expect run_command("list.csv --notes notes --all")
+      == CommandResult { exit_code: 1, stdout: expected }
+  })
+}
+
+test "each version of a message is decoded, and adds its own contradictions" with scenarios {
+  messages = """
+    From ann@example.org Sat Aug  1 15:00:00 2026
+    Date: Sat, 1 Aug 2026 10:00:00 -0500
+    Subject: August
+    Content-Type: multipart/alternative; boundary=a
+
+    --a
+    Content-Type: text/plain; charset=utf-8
+    Content-Transfer-Encoding: quoted-printable
+
+    The club met at the caf=C3=A9. W1ABC has PL 10=
+    3.5.
+    --a
+    Content-Type: text/html
+    Content-Transfer-Encoding: base64
+
+    PHA+VzFBQkMgaGFzIDxiPlBMIDEwMy41PC9iPi48L3A+PHA+SzJYWVogaGFzIG1pbnVzIHNoaWZ0
+    LjwvcD4=
+    --a--
+    """
+  expected = """
+    == Contradictions ==
+
+    news.mbox, message 1, "August" (2026-08-01)
+      Says "PL 103.5", but the directory has PL 100.0 for W1ABC 146.940.
+      > W1ABC has PL 103.5.
+
+    news.mbox, message 1, "August" (2026-08-01)
+      Says "minus shift", but the directory has plus 600 kHz for K2XYZ 147.000.
+      > K2XYZ has minus shift.
+
+    Claims in 1 document: 2 contradictions, 0 unreadable, 0 correct, 0 not checked.
+
+    """
+  with_files([("news.mbox", messages)], () => {
+    write_file("list.csv", two_repeaters)
+    expect run_command("list.csv --archive news.mbox")
+      == CommandResult { exit_code: 1, stdout: expected }
+  })
+}
+
+test "an old PDF is listed under Not read, whether it's attached or a note" with scenarios {
+  messages = """
+    From ann@example.org Sun Mar  1 15:00:00 2026
+    Date: Sun, 1 Mar 2026 10:00:00 -0500
+    Subject: March
+    Content-Type: multipart/mixed; boundary=m
+
+    --m
+
+    W1ABC has PL 103.5.
+    --m
+    Content-Type: application/pdf
+    Content-Disposition: attachment; filename=march.pdf
+
+    %PDF-1.7
+    --m--
+    """
+  expected = """
+    == Not read ==
+
+    news.mbox, message 1, "March": the attachment march.pdf isn't plain text or HTML
+    notes/2026-03-03.pdf: it isn't plain text or HTML
+
+    Claims in 1 document: 0 contradictions, 0 unreadable, 1 correct, 0 not checked.
+
+    """
+  with_files(
+    [
+      ("news.mbox", messages),
+      ("notes/2026-03-03.pdf", "%PDF-1.7\n"),
+      ("notes/2026-08-01.txt", "W1ABC has PL 100.\n"),
+    ],
+    () => {
+      write_file("list.csv", two_repeaters)
+      expect run_command("list.csv --archive news.mbox --notes notes --since 2026-08-01")
+        == CommandResult { exit_code: 3, stdout: expected }
+    },
+  )
+}
+
+test "a tone that isn't in the table stops the run, with its line number" with scenarios {
+  rows = """
+    call sign,frequency,offset,tone
+    W1ABC,146.940,-0.6,100.0
+    K2XYZ,147.000,+0.6,88
+    """
+  with_files([("notes/2026-08-01.txt", "W1ABC has PL 100.\n")], () => {
+    write_file("list.csv", rows)
+    expect run_command("list.csv --notes notes") == CommandResult {
+      exit_code: 2,
+      stderr: "tonecheck: list.csv: line 3: can't read the tone \"88\". Write it like 100.0, D023 or none\n",
+    }
+  })
+}
