@@ -1,4 +1,5 @@
 // Finds the old value in a change from one tone or offset to another, since that isn't a claim.
+import ./numbers
 import ./offset
 import ./offset_phrase
 import ./phrase
@@ -23,7 +24,7 @@ fn is_tone_label(tokens: Tokens, at: Int) -> Bool { tone.labels.has(tokens.word(
 fn is_table_tone(tokens: Tokens, at: Int) -> Bool { tone.read(tokens.word(at), :pl) is not none }
 
 fn is_name(tokens: Tokens, at: Int) -> Bool {
-  tokens.is_call_sign(at) or tokens.is_clear_frequency(at)
+  tokens.is_call_sign(at) or numbers.is_clear_frequency(tokens, at)
 }
 
 // Whether a token is among the words that a tone or an offset is written in.
@@ -112,7 +113,8 @@ pub fn around(tokens: Tokens, at: Int) -> Change? {
   if tokens.word(end) == "to"
       and new_value_at(tokens, if is_named_again { end + 1 } else { end }) is some(new_at) {
     // "From 146.94 PL 100 to 147.0" is a move to another frequency.
-    is_move = is_named and tokens.is_band_frequency(new_at) and not is_table_tone(tokens, new_at)
+    is_move =
+      is_named and numbers.is_band_frequency(tokens, new_at) and not is_table_tone(tokens, new_at)
     return if is_move { none } else { Change { start, end, new_at } }
   }
 
@@ -138,7 +140,7 @@ pub fn new_value_after_verb(tokens: Tokens, end: Int) -> Int? {
 
 // Whether a number that could be a frequency is the old tone, as in "from 146.2 to PL 88.5".
 pub fn is_old_tone(tokens: Tokens, at: Int) -> Bool {
-  if tokens.is_clear_frequency(at) { return false }
+  if numbers.is_clear_frequency(tokens, at) { return false }
 
   is_after_dash = tokens.word(at - 1) is "-" | "\u{2013}" | "\u{2014}"
   follows_label =

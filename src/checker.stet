@@ -4,6 +4,7 @@ import ./cues { Cue }
 import ./directory { Directory, Repeater }
 import ./history { Occasion }
 import ./mentions { Mention }
+import ./numbers
 import ./paragraphs { Paragraph }
 import ./phrase { Phrase }
 import ./phrases
@@ -53,9 +54,9 @@ fn Checker.without_tone_values(self, tokens: Tokens, found: [Cue], claims: [Phra
       if done.statement is :tone(_) { values.has(done.value_at) }
     }
 
-    is_listed =
-      tokens.frequency(each.value_at) is some(value) and not @listed.on_frequency(value).is_empty()
-    is_mention = is_listed or tokens.is_clear_frequency(each.value_at)
+    is_listed = numbers.frequency_at(tokens, each.value_at) is some(value)
+      and not @listed.on_frequency(value).is_empty()
+    is_mention = is_listed or numbers.is_clear_frequency(tokens, each.value_at)
     if each.statement is :tone(_) or (each.statement is :unreadable_tone and not is_mention) {
       values.add(each.value_at)
     }

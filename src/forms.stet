@@ -1,4 +1,5 @@
 // Finds where a form's fields begin, so that one's answer isn't read as part of the next.
+import ./numbers
 import ./phrase
 import ./tokens { Tokens }
 import ./tone
@@ -15,7 +16,9 @@ fn ends_heading(tokens: Tokens, at: Int) -> Bool {
     else => at - 1
   }
 
-  not is_time and not tokens.is_listed_call_sign(name) and not tokens.is_clear_frequency(name)
+  not is_time
+    and not tokens.is_listed_call_sign(name)
+    and not numbers.is_clear_frequency(tokens, name)
 }
 
 // Whether a token is the last of a field's one-word answer, such as "No" or "FM/Digital".

@@ -3,6 +3,8 @@ import ./call_sign
 import ./changes
 import ./cues { Cue }
 import ./directory { Directory, Repeater }
+import ./lists
+import ./numbers
 import ./phrase
 import ./tokens { Tokens }
 
@@ -88,7 +90,7 @@ fn marks_repeater_after(tokens: Tokens, at: Int) -> Bool {
 
 // As in "146.94/146.34" or "input is 146.34", where the directory may not give the offset.
 fn is_marked_as_input(tokens: Tokens, at: Int) -> Bool {
-  (tokens.word(at - 1) == "/" and tokens.is_band_frequency(at - 2))
+  (tokens.word(at - 1) == "/" and numbers.is_band_frequency(tokens, at - 2))
     or tokens.word(at - 1) == "input"
     or (tokens.word(at - 2) == "input" and tokens.word(at - 1) is ":" | "is" | "on" | "of")
 }
@@ -96,11 +98,13 @@ fn is_marked_as_input(tokens: Tokens, at: Int) -> Bool {
 fn by_frequency(tokens: Tokens, at: Int, listed: Directory) -> Mention? {
   if changes.is_old_tone(tokens, at) { return none }
 
-  repeaters = listed.on_frequency(try tokens.frequency(at))
-  if tokens.begins_next_row(at) { return Mention { at, repeaters } }
+  repeaters = listed.on_frequency(try numbers.frequency_at(tokens, at))
+  if lists.begins_next_row(tokens, at) { return Mention { at, repeaters } }
 
   is_input = is_marked_as_input(tokens, at)
-  if repeaters.is_empty() and (is_input or not tokens.is_band_frequency(at)) { return none }
+  if repeaters.is_empty() and (is_input or not numbers.is_band_frequency(tokens, at)) {
+    return none
+  }
 
   Mention { at, repeaters }
 }
@@ -122,10 +126,10 @@ pub spec fn is_mention(tokens: Tokens, cue: Cue, listed: Directory, at: Int) -> 
     :call_sign => at == cue.at and with_call_sign(tokens, at, listed) is not none
     :frequency => at == cue.at
       and not changes.is_old_tone(tokens, at)
-      and tokens.frequency(at) is some(value)
+      and numbers.frequency_at(tokens, at) is some(value)
       and (not listed.on_frequency(value).is_empty()
-        or tokens.begins_next_row(at)
-        or (tokens.is_band_frequency(at) and not is_marked_as_input(tokens, at)))
+        or lists.begins_next_row(tokens, at)
+        or (numbers.is_band_frequency(tokens, at) and not is_marked_as_input(tokens, at)))
     // With an unlisted call sign on each side, the first already keeps the claims from any other.
     :repeater_word => if name_before(tokens, cue.at) is some(first)
         and is_unlisted_call_sign(tokens, first, listed) {
@@ -144,7 +148,7 @@ pub spec fn is_mention(tokens: Tokens, cue: Cue, listed: Directory, at: Int) -> 
 pub spec fn looked_up(tokens: Tokens, cue: Cue, listed: Directory) -> [Repeater] {
   match cue.kind {
     :call_sign => with_call_sign(tokens, cue.at, listed) else []
-    :frequency => if tokens.frequency(cue.at) is some(value) {
+    :frequency => if numbers.frequency_at(tokens, cue.at) is some(value) {
       listed.on_frequency(value)
     } else {
       []
@@ -169,7 +173,7 @@ fn at_cue(tokens: Tokens, cue: Cue, listed: Directory) -> Mention? {
 
 // Whether two tokens are parts of one name, as in "W1ABC (146.94)" or "W1ABC/R on 146.94".
 fn are_one_name(tokens: Tokens, first: Int, second: Int) -> Bool {
-  not tokens.begins_next_row(second)
+  not lists.begins_next_row(tokens, second)
     and every at in first + 1..second { phrase.name_joiners.has(tokens.word(at)) }
 }
 

@@ -4,6 +4,7 @@
 // more is asked of its number and of the word after it.
 import ./changes { Change }
 import ./frequency { Megahertz }
+import ./numbers
 import ./offset { Direction, Offset }
 import ./phrase { Phrase }
 import ./tokens { Tokens }
@@ -64,7 +65,7 @@ fn amount_at(tokens: Tokens, at: Int) -> Amount? {
   }
 
   // A bare number may be the repeater's frequency or its tone.
-  if tokens.is_band_frequency(at) and unit != :khz { return none }
+  if numbers.is_band_frequency(tokens, at) and unit != :khz { return none }
   if unit is none and tone.read(word, :pl) is not none { return none }
 
   // -0500 and "UTC -5" are time zones.
@@ -93,7 +94,7 @@ fn likely_amount_at(tokens: Tokens, at: Int) -> Amount? {
 }
 
 fn is_frequency_end(tokens: Tokens, end: Int) -> Bool {
-  tokens.is_band_frequency(if tokens.word(end - 1) == "mhz" { end - 2 } else { end - 1 })
+  numbers.is_band_frequency(tokens, if tokens.word(end - 1) == "mhz" { end - 2 } else { end - 1 })
 }
 
 fn follows_frequency(tokens: Tokens, at: Int) -> Bool {

@@ -2,6 +2,8 @@
 import ./changes
 import ./cues
 import ./forms
+import ./lists
+import ./numbers
 import ./offset
 import ./tokens { Tokens }
 import ./tone
@@ -54,7 +56,8 @@ fn is_determiner(word: Str) -> Bool { word is "the" | "our" | "this" | "that" }
 // A subject that begins at `start` ends with its row of a list, unless it hasn't named anything
 // yet.
 fn leaves_row(tokens: Tokens, start: Int, at: Int) -> Bool {
-  tokens.begins_next_row(at) and any each in start..at { not is_determiner(tokens.word(each)) }
+  lists.begins_next_row(tokens, at)
+    and any each in start..at { not is_determiner(tokens.word(each)) }
 }
 
 fn is_part_of_subject(tokens: Tokens, at: Int) -> Bool {
@@ -63,7 +66,7 @@ fn is_part_of_subject(tokens: Tokens, at: Int) -> Bool {
     or word is "mhz" | "/" | "r"
     or cues.repeater_words.has(word)
     or tokens.is_call_sign(at)
-    or tokens.is_band_frequency(at)
+    or numbers.is_band_frequency(tokens, at)
 }
 
 // What may stand between the two parts of a name, as in "W1ABC (146.94)" or "W1ABC/R on 146.94".
@@ -97,7 +100,7 @@ fn pair_end(tokens: Tokens, start: Int) -> Int? {
     if is_value or leaves_row(tokens, start, at) or not is_part_of_pair(tokens, at) { return none }
 
     if tokens.is_call_sign(at) { has_call_sign = true }
-    if tokens.is_band_frequency(at) { has_frequency = true }
+    if numbers.is_band_frequency(tokens, at) { has_frequency = true }
     at += 1
   }
 
@@ -130,7 +133,8 @@ fn value_after_subject(tokens: Tokens, start: Int) -> Int? {
   at = try linked_value(tokens, end)
 
   // The brackets of "W1ABC (146.94)" hold part of the name, even if no value follows.
-  is_name = pair is some(after) and tokens.word(after - 1) == ")" and tokens.is_clear_frequency(at)
+  is_name =
+    pair is some(after) and tokens.word(after - 1) == ")" and numbers.is_clear_frequency(tokens, at)
   if start < end and not is_name { at } else { none }
 }
 
@@ -149,7 +153,7 @@ pub fn value_position(tokens: Tokens, after_label: Int) -> Int {
 // list.
 pub fn second_value_position(tokens: Tokens, after_label: Int) -> Int {
   at = value_position(tokens, after_label)
-  if tokens.are_in_different_rows(after_label, at) { after_label } else { at }
+  if lists.are_in_different_rows(tokens, after_label, at) { after_label } else { at }
 }
 
 // Returns the last token before a value and its linking words.

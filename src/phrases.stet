@@ -1,6 +1,7 @@
 // Finds all the claims in a paragraph.
 import ./changes { Change }
 import ./cues { Cue }
+import ./numbers
 import ./offset_phrase
 import ./phrase { Phrase }
 import ./tokens { Tokens }
@@ -84,7 +85,7 @@ fn in_change(tokens: Tokens, cue: Cue, free: Int, change: Change, alone: Phrase?
   }
 
   // In "from PL 100 to 147.0 PL 88.5", the second tone is another repeater's.
-  if is_replaced or (own is not none and not tokens.is_band_frequency(change.new_at)) {
+  if is_replaced or (own is not none and not numbers.is_band_frequency(tokens, change.new_at)) {
     none
   } else {
     alone

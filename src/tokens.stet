@@ -4,7 +4,6 @@ import ./address
 import ./call_sign
 import ./directory { Directory }
 import ./forms
-import ./frequency { Megahertz }
 import ./offset
 import ./paragraphs { Paragraph }
 import ./tone
@@ -153,6 +152,12 @@ pub fn Tokens.word(self, at: Int) -> Str {
   @lower[span.start..span.end]
 }
 
+// The same, in the writer's own case.
+pub fn Tokens.written(self, at: Int) -> Str {
+  span = @spans.get(at) else return ""
+  @text[span.start..span.end]
+}
+
 // Whether the paragraph has some text, given in lower case, even as part of a word.
 pub fn Tokens.contains(self, part: Str) -> Bool { @lower.contains(part) }
 
@@ -195,7 +200,7 @@ pub fn Tokens.is_in_address(self, at: Int) -> Bool {
   next is some((start, _)) and start <= span.start
 }
 
-fn Tokens.decimals(self, at: Int) -> Int { @word(at).cut('.').1?.size else 0 }
+pub fn Tokens.decimals(self, at: Int) -> Int { @word(at).cut('.').1?.size else 0 }
 
 // Returns the index of the line that a token begins, if it begins one.
 fn Tokens.line_opened_by(self, at: Int) -> Int? {
@@ -204,6 +209,11 @@ fn Tokens.line_opened_by(self, at: Int) -> Int? {
 }
 
 pub fn Tokens.begins_line(self, at: Int) -> Bool { @line_opened_by(at) is not none }
+
+// Returns the first token of the line above, if the token `at` begins a line.
+pub fn Tokens.opener_above(self, at: Int) -> Int? {
+  @line_openers.get((try @line_opened_by(at)) - 1)
+}
 
 pub fn Tokens.begins_cell(self, at: Int) -> Bool { @cell_openers.has(at) }
 
@@ -230,66 +240,6 @@ pub fn Tokens.follows_words(self, at: Int, words: Str) -> Bool {
 
 pub fn Tokens.begins_capitalized_line(self, at: Int) -> Bool {
   @begins_line(at) and @spans.get(at) is some(span) and @text[span.start] is 'A'..='Z'
-}
-
-fn Tokens.begins_with_frequency(self, opener: Int) -> Bool {
-  @decimals(opener) >= 3
-    and frequency.read(@word(opener)) is some(value)
-    and frequency.is_in_a_band(value)
-}
-
-// The call sign may have a prefix, as in VE3/K1A.
-fn Tokens.begins_with_call_sign(self, opener: Int) -> Bool {
-  @is_call_sign(opener)
-    or (@word(opener + 1) == "/" and not @word(opener).has('.') and @is_call_sign(opener + 2))
-}
-
-// Whether a token begins a row of a list, below another row. Both lines have to begin with a call
-// sign, or with a repeater-band frequency to three decimals. Any other may just be wrapped prose.
-pub fn Tokens.begins_next_row(self, at: Int) -> Bool {
-  line = @line_opened_by(at) else return false
-  above = @line_openers.get(line - 1) else return false
-  (@begins_with_frequency(above) and @begins_with_frequency(at))
-    or (@begins_with_call_sign(above) and @begins_with_call_sign(at))
-}
-
-// Whether a row of a list begins after the token `first`, and by the token `last`.
-pub fn Tokens.are_in_different_rows(self, first: Int, last: Int) -> Bool {
-  any at in first + 1..last + 1 { @begins_next_row(at) }
-}
-
-const measure_units: List<Text> = [
-  "%", "°", "dollars", "feet", "foot", "ft", "meters", "metres", "miles", "watts", "volts", "ohms",
-]
-
-// Whether a number is a price or a measure, such as $1,147.00 or 52.5 feet. A unit has to be in
-// lower case, since "146.94 Ft. Worth" is a repeater and its town.
-fn Tokens.is_quantity(self, at: Int) -> Bool {
-  if @decimals(at) > 2 { return false }
-
-  has_thousands = @word(at - 1) == "," and @is_attached(at) and @has_digit(at - 2)
-  if @word(if has_thousands { at - 3 } else { at - 1 }) is "$" | "£" | "€" { return true }
-
-  is_hyphenated = @word(at + 1) == "-" and @is_attached(at + 1) and @is_attached(at + 2)
-  unit = @spans.get(if is_hyphenated { at + 2 } else { at + 1 }) else return false
-  measure_units.has(@text[unit.start..unit.end])
-}
-
-// Returns the value of a number that's written as a frequency is: with a point, and not as a tone,
-// a price or a measure.
-pub fn Tokens.frequency(self, at: Int) -> Megahertz? {
-  if not @word(at).has('.') or @is_quantity(at) { return none }
-  if @word(at + 1) == "hz" and not @begins_next_row(at) { return none }
-  frequency.read(@word(at))
-}
-
-pub fn Tokens.is_band_frequency(self, at: Int) -> Bool {
-  @frequency(at) is some(value) and frequency.is_in_a_band(value)
-}
-
-// Whether a number is a frequency wherever it stands, as 147.33 is. 146.3 may be a mistyped tone.
-pub fn Tokens.is_clear_frequency(self, at: Int) -> Bool {
-  @is_band_frequency(at) and @decimals(at) >= 2 and tone.read(@word(at), :pl) is none
 }
 
 // Returns the token that begins at a byte offset, if one does.

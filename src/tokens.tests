@@ -21,12 +21,6 @@ test "a number keeps its points and its comma" {
   expect cut("-.600 88,5 1.2.3 146.94,147.0 end.5") == "-|.600|88,5|1.2.3|146.94|,|147.0|end|.|5"
 }
 
-test "a frequency has a point, and isn't a price or a tone" {
-  tokens = tokens_of("146.94 147 $146.94 146.2 Hz")
-  expect tokens.frequency(0) == 146.94
-  expect tokens.frequency(each(1, 3, 4, 9)) is none
-}
-
 test "a comma before a frequency ends a number" { expect cut("100,147.0") == "100|,|147.0" }
 
 test "emphasis and quotation marks are passed over" {

@@ -1,5 +1,7 @@
 // Recognizes tone claims, such as "PL 100", "the tone is now 88.5" and "a 100 Hz tone".
 import ./changes { Change }
+import ./lists
+import ./numbers
 import ./offset_phrase
 import ./phrase { Phrase }
 import ./tokens { Tokens }
@@ -194,7 +196,8 @@ pub fn new_value(tokens: Tokens, label: Int, free: Int, change: Change) -> Phras
 
   old_kind = try label_kind(tokens, label, free)
   value_at = change.new_at
-  is_frequency = tokens.is_band_frequency(value_at) and tone.labels.has(tokens.word(value_at + 1))
+  is_frequency =
+    numbers.is_band_frequency(tokens, value_at) and tone.labels.has(tokens.word(value_at + 1))
   if not is_value(tokens, value_at)
       or is_frequency
       or offset_phrase.is_marked_size(tokens, value_at) {
@@ -224,7 +227,7 @@ pub fn at_label(tokens: Tokens, at: Int, free: Int) -> Phrase? {
   before = value_first(tokens, at, end, kind) else return after
 
   // 146.2 is also a frequency, and is taken for one if the label has another tone.
-  if tokens.is_band_frequency(before.value_at) and leads_to_labeled_tone(tokens, end) {
+  if numbers.is_band_frequency(tokens, before.value_at) and leads_to_labeled_tone(tokens, end) {
     return after
   }
 
@@ -232,7 +235,7 @@ pub fn at_label(tokens: Tokens, at: Int, free: Int) -> Phrase? {
   // would make a code. Nor does a tone on the next row of a list take the first one's place.
   is_tone_after = after is some(other)
     and other.statement is :tone(_)
-    and not tokens.are_in_different_rows(at, other.value_at)
+    and not lists.are_in_different_rows(tokens, at, other.value_at)
     and not offset_phrase.is_signed_size(tokens, other.value_at - 1)
     and not offset_phrase.is_marked_size(tokens, other.value_at)
     and not offset_phrase.is_size_after_long_dash(tokens, other.value_at)
