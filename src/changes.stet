@@ -1,10 +1,10 @@
 // Finds the old value in a change from one tone or offset to another, since that isn't a claim.
 import ./numbers
-import ./offset
 import ./offset_phrase
 import ./phrase
 import ./tokens { Tokens, is_unit }
 import ./tone
+import ./words
 
 // The old value's words begin at the token `start`, and end before `end`. The new value's begin at
 // `new_at`, which comes first in "to PL 88.5 from PL 100".
@@ -19,8 +19,6 @@ const max_wording_tokens = 24
 // Whether a paragraph has a word that every change needs. Most don't, and needn't be searched.
 pub fn are_possible(tokens: Tokens) -> Bool { tokens.contains("from") or tokens.contains("chang") }
 
-fn is_tone_label(tokens: Tokens, at: Int) -> Bool { tone.labels.has(tokens.word(at)) }
-
 fn is_table_tone(tokens: Tokens, at: Int) -> Bool { tone.read(tokens.word(at), :pl) is not none }
 
 fn is_name(tokens: Tokens, at: Int) -> Bool {
@@ -32,10 +30,11 @@ fn is_value_part(tokens: Tokens, at: Int) -> Bool {
   word = tokens.word(at)
   if tokens.has_digit(at) { return not is_name(tokens, at) }
 
-  phrase.is_label(word)
-    or offset.signs.has(word)
+  words.is_label(tokens, at)
+    or words.is_sign(tokens, at)
+    or words.is_long_dash(tokens, at)
     or is_unit(word)
-    or word is "of" | ":" | "=" | "(" | ")" | "[" | "]" | "/" | "\u{2014}"
+    or word is "of" | ":" | "=" | "(" | ")" | "[" | "]" | "/"
     or word is "sub" | "audible" | "subaudible" | "access" | "digital" | "frequency" | "code"
     or (tokens.word(at - 1), word) == ("set", "at")
     or (word, tokens.word(at + 1)) == ("set", "at")
@@ -67,7 +66,8 @@ pub fn wording_edge(tokens: Tokens, at: Int, step: Int) -> Int {
 }
 
 pub fn is_no_tone(tokens: Tokens, at: Int) -> Bool {
-  tokens.word(at) is "none" | "csq" or (tokens.word(at) == "no" and is_tone_label(tokens, at + 1))
+  tokens.word(at) is "none" | "csq"
+    or (tokens.word(at) == "no" and words.is_tone_label(tokens, at + 1))
 }
 
 pub fn is_no_offset(tokens: Tokens, at: Int) -> Bool { tokens.word(at) is "none" | "simplex" }
@@ -86,7 +86,7 @@ fn new_value_at(tokens: Tokens, to: Int) -> Int? {
 
   // More is asked of the number in "to the 440 machine" or "up to 50 km".
   is_loose = at > to + 1 or tokens.word(to - 1) == "up"
-  is_value = is_table_tone(tokens, at) or is_unit(next) or phrase.is_label(next)
+  is_value = is_table_tone(tokens, at) or is_unit(next) or words.is_label(tokens, at + 1)
   if is_value or not is_loose { at } else { none }
 }
 
@@ -100,9 +100,7 @@ pub fn around(tokens: Tokens, at: Int) -> Change? {
   if tokens.word(from) != "from" { return none }
 
   end = wording_edge(tokens, at, 1)
-  has_value = any each in edge + 1..end {
-    tokens.has_digit(each) or offset.signs.has(tokens.word(each))
-  }
+  has_value = any each in edge + 1..end { tokens.has_digit(each) or words.is_sign(tokens, each) }
 
   if not has_value { return none }
 
@@ -134,7 +132,7 @@ pub fn new_value_after_verb(tokens: Tokens, end: Int) -> Int? {
     (at - 2, at - 1)
   }
 
-  is_change = verb >= end and phrase.is_change_verb(tokens.word(verb)) and tokens.word(to) == "to"
+  is_change = verb >= end and words.is_change_verb(tokens, verb) and tokens.word(to) == "to"
   if is_change { new_value_at(tokens, to) } else { none }
 }
 
@@ -142,9 +140,11 @@ pub fn new_value_after_verb(tokens: Tokens, end: Int) -> Int? {
 pub fn is_old_tone(tokens: Tokens, at: Int) -> Bool {
   if numbers.is_clear_frequency(tokens, at) { return false }
 
-  is_after_dash = tokens.word(at - 1) is "-" | "\u{2013}" | "\u{2014}"
-  follows_label =
-    is_tone_label(tokens, phrase.before_links(tokens, if is_after_dash { at - 1 } else { at }))
+  is_after_dash = words.is_any_dash(tokens, at - 1)
+  follows_label = words.is_tone_label(
+    tokens,
+    phrase.before_links(tokens, if is_after_dash { at - 1 } else { at }),
+  )
   end = if tokens.word(at + 1) == "tone" { at + 2 } else { at + 1 }
   if follows_label and new_value_after_verb(tokens, end) is not none { return true }
 
@@ -152,11 +152,11 @@ pub fn is_old_tone(tokens: Tokens, at: Int) -> Bool {
   if follows_label { return true }
 
   // In "from 146.2 PL 100 to 88.5", the label has another number.
-  if is_tone_label(tokens, at + 1) {
+  if words.is_tone_label(tokens, at + 1) {
     value_at = phrase.value_position(tokens, at + 2)
     return value_at >= change.end or not tokens.has_digit(value_at)
   }
 
   is_table_tone(tokens, at)
-    or is_tone_label(tokens, phrase.label_position(tokens, wording_edge(tokens, at, -1)))
+    or words.is_tone_label(tokens, phrase.label_position(tokens, wording_edge(tokens, at, -1)))
 }

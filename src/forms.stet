@@ -1,9 +1,7 @@
 // Finds where a form's fields begin, so that one's answer isn't read as part of the next.
 import ./numbers
-import ./phrase
 import ./tokens { Tokens }
-import ./tone
-import ./tone_phrase
+import ./words
 
 // Whether a token is the colon of a field's heading, unlike those in "7:30" and "W1ABC: no tone".
 fn ends_heading(tokens: Tokens, at: Int) -> Bool {
@@ -37,8 +35,8 @@ pub fn ends_answer(tokens: Tokens, last: Int) -> Bool {
 // Whether a label has a colon of its own, as in "PL:", "CTCSS/DCS:" or "PL tone (Hz):".
 fn has_colon(tokens: Tokens, label: Int) -> Bool {
   var at = label + 1
-  if tone.labels.has(tokens.word(label)) {
-    if tokens.word(at) is "/" | "or" and tone.labels.has(tokens.word(at + 1)) { at += 2 }
+  if words.is_tone_label(tokens, label) {
+    if tokens.word(at) is "/" | "or" and words.is_tone_label(tokens, at + 1) { at += 2 }
     if tokens.word(at) == "tone" { at += 1 }
     if tokens.word(at) is "frequency" | "code" { at += 1 }
   }
@@ -50,9 +48,9 @@ fn has_colon(tokens: Tokens, label: Int) -> Bool {
 // Returns where a field begins, if the token `label` is its label and it follows an answer or a
 // cell.
 pub fn field_start(tokens: Tokens, label: Int) -> Int? {
-  if not phrase.is_label(tokens.word(label)) { return none }
+  if not words.is_label(tokens, label) { return none }
 
-  start = tone_phrase.description_start(tokens, label)
+  start = words.description_start(tokens, label)
   is_field = if has_colon(tokens, label) {
     tokens.begins_cell(start) or ends_answer(tokens, start - 1)
   } else {

@@ -7,6 +7,7 @@ import ./lists
 import ./numbers
 import ./phrase
 import ./tokens { Tokens }
+import ./words
 
 // `repeaters` are those that the token `at` could mean. It's empty for a repeater that isn't in the
 // directory, whose claims mustn't be held against the one that was named before it.
@@ -83,9 +84,8 @@ fn by_repeater_word(tokens: Tokens, at: Int, listed: Directory) -> Mention? {
 
 // Whether the token `at` begins "tone for K9ZZZ". Its cue may be a longer word, such as "plan".
 fn marks_repeater_after(tokens: Tokens, at: Int) -> Bool {
-  word = tokens.word(at)
-  [word, word.trim_suffix("s")].any(label => phrase.is_label(label))
-    and phrase.is_preposition(tokens.word(at + 1))
+  (words.is_label(tokens, at) or words.is_plural_label(tokens, at))
+    and words.is_preposition(tokens, at + 1)
 }
 
 // As in "146.94/146.34" or "input is 146.34", where the directory may not give the offset.
@@ -174,7 +174,7 @@ fn at_cue(tokens: Tokens, cue: Cue, listed: Directory) -> Mention? {
 // Whether two tokens are parts of one name, as in "W1ABC (146.94)" or "W1ABC/R on 146.94".
 fn are_one_name(tokens: Tokens, first: Int, second: Int) -> Bool {
   not lists.begins_next_row(tokens, second)
-    and every at in first + 1..second { phrase.name_joiners.has(tokens.word(at)) }
+    and every at in first + 1..second { phrase.is_name_joiner(tokens, at) }
 }
 
 // Whether `both` is what a name means, if its two parts by themselves mean `first` and `second`.

@@ -9,6 +9,7 @@ import ./offset { Direction, Offset }
 import ./phrase { Phrase }
 import ./tokens { Tokens }
 import ./tone
+import ./words
 
 // A size that ends just before the token `end`.
 data Amount { size: Megahertz, has_unit: Bool, end: Int }
@@ -29,10 +30,6 @@ const measures: List<Text> = decibels + [
   "members", "people", "contacts", "points", "more", "%", "degrees",
 ]
 
-fn is_label(tokens: Tokens, at: Int) -> Bool { offset.labels.has(tokens.word(at)) }
-
-fn is_dash(tokens: Tokens, at: Int) -> Bool { tokens.word(at) is "-" | "\u{2013}" }
-
 fn is_time_zone(tokens: Tokens, at: Int) -> Bool { tokens.word(at) is "utc" | "gmt" }
 
 // Whether a token is a mark such as the one in 5-10 or 5:30.
@@ -51,8 +48,7 @@ fn is_ending(tokens: Tokens, at: Int) -> Bool {
   }
 
   followers.has(word)
-    or tone.labels.has(word)
-    or is_label(tokens, at)
+    or words.is_label(tokens, at)
     or (tone.read(word, :pl) is not none and not decibels.has(tokens.word(at + 1)))
 }
 
@@ -70,9 +66,7 @@ fn amount_at(tokens: Tokens, at: Int) -> Amount? {
 
   // -0500 and "UTC -5" are time zones.
   if word.starts_with("0") and not word.has('.') { return none }
-  if unit is none and offset.signs.has(tokens.word(at - 1)) and is_time_zone(tokens, at - 2) {
-    return none
-  }
+  if unit is none and words.is_sign(tokens, at - 1) and is_time_zone(tokens, at - 2) { return none }
 
   size = try offset.read_size(word, unit)
   Amount { size, has_unit: unit is not none, end: if unit is none { at + 1 } else { at + 2 } }
@@ -130,21 +124,23 @@ fn sign_end(tokens: Tokens, at: Int) -> Int {
   if tokens.is_mark(at) or is_time_zone(tokens, at - 1) { return at + 1 }
 
   is_repeated = bracketed_sign(tokens, at + 1) == offset.signs.get(tokens.word(at))
-  is_hyphenated =
-    is_dash(tokens, at + 1) and tokens.is_attached(at + 1) and tokens.is_attached(at + 2)
+  is_hyphenated = words.is_short_dash(tokens, at + 1)
+    and tokens.is_attached(at + 1)
+    and tokens.is_attached(at + 2)
   end = if is_repeated { at + 4 } else if is_hyphenated { at + 2 } else { return at + 1 }
-  leads_on = is_label(tokens, end) or is_usual_size(tokens, end) or is_marked_size(tokens, end)
+  leads_on =
+    words.is_offset_label(tokens, end) or is_usual_size(tokens, end) or is_marked_size(tokens, end)
   if leads_on { end } else { at + 1 }
 }
 
 // Whether the sign at `at` belongs to a usual size, as in "-0.6" or "is minus 5".
 pub fn is_signed_size(tokens: Tokens, at: Int) -> Bool {
-  if not offset.signs.has(tokens.word(at)) { return false }
+  if not words.is_sign(tokens, at) { return false }
 
   is_sign = if tokens.is_mark(at) {
     tokens.is_attached(at + 1)
   } else {
-    phrase.is_link(tokens, lead_end(tokens, at) - 1)
+    words.is_link(tokens, lead_end(tokens, at) - 1)
   }
 
   is_sign and is_usual_size(tokens, sign_end(tokens, at))
@@ -152,31 +148,36 @@ pub fn is_signed_size(tokens: Tokens, at: Int) -> Bool {
 
 // A long dash isn't a sign, but the number at `at` in "88.5 tone—600" is no more a code for that.
 pub fn is_size_after_long_dash(tokens: Tokens, at: Int) -> Bool {
-  tokens.word(at - 1) == "\u{2014}" and tokens.is_attached(at) and is_usual_size(tokens, at)
+  words.is_long_dash(tokens, at - 1) and tokens.is_attached(at) and is_usual_size(tokens, at)
 }
 
 // Whether the number at `at` is a size by the word after it, as in "600 kHz" or "600 offset".
 pub fn is_marked_size(tokens: Tokens, at: Int) -> Bool {
-  likely_amount_at(tokens, at) is some(amount) and (amount.has_unit or is_label(tokens, amount.end))
+  likely_amount_at(tokens, at) is some(amount)
+    and (amount.has_unit or words.is_offset_label(tokens, amount.end))
 }
 
 // Whether the words before the sign at `at` call for an offset.
 fn is_expected(tokens: Tokens, at: Int, tone_end: Int?) -> Bool {
   end = lead_end(tokens, at)
-  is_label(tokens, phrase.label_position(tokens, end))
+  words.is_offset_label(tokens, phrase.label_position(tokens, end))
     or (tokens.is_mark(at) and (is_frequency_end(tokens, end) or tone_end == end))
 }
 
 // Returns the direction at `at`, unless the token is a hyphen, a bullet or part of "+/-".
 fn sign_at(tokens: Tokens, at: Int) -> Direction? {
   direction = try offset.signs.get(tokens.word(at))
-  is_either_way = (tokens.word(at - 1) is "/" | "or" and offset.signs.has(tokens.word(at - 2)))
-    or (tokens.word(at + 1) is "/" | "or" and offset.signs.has(tokens.word(at + 2)))
+  is_either_way = (tokens.word(at - 1) is "/" | "or" and words.is_sign(tokens, at - 2))
+    or (tokens.word(at + 1) is "/" | "or" and words.is_sign(tokens, at + 2))
   if is_either_way { return none }
-  if not is_dash(tokens, at) { return direction }
+  if not words.is_short_dash(tokens, at) { return direction }
 
   // "--" is one dash, but in "W1ABC - -600" the first only separates.
-  if (is_dash(tokens, at - 1) and tokens.is_attached(at)) or is_dash(tokens, at + 1) { return none }
+  if (words.is_short_dash(tokens, at - 1) and tokens.is_attached(at))
+      or words.is_short_dash(tokens, at + 1) {
+    return none
+  }
+
   if tokens.is_attached(at) and not tokens.is_mark(at - 1) {
     return if follows_frequency(tokens, at) { direction } else { none }
   }
@@ -201,8 +202,8 @@ fn direction_after(tokens: Tokens, end: Int) -> (Direction, Int)? {
   if bracketed_sign(tokens, end) is some(sign) { return (sign, end + 3) }
 
   at = if tokens.word(end) == "," { end + 1 } else { end }
-  is_own_claim =
-    likely_amount_at(tokens, at + 1) is not none or (at > end and is_label(tokens, at + 1))
+  is_own_claim = likely_amount_at(tokens, at + 1) is not none
+    or (at > end and words.is_offset_label(tokens, at + 1))
   if tokens.is_mark(at) or tokens.begins_line(at) or is_own_claim { return none }
 
   // "Plus" may mean "and", and any word after a comma may begin something else.
@@ -270,9 +271,9 @@ pub fn at_sign(tokens: Tokens, at: Int, free: Int, tone_end: Int?) -> Phrase? {
   }
 
   next = sign_end(tokens, at)
-  if is_label(tokens, next) { return sign_and_label(tokens, at, free, direction) }
+  if words.is_offset_label(tokens, next) { return sign_and_label(tokens, at, free, direction) }
 
-  if amount_at(tokens, next) is some(amount) and is_label(tokens, amount.end) {
+  if amount_at(tokens, next) is some(amount) and words.is_offset_label(tokens, amount.end) {
     return phrase_of(at, at, amount.end + 1, direction, amount.size)
   }
 
@@ -290,7 +291,7 @@ pub fn at_sign(tokens: Tokens, at: Int, free: Int, tone_end: Int?) -> Phrase? {
 
 // Returns the claim that the label at `at` is part of, where no sign came before it.
 pub fn at_label(tokens: Tokens, at: Int, free: Int) -> Phrase? {
-  if not is_label(tokens, at) { return none }
+  if not words.is_offset_label(tokens, at) { return none }
 
   before = size_before(tokens, at, free)
   value_at = if before is none {
@@ -332,13 +333,18 @@ pub fn at_label(tokens: Tokens, at: Int, free: Int) -> Phrase? {
   }
 
   // A dash with a space after it only separates the label from its value.
-  size_at = if direction is none and is_dash(tokens, value_at) { value_at + 1 } else { value_at }
+  size_at = if direction is none and words.is_short_dash(tokens, value_at) {
+    value_at + 1
+  } else {
+    value_at
+  }
+
   size_first(tokens, at, size_at)
 }
 
 // Whether the token `at` begins an offset, even one that's too unusual to be a claim.
 pub fn begins_value(tokens: Tokens, at: Int) -> Bool {
-  offset.signs.has(tokens.word(at))
+  words.is_sign(tokens, at)
     or is_usual_size(tokens, at)
     or (amount_at(tokens, at) is some(amount)
       and (amount.has_unit or is_ending(tokens, amount.end)))
@@ -360,11 +366,9 @@ pub fn new_value(tokens: Tokens, change: Change) -> Phrase? {
 // Whether the token `at` of an old value, which is no claim by itself, still shows that `new` is an
 // offset. It does in "changed from +5 to -5 today", but not in "went from -5 to +5 overnight".
 pub fn marks_old_offset(tokens: Tokens, at: Int, new: Phrase) -> Bool {
-  if is_label(tokens, at) { return true }
+  if words.is_offset_label(tokens, at) { return true }
 
-  is_announced = phrase.is_change_verb(tokens.word(changes.wording_edge(tokens, at, -1) - 1))
+  is_announced = words.is_change_verb(tokens, changes.wording_edge(tokens, at, -1) - 1)
   is_direction = new.statement is :offset(stated) and stated.size is none
-  offset.signs.has(tokens.word(at))
-    and is_usual_size(tokens, at + 1)
-    and (is_announced or is_direction)
+  words.is_sign(tokens, at) and is_usual_size(tokens, at + 1) and (is_announced or is_direction)
 }

@@ -4,34 +4,18 @@ import ./cues
 import ./forms
 import ./lists
 import ./numbers
-import ./offset
 import ./tokens { Tokens }
 import ./tone
 import ./verdict { Statement }
+import ./words
 
 // The phrase is the tokens `start..end`. Its value begins at `value_at`, which decides the mention
 // that it follows: in "the tone for W1ABC is 88.5", that's W1ABC.
 pub data Phrase { start: Int, value_at: Int, end: Int, statement: Statement }
 
-// The words that may stand between a label and its value.
-const links: List<Text> = [
-  ":", "=", "(", "is", "was", "of", "to", "now", "still", "remains", "will", "should", "be", "has",
-  "been", "set", "changed", "changes", "frequency", "code",
-]
-
-pub fn is_change_verb(word: Str) -> Bool { word is "change" | "changes" | "changed" | "changing" }
-
-// "Change" links in "the tone will change", but not in "the tone change".
-pub fn is_link(tokens: Tokens, at: Int) -> Bool {
-  (before, word) = (tokens.word(at - 1), tokens.word(at))
-  links.has(word) or (before, word) == ("set", "at") or (is_change_verb(word) and links.has(before))
-}
-
-pub fn is_label(word: Str) -> Bool { tone.labels.has(word) or offset.labels.has(word) }
-
 fn skip_links(tokens: Tokens, from: Int) -> Int {
   var at = from
-  while is_link(tokens, at) { at += 1 }
+  while words.is_link(tokens, at) { at += 1 }
 
   // In "changed from 100 Hz to 88.5", the claim is the new value.
   if tokens.word(at) == "from" {
@@ -41,15 +25,13 @@ fn skip_links(tokens: Tokens, from: Int) -> Int {
 
     // A longer old value that has its own label is quoted from there.
     to = changes.wording_edge(tokens, at, 1)
-    if tokens.word(to) == "to" and not any each in at..to { is_label(tokens.word(each)) } {
+    if tokens.word(to) == "to" and not any each in at..to { words.is_label(tokens, each) } {
       return to + 1
     }
   }
 
   at
 }
-
-pub fn is_preposition(word: Str) -> Bool { word is "for" | "on" | "of" | "at" }
 
 fn is_determiner(word: Str) -> Bool { word is "the" | "our" | "this" | "that" }
 
@@ -69,26 +51,30 @@ fn is_part_of_subject(tokens: Tokens, at: Int) -> Bool {
     or numbers.is_band_frequency(tokens, at)
 }
 
-// What may stand between the two parts of a name, as in "W1ABC (146.94)" or "W1ABC/R on 146.94".
-pub const name_joiners: List<Text> = cues.repeater_words
-  + ["(", ")", ",", ":", "/", "-", "\u{2013}", "'", "’", "s", "r", "mhz", "on", "at", "@"]
+// Whether a token may stand between the two parts of a name, as in "W1ABC (146.94)" or "W1ABC/R on
+// 146.94".
+pub fn is_name_joiner(tokens: Tokens, at: Int) -> Bool {
+  word = tokens.word(at)
+  word is "(" | ")" | "," | ":" | "/" | "'" | "’" | "s" | "r" | "mhz" | "on" | "at" | "@"
+    or words.is_short_dash(tokens, at)
+    or cues.repeater_words.has(word)
+}
 
 // Whether a token is a dash such as the one in "146.94- W1ABC", which is a claim of its own.
 fn is_sign_suffix(tokens: Tokens, at: Int) -> Bool {
-  tokens.word(at) is "-" | "\u{2013}"
+  words.is_short_dash(tokens, at)
     and tokens.is_attached(at)
     and not tokens.is_attached(at + 1)
     and not tokens.is_call_sign(at - 1)
 }
 
 fn is_part_of_pair(tokens: Tokens, at: Int) -> Bool {
-  is_part_of_subject(tokens, at)
-    or (name_joiners.has(tokens.word(at)) and not is_sign_suffix(tokens, at))
+  is_part_of_subject(tokens, at) or (is_name_joiner(tokens, at) and not is_sign_suffix(tokens, at))
 }
 
 fn closes_pair(tokens: Tokens, at: Int) -> Bool {
   tokens.word(at) is ")" | "," | "'" | "’" | "s"
-    or (tokens.word(at) is "-" | "\u{2013}" and not tokens.is_attached(at))
+    or (words.is_short_dash(tokens, at) and not tokens.is_attached(at))
 }
 
 // Returns the token after a subject that has both a call sign and a frequency, if one is at
@@ -121,7 +107,7 @@ fn subject_end(tokens: Tokens, start: Int) -> Int {
 // Returns the place of the value in "is 88.5", which needs at least one linking word.
 fn linked_value(tokens: Tokens, from: Int) -> Int? {
   at = skip_links(tokens, from)
-  if from < at and (tokens.has_digit(at) or offset.signs.has(tokens.word(at))) { at } else { none }
+  if from < at and (tokens.has_digit(at) or words.is_sign(tokens, at)) { at } else { none }
 }
 
 // Returns the place of the value after a subject, as in "the W1ABC repeater on 146.94 is 88.5".
@@ -141,7 +127,7 @@ fn value_after_subject(tokens: Tokens, start: Int) -> Int? {
 // Returns where a label's value would be, given the token after the label. That's past any words
 // such as "is now" or "for the W1ABC repeater is".
 pub fn value_position(tokens: Tokens, after_label: Int) -> Int {
-  if is_preposition(tokens.word(after_label))
+  if words.is_preposition(tokens, after_label)
       and value_after_subject(tokens, after_label + 1) is some(at) {
     return at
   }
@@ -159,7 +145,7 @@ pub fn second_value_position(tokens: Tokens, after_label: Int) -> Int {
 // Returns the last token before a value and its linking words.
 pub fn before_links(tokens: Tokens, value_at: Int) -> Int {
   var at = value_at - 1
-  while is_link(tokens, at) { at -= 1 }
+  while words.is_link(tokens, at) { at -= 1 }
   at
 }
 
@@ -170,9 +156,9 @@ pub fn label_position(tokens: Tokens, value_at: Int) -> Int {
   while is_part_of_pair(tokens, before) { before -= 1 }
 
   // "On" and "at" have been passed, since they also join a pair.
-  label = if is_preposition(tokens.word(before)) { before - 1 } else { before }
+  label = if words.is_preposition(tokens, before) { before - 1 } else { before }
   has_subject = label + 1 < at < value_at - 1
-    and is_preposition(tokens.word(label + 1))
+    and words.is_preposition(tokens, label + 1)
     and (pair_end(tokens, label + 2) else subject_end(tokens, label + 2)) == at + 1
   if has_subject { label } else { at }
 }

@@ -7,6 +7,7 @@ import ./phrase { Phrase }
 import ./tokens { Tokens }
 import ./tone { Tone }
 import ./verdict { Statement }
+import ./words
 
 // Returns the word before a label, unless it's in another cell of a table.
 fn word_before(tokens: Tokens, label: Int) -> Str {
@@ -17,7 +18,10 @@ fn word_before(tokens: Tokens, label: Int) -> Str {
 fn is_not_an_access_tone(tokens: Tokens, label: Int) -> Bool {
   is_hyphenated = word_before(tokens, label) == "-" and tokens.is_attached(label - 1)
   before = word_before(tokens, if is_hyphenated { label - 1 } else { label })
-  after = if tokens.word(label + 1) is "-" | "\u{2014}" { label + 2 } else { label + 1 }
+
+  // An en dash doesn't join the plug's name, so "PL–259" is an unreadable tone.
+  is_joined = tokens.word(label + 1) == "-" or words.is_long_dash(tokens, label + 1)
+  after = if is_joined { label + 2 } else { label + 1 }
   before is "no" | "courtesy" | "touch" | "dtmf"
     or (tokens.word(label) == "pl"
       and tokens.is_attached(after)
@@ -70,10 +74,10 @@ fn label_first(tokens: Tokens, start: Int, end: Int, kind: tone.Kind) -> Phrase?
   var value_at = phrase.value_position(tokens, end)
 
   // In "the tone for W1ABC on 146.94 (-600)", the dash is a sign.
-  has_subject = phrase.is_preposition(tokens.word(end)) and value_at > end + 1
+  has_subject = words.is_preposition(tokens, end) and value_at > end + 1
   if has_subject and offset_phrase.is_signed_size(tokens, value_at) { return none }
 
-  if tokens.word(value_at) is "-" | "\u{2013}" | "\u{2014}" { value_at += 1 }
+  if words.is_any_dash(tokens, value_at) { value_at += 1 }
   if not is_value(tokens, value_at) { return none }
 
   Phrase {
@@ -84,17 +88,12 @@ fn label_first(tokens: Tokens, start: Int, end: Int, kind: tone.Kind) -> Phrase?
   }
 }
 
-// Returns where the words that describe a label begin, as in "sub-audible access tone".
-pub fn description_start(tokens: Tokens, label: Int) -> Int {
-  at = if tokens.word(label - 1) == "access" { label - 1 } else { label }
-  if tokens.has_words(at - 3, ["sub", "-", "audible"]) { return at - 3 }
-  if tokens.word(at - 1) == "subaudible" { at - 1 } else { at }
-}
-
 // Returns where a claim's words end. In "PL 88.5 sub-audible access tone", that's past the phrase.
 pub fn wording_end(tokens: Tokens, found: Phrase) -> Int {
   for at in found.end..=found.end + 4 {
-    if tokens.word(at) == "tone" and description_start(tokens, at) == found.end { return at + 1 }
+    if tokens.word(at) == "tone" and words.description_start(tokens, at) == found.end {
+      return at + 1
+    }
   }
 
   found.end
@@ -102,7 +101,7 @@ pub fn wording_end(tokens: Tokens, found: Phrase) -> Int {
 
 // Matches "100 Hz tone" or "88.5 PL", where the label is the tokens `start..end`.
 fn value_first(tokens: Tokens, start: Int, end: Int, kind: tone.Kind) -> Phrase? {
-  last = description_start(tokens, start) - 1
+  last = words.description_start(tokens, start) - 1
   has_unit = tokens.word(last) == "hz"
   value_at = if has_unit { last - 1 } else { last }
   if not tokens.has_digit(value_at) { return none }
@@ -120,7 +119,7 @@ fn value_first(tokens: Tokens, start: Int, end: Int, kind: tone.Kind) -> Phrase?
 
 // Whether the token `at` and the next are one label, as in "PL tone".
 fn is_double_label(tokens: Tokens, at: Int) -> Bool {
-  tone.labels.has(tokens.word(at)) and tokens.word(at) != "tone" and tokens.word(at + 1) == "tone"
+  words.is_tone_label(tokens, at) and tokens.word(at) != "tone" and tokens.word(at + 1) == "tone"
 }
 
 // Whether the label at `at` is the second of two that offer both kinds, as in "CTCSS/DCS".
@@ -141,7 +140,7 @@ fn label_end(tokens: Tokens, at: Int) -> Int {
 fn leads_to_labeled_tone(tokens: Tokens, after_label: Int) -> Bool {
   is_joined = tokens.word(after_label) is "/" | "or"
   second = if is_joined { after_label + 1 } else { phrase.value_position(tokens, after_label) }
-  tone.labels.has(tokens.word(second))
+  words.is_tone_label(tokens, second)
     and label_first(tokens, second, label_end(tokens, second), :either) is some(found)
     and found.statement is :tone(_)
 }
@@ -197,7 +196,7 @@ pub fn new_value(tokens: Tokens, label: Int, free: Int, change: Change) -> Phras
   old_kind = try label_kind(tokens, label, free)
   value_at = change.new_at
   is_frequency =
-    numbers.is_band_frequency(tokens, value_at) and tone.labels.has(tokens.word(value_at + 1))
+    numbers.is_band_frequency(tokens, value_at) and words.is_tone_label(tokens, value_at + 1)
   if not is_value(tokens, value_at)
       or is_frequency
       or offset_phrase.is_marked_size(tokens, value_at) {
