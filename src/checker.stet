@@ -2,6 +2,7 @@
 import time { Date }
 import ./cues { Cue }
 import ./directory { Directory, Repeater }
+import ./forms
 import ./history { Occasion }
 import ./mentions { Mention }
 import ./numbers
@@ -108,7 +109,7 @@ fn check_phrase(
 }
 
 fn Checker.check_paragraph(self, paragraph: Paragraph, day: Date?) -> List<Finding> {
-  spec words = Tokens(paragraph, @listed)
+  spec words = forms.separate_fields(Tokens(paragraph, @listed))
   spec all_cues = @finder.find(paragraph.text, words)
   spec stated = phrases.find(words, all_cues)
   spec names = mentions.find(words, @without_tone_values(words, all_cues, stated), @listed)
@@ -119,7 +120,7 @@ fn Checker.check_paragraph(self, paragraph: Paragraph, day: Date?) -> List<Findi
     result[at].statement == each.statement and is_judged(result[at], words, names, each, day)
   }
 
-  tokens = Tokens(paragraph, @listed)
+  tokens = forms.separate_fields(Tokens(paragraph, @listed))
   found = @finder.find(paragraph.text, tokens)
   claims = phrases.find(tokens, found)
   named = mentions.find(tokens, @without_tone_values(tokens, found, claims), @listed)

@@ -1,3 +1,4 @@
+import ./forms
 import ./frequency
 import ./paragraphs { Paragraph }
 
@@ -13,7 +14,7 @@ const rows = """
 // Returns each mention as the names of its repeaters, joined by "or".
 fn named_in(paragraph: Str) -> List<Text> {
   listed = directory.read(rows)
-  tokens = Tokens(Paragraph { text: paragraph }, listed)
+  tokens = forms.separate_fields(Tokens(Paragraph { text: paragraph }, listed))
   find(tokens, cues.Finder(listed).find(paragraph, tokens), listed)
     .map(mention => mention.repeaters.map(repeater => repeater.name()).join(" or "))
 }

@@ -169,6 +169,6 @@ const past_markers: List<Text> = [
 
 pub fn Phrase.is_about_past(self, tokens: Tokens) -> Bool {
   // In "Linked: Previously  Tone: 67", the word belongs to the field before.
-  is_after_answer = tokens.word(@start - 1) == " " and forms.ends_answer(tokens, @start - 2)
-  not is_after_answer and past_markers.any(marker => tokens.follows_words(@start, marker))
+  not forms.follows_answer(tokens, @start)
+    and past_markers.any(marker => tokens.follows_words(@start, marker))
 }

@@ -1,10 +1,11 @@
 import ./directory
+import ./forms
 import ./paragraphs { Paragraph }
 
 // Returns what each claim in a paragraph states.
 fn stated_in(paragraph: Str) -> List<Text> {
   listed = directory.read("call,frequency,offset,tone")
-  tokens = Tokens(Paragraph { text: paragraph }, listed)
+  tokens = forms.separate_fields(Tokens(Paragraph { text: paragraph }, listed))
   find(tokens, cues.Finder(listed).find(paragraph, tokens)).map(found => match found.statement {
     :tone(stated) => "{stated}"
     :offset(stated) => "{stated}"

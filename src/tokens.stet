@@ -3,24 +3,25 @@ import unicode
 import ./address
 import ./call_sign
 import ./directory { Directory }
-import ./forms
 import ./offset
 import ./paragraphs { Paragraph }
 import ./tone
 
 pub data Span { start: Int, end: Int }
 
-// `spans` and `addresses` are byte offsets, and are the same in the paragraph as in its lower-case
-// copy. `line_openers` and `cell_openers` have the first token of each of the writer's lines and
-// cells, and `listed_starts` has the offset of each call sign that's in the directory.
+// `spans`, `addresses` and the `_starts` are byte offsets, and are the same in the paragraph as in
+// its lower-case copy. `listed_starts` has each call sign that's in the directory. `line_openers`
+// and `cell_openers` have the first token of each of the writer's lines and cells.
 pub type Tokens {
-  text: Text,
+  pub readonly text: Text,
   lower: Text,
   pub readonly spans: List<Span>,
-  line_openers: List<Int>,
-  cell_openers: Set<Int>,
+  pub readonly line_starts: List<Int>,
+  cell_starts: List<Int>,
   addresses: List<(Int, Int)>,
   listed_starts: Set<Int>,
+  line_openers: List<Int> = [],
+  cell_openers: Set<Int> = Set(),
 }
 
 const digits = ascii_set("0123456789")
@@ -82,17 +83,6 @@ fn is_ignored(text: Str, start: Int, end: Int) -> Bool {
     and (is_unit(next) or offset.labels.has(next))
 }
 
-const emphasis = ascii_set("*_")
-
-// Whether a line is a form's field for a claim, as "Tone: 88.5" and "PL tone (Hz): 88.5" are.
-fn is_field(line: Str) -> Bool {
-  (heading, some(_)) = line.first_bytes(20).cut(':') else return false
-  name = heading.trim_chars(emphasis)
-  lower = name.lower_ascii()
-  label = (lower.strip_suffix("(hz)")?.trim() else lower).trim_suffix(" tone")
-  name.get(0) is some('A'..='Z') and (tone.labels.has(label) or offset.labels.has(label))
-}
-
 // Few words have both a letter and a digit or a slashed zero, and only those are looked up.
 fn is_listed(word: Str, listed: Directory) -> Bool {
   word.bytes.any(byte => byte.is_digit() or byte >= 0x80)
@@ -100,15 +90,13 @@ fn is_listed(word: Str, listed: Directory) -> Bool {
     and listed.by_call_sign.has(call_sign.normalize(word))
 }
 
-// The space before each of `field_starts` is a token, like a line feed, so that no phrase reaches
-// across it.
-fn tokenize(paragraph: Paragraph, listed: Directory, field_starts: Set<Int>) -> Tokens {
+pub fn Tokens.new(paragraph: Paragraph, listed: Directory) -> Tokens {
   Paragraph { text, line_starts, cell_starts } = paragraph
   lower = text.lower_ascii()
   var spans = List<Span>(), listed_starts = Set<Int>(), start = 0
   while start < lower.size {
     end = token_end(lower, start)
-    if field_starts.has(end) or not is_ignored(lower, start, end) {
+    if not is_ignored(lower, start, end) {
       spans.push(Span { start, end })
       if is_listed(lower[start..end], listed) { listed_starts.add(start) }
     }
@@ -116,37 +104,40 @@ fn tokenize(paragraph: Paragraph, listed: Directory, field_starts: Set<Int>) -> 
     start = end
   }
 
-  line_openers = first_tokens(spans, line_starts)
-  cell_openers = Set.of(first_tokens(spans, cell_starts))
   addresses = address.find_all(text)
-  Tokens { text, lower, spans, line_openers, cell_openers, addresses, listed_starts }
+  var tokens = Tokens { text, lower, spans, line_starts, cell_starts, addresses, listed_starts }
+  tokens.find_openers()
+  tokens
 }
 
-fn first_tokens(spans: [Span], offsets: [Int]) -> List<Int> {
-  offsets.map(offset => spans.partition_point(span => span.start < offset))
+fn Tokens.find_openers(edit self) {
+  @line_openers = @line_starts.map(start => @first_from(start))
+  @cell_openers = Set.of(@cell_starts.map(start => @first_from(start)))
 }
 
-pub fn Tokens.new(paragraph: Paragraph, listed: Directory) -> Tokens {
-  field_lines = Set.of(paragraph.line_starts.filter(start => is_field(paragraph.text[start..])))
-  tokens = tokenize(paragraph, listed, field_lines)
-  if not paragraph.text.has(':') { return tokens }
+// Puts a break at each of some byte offsets, which are in order and between tokens. A break is a
+// token with no text. It reads as the edge of the paragraph does, so a phrase ends there.
+pub fn Tokens.add_breaks(edit self, offsets: [Int]) {
+  if offsets.is_empty() { return }
 
-  // The other fields are known by the tokens around them.
-  var field_starts = copy field_lines
-  for at in 0..tokens.spans.size {
-    if forms.field_start(tokens, at) is some(start) and tokens.space_before(start) is some(space) {
-      field_starts.add(space + 1)
-    }
+  var spans = List<Span>(), copied = 0
+  for offset in offsets {
+    next = @first_from(offset)
+    spans.extend(@spans[copied..next])
+    spans.push(Span { start: offset, end: offset })
+    copied = next
   }
 
-  if field_starts.size == field_lines.size {
-    tokens
-  } else {
-    tokenize(paragraph, listed, field_starts)
-  }
+  spans.extend(@spans[copied..])
+  @spans = spans
+  @find_openers()
 }
 
-// Returns a token in lower case, or "" for a place that's outside the paragraph.
+pub fn Tokens.is_break(self, at: Int) -> Bool {
+  @spans.get(at) is some(span) and span.start == span.end
+}
+
+// Returns a token in lower case, or "" for a break or a place that's outside the paragraph.
 pub fn Tokens.word(self, at: Int) -> Str {
   span = @spans.get(at) else return ""
   @lower[span.start..span.end]
@@ -172,14 +163,14 @@ pub fn Tokens.is_attached(self, at: Int) -> Bool {
   @spans[at - 1].end == @spans[at].start
 }
 
-// Returns the byte offset of a space between a token and the one before it. Either may be that
-// space.
+// Returns the byte offset of the first space between a token and the one before it.
 pub fn Tokens.space_before(self, at: Int) -> Int? {
-  (start, end) = ((try @spans.get(at - 1)).start, (try @spans.get(at)).end)
+  (start, end) = ((try @spans.get(at - 1)).end, (try @spans.get(at)).start)
   start + try @text[start..end].find(' ')
 }
 
-// Whether a token is punctuation, a line feed or outside the paragraph, and not a word or a number.
+// Whether a token is punctuation, a line feed, a break or outside the paragraph, and not a word or
+// a number.
 pub fn Tokens.is_mark(self, at: Int) -> Bool { not @word(at).char_list().any(is_word_char) }
 
 pub fn Tokens.has_digit(self, at: Int) -> Bool { @word(at).bytes.any(byte => byte.is_digit()) }
@@ -242,8 +233,13 @@ pub fn Tokens.begins_capitalized_line(self, at: Int) -> Bool {
   @begins_line(at) and @spans.get(at) is some(span) and @text[span.start] is 'A'..='Z'
 }
 
+// Returns the first token that begins at a byte offset or after it.
+pub fn Tokens.first_from(self, offset: Int) -> Int {
+  @spans.partition_point(span => span.start < offset)
+}
+
 // Returns the token that begins at a byte offset, if one does.
 pub fn Tokens.starting_at(self, offset: Int) -> Int? {
-  at = @spans.partition_point(span => span.start < offset)
+  at = @first_from(offset)
   if @spans.get(at)?.start == offset { at } else { none }
 }

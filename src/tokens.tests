@@ -36,3 +36,12 @@ test "no text is lost but spaces, hyphens, emphasis and quotation marks" (paragr
   kept = tokens.spans.map(span => "{paragraph[span.start..span.end]}").join("")
   expect without_ignored(kept) == without_ignored(paragraph)
 }
+
+test "a break is a token with no text, and a line still begins at its first word" {
+  [paragraph] = paragraphs.split("a b\nc d") else panic("one paragraph")
+  var tokens = Tokens(paragraph, directory.read("call,frequency,offset,tone"))
+  tokens.add_breaks([1, 3])
+  expect List.filled_by(6, at => "{tokens.word(at)}").join("|") == "a||b||c|d"
+  expect tokens.is_break(each(1, 3)) and not tokens.is_break(each(-1, 0, 2, 6))
+  expect tokens.begins_line(4) and not tokens.begins_line(each(2, 3))
+}
