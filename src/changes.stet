@@ -1,9 +1,7 @@
 // Finds the old value in a change from one tone or offset to another, since that isn't a claim.
 import ./numbers
-import ./offset_phrase
 import ./phrase
 import ./tokens { Tokens, is_unit }
-import ./tone
 import ./words
 
 // The old value's words begin at the token `start`, and end before `end`. The new value's begin at
@@ -18,8 +16,6 @@ const max_wording_tokens = 24
 
 // Whether a paragraph has a word that every change needs. Most don't, and needn't be searched.
 pub fn are_possible(tokens: Tokens) -> Bool { tokens.contains("from") or tokens.contains("chang") }
-
-fn is_table_tone(tokens: Tokens, at: Int) -> Bool { tone.read(tokens.word(at), :pl) is not none }
 
 fn is_name(tokens: Tokens, at: Int) -> Bool {
   tokens.is_call_sign(at) or numbers.is_clear_frequency(tokens, at)
@@ -82,11 +78,11 @@ fn new_value_at(tokens: Tokens, to: Int) -> Int? {
   if not tokens.has_digit(at) { return at }
 
   next = tokens.word(at + 1)
-  if next != "hz" and offset_phrase.marks_other_quantity(tokens, at + 1) { return none }
+  if next != "hz" and numbers.marks_other_quantity(tokens, at + 1) { return none }
 
   // More is asked of the number in "to the 440 machine" or "up to 50 km".
   is_loose = at > to + 1 or tokens.word(to - 1) == "up"
-  is_value = is_table_tone(tokens, at) or is_unit(next) or words.is_label(tokens, at + 1)
+  is_value = numbers.is_table_tone(tokens, at) or is_unit(next) or words.is_label(tokens, at + 1)
   if is_value or not is_loose { at } else { none }
 }
 
@@ -111,8 +107,9 @@ pub fn around(tokens: Tokens, at: Int) -> Change? {
   if tokens.word(end) == "to"
       and new_value_at(tokens, if is_named_again { end + 1 } else { end }) is some(new_at) {
     // "From 146.94 PL 100 to 147.0" is a move to another frequency.
-    is_move =
-      is_named and numbers.is_band_frequency(tokens, new_at) and not is_table_tone(tokens, new_at)
+    is_move = is_named
+      and numbers.is_band_frequency(tokens, new_at)
+      and not numbers.is_table_tone(tokens, new_at)
     return if is_move { none } else { Change { start, end, new_at } }
   }
 
@@ -157,6 +154,6 @@ pub fn is_old_tone(tokens: Tokens, at: Int) -> Bool {
     return value_at >= change.end or not tokens.has_digit(value_at)
   }
 
-  is_table_tone(tokens, at)
+  numbers.is_table_tone(tokens, at)
     or words.is_tone_label(tokens, phrase.label_position(tokens, wording_edge(tokens, at, -1)))
 }

@@ -8,7 +8,6 @@ import ./numbers
 import ./offset { Direction, Offset }
 import ./phrase { Phrase }
 import ./tokens { Tokens }
-import ./tone
 import ./words
 
 // A size that ends just before the token `end`.
@@ -22,34 +21,18 @@ const followers: List<Text> = [
   "and", "with", "but", "as", "on", "for", "since", "now", "today", "too", "again", "instead",
 ]
 
-const decibels: List<Text> = ["db", "dbd", "dbi", "dbm"]
-
-// "Plus 600" is an offset unless one of these follows.
-const measures: List<Text> = decibels + [
-  "feet", "foot", "ft", "meters", "metres", "miles", "watts", "ohms", "volts", "hz", "dollars",
-  "members", "people", "contacts", "points", "more", "%", "degrees",
-]
-
 fn is_time_zone(tokens: Tokens, at: Int) -> Bool { tokens.word(at) is "utc" | "gmt" }
-
-// Whether a token is a mark such as the one in 5-10 or 5:30.
-fn is_inside_number(tokens: Tokens, at: Int) -> Bool {
-  tokens.is_mark(at)
-    and tokens.is_attached(at)
-    and tokens.is_attached(at + 1)
-    and tokens.has_digit(at + 1)
-}
 
 // Whether an offset could end just before `at`.
 fn is_ending(tokens: Tokens, at: Int) -> Bool {
   word = tokens.word(at)
   if tokens.is_mark(at) {
-    return not is_inside_number(tokens, at) and word is not "$" | "%" | "°"
+    return not numbers.is_inside_number(tokens, at) and word is not "$" | "%" | "°"
   }
 
   followers.has(word)
     or words.is_label(tokens, at)
-    or (tone.read(word, :pl) is not none and not decibels.has(tokens.word(at + 1)))
+    or (numbers.is_table_tone(tokens, at) and not numbers.is_decibels(tokens, at + 1))
 }
 
 fn amount_at(tokens: Tokens, at: Int) -> Amount? {
@@ -62,7 +45,7 @@ fn amount_at(tokens: Tokens, at: Int) -> Amount? {
 
   // A bare number may be the repeater's frequency or its tone.
   if numbers.is_band_frequency(tokens, at) and unit != :khz { return none }
-  if unit is none and tone.read(word, :pl) is not none { return none }
+  if unit is none and numbers.is_table_tone(tokens, at) { return none }
 
   // -0500 and "UTC -5" are time zones.
   if word.starts_with("0") and not word.has('.') { return none }
@@ -79,7 +62,7 @@ fn likely_amount_at(tokens: Tokens, at: Int) -> Amount? {
   is_likely = if amount.has_unit {
     0.1 <= amount.size < 28
   } else if tokens.word(at) == "600" {
-    not measures.has(tokens.word(amount.end))
+    not numbers.is_other_unit(tokens, amount.end)
   } else {
     usual_sizes.has(amount.size) and is_ending(tokens, amount.end)
   }
@@ -100,22 +83,9 @@ fn lead_end(tokens: Tokens, sign: Int) -> Int {
   if tokens.word(sign - 1) is "," | "(" | "[" | "\{" { sign - 1 } else { sign }
 }
 
-// Whether the token at `at` shows that the number before it is some other quantity.
-pub fn marks_other_quantity(tokens: Tokens, at: Int) -> Bool {
-  // "+5/8" is a fraction, but "+5/100" gives a tone.
-  if is_inside_number(tokens, at) {
-    next = tokens.word(at + 1)
-    return next.to_int() is not none and tone.read(next, :either) is none
-  }
-
-  // A line such as "Members: 40" doesn't carry on from the one above.
-  tokens.word(at) == "°"
-    or (measures.has(tokens.word(at)) and not tokens.begins_capitalized_line(at))
-}
-
 fn is_usual_size(tokens: Tokens, at: Int) -> Bool {
   amount = amount_at(tokens, at) else return false
-  usual_sizes.has(amount.size) and not marks_other_quantity(tokens, amount.end)
+  usual_sizes.has(amount.size) and not numbers.marks_other_quantity(tokens, amount.end)
 }
 
 // Returns the token after a sign. A word takes in the "(-)" of "minus (-) offset" and the hyphen of

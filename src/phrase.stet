@@ -5,7 +5,6 @@ import ./forms
 import ./lists
 import ./numbers
 import ./tokens { Tokens }
-import ./tone
 import ./verdict { Statement }
 import ./words
 
@@ -82,7 +81,7 @@ fn closes_pair(tokens: Tokens, at: Int) -> Bool {
 fn pair_end(tokens: Tokens, start: Int) -> Int? {
   var at = start, has_call_sign = false, has_frequency = false
   while not (has_call_sign and has_frequency) {
-    is_value = tokens.word(at - 1) == ":" and tone.read(tokens.word(at), :pl) is not none
+    is_value = tokens.word(at - 1) == ":" and numbers.is_table_tone(tokens, at)
     if is_value or leaves_row(tokens, start, at) or not is_part_of_pair(tokens, at) { return none }
 
     if tokens.is_call_sign(at) { has_call_sign = true }
