@@ -1,6 +1,6 @@
-// Finds the old value in a change from one tone or offset to another, since that isn't a claim.
+// Finds where the old and new values are in a change from one tone or offset to another. It reads
+// neither value, so the grammar of claims can build on it. change_phrase.stet says what's claimed.
 import ./numbers
-import ./phrase
 import ./tokens { Tokens, is_unit }
 import ./words
 
@@ -8,11 +8,15 @@ import ./words
 // `new_at`, which comes first in "to PL 88.5 from PL 100".
 pub data Change { start: Int, end: Int, new_at: Int }
 
-const determiners: List<Text> = ["a", "an", "the", "its", "our", "their", "old", "new", "using"]
+// The words that may come before a value, as in "from its old PL 100 to using PL 88.5".
+const value_leads: List<Text> = ["a", "an", "the", "its", "our", "their", "old", "new", "using"]
 
 // How many tokens are searched for "from" or "to". Without this, a long run of labels would be
 // searched whole for each of them.
 const max_wording_tokens = 24
+
+// The length of a short old value, such as "+600 kHz" or "the usual one".
+const max_short_value_tokens = 3
 
 // Whether a paragraph has a word that every change needs. Most don't, and needn't be searched.
 pub fn are_possible(tokens: Tokens) -> Bool { tokens.contains("from") or tokens.contains("chang") }
@@ -38,8 +42,8 @@ fn is_value_part(tokens: Tokens, at: Int) -> Bool {
 
 // Whether a token only leads up to a value, as both words of "the usual" do.
 fn is_lead(tokens: Tokens, at: Int) -> Bool {
-  if determiners.has(tokens.word(at)) { return true }
-  determiners.has(tokens.word(at - 1))
+  if value_leads.has(tokens.word(at)) { return true }
+  value_leads.has(tokens.word(at - 1))
     and tokens.word(at) is not "from" | "to" | "no"
     and not (tokens.is_mark(at) or tokens.has_digit(at) or is_value_part(tokens, at))
 }
@@ -97,7 +101,6 @@ pub fn around(tokens: Tokens, at: Int) -> Change? {
 
   end = wording_edge(tokens, at, 1)
   has_value = any each in edge + 1..end { tokens.has_digit(each) or words.is_sign(tokens, each) }
-
   if not has_value { return none }
 
   var start = at
@@ -120,40 +123,35 @@ pub fn around(tokens: Tokens, at: Int) -> Change? {
   Change { start, end, new_at: try new_value_at(tokens, to) }
 }
 
-// Returns where the new value begins in "PL 100 was changed to 88.5", given where the old one ends.
-pub fn new_value_after_verb(tokens: Tokens, end: Int) -> Int? {
-  at = phrase.value_position(tokens, end)
-  (verb, to) = if tokens.has_words(at, ["back", "to"]) {
-    (at - 1, at + 1)
-  } else {
-    (at - 2, at - 1)
+// Returns the token after "to" in "the tone changed from 100 Hz to 88.5", or else `from` itself. A
+// label has come first there, so less is asked than in `around`: a short old value may be any
+// words.
+pub fn skip_old_value(tokens: Tokens, from: Int) -> Int {
+  if tokens.word(from) != "from" { return from }
+  for to in from + 2..=from + 1 + max_short_value_tokens {
+    if tokens.word(to) == "to" { return to + 1 }
   }
 
-  is_change = verb >= end and words.is_change_verb(tokens, verb) and tokens.word(to) == "to"
+  // A longer old value that has its own label is left for `around`, and is quoted from there.
+  to = wording_edge(tokens, from, 1)
+  is_skipped = tokens.word(to) == "to" and not any each in from..to { words.is_label(tokens, each) }
+  if is_skipped { to + 1 } else { from }
+}
+
+// Returns where the new value begins in "PL 100 was changed to 88.5". The tokens
+// `old_end..links_end` are the linking words after the old value.
+pub fn new_value_after_verb(tokens: Tokens, old_end: Int, links_end: Int) -> Int? {
+  (verb, to) = if tokens.has_words(links_end, ["back", "to"]) {
+    (links_end - 1, links_end + 1)
+  } else {
+    (links_end - 2, links_end - 1)
+  }
+
+  is_change = verb >= old_end and words.is_change_verb(tokens, verb) and tokens.word(to) == "to"
   if is_change { new_value_at(tokens, to) } else { none }
 }
 
-// Whether a number that could be a frequency is the old tone, as in "from 146.2 to PL 88.5".
-pub fn is_old_tone(tokens: Tokens, at: Int) -> Bool {
-  if numbers.is_clear_frequency(tokens, at) { return false }
-
-  is_after_dash = words.is_any_dash(tokens, at - 1)
-  follows_label = words.is_tone_label(
-    tokens,
-    phrase.before_links(tokens, if is_after_dash { at - 1 } else { at }),
-  )
-  end = if tokens.word(at + 1) == "tone" { at + 2 } else { at + 1 }
-  if follows_label and new_value_after_verb(tokens, end) is not none { return true }
-
-  change = around(tokens, at) else return false
-  if follows_label { return true }
-
-  // In "from 146.2 PL 100 to 88.5", the label has another number.
-  if words.is_tone_label(tokens, at + 1) {
-    value_at = phrase.value_position(tokens, at + 2)
-    return value_at >= change.end or not tokens.has_digit(value_at)
-  }
-
-  numbers.is_table_tone(tokens, at)
-    or words.is_tone_label(tokens, phrase.label_position(tokens, wording_edge(tokens, at, -1)))
+// Whether the old value that has the token `at` among its words follows "changed from".
+pub fn is_announced(tokens: Tokens, at: Int) -> Bool {
+  words.is_change_verb(tokens, wording_edge(tokens, at, -1) - 1)
 }

@@ -10,6 +10,7 @@ import ./paragraphs { Paragraph }
 import ./phrase { Phrase }
 import ./phrases
 import ./tokens { Tokens }
+import ./tone_phrase
 import ./verdict { Statement, Verdict }
 
 // One claim and its verdict. `repeaters` are the rows that it could be about on its day.
@@ -90,7 +91,7 @@ fn check_phrase(
   day: Date?,
 ) -> Finding {
   proved require mentions.are_in_order(named)
-  proved require phrases.is_faithful(tokens, found)
+  proved require tone_phrase.is_faithful(tokens, found)
   claim result.statement == found.statement
   claim is_judged(result, tokens, named, found, day)
 

@@ -1,6 +1,6 @@
 // Finds the places where a paragraph names a repeater.
 import ./call_sign
-import ./changes
+import ./change_phrase
 import ./cues { Cue }
 import ./directory { Directory, Repeater }
 import ./lists
@@ -96,7 +96,7 @@ fn is_marked_as_input(tokens: Tokens, at: Int) -> Bool {
 }
 
 fn by_frequency(tokens: Tokens, at: Int, listed: Directory) -> Mention? {
-  if changes.is_old_tone(tokens, at) { return none }
+  if change_phrase.is_old_tone(tokens, at) { return none }
 
   repeaters = listed.on_frequency(try numbers.frequency_at(tokens, at))
   if lists.begins_next_row(tokens, at) { return Mention { at, repeaters } }
@@ -125,7 +125,7 @@ pub spec fn is_mention(tokens: Tokens, cue: Cue, listed: Directory, at: Int) -> 
   match cue.kind {
     :call_sign => at == cue.at and with_call_sign(tokens, at, listed) is not none
     :frequency => at == cue.at
-      and not changes.is_old_tone(tokens, at)
+      and not change_phrase.is_old_tone(tokens, at)
       and numbers.frequency_at(tokens, at) is some(value)
       and (not listed.on_frequency(value).is_empty()
         or lists.begins_next_row(tokens, at)

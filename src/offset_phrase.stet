@@ -2,7 +2,6 @@
 //
 // "Plus", "shift" and dashes are everyday English, so the less that a phrase says by itself, the
 // more is asked of its number and of the word after it.
-import ./changes { Change }
 import ./frequency { Megahertz }
 import ./numbers
 import ./offset { Direction, Offset }
@@ -83,7 +82,7 @@ fn lead_end(tokens: Tokens, sign: Int) -> Int {
   if tokens.word(sign - 1) is "," | "(" | "[" | "\{" { sign - 1 } else { sign }
 }
 
-fn is_usual_size(tokens: Tokens, at: Int) -> Bool {
+pub fn is_usual_size(tokens: Tokens, at: Int) -> Bool {
   amount = amount_at(tokens, at) else return false
   usual_sizes.has(amount.size) and not numbers.marks_other_quantity(tokens, amount.end)
 }
@@ -320,25 +319,14 @@ pub fn begins_value(tokens: Tokens, at: Int) -> Bool {
       and (amount.has_unit or is_ending(tokens, amount.end)))
 }
 
-// Matches "+600 to minus", where the new value is read as it would be after "the offset is".
-pub fn new_value(tokens: Tokens, change: Change) -> Phrase? {
-  (start, at) = (min(change.start, change.new_at), change.new_at)
-  direction = sign_at(tokens, at) else return size_first(tokens, start, at)
+// Matches an offset at `at` that has no label, as it would be read after "the offset is".
+pub fn without_label(tokens: Tokens, at: Int) -> Phrase? {
+  direction = sign_at(tokens, at) else return size_first(tokens, at, at)
   if amount_at(tokens, sign_end(tokens, at)) is some(amount)
       and (is_signed_size(tokens, at) or amount.has_unit or is_ending(tokens, amount.end)) {
-    return phrase_of(start, at, amount.end, direction, amount.size)
+    return phrase_of(at, at, amount.end, direction, amount.size)
   }
 
   is_alone = not tokens.has_digit(at + 1) or is_ending(tokens, at + 1)
-  if is_alone { phrase_of(start, at, at + 1, direction, none) } else { none }
-}
-
-// Whether the token `at` of an old value, which is no claim by itself, still shows that `new` is an
-// offset. It does in "changed from +5 to -5 today", but not in "went from -5 to +5 overnight".
-pub fn marks_old_offset(tokens: Tokens, at: Int, new: Phrase) -> Bool {
-  if words.is_offset_label(tokens, at) { return true }
-
-  is_announced = words.is_change_verb(tokens, changes.wording_edge(tokens, at, -1) - 1)
-  is_direction = new.statement is :offset(stated) and stated.size is none
-  words.is_sign(tokens, at) and is_usual_size(tokens, at + 1) and (is_announced or is_direction)
+  if is_alone { phrase_of(at, at, at + 1, direction, none) } else { none }
 }

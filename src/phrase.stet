@@ -12,38 +12,26 @@ import ./words
 // that it follows: in "the tone for W1ABC is 88.5", that's W1ABC.
 pub data Phrase { start: Int, value_at: Int, end: Int, statement: Statement }
 
+// In "changed from 100 Hz to 88.5", all but the new value only links.
 fn skip_links(tokens: Tokens, from: Int) -> Int {
   var at = from
   while words.is_link(tokens, at) { at += 1 }
-
-  // In "changed from 100 Hz to 88.5", the claim is the new value.
-  if tokens.word(at) == "from" {
-    for to in at + 2..=at + 4 {
-      if tokens.word(to) == "to" { return to + 1 }
-    }
-
-    // A longer old value that has its own label is quoted from there.
-    to = changes.wording_edge(tokens, at, 1)
-    if tokens.word(to) == "to" and not any each in at..to { words.is_label(tokens, each) } {
-      return to + 1
-    }
-  }
-
-  at
+  changes.skip_old_value(tokens, at)
 }
 
-fn is_determiner(word: Str) -> Bool { word is "the" | "our" | "this" | "that" }
+// Whether a word may come before a repeater's name, as in "the tone for our W1ABC machine".
+fn is_subject_lead(word: Str) -> Bool { word is "the" | "our" | "this" | "that" }
 
 // A subject that begins at `start` ends with its row of a list, unless it hasn't named anything
 // yet.
 fn leaves_row(tokens: Tokens, start: Int, at: Int) -> Bool {
   lists.begins_next_row(tokens, at)
-    and any each in start..at { not is_determiner(tokens.word(each)) }
+    and any each in start..at { not is_subject_lead(tokens.word(each)) }
 }
 
 fn is_part_of_subject(tokens: Tokens, at: Int) -> Bool {
   word = tokens.word(at)
-  is_determiner(word)
+  is_subject_lead(word)
     or word is "mhz" | "/" | "r"
     or cues.repeater_words.has(word)
     or tokens.is_call_sign(at)

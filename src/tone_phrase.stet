@@ -1,5 +1,4 @@
 // Recognizes tone claims, such as "PL 100", "the tone is now 88.5" and "a 100 Hz tone".
-import ./changes { Change }
 import ./lists
 import ./numbers
 import ./offset_phrase
@@ -43,8 +42,17 @@ spec fn written_value(tokens: Tokens, value_at: Int) -> [u8] {
 }
 
 // Whether the value at `value_at` is a way to write `stated`, which is a table value or a code.
-pub spec fn writes(tokens: Tokens, value_at: Int, kind: tone.Kind, stated: Tone) -> Bool {
+spec fn writes(tokens: Tokens, value_at: Int, kind: tone.Kind, stated: Tone) -> Bool {
   stated.is_standard() and stated.is_written_as(written_value(tokens, value_at), kind)
+}
+
+// Whether the tone that a phrase states, if any, is a table value or a code, and is written in it.
+pub spec fn is_faithful(tokens: Tokens, found: Phrase) -> Bool {
+  if found.statement is :tone(stated) {
+    found.start <= found.value_at < found.end and writes(tokens, found.value_at, :either, stated)
+  } else {
+    true
+  }
 }
 
 // Whether `statement` is the tone that's written at `value_at`, or is unreadable since none is.
@@ -185,16 +193,15 @@ fn evident_kind(tokens: Tokens, value_at: Int) -> tone.Kind? {
   if tokens.word(value_at).starts_with("d") { :dpl } else { none }
 }
 
-// Matches "PL 100 to 88.5", where the label at `label` is the old value's, and the new has none.
-pub fn new_value(tokens: Tokens, label: Int, free: Int, change: Change) -> Phrase? {
+// Matches a tone at `value_at` that has no label of its own, and so borrows the one at `label`.
+pub fn with_borrowed_label(tokens: Tokens, value_at: Int, label: Int, free: Int) -> Phrase? {
   claim if result is some(found) {
     found.start <= found.value_at < found.end
       and (evident_kind(tokens, found.value_at) else called_for(tokens, label, free)) is some(kind)
       and is_reading(tokens, found.value_at, kind, found.statement)
   }
 
-  old_kind = try label_kind(tokens, label, free)
-  value_at = change.new_at
+  borrowed_kind = try label_kind(tokens, label, free)
   is_frequency =
     numbers.is_band_frequency(tokens, value_at) and words.is_tone_label(tokens, value_at + 1)
   if not is_value(tokens, value_at)
@@ -204,10 +211,10 @@ pub fn new_value(tokens: Tokens, label: Int, free: Int, change: Change) -> Phras
   }
 
   Phrase {
-    start: min(change.start, value_at),
+    start: value_at,
     value_at,
     end: value_end(tokens, value_at),
-    statement: read_value(tokens, value_at, evident_kind(tokens, value_at) else old_kind),
+    statement: read_value(tokens, value_at, evident_kind(tokens, value_at) else borrowed_kind),
   }
 }
 
