@@ -1,4 +1,5 @@
 // Recognizes the claim in a change, such as "from PL 100 to 88.5". Only the new value is one.
+import ./amounts
 import ./changes { Change }
 import ./cues { Cue }
 import ./numbers
@@ -54,7 +55,7 @@ fn shows_offset(tokens: Tokens, at: Int, new: Phrase) -> Bool {
 
   is_direction = new.statement is :offset(stated) and stated.size is none
   words.is_sign(tokens, at)
-    and offset_phrase.is_usual_size(tokens, at + 1)
+    and amounts.has_usual_value(tokens, at + 1)
     and (is_direction or changes.is_announced(tokens, at))
 }
 

@@ -2,72 +2,13 @@
 //
 // "Plus", "shift" and dashes are everyday English, so the less that a phrase says by itself, the
 // more is asked of its number and of the word after it.
+import ./amounts { Amount }
 import ./frequency { Megahertz }
 import ./numbers
 import ./offset { Direction, Offset }
 import ./phrase { Phrase }
 import ./tokens { Tokens }
 import ./words
-
-// A size that ends just before the token `end`.
-data Amount { size: Megahertz, has_unit: Bool, end: Int }
-
-// The sizes that are recognized with no unit. 100 isn't one, since "146.94+ 100" gives a tone.
-const usual_sizes: List<Megahertz> = [0.2, 0.3, 0.4, 0.5, 0.6, 0.7, 0.8, 0.9, 1.6, 5, 7.6]
-
-// Words that carry on after an offset. Most others say what a number counts: "plus 5 guests".
-const followers: List<Text> = [
-  "and", "with", "but", "as", "on", "for", "since", "now", "today", "too", "again", "instead",
-]
-
-fn is_time_zone(tokens: Tokens, at: Int) -> Bool { tokens.word(at) is "utc" | "gmt" }
-
-// Whether an offset could end just before `at`.
-fn is_ending(tokens: Tokens, at: Int) -> Bool {
-  word = tokens.word(at)
-  if tokens.is_mark(at) {
-    return not numbers.is_inside_number(tokens, at) and word is not "$" | "%" | "°"
-  }
-
-  followers.has(word)
-    or words.is_label(tokens, at)
-    or (numbers.is_table_tone(tokens, at) and not numbers.is_decibels(tokens, at + 1))
-}
-
-fn amount_at(tokens: Tokens, at: Int) -> Amount? {
-  word = tokens.word(at)
-  unit: offset.Unit? = match tokens.word(at + 1) {
-    "khz" | "k" => :khz
-    "mhz" => :mhz
-    else => none
-  }
-
-  // A bare number may be the repeater's frequency or its tone.
-  if numbers.is_band_frequency(tokens, at) and unit != :khz { return none }
-  if unit is none and numbers.is_table_tone(tokens, at) { return none }
-
-  // -0500 and "UTC -5" are time zones.
-  if word.starts_with("0") and not word.has('.') { return none }
-  if unit is none and words.is_sign(tokens, at - 1) and is_time_zone(tokens, at - 2) { return none }
-
-  size = try offset.read_size(word, unit)
-  Amount { size, has_unit: unit is not none, end: if unit is none { at + 1 } else { at + 2 } }
-}
-
-// Returns the amount at `at` if it's likely to be an offset, where a sign or a label is beside it,
-// but not both.
-fn likely_amount_at(tokens: Tokens, at: Int) -> Amount? {
-  amount = try amount_at(tokens, at)
-  is_likely = if amount.has_unit {
-    0.1 <= amount.size < 28
-  } else if tokens.word(at) == "600" {
-    not numbers.is_other_unit(tokens, amount.end)
-  } else {
-    usual_sizes.has(amount.size) and is_ending(tokens, amount.end)
-  }
-
-  if is_likely { amount } else { none }
-}
 
 fn is_frequency_end(tokens: Tokens, end: Int) -> Bool {
   numbers.is_band_frequency(tokens, if tokens.word(end - 1) == "mhz" { end - 2 } else { end - 1 })
@@ -82,23 +23,19 @@ fn lead_end(tokens: Tokens, sign: Int) -> Int {
   if tokens.word(sign - 1) is "," | "(" | "[" | "\{" { sign - 1 } else { sign }
 }
 
-pub fn is_usual_size(tokens: Tokens, at: Int) -> Bool {
-  amount = amount_at(tokens, at) else return false
-  usual_sizes.has(amount.size) and not numbers.marks_other_quantity(tokens, amount.end)
-}
-
 // Returns the token after a sign. A word takes in the "(-)" of "minus (-) offset" and the hyphen of
 // "minus-600", if a label or a size comes next.
 fn sign_end(tokens: Tokens, at: Int) -> Int {
-  if tokens.is_mark(at) or is_time_zone(tokens, at - 1) { return at + 1 }
+  if tokens.is_mark(at) or words.is_time_zone(tokens, at - 1) { return at + 1 }
 
   is_repeated = bracketed_sign(tokens, at + 1) == offset.signs.get(tokens.word(at))
   is_hyphenated = words.is_short_dash(tokens, at + 1)
     and tokens.is_attached(at + 1)
     and tokens.is_attached(at + 2)
   end = if is_repeated { at + 4 } else if is_hyphenated { at + 2 } else { return at + 1 }
-  leads_on =
-    words.is_offset_label(tokens, end) or is_usual_size(tokens, end) or is_marked_size(tokens, end)
+  leads_on = words.is_offset_label(tokens, end)
+    or amounts.has_usual_value(tokens, end)
+    or amounts.has_unit_or_label(tokens, end)
   if leads_on { end } else { at + 1 }
 }
 
@@ -112,18 +49,7 @@ pub fn is_signed_size(tokens: Tokens, at: Int) -> Bool {
     words.is_link(tokens, lead_end(tokens, at) - 1)
   }
 
-  is_sign and is_usual_size(tokens, sign_end(tokens, at))
-}
-
-// A long dash isn't a sign, but the number at `at` in "88.5 tone—600" is no more a code for that.
-pub fn is_size_after_long_dash(tokens: Tokens, at: Int) -> Bool {
-  words.is_long_dash(tokens, at - 1) and tokens.is_attached(at) and is_usual_size(tokens, at)
-}
-
-// Whether the number at `at` is a size by the word after it, as in "600 kHz" or "600 offset".
-pub fn is_marked_size(tokens: Tokens, at: Int) -> Bool {
-  likely_amount_at(tokens, at) is some(amount)
-    and (amount.has_unit or words.is_offset_label(tokens, amount.end))
+  is_sign and amounts.has_usual_value(tokens, sign_end(tokens, at))
 }
 
 // Whether the words before the sign at `at` call for an offset.
@@ -171,12 +97,13 @@ fn direction_after(tokens: Tokens, end: Int) -> (Direction, Int)? {
   if bracketed_sign(tokens, end) is some(sign) { return (sign, end + 3) }
 
   at = if tokens.word(end) == "," { end + 1 } else { end }
-  is_own_claim = likely_amount_at(tokens, at + 1) is not none
+  is_own_claim = amounts.self_evident_at(tokens, at + 1) is not none
     or (at > end and words.is_offset_label(tokens, at + 1))
   if tokens.is_mark(at) or tokens.begins_line(at) or is_own_claim { return none }
 
   // "Plus" may mean "and", and any word after a comma may begin something else.
-  is_last = tokens.ends_line_or_quote(at) or (tokens.is_mark(at + 1) and is_ending(tokens, at + 1))
+  is_last =
+    tokens.ends_line_or_quote(at) or (tokens.is_mark(at + 1) and amounts.is_ending(tokens, at + 1))
   if (tokens.word(at) == "plus" or at > end) and not is_last { return none }
 
   (try sign_at(tokens, at), at + 1)
@@ -184,10 +111,10 @@ fn direction_after(tokens: Tokens, end: Int) -> (Direction, Int)? {
 
 // Matches the "600 kHz" or "600 kHz minus" at `at`, for a phrase that begins at `start`.
 fn size_first(tokens: Tokens, start: Int, at: Int) -> Phrase? {
-  amount = try amount_at(tokens, at)
-  is_likely = likely_amount_at(tokens, at) is not none
+  amount = try amounts.any_at(tokens, at)
+  is_likely = amounts.self_evident_at(tokens, at) is not none
   if direction_after(tokens, amount.end) is some((direction, end))
-      and (is_likely or usual_sizes.has(amount.size)) {
+      and (is_likely or amount.is_usual()) {
     return phrase_of(start, at, end, direction, amount.size)
   }
 
@@ -204,26 +131,16 @@ fn phrase_of(
   Phrase { start, value_at, end, statement: :offset(Offset { direction, size }) }
 }
 
-// Returns where a size begins that ends just before `at`, as in "600 kHz offset", and the size.
-fn size_before(tokens: Tokens, at: Int, free: Int) -> (Int, Megahertz)? {
-  for start in max(at - 2, free)..at {
-    if likely_amount_at(tokens, start) is some(amount) and amount.end == at {
-      return (start, amount.size)
-    }
-  }
-
-  none
-}
-
 // Matches "minus shift", which may have its size on either side.
 fn sign_and_label(tokens: Tokens, at: Int, free: Int, direction: Direction) -> Phrase {
   end = sign_end(tokens, at) + 1
-  if size_before(tokens, at, free) is some((start, size)) {
+  if amounts.self_evident_before(tokens, at, free) is some(Amount { start, size, .. }) {
     return phrase_of(start, start, end, direction, size)
   }
 
   size_at = phrase.second_value_position(tokens, end)
-  amount = likely_amount_at(tokens, size_at) else return phrase_of(at, at, end, direction, none)
+  amount =
+    amounts.self_evident_at(tokens, size_at) else return phrase_of(at, at, end, direction, none)
   phrase_of(at, size_at, amount.end, direction, amount.size)
 }
 
@@ -242,16 +159,21 @@ pub fn at_sign(tokens: Tokens, at: Int, free: Int, tone_end: Int?) -> Phrase? {
   next = sign_end(tokens, at)
   if words.is_offset_label(tokens, next) { return sign_and_label(tokens, at, free, direction) }
 
-  if amount_at(tokens, next) is some(amount) and words.is_offset_label(tokens, amount.end) {
+  if amounts.any_at(tokens, next) is some(amount) and words.is_offset_label(tokens, amount.end) {
     return phrase_of(at, at, amount.end + 1, direction, amount.size)
   }
 
-  likely = if is_plain { amount_at(tokens, next) } else { likely_amount_at(tokens, next) }
+  likely = if is_plain {
+    amounts.any_at(tokens, next)
+  } else {
+    amounts.self_evident_at(tokens, next)
+  }
+
   if likely is some(amount) { return phrase_of(at, at, amount.end, direction, amount.size) }
 
   // As in "146.94-", "147.00 (+)" or "146.94, minus, PL 100".
   is_suffix = tokens.is_mark(at) and tokens.is_attached(at) and not tokens.is_attached(at + 1)
-  if follows_frequency(tokens, at) and (is_suffix or is_ending(tokens, at + 1)) {
+  if follows_frequency(tokens, at) and (is_suffix or amounts.is_ending(tokens, at + 1)) {
     return phrase_of(at, at, at + 1, direction, none)
   }
 
@@ -262,7 +184,7 @@ pub fn at_sign(tokens: Tokens, at: Int, free: Int, tone_end: Int?) -> Phrase? {
 pub fn at_label(tokens: Tokens, at: Int, free: Int) -> Phrase? {
   if not words.is_offset_label(tokens, at) { return none }
 
-  before = size_before(tokens, at, free)
+  before = amounts.self_evident_before(tokens, at, free)
   value_at = if before is none {
     phrase.value_position(tokens, at + 1)
   } else {
@@ -274,18 +196,18 @@ pub fn at_label(tokens: Tokens, at: Int, free: Int) -> Phrase? {
   // "-600" needs no label, so it's left to be found and quoted by its sign.
   is_plain = is_signed_size(tokens, value_at) and tokens.word(value_at + 1) != "600"
   if direction is not none
-      and amount_at(tokens, sign_end(tokens, value_at)) is some(amount)
-      and (is_plain or amount.has_unit or is_ending(tokens, amount.end)) {
+      and amounts.any_at(tokens, sign_end(tokens, value_at)) is some(amount)
+      and (is_plain or amount.is_complete(tokens)) {
     return phrase_of(at, value_at, amount.end, direction, amount.size)
   }
 
   // In "the offset plus a tone", the sign is just a word. After "is", it's the value.
   is_linked = value_at > at + 1 and not tokens.has_digit(value_at + 1)
-  if direction is not none and (is_linked or is_ending(tokens, value_at + 1)) {
-    return phrase_of(before?.0 else at, value_at, value_at + 1, direction, before?.1)
+  if direction is not none and (is_linked or amounts.is_ending(tokens, value_at + 1)) {
+    return phrase_of(before?.start else at, value_at, value_at + 1, direction, before?.size)
   }
 
-  if before is some((start, size)) {
+  if before is some(Amount { start, size, .. }) {
     if direction_after(tokens, at + 1) is some((later, end)) {
       return phrase_of(start, start, end, later, size)
     }
@@ -297,7 +219,7 @@ pub fn at_label(tokens: Tokens, at: Int, free: Int) -> Phrase? {
 
   // As in "600 kHz (+) offset".
   if bracketed_sign(tokens, at - 3) is some(sign)
-      and size_before(tokens, at - 3, free) is some((start, size)) {
+      and amounts.self_evident_before(tokens, at - 3, free) is some(Amount { start, size, .. }) {
     return phrase_of(start, start, at + 1, sign, size)
   }
 
@@ -314,19 +236,18 @@ pub fn at_label(tokens: Tokens, at: Int, free: Int) -> Phrase? {
 // Whether the token `at` begins an offset, even one that's too unusual to be a claim.
 pub fn begins_value(tokens: Tokens, at: Int) -> Bool {
   words.is_sign(tokens, at)
-    or is_usual_size(tokens, at)
-    or (amount_at(tokens, at) is some(amount)
-      and (amount.has_unit or is_ending(tokens, amount.end)))
+    or amounts.has_usual_value(tokens, at)
+    or (amounts.any_at(tokens, at) is some(amount) and (amount.is_complete(tokens)))
 }
 
 // Matches an offset at `at` that has no label, as it would be read after "the offset is".
 pub fn without_label(tokens: Tokens, at: Int) -> Phrase? {
   direction = sign_at(tokens, at) else return size_first(tokens, at, at)
-  if amount_at(tokens, sign_end(tokens, at)) is some(amount)
-      and (is_signed_size(tokens, at) or amount.has_unit or is_ending(tokens, amount.end)) {
+  if amounts.any_at(tokens, sign_end(tokens, at)) is some(amount)
+      and (is_signed_size(tokens, at) or amount.is_complete(tokens)) {
     return phrase_of(at, at, amount.end, direction, amount.size)
   }
 
-  is_alone = not tokens.has_digit(at + 1) or is_ending(tokens, at + 1)
+  is_alone = not tokens.has_digit(at + 1) or amounts.is_ending(tokens, at + 1)
   if is_alone { phrase_of(at, at, at + 1, direction, none) } else { none }
 }

@@ -1,4 +1,5 @@
 // Recognizes tone claims, such as "PL 100", "the tone is now 88.5" and "a 100 Hz tone".
+import ./amounts
 import ./lists
 import ./numbers
 import ./offset_phrase
@@ -204,9 +205,7 @@ pub fn with_borrowed_label(tokens: Tokens, value_at: Int, label: Int, free: Int)
   borrowed_kind = try label_kind(tokens, label, free)
   is_frequency =
     numbers.is_band_frequency(tokens, value_at) and words.is_tone_label(tokens, value_at + 1)
-  if not is_value(tokens, value_at)
-      or is_frequency
-      or offset_phrase.is_marked_size(tokens, value_at) {
+  if not is_value(tokens, value_at) or is_frequency or amounts.has_unit_or_label(tokens, value_at) {
     return none
   }
 
@@ -216,6 +215,15 @@ pub fn with_borrowed_label(tokens: Tokens, value_at: Int, label: Int, free: Int)
     end: value_end(tokens, value_at),
     statement: read_value(tokens, value_at, evident_kind(tokens, value_at) else borrowed_kind),
   }
+}
+
+// Whether the last number in "88.5 tone -600" or "023 DCS 600 kHz" is an offset's size, though its
+// digits would make a code. A long dash isn't a sign, but "88.5 tone—600" has no code either.
+fn is_offset_size(tokens: Tokens, at: Int) -> Bool {
+  is_after_long_dash = words.is_long_dash(tokens, at - 1) and tokens.is_attached(at)
+  offset_phrase.is_signed_size(tokens, at - 1)
+    or amounts.has_unit_or_label(tokens, at)
+    or (is_after_long_dash and amounts.has_usual_value(tokens, at))
 }
 
 // Returns the claim that the label at `at` is part of. Tokens before `free` belong to earlier ones.
@@ -237,14 +245,11 @@ pub fn at_label(tokens: Tokens, at: Int, free: Int) -> Phrase? {
     return after
   }
 
-  // In "88.5 tone -600" or "023 DCS 600 kHz", the second number is an offset, though its digits
-  // would make a code. Nor does a tone on the next row of a list take the first one's place.
+  // Neither an offset nor a tone on the next row of a list takes the first tone's place.
   is_tone_after = after is some(other)
     and other.statement is :tone(_)
     and not lists.are_in_different_rows(tokens, at, other.value_at)
-    and not offset_phrase.is_signed_size(tokens, other.value_at - 1)
-    and not offset_phrase.is_marked_size(tokens, other.value_at)
-    and not offset_phrase.is_size_after_long_dash(tokens, other.value_at)
+    and not is_offset_size(tokens, other.value_at)
   is_only_readable = before.statement is :tone(_) and not is_tone_after
   if before.start < free {
     // In "a PL 103.5 tone 7 days a week", the word just ends the claim that's been found.

@@ -37,6 +37,8 @@ pub fn is_any_dash(tokens: Tokens, at: Int) -> Bool {
   is_short_dash(tokens, at) or is_long_dash(tokens, at)
 }
 
+pub fn is_time_zone(tokens: Tokens, at: Int) -> Bool { tokens.word(at) is "utc" | "gmt" }
+
 pub fn is_preposition(tokens: Tokens, at: Int) -> Bool {
   tokens.word(at) is "for" | "on" | "of" | "at"
 }
