@@ -60,6 +60,10 @@ pub fn any_at(tokens: Tokens, at: Int) -> Amount? {
   Amount { size, has_unit: unit is not none, start: at, end }
 }
 
+pub fn is_complete_at(tokens: Tokens, at: Int) -> Bool {
+  any_at(tokens, at) is some(amount) and amount.is_complete(tokens)
+}
+
 // Any word may follow, unless it shows that the number is some other quantity.
 pub fn has_usual_value(tokens: Tokens, at: Int) -> Bool {
   amount = any_at(tokens, at) else return false

@@ -2,8 +2,8 @@
 import ./amounts
 import ./lists
 import ./numbers
-import ./offset_phrase
 import ./phrase { Phrase }
+import ./signs
 import ./tokens { Tokens }
 import ./tone { Tone }
 import ./verdict { Statement }
@@ -84,7 +84,7 @@ fn label_first(tokens: Tokens, start: Int, end: Int, kind: tone.Kind) -> Phrase?
 
   // In "the tone for W1ABC on 146.94 (-600)", the dash is a sign.
   has_subject = words.is_preposition(tokens, end) and value_at > end + 1
-  if has_subject and offset_phrase.is_signed_size(tokens, value_at) { return none }
+  if has_subject and signs.leads_usual_value(tokens, value_at) { return none }
 
   if words.is_any_dash(tokens, value_at) { value_at += 1 }
   if not is_value(tokens, value_at) { return none }
@@ -221,7 +221,7 @@ pub fn with_borrowed_label(tokens: Tokens, value_at: Int, label: Int, free: Int)
 // digits would make a code. A long dash isn't a sign, but "88.5 tone—600" has no code either.
 fn is_offset_size(tokens: Tokens, at: Int) -> Bool {
   is_after_long_dash = words.is_long_dash(tokens, at - 1) and tokens.is_attached(at)
-  offset_phrase.is_signed_size(tokens, at - 1)
+  signs.leads_usual_value(tokens, at - 1)
     or amounts.has_unit_or_label(tokens, at)
     or (is_after_long_dash and amounts.has_usual_value(tokens, at))
 }
