@@ -8,14 +8,28 @@ pub fn spellings(key: Str) -> List<Text> { [key, key.replace("0", "Ø"), key.rep
 
 const separators = ascii_set("/- ")
 
-// Returns the normalized call sign in a name such as "W1ABC/R", "W1AW 440MHz" or "VE3/K1A".
-pub fn key_of(name: Str) -> Text? {
+fn longest_part(normalized: Str) -> Str {
+  normalized.split_in(separators).max_by(part => part.size) else ""
+}
+
+// Whether a name may stand in the directory. Its longest part has to be letters and digits, with
+// some of each, even if that isn't its call sign. So "W1AW 440MHz" may, and "W1AW Hilltop" may not.
+pub fn is_readable(name: Str) -> Bool {
   normalized = normalize(name)
-  longest = try normalized.split_in(separators).max_by(part => part.size)
-  is_readable = longest.bytes.all(byte => byte.is_letter() or byte.is_digit())
-    and longest.bytes.any(byte => byte.is_letter())
-    and longest.bytes.any(byte => byte.is_digit())
-  if is_readable { whole_words(normalized).first() else longest } else { none }
+  longest = longest_part(normalized).bytes
+  longest.all(byte => byte.is_letter() or byte.is_digit())
+    and longest.any(byte => byte.is_letter())
+    and longest.any(byte => byte.is_digit())
+}
+
+// Returns the normalized call sign in a readable name such as "W1ABC/R", "W1AW 440MHz" or
+// "VE3/K1A". That's the word that's shaped like one, or else the longest part. An empty name has
+// none.
+pub fn key_of(name: Str) -> Text? {
+  if name.is_empty() { return none }
+
+  normalized = normalize(name)
+  whole_words(normalized).first() else longest_part(normalized)
 }
 
 // Whether a word could be a call sign by itself, unlike VE3, R or 70cm. An amateur's has letters on
@@ -51,6 +65,11 @@ test "the usual shape leaves out tones and sizes" {
 }
 
 test "a call sign is found among prefixes and suffixes" {
-  expect key_of(each("W0ABC", "wØabc/r", "W0ABC-B", "W0ABC B", "VE3/W0ABC")) == "W0ABC"
-  expect key_of(each("", "tone", "146", "W0ABC?")) is none
+  name = each("W0ABC", "wØabc/r", "W0ABC-B", "W0ABC B", "VE3/W0ABC")
+  expect is_readable(name) and key_of(name) == "W0ABC"
+  expect key_of("") is none
+}
+
+test "a name is only readable if its longest part is letters and digits" {
+  expect not is_readable(each("", "tone", "146", "W0ABC?", "W1AW Hilltop"))
 }

@@ -147,13 +147,11 @@ fn cell(row: csv.Reader, column: Column) -> Str {
   ""
 }
 
-fn bad_cell(row: csv.Reader, column: Column, advice: Str) -> Invalid {
+// With no `advice`, the message gives an example of the column.
+fn invalid_cell(row: csv.Reader, column: Column, advice: Str? = none) -> Invalid {
   found = "the {column.title} \"{cell(row, column)}\""
-  Invalid { message: "line {row.line}: can't read {found}. {advice}" }
-}
-
-fn invalid_cell(row: csv.Reader, column: Column) -> Invalid {
-  bad_cell(row, column, "Write it like {column.example}")
+  usual_advice = "Write it like {column.example}"
+  Invalid { message: "line {row.line}: can't read {found}. {advice else usual_advice}" }
 }
 
 fn read_day(row: csv.Reader, column: Column) -> Date? {
@@ -184,10 +182,10 @@ fn read_repeater(row: csv.Reader) -> Repeater {
 
   name = cell(row, :call_sign)
   if call_sign.has_several(name) {
-    fail bad_cell(row, :call_sign, "There's more than one, so give each its own row")
+    fail invalid_cell(row, :call_sign, "There's more than one, so give each its own row")
   }
 
-  if not name.is_empty() and call_sign.key_of(name) is none { fail invalid_cell(row, :call_sign) }
+  if not name.is_empty() and not call_sign.is_readable(name) { fail invalid_cell(row, :call_sign) }
 
   digits = cell(row, :frequency).lower_ascii()
   output = frequency.read(digits.trim_suffix("mhz").trim())
