@@ -36,8 +36,8 @@ fn is_value_part(tokens: Tokens, at: Int) -> Bool {
     or is_unit(word)
     or word is "of" | ":" | "=" | "(" | ")" | "[" | "]" | "/"
     or word is "sub" | "audible" | "subaudible" | "access" | "digital" | "frequency" | "code"
-    or (tokens.word(at - 1), word) == ("set", "at")
-    or (word, tokens.word(at + 1)) == ("set", "at")
+    or (word == "set" and tokens.word(at + 1) == "at")
+    or (word == "at" and tokens.word(at - 1) == "set")
 }
 
 // Whether a token only leads up to a value, as both words of "the usual" do.

@@ -29,13 +29,14 @@ const max_plain_heading_bytes = "**CTCSS tone (Hz)**".size
 // Whether the line at a byte offset begins with a heading that's too plain to be wrapped prose, as
 // "Tone:" and "**PL tone (Hz)**:" are. Such a line is a field whatever is above it.
 fn has_plain_heading(tokens: Tokens, line_start: Int) -> Bool {
-  label = tokens.first_from(line_start)
+  label_start = tokens.text.bytes.skip(line_start, emphasis)
+  if tokens.text.get(label_start) is not some('A'..='Z') { return false }
+
+  label = tokens.starting_at(label_start) else return false
   colon = heading_colon(tokens, label) else return false
   heading = tokens.text[line_start..tokens.spans[colon].start]
-  name = heading.trim_chars(emphasis)
   heading.size <= max_plain_heading_bytes
-    and name.get(0) is some('A'..='Z')
-    and name.lower_ascii().strip_prefix(tokens.word(label)) is some(ending)
+    and heading.trim_chars(emphasis).lower_ascii().strip_prefix(tokens.word(label)) is some(ending)
     and plain_endings.has(ending)
 }
 

@@ -84,8 +84,8 @@ fn by_repeater_word(tokens: Tokens, at: Int, listed: Directory) -> Mention? {
 
 // Whether the token `at` begins "tone for K9ZZZ". Its cue may be a longer word, such as "plan".
 fn marks_repeater_after(tokens: Tokens, at: Int) -> Bool {
-  (words.is_label(tokens, at) or words.is_plural_label(tokens, at))
-    and words.is_preposition(tokens, at + 1)
+  words.is_preposition(tokens, at + 1)
+    and (words.is_label(tokens, at) or words.is_plural_label(tokens, at))
 }
 
 // As in "146.94/146.34" or "input is 146.34", where the directory may not give the offset.

@@ -51,7 +51,7 @@ pub fn is_band_frequency(tokens: Tokens, at: Int) -> Bool {
 
 // Whether a number is a frequency wherever it stands, as 147.33 is. 146.3 may be a mistyped tone.
 pub fn is_clear_frequency(tokens: Tokens, at: Int) -> Bool {
-  is_band_frequency(tokens, at) and tokens.decimals(at) >= 2 and not is_table_tone(tokens, at)
+  tokens.decimals(at) >= 2 and is_band_frequency(tokens, at) and not is_table_tone(tokens, at)
 }
 
 // Whether a token is a mark such as the one in 5-10 or 5:30.

@@ -13,11 +13,11 @@ pub data Span { start: Int, end: Int }
 // its lower-case copy. `listed_starts` has each call sign that's in the directory. `line_openers`
 // and `cell_openers` have the first token of each of the writer's lines and cells.
 pub type Tokens {
-  pub readonly text: Text,
+  pub readonly text: Str,
   lower: Text,
   pub readonly spans: List<Span>,
-  pub readonly line_starts: List<Int>,
-  cell_starts: List<Int>,
+  pub readonly line_starts: [Int],
+  cell_starts: [Int],
   addresses: List<(Int, Int)>,
   listed_starts: Set<Int>,
   line_openers: List<Int> = [],
@@ -234,7 +234,7 @@ pub fn Tokens.begins_capitalized_line(self, at: Int) -> Bool {
 }
 
 // Returns the first token that begins at a byte offset or after it.
-pub fn Tokens.first_from(self, offset: Int) -> Int {
+fn Tokens.first_from(self, offset: Int) -> Int {
   @spans.partition_point(span => span.start < offset)
 }
 

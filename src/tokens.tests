@@ -1,9 +1,8 @@
-fn tokens_of(text: Str) -> Tokens {
-  Tokens(Paragraph { text }, directory.read("call,frequency,offset,tone"))
-}
+fn empty_directory() -> Directory { directory.read("call,frequency,offset,tone") }
 
-fn cut(paragraph: Str) -> Text {
-  tokens = tokens_of(paragraph)
+fn cut(text: Str) -> Text {
+  paragraph = Paragraph { text }
+  tokens = Tokens(paragraph, empty_directory())
   List.filled_by(tokens.spans.size, at => "{tokens.word(at)}").join("|")
 }
 
@@ -31,15 +30,16 @@ fn without_ignored(text: Str) -> List<Char> {
   text.char_list().filter(c => c is not ' ' | '-' | '*' | '_' | '"' | '“' | '”')
 }
 
-test "no text is lost but spaces, hyphens, emphasis and quotation marks" (paragraph: Text) {
-  tokens = tokens_of(paragraph)
-  kept = tokens.spans.map(span => "{paragraph[span.start..span.end]}").join("")
-  expect without_ignored(kept) == without_ignored(paragraph)
+test "no text is lost but spaces, hyphens, emphasis and quotation marks" (text: Text) {
+  paragraph = Paragraph { text }
+  tokens = Tokens(paragraph, empty_directory())
+  kept = tokens.spans.map(span => "{text[span.start..span.end]}").join("")
+  expect without_ignored(kept) == without_ignored(text)
 }
 
 test "a break is a token with no text, and a line still begins at its first word" {
   [paragraph] = paragraphs.split("a b\nc d") else panic("one paragraph")
-  var tokens = Tokens(paragraph, directory.read("call,frequency,offset,tone"))
+  var tokens = Tokens(paragraph, empty_directory())
   tokens.add_breaks([1, 3])
   expect List.filled_by(6, at => "{tokens.word(at)}").join("|") == "a||b||c|d"
   expect tokens.is_break(each(1, 3)) and not tokens.is_break(each(-1, 0, 2, 6))

@@ -8,7 +8,8 @@ pub fn is_tone_label(tokens: Tokens, at: Int) -> Bool { tone.labels.has(tokens.w
 pub fn is_offset_label(tokens: Tokens, at: Int) -> Bool { offset.labels.has(tokens.word(at)) }
 
 pub fn is_label(tokens: Tokens, at: Int) -> Bool {
-  is_tone_label(tokens, at) or is_offset_label(tokens, at)
+  word = tokens.word(at)
+  tone.labels.has(word) or offset.labels.has(word)
 }
 
 pub fn is_plural_label(tokens: Tokens, at: Int) -> Bool {
@@ -55,8 +56,8 @@ const links: List<Text> = [
 
 // "Change" links in "the tone will change", but not in "the tone change".
 pub fn is_link(tokens: Tokens, at: Int) -> Bool {
-  (before, word) = (tokens.word(at - 1), tokens.word(at))
+  word = tokens.word(at)
   links.has(word)
-    or (before, word) == ("set", "at")
-    or (is_change_verb(tokens, at) and links.has(before))
+    or (word == "at" and tokens.word(at - 1) == "set")
+    or (is_change_verb(tokens, at) and links.has(tokens.word(at - 1)))
 }
