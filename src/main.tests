@@ -4,28 +4,60 @@ import time
 import zone
 import server/scenarios { CommandResult, main_host, run_command, start_command, write_file }
 
-const repeaters = """
+// N3QQ has two repeaters, and N3DEF's fields are empty.
+const club = """
   call sign,frequency,offset,tone
   W1ABC,146.940,-0.6,100.0
-  W1ABC,444.500,+5,D023
-  N3DEF,145.230,,
+  K2XYZ,147.000,+0.6,88.5
+  KB0QRS,146.610,-0.6,131.8
+  N3QQ,145.230,-0.6,146.2
+  N3QQ,444.500,+5,100.0
+  W4GHI,443.100,+5,D023
+  N3DEF,224.100,,
   """
 
-fn with_files(files: [(Str, [u8])], scene: fn()) {
+const changed_tone = """
+  call sign,frequency,offset,tone,first day,last day
+  W1ABC,146.940,-0.6,100.0,,
+  K2XYZ,147.000,+0.6,67.0,,2026-05-31
+  K2XYZ,147.000,+0.6,88.5,2026-06-01,
+  """
+
+// Runs `scene` on a machine that has these files, and a directory of `rows` in list.csv.
+fn with_files(files: [(Str, [u8])], rows: Str = club, scene: fn()) {
   scenarios.run(main, autostart: false, files: files, () => {
-    write_file("list.csv", repeaters)
+    write_file("list.csv", rows)
     scene()
   })
 }
 
-const minutes = """
-  W1ABC 146.94 is back. Use PL 88.5 and minus shift. W1ABC has
-  DPL 025! N3DEF is plus 600, tone 89.
-
-  Someone asked about PL 67 and DPL 9.
-  """
+// Expects all that a run prints, and its exit code.
+fn expect_run(
+  options: Str,
+  files: [(Str, [u8])],
+  exit_code: u8 = 0,
+  stdout: Str = "",
+  stderr: Str = "",
+  rows: Str = club,
+) {
+  with_files(files, rows, () => {
+    expect run_command("list.csv {options}") == CommandResult { exit_code, stdout, stderr }
+  })
+}
 
 test "the report has each contradiction and unreadable tone" with scenarios {
+  rows = """
+    call sign,frequency,offset,tone
+    W1ABC,146.940,-0.6,100.0
+    W1ABC,444.500,+5,D023
+    N3DEF,145.230,,
+    """
+  minutes = """
+    W1ABC 146.94 is back. Use PL 88.5 and minus shift. W1ABC has
+    DPL 025! N3DEF is plus 600, tone 89.
+
+    Someone asked about PL 67 and DPL 9.
+    """
   expected = """
     == Contradictions ==
 
@@ -50,10 +82,13 @@ test "the report has each contradiction and unreadable tone" with scenarios {
     Claims in 1 document: 2 contradictions, 2 unreadable, 1 correct, 2 not checked.
 
     """
-  with_files([("notes/2026-03-04.txt", minutes)], () => {
-    expect run_command("list.csv --notes notes/")
-      == CommandResult { exit_code: 1, stdout: expected }
-  })
+  expect_run(
+    "--notes notes/",
+    [("notes/2026-03-04.txt", minutes)],
+    exit_code: 1,
+    stdout: expected,
+    rows: rows,
+  )
 }
 
 test "--all adds the claims that couldn't be checked" with scenarios {
@@ -65,15 +100,17 @@ test "--all adds the claims that couldn't be checked" with scenarios {
       > PL 67 or N3DEF plus 600
 
     notes/2026-03-04 (2026-03-04)
-      Says "plus 600", and the directory has nothing for N3DEF 145.230.
+      Says "plus 600", and the directory has nothing for N3DEF 224.100.
       > PL 67 or N3DEF plus 600
 
     Claims in 1 document: 0 contradictions, 0 unreadable, 0 correct, 2 not checked.
 
     """
-  with_files([("notes/2026-03-04", "PL 67 or N3DEF plus 600")], () => {
-    expect run_command("list.csv --notes notes --all") == CommandResult { stdout: expected }
-  })
+  expect_run(
+    "--notes notes --all",
+    [("notes/2026-03-04", "PL 67 or N3DEF plus 600")],
+    stdout: expected,
+  )
 }
 
 test "a note that can't be read is listed, and the others are still checked" with scenarios {
@@ -150,10 +187,12 @@ test "an archive is checked message by message, along with the notes" with scena
     Claims in 3 documents: 1 contradiction, 0 unreadable, 2 correct, 0 not checked.
 
     """
-  with_files([("news.mbox", archive), ("notes/a", "444.5 DPL 023")], () => {
-    expect run_command("list.csv --archive news.mbox --notes notes")
-      == CommandResult { exit_code: 1, stdout: expected }
-  })
+  expect_run(
+    "--archive news.mbox --notes notes",
+    [("news.mbox", archive), ("notes/a", "443.1 DPL 023")],
+    exit_code: 1,
+    stdout: expected,
+  )
 }
 
 test "a mail program's own data is only passed over at the top of an archive" with scenarios {
@@ -165,10 +204,12 @@ test "a mail program's own data is only passed over at the top of an archive" wi
 }
 
 test "a file that isn't an archive stops the run" with scenarios {
-  with_files([], () => {
-    expect run_command("list.csv --archive list.csv")
-      == CommandResult { exit_code: 2, stderr: "tonecheck: list.csv: it isn't an mbox file\n" }
-  })
+  expect_run(
+    "--archive list.csv",
+    [],
+    exit_code: 2,
+    stderr: "tonecheck: list.csv: it isn't an mbox file\n",
+  )
 }
 
 test "a subfolder that can't be read is listed" with scenarios {
@@ -191,15 +232,12 @@ test "a subfolder that can't be read is listed" with scenarios {
 
 test "a tone or an offset contradicts a directory that says there's none" with scenarios {
   note = "146.52 has PL 67 and plus shift"
-  with_files(
-    [("open.csv", "call,freq,offset,tone\n,146.52,simplex,none"), ("notes/a", note)],
-    () => {
-      ran = run_command("open.csv --notes notes")
-      expect ran.exit_code == 1
-      expect ran.stdout.contains(`Says "PL 67", but the directory has no tone for 146.520.`)
-      expect ran.stdout.contains(`Says "plus shift", but the directory has simplex for 146.520.`)
-    },
-  )
+  with_files([("notes/a", note)], "call,freq,offset,tone\n,146.52,simplex,none", () => {
+    ran = run_command("list.csv --notes notes")
+    expect ran.exit_code == 1
+    expect ran.stdout.contains(`Says "PL 67", but the directory has no tone for 146.520.`)
+    expect ran.stdout.contains(`Says "plus shift", but the directory has simplex for 146.520.`)
+  })
 }
 
 // ## A message's versions
@@ -274,7 +312,7 @@ table Sample | text: Str       | section: Str       | remark: Str {
   wrong      | "146.94 PL 67"  | "Contradictions"   | `Says "PL 67", but the directory has PL 100.0 for W1ABC 146.940.`
   odd        | "DPL 9"         | "Unreadable tones" | `Says "DPL 9", which can't be read as a tone.`
   stray      | "PL 67"         | "Not checked"      | `Says "PL 67", but not after a repeater that's in the directory.`
-  unlisted   | "N3DEF PL 67"   | "Not checked"      | `Says "PL 67", and the directory has nothing for N3DEF 145.230.`
+  unlisted   | "N3DEF PL 67"   | "Not checked"      | `Says "PL 67", and the directory has nothing for N3DEF 224.100.`
   garbled    | "\u{fffd}"      | "Not read"         | "some text may be missing: it has characters that couldn't be decoded"
   right      | "146.94 PL 100" | ""                 | ""
 }
@@ -343,19 +381,6 @@ test "the report and the exit code match the model" (
 
 // ## Lists of repeaters, and offsets with no unit
 
-const club_repeaters = """
-  call sign,frequency,offset,tone
-  W1ABC,146.940,-0.6,100.0
-  K2XYZ,147.000,+0.6,88.5
-  KB0QRS,146.610,-0.6,131.8
-  """
-
-fn expect_report(note: Str, expected: CommandResult) {
-  with_files([("club.csv", club_repeaters), ("notes/2026-05-01.txt", "{note}\n")], () => {
-    expect run_command("club.csv --notes notes --all") == expected
-  })
-}
-
 test "an unlisted frequency after a tone label begins the next repeater" with scenarios {
   note = """
     146.940 (-) 103 PL
@@ -381,7 +406,7 @@ test "an unlisted frequency after a tone label begins the next repeater" with sc
     Claims in 1 document: 0 contradictions, 1 unreadable, 1 correct, 2 not checked.
 
     """
-  expect_report(note, CommandResult { stdout: expected })
+  expect_run("--notes notes --all", [("notes/2026-05-01.txt", note)], stdout: expected)
 }
 
 test "a correct list isn't corrected" with scenarios {
@@ -403,7 +428,7 @@ test "a correct list isn't corrected" with scenarios {
     Claims in 1 document: 0 contradictions, 0 unreadable, 2 correct, 2 not checked.
 
     """
-  expect_report(note, CommandResult { stdout: expected })
+  expect_run("--notes notes --all", [("notes/2026-05-01.txt", note)], stdout: expected)
 }
 
 test "each wrong tone in a list is a contradiction" with scenarios {
@@ -426,7 +451,12 @@ test "each wrong tone in a list is a contradiction" with scenarios {
     Claims in 1 document: 2 contradictions, 0 unreadable, 4 correct, 0 not checked.
 
     """
-  expect_report(note, CommandResult { exit_code: 1, stdout: expected })
+  expect_run(
+    "--notes notes --all",
+    [("notes/2026-05-01.txt", note)],
+    exit_code: 1,
+    stdout: expected,
+  )
 }
 
 test "a number after a tone's label doesn't hide the tone" with scenarios {
@@ -455,7 +485,12 @@ test "a number after a tone's label doesn't hide the tone" with scenarios {
     Claims in 1 document: 2 contradictions, 1 unreadable, 0 correct, 0 not checked.
 
     """
-  expect_report(note, CommandResult { exit_code: 1, stdout: expected })
+  expect_run(
+    "--notes notes --all",
+    [("notes/2026-05-01.txt", note)],
+    exit_code: 1,
+    stdout: expected,
+  )
 }
 
 test "an offset after its label is checked, whatever comes next" with scenarios {
@@ -486,7 +521,12 @@ test "an offset after its label is checked, whatever comes next" with scenarios 
     Claims in 1 document: 3 contradictions, 0 unreadable, 0 correct, 0 not checked.
 
     """
-  expect_report(note, CommandResult { exit_code: 1, stdout: expected })
+  expect_run(
+    "--notes notes --all",
+    [("notes/2026-05-01.txt", note)],
+    exit_code: 1,
+    stdout: expected,
+  )
 }
 
 test "an offset after a frequency or a tone is checked, whatever comes next" with scenarios {
@@ -511,7 +551,12 @@ test "an offset after a frequency or a tone is checked, whatever comes next" wit
     Claims in 1 document: 2 contradictions, 0 unreadable, 4 correct, 0 not checked.
 
     """
-  expect_report(note, CommandResult { exit_code: 1, stdout: expected })
+  expect_run(
+    "--notes notes --all",
+    [("notes/2026-05-01.txt", note)],
+    exit_code: 1,
+    stdout: expected,
+  )
 }
 
 test "a signed number that counts something isn't an offset" with scenarios {
@@ -522,16 +567,10 @@ test "a signed number that counts something isn't an offset" with scenarios {
     Claims in 1 document: 0 contradictions, 0 unreadable, 1 correct, 0 not checked.
 
     """
-  expect_report(note, CommandResult { stdout: expected })
+  expect_run("--notes notes --all", [("notes/2026-05-01.txt", note)], stdout: expected)
 }
 
 // ## Tables, subjects and wordings
-
-fn expect_contradictions(options: Str, name: Str, contents: Str, expected: Str) {
-  with_files([("club.csv", club_repeaters), (name, "{contents}\n")], () => {
-    expect run_command("club.csv {options}") == CommandResult { exit_code: 1, stdout: expected }
-  })
-}
 
 test "a table from Word is checked row by row" with scenarios {
   note = """
@@ -571,7 +610,7 @@ test "a table from Word is checked row by row" with scenarios {
     Claims in 1 document: 1 contradiction, 0 unreadable, 1 correct, 1 not checked.
 
     """
-  expect_contradictions("--notes notes", "notes/2026-05-01.html", note, expected)
+  expect_run("--notes notes", [("notes/2026-05-01.html", note)], exit_code: 1, stdout: expected)
 }
 
 test "a subject is checked, as a paragraph before the body" with scenarios {
@@ -604,7 +643,7 @@ test "a subject is checked, as a paragraph before the body" with scenarios {
     Claims in 2 documents: 2 contradictions, 0 unreadable, 1 correct, 1 not checked.
 
     """
-  expect_contradictions("--archive news.mbox", "news.mbox", messages, expected)
+  expect_run("--archive news.mbox", [("news.mbox", "{messages}\n")], exit_code: 1, stdout: expected)
 }
 
 // A subject's header, and the text that it stands for.
@@ -700,7 +739,7 @@ test "a tone is found with its unit in brackets, as sub-audible, and after a lon
     Claims in 1 document: 3 contradictions, 0 unreadable, 1 correct, 0 not checked.
 
     """
-  expect_contradictions("--notes notes", "notes/2026-05-01.txt", note, expected)
+  expect_run("--notes notes", [("notes/2026-05-01.txt", note)], exit_code: 1, stdout: expected)
 }
 
 test "a sign in brackets after an offset's size is its direction" with scenarios {
@@ -719,7 +758,7 @@ test "a sign in brackets after an offset's size is its direction" with scenarios
     Claims in 1 document: 1 contradiction, 0 unreadable, 1 correct, 0 not checked.
 
     """
-  expect_contradictions("--notes notes", "notes/2026-05-01.txt", note, expected)
+  expect_run("--notes notes", [("notes/2026-05-01.txt", note)], exit_code: 1, stdout: expected)
 }
 
 test "an unlisted repeater is known by its owner, its band or the word before it" with scenarios {
@@ -744,7 +783,7 @@ test "an unlisted repeater is known by its owner, its band or the word before it
     Claims in 1 document: 1 contradiction, 0 unreadable, 0 correct, 4 not checked.
 
     """
-  expect_contradictions("--notes notes", "notes/2026-05-01.txt", note, expected)
+  expect_run("--notes notes", [("notes/2026-05-01.txt", note)], exit_code: 1, stdout: expected)
 }
 
 test "a time zone, a gain or a temperature isn't an offset" with scenarios {
@@ -767,7 +806,7 @@ test "a time zone, a gain or a temperature isn't an offset" with scenarios {
     Claims in 1 document: 1 contradiction, 0 unreadable, 0 correct, 0 not checked.
 
     """
-  expect_contradictions("--notes notes", "notes/2026-05-01.txt", note, expected)
+  expect_run("--notes notes", [("notes/2026-05-01.txt", note)], exit_code: 1, stdout: expected)
 }
 
 test "two call signs in a directory's cell stop the run" with scenarios {
@@ -776,12 +815,13 @@ test "two call signs in a directory's cell stop the run" with scenarios {
     VE3/N3DEF,145.230,-0.6,67.0
     W1ABC/K2XYZ,146.940,-0.6,100.0
     """
-  with_files([("two.csv", rows), ("notes/2026-05-01.txt", "K2XYZ has PL 100.\n")], () => {
-    expect run_command("two.csv --notes notes") == CommandResult {
-      exit_code: 2,
-      stderr: "tonecheck: two.csv: line 3: can't read the call sign \"W1ABC/K2XYZ\". There's more than one, so give each its own row\n",
-    }
-  })
+  expect_run(
+    "--notes notes",
+    [("notes/2026-05-01.txt", "K2XYZ has PL 100.\n")],
+    exit_code: 2,
+    stderr: "tonecheck: list.csv: line 3: can't read the call sign \"W1ABC/K2XYZ\". There's more than one, so give each its own row\n",
+    rows: rows,
+  )
 }
 
 // ## Every message is checked
@@ -815,7 +855,7 @@ test "a message that's only a picture doesn't hide the next" with scenarios {
 
   // With no subject, the first message has no text at all.
   sent = messages.replace("Subject: Field Day\n", each("Subject: Field Day\n", ""))
-  expect_contradictions("--archive news.mbox", "news.mbox", sent, expected)
+  expect_run("--archive news.mbox", [("news.mbox", "{sent}\n")], exit_code: 1, stdout: expected)
 }
 
 // A message with no subject, and the sentences that are quoted from it.
@@ -870,12 +910,13 @@ test "a day that doesn't exist stops the run" with scenarios {
     W1ABC,146.940,-0.6,100.0,
     K2XYZ,147.000,+0.6,67.0,2026-02-30
     """
-  with_files([("club.csv", rows), ("notes/2026-01-01.txt", "W1ABC has PL 100.\n")], () => {
-    expect run_command("club.csv --notes notes") == CommandResult {
-      exit_code: 2,
-      stderr: "tonecheck: club.csv: line 3: can't read the last day \"2026-02-30\". Write it like 2026-05-31\n",
-    }
-  })
+  expect_run(
+    "--notes notes",
+    [("notes/2026-01-01.txt", "W1ABC has PL 100.\n")],
+    exit_code: 2,
+    stderr: "tonecheck: list.csv: line 3: can't read the last day \"2026-02-30\". Write it like 2026-05-31\n",
+    rows: rows,
+  )
 }
 
 test "a last day before the first stops the run" with scenarios {
@@ -884,20 +925,14 @@ test "a last day before the first stops the run" with scenarios {
     W1ABC,146.940,-0.6,100.0,2026-06-01,2026-06-01
     K2XYZ,147.000,+0.6,67.0,2026-06-01,2026-05-31
     """
-  with_files([("club.csv", rows), ("notes/2026-01-01.txt", "W1ABC has PL 100.\n")], () => {
-    expect run_command("club.csv --notes notes") == CommandResult {
-      exit_code: 2,
-      stderr: "tonecheck: club.csv: line 3: the last day, 2026-05-31, is before the first, 2026-06-01\n",
-    }
-  })
+  expect_run(
+    "--notes notes",
+    [("notes/2026-01-01.txt", "W1ABC has PL 100.\n")],
+    exit_code: 2,
+    stderr: "tonecheck: list.csv: line 3: the last day, 2026-05-31, is before the first, 2026-06-01\n",
+    rows: rows,
+  )
 }
-
-const changed_tone = """
-  call sign,frequency,offset,tone,first day,last day
-  W1ABC,146.940,-0.6,100.0,,
-  K2XYZ,147.000,+0.6,67.0,,2026-05-31
-  K2XYZ,147.000,+0.6,88.5,2026-06-01,
-  """
 
 test "a change may be announced 60 days ahead" with scenarios {
   expected = """
@@ -914,16 +949,15 @@ test "a change may be announced 60 days ahead" with scenarios {
     Claims in 2 documents: 2 contradictions, 0 unreadable, 2 correct, 0 not checked.
 
     """
-  with_files(
+  expect_run(
+    "--notes notes",
     [
-      ("club.csv", changed_tone),
       ("notes/2026-04-01.txt", "K2XYZ will use PL 88.5.\n"),
       ("notes/2026-04-02.txt", "K2XYZ will use PL 88.5. For now it has PL 67. Bob says PL 100.\n"),
     ],
-    () => {
-      expect run_command("club.csv --notes notes")
-        == CommandResult { exit_code: 1, stdout: expected }
-    },
+    exit_code: 1,
+    stdout: expected,
+    rows: changed_tone,
   )
 }
 
@@ -956,23 +990,21 @@ test "a repeater that has gone isn't checked, and its claims don't go to the one
     Claims in 2 documents: 1 contradiction, 1 unreadable, 0 correct, 1 not checked.
 
     """
-  with_files(
+  expect_run(
+    "--notes notes --all",
     [
-      ("club.csv", rows),
       ("notes/2024-12-31.txt", "N3DEF has a plus shift.\n"),
       ("notes/2025-01-01.txt", "W1ABC is fine. N3DEF has PL 67. Bob says PL 68.\n"),
     ],
-    () => {
-      expect run_command("club.csv --notes notes --all")
-        == CommandResult { exit_code: 1, stdout: expected }
-    },
+    exit_code: 1,
+    stdout: expected,
+    rows: rows,
   )
 }
 
 test "a message with no Date header is judged by the day that it arrived" with scenarios {
   message = "From a@b Sun Feb  1 10:00:00 2026\nSubject: K2XYZ PL 88.5\n\nK2XYZ has PL 67.\n"
-  with_files([("news.mbox", message)], () => {
-    write_file("list.csv", changed_tone)
+  with_files([("news.mbox", message)], changed_tone, () => {
     expect remarks("--archive news.mbox") == [
       `  Says "PL 88.5", but the directory has PL 67.0 for K2XYZ 147.000 (until 2026-05-31).`,
       "  > K2XYZ PL 88.5",
@@ -981,8 +1013,7 @@ test "a message with no Date header is judged by the day that it arrived" with s
 }
 
 test "both versions of a message are judged by its day" with scenarios {
-  with_files([], () => {
-    write_file("list.csv", changed_tone)
+  with_files([], changed_tone, () => {
     expect said_in_versions("K2XYZ has PL 88.5", each("K2XYZ has PL 88.5", "147.0: PL 88.5"))
       == said_in_versions("There's no news this month.", "K2XYZ has PL 88.5")
     expect said_in_versions("There's no news this month.", "K2XYZ has PL 88.5")
@@ -993,8 +1024,7 @@ test "both versions of a message are judged by its day" with scenarios {
 test "an old tone is corrected if only one version gives it as the past" with scenarios {
   (past, present) = ("K2XYZ was formerly PL 67", "K2XYZ still has PL 67")
   (plain, rich) = each((past, present), (present, past))
-  with_files([], () => {
-    write_file("list.csv", changed_tone.replace("2026-", "2025-"))
+  with_files([], changed_tone.replace("2026-", "2025-"), () => {
     expect said_in_versions(plain, rich).size == 1
     expect run_command("list.csv --archive news.mbox").exit_code == 1
   })
@@ -1036,10 +1066,13 @@ test "an old tone is right through its last day, as the sender saw it" with scen
     Claims in 3 documents: 2 contradictions, 0 unreadable, 2 correct, 0 not checked.
 
     """
-  with_files([("club.csv", changed_tone), ("news.mbox", messages)], () => {
-    expect run_command("club.csv --archive news.mbox")
-      == CommandResult { exit_code: 1, stdout: expected }
-  })
+  expect_run(
+    "--archive news.mbox",
+    [("news.mbox", messages)],
+    exit_code: 1,
+    stdout: expected,
+    rows: changed_tone,
+  )
 }
 
 test "an old tone is correct only straight after a word such as formerly" with scenarios {
@@ -1065,9 +1098,13 @@ test "an old tone is correct only straight after a word such as formerly" with s
     Claims in 1 document: 2 contradictions, 0 unreadable, 3 correct, 0 not checked.
 
     """
-  with_files([("club.csv", changed_tone), ("notes/2026-08-01.txt", note)], () => {
-    expect run_command("club.csv --notes notes") == CommandResult { exit_code: 1, stdout: expected }
-  })
+  expect_run(
+    "--notes notes",
+    [("notes/2026-08-01.txt", note)],
+    exit_code: 1,
+    stdout: expected,
+    rows: changed_tone,
+  )
 }
 
 test "an old value is put down to the latest row that had it" with scenarios {
@@ -1098,16 +1135,15 @@ test "an old value is put down to the latest row that had it" with scenarios {
     Claims in 2 documents: 2 contradictions, 0 unreadable, 0 correct, 1 not checked.
 
     """
-  with_files(
+  expect_run(
+    "--notes notes --all",
     [
-      ("club.csv", rows),
       ("notes/2020-06-01.txt", "K2XYZ has PL 100.\n"),
       ("notes/2026-01-01.txt", "147.000 (-) PL 67\n"),
     ],
-    () => {
-      expect run_command("club.csv --notes notes --all")
-        == CommandResult { exit_code: 1, stdout: expected }
-    },
+    exit_code: 1,
+    stdout: expected,
+    rows: rows,
   )
 }
 
@@ -1143,29 +1179,21 @@ test "a handout with no date may be out of date" with scenarios {
     Claims in 2 documents: 0 contradictions, 1 unreadable, 4 correct, 1 not checked.
 
     """
-  with_files(
-    [
-      ("club.csv", rows),
-      ("news.mbox", messages),
-      ("notes/plans.txt", "N3DEF will use PL 131.8.\n"),
-    ],
-    () => {
-      expect run_command("club.csv --archive news.mbox --notes notes")
-        == CommandResult { stdout: expected }
-    },
+  expect_run(
+    "--archive news.mbox --notes notes",
+    [("news.mbox", messages), ("notes/plans.txt", "N3DEF will use PL 131.8.\n")],
+    stdout: expected,
+    rows: rows,
   )
 }
 
 test "so may a note with only a modified date, which is listed before those not checked"
     with scenarios {
   with_files(
-    [
-      ("club.csv", changed_tone),
-      ("notes/a", "PL 100. K2XYZ has PL 67. Or PL 88."),
-      ("notes/b", "%PDF-"),
-    ],
+    [("notes/a", "PL 100. K2XYZ has PL 67. Or PL 88."), ("notes/b", "%PDF-")],
+    changed_tone,
     () => {
-      ran = run_command("club.csv --notes notes --all")
+      ran = run_command("list.csv --notes notes --all")
       expect ran.exit_code == 3
       expect ran.stdout.lines()
           .filter(line => line.starts_with("==") or line.starts_with("  Says"))
@@ -1256,8 +1284,7 @@ test "any history gives the model's report, on any day or none" (
   cells =
     rows.map(row => "K2XYZ,,,{row.tone.text},{row.first?.text else ""},{row.last?.text else ""}\n")
   sentence = if is_about_past { "K2XYZ formerly PL 67" } else { "K2XYZ PL 67" }
-  with_files([], () => {
-    write_file("list.csv", "call,frequency,offset,tone,first day,last day\n{cells.join("")}")
+  with_files([], "call,frequency,offset,tone,first day,last day\n{cells.join("")}", () => {
     for at in 0..=Day.all.size {
       day: Day? = Day.all.get(at)
       write_file("notes{at}/{day?.text else "handout"}", sentence)
@@ -1306,13 +1333,6 @@ const three_issues = """
   W1ABC has PL 100.
   """
 
-fn expect_run(options: Str, files: [(Str, [u8])], expected: CommandResult) {
-  with_files(files, () => {
-    write_file("list.csv", changed_tone)
-    expect run_command("list.csv {options}") == expected
-  })
-}
-
 test "--since checks a message from that very day, as its sender saw it" with scenarios {
   expected = """
     == Contradictions ==
@@ -1327,7 +1347,9 @@ test "--since checks a message from that very day, as its sender saw it" with sc
   expect_run(
     "--archive news.mbox --since 2026-06-01",
     [("news.mbox", three_issues)],
-    CommandResult { exit_code: 1, stdout: expected },
+    exit_code: 1,
+    stdout: expected,
+    rows: changed_tone,
   )
 }
 
@@ -1336,7 +1358,8 @@ test "a skipped contradiction doesn't affect the exit code" with scenarios {
   expect_run(
     "--archive news.mbox --since 2026-06-02",
     [("news.mbox", three_issues)],
-    CommandResult { stdout: expected },
+    stdout: expected,
+    rows: changed_tone,
   )
 }
 
@@ -1378,10 +1401,13 @@ test "an archive needn't be in order, and its messages keep their numbers" with 
     Claims in 2 documents: 2 contradictions, 0 unreadable, 0 correct, 0 not checked.
 
     """
-  expect_run("--since 2026-07-01 --archive news.mbox", [("news.mbox", messages)], CommandResult {
+  expect_run(
+    "--since 2026-07-01 --archive news.mbox",
+    [("news.mbox", messages)],
     exit_code: 1,
     stdout: expected,
-  })
+    rows: changed_tone,
+  )
 }
 
 test "a skipped note's claims aren't listed, even with --all" with scenarios {
@@ -1410,7 +1436,8 @@ test "a skipped note's claims aren't listed, even with --all" with scenarios {
       ),
       ("notes/minutes-2026-04-07.txt", "W1ABC has tone 99.\n\nUse PL 131.8.\n"),
     ],
-    CommandResult { stdout: expected },
+    stdout: expected,
+    rows: changed_tone,
   )
 }
 
@@ -1446,7 +1473,9 @@ test "a message or a note with no day is never skipped" with scenarios {
   expect_run(
     "--archive news.mbox --notes notes --since 2999-01-01",
     [("news.mbox", messages), ("notes/handout.txt", "W1ABC has PL 100.\n")],
-    CommandResult { exit_code: 1, stdout: expected },
+    exit_code: 1,
+    stdout: expected,
+    rows: changed_tone,
   )
 }
 
@@ -1455,7 +1484,8 @@ test "everything may be skipped" with scenarios {
   expect_run(
     "--archive news.mbox --notes notes --since 2026-07-02",
     [("news.mbox", three_issues), ("notes/2026-07-01/minutes.txt", "W1ABC has PL 103.5.\n")],
-    CommandResult { stdout: expected },
+    stdout: expected,
+    rows: changed_tone,
   )
 }
 
@@ -1505,10 +1535,13 @@ test "a skipped message that's damaged is still listed, since a newer one may be
     Claims in 0 documents: 0 contradictions, 0 unreadable, 0 correct, 0 not checked.
 
     """
-  expect_run("--archive news.mbox --since 2026-06-01", [("news.mbox", messages)], CommandResult {
+  expect_run(
+    "--archive news.mbox --since 2026-06-01",
+    [("news.mbox", messages)],
     exit_code: 3,
     stdout: expected,
-  })
+    rows: changed_tone,
+  )
 }
 
 test "an old note that can't be read is listed but not counted, and a folder has no day"
@@ -1589,20 +1622,6 @@ test "the report and the exit code match the model, with any --since or none" (
 
 // ## Announcements, forms and lists
 
-const shared_call_sign = """
-  call sign,frequency,offset,tone
-  W1ABC,146.940,-0.6,100.0
-  K2XYZ,147.000,+0.6,88.5
-  N3QQ,145.230,-0.6,146.2
-  N3QQ,444.500,+5,100.0
-  """
-
-fn expect_note(rows: Str, note: Str, expected: CommandResult) {
-  with_files([("club.csv", rows), ("notes/2026-03-01.txt", "{note}\n")], () => {
-    expect run_command("club.csv --notes notes") == expected
-  })
-}
-
 test "a gain or a signal level isn't an offset" with scenarios {
   note = """
     K2XYZ 147.000 +5 dBd gain
@@ -1612,7 +1631,7 @@ test "a gain or a signal level isn't an offset" with scenarios {
     K2XYZ 147.000 -5 dBm
     """
   expected = "Claims in 1 document: 0 contradictions, 0 unreadable, 0 correct, 0 not checked.\n"
-  expect_note(shared_call_sign, note, CommandResult { stdout: expected })
+  expect_run("--notes notes", [("notes/2026-03-01.txt", note)], stdout: expected)
 }
 
 test "a directory's call sign is found beside a longer band or an equal prefix" with scenarios {
@@ -1640,7 +1659,13 @@ test "a directory's call sign is found beside a longer band or an equal prefix" 
     Claims in 1 document: 1 contradiction, 0 unreadable, 2 correct, 0 not checked.
 
     """
-  expect_note(rows, note, CommandResult { exit_code: 1, stdout: expected })
+  expect_run(
+    "--notes notes",
+    [("notes/2026-03-01.txt", note)],
+    exit_code: 1,
+    stdout: expected,
+    rows: rows,
+  )
 }
 
 test "146.2 before a label is a tone, unless a tone follows" with scenarios {
@@ -1671,7 +1696,7 @@ test "146.2 before a label is a tone, unless a tone follows" with scenarios {
     Claims in 1 document: 2 contradictions, 0 unreadable, 2 correct, 1 not checked.
 
     """
-  expect_note(shared_call_sign, note, CommandResult { exit_code: 1, stdout: expected })
+  expect_run("--notes notes", [("notes/2026-03-01.txt", note)], exit_code: 1, stdout: expected)
 }
 
 test "a call sign isn't paired with the frequency that ends the row above" with scenarios {
@@ -1693,7 +1718,7 @@ test "a call sign isn't paired with the frequency that ends the row above" with 
     Claims in 1 document: 1 contradiction, 0 unreadable, 3 correct, 0 not checked.
 
     """
-  expect_note(shared_call_sign, note, CommandResult { exit_code: 1, stdout: expected })
+  expect_run("--notes notes", [("notes/2026-03-01.txt", note)], exit_code: 1, stdout: expected)
 }
 
 test "one field's answer doesn't change the next field" with scenarios {
@@ -1737,16 +1762,11 @@ test "one field's answer doesn't change the next field" with scenarios {
     Claims in 2 documents: 4 contradictions, 0 unreadable, 2 correct, 0 not checked.
 
     """
-  with_files(
-    [
-      ("club.csv", shared_call_sign),
-      ("notes/2026-03-01.txt", note),
-      ("notes/2026-04-01.html", page),
-    ],
-    () => {
-      expect run_command("club.csv --notes notes")
-        == CommandResult { exit_code: 1, stdout: expected }
-    },
+  expect_run(
+    "--notes notes",
+    [("notes/2026-03-01.txt", note), ("notes/2026-04-01.html", page)],
+    exit_code: 1,
+    stdout: expected,
   )
 }
 
@@ -1782,7 +1802,7 @@ test "a repeater may be named twice between a label and its value" with scenario
     Claims in 1 document: 3 contradictions, 0 unreadable, 3 correct, 0 not checked.
 
     """
-  expect_note(shared_call_sign, note, CommandResult { exit_code: 1, stdout: expected })
+  expect_run("--notes notes", [("notes/2026-03-01.txt", note)], exit_code: 1, stdout: expected)
 }
 
 test "a direction is read after a size, or before brackets or a hyphen" with scenarios {
@@ -1825,7 +1845,7 @@ test "a direction is read after a size, or before brackets or a hyphen" with sce
     Claims in 1 document: 5 contradictions, 0 unreadable, 1 correct, 0 not checked.
 
     """
-  expect_note(shared_call_sign, note, CommandResult { exit_code: 1, stdout: expected })
+  expect_run("--notes notes", [("notes/2026-03-01.txt", note)], exit_code: 1, stdout: expected)
 }
 
 test "a change to a wrong value is listed, however the old one is written" with scenarios {
@@ -1884,7 +1904,7 @@ test "a change to a wrong value is listed, however the old one is written" with 
     Claims in 1 document: 8 contradictions, 0 unreadable, 0 correct, 0 not checked.
 
     """
-  expect_note(shared_call_sign, note, CommandResult { exit_code: 1, stdout: expected })
+  expect_run("--notes notes", [("notes/2026-03-01.txt", note)], exit_code: 1, stdout: expected)
 }
 
 test "a change to the right value isn't corrected" with scenarios {
@@ -1909,16 +1929,10 @@ test "a change to the right value isn't corrected" with scenarios {
     Claims in 1 document: 0 contradictions, 0 unreadable, 8 correct, 0 not checked.
 
     """
-  expect_note(shared_call_sign, note, CommandResult { stdout: expected })
+  expect_run("--notes notes", [("notes/2026-03-01.txt", note)], stdout: expected)
 }
 
 // ## Behavior that no test above shows
-
-const two_repeaters = """
-  call sign,frequency,offset,tone
-  W1ABC,146.940,-0.6,100.0
-  K2XYZ,147.000,+0.6,88.5
-  """
 
 test "a field stands apart from an answer, a cell or a line before it" with scenarios {
   note = """
@@ -1958,10 +1972,13 @@ test "a field stands apart from an answer, a cell or a line before it" with scen
     Claims in 1 document: 3 contradictions, 0 unreadable, 3 correct, 0 not checked.
 
     """
-  with_files([("notes/2026-08-01.txt", note)], () => {
-    write_file("list.csv", changed_tone)
-    expect run_command("list.csv --notes notes") == CommandResult { exit_code: 1, stdout: expected }
-  })
+  expect_run(
+    "--notes notes",
+    [("notes/2026-08-01.txt", note)],
+    exit_code: 1,
+    stdout: expected,
+    rows: changed_tone,
+  )
 }
 
 test "a change is quoted from its old value only if the new one has no label" with scenarios {
@@ -2006,10 +2023,7 @@ test "a change is quoted from its old value only if the new one has no label" wi
     Claims in 1 document: 3 contradictions, 1 unreadable, 2 correct, 0 not checked.
 
     """
-  with_files([("notes/2026-08-01.txt", note)], () => {
-    write_file("list.csv", two_repeaters)
-    expect run_command("list.csv --notes notes") == CommandResult { exit_code: 1, stdout: expected }
-  })
+  expect_run("--notes notes", [("notes/2026-08-01.txt", note)], exit_code: 1, stdout: expected)
 }
 
 test "a sign may be in brackets or be any short dash, but a long dash only separates"
@@ -2067,10 +2081,7 @@ test "a sign may be in brackets or be any short dash, but a long dash only separ
     Claims in 1 document: 7 contradictions, 0 unreadable, 1 correct, 0 not checked.
 
     """
-  with_files([("notes/2026-08-01.txt", note)], () => {
-    write_file("list.csv", two_repeaters)
-    expect run_command("list.csv --notes notes") == CommandResult { exit_code: 1, stdout: expected }
-  })
+  expect_run("--notes notes", [("notes/2026-08-01.txt", note)], exit_code: 1, stdout: expected)
 }
 
 test "an input frequency is a mention, and an address, a price or a height isn't" with scenarios {
@@ -2097,10 +2108,7 @@ test "an input frequency is a mention, and an address, a price or a height isn't
     Claims in 1 document: 1 contradiction, 0 unreadable, 4 correct, 0 not checked.
 
     """
-  with_files([("notes/2026-08-01.txt", note)], () => {
-    write_file("list.csv", two_repeaters)
-    expect run_command("list.csv --notes notes") == CommandResult { exit_code: 1, stdout: expected }
-  })
+  expect_run("--notes notes", [("notes/2026-08-01.txt", note)], exit_code: 1, stdout: expected)
 }
 
 test "a directory may have other headings, other columns and words for its values" with scenarios {
@@ -2141,11 +2149,13 @@ test "a directory may have other headings, other columns and words for its value
     Claims in 1 document: 3 contradictions, 0 unreadable, 1 correct, 1 not checked.
 
     """
-  with_files([("notes/2026-08-01.txt", note)], () => {
-    write_file("list.csv", rows)
-    expect run_command("list.csv --notes notes --all")
-      == CommandResult { exit_code: 1, stdout: expected }
-  })
+  expect_run(
+    "--notes notes --all",
+    [("notes/2026-08-01.txt", note)],
+    exit_code: 1,
+    stdout: expected,
+    rows: rows,
+  )
 }
 
 test "each version of a message is decoded, and adds its own contradictions" with scenarios {
@@ -2183,11 +2193,7 @@ test "each version of a message is decoded, and adds its own contradictions" wit
     Claims in 1 document: 2 contradictions, 0 unreadable, 0 correct, 0 not checked.
 
     """
-  with_files([("news.mbox", messages)], () => {
-    write_file("list.csv", two_repeaters)
-    expect run_command("list.csv --archive news.mbox")
-      == CommandResult { exit_code: 1, stdout: expected }
-  })
+  expect_run("--archive news.mbox", [("news.mbox", messages)], exit_code: 1, stdout: expected)
 }
 
 test "an old PDF is listed under Not read, whether it's attached or a note" with scenarios {
@@ -2216,17 +2222,15 @@ test "an old PDF is listed under Not read, whether it's attached or a note" with
     Claims in 1 document: 0 contradictions, 0 unreadable, 1 correct, 0 not checked.
 
     """
-  with_files(
+  expect_run(
+    "--archive news.mbox --notes notes --since 2026-08-01",
     [
       ("news.mbox", messages),
       ("notes/2026-03-03.pdf", "%PDF-1.7\n"),
       ("notes/2026-08-01.txt", "W1ABC has PL 100.\n"),
     ],
-    () => {
-      write_file("list.csv", two_repeaters)
-      expect run_command("list.csv --archive news.mbox --notes notes --since 2026-08-01")
-        == CommandResult { exit_code: 3, stdout: expected }
-    },
+    exit_code: 3,
+    stdout: expected,
   )
 }
 
@@ -2236,11 +2240,11 @@ test "a tone that isn't in the table stops the run, with its line number" with s
     W1ABC,146.940,-0.6,100.0
     K2XYZ,147.000,+0.6,88
     """
-  with_files([("notes/2026-08-01.txt", "W1ABC has PL 100.\n")], () => {
-    write_file("list.csv", rows)
-    expect run_command("list.csv --notes notes") == CommandResult {
-      exit_code: 2,
-      stderr: "tonecheck: list.csv: line 3: can't read the tone \"88\". Write it like 100.0, D023 or none\n",
-    }
-  })
+  expect_run(
+    "--notes notes",
+    [("notes/2026-08-01.txt", "W1ABC has PL 100.\n")],
+    exit_code: 2,
+    stderr: "tonecheck: list.csv: line 3: can't read the tone \"88\". Write it like 100.0, D023 or none\n",
+    rows: rows,
+  )
 }
