@@ -317,11 +317,8 @@ table Sample | text: Str       | section: Str       | remark: Str {
   right      | "146.94 PL 100" | ""                 | ""
 }
 
-// Each is dated by its place, so that a title or a date can't go to another's entry unnoticed.
-type Samples = List<Sample> where it.size <= 9
-
 // `uncounted` is how many of them are skipped, and are only there for "Not read".
-fn model_report(titled: [(Text, Text, Sample)], lists_unchecked: Bool, uncounted: Int = 0) -> Text {
+fn model_report(titled: [(Text, Text, Sample)], lists_unchecked: Bool, uncounted: Int) -> Text {
   var report = ""
   for heading in ["Contradictions", "Unreadable tones", "Not checked", "Not read"] {
     listed = titled.filter(each => each.2.section == heading)
@@ -350,33 +347,88 @@ fn model_report(titled: [(Text, Text, Sample)], lists_unchecked: Bool, uncounted
   "{report}Claims in {documents}: {counts.join(", ")}.\n"
 }
 
-test "the report and the exit code match the model" (
+// A document's text, and its day as YYYY-MM-DD if it has one.
+data Written { sample: Sample, day: Text? }
+
+// Writes the messages and the notes, and expects the model's report and exit code. `from_line`
+// begins each message.
+fn expect_model(
+  from_line: Str,
+  mailed: [Written],
+  noted: [Written],
+  since: Text?,
+  lists_unchecked: Bool,
+) {
+  with_files([("notes/.keep", "")], () => {
+    var documents = List<(Text, Text, Written)>(), mbox_text = ""
+    for at, message in mailed {
+      sent = message.day.map(day => time.Date.parse(day) else panic("a day is a date"))
+      header = sent.map(date => zone.format("Date: %d %b %Y 12:00 +0000\n", date.start_of_day()))
+      mbox_text.add("{from_line}\n{header else ""}\n{message.sample.text}\n\n")
+      documents.push(("news.mbox, message {at + 1}", message.day else "undated", message))
+    }
+
+    write_file("news.mbox", mbox_text)
+    for at, note in noted {
+      name = "notes/{at}_{note.day else "handout"}"
+      write_file(name, note.sample.text)
+      documents.push((name, note.day else "modified {time.date(Clock.now())}", note))
+    }
+
+    var titled = List<(Text, Text, Sample)>(), uncounted = 0
+    for (title, date, Written { sample, day }) in documents {
+      is_old = day is some(known) and since is some(first) and known < first
+      if not is_old or sample == :garbled { titled.push((title, date, sample)) }
+      if is_old and sample == :garbled { uncounted += 1 }
+    }
+
+    samples = titled.map(each => each.2)
+    since_flag = since.map(day => " --since {day}") else ""
+    all_flag = if lists_unchecked { " --all" } else { "" }
+    expect run_command("list.csv --archive news.mbox --notes notes{since_flag}{all_flag}")
+      == CommandResult {
+        exit_code: if samples.has(:wrong) { 1 } else if samples.has(:garbled) { 3 } else { 0 },
+        stdout: model_report(titled, lists_unchecked, uncounted),
+      }
+  })
+}
+
+type Samples = List<Sample> where it.size <= 9
+
+// Each is dated by its place, so that a title or a date can't go to another's entry unnoticed.
+fn on_successive_days(samples: [Sample], month: Str) -> List<Written> {
+  List.filled_by(samples.size, at => Written { sample: samples[at], day: "{month}-0{at + 1}" })
+}
+
+test "each entry has its own document's title and date, as in the model" (
   mailed: Samples,
   noted: Samples,
   lists_unchecked: Bool,
 ) with scenarios {
-  with_files([("notes/.keep", "")], () => {
-    var titled = List<(Text, Text, Sample)>(), mbox_text = ""
-    for at, sample in mailed {
-      mbox_text.add(
-        "From a@b Sun Feb  1 10:00:00 2026\nDate: {at + 1} Mar 2026 12:00 +0000\n\n{sample.text}\n\n"
-      )
-      titled.push(("news.mbox, message {at + 1}", "2026-03-0{at + 1}", sample))
-    }
+  expect_model(
+    "From a@b Sun Feb  1 10:00:00 2026",
+    on_successive_days(mailed, "2026-03"),
+    on_successive_days(noted, "2026-04"),
+    since: none,
+    lists_unchecked: lists_unchecked,
+  )
+}
 
-    write_file("news.mbox", mbox_text)
-    for at, sample in noted {
-      write_file("notes/2026-04-0{at + 1}", sample.text)
-      titled.push(("notes/2026-04-0{at + 1}", "2026-04-0{at + 1}", sample))
-    }
+// They're in any order of date, and some have no day.
+type DatedSamples = List<(Sample, Day?)> where it.size <= 9
 
-    samples = mailed + noted
-    flags = if lists_unchecked { " --all" } else { "" }
-    expect run_command("list.csv --archive news.mbox --notes notes{flags}") == CommandResult {
-      exit_code: if samples.has(:wrong) { 1 } else if samples.has(:garbled) { 3 } else { 0 },
-      stdout: model_report(titled, lists_unchecked),
-    }
-  })
+fn on_drawn_days(samples: [(Sample, Day?)]) -> List<Written> {
+  samples.map(((sample, day)) => Written { sample, day: day.map(known => "{known.text}") })
+}
+
+test "the report and the exit code match the model, with any --since or none" (
+  mailed: DatedSamples,
+  noted: DatedSamples,
+  since: Day?,
+  lists_unchecked: Bool,
+) with scenarios {
+  first_day = since.map(day => "{day.text}")
+  expect_model("From a@b", on_drawn_days(mailed), on_drawn_days(noted), first_day, lists_unchecked)
 }
 
 // ## Lists of repeaters, and offsets with no unit
@@ -1579,47 +1631,6 @@ test "an old note that can't be read is listed but not counted, and a folder has
   )
 }
 
-// They're in any order of date, and some have no day.
-type DatedSamples = List<(Sample, Day?)> where it.size <= 9
-
-test "the report and the exit code match the model, with any --since or none" (
-  mailed: DatedSamples,
-  noted: DatedSamples,
-  since: Day?,
-  lists_unchecked: Bool,
-) with scenarios {
-  with_files([("notes/.keep", "")], () => {
-    var written = List<(Text, Text, Sample, Day?)>(), mbox_text = ""
-    for at, (sample, day) in mailed {
-      sent = day.map(known => time.Date.parse(known.text) else panic("a Day is a date"))
-      header = sent.map(date => zone.format("Date: %d %b %Y 12:00 +0000\n", date.start_of_day()))
-      mbox_text.add("From a@b\n{header else ""}\n{sample.text}\n\n")
-      written.push(("news.mbox, message {at + 1}", day?.text else "undated", sample, day))
-    }
-
-    write_file("news.mbox", mbox_text)
-    for at, (sample, day) in noted {
-      name = "notes/{at}_{day?.text else "handout"}"
-      write_file(name, sample.text)
-      written.push((name, "{day?.text else "modified {time.date(Clock.now())}"}", sample, day))
-    }
-
-    var titled = List<(Text, Text, Sample)>(), uncounted = 0
-    for (title, date, sample, day) in written {
-      is_old = day is some(known) and since is some(first) and known.number < first.number
-      if not is_old or sample == :garbled { titled.push((title, date, sample)) }
-      if is_old and sample == :garbled { uncounted += 1 }
-    }
-
-    samples = titled.map(each => each.2)
-    flags = "{since.map(day => " --since {day.text}") else ""}{if lists_unchecked { " --all" } else { "" }}"
-    expect run_command("list.csv --archive news.mbox --notes notes{flags}") == CommandResult {
-      exit_code: if samples.has(:wrong) { 1 } else if samples.has(:garbled) { 3 } else { 0 },
-      stdout: model_report(titled, lists_unchecked, uncounted),
-    }
-  })
-}
-
 // ## Announcements, forms and lists
 
 test "a gain or a signal level isn't an offset" with scenarios {
@@ -1675,12 +1686,6 @@ test "146.2 before a label is a tone, unless a tone follows" with scenarios {
     N3QQ 145.230 146.2 PL minus 600
 
     K2XYZ is up. 146.2 PL 100 is the other club's.
-
-    K2XYZ 147.000 +5 dBd gain
-
-    K2XYZ 147.000 +5 dBi gain
-
-    K2XYZ 147.000 -5 dBm
     """
   expected = """
     == Contradictions ==
