@@ -32,7 +32,7 @@ fn with_files(files: [(Str, [u8])], rows: Str = club, scene: fn()) {
 }
 
 // Expects all that a run prints, and its exit code.
-fn expect_run(
+pub fn expect_run(
   options: Str,
   files: [(Str, [u8])],
   exit_code: u8 = 0,
@@ -511,117 +511,6 @@ test "each wrong tone in a list is a contradiction" with scenarios {
   )
 }
 
-test "a number after a tone's label doesn't hide the tone" with scenarios {
-  note = """
-    Tune to 146.940 with a 103.5 tone 7 days a week.
-
-    W1ABC has PL 146.3, plus shift.
-    """
-  expected = """
-    == Contradictions ==
-
-    notes/2026-05-01.txt (2026-05-01)
-      Says "103.5 tone", but the directory has PL 100.0 for W1ABC 146.940.
-      > Tune to 146.940 with a 103.5 tone 7 days a week.
-
-    notes/2026-05-01.txt (2026-05-01)
-      Says "plus shift", but the directory has minus 600 kHz for W1ABC 146.940.
-      > W1ABC has PL 146.3, plus shift.
-
-    == Unreadable tones ==
-
-    notes/2026-05-01.txt (2026-05-01)
-      Says "PL 146.3", which can't be read as a tone. The directory has PL 100.0 for W1ABC 146.940.
-      > W1ABC has PL 146.3, plus shift.
-
-    Claims in 1 document: 2 contradictions, 1 unreadable, 0 correct, 0 not checked.
-
-    """
-  expect_run(
-    "--notes notes --all",
-    [("notes/2026-05-01.txt", note)],
-    exit_code: 1,
-    stdout: expected,
-  )
-}
-
-test "an offset after its label is checked, whatever comes next" with scenarios {
-  note = """
-    On K2XYZ the offset is -0.6 at the new site.
-
-    K2XYZ
-    Offset: -5
-    Location: Water tower
-
-    On W1ABC the shift is plus 0.6 when you call in.
-    """
-  expected = """
-    == Contradictions ==
-
-    notes/2026-05-01.txt (2026-05-01)
-      Says "offset is -0.6", but the directory has plus 600 kHz for K2XYZ 147.000.
-      > On K2XYZ the offset is -0.6 at the new site.
-
-    notes/2026-05-01.txt (2026-05-01)
-      Says "Offset: -5", but the directory has plus 600 kHz for K2XYZ 147.000.
-      > K2XYZ Offset: -5 Location: Water tower
-
-    notes/2026-05-01.txt (2026-05-01)
-      Says "shift is plus 0.6", but the directory has minus 600 kHz for W1ABC 146.940.
-      > On W1ABC the shift is plus 0.6 when you call in.
-
-    Claims in 1 document: 3 contradictions, 0 unreadable, 0 correct, 0 not checked.
-
-    """
-  expect_run(
-    "--notes notes --all",
-    [("notes/2026-05-01.txt", note)],
-    exit_code: 1,
-    stdout: expected,
-  )
-}
-
-test "an offset after a frequency or a tone is checked, whatever comes next" with scenarios {
-  note = """
-    146.940 +0.6 Mt. Tom
-    147.000 +0.6 Water tower
-
-    K2XYZ 147.000 PL 88.5 -0.6
-    KB0QRS 146.610 PL 131.8 -0.6
-    """
-  expected = """
-    == Contradictions ==
-
-    notes/2026-05-01.txt (2026-05-01)
-      Says "+0.6", but the directory has minus 600 kHz for W1ABC 146.940.
-      > 146.940 +0.6 Mt. Tom 147.000 +0.6 Water tower
-
-    notes/2026-05-01.txt (2026-05-01)
-      Says "-0.6", but the directory has plus 600 kHz for K2XYZ 147.000.
-      > K2XYZ 147.000 PL 88.5 -0.6 KB0QRS 146.610 PL 131.8 -0.6
-
-    Claims in 1 document: 2 contradictions, 0 unreadable, 4 correct, 0 not checked.
-
-    """
-  expect_run(
-    "--notes notes --all",
-    [("notes/2026-05-01.txt", note)],
-    exit_code: 1,
-    stdout: expected,
-  )
-}
-
-test "a signed number that counts something isn't an offset" with scenarios {
-  note = """
-    K2XYZ thanks the night shift plus 5 guests. It was -5 at the site. It has PL 88.5 plus 5 new batteries. We ran 147.000 +5 watts.
-    """
-  expected = """
-    Claims in 1 document: 0 contradictions, 0 unreadable, 1 correct, 0 not checked.
-
-    """
-  expect_run("--notes notes --all", [("notes/2026-05-01.txt", note)], stdout: expected)
-}
-
 // ## Tables, subjects and wordings
 
 test "a table from Word is checked row by row" with scenarios {
@@ -761,58 +650,6 @@ test "a subject doesn't hide what only a message's other version says" with scen
   })
 }
 
-test "a tone is found with its unit in brackets, as sub-audible, and after a long dash"
-    with scenarios {
-  note = """
-    W1ABC
-    Tone (Hz): 103.5
-
-    W1ABC needs a 103.5 Hz sub-audible tone.
-
-    W1ABC PL — 103.5
-
-    K2XYZ needs an 88.5 Hz subaudible tone.
-    """
-  expected = """
-    == Contradictions ==
-
-    notes/2026-05-01.txt (2026-05-01)
-      Says "Tone (Hz): 103.5", but the directory has PL 100.0 for W1ABC 146.940.
-      > W1ABC Tone (Hz): 103.5
-
-    notes/2026-05-01.txt (2026-05-01)
-      Says "103.5 Hz sub-audible tone", but the directory has PL 100.0 for W1ABC 146.940.
-      > W1ABC needs a 103.5 Hz sub-audible tone.
-
-    notes/2026-05-01.txt (2026-05-01)
-      Says "PL — 103.5", but the directory has PL 100.0 for W1ABC 146.940.
-      > W1ABC PL — 103.5
-
-    Claims in 1 document: 3 contradictions, 0 unreadable, 1 correct, 0 not checked.
-
-    """
-  expect_run("--notes notes", [("notes/2026-05-01.txt", note)], exit_code: 1, stdout: expected)
-}
-
-test "a sign in brackets after an offset's size is its direction" with scenarios {
-  note = """
-    W1ABC: the offset is 600 kHz (+).
-
-    K2XYZ: the offset is 600 kHz (+).
-    """
-  expected = """
-    == Contradictions ==
-
-    notes/2026-05-01.txt (2026-05-01)
-      Says "offset is 600 kHz (+)", but the directory has minus 600 kHz for W1ABC 146.940.
-      > W1ABC: the offset is 600 kHz (+).
-
-    Claims in 1 document: 1 contradiction, 0 unreadable, 1 correct, 0 not checked.
-
-    """
-  expect_run("--notes notes", [("notes/2026-05-01.txt", note)], exit_code: 1, stdout: expected)
-}
-
 test "an unlisted repeater is known by its owner, its band or the word before it" with scenarios {
   note = """
     W1ABC is down, so use K9ZZZ's repeater with PL 67.
@@ -833,29 +670,6 @@ test "an unlisted repeater is known by its owner, its band or the word before it
       > It takes PL 67.
 
     Claims in 1 document: 1 contradiction, 0 unreadable, 0 correct, 4 not checked.
-
-    """
-  expect_run("--notes notes", [("notes/2026-05-01.txt", note)], exit_code: 1, stdout: expected)
-}
-
-test "a time zone, a gain or a temperature isn't an offset" with scenarios {
-  note = """
-    The K2XYZ net is at 8 PM (UTC -5).
-
-    On 147.000, -5 degrees was reported.
-
-    W1ABC 146.940 +5 dB since the move.
-
-    W1ABC 146.940 +5 since the move.
-    """
-  expected = """
-    == Contradictions ==
-
-    notes/2026-05-01.txt (2026-05-01)
-      Says "+5", but the directory has minus 600 kHz for W1ABC 146.940.
-      > W1ABC 146.940 +5 since the move.
-
-    Claims in 1 document: 1 contradiction, 0 unreadable, 0 correct, 0 not checked.
 
     """
   expect_run("--notes notes", [("notes/2026-05-01.txt", note)], exit_code: 1, stdout: expected)
@@ -1633,18 +1447,6 @@ test "an old note that can't be read is listed but not counted, and a folder has
 
 // ## Announcements, forms and lists
 
-test "a gain or a signal level isn't an offset" with scenarios {
-  note = """
-    K2XYZ 147.000 +5 dBd gain
-
-    K2XYZ 147.000 +5 dBi gain
-
-    K2XYZ 147.000 -5 dBm
-    """
-  expected = "Claims in 1 document: 0 contradictions, 0 unreadable, 0 correct, 0 not checked.\n"
-  expect_run("--notes notes", [("notes/2026-03-01.txt", note)], stdout: expected)
-}
-
 test "a directory's call sign is found beside a longer band or an equal prefix" with scenarios {
   rows = """
     call sign,frequency,offset,tone
@@ -1677,31 +1479,6 @@ test "a directory's call sign is found beside a longer band or an equal prefix" 
     stdout: expected,
     rows: rows,
   )
-}
-
-test "146.2 before a label is a tone, unless a tone follows" with scenarios {
-  note = """
-    K2XYZ uses a 146.2 tone and minus shift.
-
-    N3QQ 145.230 146.2 PL minus 600
-
-    K2XYZ is up. 146.2 PL 100 is the other club's.
-    """
-  expected = """
-    == Contradictions ==
-
-    notes/2026-03-01.txt (2026-03-01)
-      Says "146.2 tone", but the directory has PL 88.5 for K2XYZ 147.000.
-      > K2XYZ uses a 146.2 tone and minus shift.
-
-    notes/2026-03-01.txt (2026-03-01)
-      Says "minus shift", but the directory has plus 600 kHz for K2XYZ 147.000.
-      > K2XYZ uses a 146.2 tone and minus shift.
-
-    Claims in 1 document: 2 contradictions, 0 unreadable, 2 correct, 1 not checked.
-
-    """
-  expect_run("--notes notes", [("notes/2026-03-01.txt", note)], exit_code: 1, stdout: expected)
 }
 
 test "a call sign isn't paired with the frequency that ends the row above" with scenarios {
@@ -1805,49 +1582,6 @@ test "a repeater may be named twice between a label and its value" with scenario
       > The tone for N3QQ (444.500) is 146.2.
 
     Claims in 1 document: 3 contradictions, 0 unreadable, 3 correct, 0 not checked.
-
-    """
-  expect_run("--notes notes", [("notes/2026-03-01.txt", note)], exit_code: 1, stdout: expected)
-}
-
-test "a direction is read after a size, or before brackets or a hyphen" with scenarios {
-  note = """
-    K2XYZ offset is 600 kHz minus.
-
-    K2XYZ has a negative (-) 600 kHz offset.
-
-    K2XYZ has a minus-600 kHz offset.
-
-    K2XYZ has a minus (-) offset.
-
-    W1ABC offset is 600 kHz plus.
-
-    W1ABC offset is 600 kHz plus a tone.
-    """
-  expected = """
-    == Contradictions ==
-
-    notes/2026-03-01.txt (2026-03-01)
-      Says "offset is 600 kHz minus", but the directory has plus 600 kHz for K2XYZ 147.000.
-      > K2XYZ offset is 600 kHz minus.
-
-    notes/2026-03-01.txt (2026-03-01)
-      Says "negative (-) 600 kHz offset", but the directory has plus 600 kHz for K2XYZ 147.000.
-      > K2XYZ has a negative (-) 600 kHz offset.
-
-    notes/2026-03-01.txt (2026-03-01)
-      Says "minus-600 kHz offset", but the directory has plus 600 kHz for K2XYZ 147.000.
-      > K2XYZ has a minus-600 kHz offset.
-
-    notes/2026-03-01.txt (2026-03-01)
-      Says "minus (-) offset", but the directory has plus 600 kHz for K2XYZ 147.000.
-      > K2XYZ has a minus (-) offset.
-
-    notes/2026-03-01.txt (2026-03-01)
-      Says "offset is 600 kHz plus", but the directory has minus 600 kHz for W1ABC 146.940.
-      > W1ABC offset is 600 kHz plus.
-
-    Claims in 1 document: 5 contradictions, 0 unreadable, 1 correct, 0 not checked.
 
     """
   expect_run("--notes notes", [("notes/2026-03-01.txt", note)], exit_code: 1, stdout: expected)
@@ -2026,64 +1760,6 @@ test "a change is quoted from its old value only if the new one has no label" wi
       > K2XYZ went from PL 88.5 to 103.
 
     Claims in 1 document: 3 contradictions, 1 unreadable, 2 correct, 0 not checked.
-
-    """
-  expect_run("--notes notes", [("notes/2026-08-01.txt", note)], exit_code: 1, stdout: expected)
-}
-
-test "a sign may be in brackets or be any short dash, but a long dash only separates"
-    with scenarios {
-  note = """
-    K2XYZ has a (-) 600 kHz offset.
-
-    K2XYZ has a 600 kHz [minus] offset.
-
-    K2XYZ has a 600 kHz offset negative from the output.
-
-    The K2XYZ offset is -600 at night.
-
-    K2XYZ 147.000 –600
-
-    K2XYZ 147.000 −600
-
-    K2XYZ 147.000 —600
-
-    K2XYZ PL – 103.5
-
-    K2XYZ Offset - 600 kHz
-    """
-  expected = """
-    == Contradictions ==
-
-    notes/2026-08-01.txt (2026-08-01)
-      Says "(-) 600 kHz offset", but the directory has plus 600 kHz for K2XYZ 147.000.
-      > K2XYZ has a (-) 600 kHz offset.
-
-    notes/2026-08-01.txt (2026-08-01)
-      Says "600 kHz [minus] offset", but the directory has plus 600 kHz for K2XYZ 147.000.
-      > K2XYZ has a 600 kHz [minus] offset.
-
-    notes/2026-08-01.txt (2026-08-01)
-      Says "600 kHz offset negative", but the directory has plus 600 kHz for K2XYZ 147.000.
-      > K2XYZ has a 600 kHz offset negative from the output.
-
-    notes/2026-08-01.txt (2026-08-01)
-      Says "-600", but the directory has plus 600 kHz for K2XYZ 147.000.
-      > The K2XYZ offset is -600 at night.
-
-    notes/2026-08-01.txt (2026-08-01)
-      Says "–600", but the directory has plus 600 kHz for K2XYZ 147.000.
-      > K2XYZ 147.000 –600
-
-    notes/2026-08-01.txt (2026-08-01)
-      Says "−600", but the directory has plus 600 kHz for K2XYZ 147.000.
-      > K2XYZ 147.000 −600
-
-    notes/2026-08-01.txt (2026-08-01)
-      Says "PL – 103.5", but the directory has PL 88.5 for K2XYZ 147.000.
-      > K2XYZ PL – 103.5
-
-    Claims in 1 document: 7 contradictions, 0 unreadable, 1 correct, 0 not checked.
 
     """
   expect_run("--notes notes", [("notes/2026-08-01.txt", note)], exit_code: 1, stdout: expected)
