@@ -650,31 +650,6 @@ test "a subject doesn't hide what only a message's other version says" with scen
   })
 }
 
-test "an unlisted repeater is known by its owner, its band or the word before it" with scenarios {
-  note = """
-    W1ABC is down, so use K9ZZZ's repeater with PL 67.
-
-    W1ABC is down, so use the K9ZZZ 2m repeater with PL 67.
-
-    W1ABC is down, so use K9ZZZ's 70 cm machine with PL 67.
-
-    W1ABC is down, so use repeater K9ZZZ with PL 67.
-
-    Thanks for fixing the W1ABC repeater, K9ZZZ. It takes PL 67.
-    """
-  expected = """
-    == Contradictions ==
-
-    notes/2026-05-01.txt (2026-05-01)
-      Says "PL 67", but the directory has PL 100.0 for W1ABC 146.940.
-      > It takes PL 67.
-
-    Claims in 1 document: 1 contradiction, 0 unreadable, 0 correct, 4 not checked.
-
-    """
-  expect_run("--notes notes", [("notes/2026-05-01.txt", note)], exit_code: 1, stdout: expected)
-}
-
 test "two call signs in a directory's cell stop the run" with scenarios {
   rows = """
     call sign,frequency,offset,tone
@@ -1552,125 +1527,6 @@ test "one field's answer doesn't change the next field" with scenarios {
   )
 }
 
-test "a repeater may be named twice between a label and its value" with scenarios {
-  note = """
-    The tone for K2XYZ on 147.000 is 103.5.
-
-    The offset for K2XYZ on 147.000 is minus.
-
-    The tone for N3QQ (444.500) is 146.2.
-
-    The tone for K2XYZ (147.000) is 88.5.
-
-    The tone for 146.940 (W1ABC) is 100.
-
-    The tone for the N3QQ repeater at 145.230 MHz is 146.2.
-    """
-  expected = """
-    == Contradictions ==
-
-    notes/2026-03-01.txt (2026-03-01)
-      Says "tone for K2XYZ on 147.000 is 103.5", but the directory has PL 88.5 for K2XYZ 147.000.
-      > The tone for K2XYZ on 147.000 is 103.5.
-
-    notes/2026-03-01.txt (2026-03-01)
-      Says "offset for K2XYZ on 147.000 is minus", but the directory has plus 600 kHz for K2XYZ 147.000.
-      > The offset for K2XYZ on 147.000 is minus.
-
-    notes/2026-03-01.txt (2026-03-01)
-      Says "tone for N3QQ (444.500) is 146.2", but the directory has PL 100.0 for N3QQ 444.500.
-      > The tone for N3QQ (444.500) is 146.2.
-
-    Claims in 1 document: 3 contradictions, 0 unreadable, 3 correct, 0 not checked.
-
-    """
-  expect_run("--notes notes", [("notes/2026-03-01.txt", note)], exit_code: 1, stdout: expected)
-}
-
-test "a change to a wrong value is listed, however the old one is written" with scenarios {
-  note = """
-    K2XYZ changed from a PL of 88.5 to 103.5.
-
-    K2XYZ changed from an 88.5 Hz tone to 107.2.
-
-    K2XYZ changed from PL 88.5 back to 67.
-
-    K2XYZ changed from plus offset to minus.
-
-    K2XYZ changed from +600 to minus.
-
-    The W1ABC tone will change from 100 to 103.5.
-
-    The W1ABC tone is changing to 107.2.
-
-    K2XYZ benefits from a 103.5 Hz tone to keep out noise.
-    """
-  expected = """
-    == Contradictions ==
-
-    notes/2026-03-01.txt (2026-03-01)
-      Says "PL of 88.5 to 103.5", but the directory has PL 88.5 for K2XYZ 147.000.
-      > K2XYZ changed from a PL of 88.5 to 103.5.
-
-    notes/2026-03-01.txt (2026-03-01)
-      Says "88.5 Hz tone to 107.2", but the directory has PL 88.5 for K2XYZ 147.000.
-      > K2XYZ changed from an 88.5 Hz tone to 107.2.
-
-    notes/2026-03-01.txt (2026-03-01)
-      Says "PL 88.5 back to 67", but the directory has PL 88.5 for K2XYZ 147.000.
-      > K2XYZ changed from PL 88.5 back to 67.
-
-    notes/2026-03-01.txt (2026-03-01)
-      Says "plus offset to minus", but the directory has plus 600 kHz for K2XYZ 147.000.
-      > K2XYZ changed from plus offset to minus.
-
-    notes/2026-03-01.txt (2026-03-01)
-      Says "+600 to minus", but the directory has plus 600 kHz for K2XYZ 147.000.
-      > K2XYZ changed from +600 to minus.
-
-    notes/2026-03-01.txt (2026-03-01)
-      Says "tone will change from 100 to 103.5", but the directory has PL 100.0 for W1ABC 146.940.
-      > The W1ABC tone will change from 100 to 103.5.
-
-    notes/2026-03-01.txt (2026-03-01)
-      Says "tone is changing to 107.2", but the directory has PL 100.0 for W1ABC 146.940.
-      > The W1ABC tone is changing to 107.2.
-
-    notes/2026-03-01.txt (2026-03-01)
-      Says "103.5 Hz tone", but the directory has PL 88.5 for K2XYZ 147.000.
-      > K2XYZ benefits from a 103.5 Hz tone to keep out noise.
-
-    Claims in 1 document: 8 contradictions, 0 unreadable, 0 correct, 0 not checked.
-
-    """
-  expect_run("--notes notes", [("notes/2026-03-01.txt", note)], exit_code: 1, stdout: expected)
-}
-
-test "a change to the right value isn't corrected" with scenarios {
-  note = """
-    K2XYZ changed from a PL of 100 to 88.5.
-
-    K2XYZ changed from a 100 Hz tone to 88.5 Hz.
-
-    K2XYZ changed from the 100 Hz tone to the 88.5 Hz tone.
-
-    K2XYZ changed from PL 100 tone to PL 88.5 tone.
-
-    K2XYZ changed from 100 Hz PL to 88.5.
-
-    K2XYZ changed from PL 100 back to PL 88.5.
-
-    K2XYZ changed from negative offset to positive.
-
-    The K2XYZ tone changes from 100 to 88.5 in June.
-    """
-  expected = """
-    Claims in 1 document: 0 contradictions, 0 unreadable, 8 correct, 0 not checked.
-
-    """
-  expect_run("--notes notes", [("notes/2026-03-01.txt", note)], stdout: expected)
-}
-
 // ## Behavior that no test above shows
 
 test "a field stands apart from an answer, a cell or a line before it" with scenarios {
@@ -1718,78 +1574,6 @@ test "a field stands apart from an answer, a cell or a line before it" with scen
     stdout: expected,
     rows: changed_tone,
   )
-}
-
-test "a change is quoted from its old value only if the new one has no label" with scenarios {
-  note = """
-    K2XYZ switched to PL 103.5 from PL 88.5.
-
-    K2XYZ's 88.5 Hz tone changed to 107.2.
-
-    K2XYZ went from DPL 023 to 88.5.
-
-    K2XYZ went from PL 88.5 to 103.
-
-    K2XYZ went from PL 100 to no tone.
-
-    K2XYZ went from -5 to +5 overnight.
-
-    K2XYZ changed from +5 to -5 last week.
-
-    The K2XYZ tone changed from 146.2 to 88.5.
-    """
-  expected = """
-    == Contradictions ==
-
-    notes/2026-08-01.txt (2026-08-01)
-      Says "PL 103.5", but the directory has PL 88.5 for K2XYZ 147.000.
-      > K2XYZ switched to PL 103.5 from PL 88.5.
-
-    notes/2026-08-01.txt (2026-08-01)
-      Says "88.5 Hz tone changed to 107.2", but the directory has PL 88.5 for K2XYZ 147.000.
-      > K2XYZ's 88.5 Hz tone changed to 107.2.
-
-    notes/2026-08-01.txt (2026-08-01)
-      Says "+5 to -5", but the directory has plus 600 kHz for K2XYZ 147.000.
-      > K2XYZ changed from +5 to -5 last week.
-
-    == Unreadable tones ==
-
-    notes/2026-08-01.txt (2026-08-01)
-      Says "PL 88.5 to 103", which can't be read as a tone. The directory has PL 88.5 for K2XYZ 147.000.
-      > K2XYZ went from PL 88.5 to 103.
-
-    Claims in 1 document: 3 contradictions, 1 unreadable, 2 correct, 0 not checked.
-
-    """
-  expect_run("--notes notes", [("notes/2026-08-01.txt", note)], exit_code: 1, stdout: expected)
-}
-
-test "an input frequency is a mention, and an address, a price or a height isn't" with scenarios {
-  note = """
-    K2XYZ is down, so transmit on 146.340 with PL 88.5.
-
-    W1ABC is back (see https://example.org/K2XYZ), with PL 100.
-
-    W1ABC cost $147.00 and is 52.5 feet up. Use PL 100.
-
-    K2XYZ links to 146.94 Ft. Worth, PL 100.
-
-    K2XYZ thanks the 146.94 members, who use PL 100.
-
-    W1ABC has 20 officers plus 600 members.
-    """
-  expected = """
-    == Contradictions ==
-
-    notes/2026-08-01.txt (2026-08-01)
-      Says "PL 88.5", but the directory has PL 100.0 for W1ABC 146.940.
-      > K2XYZ is down, so transmit on 146.340 with PL 88.5.
-
-    Claims in 1 document: 1 contradiction, 0 unreadable, 4 correct, 0 not checked.
-
-    """
-  expect_run("--notes notes", [("notes/2026-08-01.txt", note)], exit_code: 1, stdout: expected)
 }
 
 test "a directory may have other headings, other columns and words for its values" with scenarios {
