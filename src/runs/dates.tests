@@ -1,6 +1,7 @@
 // Whole runs on directories whose rows have a first or a last day.
 import server/scenarios { run_command }
-import /src/main { changed_tone, expect_run, remarks, said_in_versions, with_files }
+import /src/main { changed_tone, expect_run, with_files }
+import ./mail { remarks, said_in_versions }
 
 test "a change may be announced 60 days ahead" with scenarios {
   expected = """
