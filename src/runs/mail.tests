@@ -1,6 +1,7 @@
 // Whole runs on an archive's messages, their versions and their subjects.
 import server/scenarios { run_command, write_file }
-import /src/main { Sample, expect_run, with_files }
+import /src/main { expect_run, with_files }
+import ./models { Sample }
 
 // ## A message's versions
 
