@@ -38,8 +38,22 @@ test "a repeater that's named between a label and its value is the nearest" {
   expect verdicts("K2XYZ is fine, and the tone for W1ABC is 100.") == ["agrees W1ABC"]
 }
 
-fn outcomes(against: Checker, text: Str) -> List<(Statement, List<Repeater>)> {
-  against.check(text).map(finding => (finding.statement, finding.repeaters))
+// Which of its quotations an outcome has. Two wordings of one claim can only be compared with none.
+type Quoting = nothing | claim_words | sentence
+
+data Outcome { statement: Statement, repeaters: List<Repeater>, verdict: Verdict, quoted: Text }
+
+fn outcomes(against: Checker, text: Str, quoting: Quoting = :nothing) -> List<Outcome> {
+  against.check(text).map(finding => Outcome {
+    statement: finding.statement,
+    repeaters: finding.repeaters,
+    verdict: finding.verdict,
+    quoted: match quoting {
+      :nothing => ""
+      :claim_words => finding.written
+      :sentence => finding.sentence
+    },
+  })
 }
 
 // Ways to pair two parts of a name, where # and % are the parts.
@@ -378,6 +392,13 @@ table Output  | text: Str   | call_sign: Str {
 // The claims that are followed up. No other cell of a line has 71.9 or 1.6 in it.
 const traced_claims: List<Text> = ["PL 71.9", "71.9 PL", "71.9 Hz tone", "(+1.6)", "-1.6 MHz"]
 
+// Returns the rows that each of those claims is held against.
+fn traced_in(against: Checker, text: Str) -> List<List<Repeater>> {
+  against.check(text)
+    .filter(finding => finding.written.contains("71.9") or finding.written.contains("1.6"))
+    .map(finding => finding.repeaters)
+}
+
 const other_cells: List<Text> = [
   "PL",
   "103 PL",
@@ -415,9 +436,8 @@ test "a claim in a list is about its own line, however the line above ends" (lin
     expected.push(line.output.call_sign)
   }
 
-  held_against = check_text(text)
-    .filter(finding => finding.written.contains("71.9") or finding.written.contains("1.6"))
-    .map(finding => finding.repeaters.map(each => each.call_sign).join(" "))
+  held_against = traced_in(Checker(directory.read(rows)), text)
+    .map(repeaters => repeaters.map(each => each.call_sign).join(" "))
   expect held_against == expected
 }
 
@@ -459,12 +479,6 @@ table Separator | text: Str {
 const row_outputs: List<Text> = ["145.230", "444.5", "224.100", "146.94", "462.550", "147.330"]
 
 data Row { opening: Opening, separator: Separator, traced: u8, output: u8, ending: Ending }
-
-fn traced_in(against: Checker, text: Str) -> List<List<Repeater>> {
-  against.check(text)
-    .filter(finding => finding.written.contains("71.9") or finding.written.contains("1.6"))
-    .map(finding => finding.repeaters)
-}
 
 test "in a list of call signs, a claim is about what its line alone would pick" (list: List<Row>) {
   against = Checker(directory.read(shared_rows))
@@ -751,19 +765,15 @@ const looser_fields: List<Text> = [
 
 const bare_fields: List<Text> = ["PL 100", "tone 88", "**PL** 103.5", "PL100", "Offset 600 kHz"]
 
-fn quoted_verdicts(against: Checker, text: Str) -> List<(Text, Verdict)> {
-  against.check(text).map(each => (each.written, each.verdict))
-}
-
 test "a field is judged the same whatever one-word answer is before it" {
   against = Checker(directory.read(rows))
   heading = each("Other: ", "**Other:** ", "other:", "Other : ", "C4FM: ", "Link 2: ")
   for (gap, fields) in [("  ", claim_fields + looser_fields), ("\n", looser_fields + bare_fields)] {
     for field in fields {
-      alone = quoted_verdicts(against, "W1ABC {field}")
+      alone = outcomes(against, "W1ABC {field}", :claim_words)
       for ending in field_endings.filter(each => not each.has(' ')) {
         text = "W1ABC {heading}{ending}{gap}{field}"
-        expect (text, quoted_verdicts(against, text)) == (text, alone)
+        expect (text, outcomes(against, text, :claim_words)) == (text, alone)
       }
     }
   }
@@ -775,10 +785,10 @@ test "a field is judged the same whatever is in the cell before it" {
   words: List<Text> = ["No", "Digital", "FM and digital", "DTMF"]
   for (endings, fields) in [(field_endings, claim_fields + looser_fields), (words, bare_fields)] {
     for field in fields {
-      alone = quoted_verdicts(against, "W1ABC {field}")
+      alone = outcomes(against, "W1ABC {field}", :claim_words)
       for ending in endings {
         row = "<table><td>W1ABC{cells.replace("#", ending).replace("@", field)}"
-        expect (row, quoted_verdicts(against, html_text.plain(row))) == (row, alone)
+        expect (row, outcomes(against, html_text.plain(row), :claim_words)) == (row, alone)
       }
     }
   }
@@ -805,10 +815,10 @@ test "a claim may still be spread over cells" {
 test "a field is judged the same whatever field is above it" {
   against = Checker(directory.read(rows))
   for field in claim_fields {
+    alone = outcomes(against, "W1ABC\n{field}", :claim_words)
     for ending in field_endings {
       text = "W1ABC\nOther: {ending}\n{field}"
-      expect (text, against.check(text).map(each => (each.written, each.verdict)))
-        == (text, against.check("W1ABC\n{field}").map(each => (each.written, each.verdict)))
+      expect (text, outcomes(against, text, :claim_words)) == (text, alone)
     }
   }
 }
@@ -956,16 +966,13 @@ const plain_newsletter = """
   > PL 100
   """
 
-fn outline(against: Checker, text: Str) -> List<(Statement, List<Repeater>, Text)> {
-  against.check(text).map(finding => (finding.statement, finding.repeaters, finding.sentence))
-}
-
 test "an invisible character changes nothing, wherever it is" {
   against = Checker(directory.read(rows))
   invisible = each("\u{ad}", "\u{200b}", "\u{200c}", "\u{200e}", "\u{2060}", "\u{feff}", "\u{34f}")
   for at in 0..=plain_newsletter.size {
     text = "{plain_newsletter[..at]}{invisible}{plain_newsletter[at..]}"
-    expect (at, outline(against, text)) == (at, outline(against, plain_newsletter))
+    expect (at, outcomes(against, text, :sentence))
+      == (at, outcomes(against, plain_newsletter, :sentence))
   }
 }
 
@@ -980,8 +987,8 @@ test "nor does another kind of hyphen, rule or paragraph break" {
     ("-----", "═══"),
     ("\n\n", "\u{2029}"),
   )
-  expect outline(against, plain_newsletter.replace(plain, fancy))
-    == outline(against, plain_newsletter)
+  expect outcomes(against, plain_newsletter.replace(plain, fancy), :sentence)
+    == outcomes(against, plain_newsletter, :sentence)
 }
 
 // ## Any text at all
