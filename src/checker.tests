@@ -56,25 +56,25 @@ fn outcomes(against: Checker, text: Str, quoting: Quoting = :nothing) -> List<Ou
   })
 }
 
-// Ways to pair two parts of a name, where # and % are the parts.
+// Ways to pair two parts of a name.
 const pairings: List<Text> = [
-  "# %",
-  "# on %",
-  "# at %",
-  "# @ %",
-  "#@%",
-  "# (%)",
-  "#, %",
-  "#, %,",
-  "#: %",
-  "#/%",
-  "# - %",
-  "#-%",
-  "# \u{2013} % \u{2013}",
-  "#'s %",
-  "the # repeater on %",
-  "#’s machine (%)",
-  "#\n(%)",
+  "<first> <second>",
+  "<first> on <second>",
+  "<first> at <second>",
+  "<first> @ <second>",
+  "<first>@<second>",
+  "<first> (<second>)",
+  "<first>, <second>",
+  "<first>, <second>,",
+  "<first>: <second>",
+  "<first>/<second>",
+  "<first> - <second>",
+  "<first>-<second>",
+  "<first> \u{2013} <second> \u{2013}",
+  "<first>'s <second>",
+  "the <first> repeater on <second>",
+  "<first>’s machine (<second>)",
+  "<first>\n(<second>)",
 ]
 
 test "whatever pairs a call sign with a frequency also does between a label and its value" {
@@ -83,7 +83,7 @@ test "whatever pairs a call sign with a frequency also does between a label and 
     each(("N3QQ", "444.500"), ("N3QQ/R", "145.23 MHz"), ("WQAB123", "462.7"), ("K9ZZZ", "147.330"))
   for pairing in pairings {
     for (first, second) in [(call, output), (output, call)] {
-      name = pairing.replace("#", first).replace("%", second)
+      name = pairing.replace("<first>", first).replace("<second>", second)
       for (label, value) in [
         ("tone", "is 100"),
         ("PL", "is now 146.2"),
@@ -118,13 +118,13 @@ test "a claim about an unlisted repeater isn't held against the one before it" {
 test "nor is it with any owner's mark or band between the call sign and the word" (number: u16) {
   against = Checker(directory.read(rows))
   bands = [
-    "", " VHF", " uhf", " #", " #m", " # m", " #cm", " # CM", " #-cm", " #-meter", " # meter",
-    " #meter",
+    "", " VHF", " uhf", " <number>", " <number>m", " <number> m", " <number>cm", " <number> CM",
+    " <number>-cm", " <number>-meter", " <number> meter", " <number>meter",
   ]
   for owner in ["", "'s", "’s"] {
     for band in bands {
       for word in [" repeater", "\nmachine"] {
-        text = "W1ABC is down, so use K9ZZZ{owner}{band.replace("#", "{number}")}{word} with PL 67."
+        text = "W1ABC is down, so use K9ZZZ{owner}{band.replace("<number>", "{number}")}{word} with PL 67."
         expect (text, against.check(text).map(each => each.verdict)) == (text, [:no_repeater])
       }
     }
@@ -164,10 +164,10 @@ test "before a label, 146.2 is read as any other tone is" {
   label = each("tone", "PL", "CTCSS tone", "sub-audible tone", "access tone")
   for lead in ["W1ABC uses a ", "W1ABC 146.94 ", "W1ABC PL "] {
     for next in ["", " and", " 7 days", ": 88", " -600", " 600 kHz offset", " board", "\nK2XYZ"] {
-      text = "{lead}# {label}{next}, plus shift"
+      text = "{lead}<tone> {label}{next}, plus shift"
       for spelling in ["146.2", "146.20"] {
-        expect (text, verdicts(text.replace("#", spelling)))
-          == (text, verdicts(text.replace("#", "103.5")))
+        expect (text, verdicts(text.replace("<tone>", spelling)))
+          == (text, verdicts(text.replace("<tone>", "103.5")))
       }
     }
   }
@@ -514,88 +514,55 @@ test "the old value in a change isn't corrected, and doesn't hide the new one" {
   expect verdicts("W1ABC's tone changed from 146.2 to 103.5.") == ["contradicts W1ABC"]
 }
 
-// Ways to announce a change, where # is the old value and @ is the new one.
-const tone_changes: List<Text> = [
-  "tone changed from # to @",
-  "tone changed from # to PL @",
-  "went from PL # to @",
-  "tone changed from PL # to PL @",
-  "went from a # Hz tone to a @ Hz tone",
-  "went from PL # to @ Hz tone",
-  "went from CTCSS # Hz to @ Hz",
-]
-
-const offset_changes: List<Text> = [
-  "offset changed from # 600 to @ 600",
-  "went from # 600 kHz to @ 600 kHz",
-  "went from a # shift to a @ shift",
-]
-
-fn expect_new_value_alone(changes: [Text], values: [Str], label: Str) {
-  for change in changes {
-    for before in values {
-      for after in values {
-        text = "W1ABC {change.replace("#", before).replace("@", after)}."
-        expect (text, verdicts(text)) == (text, verdicts("W1ABC {label} {after}."))
-      }
-    }
-  }
-}
-
-test "a change is judged as its new value alone would be" {
-  expect_new_value_alone(tone_changes, ["100", "88.5", "146.2", "88"], "PL")
-  expect_new_value_alone(offset_changes, ["plus", "minus"], "offset is")
-}
-
-// Ways to write a tone, where # is its value. The bare ones are no claim by themselves.
+// Ways to write a tone. The bare ones are no claim by themselves.
 const labeled_tones: List<Text> = [
-  "PL #",
-  "a PL of #",
-  "PL # Hz",
-  "PL # tone",
-  "PL-#",
-  "PL (#)",
-  "a PL set at #",
-  "a # Hz tone",
-  "# Hz PL",
-  "the # Hz sub-audible tone",
-  "its old PL tone of #",
-  "the usual CTCSS #",
-  "a # PL",
-  "a # tone",
+  "PL <tone>",
+  "a PL of <tone>",
+  "PL <tone> Hz",
+  "PL <tone> tone",
+  "PL-<tone>",
+  "PL (<tone>)",
+  "a PL set at <tone>",
+  "a <tone> Hz tone",
+  "<tone> Hz PL",
+  "the <tone> Hz sub-audible tone",
+  "its old PL tone of <tone>",
+  "the usual CTCSS <tone>",
+  "a <tone> PL",
+  "a <tone> tone",
 ]
 
-const bare_tones: List<Text> = ["#", "# Hz"]
+const bare_tones: List<Text> = ["<tone>", "<tone> Hz"]
 
-// Ways to write an offset, where # is its direction's word and % is its sign.
+// Ways to write an offset, whose direction is a <word> or a <sign>.
 const labeled_offsets: List<Text> = [
-  "%600",
-  "# 600",
-  "%5 MHz",
-  "# offset",
-  "a # shift",
-  "the old # 600 kHz offset",
-  "a 5 MHz # offset",
-  "an offset of %0.6",
-  "a # (%) offset",
+  "<sign>600",
+  "<word> 600",
+  "<sign>5 MHz",
+  "<word> offset",
+  "a <word> shift",
+  "the old <word> 600 kHz offset",
+  "a 5 MHz <word> offset",
+  "an offset of <sign>0.6",
+  "a <word> (<sign>) offset",
   "a 5 MHz offset",
-  "offset 600 kHz (%)",
+  "offset 600 kHz (<sign>)",
 ]
 
-const bare_offsets: List<Text> = ["#", "600 kHz", "600 kHz #", "%0.6"]
+const bare_offsets: List<Text> = ["<word>", "600 kHz", "600 kHz <word>", "<sign>0.6"]
 
-// Ways to join the two, where # is the old one and @ is the new one.
+// Ways to join an old value and a new one.
 const change_frames: List<Text> = [
-  "changed from # to @",
-  "went from # back to @",
-  "will move from #, over to @",
-  "changed from\n#\nto\n@",
-  "switched to @ from #",
+  "changed from <old> to <new>",
+  "went from <old> back to <new>",
+  "will move from <old>, over to <new>",
+  "changed from\n<old>\nto\n<new>",
+  "switched to <new> from <old>",
 ]
 
 // Expects just the claim that "LABEL is" makes of the new value, and then the one that follows it.
 fn expect_change(against: Checker, frame: Str, before: Str, after: Str, label: Str) {
-  text = "W1ABC {frame.replace("#", before).replace("@", after)}. Use -1.6 MHz."
+  text = "W1ABC {frame.replace("<old>", before).replace("<new>", after)}. Use -1.6 MHz."
   expect (text, outcomes(against, text))
     == (text, outcomes(against, "W1ABC {label} is {after}. Use -1.6 MHz."))
 }
@@ -613,8 +580,8 @@ test "a change of tone is judged by its new value, however each is written" {
       expect_change(
         against,
         frame,
-        old_form.replace("#", first),
-        new_form.replace("#", second),
+        old_form.replace("<tone>", first),
+        new_form.replace("<tone>", second),
         "PL",
       )
     }
@@ -627,8 +594,8 @@ test "so is a change of offset" {
   (first, second) = each((("plus", "+"), ("minus", "-")), (("negative", "-"), ("positive", "+")))
   for old_form in labeled_offsets {
     for new_form in labeled_offsets + bare_offsets {
-      before = old_form.replace("#", first.0).replace("%", first.1)
-      after = new_form.replace("#", second.0).replace("%", second.1)
+      before = old_form.replace("<word>", first.0).replace("<sign>", first.1)
+      after = new_form.replace("<word>", second.0).replace("<sign>", second.1)
       expect_change(
         against,
         frame,
@@ -640,25 +607,68 @@ test "so is a change of offset" {
   }
 }
 
+test "a change is judged by its new value, even if the two are equal or either is unreadable" {
+  against = Checker(directory.read(rows))
+  frame = each(
+    "tone changed from <old> to <new>",
+    "tone changed from <old> to PL <new>",
+    "went from PL <old> to <new>",
+    "tone changed from PL <old> to PL <new>",
+    "went from a <old> Hz tone to a <new> Hz tone",
+    "went from PL <old> to <new> Hz tone",
+    "went from CTCSS <old> Hz to <new> Hz",
+  )
+  tones = ["100", "88.5", "146.2", "88"]
+  for before in tones {
+    for after in tones { expect_change(against, frame, before, after, "PL") }
+  }
+}
+
+test "a change of offset is judged by its new value, even if the direction stays" {
+  against = Checker(directory.read(rows))
+  (before, after) = (each("plus", "minus"), each("plus", "minus"))
+  expect_change(
+    against,
+    "offset changed from <old> to <new>",
+    "{before} 600",
+    "{after} 600",
+    "offset",
+  )
+  expect_change(
+    against,
+    "went from <old> to <new>",
+    "{before} 600 kHz",
+    "{after} 600 kHz",
+    "offset",
+  )
+  expect_change(against, "went from a <old> shift to a <new> shift", before, after, "offset")
+}
+
 test "each form of the verb reads as changed does, after a label or after the old value" {
   against = Checker(directory.read(rows))
   verb = each("changed", "changes", "will change", "is changing", "has been changed")
   for before in ["88.5", "146.2", "the old 146.3 Hz", "a PL of 100", "none"] {
     for after in ["100", "103.5", "88"] {
-      expect_change(against, "tone {verb} from # to @", before, after, "PL")
-      expect_change(against, "tone for W1ABC {verb} to @", before, after, "PL")
+      expect_change(against, "tone {verb} from <old> to <new>", before, after, "PL")
+      expect_change(against, "tone for W1ABC {verb} to <new>", before, after, "PL")
     }
   }
 
   for before in ["PL 100", "PL 146.2", "PL 88.5 tone", "88.5 Hz tone"] {
     for after in ["100", "103.5", "88", "PL 100", "a 103.5 Hz tone"] {
-      expect_change(against, "# {verb} to @", before, after, "PL")
+      expect_change(against, "<old> {verb} to <new>", before, after, "PL")
     }
   }
 
   for after in ["minus", "+600", "plus 5 MHz"] {
-    expect_change(against, "offset {verb} from # to @", "the usual 600 kHz", after, "offset")
-    expect_change(against, "# {verb} back to @", "+600 offset", after, "offset")
+    expect_change(
+      against,
+      "offset {verb} from <old> to <new>",
+      "the usual 600 kHz",
+      after,
+      "offset",
+    )
+    expect_change(against, "<old> {verb} back to <new>", "+600 offset", after, "offset")
   }
 }
 
@@ -781,13 +791,18 @@ test "a field is judged the same whatever one-word answer is before it" {
 
 test "a field is judged the same whatever is in the cell before it" {
   against = Checker(directory.read(rows))
-  cells = each("<td>#</td><td>@</td>", "<th><p>#<td><p>@", "<td>#<br><td>@", "<td>#<td><br>@")
+  (opening, between, closing) = each(
+    ("<td>", "</td><td>", "</td>"),
+    ("<th><p>", "<td><p>", ""),
+    ("<td>", "<br><td>", ""),
+    ("<td>", "<td><br>", ""),
+  )
   words: List<Text> = ["No", "Digital", "FM and digital", "DTMF"]
   for (endings, fields) in [(field_endings, claim_fields + looser_fields), (words, bare_fields)] {
     for field in fields {
       alone = outcomes(against, "W1ABC {field}", :claim_words)
       for ending in endings {
-        row = "<table><td>W1ABC{cells.replace("#", ending).replace("@", field)}"
+        row = "<table><td>W1ABC{opening}{ending}{between}{field}{closing}"
         expect (row, outcomes(against, html_text.plain(row), :claim_words)) == (row, alone)
       }
     }
