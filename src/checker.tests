@@ -115,7 +115,7 @@ test "a claim about an unlisted repeater isn't held against the one before it" {
     == ["no_repeater"]
 }
 
-test "nor is it with any owner's mark or band between the call sign and the word" (number: u16) {
+test "an unlisted repeater is known with an owner's mark or a band in its name" (number: u16) {
   against = Checker(directory.read(rows))
   bands = [
     "", " VHF", " uhf", " <number>", " <number>m", " <number> m", " <number>cm", " <number> CM",
@@ -131,12 +131,12 @@ test "nor is it with any owner's mark or band between the call sign and the word
   }
 }
 
-test "nor is it when the call sign comes straight after the word" {
+test "an unlisted repeater is known by a call sign straight after repeater or machine" {
   name = "{each("repeater", "Machine", "K8YYY repeater")}{each(" ", "   ", "\u{a0}")}K9ZZZ"
   expect verdicts("W1ABC is down, so use {name} with PL 67.") == ["no_repeater"]
 }
 
-test "a member who's only near the word doesn't take over the claims" {
+test "a member who's only near the word repeater doesn't take over the claims" {
   words = each(
     "repeater, K9ZZZ",
     "repeater. K9ZZZ",
@@ -173,7 +173,7 @@ test "before a label, 146.2 is read as any other tone is" {
   }
 }
 
-test "but it's a frequency if a readable tone follows that label" {
+test "146.2 before a label is a frequency if a readable tone follows that label" {
   words =
     each("PL 100", "tone is 88.5", "DCS 023", "Tone: PL 100", "CTCSS/DCS 100", "PL (CTCSS) 67")
   expect verdicts("W1ABC is up. 146.2 {words}") == ["empty_field N3DEF"]
@@ -588,7 +588,7 @@ test "a change of tone is judged by its new value, however each is written" {
   }
 }
 
-test "so is a change of offset" {
+test "a change of offset is judged by its new value, however each is written" {
   against = Checker(directory.read(rows))
   frame = each(change_frames)
   (first, second) = each((("plus", "+"), ("minus", "-")), (("negative", "-"), ("positive", "+")))
@@ -709,7 +709,7 @@ test "a claim between from and to stands if no new value follows" {
   expect verdicts("W1ABC benefits from {said} {next}.") == ["contradicts W1ABC"]
 }
 
-test "nor is it a change from a tone to an offset, or from one repeater's tone to another's" {
+test "there's no change from a tone to an offset, or from one repeater's tone to another's" {
   expect verdicts("W1ABC went from PL 88.5 to plus shift")
     == ["contradicts W1ABC", "contradicts W1ABC"]
   expect verdicts("Go from {each("146.94", "W1ABC")} PL 88.5 to {each("147.0", "K2XYZ")} DPL 023")
@@ -809,7 +809,7 @@ test "a field is judged the same whatever is in the cell before it" {
   }
 }
 
-test "so is one in a row of plain text that has tabs between its cells" {
+test "a claim in a row of plain text with tabs is judged apart from the cell before it" {
   expect verdicts("W1ABC\t{each("No", "Digital")}\tPL 100") == ["agrees W1ABC"]
 }
 
@@ -991,7 +991,7 @@ test "an invisible character changes nothing, wherever it is" {
   }
 }
 
-test "nor does another kind of hyphen, rule or paragraph break" {
+test "another kind of hyphen, rule or paragraph break changes no finding" {
   against = Checker(directory.read(rows))
   (plain, fancy) = each(
     ("-", "\u{2010}"),
@@ -1098,7 +1098,7 @@ test "a claim is about the past straight after any of the markers, however they'
   }
 }
 
-test "no other wording marks a claim as about the past" {
+test "only a marker straight before a claim makes it about the past" {
   lead = each(
     "formerly, ",
     "formerly: ",
@@ -1120,7 +1120,7 @@ test "no other wording marks a claim as about the past" {
   expect verdicts_in_august("K2XYZ {lead}PL 67") == [:contradicts]
 }
 
-test "nor does a field's answer" {
+test "another field's answer doesn't mark a claim as about the past" {
   expect verdicts_in_august("K2XYZ Linked: Previously{each(" ", "\n")}Tone: 67") == [:contradicts]
 }
 

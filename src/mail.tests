@@ -232,7 +232,10 @@ test "whichever byte of an archive is damaged, each text is read or there's a no
   for at in 0..sample_archive().size { expect_no_silent_loss(at, new_byte) }
 }
 
-test "the same holds for any byte in its place" (position: u16, new_byte: u8) {
+test "no text is lost in silence, whatever value a byte of the archive is changed to" (
+  position: u16,
+  new_byte: u8,
+) {
   expect_no_silent_loss(Int(position) % sample_archive().size, new_byte)
 }
 

@@ -49,11 +49,10 @@ test "a cue doesn't hide a call sign that overlaps it" {
   expect find(tokens, cues.Finder(listed).find("146.94/RA3AA", tokens), listed).last()?.at == 2
 }
 
-// Each # is a place for a name.
 const addresses: List<Text> = [
-  "#@example.org", "bob@#.us", "#.bob@example.ca", "#+club@example.org", "bob_#@example.org",
-  "#.radio", "WWW.#.ORG", "#-club.org.uk", "qrz.com/db/#", "https://example.org/?call=#&page=2",
-  "HTTP://10.0.0.1/#/INDEX",
+  "<name>@example.org", "bob@<name>.us", "<name>.bob@example.ca", "<name>+club@example.org",
+  "bob_<name>@example.org", "<name>.radio", "WWW.<name>.ORG", "<name>-club.org.uk",
+  "qrz.com/db/<name>", "https://example.org/?call=<name>&page=2", "HTTP://10.0.0.1/<name>/INDEX",
 ]
 
 test "nothing in an address is a mention, and the names around it still are" {
@@ -61,16 +60,22 @@ test "nothing in an address is a mention, and the names around it still are" {
   for address in addresses {
     for name in ["K0XYZ", "k0xyz", "444.500", "147.330", "k9zzz/r"] {
       if name.has('/') and not address.has('/') { continue }
-      text = "N3DEF{opening}{address.replace("#", name)}{closing}GB3AA"
+      text = "N3DEF{opening}{address.replace("<name>", name)}{closing}GB3AA"
       expect (text, named_in(text)) == (text, ["N3DEF", "GB3AA 70.450"])
     }
   }
 }
 
-test "nor is it one where the words around the address call for a repeater" {
-  around = each("tone for @", "offset on @", "@ repeater", "@'s 2m machine", "repeater @")
+test "an address holds no mention, even where the words around it call for a repeater" {
+  around = each(
+    "tone for <address>",
+    "offset on <address>",
+    "<address> repeater",
+    "<address>'s 2m machine",
+    "repeater <address>",
+  )
   for address in addresses {
-    text = around.replace("@", address.replace("#", "K9ZZZ"))
+    text = around.replace("<address>", address.replace("<name>", "K9ZZZ"))
     expect (text, named_in(text)) == (text, [])
   }
 }
@@ -90,14 +95,22 @@ test "a number in a band is no mention where it's a price or a measure" (hundred
   for (low, _) in frequency.bands {
     number = "{low}.{(hundredths % 100).zero_pad(2)}"
     for form in [
-      "$#", "£#", "€ #", "$1,#", "#%", "#°", "# dollars", "# feet", "# ft.", "#-foot", "# meters",
-      "# miles", "# watts", "# volts", "# ohms",
+      "$<number>", "£<number>", "€ <number>", "$1,<number>", "<number>%", "<number>°",
+      "<number> dollars", "<number> feet", "<number> ft.", "<number>-foot", "<number> meters",
+      "<number> miles", "<number> watts", "<number> volts", "<number> ohms",
     ] {
-      expect (form, named_in(form.replace("#", number))) == (form, [])
+      expect (form, named_in(form.replace("<number>", number))) == (form, [])
     }
 
-    for form in ["# Ft. Worth", "# members", "#0 ft worth", "PL 100,#", "$5, #", "# - feet first"] {
-      expect (form, named_in(form.replace("#", number)).size) == (form, 1)
+    for form in [
+      "<number> Ft. Worth",
+      "<number> members",
+      "<number>0 ft worth",
+      "PL 100,<number>",
+      "$5, <number>",
+      "<number> - feet first",
+    ] {
+      expect (form, named_in(form.replace("<number>", number)).size) == (form, 1)
     }
   }
 }
@@ -113,7 +126,7 @@ test "a call sign and a frequency together pick one repeater" {
   expect named_in("N3DEF 147.33").last() == "N3DEF"
 }
 
-test "if they share no repeater, the nearer one counts" {
+test "if a call sign and a frequency share no repeater, the nearer one counts" {
   expect named_in("K0XYZ, 444.5").last() == "W1ABC 444.500"
 }
 

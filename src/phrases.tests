@@ -61,18 +61,18 @@ test "a label that offers both kinds takes any value that the word tone does" {
   }
 }
 
-// Pairs of wordings that state the same tones, where # is a value.
+// Pairs of wordings that state the same tones.
 const same_wordings: List<(Text, Text)> = [
-  ("Tone (Hz): #", "PL: #"),
-  ("**tone(HZ):** #", "PL: #"),
-  ("PL tone (Hz): #", "PL tone: #"),
-  ("# Hz sub-audible tone", "# Hz access tone"),
-  ("# Subaudible PL", "# access PL"),
-  ("# Hz sub-audible access tone", "# Hz access tone"),
-  ("PL \u{2014} #", "PL - #"),
-  ("PL\u{2014}#", "PL-#"),
-  ("tone\u{2014}#", "tone-#"),
-  ("DCS: \u{2014} #", "DCS: - #"),
+  ("Tone (Hz): <value>", "PL: <value>"),
+  ("**tone(HZ):** <value>", "PL: <value>"),
+  ("PL tone (Hz): <value>", "PL tone: <value>"),
+  ("<value> Hz sub-audible tone", "<value> Hz access tone"),
+  ("<value> Subaudible PL", "<value> access PL"),
+  ("<value> Hz sub-audible access tone", "<value> Hz access tone"),
+  ("PL \u{2014} <value>", "PL - <value>"),
+  ("PL\u{2014}<value>", "PL-<value>"),
+  ("tone\u{2014}<value>", "tone-<value>"),
+  ("DCS: \u{2014} <value>", "DCS: - <value>"),
 ]
 
 fn tones_in(paragraph: Str) -> List<Text> {
@@ -81,11 +81,18 @@ fn tones_in(paragraph: Str) -> List<Text> {
 
 test "another wording of a tone reads any value the same, whatever is around it" {
   (wording, usual) = each(same_wordings)
-  for around in ["@", "146.94 @.", "88.5 @", "no @", "@ 7 days", "from PL 67 to @"] {
+  for around in [
+    "<claim>",
+    "146.94 <claim>.",
+    "88.5 <claim>",
+    "no <claim>",
+    "<claim> 7 days",
+    "from PL 67 to <claim>",
+  ] {
     for value in ["100", "103.5", "146.2", "88", "88.5 Hz", "023", "D023N", "259", "600", "none"] {
-      text = around.replace("@", wording).replace("#", value)
+      text = around.replace("<claim>", wording).replace("<value>", value)
       expect (text, tones_in(text))
-        == (text, tones_in(around.replace("@", usual).replace("#", value)))
+        == (text, tones_in(around.replace("<claim>", usual).replace("<value>", value)))
     }
   }
 }
@@ -289,34 +296,40 @@ test "an offset may give just its size" {
 }
 
 test "a sign in brackets after a size states what it would before the size" {
-  wording = each("the offset is #", "Offset: #.", "shift # at noon", "Offset - #", "a # offset")
+  wording = each(
+    "the offset is <size>",
+    "Offset: <size>.",
+    "shift <size> at noon",
+    "Offset - <size>",
+    "a <size> offset",
+  )
   for size in ["600", "600 kHz", "600k", "0.6", "5 MHz", "1.6"] {
     for sign in ["+", "-", "\u{2212}", "\u{2013}", "plus ", "negative "] {
-      for brackets in [" (@)", "(@)", " ( @ )", " [@]", " \{@}"] {
-        text = wording.replace("#", size + brackets.replace("@", sign.trim()))
+      for brackets in [" (<sign>)", "(<sign>)", " ( <sign> )", " [<sign>]", " \{<sign>}"] {
+        text = wording.replace("<size>", size + brackets.replace("<sign>", sign.trim()))
         expect (text, stated_in(text)) == (text, stated_in("offset {sign}{size}"))
       }
     }
   }
 }
 
-// Ways to give a direction, where @ is its word, % is its sign and # is a size.
+// Ways to give a direction, as a <word>, a <sign> or both.
 const direction_wordings: List<Text> = [
-  "offset is # @",
-  "Offset: # @.",
-  "(shift # @) tonight",
-  "offset of #, @.",
-  "a # offset, @.",
-  "\"offset # @\" he said",
-  "a @ (%) # offset",
-  "a @(%) # shift",
-  "a @ [%] offset of #",
-  "a # @ (%) offset",
-  "a (%) # offset",
-  "a @-# offset",
-  "the offset is @-# these days",
-  "the offset is @ (%) # these days",
-  "Offset: @-#.",
+  "offset is <size> <word>",
+  "Offset: <size> <word>.",
+  "(shift <size> <word>) tonight",
+  "offset of <size>, <word>.",
+  "a <size> offset, <word>.",
+  "\"offset <size> <word>\" he said",
+  "a <word> (<sign>) <size> offset",
+  "a <word>(<sign>) <size> shift",
+  "a <word> [<sign>] offset of <size>",
+  "a <size> <word> (<sign>) offset",
+  "a (<sign>) <size> offset",
+  "a <word>-<size> offset",
+  "the offset is <word>-<size> these days",
+  "the offset is <word> (<sign>) <size> these days",
+  "Offset: <word>-<size>.",
 ]
 
 test "a direction states the same wherever it's written" {
@@ -324,9 +337,9 @@ test "a direction states the same wherever it's written" {
   for (word, sign) in [("minus", "-"), ("Negative", "\u{2212}"), ("plus", "+"), ("positive", "+")] {
     for size in ["600", "600 kHz", "600k", "5 MHz", "0.6", "5"] {
       // With no unit, only 600 is a size in front of a direction.
-      if wording.starts_with("a #") and size is "0.6" | "5" { continue }
+      if wording.starts_with("a <size>") and size is "0.6" | "5" { continue }
 
-      text = wording.replace("@", word).replace("%", sign).replace("#", size)
+      text = wording.replace("<word>", word).replace("<sign>", sign).replace("<size>", size)
       expect (text, stated_in(text)) == (text, stated_in("offset {sign}{size}"))
     }
   }
