@@ -1,3 +1,4 @@
+// The tests of changes, forms, lists and offsets share these helpers, and are beside their modules.
 import ./html_text
 
 const rows = """
@@ -8,18 +9,56 @@ const rows = """
   W4GHI,,+600,67.0
   """
 
-fn check_text(text: Str) -> List<Finding> { Checker(directory.read(rows)).check(text) }
+// Each call sign here has two repeaters.
+pub const shared_rows = """
+  call,frequency,offset,tone
+  N3QQ,145.23,-600,146.2
+  N3QQ,444.5,+5,100.0
+  VE3/K1A,224.1,-1.6,123.0
+  VE3/K1A,146.94,-600,67.0
+  WQAB123,462.55,+5,141.3
+  WQAB123,462.7,+5,88.5
+  """
+
+pub fn checker_for(csv: Str = rows) -> Checker { Checker(directory.read(csv)) }
 
 // Returns each claim's verdict, and the call signs that it was held against.
-fn verdicts(text: Str) -> List<Text> {
-  check_text(text).map(finding => {
+pub fn verdicts(text: Str) -> List<Text> {
+  checker_for().check(text).map(finding => {
     "{finding.verdict.name} {finding.repeaters.map(each => each.call_sign).join(" ")}".trim()
   })
 }
 
+pub fn wrong_offsets(text: Str) -> List<Text> {
+  checker_for().check(text).filter_map(finding => {
+    :offset(stated) = finding.statement else return none
+    if finding.verdict == :contradicts { "{stated}" } else { none }
+  })
+}
+
+// Which of its quotations an outcome has. Two wordings of one claim can only be compared with none.
+pub type Quoting = nothing | claim_words | sentence
+
+pub data Outcome { statement: Statement, repeaters: List<Repeater>, verdict: Verdict, quoted: Text }
+
+pub fn outcomes(against: Checker, text: Str, quoting: Quoting = :nothing) -> List<Outcome> {
+  against.check(text).map(finding => Outcome {
+    statement: finding.statement,
+    repeaters: finding.repeaters,
+    verdict: finding.verdict,
+    quoted: match quoting {
+      :nothing => ""
+      :claim_words => finding.written
+      :sentence => finding.sentence
+    },
+  })
+}
+
+// ## Which repeater a claim is held against
+
 test "a finding quotes the claim and its sentence" {
   [finding] =
-    check_text("W1ABC is back. Use PL\n88.5 Hz to get in. Thanks!") else panic("one claim")
+    checker_for().check("W1ABC is back. Use PL\n88.5 Hz to get in. Thanks!") else panic("one claim")
   expect finding.verdict == :contradicts
   expect finding.written == "PL 88.5 Hz"
   expect finding.sentence == "Use PL 88.5 Hz to get in."
@@ -36,24 +75,6 @@ test "a mention doesn't reach into the next paragraph" {
 
 test "a repeater that's named between a label and its value is the nearest" {
   expect verdicts("K2XYZ is fine, and the tone for W1ABC is 100.") == ["agrees W1ABC"]
-}
-
-// Which of its quotations an outcome has. Two wordings of one claim can only be compared with none.
-type Quoting = nothing | claim_words | sentence
-
-data Outcome { statement: Statement, repeaters: List<Repeater>, verdict: Verdict, quoted: Text }
-
-fn outcomes(against: Checker, text: Str, quoting: Quoting = :nothing) -> List<Outcome> {
-  against.check(text).map(finding => Outcome {
-    statement: finding.statement,
-    repeaters: finding.repeaters,
-    verdict: finding.verdict,
-    quoted: match quoting {
-      :nothing => ""
-      :claim_words => finding.written
-      :sentence => finding.sentence
-    },
-  })
 }
 
 // Ways to pair two parts of a name.
@@ -78,7 +99,7 @@ const pairings: List<Text> = [
 ]
 
 test "whatever pairs a call sign with a frequency also does between a label and its value" {
-  against = Checker(directory.read(shared_rows))
+  against = checker_for(shared_rows)
   (call, output) =
     each(("N3QQ", "444.500"), ("N3QQ/R", "145.23 MHz"), ("WQAB123", "462.7"), ("K9ZZZ", "147.330"))
   for pairing in pairings {
@@ -116,7 +137,7 @@ test "a claim about an unlisted repeater isn't held against the one before it" {
 }
 
 test "an unlisted repeater is known with an owner's mark or a band in its name" (number: u16) {
-  against = Checker(directory.read(rows))
+  against = checker_for()
   bands = [
     "", " VHF", " uhf", " <number>", " <number>m", " <number> m", " <number>cm", " <number> CM",
     " <number>-cm", " <number>-meter", " <number> meter", " <number>meter",
@@ -351,12 +372,12 @@ test "contradictions and unreadable tones match the model" (
   pieces: List<(Piece, Gap)>,
   wraps: Bool,
 ) {
-  expect_model(Checker(directory.read(rows)), pieces, wraps)
+  expect_model(checker_for(), pieces, wraps)
 }
 
 // The two tones at the end show which repeater was named last.
 test "any two pieces side by side match the model" {
-  against = Checker(directory.read(rows))
+  against = checker_for()
   (subject, gap) = (each(Named.w1abc, Named.k2xyz), each(Gap.all))
   pieces = Named.all.map(named => Piece.name(named))
     + Said.all.map(said => Piece.say(said))
@@ -436,20 +457,10 @@ test "a claim in a list is about its own line, however the line above ends" (lin
     expected.push(line.output.call_sign)
   }
 
-  held_against = traced_in(Checker(directory.read(rows)), text)
-    .map(repeaters => repeaters.map(each => each.call_sign).join(" "))
+  held_against =
+    traced_in(checker_for(), text).map(repeaters => repeaters.map(each => each.call_sign).join(" "))
   expect held_against == expected
 }
-
-const shared_rows = """
-  call,frequency,offset,tone
-  N3QQ,145.23,-600,146.2
-  N3QQ,444.5,+5,100.0
-  VE3/K1A,224.1,-1.6,123.0
-  VE3/K1A,146.94,-600,67.0
-  WQAB123,462.55,+5,141.3
-  WQAB123,462.7,+5,88.5
-  """
 
 table Opening | text: Str {
   usual       | "N3QQ"
@@ -481,7 +492,7 @@ const row_outputs: List<Text> = ["145.230", "444.5", "224.100", "146.94", "462.5
 data Row { opening: Opening, separator: Separator, traced: u8, output: u8, ending: Ending }
 
 test "in a list of call signs, a claim is about what its line alone would pick" (list: List<Row>) {
-  against = Checker(directory.read(shared_rows))
+  against = checker_for(shared_rows)
   lines = list.map(row => {
     traced = traced_claims[row.traced % traced_claims.size]
     output = row_outputs[row.output % row_outputs.size]
@@ -505,224 +516,6 @@ test "a label's subject doesn't run on into the next row, unless the line is unf
   ) == ["agrees W1ABC", "agrees K2XYZ"]
   expect verdicts("K2XYZ is up, and the tone for{each("", " the")}\nW1ABC is 88.5")
     == ["contradicts W1ABC"]
-}
-
-// ## Changes from one value to another
-
-test "the old value in a change isn't corrected, and doesn't hide the new one" {
-  expect verdicts("W1ABC's tone changed from PL 88.5 to PL 100.") == ["agrees W1ABC"]
-  expect verdicts("W1ABC's tone changed from 146.2 to 103.5.") == ["contradicts W1ABC"]
-}
-
-// Ways to write a tone. The bare ones are no claim by themselves.
-const labeled_tones: List<Text> = [
-  "PL <tone>",
-  "a PL of <tone>",
-  "PL <tone> Hz",
-  "PL <tone> tone",
-  "PL-<tone>",
-  "PL (<tone>)",
-  "a PL set at <tone>",
-  "a <tone> Hz tone",
-  "<tone> Hz PL",
-  "the <tone> Hz sub-audible tone",
-  "its old PL tone of <tone>",
-  "the usual CTCSS <tone>",
-  "a <tone> PL",
-  "a <tone> tone",
-]
-
-const bare_tones: List<Text> = ["<tone>", "<tone> Hz"]
-
-// Ways to write an offset, whose direction is a <word> or a <sign>.
-const labeled_offsets: List<Text> = [
-  "<sign>600",
-  "<word> 600",
-  "<sign>5 MHz",
-  "<word> offset",
-  "a <word> shift",
-  "the old <word> 600 kHz offset",
-  "a 5 MHz <word> offset",
-  "an offset of <sign>0.6",
-  "a <word> (<sign>) offset",
-  "a 5 MHz offset",
-  "offset 600 kHz (<sign>)",
-]
-
-const bare_offsets: List<Text> = ["<word>", "600 kHz", "600 kHz <word>", "<sign>0.6"]
-
-// Ways to join an old value and a new one.
-const change_frames: List<Text> = [
-  "changed from <old> to <new>",
-  "went from <old> back to <new>",
-  "will move from <old>, over to <new>",
-  "changed from\n<old>\nto\n<new>",
-  "switched to <new> from <old>",
-]
-
-// Expects just the claim that "LABEL is" makes of the new value, and then the one that follows it.
-fn expect_change(against: Checker, frame: Str, before: Str, after: Str, label: Str) {
-  text = "W1ABC {frame.replace("<old>", before).replace("<new>", after)}. Use -1.6 MHz."
-  expect (text, outcomes(against, text))
-    == (text, outcomes(against, "W1ABC {label} is {after}. Use -1.6 MHz."))
-}
-
-test "a change of tone is judged by its new value, however each is written" {
-  against = Checker(directory.read(rows))
-  (frame, (first, second)) =
-    (each(change_frames), each(("88.5", "100"), ("146.2", "103.5"), ("146.3", "146.2")))
-  for old_form in labeled_tones + bare_tones {
-    for new_form in labeled_tones + bare_tones {
-      // Nothing says that a bare number is a tone if the new one is bare too, or if it's only a
-      // frequency.
-      if bare_tones.has(old_form) and (bare_tones.has(new_form) or first == "146.3") { continue }
-
-      expect_change(
-        against,
-        frame,
-        old_form.replace("<tone>", first),
-        new_form.replace("<tone>", second),
-        "PL",
-      )
-    }
-  }
-}
-
-test "a change of offset is judged by its new value, however each is written" {
-  against = Checker(directory.read(rows))
-  frame = each(change_frames)
-  (first, second) = each((("plus", "+"), ("minus", "-")), (("negative", "-"), ("positive", "+")))
-  for old_form in labeled_offsets {
-    for new_form in labeled_offsets + bare_offsets {
-      before = old_form.replace("<word>", first.0).replace("<sign>", first.1)
-      after = new_form.replace("<word>", second.0).replace("<sign>", second.1)
-      expect_change(
-        against,
-        frame,
-        before,
-        after,
-        if bare_offsets.has(new_form) { "offset" } else { "it" },
-      )
-    }
-  }
-}
-
-test "a change is judged by its new value, even if the two are equal or either is unreadable" {
-  against = Checker(directory.read(rows))
-  frame = each(
-    "tone changed from <old> to <new>",
-    "tone changed from <old> to PL <new>",
-    "went from PL <old> to <new>",
-    "tone changed from PL <old> to PL <new>",
-    "went from a <old> Hz tone to a <new> Hz tone",
-    "went from PL <old> to <new> Hz tone",
-    "went from CTCSS <old> Hz to <new> Hz",
-  )
-  tones = ["100", "88.5", "146.2", "88"]
-  for before in tones {
-    for after in tones { expect_change(against, frame, before, after, "PL") }
-  }
-}
-
-test "a change of offset is judged by its new value, even if the direction stays" {
-  against = Checker(directory.read(rows))
-  (before, after) = (each("plus", "minus"), each("plus", "minus"))
-  expect_change(
-    against,
-    "offset changed from <old> to <new>",
-    "{before} 600",
-    "{after} 600",
-    "offset",
-  )
-  expect_change(
-    against,
-    "went from <old> to <new>",
-    "{before} 600 kHz",
-    "{after} 600 kHz",
-    "offset",
-  )
-  expect_change(against, "went from a <old> shift to a <new> shift", before, after, "offset")
-}
-
-test "each form of the verb reads as changed does, after a label or after the old value" {
-  against = Checker(directory.read(rows))
-  verb = each("changed", "changes", "will change", "is changing", "has been changed")
-  for before in ["88.5", "146.2", "the old 146.3 Hz", "a PL of 100", "none"] {
-    for after in ["100", "103.5", "88"] {
-      expect_change(against, "tone {verb} from <old> to <new>", before, after, "PL")
-      expect_change(against, "tone for W1ABC {verb} to <new>", before, after, "PL")
-    }
-  }
-
-  for before in ["PL 100", "PL 146.2", "PL 88.5 tone", "88.5 Hz tone"] {
-    for after in ["100", "103.5", "88", "PL 100", "a 103.5 Hz tone"] {
-      expect_change(against, "<old> {verb} to <new>", before, after, "PL")
-    }
-  }
-
-  for after in ["minus", "+600", "plus 5 MHz"] {
-    expect_change(
-      against,
-      "offset {verb} from <old> to <new>",
-      "the usual 600 kHz",
-      after,
-      "offset",
-    )
-    expect_change(against, "<old> {verb} back to <new>", "+600 offset", after, "offset")
-  }
-}
-
-test "an old value that's no claim by itself still makes a change" {
-  expect verdicts("K2XYZ changed from {each("+0.6", "plus 5")} to {each("minus", "-0.6")} today")
-    == ["contradicts K2XYZ"]
-  expect verdicts("K2XYZ went from +0.6 to minus last week") == ["contradicts K2XYZ"]
-  expect verdicts("K2XYZ went from {each("-5 to +5 overnight", "positive to negative")}").is_empty()
-}
-
-test "the old value may come after its repeater's name" {
-  change = each(
-    "147.000+ to minus",
-    "147.000 (+) to 147.000 (-)",
-    "K2XYZ's DPL 023 to 025",
-    "147.000 PL 100 to 147.000 PL 88.5",
-  )
-  expect verdicts("It changed from {change}.") == ["contradicts K2XYZ"]
-}
-
-test "a bare new tone is of the old one's kind, unless it shows its own" {
-  expect verdicts("W1ABC went from DPL 023 to {each("100.0", "100 Hz")}") == ["agrees W1ABC"]
-  expect verdicts("K2XYZ went from {each("PL 100 to D023N", "DCS 025 to 023")}") == ["agrees K2XYZ"]
-  expect verdicts("W1ABC went from {each("PL 88.5 to 103", "DPL 023 to 89")}")
-    == ["unreadable W1ABC"]
-}
-
-test "a tone and an offset may change together, or to none" {
-  expect verdicts("W1ABC went from PL 88.5 and +600 to {each("PL 100", "100")} and -600.")
-    == ["agrees W1ABC", "agrees W1ABC"]
-  expect verdicts("W1ABC went from {each("PL 88.5 to no tone", "+600 to simplex")}.").is_empty()
-}
-
-test "a claim between from and to stands if no new value follows" {
-  said = each("a 103.5 Hz tone", "PL 103.5", "a +600 offset")
-  next =
-    each("to keep out noise", "to 30 miles", "up to 50 km", "to the 440 machine", "to the hill")
-  expect verdicts("W1ABC benefits from {said} {next}.") == ["contradicts W1ABC"]
-}
-
-test "there's no change from a tone to an offset, or from one repeater's tone to another's" {
-  expect verdicts("W1ABC went from PL 88.5 to plus shift")
-    == ["contradicts W1ABC", "contradicts W1ABC"]
-  expect verdicts("Go from {each("146.94", "W1ABC")} PL 88.5 to {each("147.0", "K2XYZ")} DPL 023")
-    == ["contradicts W1ABC", "agrees K2XYZ"]
-  expect verdicts("It went from 146.94 PL 88.5 to 147.0, DPL 023")
-    == ["contradicts W1ABC", "agrees K2XYZ"]
-  expect verdicts("W1ABC has PL 88.5, and the net changed to 7 pm") == ["contradicts W1ABC"]
-}
-
-test "a move to another frequency isn't a change of tone" {
-  expect verdicts("W1ABC went from PL 88.5 to 147.000, DPL 023")
-    == ["contradicts W1ABC", "agrees K2XYZ"]
-  expect verdicts("W1ABC links from 146.2 to the hill, PL 88.5") == ["empty_field N3DEF"]
 }
 
 // ## Forms
@@ -776,7 +569,7 @@ const looser_fields: List<Text> = [
 const bare_fields: List<Text> = ["PL 100", "tone 88", "**PL** 103.5", "PL100", "Offset 600 kHz"]
 
 test "a field is judged the same whatever one-word answer is before it" {
-  against = Checker(directory.read(rows))
+  against = checker_for()
   heading = each("Other: ", "**Other:** ", "other:", "Other : ", "C4FM: ", "Link 2: ")
   for (gap, fields) in [("  ", claim_fields + looser_fields), ("\n", looser_fields + bare_fields)] {
     for field in fields {
@@ -790,7 +583,7 @@ test "a field is judged the same whatever one-word answer is before it" {
 }
 
 test "a field is judged the same whatever is in the cell before it" {
-  against = Checker(directory.read(rows))
+  against = checker_for()
   (opening, between, closing) = each(
     ("<td>", "</td><td>", "</td>"),
     ("<th><p>", "<td><p>", ""),
@@ -828,7 +621,7 @@ test "a claim may still be spread over cells" {
 }
 
 test "a field is judged the same whatever field is above it" {
-  against = Checker(directory.read(rows))
+  against = checker_for()
   for field in claim_fields {
     alone = outcomes(against, "W1ABC\n{field}", :claim_words)
     for ending in field_endings {
@@ -893,13 +686,6 @@ const continuations: List<Text> = [
   "\nMore next month.",
 ]
 
-fn wrong_offsets(text: Str) -> List<Text> {
-  check_text(text).filter_map(finding => {
-    :offset(stated) = finding.statement else return none
-    if finding.verdict == :contradicts { "{stated}" } else { none }
-  })
-}
-
 test "a wrong offset in a plain form is listed, whatever comes next" (lead: Lead, size: UsualSize) {
   signs: List<Text> = if lead.takes_words { ["-", "\u{2212}", "minus "] } else { ["-", "\u{2013}"] }
   for gap in [" ", "\n", ", ", " (", " ["] {
@@ -949,7 +735,7 @@ test "a level in decibels is no direction, even if its number is a tone's" {
 }
 
 test "a time zone is no offset, whatever comes next" (size: UsualSize) {
-  against = Checker(directory.read(rows))
+  against = checker_for()
   for zone in ["UTC", "(gmt"] {
     for sign in ["+", "-", " +", " -", "\n\u{2212}", " \u{2013}", " minus ", " + "] {
       for next in ["", ")", ".", " and on", " offset", " shift"] {
@@ -982,7 +768,7 @@ const plain_newsletter = """
   """
 
 test "an invisible character changes nothing, wherever it is" {
-  against = Checker(directory.read(rows))
+  against = checker_for()
   invisible = each("\u{ad}", "\u{200b}", "\u{200c}", "\u{200e}", "\u{2060}", "\u{feff}", "\u{34f}")
   for at in 0..=plain_newsletter.size {
     text = "{plain_newsletter[..at]}{invisible}{plain_newsletter[at..]}"
@@ -992,7 +778,7 @@ test "an invisible character changes nothing, wherever it is" {
 }
 
 test "another kind of hyphen, rule or paragraph break changes no finding" {
-  against = Checker(directory.read(rows))
+  against = checker_for()
   (plain, fancy) = each(
     ("-", "\u{2010}"),
     ("-", "\u{2011}"),
@@ -1058,7 +844,7 @@ test "any jumble of phrases is quoted faithfully" (picks: List<(u8, Bool)>) {
   text = picks
     .map(((pick, is_spaced)) => fragments[pick % fragments.size] + if is_spaced { " " } else { "" })
     .join("")
-  for finding in check_text(text) {
+  for finding in checker_for().check(text) {
     expect not finding.written.is_empty() and finding.sentence.contains(finding.written)
   }
 }
@@ -1075,7 +861,7 @@ const dated_rows = """
   """
 
 fn verdicts_in_august(text: Str) -> List<Verdict> {
-  Checker(directory.read(dated_rows)).check(text, Date.of(2026, 8, 1)).map(each => each.verdict)
+  checker_for(dated_rows).check(text, Date.of(2026, 8, 1)).map(each => each.verdict)
 }
 
 test "a mention picks its rows before those that don't count are left out" {
