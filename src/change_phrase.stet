@@ -114,12 +114,9 @@ pub fn at_cue(tokens: Tokens, cue: Cue, free: Int, old_claim: Phrase?) -> Phrase
     :bare(found) if found.value_at < free => none
     :bare(found) => {
       // The quoted words take in the old value, whichever comes first.
-      (old_start, old_end) = (change.start, min(old_claim?.end else cue.at + 1, change.end))
-      Phrase {
-        ..found,
-        start: max(min(old_start, found.start), free),
-        end: max(old_end, found.end),
-      }
+      old_end = min(old_claim?.end else cue.at + 1, change.end)
+      start = max(min(change.start, found.start), free)
+      Phrase { ..found, start, end: max(old_end, found.end) }
     }
   }
 }

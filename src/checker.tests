@@ -1,4 +1,4 @@
-// The tests of changes, forms, lists and offsets share these helpers, and are beside their modules.
+// The pub helpers here are shared with the tests of change_phrase, forms, lists and offset_phrase.
 
 const rows = """
   call,frequency,offset,tone

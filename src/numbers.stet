@@ -65,8 +65,8 @@ pub fn is_inside_number(tokens: Tokens, at: Int) -> Bool {
 // Whether a word says what the number before it measures or counts, so that it's no offset.
 pub fn is_other_unit(tokens: Tokens, at: Int) -> Bool { not_after_offsets.has(tokens.word(at)) }
 
-// Whether the token at `at` shows that in any way: as such a word, or as the mark in "5°" or
-// "5:30".
+// Whether the token at `at` shows that the number before it is no offset, as such a word does, and
+// as the marks in "5°" and "5:30" do.
 pub fn marks_other_quantity(tokens: Tokens, at: Int) -> Bool {
   // "+5/8" is a fraction, but "+5/100" gives a tone.
   if is_inside_number(tokens, at) {

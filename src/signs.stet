@@ -13,6 +13,7 @@ fn is_frequency_end(tokens: Tokens, end: Int) -> Bool {
   numbers.is_band_frequency(tokens, if tokens.word(end - 1) == "mhz" { end - 2 } else { end - 1 })
 }
 
+// Unlike `lead_end`, this passes no [ or {, so "147.000 [+]" is no claim.
 pub fn follows_frequency(tokens: Tokens, at: Int) -> Bool {
   is_frequency_end(tokens, if tokens.word(at - 1) is "," | "(" { at - 1 } else { at })
 }
