@@ -1,11 +1,15 @@
 # tonecheck
 
-Scans a radio club's newsletters and notes for claims such as `PL 100`, `DPL 023` and `minus shift`,
-and lists those that contradict the club's repeater directory. It only reads your files.
+tonecheck is for the volunteer who keeps a radio club's directory of repeaters. It reads the club's
+newsletters and notes, finds claims such as `PL 100`, `DPL 023` and `minus shift`, and lists those that
+contradict the directory, so that a correction can go in the next issue. It never changes your files.
+
+It matches phrases, and doesn't understand sentences. So read each quoted sentence before you print a
+correction, and look over the first few of the [known limits](#known-limits).
 
 ## Running it
 
-Build it with `stet build`, which writes tmp/main. Then:
+Build it with `stet build`, which writes the program to tmp/main. Then try it on the files in example/:
 
     $ tmp/main example/repeaters.csv --archive example/newsletters.mbox --notes example/notes
     == Contradictions ==
@@ -28,16 +32,17 @@ Build it with `stet build`, which writes tmp/main. Then:
 
 - **The directory** is a CSV file with the headings `call sign`, `frequency`, `offset` and `tone`.
   It may also have `first day`, `last day` or both, as in "Recording a change" below.
-  Other columns are ignored, and a cell may be empty. Write an offset like `-0.6`, `+600`, `+5 MHz`,
-  `minus` or `simplex`, and a tone like `100.0`, `D023` or `none`. Give each call sign its own row:
-  `W1ABC/R`, `VE3/K1A` and `W1AW 440MHz` are read, but `W1ABC/K2XYZ` stops the run.
+  Most other columns are ignored, and a cell may be empty. Write an offset like `-0.6`, `+600`,
+  `+5 MHz`, `minus` or `simplex`, and a tone like `100.0`, `D023` or `none`. Give each call sign its own
+  row: `W1ABC/R`, `VE3/K1A` and `W1AW 440MHz` are read, but `W1ABC/K2XYZ` stops the run.
 - **`--archive`** is an mbox file. **`--notes`** is a folder of text or HTML files. Give either or
   both, as often as you like. A message's subject is checked along with its body.
 - **`--since`** skips the messages and notes from before a day, as in "A monthly run" below.
 - **`--all`** also lists the claims that weren't checked, because they follow no repeater in the
   directory, or none that's there for their day, or because its field is empty.
 
-Whatever couldn't be read, such as a PDF or a damaged message, is listed under "Not read".
+What couldn't be read, such as a PDF or a damaged message, is listed under "Not read". The known limits
+name the few kinds of text that are lost with no notice.
 
 | Exit code | Meaning |
 |-|-|
@@ -80,8 +85,9 @@ if you add April's minutes after your May run, or correct the directory, use an 
 ## Recording a change
 
 When a repeater changes, keep its old row and give it a last day. Then add a whole new row, with a first
-day. Write a day as YYYY-MM-DD, or leave it empty for no limit. Any other cell stops the run, and so
-does a last day before the first. Here K2XYZ changed its tone on June 1:
+day, and fill in the frequency and offset of both. Write a day as YYYY-MM-DD, or leave it empty for no
+limit. Any other cell stops the run, and so does a last day before the first. Here K2XYZ changed its tone
+on June 1:
 
     call sign,frequency,offset,tone,first day,last day
     W1ABC,146.940,-0.6,100.0,,
@@ -103,16 +109,10 @@ last day. So both tones are correct from April 2 to May 31, and after that the o
   about the past. It counts as not checked, and doesn't change the exit code. To give a note a day, put
   it in the name, as in `minutes-2026-04-07.txt`.
 
-There are three limits:
-- A mention means only the rows that it picks, so **give each of a repeater's rows its frequency**, and
-  its offset too. If K2XYZ's old row had no frequency, "K2XYZ 147.000" would mean just the new row, and
-  the old tone would be corrected in the 60 days before the change.
-- A quoted reply or a forwarded message has the day of the message that holds it.
-- No other wording marks a claim as about the past. So "used to have PL 67", "formerly a 67 Hz tone" and
-  "formerly \*PL 67\*" are all judged as claims about that day. Many mail programs write bold that way
-  in a message's plain version, so emphasis there keeps a claim from being about the past.
-
 ## What it recognizes
+
+Each claim is held against the nearest repeater that's named before it in the same paragraph. This table
+shows the wordings that are known, and NOTES.md has the finer rules.
 
 | | Examples |
 |-|-|
@@ -122,49 +122,83 @@ There are three limits:
 | Offsets | `minus shift`, `plus 600`, `-600 kHz`, `a positive 5 MHz offset`, `offset is -0.6`, `146.94-`, `147.00 (+)`, `146.94 -0.6`, `PL 100 -0.6`, `offset is 600 kHz (+)`, `offset is 600 kHz minus`, `a minus (-) offset`, `a minus-600 kHz offset` |
 | Changes, where only the new value counts | `from a PL of 88.5 to 103.5`, `from plus offset back to minus`, `the tone will change from 100 to 103.5`, `to PL 103.5 from PL 88.5`, `the 88.5 Hz tone is changing to 103.5` |
 
-It matches phrases, and doesn't understand sentences: "no longer PL 100" counts as a claim of PL 100,
-and "It was -5." as an offset of minus 5 MHz, though "-5 degrees", "+5 dB" and "UTC -5" don't. So read
-the quoted sentence before you print a correction. NOTES.md has the finer rules.
+## Known limits
 
-A label with a number on each side gives just one claim. If the first number and the label make a
-readable claim by themselves, and the second can't be read as a tone, the claim is the first. The
-second is then ordinary text, and isn't listed as unreadable, as in "a 103.5 tone 7 days a week". If
-both can be read, or neither, the claim is the second, unless the first has Hz. So "a 103.5 tone 100
-feet up" counts as a claim of 100. 146.2 is both a tone and a frequency. Before a label it's a tone
-unless a readable one follows, so "the 146.2 tone board" counts as a claim of 146.2.
+The likeliest come first. "Listed" means listed as a contradiction. A claim that's "not checked" still
+shows with `--all`, while one that's "missed" doesn't show at all.
 
-A change is only known by "from" and "to", or by "changed to", with little but the values between. So the
-old value is still judged in "from PL 88.5 in March to 103.5", "was PL 88.5, now PL 103.5" and "PL 88.5 ->
-103.5". A number straight after that "to" is usually taken for the new value, so "benefits from a 103.5 Hz
-tone to 2m users" is listed as unreadable.
+### Most clubs will meet these
 
-A direction after an offset's size has to be on the same line, and "plus" has to come before punctuation or
-the line's end. So only the size is checked in "offset is 600 kHz plus a tone", but also in "offset is 600
-kHz plus on Sundays".
+1. **A tone with no label isn't checked,** and doesn't show with `--all`. That covers "146.940 (103.5)",
+   "147.000 + 103.5" and a bare value under a table's heading. "Needs no tone" is missed too.
+2. **A printed correction is itself listed.** In "PL 88.5, not PL 100", PL 100 counts as a claim.
+3. **An old value is often judged as today's.** It is in "was PL 88.5, now PL 103.5", "PL 88.5 -> 103.5",
+   "from PL 88.5 in March to 103.5", "used to have PL 67" and "formerly a 67 Hz tone". Even "no longer PL
+   100" is listed, unless the directory has a row with that tone.
+4. **Only a repeater before a claim counts.** "PL 103.5 on W1ABC" isn't held against W1ABC, and "N3QQ PL
+   100 on 145.230" is correct if any of N3QQ's repeaters has that tone.
+5. **Some everyday wordings are missed,** such as "tone is currently 103.5", "PL freq 103.5", "PL -- 103.5",
+   "P.L. 103.5" and "the tone for K2XYZ on Mt. Tom is 103.5".
+6. **Ordinary words can be taken for an offset,** as in "plus 5 on EchoLink", "plus 200 for shipping", "a
+   positive shift in attendance" and "It was -5."
+7. **A wrong frequency isn't reported.** "W1ABC 146.49 PL 88.5" is taken to be about a repeater that isn't
+   in the directory, so its tone isn't checked either.
+8. **A quoted reply or a forwarded message has the day of the message that holds it.**
 
-Only a repeater's name may stand between "the tone for" and "is", so the tone isn't checked in "the tone
-for K2XYZ on 147.000+ is 103.5" or "the tone for K2XYZ on Mt. Tom is 103.5".
+### These depend on how your club writes
 
-In a form, a one-word answer doesn't affect a label that has its own colon or begins the next line, as in
-"Autopatch: No  Tone: 103.5". Nor does a "No" or "Digital" in another cell of a table. A longer answer, or
-one whose heading has no colon, still can. So "Mode: FM and Digital  PL: 100" is read as code 100, and
-"Autopatch? No  Tone: 103.5" gives no claim, unless that field begins a line. A claim that's wrapped one
-word after a colon is taken for two fields, so "Note: minus" above "shift" gives none.
+9. **HTML can part a claim from its repeater,** so that it isn't checked. A `<br>` in two cells can split a
+   table's row, and one at the end of an item splits a list. A row is also split if a cell holds a table,
+   or more than one `<p>` or `<div>`. Outside tables, a line in its own `<div>` is its own paragraph.
+10. **A dash with no space after it can be taken for a minus shift,** as in a list's "-Offset: +600", in
+    "-PL 88.5" below a frequency, and in "147.000–and it works".
+11. **A mode or a model before "repeater" is taken for another repeater's call sign.** So the claims after
+    "the K2XYZ C4FM repeater" or "a Yaesu DR2X repeater" aren't checked.
+12. **Some cells and headings stop the run.** A column headed "output (W)" or "tone 2" isn't ignored, but
+    is taken for a second frequency or tone column. A call sign such as "W1AW Hilltop" is refused.
+13. **Others are misread with no warning.** A heading such as "last date" is ignored, so old tones pass. A
+    bare tone of 123 is read as PL 123.0 and 107 as DPL 107, so write D123 or 107.2. An offset of 147.600
+    is read as 147.6 kHz.
+14. **A repeater's old row needs its frequency.** Without it, "K2XYZ 147.000" means just the new row, and the
+    old tone is listed in the 60 days before the change.
+15. **Emphasis keeps a claim from being about the past,** as in "formerly \*PL 67\*". Many mail programs
+    write bold that way in a message's plain version.
+16. **One field of a form can affect the next on its line,** if its answer is several words or its heading
+    has no colon. "Mode: FM and Digital  PL: 100" is read as code 100, and the tone in "Autopatch? No  Tone:
+    103.5" is missed.
+17. **The last name decides, even against the call sign.** "K2XYZ 147.54 (input 146.94) PL 67" is held
+    against whoever has 146.94, and "the K9ZZZ repeater on 147.000" against whoever has 147.000. If two
+    repeaters share 147.000, "K2XYZ is on 147.000 with PL 100" is correct if either has that tone.
+18. **`--since` trusts a document's day.** It skips `2026-01-01/minutes-April.txt` as January's, and a
+    message with no Date header as 1970's if its From line says so.
 
-Where two lines in a row begin with a call sign, each picks its own repeater, even if they're only wrapped
-prose. A frequency that comes after a claim doesn't pick it. So "N3QQ PL 100 on 145.230" is correct if any
-of N3QQ's repeaters has that tone.
+### These are rare
 
-A row of an HTML table is one paragraph, even with a `<p>` or `<div>` in its cells, so long as each
-cell has at most one and holds no table. In any other row, and outside tables, each `<p>` and `<div>`
-is a paragraph. So a claim there isn't checked against a repeater in the cell or the line before it.
+19. **Three kinds of text are lost with no notice,** though NOTES.md's rule 6 forbids it:
+    - In a UTF-8 note with one bad byte, claims that have a no-break space or an en dash are missed.
+    - A line of a message that begins with "From" and has a time and a year can be taken for the start of
+      another message, unless the archive writes it as ">From". Later messages then have the wrong number.
+    - If a message has two plain versions, or two HTML ones, only the last is read.
+20. **Some damage to an archive isn't noticed.** A message that has lost its From line, or that a wrong
+    Content-Length takes in, is read as part of the one before, and `--since` skips it with that one. Text
+    is lost if damage joins it to an unencoded picture, or leaves under 60 characters of Base64 with no header.
+21. **HTML isn't always read as it looks.** Struck-out and hidden words count. A footnote mark such as
+    `<sup>a</sup>` or `<sup>1,2</sup>` hides the call sign before it. A blank line in a `white-space:
+    pre-wrap` block doesn't end a paragraph. A web page in a message with no Content-Type is read as plain text.
+22. **Another number can be taken for the tone,** as in "an 88.5 tone 365 days a year", "a 103.5 tone 100
+    feet up" and "the 146.2 tone board". "Benefits from a 103.5 Hz tone to 2m users" is called unreadable.
+23. **A mistake in two sentences is listed once,** if the second is only in the message's other version.
+24. **A line break or a next word can hide a direction.** Only the size is checked in "offset is 600 kHz
+    plus on Sundays". "Note: minus" above "shift" is taken for two fields, and is missed. Two lines of
+    wrapped prose that each begin with a call sign are taken for a list.
+25. **A subject that's folded with a tab is printed with U+FFFD** in place of the tab.
 
 ## What's proved and what's tested
 
 The proofs are mostly about what happens to a claim once it has been found. **Finding the claims is only
 tested**, so a mistake can still be missed, or a true sentence corrected.
 
-Proved:
+These things are proved:
 - **Tones.** A claim's tone is the value that was written, and is one of the 50 standard tones or three
   octal digits. A value is unreadable only if it's no way to write the kind of tone that its label calls
   for. An unreadable tone is never a contradiction. Finding the label and its value is only tested,
@@ -206,14 +240,14 @@ Proved:
   report. That it's 2 for a bad option is only tested.
 - **Your files.** The program has no code that changes a file or runs another program.
 
-Also only tested: decoding mail and notes, noticing that they're damaged, splitting paragraphs, reading
-offsets, and knowing a change, a form or a list. The tests:
+Decoding mail and notes is also only tested. So are noticing that they're damaged, splitting paragraphs,
+reading offsets, and knowing a change, a form or a list. The tests:
 - compare verdicts with a simple model on generated text, and on every pair of its pieces side by side
 - compare whole reports and exit codes with a model, with and without `--since`
 - draw a repeater's dated rows, and compare what's said of a claim on each day, and on none, with a model
 - draw archives of pictures and of empty, damaged and forwarded messages, and expect every subject and
   body to be checked
-- draw tables with any mix of cells, and expect the paragraphs described above
+- draw tables with any mix of cells, and expect the paragraphs that NOTES.md describes
 - damage each byte of a sample archive, and expect each text to be read or a notice to be given. A
   text whose own content changes into other valid text can't be told from what was sent
 - check on generated text that a claim in a list of repeaters is held against its own line, and that a
@@ -226,4 +260,18 @@ offsets, and knowing a change, a form or a list. The tests:
 - run the built program on 20,000 messages, with and without ten years of rows for each repeater, and
   expect `--since` to leave just the entries that a whole run has from that day on
 
-Checked at run time: the program can read only the paths on its command line.
+While it runs, the program is kept from reading anything but the paths on its command line.
+
+## Where the code is
+
+`stet prove` checks the proofs, and `stet test --scripts` runs the tests. Each module in src/ begins by
+saying what it does, and none imports another in a circle. A document passes through them in this order:
+
+1. `mail` and `notes` decode it, `paragraphs` splits it, and `tokens` cuts each paragraph into words.
+2. `forms` puts a break before each field, and `cues` finds where a claim or a mention may be.
+3. `phrases` finds the claims, by `tone_phrase`, `offset_phrase` and `change_phrase`, and `mentions` finds
+   the repeaters.
+4. `checker` pairs them up, `history` and `verdict` judge each claim, and `report` prints the result.
+
+A module's tests are beside it. Those that run the whole program are in src/main.tests and, by subject, in
+src/runs/.
