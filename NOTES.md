@@ -4,33 +4,30 @@
 None.
 
 ## Rules that must always hold
+README.md's "Known limits" lists the wordings and the bugs for which the program falls short of these.
+
 1. Every claim that contradicts the directory's rows that count for it is listed, with its message, its
-   date and its sentence, unless `--since` skips its document. "Dates" below says which rows count.
-2. Nobody is corrected for a claim that agrees with a row that counts for it.
+   date and its sentence. That holds for every message and subject in an archive, whatever comes before
+   it, unless `--since` skips its document.
+2. Nobody is corrected for a claim that agrees with a row that counts for it. A row that their mention
+   picks always counts if their document's day is within its dates.
 3. A tone is read only as a value from the standard table or as three octal digits. Anything else is
    reported as unreadable, and never as a contradiction.
 4. A claim belongs to the nearest repeater mention before it in the same paragraph, or to none.
 5. Nothing contradicts a field that the directory leaves empty.
 6. A message or a note that couldn't be read is never passed over in silence, even if `--since` skips it.
 7. The directory, the archive and the notes are never changed.
-8. In a list with one repeater to a line, each line beginning with a repeater-band frequency to three
-   decimals, no tone or offset is held against a repeater that only an earlier line names.
+8. In a list with one repeater to a line, only a claim's own line picks its repeater. That's a list where
+   every line begins with a repeater-band frequency to three decimals, or every line with a call sign
+   from the directory.
 9. A wrong offset of a usual size, with its sign, straight after "offset", "shift", a frequency or a
    tone claim is listed, whatever ordinary word or line comes next. "Offsets" below has the details.
 10. A table row with one line of text in each cell gives the same findings with or without a `<p>` or
     `<div>` around each.
-11. Every message in an archive is checked, with its subject, whatever messages come before it, unless
-    `--since` skips it. The one known limit is a wrong Content-Length header, under "Text" below.
-12. Nobody is corrected for a claim that agrees with a row of the repeater they mention, if their
-    document's day is within that row's dates. A mention means the rows that it picks, as in "Dates".
-13. A directory with no dates gives the same report and exit code as it did before rows could have them.
-14. A document that isn't skipped gets the same entries as it does without `--since`.
-15. Without `--since`, nothing is skipped, so the report and exit code are as they were before that option.
-16. In a list where every line begins with a call sign from the directory, only a claim's own line picks
-    its repeater.
-17. In a form, another field's one-word answer never changes the verdict on "Tone: 103.5" or any such
+11. A document that isn't skipped gets the same entries as it does without `--since`.
+12. In a form, another field's one-word answer never changes the verdict on "Tone: 103.5" or any such
     field, unless it names a repeater.
-18. In a change from one tone or offset to another, the old value never decides the verdict. "Changes" below
+13. In a change from one tone or offset to another, the old value never decides the verdict. "Changes" below
     says which wordings are known as one.
 
 ## Other rules
@@ -44,12 +41,13 @@ Tones
 - A long dash separates a tone label from its value as a hyphen does. It's never a minus sign.
 - Nothing is rounded, so "PL 88" is unreadable. So is an inverted code, such as 023I.
 - An unreadable tone is listed even if it follows no repeater. It doesn't change the exit code.
-- A label with no number isn't a claim. Nor are "no tone", courtesy, touch and DTMF tones, or PL-259.
-  Nor is a bare value under a table's heading.
+- A label with no number isn't a claim. Nor are courtesy, touch and DTMF tones, or PL-259.
 - Before a label and without Hz, only a table value or a code with DPL, DCS or DTCS is a claim. That
   includes 146.2, unless a readable tone follows the label, as in "146.2 PL 100" or "146.2 Tone: PL 100".
-  Then it's a frequency. README.md says which counts when a label has a number on each side. A unit
-  doesn't rule out the second, so "an 88.5 tone 365 days a year" is code 365, with or without a dash.
+  Then it's a frequency.
+- A label with a number on each side gives one claim. That's the first number if it has Hz, or if only it
+  can be read as a tone. The second is then ordinary text, as in "a 103.5 tone 7 days a week". Otherwise
+  the claim is the second, even if a word such as "feet" follows it or a dash comes before it.
 - The second number is an offset, and not a code, if it's a usual size with a sign against it, or has its
   unit or "offset" after it. So "88.5 tone -600" and "023 DCS 600 kHz" each give the first tone.
 - A tone that has a label in front also takes the label after it only if that's the word "tone". So "a PL
@@ -111,18 +109,16 @@ Mentions
 - Before either word, "'s", a band or both may stand between. A band is "VHF", "UHF", or a whole number
   with or without "m", "cm" or "meter". After either word, the call sign has to be on the same line,
   with only spaces between. So "repeater K9ZZZ" is a mention, and "the repeater, K9ZZZ" isn't.
-- A wrong frequency isn't reported. In "W1ABC 146.49 PL 88.5", the tone is about an unlisted repeater,
-  and only `--all` shows it.
 - A call sign or a frequency that several repeaters share could mean any of them, and a claim has to be
   wrong for all of them. A call sign and a frequency side by side pick the repeater that has both.
-- Between a label and its value, a repeater may be named by a call sign and a repeater-band frequency that
-  are paired in any of the usual ways. A linking word such as "is" or ":" has to follow. In "the tone for
-  W1ABC: 146.2" the number is the tone, and in "the tone for W1ABC on 146.94 (-600)" it's an offset.
+- Only a repeater's name may stand between "the tone for" and its linking word, such as "is" or ":", so
+  "the tone for K2XYZ on 147.000+ is 103.5" has no tone claim. That name may be a call sign and a
+  repeater-band frequency that are paired in any of the usual ways. In "the tone for W1ABC: 146.2" the
+  number is the tone, and in "the tone for W1ABC on 146.94 (-600)" it's an offset.
 - A frequency needs a decimal point. With under three decimals, it isn't one after a currency sign, or
   before "%" or a lower-case unit such as "feet".
 - A repeater's input frequency names it too, unless that's another's output. An unknown frequency
-  that's marked as an input isn't a mention, but a listed one is. So in "K2XYZ 147.54 (input 146.94)
-  PL 67", the tone is held against whoever has 146.94.
+  that's marked as an input isn't a mention, but a listed one is.
 - A number straight after a tone label is a mention if it isn't a table tone, and is either in the
   directory or in a repeater band with two or more decimals. So "PL 147.33" is both an unreadable tone
   and a mention, while "PL 146.3" is just unreadable, and "PL 146.2" is just a tone.
@@ -136,41 +132,24 @@ Mentions
   "www.", or by a common ending such as ".org" or ".us".
 
 Dates
-- A row's first and last day are each a real YYYY-MM-DD date, or empty for no limit. Any other cell stops
-  the run, and so does a last day before the first, or a row that has nothing but dates.
-- A document's day is the date that the report prints for it. An undated message has none, and nor has
-  a note with only a "modified" date. Every row counts for those.
-- A row counts from 60 days before its first day, through its last. After that it has ended.
+- A row that has nothing but dates stops the run.
 - Mentions are found among all the rows, and only then are those that don't count left out. The rest are
-  treated as repeaters that share a name. If none is left, the claim isn't checked.
-- So if K2XYZ's old row has no frequency and its new one has 147.000, "K2XYZ 147.000" means just the new
-  one, and the old tone is corrected in the 60 days before that begins. This is a known limit.
-- Ended rows also count for a claim about the past. Its quoted words come straight after the whole words
-  "formerly", "previously", "instead of", "no longer" or "no longer uses", in any case, with only spaces
-  or a line break between. So "formerly a 67 Hz tone" and "formerly *PL 67*" aren't about the past.
-  That's a known limit, since many mail programs write bold that way in a message's plain version.
+  treated as repeaters that share a name.
+- A marker of the past, such as "formerly", has to be whole words, and may be in any case.
 - Wherever a row is named, its dates follow it. Rows keep the directory's order.
-- A contradiction "was right until" the latest last day of its mention's ended rows that confirm it. A row
-  that only leaves the field empty doesn't confirm it.
-- In a document with no day, a claim that only rows with a last day confirm "may be out of date", even if
-  that day is still to come. It counts as not checked. If it's about the past, it's correct.
+- A row that only leaves a field empty doesn't confirm a claim, so it gives no "was right until" day.
+- A claim with no day "may be out of date" even if the last day of its rows is still to come.
 
 Skipping
-- `--since DATE` skips each document whose day is before DATE, wherever it is in its archive. One from DATE
-  itself is checked, and so is one with no day. Messages keep their numbers in the whole archive.
-- A skipped document's claims aren't listed, even with `--all`, and don't affect the exit code. The summary
-  counts neither them nor the document. What couldn't be read in it is still listed, and can give exit code 3.
-  So an old PDF is listed every month, since a damaged old document may have a newer one inside it.
 - A note that can't be opened still has the day in its path. A subfolder that can't be opened has none.
-- A message that's read as part of another has that one's day, and is skipped with it. That covers one
-  that's forwarded, and one that's taken in by a wrong Content-Length or has lost its From line.
-- DATE is a real date written YYYY-MM-DD, and may be in the future. Anything else stops the run with exit
-  code 2, no report, and a message that names `--since`. If the option is repeated, only the last is read.
+- The day of `--since` has to be a real date, and may be in the future. Anything else stops the run with
+  exit code 2, no report, and a message that names `--since`. If the option is repeated, only the last is read.
 
 Text
 - A paragraph ends at a blank line, a rule such as `-----`, a change in `>` quoting, or an HTML block
   or table row. Claims in quoted replies are checked like any others.
-- Where README.md says that a cell's `<p>` or `<div>` doesn't end a paragraph, it still parts words.
+- A row of an HTML table is one paragraph, even with a `<p>` or `<div>` in its cells, so long as each cell
+  has at most one and holds no table. Those tags still part words. In any other row, each is a paragraph.
 - A line that begins with a capitalized label and a colon, such as "Tone (Hz):" or "Offset:", is a field
   of a form. No claim reaches into it from the line above, though it's still about the same repeater.
 - After a field's one-word answer, so is a label in any case that has its own colon or begins the next line.
@@ -195,15 +174,13 @@ Text
 - Text before a message's first part or after its last is read too. A mail program's own data (an
   X-IMAP header) is skipped only if it's the archive's first message.
 - A Content-Length header is trusted if it ends exactly where a message begins, or at the end of the
-  file. A wrong one that does so takes in the messages between. They're then read as its text, or lost
-  with no notice if it's an unencoded picture.
+  file, even if it's wrong and takes in the messages between.
 - A text is still checked, but is also listed under "Not read", if either of its versions shows a sign
   of loss. The signs are a damaged encoding, a missing boundary, a character that couldn't be decoded
   (U+FFFD), a PDF, RTF or binary file labeled as text, HTML that ends inside a tag, comment, script,
   style or title, and mail that's still encoded. That last is a header line for HTML, Base64 or
   quoted-printable, or a paragraph that begins with 60 characters of Base64 and isn't a PGP signature.
-  A sign is enough, even if no claim was lost. Shorter Base64 with no header isn't noticed, and nor is a
-  text that a damaged boundary joins to an unencoded picture.
+  A sign is enough, even if no claim was lost.
 - A message's date is its Date header's, or else the day that it arrived. A note's is the last
   YYYY-MM-DD in its path below the folder, or else the day that it was modified, in UTC.
 - A note is HTML if it's named .html, .htm or .xhtml, or if it begins as a web page does.
@@ -213,4 +190,4 @@ Text
   two different call signs, whatever is between them. A prefix or a suffix that's shaped like a call
   sign counts as one, so "VP2E/W1ABC" and "W1ABC C4FM" are refused too.
 - A row's call sign is the word in its cell that's shaped like one, or else the longest. That longest word
-  has to be letters and digits, with some of each. So "W1AW 440MHz" is W1AW, and "W1AW Hilltop" is refused.
+  has to be letters and digits, with some of each, even if it isn't the call sign.

@@ -129,8 +129,8 @@ shows with `--all`, while one that's "missed" doesn't show at all.
 
 ### Most clubs will meet these
 
-1. **A tone with no label isn't checked,** and doesn't show with `--all`. That covers "146.940 (103.5)",
-   "147.000 + 103.5" and a bare value under a table's heading. "Needs no tone" is missed too.
+1. **A tone with no label, as in "146.940 (103.5)", isn't checked,** and doesn't even show with `--all`. The
+   same goes for "147.000 + 103.5", a bare value under a table's heading, and "needs no tone".
 2. **A printed correction is itself listed.** In "PL 88.5, not PL 100", PL 100 counts as a claim.
 3. **An old value is often judged as today's.** It is in "was PL 88.5, now PL 103.5", "PL 88.5 -> 103.5",
    "from PL 88.5 in March to 103.5", "used to have PL 67" and "formerly a 67 Hz tone". Even "no longer PL
